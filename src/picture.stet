@@ -1,0 +1,26 @@
+// A greyscale picture in memory.
+
+// As in GIF and JPEG, a side fits in 16 bits.
+pub const max_side = 65_535
+
+pub type Side = Int where 1 <= it <= max_side
+pub type Coordinate = Int where 0 <= it < max_side
+
+// A pixel's place, counted from the top left corner.
+pub data Point { x: Coordinate, y: Coordinate }
+
+// A picture's size.
+pub data Frame { width: Side, height: Side }
+
+pub fn Frame.area(self) -> Size { @width * @height }
+
+pub fn Frame.has(self, point: Point) -> Bool { point.x < @width and point.y < @height }
+
+// The pixel that the rings turn around. Where a side is even, it's just past the middle.
+pub fn Frame.centre(self) -> Point { Point { x: @width / 2, y: @height / 2 } }
+
+// Where a point is in a picture's list of pixels.
+pub fn Frame.index(self, point: Point) -> Size { point.y * @width + point.x }
+
+// The pixels go row by row from the top, and run from 0 for black to 255 for white.
+pub data Picture { frame: Frame, pixels: List<u8> } where pixels.size == frame.area()
