@@ -1,0 +1,89 @@
+// Reads and writes binary PGM (netpbm's P5) with 256 greys.
+//
+// A file is "P5", its width, its height and 255, with blanks or # comments between them. One more
+// blank follows, and then a byte for each pixel.
+
+// Files come from outside, so none of them may crash the reader.
+must not panic
+
+import ./picture { Frame, Picture, Side }
+
+// The header is kept as it was read, so that unlocking restores the whole file byte for byte.
+pub data Pgm { header: List<u8>, picture: Picture }
+
+pub table Damage | message: Str {
+  not_pgm        | "it isn't a binary PGM picture (P5)"
+  bad_header     | "its PGM header is damaged"
+  bad_size       | "its width and height have to be from 1 to 65535"
+  not_256_greys  | "its maximum grey has to be 255"
+  too_short      | "it has fewer pixels than its header says"
+  too_long       | "it has more pixels than its header says"
+}
+
+const blanks = ascii_set(" \t\r\n")
+const digits = ascii_set("0123456789")
+
+pub fn Pgm.new(take picture: Picture) -> Pgm {
+  header = "P5\n{picture.frame.width} {picture.frame.height}\n255\n"
+  Pgm { header: header.into_bytes(), picture }
+}
+
+// Passes on the file's bytes, without making another copy of the pixels.
+pub fn Pgm.write<E>(self, add: fn([u8]) fails E) {
+  add(@header)
+  add(@picture.pixels)
+}
+
+// Takes the file's bytes, so that the pixels can stay in the same memory.
+pub fn decode(take bytes: List<u8>) -> Pgm fails Damage {
+  (frame, header_size) = read_header(bytes)
+  if bytes.size - header_size < frame.area() { fail :too_short }
+  if bytes.size - header_size > frame.area() { fail :too_long }
+
+  header = copy bytes[..header_size]
+  bytes.remove_range(0, header_size)
+  Pgm { header, picture: Picture { frame, pixels: bytes } }
+}
+
+// Returns the picture's size, and where its pixels start.
+fn read_header(bytes: [u8]) -> (Frame, Size) fails Damage {
+  if not bytes.starts_with("P5") { fail :not_pgm }
+  (width, width_end) = read_digits(bytes, 2)
+  (height, height_end) = read_digits(bytes, width_end)
+  (white, white_end) = read_digits(bytes, height_end)
+  if white_end == bytes.size or not blanks.has(bytes[white_end]) { fail :bad_header }
+
+  frame = Frame { width: parse_side(width), height: parse_side(height) }
+  if white.to_int() != 255 { fail :not_256_greys }
+  (frame, white_end + 1)
+}
+
+fn parse_side(text: [u8]) -> Side fails Damage {
+  Side.of(text.to_int() else fail :bad_size) else fail :bad_size
+}
+
+// Reads a gap and the digits after it. Returns the digits, and where they end.
+fn read_digits(bytes: [u8], at: Size) -> ([u8], Size) fails Damage {
+  require at <= bytes.size
+
+  start = skip_gap(bytes, at)
+  end = bytes.skip(start, digits)
+  if start == at or end == start { fail :bad_header }
+  (bytes[start..end], end)
+}
+
+// Returns where a run of blanks and comments ends.
+fn skip_gap(bytes: [u8], start: Size) -> Size {
+  require start <= bytes.size
+
+  var at = start, in_comment = false
+  while at < bytes.size {
+    byte = bytes[at]
+    if byte == '#' { in_comment = true }
+    if byte == '\n' or byte == '\r' { in_comment = false }
+    if not in_comment and not blanks.has(byte) { break }
+    at += 1
+  }
+
+  at
+}

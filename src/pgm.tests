@@ -1,0 +1,47 @@
+type SmallSide = Int where 1 <= it <= 20
+
+fn encoded(file: Pgm) -> List<u8> {
+  var bytes = List<u8>()
+  file.write(piece => bytes.extend(piece))
+  bytes
+}
+
+fn decoded(bytes: [u8]) -> Pgm { decode(copy bytes) }
+
+test "the format, worked by hand" {
+  picture = Picture { frame: Frame { width: 3, height: 2 }, pixels: copy "abcdef".bytes }
+  expect encoded(Pgm.new(picture)) == "P5\n3 2\n255\nabcdef".bytes
+  expect decoded("P5\n3 2\n255\nabcdef").picture == picture
+}
+
+test "a saved picture reads back the same" (width: SmallSide, height: SmallSide, first: u8) {
+  pixels = List.filled_by(width * height, i => u8.wrap(first + i))
+  file = Pgm.new(Picture { frame: Frame { width, height }, pixels })
+  expect decode(encoded(file)) == file
+}
+
+// A twist can bring any pixel to the front.
+test "pixels that look like more header are still pixels" {
+  pixels = each("\n\n", " 1", "#\n", "12")
+  expect decoded("P5 2 1 255\r{pixels}").picture.pixels == pixels.bytes
+}
+
+test "another program's header is kept exactly" {
+  bytes = "P5# made by é\r\n  02\t#1 2 3\n#\n1\n\n255 xy".bytes
+  expect decoded(bytes).picture.frame == Frame { width: 2, height: 1 }
+  expect encoded(decoded(bytes)) == bytes
+}
+
+test "each kind of damage is named" {
+  expect decoded(each("", "P", "P2 1 1 255 7", "P6 1 1 255 rgb")) fails :not_pgm
+  expect decoded(each("P51 1 255 x", "P5 -1 1 255 x", "P5 1 1 255x", "P5 1 1 #")) fails :bad_header
+  expect decoded("P5 {each("0 1", "1 65536", "1 99999999999999999999")} 255 x") fails :bad_size
+  expect decoded("P5 1 1 {each("15", "65535")} x") fails :not_256_greys
+  expect decoded("P5 65535 65535 255 x") fails :too_short
+  expect decoded("P5 1 1 255 xy") fails :too_long
+}
+
+test "a file that's cut short anywhere is refused" {
+  bytes = "P5\n# hello\n3 2\n255\nabcdef".bytes
+  for size in 0..bytes.size { expect decoded(bytes[..size]) fails _ }
+}
