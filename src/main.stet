@@ -4,15 +4,23 @@ import io
 import system
 import ./combination
 import ./pgm { Pgm }
-import ./picture { Picture }
+import ./picture { Picture, Side }
+import ./portrait
 import ./safe { Twist }
 
 // A toy safe that scrambles a picture by twisting its rings.
 // A twist such as C+30 turns ring C clockwise by 30 degrees. The rings go from A at the centre to L
 // at the edge, and the angles from -90 to +90.
 type Command =
-  | lock(Twisting)    // twist a picture's rings
-  | unlock(Twisting)  // undo the same combination, last twist first
+  | portrait(Drawing)  // draw a made-up portrait
+  | lock(Twisting)     // twist a picture's rings
+  | unlock(Twisting)   // undo the same combination, last twist first
+
+data Drawing {
+  out: cli.File,      // where to save it, as a PGM picture
+  size: Side = 1000,  // its width and height in pixels
+  seed: Int = 1,      // each number gives another sitter
+}
 
 data Twisting {
   input: cli.File,     // a PGM picture
@@ -21,6 +29,7 @@ data Twisting {
 }
 
 Command is cli.Cli
+Drawing is cli.Cli { out as "-o --out OUT" }
 Twisting is cli.Cli { input as "IN", twists as "TWIST", out as "-o --out OUT" }
 
 // Each case holds the message for the user.
@@ -44,6 +53,8 @@ fn report(exit_code: u8, message: Str) -> u8 {
 
 fn run(command: Command) fails Failure {
   match command {
+    :portrait(drawing) =>
+      save(drawing.out.path(), Pgm.new(portrait.draw(drawing.size, drawing.seed)))
     :lock(twisting) => twist_file(twisting, safe.lock)
     :unlock(twisting) => twist_file(twisting, safe.unlock)
   }

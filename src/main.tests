@@ -63,3 +63,12 @@ test "two commands at once act as if one ran after the other" (
 ) with scenarios {
   with_tool(() => check_concurrent(first.arguments, second.arguments))
 }
+
+test "a portrait is saved at the size that was asked for" with scenarios {
+  with_tool(() => {
+    expect run_command("portrait -o face --size 20 --seed -3") == CommandResult {}
+    saved = pgm.decode(scenarios.read_file_bytes("face") else panic("nothing was saved"))
+    expect saved.picture == portrait.draw(20, -3)
+    expect run_command("portrait -o face --size {each(0, 65_536)}").exit_code == 2
+  })
+}
