@@ -2,11 +2,16 @@
 import cli
 import io
 import system
+import terminal
+import unix { Terminal }
 import ./combination
 import ./pgm { Pgm }
 import ./picture { Picture, Side }
 import ./portrait
+import ./preview
 import ./safe { Twist }
+
+const size_without_terminal = 72
 
 // A toy safe that scrambles a picture by twisting its rings.
 // A twist such as C+30 turns ring C clockwise by 30 degrees. The rings go from A at the centre to L
@@ -15,6 +20,7 @@ type Command =
   | portrait(Drawing)  // draw a made-up portrait
   | lock(Twisting)     // twist a picture's rings
   | unlock(Twisting)   // undo the same combination, last twist first
+  | show(Showing)      // preview a picture in the terminal
 
 data Drawing {
   out: cli.File,      // where to save it, as a PGM picture
@@ -28,9 +34,15 @@ data Twisting {
   out: cli.File,       // where to save the result
 }
 
+data Showing {
+  input: cli.File,  // a PGM picture
+  size: Side?,      // the most columns to use (default: what fits the terminal)
+}
+
 Command is cli.Cli
 Drawing is cli.Cli { out as "-o --out OUT" }
 Twisting is cli.Cli { input as "IN", twists as "TWIST", out as "-o --out OUT" }
+Showing is cli.Cli { input as "IN" }
 
 // Each case holds the message for the user.
 type Failure = bad_input(Text) | write_failed(Text)
@@ -57,6 +69,7 @@ fn run(command: Command) fails Failure {
       save(drawing.out.path(), Pgm.new(portrait.draw(drawing.size, drawing.seed)))
     :lock(twisting) => twist_file(twisting, safe.lock)
     :unlock(twisting) => twist_file(twisting, safe.unlock)
+    :show(showing) => show(showing)
   }
 }
 
@@ -71,6 +84,21 @@ fn twist_file(twisting: Twisting, change: fn(edit Picture, [Twist])) fails Failu
   var file = load(twisting.input)
   change(edit file.picture, twists)
   save(output, file)
+}
+
+fn show(showing: Showing) fails Failure {
+  file = load(showing.input)
+  size = showing.size else size_to_fit_terminal()
+  palette = terminal.palette(:output)
+  io.with_stdout(add => preview.write(file.picture, size, palette, add)) catch e {
+    fail :write_failed("{e}")
+  }
+}
+
+// Leaves a row for the rings' letters, and one for the prompt.
+fn size_to_fit_terminal() -> Side {
+  :ok(columns, rows) = Terminal.size(:output) else return size_without_terminal
+  Side.of(min(columns, 2 * (rows - 2))) else size_without_terminal
 }
 
 fn load(source: cli.File) -> Pgm fails Failure {

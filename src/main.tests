@@ -72,3 +72,14 @@ test "a portrait is saved at the size that was asked for" with scenarios {
     expect run_command("portrait -o face --size {each(0, 65_536)}").exit_code == 2
   })
 }
+
+test "a preview is plain text in a pipe, and fits a terminal" with scenarios {
+  with_tool(() => {
+    expect run_command("show in") == CommandResult { stdout: "---\n===\nIAI\n" }
+    expect run_command("portrait -o face --size 100") == CommandResult {}
+    expect run_command("show face").stdout.lines().size == 37
+    expect run_command("show face --size 10").stdout.lines().size == 6
+    expect run_command("TERM=xterm-256color show face", has_terminal: true).stdout.count("▀")
+      == 44 * 22
+  })
+}

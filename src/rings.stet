@@ -9,6 +9,8 @@ pub const ring_count = 12
 // Rings are numbered from the centre outwards.
 pub type Ring = Int where 0 <= it < ring_count
 
+pub fn letter(ring: Ring) -> Char { Char(u8('A' + ring)) }
+
 // The square of a distance from the centre. Comparing squares keeps the rings' edges exact.
 type Square = Int where 0 <= it <= 1 << 32
 
