@@ -10,6 +10,7 @@ import ./picture { Picture, Side }
 import ./portrait
 import ./preview
 import ./safe { Twist }
+import ./seal
 
 const size_without_terminal = 72
 
@@ -55,25 +56,28 @@ fn main() -> u8 {
       :write_failed(message) => report(3, message)
     }
   }
-
-  0
 }
 
 fn report(exit_code: u8, message: Str) -> u8 {
   io.report(exit_code, "ringsafe: {system.unquoted_line(message)}")
 }
 
-fn run(command: Command) fails Failure {
+// Returns the exit code.
+fn run(command: Command) -> u8 fails Failure {
   match command {
-    :portrait(drawing) =>
-      save(drawing.out.path(), Pgm.new(portrait.draw(drawing.size, drawing.seed)))
-    :lock(twisting) => twist_file(twisting, safe.lock)
-    :unlock(twisting) => twist_file(twisting, safe.unlock)
+    :portrait(drawing) => {
+      save(drawing.out.path(), seal.sealed(portrait.draw(drawing.size, drawing.seed)))
+    }
+    :lock(twisting) => _ = twist_file(twisting, safe.lock)
+    :unlock(twisting) => return announce(seal.check(twist_file(twisting, safe.unlock)))
     :show(showing) => show(showing)
   }
+
+  0
 }
 
-fn twist_file(twisting: Twisting, change: fn(edit Picture, [Twist])) fails Failure {
+// Returns what it saved.
+fn twist_file(twisting: Twisting, change: fn(edit Picture, [Twist])) -> Pgm fails Failure {
   twists = combination.parse(twisting.twists.join(" ")) catch e { fail :bad_input("{e}") }
   (input, output) = (twisting.input.path(), twisting.out.path())
 
@@ -84,6 +88,16 @@ fn twist_file(twisting: Twisting, change: fn(edit Picture, [Twist])) fails Failu
   var file = load(twisting.input)
   change(edit file.picture, twists)
   save(output, file)
+  file
+}
+
+// This goes to standard error, since the picture may have gone to standard output.
+fn announce(verdict: seal.Verdict) -> u8 {
+  match verdict {
+    :opened => io.report(0, "Click! The safe is open.")
+    :still_locked => io.report(1, "The safe is still locked. Your attempt has been saved.")
+    :unsealed => 0
+  }
 }
 
 fn show(showing: Showing) fails Failure {

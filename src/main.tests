@@ -83,3 +83,20 @@ test "a preview is plain text in a pipe, and fits a terminal" with scenarios {
       == 44 * 22
   })
 }
+
+test "only the right combination opens a portrait, even a twist at a time" with scenarios {
+  opened = CommandResult { stderr: "Click! The safe is open.\n" }
+  still_locked = CommandResult {
+    exit_code: 1,
+    stderr: "The safe is still locked. Your attempt has been saved.\n",
+  }
+
+  with_tool(() => {
+    expect run_command("portrait -o face --size 48") == CommandResult {}
+    expect run_command("lock face -o locked H+40 H-17") == CommandResult {}
+    expect run_command("unlock locked -o guess H-17 H+40") == still_locked
+    expect run_command("unlock locked -o half H-17") == still_locked
+    expect run_command("unlock half -o back H+40") == opened
+    expect scenarios.read_file_bytes("back") == scenarios.read_file_bytes("face")
+  })
+}

@@ -23,8 +23,10 @@ pub table Damage | message: Str {
 const blanks = ascii_set(" \t\r\n")
 const digits = ascii_set("0123456789")
 
-pub fn Pgm.new(take picture: Picture) -> Pgm {
-  header = "P5\n{picture.frame.width} {picture.frame.height}\n255\n"
+pub fn Pgm.new(take picture: Picture, comment: Str) -> Pgm {
+  require not comment.has('\n'), not comment.has('\r')
+
+  header = "P5\n# {comment}\n{picture.frame.width} {picture.frame.height}\n255\n"
   Pgm { header: header.into_bytes(), picture }
 }
 
