@@ -20,7 +20,11 @@ pub fn Frame.has(self, point: Point) -> Bool { point.x < @width and point.y < @h
 pub fn Frame.centre(self) -> Point { Point { x: @width / 2, y: @height / 2 } }
 
 // Where a point is in a picture's list of pixels.
-pub fn Frame.index(self, point: Point) -> Size { point.y * @width + point.x }
+pub fn Frame.index(self, point: Point) -> Size {
+  claim if @has(point) { result < @area() }
+
+  point.y * @width + point.x
+}
 
 // The pixels go row by row from the top, and run from 0 for black to 255 for white.
 pub data Picture { frame: Frame, pixels: List<u8> } where pixels.size == frame.area()

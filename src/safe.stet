@@ -35,6 +35,9 @@ fn apply(edit picture: Picture, twist: Twist, edit spare: Picture) {
 }
 
 fn draw_row(source: Picture, band: Band, backwards: Shears, y: Coordinate, edit row: [u8]) {
+  proved require band.frame == source.frame and backwards.frame == source.frame
+  proved require y < source.frame.height and row.size == source.frame.width
+
   start = source.frame.index(Point { x: 0, y })
   row.copy_from(source.pixels[start..start + row.size])
   (left, right) = band.runs(y)
@@ -50,6 +53,9 @@ fn draw_row(source: Picture, band: Band, backwards: Shears, y: Coordinate, edit 
 // No two walks cross, so all of a twist's walks together take at most one step for each pixel of
 // the picture.
 inline fn walk(band: Band, shears: Shears, start: Point) -> Point {
+  proved require shears.frame == band.frame and band.frame.has(start)
+  claim band.frame.has(result)
+
   var point = shears.move(start)
   while not band.has(point) { point = shears.move(point) }
   point

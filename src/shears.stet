@@ -16,13 +16,18 @@ const one = 1 << 16
 type Slope = Int where -one <= it <= one
 type Slopes = List<Slope> where it.size == max_degrees + 1
 
-const sines: Slopes = slopes_by_degree(radians => radians.sin())
-const half_tangents: Slopes = slopes_by_degree(radians => (radians / 2.0).tan())
+const sines: Slopes = slopes_by_degree(radians => radians.sin()) else panic("too steep")
 
-fn slopes_by_degree(slope: fn(F64) -> F64) -> Slopes {
-  List.filled_by(max_degrees + 1, degrees => {
-    (slope(F64(degrees).to_radians()) * F64(one)).round().to_int(0, one) else panic("too steep")
-  })
+const half_tangents: Slopes =
+  slopes_by_degree(radians => (radians / 2.0).tan()) else panic("too steep")
+
+fn slopes_by_degree(slope: fn(F64) -> F64) -> Slopes? {
+  var slopes = List<Slope>()
+  for degrees in 0..=max_degrees {
+    slopes.push(try (slope(F64(degrees).to_radians()) * F64(one)).round().to_int(0, one))
+  }
+
+  Slopes.of(slopes)
 }
 
 fn row_slope(angle: Angle) -> Slope {
@@ -40,31 +45,101 @@ fn slide(slope: Slope, line: Coordinate, count: Side) -> Int {
   if exact < 0 { -((one / 2 - exact) / one) } else { (one / 2 + exact) / one }
 }
 
-// The three shears for one angle. The slides are worked out once, and already wrapped, so that
-// moving a point needs no multiplication or division.
-pub type Shears { frame: Frame, row_slides: List<u16>, column_slides: List<u16> }
+// Where the three shears take a point. `Shears.move` is the fast version.
+pub spec fn sheared(frame: Frame, angle: Angle, point: Point) -> Point {
+  opaque
+
+  claim frame.has(result)
+
+  x = slid(point.x, slide(row_slope(angle), point.y, frame.height), frame.width)
+  y = slid(point.y, slide(column_slope(angle), x, frame.width), frame.height)
+  Point { x: slid(x, slide(row_slope(angle), y, frame.height), frame.width), y }
+}
+
+spec fn slid(at: Int, distance: Int, length: Side) -> Int {
+  claim 0 <= result < length
+
+  (at + distance).floor_mod(length)
+}
+
+pub proof fn opposite_angle_goes_back(frame: Frame, angle: Angle, point: Point) {
+  require frame.has(point)
+
+  claim sheared(frame, -angle, sheared(frame, angle, point)) == point
+
+  first = slide(row_slope(angle), point.y, frame.height)
+  x = slid(point.x, first, frame.width)
+  second = slide(column_slope(angle), x, frame.width)
+  y = slid(point.y, second, frame.height)
+  third = slide(row_slope(angle), y, frame.height)
+  opposite_slides(angle, y, frame.height)
+  slides_back(x, third, frame.width)
+  opposite_slides(angle, x, frame.width)
+  slides_back(point.y, second, frame.height)
+  opposite_slides(angle, point.y, frame.height)
+  slides_back(point.x, first, frame.width)
+}
+
+proof fn opposite_slides(angle: Angle, line: Coordinate, count: Side) {
+  claim slide(row_slope(-angle), line, count) == -slide(row_slope(angle), line, count)
+  claim slide(column_slope(-angle), line, count) == -slide(column_slope(angle), line, count)
+}
+
+proof fn slides_back(at: Int, distance: Int, length: Side) {
+  require 0 <= at < length
+
+  claim slid(slid(at, distance, length), -distance, length) == at
+}
+
+// The three shears for one angle.
+pub type Shears {
+  pub readonly frame: Frame,
+  pub readonly angle: Angle,
+  rows: List<u16>,
+  columns: List<u16>,
+}
+  claim are_slides(@rows, row_slope(@angle), @frame.height, @frame.width)
+  claim are_slides(@columns, column_slope(@angle), @frame.width, @frame.height)
 
 pub fn Shears.new(frame: Frame, angle: Angle) -> Shears {
+  claim result.frame == frame and result.angle == angle
+
   Shears {
     frame,
-    row_slides: wrapped_slides(row_slope(angle), frame.height, frame.width),
-    column_slides: wrapped_slides(column_slope(angle), frame.width, frame.height),
+    angle,
+    rows: wrapped_slides(row_slope(angle), frame.height, frame.width),
+    columns: wrapped_slides(column_slope(angle), frame.width, frame.height),
   }
 }
 
-// The slide of each of `count` lines that are `length` pixels long.
+// The slide of each of `count` lines that are `length` pixels long. They're worked out once, and
+// already wrapped, so that moving a point needs no multiplication or division.
 fn wrapped_slides(slope: Slope, count: Side, length: Side) -> List<u16> {
+  claim are_slides(result, slope, count, length)
+
   List.filled_by(count, line => u16(slide(slope, line, count).floor_mod(length)))
 }
 
-// Returns where the three shears take a point.
-pub inline fn Shears.move(self, point: Point) -> Point {
-  x = add_around(point.x, @row_slides[point.y], @frame.width)
-  y = add_around(point.y, @column_slides[x], @frame.height)
-  Point { x: add_around(x, @row_slides[y], @frame.width), y }
+spec fn are_slides(slides: [u16], slope: Slope, count: Side, length: Side) -> Bool {
+  slides.size == count
+    and every line in 0..count { slides[line] == slide(slope, line, count).floor_mod(length) }
 }
 
-inline fn add_around(at: Coordinate, distance: u16, length: Side) -> Coordinate {
-  sum = at + distance
+pub inline fn Shears.move(self, point: Point) -> Point {
+  proved require @frame.has(point)
+  claim result == sheared(@frame, @angle, point)
+
+  x = add_around(point.x, @rows[point.y], @frame.width)
+  y = add_around(point.y, @columns[x], @frame.height)
+  Point { x: add_around(x, @rows[y], @frame.width), y }
+}
+
+inline fn add_around(at: Coordinate, wrapped: u16, length: Side) -> Coordinate {
+  proved require at < length and wrapped < length
+  claim every distance: Int {
+    if distance.floor_mod(length) == wrapped { result == slid(at, distance, length) }
+  }
+
+  sum = at + wrapped
   if sum < length { sum } else { sum - length }
 }
