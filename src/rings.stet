@@ -23,7 +23,37 @@ pub data Band { frame: Frame, inner: Square, outer: Square } where inner <= oute
 // The columns start..end of one row.
 pub data Run { start: Size, end: Size } where start <= end
 
+pub spec fn Run.has(self, x: Int) -> Bool { @start <= x < @end }
+
+// Whether a point is in a ring, where each ring is a 24th of the picture's shorter side wide.
+pub spec fn is_in_ring(frame: Frame, ring: Ring, point: Point) -> Bool {
+  opaque
+
+  is_outside(frame, ring, point) and (ring == 11 or not is_outside(frame, ring + 1, point))
+}
+
+// Whether a point is at least this many rings' widths from the centre.
+spec fn is_outside(frame: Frame, widths: Int, point: Point) -> Bool {
+  (dx, dy) = (point.x - frame.width / 2, point.y - frame.height / 2)
+  reach = widths * min(frame.width, frame.height)
+  24 * 24 * (dx * dx + dy * dy) >= reach * reach
+}
+
+pub proof fn rings_share_out_the_picture(frame: Frame, point: Point) {
+  claim any ring in 0..ring_count { is_in_ring(frame, ring, point) }
+  claim every ring in 0..ring_count {
+    every other in 0..ring {
+      not (is_in_ring(frame, ring, point) and is_in_ring(frame, other, point))
+    }
+  }
+}
+
 pub fn Band.new(frame: Frame, ring: Ring) -> Band {
+  claim result.frame == frame
+  claim every point: Point {
+    if frame.has(point) { result.has(point) == is_in_ring(frame, ring, point) }
+  }
+
   outer = if ring == ring_count - 1 { beyond_the_corners } else { inner_edge(frame, ring + 1) }
   Band { frame, inner: inner_edge(frame, ring), outer }
 }
@@ -33,14 +63,18 @@ fn inner_edge(frame: Frame, ring: Ring) -> Square {
   (diameter * diameter).ceil_div(4 * ring_count * ring_count)
 }
 
-pub fn Band.has(self, point: Point) -> Bool {
-  centre = @frame.centre()
-  (dx, dy) = (point.x - centre.x, point.y - centre.y)
-  @inner <= dx * dx + dy * dy < @outer
+pub fn Band.has(self, point: Point) -> Bool { @inner <= squared_distance(@frame, point) < @outer }
+
+fn squared_distance(frame: Frame, point: Point) -> Int {
+  (dx, dy) = (point.x - frame.centre().x, point.y - frame.centre().y)
+  dx * dx + dy * dy
 }
 
 // Returns the ring's pixels in row y: those left of its hole, and those right of it.
 pub fn Band.runs(self, y: picture.Coordinate) -> (Run, Run) {
+  claim result.0.end <= result.1.start and result.1.end <= @frame.width
+  claim every x in 0..@frame.width { (result.0.has(x) or result.1.has(x)) == @has(Point { x, y }) }
+
   disc = columns_within(@frame, @outer, y)
   hole = columns_within(@frame, @inner, y)
   (Run { start: disc.start, end: hole.start }, Run { start: hole.end, end: disc.end })
@@ -49,6 +83,11 @@ pub fn Band.runs(self, y: picture.Coordinate) -> (Run, Run) {
 // Returns the pixels of row y whose squared distance is below the limit. If there are none, the run
 // is an empty one at the centre.
 fn columns_within(frame: Frame, limit: Square, y: picture.Coordinate) -> Run {
+  claim result.start <= frame.centre().x <= result.end <= frame.width
+  claim every x in 0..frame.width {
+    result.has(x) == (squared_distance(frame, Point { x, y }) < limit)
+  }
+
   centre = frame.centre()
   room = limit - (y - centre.y) * (y - centre.y)
   if room <= 0 { return Run { start: centre.x, end: centre.x } }
