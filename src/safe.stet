@@ -2,6 +2,7 @@
 import ./picture { Coordinate, Picture, Point }
 import ./rings { Band, Ring, Run }
 import ./shears { Angle, Shears }
+import ./walks { walk }
 
 // A turn of one ring.
 pub data Twist { ring: Ring, angle: Angle }
@@ -46,17 +47,4 @@ fn draw_row(source: Picture, band: Band, backwards: Shears, y: Coordinate, edit 
       row[x] = source.pixels[source.frame.index(walk(band, backwards, Point { x, y }))]
     }
   }
-}
-
-// Sends a point of the ring through the shears until it lands in the ring again.
-//
-// No two walks cross, so all of a twist's walks together take at most one step for each pixel of
-// the picture.
-inline fn walk(band: Band, shears: Shears, start: Point) -> Point {
-  proved require shears.frame == band.frame and band.frame.has(start)
-  claim band.frame.has(result)
-
-  var point = shears.move(start)
-  while not band.has(point) { point = shears.move(point) }
-  point
 }
