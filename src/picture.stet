@@ -26,5 +26,21 @@ pub fn Frame.index(self, point: Point) -> Size {
   point.y * @width + point.x
 }
 
+// The point that an index stands for.
+pub spec fn Frame.point(self, at: Int) -> Point {
+  opaque
+
+  claim @has(result)
+  claim if 0 <= at < @area() { @index(result) == at }
+
+  Point { x: at.floor_mod(@width), y: (at / @width).floor_mod(@height) }
+}
+
+pub proof fn index_is_unique(frame: Frame, point: Point) {
+  require frame.has(point)
+
+  claim frame.point(frame.index(point)) == point
+}
+
 // The pixels go row by row from the top, and run from 0 for black to 255 for white.
 pub data Picture { frame: Frame, pixels: List<u8> } where pixels.size == frame.area()

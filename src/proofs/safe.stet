@@ -1,0 +1,63 @@
+part of safe
+
+// A twist is a true shuffle: each place's pixel comes from a place of its own, in the same ring.
+pub proof fn twist_is_a_shuffle(frame: Frame, twist: Twist, at: Int) {
+  require 0 <= at < frame.area()
+
+  claim origin(frame, twist.inverse(), origin(frame, twist, at)) == at
+  claim origin(frame, twist, origin(frame, twist.inverse(), at)) == at
+  claim is_in_ring(frame, twist.ring, frame.point(origin(frame, twist, at)))
+    == is_in_ring(frame, twist.ring, frame.point(at))
+
+  origin_is_undone(frame, twist, at)
+  origin_is_undone(frame, twist.inverse(), at)
+}
+
+proof fn origin_is_undone(frame: Frame, twist: Twist, at: Int) {
+  require 0 <= at < frame.area()
+
+  claim origin(frame, twist.inverse(), origin(frame, twist, at)) == at
+  claim is_in_ring(frame, twist.ring, frame.point(origin(frame, twist, at)))
+    == is_in_ring(frame, twist.ring, frame.point(at))
+
+  if is_in_ring(frame, twist.ring, frame.point(at)) {
+    band = Band.new(frame, twist.ring)
+    walks.comes_back(band, -twist.angle, frame.point(at))
+    walks.opposite_angle_walks_back(band, -twist.angle, frame.point(at))
+    index_is_unique(frame, landing(band, -twist.angle, frame.point(at)))
+  }
+}
+
+proof fn inverse_undoes_twist(frame: Frame, pixels: [u8], twist: Twist) {
+  require pixels.size == frame.area()
+
+  claim twisted(frame, twisted(frame, pixels, twist), twist.inverse()) == pixels
+
+  prove every at in 0..pixels.size {
+    twisted(frame, twisted(frame, pixels, twist), twist.inverse())[at] == pixels[at]
+  } by {
+    twist_is_a_shuffle(frame, twist, at)
+  }
+}
+
+pub proof fn unlocking_undoes_locking(frame: Frame, pixels: [u8], twists: [Twist]) {
+  require pixels.size == frame.area()
+
+  claim after_unlocking(frame, after_locking(frame, pixels, twists), twists) == pixels
+
+  unlocks_back_to(frame, pixels, twists, 0)
+}
+
+// Undoing the twists from `kept` on leaves just the ones before it.
+proof fn unlocks_back_to(frame: Frame, pixels: [u8], twists: [Twist], kept: Int) {
+  require pixels.size == frame.area(), 0 <= kept <= twists.size
+  decreases twists.size - kept
+
+  claim after_unlocking(frame, after_locking(frame, pixels, twists), twists[kept..])
+    == after_locking(frame, pixels, twists[..kept])
+
+  if kept < twists.size {
+    unlocks_back_to(frame, pixels, twists, kept + 1)
+    inverse_undoes_twist(frame, after_locking(frame, pixels, twists[..kept]), twists[kept])
+  }
+}
