@@ -43,9 +43,20 @@ pub spec fn after_unlocking(frame: Frame, pixels: [u8], twists: [Twist]) -> [u8]
   twisted(frame, after_unlocking(frame, pixels, twists[1..]), first.inverse())
 }
 
+// Every grey is there as often as it was, and a pixel only changes if its ring is twisted.
+pub spec fn does_no_harm(frame: Frame, was: [u8], now: [u8], twists: [Twist]) -> Bool {
+  now.size == was.size and is_permutation(now, was) and every at in 0..was.size {
+    now[at] == was[at] or any twist in twists { is_in_ring(frame, twist.ring, frame.point(at)) }
+  }
+}
+
 pub fn lock(edit picture: Picture, twists: [Twist]) {
   claim picture.frame == old picture.frame
   claim picture.pixels == after_locking(picture.frame, old picture.pixels, twists)
+  claim does_no_harm(picture.frame, old picture.pixels, picture.pixels, twists) by {
+    locking_does_no_harm(picture.frame, old picture.pixels, twists)
+  }
+
   claim terminates
 
   var spare = copy picture
@@ -60,6 +71,10 @@ pub fn lock(edit picture: Picture, twists: [Twist]) {
 pub fn unlock(edit picture: Picture, twists: [Twist]) {
   claim picture.frame == old picture.frame
   claim picture.pixels == after_unlocking(picture.frame, old picture.pixels, twists)
+  claim does_no_harm(picture.frame, old picture.pixels, picture.pixels, twists) by {
+    unlocking_does_no_harm(picture.frame, old picture.pixels, twists)
+  }
+
   claim terminates
 
   var spare = copy picture

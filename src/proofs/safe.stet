@@ -61,3 +61,60 @@ proof fn unlocks_back_to(frame: Frame, pixels: [u8], twists: [Twist], kept: Int)
     inverse_undoes_twist(frame, after_locking(frame, pixels, twists[..kept]), twists[kept])
   }
 }
+
+proof fn twist_keeps_every_pixel(frame: Frame, pixels: [u8], twist: Twist) {
+  require pixels.size == frame.area()
+
+  claim is_permutation(twisted(frame, pixels, twist), pixels)
+
+  places = range_list(0, pixels.size)
+  origins = places.map(at => origin(frame, twist, at))
+  prove every at in 0..pixels.size {
+    origins[origin(frame, twist.inverse(), at)] == at
+      and origin(frame, twist.inverse(), origins[at]) == at
+  } by {
+    twist_is_a_shuffle(frame, twist, at)
+  }
+
+  prove origins.all_distinct(at => at)
+  prove every at in places { origins.has(at) }
+  prove every at in origins + places { origins.count_of(at) == places.count_of(at) } by {
+    occurs_once(origins, at)
+    occurs_once(places, at)
+  }
+
+  permutation_map(origins, places, at => pixels.get(at) else 0)
+  prove origins.map(at => pixels.get(at) else 0) == twisted(frame, pixels, twist)
+  prove places.map(at => pixels.get(at) else 0) == pixels
+}
+
+proof fn occurs_once(items: [Int], item: Int) {
+  require items.all_distinct(each_item => each_item)
+
+  claim items.count_of(item) == if items.has(item) { 1 } else { 0 }
+
+  if items.size > 0 { occurs_once(items[..items.size - 1], item) }
+}
+
+proof fn locking_does_no_harm(frame: Frame, pixels: [u8], twists: [Twist]) {
+  require pixels.size == frame.area()
+
+  claim does_no_harm(frame, pixels, after_locking(frame, pixels, twists), twists)
+
+  if twists.last() is some(last) {
+    earlier = twists[..twists.size - 1]
+    locking_does_no_harm(frame, pixels, earlier)
+    twist_keeps_every_pixel(frame, after_locking(frame, pixels, earlier), last)
+  }
+}
+
+proof fn unlocking_does_no_harm(frame: Frame, pixels: [u8], twists: [Twist]) {
+  require pixels.size == frame.area()
+
+  claim does_no_harm(frame, pixels, after_unlocking(frame, pixels, twists), twists)
+
+  if twists.first() is some(first) {
+    unlocking_does_no_harm(frame, pixels, twists[1..])
+    twist_keeps_every_pixel(frame, after_unlocking(frame, pixels, twists[1..]), first.inverse())
+  }
+}
