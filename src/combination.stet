@@ -2,8 +2,6 @@
 //
 // A twist is its ring's letter, from A at the centre to L at the edge, then + for clockwise or -
 // for anticlockwise, and then the degrees.
-must not panic
-
 import ./rings { Ring }
 import ./safe { Twist }
 import ./shears { max_degrees }

@@ -1,4 +1,8 @@
 // The command line, and all of the program's input and output.
+
+// This covers every module, so no file or argument can crash the program.
+must not panic
+
 import cli
 import io
 import system
@@ -112,7 +116,8 @@ fn show(showing: Showing) fails Failure {
 // Leaves a row for the rings' letters, and one for the prompt.
 fn size_to_fit_terminal() -> Side {
   :ok(columns, rows) = Terminal.size(:output) else return size_without_terminal
-  Side.of(min(columns, 2 * (rows - 2))) else size_without_terminal
+  height = Side.of(rows) else return size_without_terminal
+  Side.of(min(columns, 2 * (height - 2))) else size_without_terminal
 }
 
 fn load(source: cli.File) -> Pgm fails Failure {

@@ -3,9 +3,6 @@
 // A file is "P5", its width, its height and 255, with blanks or # comments between them. One more
 // blank follows, and then a byte for each pixel.
 
-// Files come from outside, so none of them may crash the reader.
-must not panic
-
 import ./picture { Frame, Picture, Side }
 
 // The header is kept as it was read, so that unlocking restores the whole file byte for byte.
@@ -38,6 +35,8 @@ pub fn Pgm.write<E>(self, add: fn([u8]) fails E) {
 
 // Takes the file's bytes, so that the pixels can stay in the same memory.
 pub fn decode(take bytes: List<u8>) -> Pgm fails Damage {
+  claim if succeeds { result.header + result.picture.pixels == old bytes }
+
   (frame, header_size) = read_header(bytes)
   if bytes.size - header_size < frame.area() { fail :too_short }
   if bytes.size - header_size > frame.area() { fail :too_long }

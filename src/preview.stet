@@ -1,6 +1,6 @@
 // Shows a picture in a terminal, with a line below it that names the rings across its middle.
 import colors { ColorSupport }
-import ./picture { Frame, Picture, Point, Side }
+import ./picture { Coordinate, Frame, Picture, Point, Side }
 import ./rings { Band }
 
 // From dark to light, for a terminal with a dark background.
@@ -13,8 +13,13 @@ pub fn write<E>(picture: Picture, size: Side, palette: ColorSupport, add: fn([u8
   for y in 0..dots.height by 2 {
     var line = ""
     for x in 0..dots.width {
-      upper = average(picture, dots, x, y)
-      lower = if y + 1 < dots.height { average(picture, dots, x, y + 1) } else { upper }
+      upper = average(picture, dots, Point { x, y })
+      lower = if y + 1 < dots.height {
+        average(picture, dots, Point { x, y: y + 1 })
+      } else {
+        upper
+      }
+
       add_character(edit line, upper, lower, palette)
     }
 
@@ -35,16 +40,31 @@ fn fit(frame: Frame, size: Side) -> Frame {
 }
 
 // The mean grey of the pixels that one dot stands for.
-fn average(picture: Picture, dots: Frame, x: Int, y: Int) -> u8 {
-  Frame { width, height } = picture.frame
-  (left, right) = (x * width / dots.width, (x + 1) * width / dots.width)
-  (top, bottom) = (y * height / dots.height, (y + 1) * height / dots.height)
-  var total = 0
+fn average(picture: Picture, dots: Frame, dot: Point) -> u8 {
+  proved require dots.has(dot)
+  proved require dots.width <= picture.frame.width and dots.height <= picture.frame.height
+
+  width = picture.frame.width
+  (left, right) = share(dot.x, dots.width, width)
+  (top, bottom) = share(dot.y, dots.height, picture.frame.height)
+  var total = 0, count = 0
   for row in top..bottom {
-    for grey in picture.pixels[row * width + left..row * width + right] { total += grey }
+    invariant 0 <= total <= 255 * count and row - top <= count <= (row - top) * width
+
+    greys = picture.pixels[row * width + left..row * width + right]
+    total += greys.sum(grey => Int(grey))
+    count += greys.size
   }
 
-  u8(total / ((right - left) * (bottom - top)))
+  u8(total / count)
+}
+
+// Along one side, where a dot's pixels start and end.
+fn share(dot: Coordinate, dots: Side, pixels: Side) -> (Size, Size) {
+  proved require dot < dots <= pixels
+  claim result.0 < result.1 <= pixels
+
+  (dot * pixels / dots, (dot + 1) * pixels / dots)
 }
 
 fn add_character(edit line: Text, upper: u8, lower: u8, palette: ColorSupport) {
