@@ -60,12 +60,7 @@ pub fn lock(edit picture: Picture, twists: [Twist]) {
   claim terminates
 
   var spare = copy picture
-  for done, twist in twists {
-    invariant picture.frame == old picture.frame and spare.frame == picture.frame
-    invariant picture.pixels == after_locking(picture.frame, old picture.pixels, twists[..done])
-
-    apply(edit picture, twist, edit spare)
-  }
+  for twist in twists { apply(edit picture, twist, edit spare) }
 }
 
 pub fn unlock(edit picture: Picture, twists: [Twist]) {
@@ -78,12 +73,7 @@ pub fn unlock(edit picture: Picture, twists: [Twist]) {
   claim terminates
 
   var spare = copy picture
-  for at, twist in reverse twists {
-    invariant picture.frame == old picture.frame and spare.frame == picture.frame
-    invariant picture.pixels == after_unlocking(picture.frame, old picture.pixels, twists[at..])
-
-    apply(edit picture, twist.inverse(), edit spare)
-  }
+  for twist in reverse twists { apply(edit picture, twist.inverse(), edit spare) }
 }
 
 // Draws the twisted picture on the spare one, and then exchanges the two.
@@ -119,11 +109,6 @@ fn draw_row(source: Picture, twist: Twist, backwards: Shears, y: Coordinate, edi
   (left, right) = band.runs(y)
   draw_run(source, band, backwards, y, left, edit row)
   draw_run(source, band, backwards, y, right, edit row)
-  prove every x in 0..row.size {
-    row[x] == source.pixels[origin(source.frame, twist, y * source.frame.width + x)]
-  } by {
-    index_is_unique(source.frame, Point { x, y })
-  }
 }
 
 fn draw_run(

@@ -72,10 +72,16 @@ pub proof fn opposite_angle_goes_back(frame: Frame, angle: Angle, point: Point) 
   second = slide(column_slope(angle), x, frame.width)
   y = slid(point.y, second, frame.height)
   third = slide(row_slope(angle), y, frame.height)
+
+  // The opposite angle's first shear undoes the third.
   opposite_slides(angle, y, frame.height)
   slides_back(x, third, frame.width)
+
+  // Its second undoes the second.
   opposite_slides(angle, x, frame.width)
   slides_back(point.y, second, frame.height)
+
+  // And its third undoes the first.
   opposite_slides(angle, point.y, frame.height)
   slides_back(point.x, first, frame.width)
 }

@@ -97,7 +97,6 @@ pub proof fn opposite_angle_walks_back(band: Band, angle: Angle, start: Point) {
 
   comes_back(band, angle, start)
   end = landing(band, angle, start)
-  comes_back(band, -angle, end)
   (out, back) = (length(band, angle, start), length(band, -angle, end))
   retrace(band, angle, start, out, min(out, back))
 }

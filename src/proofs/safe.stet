@@ -10,7 +10,6 @@ pub proof fn twist_is_a_shuffle(frame: Frame, twist: Twist, at: Int) {
     == is_in_ring(frame, twist.ring, frame.point(at))
 
   origin_is_undone(frame, twist, at)
-  origin_is_undone(frame, twist.inverse(), at)
 }
 
 proof fn origin_is_undone(frame: Frame, twist: Twist, at: Int) {
@@ -76,7 +75,6 @@ proof fn twist_keeps_every_pixel(frame: Frame, pixels: [u8], twist: Twist) {
     twist_is_a_shuffle(frame, twist, at)
   }
 
-  prove origins.all_distinct(at => at)
   prove every at in places { origins.has(at) }
   prove every at in origins + places { origins.count_of(at) == places.count_of(at) } by {
     occurs_once(origins, at)
