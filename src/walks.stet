@@ -3,6 +3,8 @@
 // The shears never take two points to the same place, so a walk can't join a loop that it didn't
 // start in. It gets back to its own start at the latest. For the same reason no two walks cross, so
 // all of a twist's walks together take at most one step for each pixel of the picture.
+part proofs/walks
+
 import ./picture { Point }
 import ./rings { Band }
 import ./shears { Angle, Shears, opposite_angle_goes_back, sheared }
@@ -61,55 +63,4 @@ spec fn first_inside(band: Band, angle: Angle, start: Point, steps: Int) -> Int 
 
   if steps >= band.frame.area() or band.has(after(band, angle, start, steps)) { return steps }
   first_inside(band, angle, start, steps + 1)
-}
-
-pub proof fn comes_back(band: Band, angle: Angle, start: Point) {
-  require band.frame.has(start), band.has(start)
-
-  claim band.has(landing(band, angle, start))
-
-  if not band.has(landing(band, angle, start)) {
-    // The walk would have visited more different places than the picture has.
-    visits = range_list(0, band.frame.area() + 1)
-    prove every later in 0..visits.size {
-      every earlier in 0..later {
-        band.frame.index(after(band, angle, start, earlier))
-          != band.frame.index(after(band, angle, start, later))
-      }
-    } by {
-      retrace(band, angle, start, earlier, earlier)
-      retrace(band, angle, start, later, earlier)
-    }
-
-    pigeonhole_in_range(
-      visits,
-      steps => band.frame.index(after(band, angle, start, steps)),
-      0,
-      band.frame.area(),
-    )
-  }
-}
-
-pub proof fn opposite_angle_walks_back(band: Band, angle: Angle, start: Point) {
-  require band.frame.has(start), band.has(start)
-
-  claim landing(band, -angle, landing(band, angle, start)) == start
-
-  comes_back(band, angle, start)
-  end = landing(band, angle, start)
-  (out, back) = (length(band, angle, start), length(band, -angle, end))
-  retrace(band, angle, start, out, min(out, back))
-}
-
-// The opposite angle visits the same places, in reverse order.
-proof fn retrace(band: Band, angle: Angle, start: Point, out: Int, back: Int) {
-  require band.frame.has(start), 0 <= back <= out
-
-  claim after(band, -angle, after(band, angle, start, out), back)
-    == after(band, angle, start, out - back)
-
-  if back > 0 {
-    retrace(band, angle, start, out, back - 1)
-    opposite_angle_goes_back(band.frame, angle, after(band, angle, start, out - back))
-  }
 }
