@@ -13,3 +13,19 @@ None.
 5. A mistyped combination, a damaged picture or a failed save never spoils a file that I have.
 6. A few dozen twists of a million pixels take no more than a second or two, and only a couple of
    copies of the picture.
+
+## Other rules
+- The rings turn around the pixel at half the width and half the height, rounded down and counted
+  from 0. A slide of exactly half a pixel rounds away from zero. Changing either, the rings or the
+  slopes would stop saved puzzles from unlocking.
+- `lock` and `unlock` refuse to save over their input. Any other file named by `--out` is replaced.
+- They copy the input's header as it is, comments and all. The combination is never saved.
+- A PGM file with anything after its pixels, such as a second picture, is refused.
+- A ring's letter can be in either case. An empty combination and an angle of 0 are refused.
+- A very small angle may move nothing in a ring that's only a few pixels across.
+- The verdict compares with the portrait as it was drawn. So one that was retouched in an editor
+  that keeps comments is "still locked" even when it has been restored.
+- The verdict goes to standard error.
+- Without `--seed`, the sitter is always the same.
+- `show` never enlarges a picture. It fits the terminal, or else 72 columns, and uses characters for
+  shades if it can't use at least 256 colors.
