@@ -13,9 +13,9 @@ pub const max_degrees = 90
 pub type Angle = Int where -max_degrees <= it <= max_degrees
 
 // Slopes are in fixed point, so that a picture locked on one machine unlocks on any other.
-const one = 1 << 16
+pub const one = 1 << 16
 
-type Slope = Int where -one <= it <= one
+pub type Slope = Int where -one <= it <= one
 type Slopes = List<Slope> where it.size == max_degrees + 1
 
 const sines: Slopes = slopes_by_degree(radians => radians.sin()) else panic("too steep")
@@ -32,17 +32,17 @@ fn slopes_by_degree(slope: fn(F64) -> F64) -> Slopes? {
   Slopes.of(slopes)
 }
 
-fn row_slope(angle: Angle) -> Slope {
+pub fn row_slope(angle: Angle) -> Slope {
   if angle < 0 { half_tangents[-angle] } else { -half_tangents[angle] }
 }
 
-fn column_slope(angle: Angle) -> Slope {
+pub fn column_slope(angle: Angle) -> Slope {
   if angle < 0 { -sines[-angle] } else { sines[angle] }
 }
 
 // How far a shear slides line number `line` of `count`. Halves round away from zero, so that the
 // opposite slope slides it back by exactly as much.
-fn slide(slope: Slope, line: Coordinate, count: Side) -> Int {
+pub fn slide(slope: Slope, line: Coordinate, count: Side) -> Int {
   exact = slope * (line - count / 2)
   if exact < 0 { -((one / 2 - exact) / one) } else { (one / 2 + exact) / one }
 }
