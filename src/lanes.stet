@@ -33,17 +33,16 @@ pub inline fn pack(x: u16, y: u16) -> Packed { (u32(y) << 16) | u32(x) }
 pub inline fn column_of(point: Packed) -> u32 { point & 0xffff }
 pub inline fn row_of(point: Packed) -> u32 { point >> 16 }
 
-// A point whose coordinates have the bias added.
-pub data Biased<T> { x: T, y: T }
+pub inline fn biased<T: Lane>(coordinate: u32) -> T {
+  require coordinate <= 0xffff
 
-pub inline fn biased<T: Lane>(point: Packed) -> Biased<T> {
-  Biased { x: T(i32(column_of(point))) + T.bias(), y: T(i32(row_of(point))) + T.bias() }
+  T(i32(coordinate)) + T.bias()
 }
 
 // The low bits of a biased coordinate are the coordinate itself.
-pub inline fn packed<T: Lane>(x: T, y: T) -> Packed {
-  ((y.low_bits() & 0xffff) << 16) | (x.low_bits() & 0xffff)
-}
+pub inline fn unbiased<T: Lane>(at: T) -> u32 { at.low_bits() & 0xffff }
+
+pub inline fn packed<T: Lane>(x: T, y: T) -> Packed { (unbiased(y) << 16) | unbiased(x) }
 
 // The slopes of one angle's shears.
 pub data Slopes { row: F64, column: F64 }
@@ -109,10 +108,10 @@ pub inline fn Torus.slide_down(self, x: T, y: T, slope: T) -> T {
 }
 
 // Sends a point through all three shears.
-pub inline fn Torus.move(self, from: Biased<T>, row: T, column: T) -> Biased<T> {
-  x = @across.wrap(@slide_across(from.x, from.y, row))
-  y = @down.wrap(@slide_down(x, from.y, column))
-  Biased { x: @across.wrap(@slide_across(x, y, row)), y }
+pub inline fn Torus.move(self, x: T, y: T, row: T, column: T) -> (T, T) {
+  across = @across.wrap(@slide_across(x, y, row))
+  down = @down.wrap(@slide_down(across, y, column))
+  (@across.wrap(@slide_across(across, down, row)), down)
 }
 
 // Whether a point's squared distance from the centre is in inner..outer.
@@ -120,4 +119,21 @@ pub inline fn Torus.is_between(self, x: T, y: T, inner: T, outer: T) -> Bool {
   (dx, dy) = (@across.offset(x), @down.offset(y))
   square = dx.mul_add(dx, dy * dy)
   (inner <= square) & (square < outer)
+}
+
+// Points are moved a tile at a time. Each shear has to wait for the last, so it takes this many to
+// keep a processor's vector units busy.
+pub const tile_width = 16
+pub const tile_height = 4
+pub const tile_size = tile_width * tile_height
+
+pub type Grid<T> = [[T; tile_width]; tile_height]
+
+pub inline fn grid<T: Plain>(item: T) -> Grid<T> { [[item; tile_width]; tile_height] }
+
+// Calls `f` with the row and column of each lane of a tile.
+pub inline fn each_lane(f: fn(Int, Int)) {
+  for r in 0..tile_height {
+    for k in 0..tile_width { f(r, k) }
+  }
 }

@@ -46,9 +46,10 @@ fn expect_plain_move<T: Lane>(frame: Frame, angle: Angle, ring: Ring, x: u16, y:
   from = Point { x: x % frame.width, y: y % frame.height }
   expected = Shears.new(frame, angle).move(from)
   (shape, slopes, band) = (torus<T>(frame), Slopes(frame, angle), Band(frame, ring))
-  to = shape.move(biased<T>(pack(u16(from.x), u16(from.y))), T(slopes.row), T(slopes.column))
-  expect packed(to.x, to.y) == pack(u16(expected.x), u16(expected.y))
-  expect shape.is_between(to.x, to.y, T(band.inner), T(band.outer)) == band.has(expected)
+  (to_x, to_y) =
+    shape.move(biased<T>(u32(from.x)), biased<T>(u32(from.y)), T(slopes.row), T(slopes.column))
+  expect packed(to_x, to_y) == pack(u16(expected.x), u16(expected.y))
+  expect shape.is_between(to_x, to_y, T(band.inner), T(band.outer)) == band.has(expected)
 }
 
 test "a point moves as in whole numbers" (frame: Frame, angle: Angle, ring: Ring, x: u16, y: u16) {

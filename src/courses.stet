@@ -1,0 +1,57 @@
+// Groups twists by ring, so that one pass over a picture can make several twists of every ring.
+//
+// Each place fetches its pixel, by going through its ring's twists backwards, last one first. That
+// route is the ring's *course*, and each twist is a *leg* of it.
+import arrays
+import ./lanes { Slopes }
+import ./picture { Frame }
+import ./rings { Band, Ring, ring_count }
+import ./safe { Twist }
+import ./shears { Angle }
+
+// Every leg adds strays that have to be remembered, so a longer course would take more memory.
+pub const max_legs = 4
+
+// `wraps` is false if the shears can't take any pixel of the ring over the picture's edge.
+pub data Leg { angle: Angle, slopes: Slopes, wraps: Bool }
+
+pub type Legs = List<Leg> where it.size <= max_legs
+pub data Course { band: Band, legs: Legs }
+
+// The twists of one pass, with a course for each ring.
+pub data Round { frame: Frame, courses: [Course; ring_count] }
+
+// Twists of different rings don't affect each other, so each goes in the first round where its ring
+// has room. There's always at least one round.
+pub fn rounds(frame: Frame, twists: [Twist]) -> List<Round> {
+  var found: List<Round> = [Round.new(frame)], current = [Size(0); ring_count]
+  for twist in twists {
+    if found[current[twist.ring]].courses[twist.ring].legs.size == max_legs {
+      current[twist.ring] += 1
+      if current[twist.ring] == found.size { found.push(Round.new(frame)) }
+    }
+
+    edit course = found[current[twist.ring]].courses[twist.ring]
+    course.legs.insert(0, Leg.new(course.band, -twist.angle))
+  }
+
+  found
+}
+
+fn Round.new(frame: Frame) -> Round {
+  Round { frame, courses: arrays.filled_by(ring => Course { band: Band(frame, ring), legs: [] }) }
+}
+
+fn Leg.new(band: Band, angle: Angle) -> Leg {
+  slopes = Slopes(band.frame, angle)
+
+  // The first shear stretches the ring sideways, and the other two bring it back to a circle.
+  radius = F64(band.outer).sqrt() + F64(max_drift)
+  across = radius * (1.0 + slopes.row * slopes.row).sqrt()
+  wraps = across > F64((band.frame.width - 1) / 2) or radius > F64((band.frame.height - 1) / 2)
+  Leg { angle, slopes, wraps }
+}
+
+// Shears that don't wrap change a pixel's distance from the centre by less than this. Rounding the
+// three slides can add 1.71 pixels, and rounding the slopes 0.8 in the largest picture.
+pub const max_drift = 3

@@ -1,0 +1,188 @@
+// Draws a *slab*, which is some rows of a twisted picture, as if no pixel ever left its ring.
+//
+// That's true of nearly all of them, and needs no tests or walks, so it's done many pixels at a
+// time. The others are wrong until they're patched.
+import ./courses { Course, Leg, Round }
+import ./lanes { Lane, each_lane, tile_height, tile_width }
+import ./picture { Coordinate, Frame, Picture }
+import ./rings { Run }
+
+// A row's pixels may come from as many different rows. Going down the slab in windows this wide
+// uses each of those while it's still in the cache.
+const window_width = 128
+
+// So many strips are traced back before their pixels are fetched.
+const batch_size = 256
+
+// Some of a ring's pixels, side by side in one row.
+data Stretch { y: Coordinate, run: Run }
+
+// A piece of a stretch that fills one row of a tile, unless the whole stretch is shorter.
+data Strip { x: u16, y: u16, size: u32 }
+
+// Where the pixels of one strip come from.
+type Origins = [u32; tile_width]
+
+type Batch { strips: [Strip; batch_size], origins: [Origins; batch_size], count: Size = 0 }
+  where count <= batch_size
+
+// Draws the rows from `top` down.
+pub fn draw(source: Picture, round: Round, top: Coordinate, edit slab: [u8]) {
+  var batch = Batch {
+    strips: [Strip { x: 0, y: 0, size: 0 }; batch_size],
+    origins: [[0; tile_width]; batch_size],
+  }
+
+  var lefts = List<Stretch>(), rights = List<Stretch>()
+  for course in round.courses {
+    lefts.clear()
+    rights.clear()
+    for y in top..top + slab.size / source.frame.width {
+      (left, right) = course.band.runs(y)
+      if left.end == right.start {
+        add(edit lefts, y, Run { start: left.start, end: right.end })
+      } else {
+        add(edit lefts, y, left)
+        add(edit rights, y, right)
+      }
+    }
+
+    if course.legs.is_empty() {
+      copy_side(source, lefts, top, edit slab)
+      copy_side(source, rights, top, edit slab)
+    } else {
+      batch.add_side(source, course, lefts, top, edit slab)
+      batch.add_side(source, course, rights, top, edit slab)
+      batch.draw(source, course, top, edit slab)
+    }
+  }
+}
+
+fn add(edit stretches: List<Stretch>, y: Coordinate, run: Run) {
+  if run.start < run.end { stretches.push(Stretch { y, run }) }
+}
+
+fn copy_side(source: Picture, stretches: [Stretch], top: Coordinate, edit slab: [u8]) {
+  for stretch in stretches {
+    (from, to) = (stretch.y * source.frame.width, (stretch.y - top) * source.frame.width)
+    Run { start, end } = stretch.run
+    slab[to + start..to + end].copy_from(source.pixels[from + start..from + end])
+  }
+}
+
+// Cuts the stretches into strips, and draws the batch whenever it's full.
+fn Batch.add_side(
+  edit self,
+  source: Picture,
+  course: Course,
+  stretches: [Stretch],
+  top: Coordinate,
+  edit slab: [u8],
+) {
+  var longest: Size = 0
+  for stretch in stretches { longest = max(longest, stretch.run.end - stretch.run.start) }
+  for window in 0..longest by window_width {
+    for stretch in stretches {
+      Run { start, end } = stretch.run
+      size = min(end - start, tile_width)
+      for x in start + window..min(start + window + window_width, end) by tile_width {
+        if @count == batch_size { @draw(source, course, top, edit slab) }
+
+        // The last strip overlaps the one before it, which is quicker than a short one.
+        @strips[@count] = Strip { x: u16(min(x, end - size)), y: u16(stretch.y), size: u32(size) }
+        @count += 1
+      }
+    }
+  }
+}
+
+fn Batch.draw(edit self, source: Picture, course: Course, top: Coordinate, edit slab: [u8]) {
+  claim @count == 0
+
+  padded = @count.round_up(tile_height)
+  if lanes.fits_f32(source.frame) {
+    trace_back<F32>(source, course.legs, @strips[..padded], edit @origins[..padded])
+  } else {
+    trace_back<F64>(source, course.legs, @strips[..padded], edit @origins[..padded])
+  }
+
+  fetch(source, @strips[..@count], @origins[..@count], top, edit slab)
+  @count = 0
+}
+
+// Kept apart from `fetch`, whose bytes would keep it from getting a version for AVX-512.
+simd fn trace_back<T: Lane>(
+  source: Picture,
+  legs: [Leg],
+  strips: [Strip],
+  edit origins: [Origins],
+) {
+  require origins.size == strips.size
+
+  torus = lanes.torus<T>(source.frame)
+  width = u32(source.frame.width)
+  for tile in 0..strips.size / tile_height {
+    first = tile * tile_height
+    var x = lanes.grid(T(0)), y = lanes.grid(T(0))
+    for r in 0..tile_height {
+      (left, row) = (lanes.biased<T>(strips[first + r].x), lanes.biased<T>(strips[first + r].y))
+      for k in 0..tile_width { (x[r][k], y[r][k]) = (left + T(k), row) }
+    }
+
+    // One leg's last shear and the next one's first both go along the rows, and can share a wrap.
+    var may_be_outside = false
+    for leg in legs {
+      (row, column) = (T(leg.slopes.row), T(leg.slopes.column))
+      each_lane((r, k) => { x[r][k] = torus.slide_across(x[r][k], y[r][k], row) })
+      if leg.wraps or may_be_outside {
+        each_lane((r, k) => { x[r][k] = torus.across.wrap(x[r][k]) })
+      }
+
+      each_lane((r, k) => { y[r][k] = torus.slide_down(x[r][k], y[r][k], column) })
+      if leg.wraps {
+        each_lane((r, k) => { y[r][k] = torus.down.wrap(y[r][k]) })
+      }
+
+      each_lane((r, k) => { x[r][k] = torus.slide_across(x[r][k], y[r][k], row) })
+      may_be_outside = leg.wraps
+    }
+
+    if may_be_outside {
+      each_lane((r, k) => { x[r][k] = torus.across.wrap(x[r][k]) })
+    }
+
+    each_lane((r, k) => {
+      origins[first + r][k] = lanes.unbiased(y[r][k]) * width + lanes.unbiased(x[r][k])
+    })
+
+    // Neighbouring strips share their cache lines, so a sample of each asks for nearly all of them.
+    for at in first..first + tile_height {
+      sample = (at + at / 8 * 3) % 8
+      source.pixels.prefetch(origins[at][sample])
+      source.pixels.prefetch(origins[at][sample + 8])
+    }
+  }
+}
+
+// A pixel that has left its ring may have been traced off the picture. It's going to be patched, so
+// any grey will do.
+simd fn fetch(
+  source: Picture,
+  strips: [Strip],
+  origins: [Origins],
+  top: Coordinate,
+  edit slab: [u8],
+) {
+  require origins.size == strips.size
+
+  pixels = source.pixels[..]
+  for at, strip in strips {
+    start = (Int(strip.y) - top) * source.frame.width + strip.x
+    if strip.size == tile_width {
+      edit out = slab[start..start + tile_width]
+      for k in 0..tile_width { out[k] = pixels.get(origins[at][k]) else 0 }
+    } else {
+      for k in 0..Int(strip.size) { slab[start + k] = pixels.get(origins[at][k]) else 0 }
+    }
+  }
+}
