@@ -15,6 +15,7 @@ pub const max_legs = 4
 // `wraps` is false if the shears can't take any pixel of the ring over the picture's edge.
 pub data Leg { angle: Angle, slopes: Slopes, wraps: Bool }
 
+pub type LegNumber = Int where 0 <= it < max_legs
 pub type Legs = List<Leg> where it.size <= max_legs
 pub data Course { band: Band, legs: Legs }
 

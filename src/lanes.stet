@@ -3,6 +3,7 @@
 //
 // A coordinate is kept with a large *bias* added, which leaves its float no room for a fraction. So
 // one fused multiply-add works out a slide, rounds it to whole pixels and adds it on.
+import masks
 import ./picture { Frame, Point, Side }
 import ./shears { Angle, Slope }
 
@@ -136,4 +137,14 @@ pub inline fn each_lane(f: fn(Int, Int)) {
   for r in 0..tile_height {
     for k in 0..tile_width { f(r, k) }
   }
+}
+
+// Returns a bit for each lane that isn't 0.
+pub inline fn mask(flags: Grid<u32>) -> u64 {
+  var bits: u64 = 0
+  for r in 0..tile_height {
+    bits |= u64(masks.bitmask_x16(k => flags[r][k] != 0)) << (r * tile_width)
+  }
+
+  bits
 }

@@ -63,6 +63,8 @@ fn inner_edge(frame: Frame, ring: Ring) -> Square {
   (diameter * diameter).ceil_div(4 * ring_count * ring_count)
 }
 
+pub fn Band.is_outermost(self) -> Bool { @outer == beyond_the_corners }
+
 pub fn Band.has(self, point: Point) -> Bool { @inner <= squared_distance(@frame, point) < @outer }
 
 fn squared_distance(frame: Frame, point: Point) -> Int {
