@@ -100,3 +100,13 @@ test "order matters within a ring, and not between rings" {
   expect unlocked(locked(picture, [first, same_ring]), [same_ring, first]) != picture
   expect unlocked(locked(picture, [first, other_ring]), [other_ring, first]) == picture
 }
+
+// Wide rings, walks that last into every queue, and more twists of a ring than one pass can make.
+test "long walks and long combinations match the plain version" {
+  (width, height) = each((300, 300), (331, 210), (8200, 30))
+  picture = noise(width, height)
+  twists = List.filled_by(30, i => Twist { ring: 11 - i % 5, angle: i * 67 % 181 - 90 })
+  var expected = copy picture.pixels
+  for twist in twists { expected = plain_twist(expected, width, height, twist) }
+  expect locked(picture, twists).pixels == expected
+}

@@ -4,8 +4,8 @@
 // stray from near the ring's edges, or from where the first shear wraps. Only those *suspects* are
 // tried, and they're a small part of the picture.
 import masks
-import ./courses { Course, LegNumber, max_drift }
-import ./lanes { Lane, Packed, each_lane, tile_size, tile_width }
+import ./courses { Course, Leg, LegNumber, max_drift }
+import ./lanes { Grid, Lane, Packed, Torus, each_lane, tile_size, tile_width }
 import ./picture { Frame }
 import ./rings { Band }
 import ./shears { Angle }
@@ -14,7 +14,7 @@ import ./shears { Angle }
 pub data Stray { place: Packed, at: Packed, leg: LegNumber }
 
 // The work is dealt out by rows, so that each share has some of every ring.
-pub const share_count = 8
+pub const share_count = 4
 
 pub type Share = Int where 0 <= it < share_count
 
@@ -122,7 +122,6 @@ data Tile { points: [Packed; tile_size], places: [Packed; tile_size] }
 simd fn sift<T: Lane>(course: Course, leg: LegNumber, edit tile: Tile) -> u64 {
   torus = lanes.torus<T>(course.band.frame)
   (inner, outer) = (T(course.band.inner), T(course.band.outer))
-  (row, column) = (T(course.legs[leg].slopes.row), T(course.legs[leg].slopes.column))
   var x = lanes.grid(T(0)), y = lanes.grid(T(0)), strays = lanes.grid(u32(0))
   each_lane((r, k) => {
     point = tile.points[r * tile_width + k]
@@ -131,10 +130,7 @@ simd fn sift<T: Lane>(course: Course, leg: LegNumber, edit tile: Tile) -> u64 {
   })
 
   if course.band.is_outermost() {
-    each_lane((r, k) => {
-      (x[r][k], y[r][k]) = torus.move(x[r][k], y[r][k], -row, -column)
-    })
-
+    move(torus, course.legs[leg], -1.0, edit x, edit y)
     each_lane((r, k) => {
       tile.points[r * tile_width + k] = lanes.packed(x[r][k], y[r][k])
     })
@@ -143,19 +139,18 @@ simd fn sift<T: Lane>(course: Course, leg: LegNumber, edit tile: Tile) -> u64 {
       strays[r][k] = u32(torus.is_between(x[r][k], y[r][k], inner, outer))
     })
   } else {
+    var to_x = copy x, to_y = copy y
+    move(torus, course.legs[leg], 1.0, edit to_x, edit to_y)
     each_lane((r, k) => {
-      (to_x, to_y) = torus.move(x[r][k], y[r][k], row, column)
-      strays[r][k] = u32(not torus.is_between(to_x, to_y, inner, outer))
+      strays[r][k] = u32(not torus.is_between(to_x[r][k], to_y[r][k], inner, outer))
     })
   }
 
+  if lanes.mask(strays) == 0 { return 0 }
+
   // The earlier legs lead back to its place, unless one of them made it a stray already.
   for earlier in reverse course.legs[..leg] {
-    (back_row, back_column) = (-T(earlier.slopes.row), -T(earlier.slopes.column))
-    each_lane((r, k) => {
-      (x[r][k], y[r][k]) = torus.move(x[r][k], y[r][k], back_row, back_column)
-    })
-
+    move(torus, earlier, -1.0, edit x, edit y)
     each_lane((r, k) => {
       strays[r][k] &= u32(torus.is_between(x[r][k], y[r][k], inner, outer))
     })
@@ -166,4 +161,24 @@ simd fn sift<T: Lane>(course: Course, leg: LegNumber, edit tile: Tile) -> u64 {
   })
 
   lanes.mask(strays)
+}
+
+// Sends a tile through a leg's shears, forwards if `direction` is 1 and backwards if it's -1.
+inline fn move<T: Lane>(
+  torus: Torus<T>,
+  leg: Leg,
+  direction: F64,
+  edit x: Grid<T>,
+  edit y: Grid<T>,
+) {
+  (row, column) = (T(direction * leg.slopes.row), T(direction * leg.slopes.column))
+  if leg.wraps {
+    each_lane((r, k) => {
+      (x[r][k], y[r][k]) = torus.move(x[r][k], y[r][k], row, column)
+    })
+  } else {
+    each_lane((r, k) => { x[r][k] = torus.slide_across(x[r][k], y[r][k], row) })
+    each_lane((r, k) => { y[r][k] = torus.slide_down(x[r][k], y[r][k], column) })
+    each_lane((r, k) => { x[r][k] = torus.slide_across(x[r][k], y[r][k], row) })
+  }
 }

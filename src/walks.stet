@@ -9,6 +9,7 @@ import ./picture { Point }
 import ./rings { Band }
 import ./shears { Angle, Shears, opposite_angle_goes_back, sheared }
 
+// The plain version. crowds.stet takes many walks at once.
 pub inline fn walk(band: Band, shears: Shears, start: Point) -> Point {
   proved require shears.frame == band.frame and band.frame.has(start) and band.has(start)
   claim result == landing(band, shears.angle, start)

@@ -94,7 +94,7 @@ proof fn occurs_once(items: [Int], item: Int) {
   if items.size > 0 { occurs_once(items[..items.size - 1], item) }
 }
 
-proof fn locking_does_no_harm(frame: Frame, pixels: [u8], twists: [Twist]) {
+pub proof fn locking_does_no_harm(frame: Frame, pixels: [u8], twists: [Twist]) {
   require pixels.size == frame.area()
 
   claim does_no_harm(frame, pixels, after_locking(frame, pixels, twists), twists)
@@ -106,7 +106,7 @@ proof fn locking_does_no_harm(frame: Frame, pixels: [u8], twists: [Twist]) {
   }
 }
 
-proof fn unlocking_does_no_harm(frame: Frame, pixels: [u8], twists: [Twist]) {
+pub proof fn unlocking_does_no_harm(frame: Frame, pixels: [u8], twists: [Twist]) {
   require pixels.size == frame.area()
 
   claim does_no_harm(frame, pixels, after_unlocking(frame, pixels, twists), twists)
