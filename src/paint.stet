@@ -3,7 +3,7 @@
 // The canvas runs from -1 to 1 each way, with y going down. A shape is given by how far the pixel
 // is from its outline, which is negative inside it. Tones run from 0 for black to 1 for white.
 
-pub type Spot { pub readonly x: F64, pub readonly y: F64, width: F64, tone: F64 = 0.0 }
+pub type Spot { pub readonly x: F64, pub readonly y: F64, width: F64, pub readonly tone: F64 = 0.0 }
 
 // The pixel in this column and row of a square canvas.
 pub fn Spot.new(column: Int, row: Int, side: Int) -> Spot {

@@ -1,7 +1,10 @@
 // Draws the portrait of a made-up sitter, who is lit from the top left.
+part quick_portrait
+
 import random
 import ./paint { Spot, ellipse, length, outline, ramp }
-import ./picture { Frame, Picture, Side }
+import ./picture { Coordinate, Frame, Picture, Side }
+import ./scanline { Canvas, Oval, Scanline, Span, arctangent, around, larger, oval, sine, smaller }
 
 // Lengths are in the canvas's units, and tones run from 0 to 1.
 type Sitter {
@@ -19,16 +22,44 @@ type Sitter {
   has_moustache: Bool,
 }
 
+// Rows are drawn this many at a time.
+pub const slab_height = 32
+
+// A portrait that's ready to be drawn, in any order.
+pub type Portrait { sitter: Sitter, canvas: Canvas, wallpaper: Wallpaper }
+
 // The same seed gives the same sitter at any size.
+pub fn Portrait.new(side: Side, seed: Int) -> Portrait {
+  canvas = Canvas(side)
+  Portrait { sitter: Sitter.new(seed), wallpaper: Wallpaper(canvas), canvas }
+}
+
 pub fn draw(side: Side, seed: Int) -> Picture {
-  sitter = Sitter.new(seed)
+  portrait = Portrait(side, seed)
   frame = Frame { width: side, height: side }
   var pixels = List.filled(frame.area(), u8(0))
-  pixels.parallel_chunks(side, (start, edit row) => {
-    for column, edit pixel in row { pixel = sitter.grey_at(column, start / side, side) }
+  pixels.parallel_chunks(slab_height * side, (start, edit slab) => {
+    portrait.draw_rows(start / side, edit slab)
   })
 
   Picture { frame, pixels }
+}
+
+// Draws the rows from `top` down.
+pub fn Portrait.draw_rows(self, top: Coordinate, edit slab: [u8]) {
+  side = @canvas.side
+  var line = Scanline(@canvas), doubtful = List.filled_by(side, column => Size(column))
+  for number in 0..slab.size / side {
+    edit greys = slab.chunk(number, side)
+    if side >= smallest_quick_side {
+      @sitter.paint_row(@canvas, @wallpaper, top + number, edit line)
+      line.finish(edit greys, edit doubtful)
+    }
+
+    for column in doubtful {
+      greys[column] = @sitter.spot_at(column, top + number, side).grey()
+    }
+  }
 }
 
 fn Sitter.new(seed: Int) -> Sitter {
@@ -53,7 +84,7 @@ fn Sitter.new(seed: Int) -> Sitter {
 fn between(edit rng: random.Rng, low: F64, high: F64) -> F64 { low + (high - low) * rng.float() }
 
 // Paints from the back to the front.
-fn Sitter.grey_at(self, column: Int, row: Int, side: Side) -> u8 {
+fn Sitter.spot_at(self, column: Int, row: Int, side: Side) -> Spot {
   var spot = Spot.new(column, row, side)
   paint_wallpaper(edit spot)
   @paint_back_hair(edit spot)
@@ -68,17 +99,20 @@ fn Sitter.grey_at(self, column: Int, row: Int, side: Side) -> u8 {
 
   if @has_glasses { @paint_glasses(edit spot) }
   @paint_fringe(edit spot)
-  spot.grey()
+  spot
+}
+
+fn paint_wallpaper(edit spot: Spot) {
+  paint_stripes(edit spot, 0.68 - 0.22 * length(spot.x + 0.5, spot.y + 0.5))
+  spot.shade(ellipse(spot.x - 0.14, spot.y - 0.05, 0.56, 0.85), 0.15, 0.35)
 }
 
 // The stripes make a twist of an outer ring easy to see.
-fn paint_wallpaper(edit spot: Spot) {
-  glow = 0.68 - 0.22 * length(spot.x + 0.5, spot.y + 0.5)
+fn paint_stripes(edit spot: Spot, glow: F64) {
   across = (spot.x * 5.0 - (spot.x * 5.0).round()).abs() / 5.0
   spot.fill(-1.0, glow)
   spot.fill(across - 0.035, glow + 0.13)
   spot.fill(outline(across - 0.05, 0.006), glow - 0.12)
-  spot.shade(ellipse(spot.x - 0.14, spot.y - 0.05, 0.56, 0.85), 0.15, 0.35)
 }
 
 // The brightness of a ball, at a point that's given as a fraction of its radius.

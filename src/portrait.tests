@@ -26,3 +26,40 @@ test "every ring has both light and dark in it" (seed: Int) {
     expect lightest - darkest >= 25
   }
 }
+
+type QuickSide = Int where smallest_quick_side <= it <= 2000
+
+// A wrong tone seldom changes a grey, so this looks at the tones, and with room to spare.
+fn expect_plain_tones(side: Side, seed: Int, rows: [Int]) {
+  portrait = Portrait(side, seed)
+  var line = Scanline(portrait.canvas)
+  for row in rows {
+    portrait.sitter.paint_row(portrait.canvas, portrait.wallpaper, row, edit line)
+    for column in 0..side {
+      error = F64(line.tones[column]) - portrait.sitter.spot_at(column, row, side).tone
+      expect error.abs() < scanline.tolerance / 3.0
+    }
+  }
+}
+
+test "a row's quick tones are close to the plain ones" (side: QuickSide, seed: Int, row: u16) {
+  expect_plain_tones(side, seed, [row % side])
+}
+
+// Wide pixels reach furthest from their shapes. These seeds have every feature between them.
+test "so are all those of the smallest portraits that are drawn quickly" {
+  side = smallest_quick_side + each(0, 1, 37)
+  expect_plain_tones(side, each(1..9), List.filled_by(side, row => row))
+}
+
+// Narrow pixels are the most sensitive to an outline.
+test "so are those through the features of the largest" {
+  expect_plain_tones(picture.max_side, each(5, 6), [14_000, 29_700, 37_400, 40_400, 42_800, 58_000])
+}
+
+test "the greys are exactly the plain ones" {
+  (side, seed) = each((99, 1), (100, 2), (333, 3))
+  sitter = Sitter.new(seed)
+  expected = List.filled_by(side * side, at => sitter.spot_at(at % side, at / side, side).grey())
+  expect draw(side, seed).pixels == expected
+}
