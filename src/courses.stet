@@ -25,6 +25,8 @@ pub data Round { frame: Frame, courses: [Course; ring_count] }
 // Twists of different rings don't affect each other, so each goes in the first round where its ring
 // has room. There's always at least one round.
 pub fn rounds(frame: Frame, twists: [Twist]) -> List<Round> {
+  claim result.size > 0
+
   var found: List<Round> = [Round.new(frame)], current = [Size(0); ring_count]
   for twist in twists {
     if found[current[twist.ring]].courses[twist.ring].legs.size == max_legs {

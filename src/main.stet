@@ -4,17 +4,19 @@
 must not panic
 
 import cli
+import file_changes
 import io
 import system
 import terminal
 import unix { Terminal }
 import ./combination
+import ./drawing
 import ./pgm { Pgm }
-import ./picture { Picture, Side }
-import ./portrait
+import ./picture { Frame, Side }
+import ./portrait { Portrait }
 import ./preview
-import ./safe { Twist }
-import ./seal
+import ./safe { Plan, Twist }
+import ./seal { Checksum }
 
 const size_without_terminal = 72
 
@@ -69,20 +71,33 @@ fn report(exit_code: u8, message: Str) -> u8 {
 // Returns the exit code.
 fn run(command: Command) -> u8 fails Failure {
   match command {
-    :portrait(drawing) => {
-      save(drawing.out.path(), seal.sealed(portrait.draw(drawing.size, drawing.seed)))
+    :portrait(options) => draw_portrait(options)
+    :lock(twisting) => _ = twist_file(twisting, read_combination(twisting))
+    :unlock(twisting) => {
+      return announce(twist_file(twisting, safe.undoing(read_combination(twisting))))
     }
-    :lock(twisting) => _ = twist_file(twisting, safe.lock)
-    :unlock(twisting) => return announce(seal.check(twist_file(twisting, safe.unlock)))
     :show(showing) => show(showing)
   }
 
   0
 }
 
-// Returns what it saved.
-fn twist_file(twisting: Twisting, change: fn(edit Picture, [Twist])) -> Pgm fails Failure {
-  twists = combination.parse(twisting.twists.join(" ")) catch e { fail :bad_input("{e}") }
+fn draw_portrait(options: Drawing) fails Failure {
+  sitter = Portrait(options.size, options.seed)
+  _ = save(
+    options.out.path(),
+    sitter.frame(),
+    checksum => seal.header(sitter.frame(), checksum),
+    (number, edit slab) => sitter.draw_slab(number, edit slab),
+  )
+}
+
+fn read_combination(twisting: Twisting) -> List<Twist> fails Failure {
+  combination.parse(twisting.twists.join(" ")) catch e { fail :bad_input("{e}") }
+}
+
+// Returns the verdict on what it saved.
+fn twist_file(twisting: Twisting, twists: [Twist]) -> seal.Verdict fails Failure {
   (input, output) = (twisting.input.path(), twisting.out.path())
 
   // Otherwise a slip in the combination would scramble the only copy.
@@ -90,9 +105,16 @@ fn twist_file(twisting: Twisting, change: fn(edit Picture, [Twist])) -> Pgm fail
   if is_in_place { fail :bad_input("IN and OUT have to be different files") }
 
   var file = load(twisting.input)
-  change(edit file.picture, twists)
-  save(output, file)
-  file
+  plan = Plan(file.picture.frame, twists)
+  plan.make_earlier_rounds(edit file.picture)
+  checksum = save(
+    output,
+    file.picture.frame,
+    _ => copy file.header,
+    (number, edit slab) => plan.last.draw_slab(file.picture, number, edit slab),
+  )
+
+  seal.check(file.header, checksum)
 }
 
 // This goes to standard error, since the picture may have gone to standard output.
@@ -125,7 +147,33 @@ fn load(source: cli.File) -> Pgm fails Failure {
   pgm.decode(bytes) catch damage { fail :bad_input("\"{source.text()}\": {damage.message}") }
 }
 
-// A save that fails or is cut short leaves the old file as it was.
-fn save(path: Path, file: Pgm) fails Failure {
-  io.save_or_print(path, add => file.write(add)) catch e { fail :write_failed("{e}") }
+// Saves a picture as it's drawn. A save that fails or is cut short leaves the old file as it was.
+inline fn save(
+  path: Path,
+  frame: Frame,
+  header: fn(Checksum) -> List<u8>,
+  draw: pure fn(Size, edit [u8]),
+) -> Checksum fails Failure {
+  var checksum = Checksum {}, has_begun = false
+  file_changes.save_by_writer(path, (edit out) => {
+    has_begun = true
+    first_header = header(checksum)
+    out.add(first_header)
+    drawing.stream(frame, draw, pixels => {
+      checksum.add(pixels)
+      out.add(pixels)
+    })
+
+    if header(checksum) != first_header { out.rewrite(0, header(checksum)) }
+  }) catch refusal {
+    if has_begun { fail :write_failed("{refusal}") }
+
+    // It may be a pipe or a device, which has to be written in order.
+    picture = drawing.whole(frame, draw)
+    checksum.add(picture.pixels)
+    file = Pgm { header: header(checksum), picture }
+    io.save_or_print(path, add => file.write(add)) catch e { fail :write_failed("{e}") }
+  }
+
+  checksum
 }

@@ -5,12 +5,11 @@
 import parallel
 import ./courses { Round }
 import ./crowds { Arrival, Crowd }
+import ./drawing { slab_height }
 import ./lanes
-import ./picture { Picture, Frame }
+import ./picture { Frame, Picture }
 import ./slabs
 import ./strays { Share, share_count }
-
-pub const slab_height = 32
 
 // `place` is an index into a slab, and `origin` one into the picture.
 data Patch { place: u32, origin: u32 }
@@ -46,7 +45,7 @@ fn add_patch(edit patches: Patches, frame: Frame, arrival: Arrival) {
   })
 }
 
-// Draws a slab of the twisted picture. They're numbered from the top, and the last may be short.
+// Draws a slab of the twisted picture.
 pub fn Pass.draw_slab(self, source: Picture, number: Size, edit slab: [u8]) {
   slabs.draw(source, @round, number * slab_height, edit slab)
   for patches in @shares {
@@ -54,9 +53,8 @@ pub fn Pass.draw_slab(self, source: Picture, number: Size, edit slab: [u8]) {
   }
 }
 
-pub fn Pass.draw(self, source: Picture, edit twisted: Picture) {
-  slab_size = slab_height * source.frame.width
-  twisted.pixels.parallel_chunks(slab_size, (start, edit slab) => {
-    @draw_slab(source, start / slab_size, edit slab)
-  })
+pub fn Pass.twisted(self, source: Picture) -> Picture {
+  claim result.frame == source.frame
+
+  drawing.whole(source.frame, (number, edit slab) => @draw_slab(source, number, edit slab))
 }

@@ -20,11 +20,10 @@ pub table Damage | message: Str {
 const blanks = ascii_set(" \t\r\n")
 const digits = ascii_set("0123456789")
 
-pub fn Pgm.new(take picture: Picture, comment: Str) -> Pgm {
+pub fn header(frame: Frame, comment: Str) -> List<u8> {
   require not comment.has('\n'), not comment.has('\r')
 
-  header = "P5\n# {comment}\n{picture.frame.width} {picture.frame.height}\n255\n"
-  Pgm { header: header.into_bytes(), picture }
+  "P5\n# {comment}\n{frame.width} {frame.height}\n255\n".into_bytes()
 }
 
 // Passes on the file's bytes, without making another copy of the pixels.
@@ -41,9 +40,9 @@ pub fn decode(take bytes: List<u8>) -> Pgm fails Damage {
   if bytes.size - header_size < frame.area() { fail :too_short }
   if bytes.size - header_size > frame.area() { fail :too_long }
 
-  header = copy bytes[..header_size]
+  kept = copy bytes[..header_size]
   bytes.remove_range(0, header_size)
-  Pgm { header, picture: Picture { frame, pixels: bytes } }
+  Pgm { header: kept, picture: Picture { frame, pixels: bytes } }
 }
 
 // Returns the picture's size, and where its pixels start.

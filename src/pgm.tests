@@ -10,13 +10,15 @@ fn decoded(bytes: [u8]) -> Pgm { decode(copy bytes) }
 
 test "the format, worked by hand" {
   picture = Picture { frame: Frame { width: 3, height: 2 }, pixels: copy "abcdef".bytes }
-  expect encoded(Pgm.new(picture, "hello")) == "P5\n# hello\n3 2\n255\nabcdef".bytes
+  expect encoded(Pgm { header: header(picture.frame, "hello"), picture })
+    == "P5\n# hello\n3 2\n255\nabcdef".bytes
   expect decoded("P5\n3 2\n255\nabcdef").picture == picture
 }
 
 test "a saved picture reads back the same" (width: SmallSide, height: SmallSide, first: u8) {
   pixels = List.filled_by(width * height, i => u8.wrap(first + i))
-  file = Pgm.new(Picture { frame: Frame { width, height }, pixels }, "")
+  frame = Frame { width, height }
+  file = Pgm { header: header(frame, ""), picture: Picture { frame, pixels } }
   expect decode(encoded(file)) == file
 }
 

@@ -2,6 +2,7 @@
 part quick_portrait
 
 import random
+import ./drawing { slab_height }
 import ./paint { Spot, ellipse, length, outline, ramp }
 import ./picture { Coordinate, Frame, Picture, Side }
 import ./scanline { Canvas, Oval, Scanline, Span, arctangent, around, larger, oval, sine, smaller }
@@ -22,9 +23,6 @@ type Sitter {
   has_moustache: Bool,
 }
 
-// Rows are drawn this many at a time.
-pub const slab_height = 32
-
 // A portrait that's ready to be drawn, in any order.
 pub type Portrait { sitter: Sitter, canvas: Canvas, wallpaper: Wallpaper }
 
@@ -36,17 +34,13 @@ pub fn Portrait.new(side: Side, seed: Int) -> Portrait {
 
 pub fn draw(side: Side, seed: Int) -> Picture {
   portrait = Portrait(side, seed)
-  frame = Frame { width: side, height: side }
-  var pixels = List.filled(frame.area(), u8(0))
-  pixels.parallel_chunks(slab_height * side, (start, edit slab) => {
-    portrait.draw_rows(start / side, edit slab)
-  })
-
-  Picture { frame, pixels }
+  drawing.whole(portrait.frame(), (number, edit slab) => portrait.draw_slab(number, edit slab))
 }
 
-// Draws the rows from `top` down.
-pub fn Portrait.draw_rows(self, top: Coordinate, edit slab: [u8]) {
+pub fn Portrait.frame(self) -> Frame { Frame { width: @canvas.side, height: @canvas.side } }
+
+pub fn Portrait.draw_slab(self, slab_number: Size, edit slab: [u8]) {
+  top = slab_number * slab_height
   side = @canvas.side
   var line = Scanline(@canvas), doubtful = List.filled_by(side, column => Size(column))
   for number in 0..slab.size / side {

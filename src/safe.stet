@@ -1,7 +1,7 @@
 // Locks and unlocks a picture by twisting its rings.
 part proofs/safe
 
-import ./courses
+import ./courses { Round }
 import ./passes { Pass }
 import ./picture { Frame, Picture, index_is_unique }
 import ./rings { Band, Ring, is_in_ring }
@@ -57,11 +57,9 @@ pub fn lock(edit picture: Picture, twists: [Twist]) {
   tested claim picture.pixels == after_locking(picture.frame, old picture.pixels, twists)
   tested claim does_no_harm(picture.frame, old picture.pixels, picture.pixels, twists)
 
-  var spare = Picture { frame: picture.frame, pixels: List.filled(picture.pixels.size, 0) }
-  for round in take courses.rounds(picture.frame, twists) {
-    Pass.new(round).draw(picture, edit spare)
-    swap(edit picture, edit spare)
-  }
+  plan = Plan(picture.frame, twists)
+  plan.make_earlier_rounds(edit picture)
+  picture = plan.last.twisted(picture)
 }
 
 pub fn unlock(edit picture: Picture, twists: [Twist]) {
@@ -69,5 +67,24 @@ pub fn unlock(edit picture: Picture, twists: [Twist]) {
   tested claim picture.pixels == after_unlocking(picture.frame, old picture.pixels, twists)
   tested claim does_no_harm(picture.frame, old picture.pixels, picture.pixels, twists)
 
-  lock(edit picture, twists.reversed().map(twist => twist.inverse()))
+  lock(edit picture, undoing(twists))
+}
+
+// Returns the twists that undo these.
+pub fn undoing(twists: [Twist]) -> List<Twist> { twists.reversed().map(twist => twist.inverse()) }
+
+// The steps of `lock`, for a caller that saves the last pass as it's drawn. Most combinations have
+// no other.
+pub type Plan { earlier: List<Round>, pub readonly last: Pass }
+
+pub fn Plan.new(frame: Frame, twists: [Twist]) -> Plan {
+  var earlier = courses.rounds(frame, twists)
+  last = earlier.pop() else never
+  Plan { earlier, last: Pass(last) }
+}
+
+pub fn Plan.make_earlier_rounds(self, edit picture: Picture) {
+  claim picture.frame == old picture.frame
+
+  for round in @earlier { picture = Pass(round).twisted(picture) }
 }

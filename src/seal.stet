@@ -3,32 +3,38 @@
 // The right twists in the wrong order give a portrait that only looks right. So a portrait's header
 // has a checksum of its pixels, in a comment, and locking leaves the header alone.
 import crc
-import ./pgm { Pgm }
-import ./picture { Picture }
+import ./pgm
+import ./picture { Frame }
 
 const label = "ringsafe seal "
 
 // A picture from another program is `unsealed`, and there's no telling.
 pub type Verdict = opened | still_locked | unsealed
 
-pub fn sealed(take picture: Picture) -> Pgm {
-  comment = seal_of(picture)
-  Pgm.new(picture, comment)
+// The checksum of the pixels so far.
+pub data Checksum { crc: u32 = 0 }
+
+pub fn Checksum.add(edit self, pixels: [u8]) { @crc = crc.crc32(@crc, pixels) }
+
+// Its size doesn't depend on the checksum, so a file can leave room for it.
+pub fn header(frame: Frame, checksum: Checksum) -> List<u8> { pgm.header(frame, seal_of(checksum)) }
+
+pub fn check(saved_header: [u8], checksum: Checksum) -> Verdict {
+  if not saved_header.contains(label) { return :unsealed }
+  if saved_header.contains(seal_of(checksum)) { :opened } else { :still_locked }
 }
 
-pub fn check(file: Pgm) -> Verdict {
-  if not file.header.contains(label) { return :unsealed }
-  if file.header.contains(seal_of(file.picture)) { :opened } else { :still_locked }
-}
-
-fn seal_of(picture: Picture) -> Text { "{label}{crc.crc32(0, picture.pixels).hex(8)}" }
+fn seal_of(checksum: Checksum) -> Text { "{label}{checksum.crc.hex(8)}" }
 
 test "a seal notices two pixels that have changed places" {
-  frame = picture.Frame { width: 3, height: 3 }
-  var file = sealed(Picture { frame, pixels: copy "123456789".bytes })
-  expect file.header == "P5\n# ringsafe seal cbf43926\n3 3\n255\n".bytes
-  expect check(file) == :opened
-  file.picture.pixels.swap(0, 8)
-  expect check(file) == :still_locked
-  expect check(Pgm.new(file.picture, "from elsewhere")) == :unsealed
+  frame = Frame { width: 3, height: 3 }
+  var right = Checksum {}, wrong = Checksum {}
+  for row in ["123", "456", "789"] { right.add(row) }
+  wrong.add("923456781")
+  sealed = header(frame, right)
+  expect sealed == "P5\n# ringsafe seal cbf43926\n3 3\n255\n".bytes
+  expect sealed.size == header(frame, Checksum {}).size
+  expect check(sealed, right) == :opened
+  expect check(sealed, wrong) == :still_locked
+  expect check(pgm.header(frame, "from elsewhere"), wrong) == :unsealed
 }

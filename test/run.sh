@@ -8,3 +8,13 @@ printf 'P5\n3 3\n255\ngdahebifc' > turned.pgm
 cmp locked.pgm turned.pgm
 "$PROGRAM" unlock locked.pgm -o opened.pgm I+90 L+90
 cmp opened.pgm letters.pgm
+
+# A pipe can't be written out of order, and gets the same bytes as a file.
+"$PROGRAM" portrait -o face.pgm --size 300
+"$PROGRAM" portrait -o /dev/stdout --size 300 | cmp - face.pgm
+"$PROGRAM" portrait -o /dev/stdout --size 300 > printed.pgm
+cmp printed.pgm face.pgm
+"$PROGRAM" lock face.pgm -o locked.pgm K+70 L-33
+"$PROGRAM" unlock locked.pgm -o /dev/stdout K+70 L-33 2> verdict.txt | cmp - face.pgm
+grep -q 'is open' verdict.txt
+"$PROGRAM" unlock locked.pgm -o /dev/null K+70 L-33 2> /dev/null
