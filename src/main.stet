@@ -6,19 +6,23 @@ must not panic
 import cli
 import file_changes
 import io
+import parallel
 import system
 import terminal
 import unix { Terminal }
 import ./combination
 import ./drawing
 import ./pgm { Pgm }
-import ./picture { Frame, Side }
+import ./picture { Frame, Picture, Side }
 import ./portrait { Portrait }
 import ./preview
 import ./safe { Plan, Twist }
 import ./seal { Checksum }
 
 const size_without_terminal = 72
+
+// A picture with a longer header is only slower to load.
+const usual_header_limit = 4096
 
 // A toy safe that scrambles a picture by twisting its rings.
 // A twist such as C+30 turns ring C clockwise by 30 degrees. The rings go from A at the centre to L
@@ -104,8 +108,8 @@ fn twist_file(twisting: Twisting, twists: [Twist]) -> seal.Verdict fails Failure
   is_in_place = io.is_same_file(input, output) catch e { fail :bad_input("{e}") }
   if is_in_place { fail :bad_input("IN and OUT have to be different files") }
 
-  var file = load(twisting.input)
-  plan = Plan(file.picture.frame, twists)
+  (loaded, plan) = load_and_plan(twisting.input, twists)
+  var file = loaded
   plan.make_earlier_rounds(edit file.picture)
   checksum = save(
     output,
@@ -140,6 +144,49 @@ fn size_to_fit_terminal() -> Side {
   :ok(columns, rows) = Terminal.size(:output) else return size_without_terminal
   height = Side.of(rows) else return size_without_terminal
   Side.of(min(columns, 2 * (height - 2))) else size_without_terminal
+}
+
+// Planning needs only the picture's size, so the other cores do it while the pixels are read.
+fn load_and_plan(source: cli.File, twists: [Twist]) -> (Pgm, Plan) fails Failure {
+  quick = with_pixels_unread(source, (file, frame, header) => {
+    (read, plan) = parallel.both_complete(
+      () => file.read_exact(header.size, frame.area()),
+      () => Plan(frame, twists),
+    )
+
+    pixels = take read else fail Irregular {}
+    (Pgm { header: copy header, picture: Picture { frame, pixels } }, plan)
+  })
+
+  if take quick is some(both) { return both }
+  file = load(source)
+  plan = Plan(file.picture.frame, twists)
+  (file, plan)
+}
+
+// A file that can't be read a part at a time.
+type Irregular {}
+
+// Opens a picture, and passes `f` its size and header. Returns none if anything is out of the
+// ordinary, such as a pipe, a long header, damage or a file that changes. `load` then reads it, or
+// says what's wrong.
+inline fn with_pixels_unread<T: Owned>(
+  source: cli.File,
+  f: fn(io.File, Frame, [u8]) -> T fails io.Error | Irregular,
+) -> T? {
+  {
+    // Opening a named pipe and closing it again would upset its writer.
+    if io.stat(source.path())?.kind != :file { return none }
+    file = io.open(source.path())
+    file.fail_if_changed(() => {
+      size = file.size()
+      start = file.read_exact(0, min(size, usual_header_limit)) else fail Irregular {}
+      (frame, header_size) = pgm.locate_pixels(start, size)
+      f(file, frame, start[..header_size])
+    })
+  } catch _ {
+    none
+  }
 }
 
 fn load(source: cli.File) -> Pgm fails Failure {

@@ -36,16 +36,25 @@ pub fn Pgm.write<E>(self, add: fn([u8]) fails E) {
 pub fn decode(take bytes: List<u8>) -> Pgm fails Damage {
   claim if succeeds { result.header + result.picture.pixels == old bytes }
 
-  (frame, header_size) = read_header(bytes)
-  if bytes.size - header_size < frame.area() { fail :too_short }
-  if bytes.size - header_size > frame.area() { fail :too_long }
-
+  (frame, header_size) = locate_pixels(bytes, bytes.size)
   kept = copy bytes[..header_size]
   bytes.remove_range(0, header_size)
   Pgm { header: kept, picture: Picture { frame, pixels: bytes } }
 }
 
-// Returns the picture's size, and where its pixels start.
+// Returns the picture's size, and where its pixels start. The file's first bytes are enough, as
+// long as they hold its whole header.
+pub fn locate_pixels(start: [u8], file_size: Size) -> (Frame, Size) fails Damage {
+  claim if succeeds {
+    result.1 <= start.size and result.1 + result.0.area() == file_size
+  }
+
+  (frame, header_size) = read_header(start)
+  if file_size - header_size < frame.area() { fail :too_short }
+  if file_size - header_size > frame.area() { fail :too_long }
+  (frame, header_size)
+}
+
 fn read_header(bytes: [u8]) -> (Frame, Size) fails Damage {
   if not bytes.starts_with("P5") { fail :not_pgm }
   (width, width_end) = read_digits(bytes, 2)

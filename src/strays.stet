@@ -13,8 +13,9 @@ import ./shears { Angle }
 // The pixel for `place` has been traced back as far as `at`, and this leg takes it out of the ring.
 pub data Stray { place: Packed, at: Packed, leg: LegNumber }
 
-// The work is dealt out by rows, so that each share has some of every ring.
-pub const share_count = 4
+// The work is dealt out by rows, so that each share has some of every ring. Each ends with a few
+// long walks, so more shares take more time in all. Reading the picture makes an eighth job.
+pub const share_count = 7
 
 pub type Share = Int where 0 <= it < share_count
 

@@ -18,3 +18,9 @@ cmp printed.pgm face.pgm
 "$PROGRAM" unlock locked.pgm -o /dev/stdout K+70 L-33 2> verdict.txt | cmp - face.pgm
 grep -q 'is open' verdict.txt
 "$PROGRAM" unlock locked.pgm -o /dev/null K+70 L-33 2> /dev/null
+
+# Nor can it be read out of order.
+mkfifo pipe
+cat face.pgm > pipe &
+"$PROGRAM" lock pipe -o piped.pgm K+70 L-33
+cmp piped.pgm locked.pgm
