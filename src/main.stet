@@ -4,6 +4,7 @@
 must not panic
 
 import cli
+import cores
 import file_changes
 import io
 import parallel
@@ -23,6 +24,9 @@ const size_without_terminal = 72
 
 // A picture with a longer header is only slower to load.
 const usual_header_limit = 4096
+
+// A preview reads fewer than this more quickly than it could start another core.
+const pixels_worth_a_core = 3_000_000
 
 // A toy safe that scrambles a picture by twisting its rings.
 // A twist such as C+30 turns ring C clockwise by 30 degrees. The rings go from A at the centre to L
@@ -131,10 +135,10 @@ fn announce(verdict: seal.Verdict) -> u8 {
 }
 
 fn show(showing: Showing) fails Failure {
-  file = load(showing.input)
   size = showing.size else size_to_fit_terminal()
+  (frame, dots) = load_shrunk(showing.input, size)
   palette = terminal.palette(:output)
-  io.with_stdout(add => preview.write(file.picture, size, palette, add)) catch e {
+  io.with_stdout(add => preview.write(frame, dots, palette, add)) catch e {
     fail :write_failed("{e}")
   }
 }
@@ -162,6 +166,26 @@ fn load_and_plan(source: cli.File, twists: [Twist]) -> (Pgm, Plan) fails Failure
   file = load(source)
   plan = Plan(file.picture.frame, twists)
   (file, plan)
+}
+
+// Returns the picture's size and its preview's dots, usually without holding its pixels.
+fn load_shrunk(source: cli.File, size: Side) -> (Frame, Picture) fails Failure {
+  quick = with_pixels_unread(source, (file, frame, header) => {
+    dots = preview.fit(frame, size)
+    count = frame.area().ceil_div(pixels_worth_a_core)
+    parts = cores.map(List.filled_by(count, part => part), part => {
+      (first, end) = (part * dots.height / count, (part + 1) * dots.height / count)
+      preview.shrink_rows(frame, dots, first, end, (at, edit piece) => {
+        if file.read_at(header.size + at, edit piece) < piece.size { fail Irregular {} }
+      })
+    })
+
+    (frame, Picture { frame: dots, pixels: parts.flatten() })
+  })
+
+  if take quick is some(both) { return both }
+  file = load(source)
+  (file.picture.frame, preview.shrunk(file.picture, size))
 }
 
 // A file that can't be read a part at a time.

@@ -6,20 +6,18 @@ import ./rings { Band }
 // From dark to light, for a terminal with a dark background.
 const shades = " .:-=+*#%@"
 
-// Shrinks the picture until its longer side has at most `size` dots. A character is one dot wide
-// and two dots high.
-pub fn write<E>(picture: Picture, size: Side, palette: ColorSupport, add: fn([u8]) fails E) {
-  dots = fit(picture.frame, size)
-  for y in 0..dots.height by 2 {
-    var line = ""
-    for x in 0..dots.width {
-      upper = average(picture, dots, Point { x, y })
-      lower = if y + 1 < dots.height {
-        average(picture, dots, Point { x, y: y + 1 })
-      } else {
-        upper
-      }
+// A picture is read this many bytes at a time, or else a row, which keeps it in the cache.
+const piece_size = 64 * 1024
 
+// Shows the dots that a picture of this frame was shrunk to. A character is one dot wide and two
+// dots high.
+pub fn write<E>(frame: Frame, dots: Picture, palette: ColorSupport, add: fn([u8]) fails E) {
+  Frame { width, height } = dots.frame
+  for y in 0..height by 2 {
+    var line = ""
+    for x in 0..width {
+      upper = dots.pixels[dots.frame.index(Point { x, y })]
+      lower = dots.pixels[dots.frame.index(Point { x, y: min(y + 1, height - 1) })]
       add_character(edit line, upper, lower, palette)
     }
 
@@ -27,10 +25,13 @@ pub fn write<E>(picture: Picture, size: Side, palette: ColorSupport, add: fn([u8
     add("{line}\n")
   }
 
-  add("{ring_letters(picture.frame, dots.width)}\n")
+  add("{ring_letters(frame, width)}\n")
 }
 
-fn fit(frame: Frame, size: Side) -> Frame {
+// Shrinks a frame until its longer side has at most `size` dots.
+pub fn fit(frame: Frame, size: Side) -> Frame {
+  claim result.width <= frame.width and result.height <= frame.height
+
   longer = max(frame.width, frame.height)
   if longer <= size { return frame }
   Frame {
@@ -39,24 +40,64 @@ fn fit(frame: Frame, size: Side) -> Frame {
   }
 }
 
-// The mean grey of the pixels that one dot stands for.
-fn average(picture: Picture, dots: Frame, dot: Point) -> u8 {
-  proved require dots.has(dot)
-  proved require dots.width <= picture.frame.width and dots.height <= picture.frame.height
+pub fn shrunk(picture: Picture, size: Side) -> Picture {
+  dots = fit(picture.frame, size)
+  pixels = shrink_rows(picture.frame, dots, 0, dots.height, (at, edit piece) => {
+    piece.copy_from(picture.pixels[at..at + piece.size])
+  })
 
-  width = picture.frame.width
-  (left, right) = share(dot.x, dots.width, width)
-  (top, bottom) = share(dot.y, dots.height, picture.frame.height)
-  var total = 0, count = 0
-  for row in top..bottom {
-    invariant 0 <= total <= 255 * count and row - top <= count <= (row - top) * width
+  Picture { frame: dots, pixels }
+}
 
-    greys = picture.pixels[row * width + left..row * width + right]
-    total += greys.sum(grey => Int(grey))
-    count += greys.size
+// Returns the rows first..end of the dots. Each has the mean grey of the pixels that it stands for.
+// `read` fills a buffer with the pixels from an index on.
+pub inline fn shrink_rows<E>(
+  frame: Frame,
+  dots: Frame,
+  first: Size,
+  end: Size,
+  read: fn(Size, edit [u8]) fails E,
+) -> List<u8> fails E {
+  require first <= end <= dots.height <= frame.height and dots.width <= frame.width
+
+  width = frame.width
+  last_row = end * frame.height / dots.height
+  piece_rows = min(max(piece_size / width, 1), frame.height)
+  var piece = List.filled(piece_rows * width, u8(0)), next_in_piece = piece_rows
+  var totals = List.filled(width, u32(0)), greys = List<u8>()
+  for dot_y in first..end {
+    (top, bottom) = share(dot_y, dots.height, frame.height)
+    totals.fill(0)
+    for row in top..bottom {
+      if next_in_piece == piece_rows {
+        read(row * width, edit piece[..min(piece_rows, last_row - row) * width])
+        next_in_piece = 0
+      }
+
+      add_row(edit totals, piece.chunk(next_in_piece, width))
+      next_in_piece += 1
+    }
+
+    add_means(edit greys, totals, bottom - top, dots.width)
   }
 
-  u8(total / count)
+  greys
+}
+
+simd fn add_row(edit totals: [u32], row: [u8]) {
+  require totals.size == row.size
+
+  for x, edit total in totals { total += row[x] }
+}
+
+// Adds a row of dots, given each column's total over so many rows.
+fn add_means(edit greys: List<u8>, totals: [u32], rows: Side, dots: Side) {
+  require dots <= totals.size <= picture.max_side
+
+  for dot in 0..dots {
+    (left, right) = share(dot, dots, totals.size)
+    greys.push(u8(totals[left..right].sum(total => Int(total)) / (rows * (right - left))))
+  }
 }
 
 // Along one side, where a dot's pixels start and end.

@@ -1,8 +1,10 @@
+import random
+
 type SmallSide = Int where 1 <= it <= 50
 
 fn shown(picture: Picture, size: Side, palette: ColorSupport = :plain) -> Text {
   var bytes = List<u8>()
-  write(picture, size, palette, piece => bytes.extend(piece))
+  write(picture.frame, shrunk(picture, size), palette, piece => bytes.extend(piece))
   bytes.into_text() else panic("the preview isn't UTF-8")
 }
 
@@ -30,4 +32,36 @@ test "any picture fits the size, in lines of one length" (
   expect 2 <= lines.size <= size.ceil_div(2) + 1
   expect 1 <= lines[0].size <= size and lines.all(line => line.size == lines[0].size)
   expect lines[..lines.size - 1].all(line => line == "@".repeat(line.size))
+}
+
+// The plain version adds up each dot's pixels by themselves.
+fn plain_dots(picture: Picture, dots: Frame) -> List<u8> {
+  Frame { width, height } = picture.frame
+  List.filled_by(dots.area(), at => {
+    (x, y) = (at % dots.width, at / dots.width)
+    var total = 0, count = 0
+    for row in y * height / dots.height..(y + 1) * height / dots.height {
+      for column in x * width / dots.width..(x + 1) * width / dots.width {
+        total += picture.pixels[row * width + column]
+        count += 1
+      }
+    }
+
+    u8(total / count)
+  })
+}
+
+fn expect_plain_dots(width: Side, height: Side, size: Side) {
+  var rng = random.new(0)
+  noise = Picture { frame: Frame { width, height }, pixels: rng.bytes(width * height) }
+  expect shrunk(noise, size).pixels == plain_dots(noise, fit(noise.frame, size))
+}
+
+test "the dots match the plain version" (width: SmallSide, height: SmallSide, size: SmallSide) {
+  expect_plain_dots(width, height, size)
+}
+
+test "so do those of a picture that's read in several pieces" {
+  (width, height) = each((500, 400), (65_535, 3), (3, 65_535))
+  expect_plain_dots(width, height, each(1, 72, 65_535))
 }
