@@ -4,9 +4,9 @@
 // long they've been out, and a tile of them takes a number of steps that suits its queue.
 import arrays
 import ./courses { LegNumber, Round }
-import ./lanes { Lane, Packed, each_lane, tile_size, tile_width }
+import ./lanes { Lane, Packed, each_lane, tile_size }
 import ./rings { Ring }
-import ./picture { Point }
+import ./picture { Frame, Point }
 import ./shears { Shears }
 import ./strays { Stray }
 
@@ -19,20 +19,26 @@ type Queue = Int where 0 <= it < queue_count
 // A tile's step takes as long as about this many steps of a lone walker.
 const few = 3
 
-// It has got as far as `at`, in one leg of its ring's course.
-data Walker { place: Packed, at: Packed, ring: Ring, leg: LegNumber }
+// It has got as far as `at`, in one leg of its ring's course. Its twin takes the opposite path.
+data Walker { place: Packed, at: Packed, ring: Ring, leg: LegNumber, has_twin: Bool }
+
+fn Walker.twin(self, frame: Frame) -> Walker {
+  (place, at) = (lanes.opposite(frame, @place), lanes.opposite(frame, @at))
+  Walker { ..self, place, at, has_twin: false }
+}
 
 // A pixel of the twisted picture, and where it comes from.
 pub data Arrival { place: Packed, origin: Packed }
 
-pub type Crowd { queues: [List<Walker>; queue_count] }
+pub type Crowd { queues: [List<Walker>; queue_count], spare: List<Walker> = [] }
 
 pub fn Crowd.new() -> Crowd { Crowd { queues: arrays.filled_by(_ => List<Walker>()) } }
 
 // Passes on any walkers that get to the end of their course meanwhile.
 pub fn Crowd.add(edit self, round: Round, ring: Ring, stray: Stray, arrived: fn(Arrival)) {
   // Its first step is known not to be enough.
-  @queues[1].push(Walker { place: stray.place, at: stray.at, ring, leg: stray.leg })
+  Stray { place, at, leg, has_twin } = stray
+  @queues[1].push(Walker { place, at, ring, leg, has_twin })
   if @queues[1].size < tile_size { return }
   while @queues.find_where(queue => queue.size >= tile_size) is some(queue) {
     @advance(round, queue, arrived)
@@ -50,6 +56,9 @@ pub fn Crowd.finish(edit self, round: Round, arrived: fn(Arrival)) {
     if @queues[slowest].size + @queues[0].size <= few {
       while @queues[slowest].pop() is some(walker) {
         @land(round, walk_alone(round, walker), arrived)
+        if walker.has_twin {
+          @land(round, walk_alone(round, walker.twin(round.frame)), arrived)
+        }
       }
     }
 
@@ -61,24 +70,33 @@ pub fn Crowd.finish(edit self, round: Round, arrived: fn(Arrival)) {
 // Takes up to a tile of walkers from a queue, and moves them on.
 fn Crowd.advance(edit self, round: Round, queue: Queue, arrived: fn(Arrival)) {
   first = max(@queues[queue].size - tile_size, 0)
-  count = @queues[queue].size - first
-  var tile = [Walker { place: 0, at: 0, ring: 0, leg: 0 }; tile_size]
-  tile[..count].copy_from(@queues[queue][first..])
+  var walkers = replace(edit @spare, [])
+  walkers.clear()
+  walkers.extend(@queues[queue][first..])
   @queues[queue].truncate(first)
 
-  landed = if lanes.fits_f32(round.frame) {
-    walk_together<F32>(round, edit tile[..count], steps_by_queue[queue])
+  var ends = [Packed(0); tile_size]
+  (landed, parted) = if lanes.fits_f32(round.frame) {
+    walk_together<F32>(round, walkers, steps_by_queue[queue], edit ends)
   } else {
-    walk_together<F64>(round, edit tile[..count], steps_by_queue[queue])
+    walk_together<F64>(round, walkers, steps_by_queue[queue], edit ends)
   }
 
-  for lane, walker in tile[..count] {
-    if (landed >> lane) & 1 == 0 {
-      @queues[min(queue + 1, slowest)].push(walker)
+  for lane, walker in walkers {
+    var moved = Walker { ..walker, at: ends[lane] }
+    if lanes.has(parted, lane) and walker.has_twin {
+      @queues[queue].push(walker.twin(round.frame))
+      moved.has_twin = false
+    }
+
+    if lanes.has(landed, lane) {
+      @land(round, moved, arrived)
     } else {
-      @land(round, walker, arrived)
+      @queues[min(queue + 1, slowest)].push(moved)
     }
   }
+
+  @spare = walkers
 }
 
 inline fn Crowd.land(edit self, round: Round, walker: Walker, arrived: fn(Arrival)) {
@@ -86,6 +104,10 @@ inline fn Crowd.land(edit self, round: Round, walker: Walker, arrived: fn(Arriva
     @queues[0].push(Walker { ..walker, leg: walker.leg + 1 })
   } else {
     arrived(Arrival { place: walker.place, origin: walker.at })
+    if walker.has_twin {
+      twin = walker.twin(round.frame)
+      arrived(Arrival { place: twin.place, origin: twin.at })
+    }
   }
 }
 
@@ -93,65 +115,56 @@ inline fn Crowd.land(edit self, round: Round, walker: Walker, arrived: fn(Arriva
 fn walk_alone(round: Round, walker: Walker) -> Walker {
   band = round.courses[walker.ring].band
   shears = Shears.new(round.frame, round.courses[walker.ring].legs[walker.leg].angle)
-  var point = Point { x: lanes.column_of(walker.at), y: lanes.row_of(walker.at) }
+  var point = shears.move(Point { x: lanes.column_of(walker.at), y: lanes.row_of(walker.at) })
   while not band.has(point) { point = shears.move(point) }
-  Walker { ..walker, at: lanes.pack(u16(point.x), u16(point.y)) }
+  Walker { ..walker, at: lanes.pack(u16(point.x), u16(point.y)), has_twin: false }
 }
 
 // Sends each walker through its leg's shears until it's in its ring, but at most `steps` times.
-// Returns a bit for each one that has landed.
-simd fn walk_together<T: Lane>(round: Round, edit walkers: [Walker], steps: Int) -> u64 {
-  var points = [u32(0); tile_size]
+// Returns which of them have landed, and which have parted from their twins.
+simd fn walk_together<T: Lane>(
+  round: Round,
+  walkers: [Walker],
+  steps: Int,
+  edit ends: [Packed; tile_size],
+) -> (u64, u64) {
+  require walkers.size <= tile_size
+
   var rows = [T(0); tile_size], columns = [T(0); tile_size]
   var inners = [T(0); tile_size], outers = [T(0); tile_size]
   for lane, walker in walkers {
     course = round.courses[walker.ring]
     slopes = course.legs[walker.leg].slopes
-    points[lane] = walker.at
+    ends[lane] = walker.at
     (rows[lane], columns[lane]) = (T(slopes.row), T(slopes.column))
     (inners[lane], outers[lane]) = (T(course.band.inner), T(course.band.outer))
   }
 
   torus = lanes.torus<T>(round.frame)
-  var x = lanes.grid(T(0)), y = lanes.grid(T(0))
-  each_lane((r, k) => {
-    point = points[r * tile_width + k]
-    (x[r][k], y[r][k]) =
-      (lanes.biased<T>(lanes.column_of(point)), lanes.biased<T>(lanes.row_of(point)))
-  })
+  var tile = lanes.tile<T>(ends)
+  (row, column) = (lanes.grid_of(rows), lanes.grid_of(columns))
+  (inner, outer) = (lanes.grid_of(inners), lanes.grid_of(outers))
 
   // A walker that has landed keeps going, so that no step has to wait for the test of the last one.
   // Its landing is noted, and is 0 until then.
   var landing_x = lanes.grid(T(0)), landing_y = lanes.grid(T(0))
   for _ in 0..steps {
+    tile.move(torus, row, column)
     each_lane((r, k) => {
-      x[r][k] = torus.across.wrap(torus.slide_across(x[r][k], y[r][k], rows[r * tile_width + k]))
-    })
-
-    each_lane((r, k) => {
-      y[r][k] = torus.down.wrap(torus.slide_down(x[r][k], y[r][k], columns[r * tile_width + k]))
-    })
-
-    each_lane((r, k) => {
-      lane = r * tile_width + k
-      x[r][k] = torus.slide_across(x[r][k], y[r][k], rows[lane])
-      wrapped = torus.across.wrap(x[r][k])
-      lands =
-        (landing_x[r][k] == 0.0) & torus.is_between(wrapped, y[r][k], inners[lane], outers[lane])
-      landing_x[r][k] = if lands { wrapped } else { landing_x[r][k] }
-      landing_y[r][k] = if lands { y[r][k] } else { landing_y[r][k] }
+      (x, y) = (torus.across.wrap(tile.x[r][k]), tile.y[r][k])
+      lands = (landing_x[r][k] == 0.0) & torus.is_between(x, y, inner[r][k], outer[r][k])
+      landing_x[r][k] = if lands { x } else { landing_x[r][k] }
+      landing_y[r][k] = if lands { y } else { landing_y[r][k] }
     })
   }
 
-  var landed = lanes.grid(u32(0))
+  tile.wrap_last_shear(torus)
   each_lane((r, k) => {
     has_landed = landing_x[r][k] != 0.0
-    end_x = if has_landed { landing_x[r][k] } else { torus.across.wrap(x[r][k]) }
-    end_y = if has_landed { landing_y[r][k] } else { y[r][k] }
-    points[r * tile_width + k] = lanes.packed(end_x, end_y)
-    landed[r][k] = u32(has_landed)
+    tile.x[r][k] = if has_landed { landing_x[r][k] } else { tile.x[r][k] }
+    tile.y[r][k] = if has_landed { landing_y[r][k] } else { tile.y[r][k] }
   })
 
-  for lane, edit walker in walkers { walker.at = points[lane] }
-  lanes.mask(landed)
+  tile.store(edit ends)
+  (lanes.mask((r, k) => landing_x[r][k] != 0.0), tile.parted())
 }

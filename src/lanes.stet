@@ -34,6 +34,20 @@ pub inline fn pack(x: u16, y: u16) -> Packed { (u32(y) << 16) | u32(x) }
 pub inline fn column_of(point: Packed) -> u32 { point & 0xffff }
 pub inline fn row_of(point: Packed) -> u32 { point >> 16 }
 
+// The point on the opposite side of the centre. Where a side is even, its first line is its own
+// opposite.
+//
+// Opposite points have opposite slides, so the shears keep them opposite. That only fails on such a
+// line, so a point's *twin* needn't be followed until the point touches the first row or column.
+pub fn opposite(frame: Frame, point: Packed) -> Packed {
+  pack(reflected(column_of(point), frame.width), reflected(row_of(point), frame.height))
+}
+
+inline fn reflected(at: u32, side: Side) -> u16 {
+  other = side / 2 * 2 - at
+  if other == side { 0 } else { u16(other) }
+}
+
 pub inline fn biased<T: Lane>(coordinate: u32) -> T {
   require coordinate <= 0xffff
 
@@ -108,18 +122,20 @@ pub inline fn Torus.slide_down(self, x: T, y: T, slope: T) -> T {
   @across.offset(x).mul_add(slope, y)
 }
 
-// Sends a point through all three shears.
-pub inline fn Torus.move(self, x: T, y: T, row: T, column: T) -> (T, T) {
-  across = @across.wrap(@slide_across(x, y, row))
-  down = @down.wrap(@slide_down(across, y, column))
-  (@across.wrap(@slide_across(across, down, row)), down)
-}
-
 // Whether a point's squared distance from the centre is in inner..outer.
 pub inline fn Torus.is_between(self, x: T, y: T, inner: T, outer: T) -> Bool {
   (dx, dy) = (@across.offset(x), @down.offset(y))
   square = dx.mul_add(dx, dy * dy)
   (inner <= square) & (square < outer)
+}
+
+// `min` and `max` take extra instructions to pass on a NaN, and there are none here.
+pub inline fn smaller<T: Float + Ordered>(a: T, b: T) -> T {
+  if a < b { a } else { b }
+}
+
+pub inline fn larger<T: Float + Ordered>(a: T, b: T) -> T {
+  if a > b { a } else { b }
 }
 
 // Points are moved a tile at a time. Each shear has to wait for the last, so it takes this many to
@@ -132,6 +148,12 @@ pub type Grid<T> = [[T; tile_width]; tile_height]
 
 pub inline fn grid<T: Plain>(item: T) -> Grid<T> { [[item; tile_width]; tile_height] }
 
+pub inline fn grid_of<T: Lane>(items: [T; tile_size]) -> Grid<T> {
+  var made = grid(T(0))
+  each_lane((r, k) => { made[r][k] = items[r * tile_width + k] })
+  made
+}
+
 // Calls `f` with the row and column of each lane of a tile.
 pub inline fn each_lane(f: fn(Int, Int)) {
   for r in 0..tile_height {
@@ -139,12 +161,53 @@ pub inline fn each_lane(f: fn(Int, Int)) {
   }
 }
 
-// Returns a bit for each lane that isn't 0.
-pub inline fn mask(flags: Grid<u32>) -> u64 {
+// Returns a bit for each lane that passes a test.
+pub inline fn mask(passes: fn(Int, Int) -> Bool) -> u64 {
   var bits: u64 = 0
   for r in 0..tile_height {
-    bits |= u64(masks.bitmask_x16(k => flags[r][k] != 0)) << (r * tile_width)
+    bits |= u64(masks.bitmask_x16(k => passes(r, k))) << (r * tile_width)
   }
 
   bits
 }
+
+pub inline fn has(bits: u64, lane: Int) -> Bool { (bits >> lane) & 1 == 1 }
+
+// Biased points. `lowest` is the least coordinate that the wrapping shears have taken each one to.
+pub data Tile<T: Lane> { x: Grid<T>, y: Grid<T>, lowest: Grid<T> }
+
+pub inline fn tile<T: Lane>(points: [Packed; tile_size]) -> Tile<T> {
+  var made = Tile { x: grid(T(0)), y: grid(T(0)), lowest: grid(T.bias() + 1.0) }
+  each_lane((r, k) => {
+    made.x[r][k] = biased<T>(column_of(points[r * tile_width + k]))
+    made.y[r][k] = biased<T>(row_of(points[r * tile_width + k]))
+  })
+
+  made
+}
+
+pub inline fn Tile.store(self, edit points: [Packed; tile_size]) {
+  each_lane((r, k) => { points[r * tile_width + k] = packed(@x[r][k], @y[r][k]) })
+}
+
+// Sends the points through the three shears, each with its own slopes. The last shear is left
+// unwrapped, since the first of another move can wrap for both.
+pub inline fn Tile.move(edit self, torus: Torus<T>, rows: Grid<T>, columns: Grid<T>) {
+  each_lane((r, k) => {
+    @x[r][k] = torus.across.wrap(torus.slide_across(@x[r][k], @y[r][k], rows[r][k]))
+  })
+
+  each_lane((r, k) => {
+    @y[r][k] = torus.down.wrap(torus.slide_down(@x[r][k], @y[r][k], columns[r][k]))
+    @lowest[r][k] = smaller(@lowest[r][k], smaller(@x[r][k], @y[r][k]))
+    @x[r][k] = torus.slide_across(@x[r][k], @y[r][k], rows[r][k])
+  })
+}
+
+pub inline fn Tile.wrap_last_shear(edit self, torus: Torus<T>) {
+  each_lane((r, k) => { @x[r][k] = torus.across.wrap(@x[r][k]) })
+}
+
+// Returns a bit for each point that has touched the first row or column, and so may have parted
+// from its twin.
+pub inline fn Tile.parted(self) -> u64 { mask((r, k) => @lowest[r][k] == T.bias()) }

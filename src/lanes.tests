@@ -46,10 +46,17 @@ fn expect_plain_move<T: Lane>(frame: Frame, angle: Angle, ring: Ring, x: u16, y:
   from = Point { x: x % frame.width, y: y % frame.height }
   expected = Shears.new(frame, angle).move(from)
   (shape, slopes, band) = (torus<T>(frame), Slopes(frame, angle), Band(frame, ring))
-  (to_x, to_y) =
-    shape.move(biased<T>(u32(from.x)), biased<T>(u32(from.y)), T(slopes.row), T(slopes.column))
-  expect packed(to_x, to_y) == pack(u16(expected.x), u16(expected.y))
-  expect shape.is_between(to_x, to_y, T(band.inner), T(band.outer)) == band.has(expected)
+  point = pack(u16(from.x), u16(from.y))
+  var points = [point; tile_size]
+  points[1] = opposite(frame, point)
+  var moved = tile<T>(points)
+  moved.move(shape, grid(T(slopes.row)), grid(T(slopes.column)))
+  moved.wrap_last_shear(shape)
+  moved.store(edit points)
+  expect points[0] == pack(u16(expected.x), u16(expected.y))
+  expect shape.is_between(moved.x[0][0], moved.y[0][0], T(band.inner), T(band.outer))
+    == band.has(expected)
+  if from.y > 0 and moved.parted() & 1 == 0 { expect points[1] == opposite(frame, points[0]) }
 }
 
 test "a point moves as in whole numbers" (frame: Frame, angle: Angle, ring: Ring, x: u16, y: u16) {

@@ -3,9 +3,10 @@ part quick_portrait
 
 import random
 import ./drawing { slab_height }
+import ./lanes { larger, smaller }
 import ./paint { Spot, ellipse, length, outline, ramp }
 import ./picture { Coordinate, Frame, Picture, Side }
-import ./scanline { Canvas, Oval, Scanline, Span, arctangent, around, larger, oval, sine, smaller }
+import ./scanline { Canvas, Oval, Scanline, Span, arctangent, around, oval, sine }
 
 // Lengths are in the canvas's units, and tones run from 0 to 1.
 type Sitter {

@@ -5,10 +5,12 @@
 // could change its grey, the pixel has to be painted again in the plain way.
 import masks
 import math { pi, tau }
+import ./lanes { larger, smaller }
 import ./paint { Spot }
 import ./picture { Coordinate, Side }
 
-const lanes = 16
+// So many pixels are painted at once.
+const step = 16
 
 // How far a tone may be from the plain one. Each layer adds a few of an F32's roundings, of up to
 // 0.00000006 each, and no pixel has enough layers to come near this.
@@ -25,10 +27,10 @@ pub fn Span.within(self, other: Span) -> Span {
 
 // What every row of a square canvas has in common. Lists by column are padded, so that a whole
 // vector can start at any column.
-pub data Canvas { side: Side, pixel_width: F64, xs: List<F64> } where xs.size == side + lanes
+pub data Canvas { side: Side, pixel_width: F64, xs: List<F64> } where xs.size == side + step
 
 pub fn Canvas.new(side: Side) -> Canvas {
-  xs = List.filled_by(side + lanes, column => Spot.new(column, 0, side).x)
+  xs = List.filled_by(side + step, column => Spot.new(column, 0, side).x)
   Canvas { side, pixel_width: 2.0 / F64(side), xs }
 }
 
@@ -71,10 +73,10 @@ pub inline fn Dab.shade(edit self, shape: F32, blur: F32, amount: F32) {
 
 // The tones of one row.
 pub type Scanline { canvas: read Canvas, pub readonly tones: List<F32> }
-  where tones.size == canvas.side + lanes
+  where tones.size == canvas.side + step
 
 pub fn Scanline.new(canvas: Canvas) -> Scanline {
-  Scanline { canvas, tones: List.filled(canvas.side + lanes, F32(0)) }
+  Scanline { canvas, tones: List.filled(canvas.side + step, F32(0)) }
 }
 
 // Paints some layers on each pixel of the spans.
@@ -82,38 +84,38 @@ pub inline fn Scanline.paint<n>(edit self, spans: [Span; n], layers: fn(edit Dab
   per_pixel = F64(@canvas.side) / 2.0
   for span in spans {
     end = min(span.end, @canvas.side)
-    for first in span.start..end by lanes {
-      var xs = [F64(0); lanes], tones = [F32(0); lanes]
-      for k in 0..lanes { xs[k] = @canvas.xs[first + k] }
-      for k in 0..lanes { tones[k] = @tones[first + k] }
+    for first in span.start..end by step {
+      var xs = [F64(0); step], tones = [F32(0); step]
+      for k in 0..step { xs[k] = @canvas.xs[first + k] }
+      for k in 0..step { tones[k] = @tones[first + k] }
       left = i32(end - first)
-      for k in 0..lanes {
+      for k in 0..step {
         var dab = Dab { column: first + k, x: xs[k], per_pixel, tone: tones[k] }
         layers(edit dab)
         tones[k] = if i32(k) < left { dab.tone } else { tones[k] }
       }
 
-      for k in 0..lanes { @tones[first + k] = tones[k] }
+      for k in 0..step { @tones[first + k] = tones[k] }
     }
   }
 }
 
 // Rounds the tones to greys, and lists the columns where that's too close to call.
 pub simd fn Scanline.finish(self, edit greys: [u8], edit doubtful: List<Size>) {
-  require greys.size == @canvas.side, greys.size >= lanes
+  require greys.size == @canvas.side, greys.size >= step
 
   doubtful.clear()
-  for next in 0..greys.size by lanes {
-    first = min(next, greys.size - lanes)
-    var wholes = [u32(0); lanes], errors = [F32(0); lanes]
-    for k in 0..lanes {
+  for next in 0..greys.size by step {
+    first = min(next, greys.size - step)
+    var wholes = [u32(0); step], errors = [F32(0); step]
+    for k in 0..step {
       tone = between_0_and_1(@tones[first + k])
       biased = tone.mul_add(255.0, F32(3 << 22))
       wholes[k] = biased.bits() & 0xff
       errors[k] = tone.mul_add(255.0, F32(3 << 22) - biased).abs()
     }
 
-    for k in 0..lanes { greys[first + k] = u8(wholes[k]) }
+    for k in 0..step { greys[first + k] = u8(wholes[k]) }
     var close = masks.bitmask_x16(k => errors[k] > F32(0.5 - 255.0 * tolerance))
     while close != 0 {
       doubtful.push(first + close.trailing_zeros())
@@ -162,15 +164,6 @@ pub inline fn Oval.span(self, canvas: Canvas, limit: F64) -> Span {
 pub inline fn Oval.both_sides(self, canvas: Canvas, limit: F64) -> [Span; 2] {
   reach = @reach(limit)
   canvas.both_sides(@centre - reach, @centre + reach)
-}
-
-// `min` and `max` take extra instructions to pass on a NaN, and there are none here.
-pub inline fn larger<T: Float + Ordered>(a: T, b: T) -> T {
-  if a > b { a } else { b }
-}
-
-pub inline fn smaller<T: Float + Ordered>(a: T, b: T) -> T {
-  if a < b { a } else { b }
 }
 
 inline fn between_0_and_1(x: F32) -> F32 { smaller(larger(x, F32(0)), F32(1)) }

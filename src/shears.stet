@@ -113,6 +113,7 @@ inline fn add_around(at: Coordinate, wrapped: u16, length: Side) -> Coordinate {
     if distance.floor_mod(length) == wrapped { result == slid(at, distance, length) }
   }
 
-  sum = at + wrapped
-  if sum < length { sum } else { sum - length }
+  // A long walk wraps at random, so this has no branch. `past >> 63` is all ones if it's negative.
+  past = at - length + wrapped
+  past + (length & (past >> 63))
 }

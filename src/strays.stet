@@ -5,25 +5,26 @@
 // tried, and they're a small part of the picture.
 import masks
 import ./courses { Course, Leg, LegNumber, max_drift }
-import ./lanes { Grid, Lane, Packed, Torus, each_lane, tile_size, tile_width }
+import ./lanes { Lane, Packed, Tile, Torus, each_lane, tile_size }
 import ./picture { Frame }
 import ./rings { Band }
 import ./shears { Angle }
 
 // The pixel for `place` has been traced back as far as `at`, and this leg takes it out of the ring.
-pub data Stray { place: Packed, at: Packed, leg: LegNumber }
+// If it has a twin, the same is true of the opposite points.
+pub data Stray { place: Packed, at: Packed, leg: LegNumber, has_twin: Bool }
 
 // The work is dealt out by rows, so that each share has some of every ring. Each ends with a few
-// long walks, so more shares take more time in all. Reading the picture makes an eighth job.
-pub const share_count = 7
+// long walks, so more shares take more time in all.
+pub const share_count = 4
 
 pub type Share = Int where 0 <= it < share_count
 
 // Suspects are tried once there are this many.
 const batch_size = 1024
 
-// In the rows that are `down` from the centre either way, the columns that are start..end from it
-// are well inside the ring.
+// In the row that's `down` from the centre, the columns that are start..end from it either way are
+// well inside the ring.
 data Core { down: Int, start: Int, end: Int }
 
 // Passes on one share of the course's strays, each at the first leg where it leaves the ring. A few
@@ -38,16 +39,17 @@ pub fn find(course: Course, share: Share, found: fn(Stray)) {
   core_inner = if inner == 0 { 0 } else { (inner.isqrt() + 1 + max_drift).pow(2) }
   core_outer = max(outer.isqrt() - max_drift, 0).pow(2)
 
+  // The upper half is left to the twins.
   var suspects = List<Packed>(), cores = List<Core>()
   for down in share..reach(outer, 0) by share_count {
     end = reach(outer, down)
     core_start = min(reach(core_inner, down), end)
     core = Core { down, start: core_start, end: max(reach(core_outer, down), core_start) }
     for across in reach(inner, down)..core.start {
-      add_four(edit suspects, band.frame, across, down)
+      add_pair(edit suspects, band.frame, across, down)
     }
 
-    for across in core.end..end { add_four(edit suspects, band.frame, across, down) }
+    for across in core.end..end { add_pair(edit suspects, band.frame, across, down) }
     cores.push(core)
   }
 
@@ -63,14 +65,8 @@ fn reach(limit: Int, down: Int) -> Int {
   if room <= 0 { 0 } else { (room - 1).isqrt() + 1 }
 }
 
-// Adds a point and its three reflections.
-fn add_four(edit points: List<Packed>, frame: Frame, across: Int, down: Int) {
-  points.extend([
-    from_centre(frame, across, down),
-    from_centre(frame, -across, down),
-    from_centre(frame, across, -down),
-    from_centre(frame, -across, -down),
-  ])
+fn add_pair(edit points: List<Packed>, frame: Frame, across: Int, down: Int) {
+  points.extend([from_centre(frame, across, down), from_centre(frame, -across, down)])
 }
 
 fn from_centre(frame: Frame, across: Int, down: Int) -> Packed {
@@ -87,7 +83,6 @@ fn search_cores(course: Course, number: LegNumber, cores: [Core], found: fn(Stra
     slide = shears.slide(slope, frame.centre().y + core.down, frame.height)
     for across in max((frame.width + 1) / 2 - slide.abs(), core.start)..core.end {
       suspects.push(from_centre(frame, slide.sign() * across, core.down))
-      suspects.push(from_centre(frame, -slide.sign() * across, -core.down))
     }
 
     if suspects.size >= batch_size {
@@ -99,87 +94,107 @@ fn search_cores(course: Course, number: LegNumber, cores: [Core], found: fn(Stra
   try_suspects(course, number, suspects, found)
 }
 
+// Tries the suspects and their twins.
 fn try_suspects(course: Course, leg: LegNumber, suspects: [Packed], found: fn(Stray)) {
-  var tile = Tile { points: [0; tile_size], places: [0; tile_size] }
+  var parted = List<Packed>()
+  try_tiles(course, leg, suspects, (suspect, stray, has_twin) => {
+    if stray is some(it) { found(Stray { ..it, has_twin }) }
+    if not has_twin { parted.push(lanes.opposite(course.band.frame, suspect)) }
+  })
+
+  try_tiles(course, leg, parted, (_, stray, _) => {
+    if stray is some(it) { found(it) }
+  })
+}
+
+// Reports each suspect that's a stray or has parted from its twin, and whether it still has one.
+inline fn try_tiles(
+  course: Course,
+  leg: LegNumber,
+  suspects: [Packed],
+  report: fn(Packed, Stray?, Bool),
+) {
+  var points = [Packed(0); tile_size], places = [Packed(0); tile_size]
   for some_suspects in suspects.chunks(tile_size) {
-    tile.points[..some_suspects.size].copy_from(some_suspects)
-    var guilty = if lanes.fits_f32(course.band.frame) {
-      sift<F32>(course, leg, edit tile)
+    points[..some_suspects.size].copy_from(some_suspects)
+    (strays, parted) = if lanes.fits_f32(course.band.frame) {
+      sift<F32>(course, leg, edit points, edit places)
     } else {
-      sift<F64>(course, leg, edit tile)
+      sift<F64>(course, leg, edit points, edit places)
     }
 
-    while masks.first_set_bit(guilty) < some_suspects.size {
-      lane = masks.first_set_bit(guilty)
-      found(Stray { place: tile.places[lane], at: tile.points[lane], leg })
-      guilty = masks.clear_first_set_bit(guilty)
+    var left = strays | parted
+    while masks.first_set_bit(left) < some_suspects.size {
+      lane = masks.first_set_bit(left)
+      stray = Stray { place: places[lane], at: points[lane], leg, has_twin: false }
+      report(
+        some_suspects[lane],
+        if lanes.has(strays, lane) { stray } else { none },
+        not lanes.has(parted, lane),
+      )
+      left = masks.clear_first_set_bit(left)
     }
   }
 }
 
-data Tile { points: [Packed; tile_size], places: [Packed; tile_size] }
-
-// Returns a bit for each suspect that's a stray, and leaves its `at` and `place` in the tile.
-simd fn sift<T: Lane>(course: Course, leg: LegNumber, edit tile: Tile) -> u64 {
+// Returns which of the suspects in `points` are strays, and which have parted from their twins.
+// Leaves each stray's `at` in `points`, and its place in `places`.
+simd fn sift<T: Lane>(
+  course: Course,
+  leg: LegNumber,
+  edit points: [Packed; tile_size],
+  edit places: [Packed; tile_size],
+) -> (u64, u64) {
   torus = lanes.torus<T>(course.band.frame)
-  (inner, outer) = (T(course.band.inner), T(course.band.outer))
-  var x = lanes.grid(T(0)), y = lanes.grid(T(0)), strays = lanes.grid(u32(0))
-  each_lane((r, k) => {
-    point = tile.points[r * tile_width + k]
-    (x[r][k], y[r][k]) =
-      (lanes.biased<T>(lanes.column_of(point)), lanes.biased<T>(lanes.row_of(point)))
-  })
-
+  var tile = lanes.tile<T>(points), strays: u64 = 0, parted: u64 = 0
   if course.band.is_outermost() {
-    move(torus, course.legs[leg], -1.0, edit x, edit y)
-    each_lane((r, k) => {
-      tile.points[r * tile_width + k] = lanes.packed(x[r][k], y[r][k])
-    })
-
-    each_lane((r, k) => {
-      strays[r][k] = u32(torus.is_between(x[r][k], y[r][k], inner, outer))
-    })
+    strays = try_leg(torus, course.band, course.legs[leg], -1.0, edit tile)
+    parted = tile.parted()
+    tile.store(edit points)
   } else {
-    var to_x = copy x, to_y = copy y
-    move(torus, course.legs[leg], 1.0, edit to_x, edit to_y)
-    each_lane((r, k) => {
-      strays[r][k] = u32(not torus.is_between(to_x[r][k], to_y[r][k], inner, outer))
-    })
+    var ahead = copy tile
+    strays = ~try_leg(torus, course.band, course.legs[leg], 1.0, edit ahead)
+    parted = ahead.parted()
   }
 
-  if lanes.mask(strays) == 0 { return 0 }
+  if strays == 0 { return (0, parted) }
 
   // The earlier legs lead back to its place, unless one of them made it a stray already.
   for earlier in reverse course.legs[..leg] {
-    move(torus, earlier, -1.0, edit x, edit y)
-    each_lane((r, k) => {
-      strays[r][k] &= u32(torus.is_between(x[r][k], y[r][k], inner, outer))
-    })
+    strays &= try_leg(torus, course.band, earlier, -1.0, edit tile)
   }
 
-  each_lane((r, k) => {
-    tile.places[r * tile_width + k] = lanes.packed(x[r][k], y[r][k])
-  })
-
-  lanes.mask(strays)
+  tile.store(edit places)
+  (strays, parted | tile.parted())
 }
 
 // Sends a tile through a leg's shears, forwards if `direction` is 1 and backwards if it's -1.
-inline fn move<T: Lane>(
+// Returns which of its points land in the ring.
+inline fn try_leg<T: Lane>(
   torus: Torus<T>,
+  band: Band,
   leg: Leg,
   direction: F64,
-  edit x: Grid<T>,
-  edit y: Grid<T>,
-) {
+  edit tile: Tile<T>,
+) -> u64 {
   (row, column) = (T(direction * leg.slopes.row), T(direction * leg.slopes.column))
   if leg.wraps {
-    each_lane((r, k) => {
-      (x[r][k], y[r][k]) = torus.move(x[r][k], y[r][k], row, column)
-    })
+    tile.move(torus, lanes.grid(row), lanes.grid(column))
+    tile.wrap_last_shear(torus)
   } else {
-    each_lane((r, k) => { x[r][k] = torus.slide_across(x[r][k], y[r][k], row) })
-    each_lane((r, k) => { y[r][k] = torus.slide_down(x[r][k], y[r][k], column) })
-    each_lane((r, k) => { x[r][k] = torus.slide_across(x[r][k], y[r][k], row) })
+    each_lane((r, k) => {
+      tile.x[r][k] = torus.slide_across(tile.x[r][k], tile.y[r][k], row)
+    })
+
+    each_lane((r, k) => {
+      tile.y[r][k] = torus.slide_down(tile.x[r][k], tile.y[r][k], column)
+    })
+
+    each_lane((r, k) => {
+      tile.x[r][k] = torus.slide_across(tile.x[r][k], tile.y[r][k], row)
+    })
   }
+
+  (inner, outer) = (T(band.inner), T(band.outer))
+  lanes.mask((r, k) => torus.is_between(tile.x[r][k], tile.y[r][k], inner, outer))
 }

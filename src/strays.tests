@@ -20,7 +20,7 @@ fn plain_strays(course: Course) -> Set<Stray> {
       var at = place
       for leg, shears in route {
         if not band.has(shears.move(at)) {
-          strays.add(Stray { place: packed(place), at: packed(at), leg })
+          strays.add(Stray { place: packed(place), at: packed(at), leg, has_twin: false })
           break
         }
 
@@ -36,7 +36,13 @@ fn expect_all_found(frame: Frame, ring: Ring, angles: [Angle]) {
   course = courses.rounds(frame, angles.map(angle => Twist { ring, angle }))[0].courses[ring]
   var strays = Set<Stray>()
   for share in 0..share_count {
-    find(course, share, stray => { strays.add(stray) })
+    find(course, share, stray => {
+      strays.add(Stray { ..stray, has_twin: false })
+      (place, at) = (lanes.opposite(frame, stray.place), lanes.opposite(frame, stray.at))
+      if stray.has_twin {
+        strays.add(Stray { place, at, leg: stray.leg, has_twin: false })
+      }
+    })
   }
 
   expect strays == plain_strays(course)
