@@ -6,6 +6,7 @@ import arrays
 import ./courses { LegNumber, Round }
 import ./lanes { Lane, Packed, each_lane, tile_size }
 import ./rings { Ring }
+import ./patches { Patch, Pile }
 import ./picture { Frame, Point }
 import ./shears { Shears }
 import ./strays { Stray }
@@ -27,48 +28,48 @@ fn Walker.twin(self, frame: Frame) -> Walker {
   Walker { ..self, place, at, has_twin: false }
 }
 
-// A pixel of the twisted picture, and where it comes from.
-pub data Arrival { place: Packed, origin: Packed }
-
-pub type Crowd { queues: [List<Walker>; queue_count], spare: List<Walker> = [] }
+pub type Crowd {
+  queues: [List<Walker>; queue_count],
+  spare: List<Walker> = [],
+  arrived: Pile = Pile {},
+}
 
 pub fn Crowd.new() -> Crowd { Crowd { queues: arrays.filled_by(_ => List<Walker>()) } }
 
-// Passes on any walkers that get to the end of their course meanwhile.
-pub fn Crowd.add(edit self, round: Round, ring: Ring, stray: Stray, arrived: fn(Arrival)) {
+pub fn Crowd.add(edit self, round: Round, ring: Ring, stray: Stray) {
   // Its first step is known not to be enough.
   Stray { place, at, leg, has_twin } = stray
   @queues[1].push(Walker { place, at, ring, leg, has_twin })
   if @queues[1].size < tile_size { return }
   while @queues.find_where(queue => queue.size >= tile_size) is some(queue) {
-    @advance(round, queue, arrived)
+    @advance(round, queue)
   }
 }
 
-// Passes on all the rest.
-pub fn Crowd.finish(edit self, round: Round, arrived: fn(Arrival)) {
+// Takes every walker to the end of its course, and returns a patch for each.
+pub fn Crowd.finish(edit self, round: Round) -> Pile {
   while @queues[..slowest].find_where(queue => not queue.is_empty()) is some(queue) {
-    @advance(round, queue, arrived)
+    @advance(round, queue)
   }
 
   while not @queues[slowest].is_empty() {
-    @advance(round, slowest, arrived)
+    @advance(round, slowest)
     if @queues[slowest].size + @queues[0].size <= few {
       while @queues[slowest].pop() is some(walker) {
-        @land(round, walk_alone(round, walker), arrived)
-        if walker.has_twin {
-          @land(round, walk_alone(round, walker.twin(round.frame)), arrived)
-        }
+        @land(round, walk_alone(round, walker))
+        if walker.has_twin { @land(round, walk_alone(round, walker.twin(round.frame))) }
       }
     }
 
     // The tile has room to spare by now, so those that have begun another leg can ride along.
     while @queues[0].pop() is some(walker) { @queues[slowest].push(walker) }
   }
+
+  replace(edit @arrived, Pile {})
 }
 
 // Takes up to a tile of walkers from a queue, and moves them on.
-fn Crowd.advance(edit self, round: Round, queue: Queue, arrived: fn(Arrival)) {
+fn Crowd.advance(edit self, round: Round, queue: Queue) {
   first = max(@queues[queue].size - tile_size, 0)
   var walkers = replace(edit @spare, [])
   walkers.clear()
@@ -90,7 +91,7 @@ fn Crowd.advance(edit self, round: Round, queue: Queue, arrived: fn(Arrival)) {
     }
 
     if lanes.has(landed, lane) {
-      @land(round, moved, arrived)
+      @land(round, moved)
     } else {
       @queues[min(queue + 1, slowest)].push(moved)
     }
@@ -99,15 +100,12 @@ fn Crowd.advance(edit self, round: Round, queue: Queue, arrived: fn(Arrival)) {
   @spare = walkers
 }
 
-inline fn Crowd.land(edit self, round: Round, walker: Walker, arrived: fn(Arrival)) {
+inline fn Crowd.land(edit self, round: Round, walker: Walker) {
   if walker.leg + 1 < round.courses[walker.ring].legs.size {
     @queues[0].push(Walker { ..walker, leg: walker.leg + 1 })
   } else {
-    arrived(Arrival { place: walker.place, origin: walker.at })
-    if walker.has_twin {
-      twin = walker.twin(round.frame)
-      arrived(Arrival { place: twin.place, origin: twin.at })
-    }
+    edit patches = if walker.has_twin { @arrived.pairs } else { @arrived.singles }
+    patches.push(Patch { place: walker.place, origin: walker.at })
   }
 }
 

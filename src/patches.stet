@@ -1,0 +1,75 @@
+// Remembers where the strays' pixels really come from, until their rows are drawn.
+import ./lanes { Packed }
+import ./picture { Coordinate, Frame, Picture }
+
+// A place in the twisted picture, and where its pixel comes from.
+pub data Patch { place: Packed, origin: Packed }
+
+pub fn Patch.twin(self, frame: Frame) -> Patch {
+  Patch { place: lanes.opposite(frame, @place), origin: lanes.opposite(frame, @origin) }
+}
+
+// Patches in the order that they were found. Each of the `pairs` also stands for its twin.
+pub data Pile { singles: List<Patch> = [], pairs: List<Patch> = [] }
+
+// The same patches, ready to use.
+pub type Patches { singles: ByRow, pairs: ByRow }
+
+pub fn Patches.new(frame: Frame, take pile: Pile) -> Patches {
+  Pile { singles, pairs } = take pile
+  Patches { singles: ByRow(frame, singles), pairs: ByRow(frame, pairs) }
+}
+
+// Puts right a slab of the twisted picture, whose first row is `top`.
+pub fn Patches.apply(self, source: Picture, top: Coordinate, edit slab: [u8]) {
+  frame = source.frame
+  bottom = top + slab.size / frame.width
+  for patch in @singles.rows(top, bottom) { apply(patch, source, top, edit slab) }
+  for patch in @pairs.rows(top, bottom) { apply(patch, source, top, edit slab) }
+
+  // No pair is in the first row unless it's opposite the last, so none wraps to get here.
+  beyond = 2 * frame.centre().y + 1
+  for patch in @pairs.rows(max(beyond - bottom, 0), min(beyond - top, frame.height)) {
+    apply(patch.twin(frame), source, top, edit slab)
+  }
+}
+
+inline fn apply(patch: Patch, source: Picture, top: Coordinate, edit slab: [u8]) {
+  width = source.frame.width
+  place = (Int(lanes.row_of(patch.place)) - top) * width + lanes.column_of(patch.place)
+  slab[place] = source.pixels[lanes.row_of(patch.origin) * width + lanes.column_of(patch.origin)]
+}
+
+// The patches of row y begin at starts[y].
+type ByRow { patches: List<Patch>, starts: List<Size> }
+
+// A counting sort.
+fn ByRow.new(frame: Frame, take found: List<Patch>) -> ByRow {
+  var starts = List.filled(frame.height + 1, Size(0))
+  for patch in found { starts[lanes.row_of(patch.place)] += 1 }
+  for y in 0..frame.height { starts[y + 1] += starts[y] }
+  var patches = List.filled(found.size, Patch { place: 0, origin: 0 })
+  for patch in found {
+    edit start = starts[lanes.row_of(patch.place)]
+    start -= 1
+    patches[start] = patch
+  }
+
+  ByRow { patches, starts }
+}
+
+fn ByRow.rows(self, top: Size, bottom: Size) -> [Patch] { @patches[@starts[top]..@starts[bottom]] }
+
+test "a pair mends its own place and the opposite one, in whichever slabs they are" {
+  source = Picture { frame: Frame { width: 3, height: 4 }, pixels: copy "abcdefghijkl".bytes }
+  patches = Patches(source.frame, Pile {
+    singles: [Patch { place: lanes.pack(2, 0), origin: lanes.pack(0, 3) }],
+    pairs: [Patch { place: lanes.pack(0, 3), origin: lanes.pack(2, 2) }],
+  })
+
+  var twisted = List.filled(12, u8('.'))
+  cut = each(1..4)
+  patches.apply(source, 0, edit twisted[..cut * 3])
+  patches.apply(source, cut, edit twisted[cut * 3..])
+  expect twisted == "..j..g...i..".bytes
+}
