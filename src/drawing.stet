@@ -3,7 +3,7 @@ import parallel
 import ./picture { Frame, Picture }
 
 // A slab has this many rows, though the last may have fewer. They're numbered from the top.
-pub const slab_height = 32
+pub const slab_height = 16
 
 // A stream has two batches of this many slabs in memory.
 const batch_slabs = 8
@@ -46,7 +46,7 @@ inline fn draw_slabs(frame: Frame, first: Size, edit pixels: [u8], draw: pure fn
 }
 
 test "a stream has the same pixels as the whole picture" {
-  frame = Frame { width: 3, height: each(1, 32, 256, 257, 600) }
+  frame = Frame { width: 3, height: each(1, 16, 128, 129, 600) }
   var streamed = List<u8>()
   stream(frame, (number, edit slab) => slab.fill(u8(number)), pixels => streamed.extend(pixels))
   expect streamed == whole(frame, (number, edit slab) => slab.fill(u8(number))).pixels

@@ -233,6 +233,9 @@ inline fn save(
     drawing.stream(frame, draw, pixels => {
       checksum.add(pixels)
       out.add(pixels)
+
+      // This spares the pixels a copy into a buffer that would keep growing.
+      out.flush()
     })
 
     if header(checksum) != first_header { out.rewrite(0, header(checksum)) }
