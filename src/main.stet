@@ -114,12 +114,12 @@ fn twist_file(twisting: Twisting, twists: [Twist]) -> seal.Verdict fails Failure
 
   (loaded, plan) = load_and_plan(twisting.input, twists)
   var file = loaded
-  plan.make_earlier_rounds(edit file.picture)
+  last_pass = plan.make_all_but_last(edit file.picture)
   checksum = save(
     output,
     file.picture.frame,
     _ => copy file.header,
-    (number, edit slab) => plan.last.draw_slab(file.picture, number, edit slab),
+    (number, edit slab) => last_pass.draw_slab(file.picture, number, edit slab),
   )
 
   seal.check(file.header, checksum)

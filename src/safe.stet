@@ -57,9 +57,8 @@ pub fn lock(edit picture: Picture, twists: [Twist]) {
   tested claim picture.pixels == after_locking(picture.frame, old picture.pixels, twists)
   tested claim does_no_harm(picture.frame, old picture.pixels, picture.pixels, twists)
 
-  plan = Plan(picture.frame, twists)
-  plan.make_earlier_rounds(edit picture)
-  picture = plan.last.twisted(picture)
+  last = Plan(picture.frame, twists).make_all_but_last(edit picture)
+  picture = last.twisted(picture)
 }
 
 pub fn unlock(edit picture: Picture, twists: [Twist]) {
@@ -75,16 +74,24 @@ pub fn undoing(twists: [Twist]) -> List<Twist> { twists.reversed().map(twist => 
 
 // The steps of `lock`, for a caller that saves the last pass as it's drawn. Most combinations have
 // no other.
-pub type Plan { earlier: List<Round>, pub readonly last: Pass }
+pub type Plan { first: Pass, later: List<Round> }
 
 pub fn Plan.new(frame: Frame, twists: [Twist]) -> Plan {
-  var earlier = courses.rounds(frame, twists)
-  last = earlier.pop() else never
-  Plan { earlier, last: Pass(last) }
+  var rounds = courses.rounds(frame, twists)
+  first = Pass(rounds.remove(0))
+  Plan { first, later: rounds }
 }
 
-pub fn Plan.make_earlier_rounds(self, edit picture: Picture) {
+// Returns the pass that's left.
+pub fn Plan.make_all_but_last(take self, edit picture: Picture) -> Pass {
   claim picture.frame == old picture.frame
 
-  for round in @earlier { picture = Pass(round).twisted(picture) }
+  Plan { first, later } = take self
+  var pass = first
+  for round in take later {
+    picture = pass.twisted(picture)
+    pass = Pass(round)
+  }
+
+  pass
 }

@@ -28,6 +28,11 @@ type Batch { strips: [Strip; batch_size], origins: [Origins; batch_size], count:
 
 // Draws the rows from `top` down.
 pub fn draw(source: Picture, round: Round, top: Coordinate, edit slab: [u8]) {
+  // One copy is the quickest way to draw all the rings that aren't twisted.
+  if round.courses.any(course => course.legs.is_empty()) {
+    slab.copy_from(source.pixels[top * source.frame.width..][..slab.size])
+  }
+
   var batch = Batch {
     strips: [Strip { x: 0, y: 0, size: 0 }; batch_size],
     origins: [[0; tile_width]; batch_size],
@@ -35,6 +40,7 @@ pub fn draw(source: Picture, round: Round, top: Coordinate, edit slab: [u8]) {
 
   var lefts = List<Stretch>(), rights = List<Stretch>()
   for course in round.courses {
+    if course.legs.is_empty() { continue }
     lefts.clear()
     rights.clear()
     for y in top..top + slab.size / source.frame.width {
@@ -47,27 +53,14 @@ pub fn draw(source: Picture, round: Round, top: Coordinate, edit slab: [u8]) {
       }
     }
 
-    if course.legs.is_empty() {
-      copy_side(source, lefts, top, edit slab)
-      copy_side(source, rights, top, edit slab)
-    } else {
-      batch.add_side(source, course, lefts, top, edit slab)
-      batch.add_side(source, course, rights, top, edit slab)
-      batch.draw(source, course, top, edit slab)
-    }
+    batch.add_side(source, course, lefts, top, edit slab)
+    batch.add_side(source, course, rights, top, edit slab)
+    batch.draw(source, course, top, edit slab)
   }
 }
 
 fn add(edit stretches: List<Stretch>, y: Coordinate, run: Run) {
   if run.start < run.end { stretches.push(Stretch { y, run }) }
-}
-
-fn copy_side(source: Picture, stretches: [Stretch], top: Coordinate, edit slab: [u8]) {
-  for stretch in stretches {
-    (from, to) = (stretch.y * source.frame.width, (stretch.y - top) * source.frame.width)
-    Run { start, end } = stretch.run
-    slab[to + start..to + end].copy_from(source.pixels[from + start..from + end])
-  }
 }
 
 // Cuts the stretches into strips, and draws the batch whenever it's full.
