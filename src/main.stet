@@ -153,6 +153,8 @@ fn size_to_fit_terminal() -> Side {
 // Planning needs only the picture's size, so the other cores do it while the pixels are read.
 fn load_and_plan(source: cli.File, twists: [Twist]) -> (Pgm, Plan) fails Failure {
   quick = with_pixels_unread(source, (file, frame, header) => {
+    // A larger picture gets huge pages without asking, and a smaller one isn't worth one.
+    if 500_000 <= frame.area() <= 4_000_000 { cores.use_huge_pages() }
     (read, plan) = parallel.both_complete(
       () => file.read_exact(header.size, frame.area()),
       () => Plan(frame, twists),
