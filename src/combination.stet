@@ -2,9 +2,11 @@
 //
 // A twist is its ring's letter, from A at the centre to L at the edge, then + for clockwise or -
 // for anticlockwise, and then the degrees.
+must not panic
+
 import ./rings { Ring }
-import ./safe { Twist }
 import ./shears { max_degrees }
+import ./twist { Twist }
 
 // All but the first hold the word that's wrong.
 pub type Mistake = empty | bad_ring(Text) | bad_direction(Text) | bad_degrees(Text)

@@ -5,9 +5,9 @@
 import arrays
 import ./lanes { Slopes }
 import ./picture { Frame }
-import ./rings { Band, Ring, ring_count }
-import ./safe { Twist }
+import ./rings { Band, ring_count }
 import ./shears { Angle }
+import ./twist { Twist }
 
 // Every leg adds strays that have to be remembered, so a longer course would take more memory.
 pub const max_legs = 4
@@ -21,28 +21,31 @@ pub data Course { band: Band, legs: Legs }
 
 // The twists of one pass, with a course for each ring.
 pub data Round { frame: Frame, courses: [Course; ring_count] }
+  where courses.all(course => course.band.frame == frame)
 
 // Twists of different rings don't affect each other, so each goes in the first round where its ring
 // has room. There's always at least one round.
 pub fn rounds(frame: Frame, twists: [Twist]) -> List<Round> {
-  claim result.size > 0
+  claim result.size > 0 and result.all(round => round.frame == frame)
 
-  var found: List<Round> = [Round.new(frame)], current = [Size(0); ring_count]
-  for twist in twists {
-    if found[current[twist.ring]].courses[twist.ring].legs.size == max_legs {
-      current[twist.ring] += 1
-      if current[twist.ring] == found.size { found.push(Round.new(frame)) }
-    }
-
-    edit course = found[current[twist.ring]].courses[twist.ring]
-    course.legs.insert(0, Leg.new(course.band, -twist.angle))
-  }
-
-  found
+  by_ring: [List<Twist>; ring_count] =
+    arrays.filled_by(ring => twists.filter(twist => twist.ring == ring))
+  var count = 1
+  for own in by_ring { count = max(count, own.size.ceil_div(max_legs)) }
+  List.filled_by(count, number => Round {
+    frame,
+    courses: arrays.filled_by(
+      ring => Course.new(Band(frame, ring), by_ring[ring], number * max_legs)
+    ),
+  })
 }
 
-fn Round.new(frame: Frame) -> Round {
-  Round { frame, courses: arrays.filled_by(ring => Course { band: Band(frame, ring), legs: [] }) }
+// The course for as many of a ring's twists as fit, after those that are done.
+fn Course.new(band: Band, twists: [Twist], done: Size) -> Course {
+  claim result.band == band
+
+  next = twists[min(done, twists.size)..].first_items(max_legs)
+  Course { band, legs: next.reversed().map(twist => Leg.new(band, -twist.angle)) }
 }
 
 fn Leg.new(band: Band, angle: Angle) -> Leg {

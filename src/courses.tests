@@ -1,4 +1,5 @@
 import ./picture { Point }
+import ./rings { Ring }
 import ./shears { max_degrees }
 
 fn angles(round: Round, ring: Ring) -> List<Int> { round.courses[ring].legs.map(leg => leg.angle) }

@@ -3,11 +3,11 @@
 // Most walks take a step or two, and a few take thousands. So the walkers wait in queues, by how
 // long they've been out, and a tile of them takes a number of steps that suits its queue.
 import arrays
-import ./courses { LegNumber, Round }
+import ./courses { Leg, LegNumber, Round }
 import ./lanes { Lane, Packed, each_lane, tile_size }
-import ./rings { Ring }
 import ./patches { Patch, Pile }
-import ./picture { Frame, Point }
+import ./picture { Frame }
+import ./rings { Ring }
 import ./shears { Shears }
 import ./strays { Stray }
 
@@ -26,6 +26,10 @@ data Walker { place: Packed, at: Packed, ring: Ring, leg: LegNumber, has_twin: B
 fn Walker.twin(self, frame: Frame) -> Walker {
   (place, at) = (lanes.opposite(frame, @place), lanes.opposite(frame, @at))
   Walker { ..self, place, at, has_twin: false }
+}
+
+inline fn Walker.current_leg(self, round: Round) -> Leg {
+  round.courses[@ring].legs.get(@leg) else panic("a walker stops at the end of its course")
 }
 
 pub type Crowd {
@@ -112,9 +116,14 @@ inline fn Crowd.land(edit self, round: Round, walker: Walker) {
 // Finishes a walker's leg. A step in whole numbers is the quickest, once its tables have been made.
 fn walk_alone(round: Round, walker: Walker) -> Walker {
   band = round.courses[walker.ring].band
-  shears = Shears.new(round.frame, round.courses[walker.ring].legs[walker.leg].angle)
-  var point = shears.move(Point { x: lanes.column_of(walker.at), y: lanes.row_of(walker.at) })
-  while not band.has(point) { point = shears.move(point) }
+  shears = Shears.new(band.frame, walker.current_leg(round).angle)
+  var point = shears.move(lanes.unpack(band.frame, walker.at))
+  while not band.has(point) {
+    invariant band.frame.has(point)
+
+    point = shears.move(point)
+  }
+
   Walker { ..walker, at: lanes.pack(u16(point.x), u16(point.y)), has_twin: false }
 }
 
@@ -132,7 +141,7 @@ simd fn walk_together<T: Lane>(
   var inners = [T(0); tile_size], outers = [T(0); tile_size]
   for lane, walker in walkers {
     course = round.courses[walker.ring]
-    slopes = course.legs[walker.leg].slopes
+    slopes = walker.current_leg(round).slopes
     ends[lane] = walker.at
     (rows[lane], columns[lane]) = (T(slopes.row), T(slopes.column))
     (inners[lane], outers[lane]) = (T(course.band.inner), T(course.band.outer))

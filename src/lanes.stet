@@ -4,7 +4,7 @@
 // A coordinate is kept with a large *bias* added, which leaves its float no room for a fraction. So
 // one fused multiply-add works out a slide, rounds it to whole pixels and adds it on.
 import masks
-import ./picture { Frame, Point, Side }
+import ./picture { Coordinate, Frame, Point, Side }
 import ./shears { Angle, Slope }
 
 // A lane is an F32 if the picture is small enough, and otherwise an F64.
@@ -34,16 +34,27 @@ pub inline fn pack(x: u16, y: u16) -> Packed { (u32(y) << 16) | u32(x) }
 pub inline fn column_of(point: Packed) -> u32 { point & 0xffff }
 pub inline fn row_of(point: Packed) -> u32 { point >> 16 }
 
+pub inline fn unpack(frame: Frame, point: Packed) -> Point {
+  claim frame.has(result) and result.y == row_of(point)
+
+  (x, y) = (column_of(point), row_of(point))
+  if x >= frame.width or y >= frame.height { panic("the shears keep a point in the picture") }
+  Point { x, y }
+}
+
 // The point on the opposite side of the centre. Where a side is even, its first line is its own
 // opposite.
 //
 // Opposite points have opposite slides, so the shears keep them opposite. That only fails on such a
 // line, so a point's *twin* needn't be followed until the point touches the first row or column.
 pub fn opposite(frame: Frame, point: Packed) -> Packed {
-  pack(reflected(column_of(point), frame.width), reflected(row_of(point), frame.height))
+  Point { x, y } = unpack(frame, point)
+  pack(reflected(x, frame.width), reflected(y, frame.height))
 }
 
-inline fn reflected(at: u32, side: Side) -> u16 {
+inline fn reflected(at: Coordinate, side: Side) -> u16 {
+  require at < side
+
   other = side / 2 * 2 - at
   if other == side { 0 } else { u16(other) }
 }

@@ -1,7 +1,7 @@
 // The command line, and all of the program's input and output.
 
-// This covers every module, so no file or argument can crash the program.
-must not panic
+// This covers every module, so the program can only crash at a line that says `panic`.
+must only panic explicitly
 
 import cli
 import cores
@@ -14,11 +14,12 @@ import unix { Terminal }
 import ./combination
 import ./drawing
 import ./pgm { Pgm }
-import ./picture { Frame, Picture, Side }
+import ./picture { Coordinate, Frame, Picture, Side }
 import ./portrait { Portrait }
 import ./preview
-import ./safe { Plan, Twist }
+import ./safe { Plan }
 import ./seal { Checksum }
+import ./twist { Twist }
 
 const size_without_terminal = 72
 
@@ -96,7 +97,7 @@ fn draw_portrait(options: Drawing) fails Failure {
     options.out.path(),
     sitter.frame(),
     checksum => seal.header(sitter.frame(), checksum),
-    (number, edit slab) => sitter.draw_slab(number, edit slab),
+    (top, edit slab) => sitter.draw_slab(top, edit slab),
   )
 }
 
@@ -119,7 +120,7 @@ fn twist_file(twisting: Twisting, twists: [Twist]) -> seal.Verdict fails Failure
     output,
     file.picture.frame,
     _ => copy file.header,
-    (number, edit slab) => last_pass.draw_slab(file.picture, number, edit slab),
+    (top, edit slab) => last_pass.draw_slab(file.picture, top, edit slab),
   )
 
   seal.check(file.header, checksum)
@@ -152,6 +153,8 @@ fn size_to_fit_terminal() -> Side {
 
 // Planning needs only the picture's size, so the other cores do it while the pixels are read.
 fn load_and_plan(source: cli.File, twists: [Twist]) -> (Pgm, Plan) fails Failure {
+  claim if succeeds { result.1.frame() == result.0.picture.frame }
+
   quick = with_pixels_unread(source, (file, frame, header) => {
     // A larger picture gets huge pages without asking, and a smaller one isn't worth one.
     if 500_000 <= frame.area() <= 4_000_000 { cores.use_huge_pages() }
@@ -182,7 +185,9 @@ fn load_shrunk(source: cli.File, size: Side) -> (Frame, Picture) fails Failure {
       })
     })
 
-    (frame, Picture { frame: dots, pixels: parts.flatten() })
+    pixels = parts.flatten()
+    if pixels.size != dots.area() { panic("the parts have each row of dots once") }
+    (frame, Picture { frame: dots, pixels })
   })
 
   if take quick is some(both) { return both }
@@ -225,7 +230,7 @@ inline fn save(
   path: Path,
   frame: Frame,
   header: fn(Checksum) -> List<u8>,
-  draw: pure fn(Size, edit [u8]),
+  draw: pure fn(Coordinate, edit [u8]),
 ) -> Checksum fails Failure {
   var checksum = Checksum {}, has_begun = false
   file_changes.save_by_writer(path, (edit out) => {

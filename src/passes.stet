@@ -5,15 +5,17 @@
 import parallel
 import ./courses { Round }
 import ./crowds { Crowd }
-import ./drawing { slab_height }
+import ./drawing
 import ./patches { Patches }
-import ./picture { Picture }
+import ./picture { Coordinate, Picture }
 import ./slabs
 import ./strays { Share, share_count }
 
-pub type Pass { round: Round, shares: List<Patches> }
+pub type Pass { pub readonly round: Round, shares: List<Patches> }
 
 pub fn Pass.new(take round: Round) -> Pass {
+  claim result.round.frame == (old round).frame
+
   shares = parallel.filled_by(share_count, share => find_patches(round, share))
   Pass { round, shares }
 }
@@ -29,13 +31,16 @@ fn find_patches(round: Round, share: Share) -> Patches {
 }
 
 // Draws a slab of the twisted picture.
-pub fn Pass.draw_slab(self, source: Picture, number: Size, edit slab: [u8]) {
-  slabs.draw(source, @round, number * slab_height, edit slab)
-  for patches in @shares { patches.apply(source, number * slab_height, edit slab) }
+pub fn Pass.draw_slab(self, source: Picture, top: Coordinate, edit slab: [u8]) {
+  proved require source.frame == @round.frame and source.frame.has_rows(top, slab.size)
+
+  slabs.draw(source, @round, top, edit slab)
+  for patches in @shares { patches.apply(source, top, edit slab) }
 }
 
 pub fn Pass.twisted(self, source: Picture) -> Picture {
+  proved require source.frame == @round.frame
   claim result.frame == source.frame
 
-  drawing.whole(source.frame, (number, edit slab) => @draw_slab(source, number, edit slab))
+  drawing.whole(source.frame, (top, edit slab) => @draw_slab(source, top, edit slab))
 }

@@ -1,4 +1,6 @@
 // Remembers where the strays' pixels really come from, until their rows are drawn.
+part proofs/patches
+
 import ./lanes { Packed }
 import ./picture { Coordinate, Frame, Picture }
 
@@ -22,6 +24,8 @@ pub fn Patches.new(frame: Frame, take pile: Pile) -> Patches {
 
 // Puts right a slab of the twisted picture, whose first row is `top`.
 pub fn Patches.apply(self, source: Picture, top: Coordinate, edit slab: [u8]) {
+  proved require source.frame.has_rows(top, slab.size)
+
   frame = source.frame
   bottom = top + slab.size / frame.width
   for patch in @singles.rows(top, bottom) { apply(patch, source, top, edit slab) }
@@ -35,9 +39,10 @@ pub fn Patches.apply(self, source: Picture, top: Coordinate, edit slab: [u8]) {
 }
 
 inline fn apply(patch: Patch, source: Picture, top: Coordinate, edit slab: [u8]) {
-  width = source.frame.width
-  place = (Int(lanes.row_of(patch.place)) - top) * width + lanes.column_of(patch.place)
-  slab[place] = source.pixels[lanes.row_of(patch.origin) * width + lanes.column_of(patch.origin)]
+  frame = source.frame
+  place = frame.index(lanes.unpack(frame, patch.place)) - top * frame.width
+  edit pixel = slab.get(place) else panic("the patches are sorted by row")
+  pixel = source.pixels[frame.index(lanes.unpack(frame, patch.origin))]
 }
 
 // The patches of row y begin at starts[y].
@@ -45,20 +50,41 @@ type ByRow { patches: List<Patch>, starts: List<Size> }
 
 // A counting sort.
 fn ByRow.new(frame: Frame, take found: List<Patch>) -> ByRow {
-  var starts = List.filled(frame.height + 1, Size(0))
-  for patch in found { starts[lanes.row_of(patch.place)] += 1 }
-  for y in 0..frame.height { starts[y + 1] += starts[y] }
+  var counts = List.filled(frame.height, Size(0))
+  for at, patch in found {
+    invariant every y in 0..frame.height { counts[y] == in_row(found[..at], y) }
+
+    counts[lanes.unpack(frame, patch.place).y] += 1
+  }
+
+  var starts: List<Size> = [0]
+  for y, count in counts {
+    invariant starts.size == y + 1 and every row in 0..=y { starts[row] == above(found, row) }
+
+    proof counts_add_up(found, y)
+    starts.push(starts[y] + count)
+  }
+
   var patches = List.filled(found.size, Patch { place: 0, origin: 0 })
-  for patch in found {
-    edit start = starts[lanes.row_of(patch.place)]
-    start -= 1
-    patches[start] = patch
+  counts.fill(0)
+  for at, patch in found {
+    invariant every y in 0..frame.height { counts[y] == in_row(found[..at], y) }
+
+    y = lanes.unpack(frame, patch.place).y
+    proof counts_add_up(found, y)
+    prove in_row(found[..at + 1], y) <= in_row(found, y)
+    patches[starts[y] + counts[y]] = patch
+    counts[y] += 1
   }
 
   ByRow { patches, starts }
 }
 
-fn ByRow.rows(self, top: Size, bottom: Size) -> [Patch] { @patches[@starts[top]..@starts[bottom]] }
+fn ByRow.rows(self, top: Int, bottom: Int) -> [Patch] {
+  start = @starts.get(top) else panic("a slab's rows are in the picture")
+  end = @starts.get(bottom) else panic("a slab's rows are in the picture")
+  @patches.slice(start, end) else panic("the patches are sorted by row")
+}
 
 test "a pair mends its own place and the opposite one, in whichever slabs they are" {
   source = Picture { frame: Frame { width: 3, height: 4 }, pixels: copy "abcdefghijkl".bytes }

@@ -2,6 +2,7 @@
 //
 // A file is "P5", its width, its height and 255, with blanks or # comments between them. One more
 // blank follows, and then a byte for each pixel.
+must not panic
 
 import ./picture { Frame, Picture, Side }
 

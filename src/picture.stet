@@ -16,6 +16,16 @@ pub fn Frame.area(self) -> Size { @width * @height }
 
 pub fn Frame.has(self, point: Point) -> Bool { point.x < @width and point.y < @height }
 
+// Whether there are this many pixels from the start of a row on.
+pub spec fn Frame.has_rows(self, top: Coordinate, pixels: Size) -> Bool {
+  top < @height and top * @width + pixels <= @area()
+}
+
+// Whether every point whose squared distance from the centre is below the limit is in the picture.
+pub spec fn Frame.fits_circle(self, limit: Int) -> Bool {
+  4 * (limit - 1) < min(@width, @height) * min(@width, @height)
+}
+
 // The pixel that the rings turn around. Where a side is even, it's just past the middle.
 pub fn Frame.centre(self) -> Point { Point { x: @width / 2, y: @height / 2 } }
 

@@ -2,7 +2,7 @@
 part quick_portrait
 
 import random
-import ./drawing { slab_height }
+import ./drawing
 import ./lanes { larger, smaller }
 import ./paint { Spot, ellipse, length, outline, ramp }
 import ./picture { Coordinate, Frame, Picture, Side }
@@ -26,6 +26,7 @@ type Sitter {
 
 // A portrait that's ready to be drawn, in any order.
 pub type Portrait { sitter: Sitter, canvas: Canvas, wallpaper: Wallpaper }
+  claim @wallpaper.fits(@canvas)
 
 // The same seed gives the same sitter at any size.
 pub fn Portrait.new(side: Side, seed: Int) -> Portrait {
@@ -35,16 +36,19 @@ pub fn Portrait.new(side: Side, seed: Int) -> Portrait {
 
 pub fn draw(side: Side, seed: Int) -> Picture {
   portrait = Portrait(side, seed)
-  drawing.whole(portrait.frame(), (number, edit slab) => portrait.draw_slab(number, edit slab))
+  drawing.whole(portrait.frame(), (top, edit slab) => portrait.draw_slab(top, edit slab))
 }
 
 pub fn Portrait.frame(self) -> Frame { Frame { width: @canvas.side, height: @canvas.side } }
 
-pub fn Portrait.draw_slab(self, slab_number: Size, edit slab: [u8]) {
-  top = slab_number * slab_height
+pub fn Portrait.draw_slab(self, top: Coordinate, edit slab: [u8]) {
+  proved require @frame().has_rows(top, slab.size)
+
   side = @canvas.side
   var line = Scanline(@canvas), doubtful = List.filled_by(side, column => Size(column))
   for number in 0..slab.size / side {
+    invariant line.canvas.side == side and doubtful.all(column => column < side)
+
     edit greys = slab.chunk(number, side)
     if side >= smallest_quick_side {
       @sitter.paint_row(@canvas, @wallpaper, top + number, edit line)

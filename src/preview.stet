@@ -59,6 +59,7 @@ pub inline fn shrink_rows<E>(
   read: fn(Size, edit [u8]) fails E,
 ) -> List<u8> fails E {
   require first <= end <= dots.height <= frame.height and dots.width <= frame.width
+  claim if succeeds { result.size == (end - first) * dots.width }
 
   width = frame.width
   last_row = end * frame.height / dots.height
@@ -66,9 +67,13 @@ pub inline fn shrink_rows<E>(
   var piece = List.filled(piece_rows * width, u8(0)), next_in_piece = piece_rows
   var totals = List.filled(width, u32(0)), greys = List<u8>()
   for dot_y in first..end {
+    invariant greys.size == (dot_y - first) * dots.width
+
     (top, bottom) = share(dot_y, dots.height, frame.height)
     totals.fill(0)
     for row in top..bottom {
+      invariant totals.size == width and totals.all(total => total <= 255 * (row - top))
+
       if next_in_piece == piece_rows {
         read(row * width, edit piece[..min(piece_rows, last_row - row) * width])
         next_in_piece = 0
@@ -86,6 +91,8 @@ pub inline fn shrink_rows<E>(
 
 simd fn add_row(edit totals: [u32], row: [u8]) {
   require totals.size == row.size
+  proved require totals.all(total => total < 1 << 24)
+  claim every x in 0..row.size { totals[x] == (old totals)[x] + row[x] }
 
   for x, edit total in totals { total += row[x] }
 }
@@ -93,6 +100,8 @@ simd fn add_row(edit totals: [u32], row: [u8]) {
 // Adds a row of dots, given each column's total over so many rows.
 fn add_means(edit greys: List<u8>, totals: [u32], rows: Side, dots: Side) {
   require dots <= totals.size <= picture.max_side
+  proved require totals.all(total => total <= 255 * rows)
+  claim greys.size == old greys.size + dots
 
   for dot in 0..dots {
     (left, right) = share(dot, dots, totals.size)

@@ -10,7 +10,15 @@ const smallest_quick_side = 100
 // What the wallpaper's rows have in common, by column.
 data Wallpaper { stripes: List<F32>, from_lamp_squared: List<F32>, from_shadow_squared: List<F32> }
 
+spec fn Wallpaper.fits(self, canvas: Canvas) -> Bool {
+  @stripes.size == canvas.xs.size
+    and @from_lamp_squared.size == canvas.xs.size
+    and @from_shadow_squared.size == canvas.xs.size
+}
+
 fn Wallpaper.new(canvas: Canvas) -> Wallpaper {
+  claim result.fits(canvas)
+
   Wallpaper {
     stripes: List.filled_by(canvas.xs.size, column => {
       var spot = Spot.new(column, 0, canvas.side)
@@ -37,6 +45,8 @@ fn Sitter.paint_row(
   number: Coordinate,
   edit line: Scanline,
 ) {
+  proved require number < canvas.side and line.canvas.side == canvas.side and wallpaper.fits(canvas)
+
   y = canvas.xs[number]
   row = Row { canvas, y, edge: canvas.pixel_width / 2.0, face: @face_oval(0.0, y) }
   past_sides = y - y.clamp(-0.25, @hair_length - 0.25)
@@ -84,6 +94,8 @@ inline fn fill_oval(
 }
 
 simd fn Wallpaper.paint_row(self, row: Row, hidden: Span, edit line: Scanline) {
+  proved require @fits(line.canvas)
+
   lamp = F32((row.y + 0.5).powi(2))
   line.paint(around(Span { start: 0, end: row.canvas.side }, hidden), (edit dab) => {
     glow = (@from_lamp_squared[dab.column] + lamp).sqrt().mul_add(-0.22, 0.68)

@@ -18,7 +18,9 @@ type Square = Int where 0 <= it <= 1 << 32
 const beyond_the_corners = 1 << 32
 
 // One ring of one picture: the pixels whose squared distance is in inner..outer.
-pub data Band { frame: Frame, inner: Square, outer: Square } where inner <= outer
+pub data Band { frame: Frame, inner: Square, outer: Square }
+  where inner <= outer,
+    (if outer == beyond_the_corners { inner } else { outer }) <= inner_edge(frame, ring_count - 1)
 
 // The columns start..end of one row.
 pub data Run { start: Size, end: Size } where start <= end
@@ -64,6 +66,14 @@ fn inner_edge(frame: Frame, ring: Ring) -> Square {
 }
 
 pub fn Band.is_outermost(self) -> Bool { @outer == beyond_the_corners }
+
+// The square of the ring's outer edge, or of its inner one if it has no other. That's a circle that
+// fits in the picture.
+pub fn Band.furthest_edge(self) -> Square {
+  claim @frame.fits_circle(result)
+
+  if @is_outermost() { @inner } else { @outer }
+}
 
 pub fn Band.has(self, point: Point) -> Bool { @inner <= squared_distance(@frame, point) < @outer }
 

@@ -4,15 +4,9 @@ part proofs/safe
 import ./courses { Round }
 import ./passes { Pass }
 import ./picture { Frame, Picture, index_is_unique }
-import ./rings { Band, Ring, is_in_ring }
-import ./shears { Angle }
+import ./rings { Band, is_in_ring }
+import ./twist { Twist }
 import ./walks { landing }
-
-// A turn of one ring.
-pub data Twist { ring: Ring, angle: Angle }
-
-// Returns the twist that undoes this one.
-pub fn Twist.inverse(self) -> Twist { Twist { ring: @ring, angle: -@angle } }
 
 // Where the pixel that a twist leaves at an index came from.
 pub spec fn origin(frame: Frame, twist: Twist, at: Int) -> Int {
@@ -75,8 +69,13 @@ pub fn undoing(twists: [Twist]) -> List<Twist> { twists.reversed().map(twist => 
 // The steps of `lock`, for a caller that saves the last pass as it's drawn. Most combinations have
 // no other.
 pub type Plan { first: Pass, later: List<Round> }
+  claim @later.all(round => round.frame == @first.round.frame)
+
+pub spec fn Plan.frame(self) -> Frame { @first.round.frame }
 
 pub fn Plan.new(frame: Frame, twists: [Twist]) -> Plan {
+  claim result.frame() == frame
+
   var rounds = courses.rounds(frame, twists)
   first = Pass(rounds.remove(0))
   Plan { first, later: rounds }
@@ -84,7 +83,8 @@ pub fn Plan.new(frame: Frame, twists: [Twist]) -> Plan {
 
 // Returns the pass that's left.
 pub fn Plan.make_all_but_last(take self, edit picture: Picture) -> Pass {
-  claim picture.frame == old picture.frame
+  proved require @frame() == picture.frame
+  claim picture.frame == old picture.frame and result.round.frame == picture.frame
 
   Plan { first, later } = take self
   var pass = first

@@ -72,7 +72,7 @@ pub inline fn Dab.shade(edit self, shape: F32, blur: F32, amount: F32) {
 }
 
 // The tones of one row.
-pub type Scanline { canvas: read Canvas, pub readonly tones: List<F32> }
+pub type Scanline { pub readonly canvas: read Canvas, pub readonly tones: List<F32> }
   where tones.size == canvas.side + step
 
 pub fn Scanline.new(canvas: Canvas) -> Scanline {
@@ -103,6 +103,7 @@ pub inline fn Scanline.paint<n>(edit self, spans: [Span; n], layers: fn(edit Dab
 // Rounds the tones to greys, and lists the columns where that's too close to call.
 pub simd fn Scanline.finish(self, edit greys: [u8], edit doubtful: List<Size>) {
   require greys.size == @canvas.side, greys.size >= step
+  claim doubtful.all(column => column < greys.size)
 
   doubtful.clear()
   for next in 0..greys.size by step {

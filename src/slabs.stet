@@ -18,7 +18,17 @@ const batch_size = 256
 data Stretch { y: Coordinate, run: Run }
 
 // A piece of a stretch that fills one row of a tile, unless the whole stretch is shorter.
-data Strip { x: u16, y: u16, size: u32 }
+data Strip { x: u16, y: u16, size: u32 } where size <= tile_width
+
+spec fn is_in_slab(y: Int, end: Int, frame: Frame, top: Coordinate, slab_size: Size) -> Bool {
+  top <= y and end <= frame.width and (y - top) * frame.width + end <= slab_size
+}
+
+spec fn are_in_slab(strips: [Strip], frame: Frame, top: Coordinate, slab_size: Size) -> Bool {
+  every strip in strips {
+    is_in_slab(strip.y, strip.x + strip.size, frame, top, slab_size)
+  }
+}
 
 // Where the pixels of one strip come from.
 type Origins = [u32; tile_width]
@@ -28,6 +38,8 @@ type Batch { strips: [Strip; batch_size], origins: [Origins; batch_size], count:
 
 // Draws the rows from `top` down.
 pub fn draw(source: Picture, round: Round, top: Coordinate, edit slab: [u8]) {
+  proved require round.frame == source.frame and source.frame.has_rows(top, slab.size)
+
   // One copy is the quickest way to draw all the rings that aren't twisted.
   if round.courses.any(course => course.legs.is_empty()) {
     slab.copy_from(source.pixels[top * source.frame.width..][..slab.size])
@@ -72,6 +84,10 @@ fn Batch.add_side(
   top: Coordinate,
   edit slab: [u8],
 ) {
+  proved require stretches.all(it => is_in_slab(it.y, it.run.end, source.frame, top, slab.size))
+  proved require are_in_slab(@strips[..@count], source.frame, top, slab.size)
+  claim are_in_slab(@strips[..@count], source.frame, top, slab.size)
+
   var longest: Size = 0
   for stretch in stretches { longest = max(longest, stretch.run.end - stretch.run.start) }
   for window in 0..longest by window_width {
@@ -90,6 +106,7 @@ fn Batch.add_side(
 }
 
 fn Batch.draw(edit self, source: Picture, course: Course, top: Coordinate, edit slab: [u8]) {
+  proved require are_in_slab(@strips[..@count], source.frame, top, slab.size)
   claim @count == 0
 
   padded = @count.round_up(tile_height)
@@ -167,6 +184,7 @@ simd fn fetch(
   edit slab: [u8],
 ) {
   require origins.size == strips.size
+  proved require are_in_slab(strips, source.frame, top, slab.size)
 
   pixels = source.pixels[..]
   for at, strip in strips {

@@ -1,7 +1,7 @@
 import random
 import ./picture { Point }
-import ./safe { Twist }
 import ./shears { Shears }
+import ./twist { Twist }
 
 type SmallSide = Int where 1 <= it <= 80
 type Twists = List<Twist> where it.size <= 12

@@ -25,7 +25,7 @@ const batch_size = 1024
 
 // In the row that's `down` from the centre, the columns that are start..end from it either way are
 // well inside the ring.
-data Core { down: Int, start: Int, end: Int }
+data Core { down: Size, start: Size, end: Size }
 
 // Passes on one share of the course's strays, each at the first leg where it leaves the ring. A few
 // may come twice.
@@ -34,22 +34,21 @@ pub fn find(course: Course, share: Share, found: fn(Stray)) {
 
   // The outermost ring can wrap almost anywhere, but only loses pixels to its hole. So it's the
   // hole that's searched, for the places where they land.
-  band = course.band
-  (inner, outer) = if band.is_outermost() { (0, band.inner) } else { (band.inner, band.outer) }
-  core_inner = if inner == 0 { 0 } else { (inner.isqrt() + 1 + max_drift).pow(2) }
-  core_outer = max(outer.isqrt() - max_drift, 0).pow(2)
+  (band, frame) = (course.band, course.band.frame)
+  (inner, outer) = (if band.is_outermost() { 0 } else { band.inner }, band.furthest_edge())
+  core_inner = if inner == 0 { 0 } else { min((inner.isqrt() + 1 + max_drift).pow(2), outer) }
+  core_radius = max(outer.isqrt() - max_drift, 0)
+  core_outer = core_radius * core_radius
 
   // The upper half is left to the twins.
   var suspects = List<Packed>(), cores = List<Core>()
-  for down in share..reach(outer, 0) by share_count {
-    end = reach(outer, down)
-    core_start = min(reach(core_inner, down), end)
-    core = Core { down, start: core_start, end: max(reach(core_outer, down), core_start) }
-    for across in reach(inner, down)..core.start {
-      add_pair(edit suspects, band.frame, across, down)
-    }
+  for down in share..reach(frame, outer, 0) by share_count {
+    invariant cores.all(core => is_in_reach(frame, core.end, core.down))
 
-    for across in core.end..end { add_pair(edit suspects, band.frame, across, down) }
+    start = reach(frame, core_inner, down)
+    core = Core { down, start, end: max(reach(frame, core_outer, down), start) }
+    add_pairs(edit suspects, frame, down, reach(frame, inner, down), core.start)
+    add_pairs(edit suspects, frame, down, core.end, reach(frame, outer, down))
     cores.push(core)
   }
 
@@ -59,22 +58,41 @@ pub fn find(course: Course, share: Share, found: fn(Stray)) {
   }
 }
 
+// Whether the picture has a row that's `down` from the centre, and columns short of `end` each way.
+spec fn is_in_reach(frame: Frame, end: Int, down: Int) -> Bool {
+  2 * down < frame.height and 2 * (end - 1) < frame.width
+}
+
 // How many pixels of a row, from the centre's column on, have a squared distance below the limit.
-fn reach(limit: Int, down: Int) -> Int {
+fn reach(frame: Frame, limit: Size, down: Size) -> Size {
+  require down < frame.height
+  proved require frame.fits_circle(limit)
+  claim 2 * (result - 1) < min(frame.width, frame.height)
+
   room = limit - down * down
   if room <= 0 { 0 } else { (room - 1).isqrt() + 1 }
 }
 
-fn add_pair(edit points: List<Packed>, frame: Frame, across: Int, down: Int) {
-  points.extend([from_centre(frame, across, down), from_centre(frame, -across, down)])
+// Adds the points of a row that are start..end from the centre, either way.
+fn add_pairs(edit points: List<Packed>, frame: Frame, down: Size, start: Size, end: Size) {
+  proved require is_in_reach(frame, end, down)
+
+  for across in start..end {
+    points.extend([from_centre(frame, across, down), from_centre(frame, -across, down)])
+  }
 }
 
-fn from_centre(frame: Frame, across: Int, down: Int) -> Packed {
+fn from_centre(frame: Frame, across: Int, down: Size) -> Packed {
+  proved require is_in_reach(frame, across.abs() + 1, down)
+
   lanes.pack(u16(frame.centre().x + across), u16(frame.centre().y + down))
 }
 
 // Tries the pixels of the cores that the leg's first shear slides over the picture's edge.
 fn search_cores(course: Course, number: LegNumber, cores: [Core], found: fn(Stray)) {
+  proved require number < course.legs.size
+  proved require cores.all(core => is_in_reach(course.band.frame, core.end, core.down))
+
   frame = course.band.frame
   angle = course.legs[number].angle
   slope = shears.row_slope(if course.band.is_outermost() { -angle } else { angle })
@@ -96,6 +114,8 @@ fn search_cores(course: Course, number: LegNumber, cores: [Core], found: fn(Stra
 
 // Tries the suspects and their twins.
 fn try_suspects(course: Course, leg: LegNumber, suspects: [Packed], found: fn(Stray)) {
+  proved require leg < course.legs.size
+
   var parted = List<Packed>()
   try_tiles(course, leg, suspects, (suspect, stray, has_twin) => {
     if stray is some(it) { found(Stray { ..it, has_twin }) }
@@ -114,6 +134,8 @@ inline fn try_tiles(
   suspects: [Packed],
   report: fn(Packed, Stray?, Bool),
 ) {
+  proved require leg < course.legs.size
+
   var points = [Packed(0); tile_size], places = [Packed(0); tile_size]
   for some_suspects in suspects.chunks(tile_size) {
     points[..some_suspects.size].copy_from(some_suspects)
@@ -145,6 +167,8 @@ simd fn sift<T: Lane>(
   edit points: [Packed; tile_size],
   edit places: [Packed; tile_size],
 ) -> (u64, u64) {
+  proved require leg < course.legs.size
+
   torus = lanes.torus<T>(course.band.frame)
   var tile = lanes.tile<T>(points), strays: u64 = 0, parted: u64 = 0
   if course.band.is_outermost() {

@@ -1,7 +1,7 @@
 import ./picture { Point }
 import ./rings { Ring }
-import ./safe { Twist }
 import ./shears { Shears }
+import ./twist { Twist }
 
 type SmallSide = Int where 1 <= it <= 120
 type Angles = List<Angle> where it.size <= courses.max_legs
