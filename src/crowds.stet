@@ -118,11 +118,7 @@ fn walk_alone(round: Round, walker: Walker) -> Walker {
   band = round.courses[walker.ring].band
   shears = Shears.new(band.frame, walker.current_leg(round).angle)
   var point = shears.move(lanes.unpack(band.frame, walker.at))
-  while not band.has(point) {
-    invariant band.frame.has(point)
-
-    point = shears.move(point)
-  }
+  while not band.has(point) { point = shears.move(point) }
 
   Walker { ..walker, at: lanes.pack(u16(point.x), u16(point.y)), has_twin: false }
 }

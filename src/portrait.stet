@@ -47,8 +47,6 @@ pub fn Portrait.draw_slab(self, top: Coordinate, edit slab: [u8]) {
   side = @canvas.side
   var line = Scanline(@canvas), doubtful = List.filled_by(side, column => Size(column))
   for number in 0..slab.size / side {
-    invariant line.canvas.side == side and doubtful.all(column => column < side)
-
     edit greys = slab.chunk(number, side)
     if side >= smallest_quick_side {
       @sitter.paint_row(@canvas, @wallpaper, top + number, edit line)

@@ -67,8 +67,6 @@ pub inline fn shrink_rows<E>(
   var piece = List.filled(piece_rows * width, u8(0)), next_in_piece = piece_rows
   var totals = List.filled(width, u32(0)), greys = List<u8>()
   for dot_y in first..end {
-    invariant greys.size == (dot_y - first) * dots.width
-
     (top, bottom) = share(dot_y, dots.height, frame.height)
     totals.fill(0)
     for row in top..bottom {

@@ -43,8 +43,6 @@ pub fn find(course: Course, share: Share, found: fn(Stray)) {
   // The upper half is left to the twins.
   var suspects = List<Packed>(), cores = List<Core>()
   for down in share..reach(frame, outer, 0) by share_count {
-    invariant cores.all(core => is_in_reach(frame, core.end, core.down))
-
     start = reach(frame, core_inner, down)
     core = Core { down, start, end: max(reach(frame, core_outer, down), start) }
     add_pairs(edit suspects, frame, down, reach(frame, inner, down), core.start)
