@@ -51,6 +51,11 @@ test "whatever fails, the output is the old file or the new one" with scenarios 
   with_tool(() => check_all_or_nothing("lock in -o old L+90"))
 }
 
+// It's written in two batches, and then its seal.
+test "so is a portrait" with scenarios {
+  with_tool(() => check_all_or_nothing("portrait -o old --size 130"))
+}
+
 table Concurrent | arguments: Str {
   lock           | "lock in -o old L+90"
   unlock         | "unlock in -o old L+90"
