@@ -2,7 +2,6 @@
 //
 // Each place fetches its pixel, by going through its ring's twists backwards, last one first. That
 // route is the ring's *course*, and each twist is a *leg* of it.
-import arrays
 import ./lanes { Slopes }
 import ./picture { Frame }
 import ./rings { Band, ring_count }
@@ -20,22 +19,22 @@ pub type Legs = List<Leg> where it.size <= max_legs
 pub data Course { band: Band, legs: Legs }
 
 // The twists of one pass, with a course for each ring.
-pub data Round { frame: Frame, courses: [Course; ring_count] }
-  where courses.all(course => course.band.frame == frame)
+pub data Round { frame: Frame, courses: List<Course> }
+  where courses.size == ring_count, courses.all(course => course.band.frame == frame)
 
 // Twists of different rings don't affect each other, so each goes in the first round where its ring
 // has room. There's always at least one round.
 pub fn rounds(frame: Frame, twists: [Twist]) -> List<Round> {
   claim result.size > 0 and result.all(round => round.frame == frame)
 
-  by_ring: [List<Twist>; ring_count] =
-    arrays.filled_by(ring => twists.filter(twist => twist.ring == ring))
+  by_ring = List.filled_by(ring_count, ring => twists.filter(twist => twist.ring == ring))
   var count = 1
   for own in by_ring { count = max(count, own.size.ceil_div(max_legs)) }
   List.filled_by(count, number => Round {
     frame,
-    courses: arrays.filled_by(
-      ring => Course.new(Band(frame, ring), by_ring[ring], number * max_legs)
+    courses: List.filled_by(
+      ring_count,
+      ring => Course.new(Band(frame, ring), by_ring[ring], number * max_legs),
     ),
   })
 }

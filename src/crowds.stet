@@ -2,7 +2,6 @@
 //
 // Most walks take a step or two, and a few take thousands. So the walkers wait in queues, by how
 // long they've been out, and a tile of them takes a number of steps that suits its queue.
-import arrays
 import ./courses { Leg, LegNumber, Round }
 import ./lanes { Lane, Packed, each_lane, tile_size }
 import ./patches { Patch, Pile }
@@ -38,7 +37,7 @@ pub type Crowd {
   arrived: Pile = Pile {},
 }
 
-pub fn Crowd.new() -> Crowd { Crowd { queues: arrays.filled_by(_ => List<Walker>()) } }
+pub fn Crowd.new() -> Crowd { Crowd { queues: [List<Walker>(); queue_count] } }
 
 pub fn Crowd.add(edit self, round: Round, ring: Ring, stray: Stray) {
   // Its first step is known not to be enough.
