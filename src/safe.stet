@@ -46,6 +46,7 @@ pub spec fn does_no_harm(frame: Frame, was: [u8], now: [u8], twists: [Twist]) ->
   }
 }
 
+// The commands take the same steps, by way of `Plan`.
 pub fn lock(edit picture: Picture, twists: [Twist]) {
   claim picture.frame == old picture.frame
   tested claim picture.pixels == after_locking(picture.frame, old picture.pixels, twists)
