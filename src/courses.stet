@@ -11,10 +11,11 @@ import ./twist { Twist }
 // Every leg adds strays that have to be remembered, so a longer course would take more memory.
 pub const max_legs = 4
 
-// `wraps` is false if the shears can't take any pixel of the ring over the picture's edge.
-pub data Leg { angle: Angle, slopes: Slopes, wraps: Bool }
+pub data Leg { angle: Angle, slopes: Slopes }
 
-pub type LegNumber = Int where 0 <= it < max_legs
+fn Leg.new(angle: Angle) -> Leg { Leg { angle, slopes: Slopes(angle) } }
+
+pub type LegNumber = u8 where it < max_legs
 pub type Legs = List<Leg> where it.size <= max_legs
 pub data Course { band: Band, legs: Legs }
 
@@ -44,19 +45,5 @@ fn Course.new(band: Band, twists: [Twist], done: Size) -> Course {
   claim result.band == band
 
   next = twists[min(done, twists.size)..].first_items(max_legs)
-  Course { band, legs: next.reversed().map(twist => Leg.new(band, -twist.angle)) }
+  Course { band, legs: next.reversed().map(twist => Leg(-twist.angle)) }
 }
-
-fn Leg.new(band: Band, angle: Angle) -> Leg {
-  slopes = Slopes(band.frame, angle)
-
-  // The first shear stretches the ring sideways, and the other two bring it back to a circle.
-  radius = F64(band.outer).sqrt() + F64(max_drift)
-  across = radius * (1.0 + slopes.row * slopes.row).sqrt()
-  wraps = across > F64((band.frame.width - 1) / 2) or radius > F64((band.frame.height - 1) / 2)
-  Leg { angle, slopes, wraps }
-}
-
-// Shears that don't wrap change a pixel's distance from the centre by less than this. Rounding the
-// three slides can add 1.71 pixels, and rounding the slopes 0.8 in the largest picture.
-pub const max_drift = 3

@@ -2,11 +2,12 @@
 //
 // Most walks take a step or two, and a few take thousands. So the walkers wait in queues, by how
 // long they've been out, and a tile of them takes a number of steps that suits its queue.
+import masks
 import ./courses { Leg, LegNumber, Round }
-import ./lanes { Lane, Packed, each_lane, tile_size }
+import ./lanes { Edges, Lane, Packed, Rate, Slopes, Tile, Torus, tile_size }
 import ./patches { Patch, Pile }
 import ./picture { Frame }
-import ./rings { Ring }
+import ./rings { Ring, ring_count }
 import ./shears { Shears }
 import ./strays { Stray }
 
@@ -19,12 +20,14 @@ type Queue = Int where 0 <= it < queue_count
 // A tile's step takes as long as about this many steps of a lone walker.
 const few = 3
 
+// A ring in one byte, which keeps a walker small.
+type RingNumber = u8 where it < ring_count
+
 // It has got as far as `at`, in one leg of its ring's course. Its twin takes the opposite path.
-data Walker { place: Packed, at: Packed, ring: Ring, leg: LegNumber, has_twin: Bool }
+data Walker { place: Packed, at: Packed, ring: RingNumber, leg: LegNumber, has_twin: Bool }
 
 fn Walker.twin(self, frame: Frame) -> Walker {
-  (place, at) = (lanes.opposite(frame, @place), lanes.opposite(frame, @at))
-  Walker { ..self, place, at, has_twin: false }
+  Walker { ..self, place: @place.opposite(frame), at: @at.opposite(frame), has_twin: false }
 }
 
 inline fn Walker.current_leg(self, round: Round) -> Leg {
@@ -39,11 +42,13 @@ pub type Crowd {
 
 pub fn Crowd.new() -> Crowd { Crowd { queues: [List<Walker>(); queue_count] } }
 
-pub fn Crowd.add(edit self, round: Round, ring: Ring, stray: Stray) {
-  // Its first step is known not to be enough.
-  Stray { place, at, leg, has_twin } = stray
-  @queues[1].push(Walker { place, at, ring, leg, has_twin })
-  if @queues[1].size < tile_size { return }
+pub fn Crowd.add(edit self, round: Round, ring: Ring, strays: [Stray]) {
+  for stray in strays {
+    // Its first step is known not to be enough.
+    Stray { place, at, leg, has_twin } = stray
+    @queues[1].push(Walker { place, at, ring: u8(ring), leg, has_twin })
+  }
+
   while @queues.find_where(queue => queue.size >= tile_size) is some(queue) {
     @advance(round, queue)
   }
@@ -51,24 +56,24 @@ pub fn Crowd.add(edit self, round: Round, ring: Ring, stray: Stray) {
 
 // Takes every walker to the end of its course, and returns a patch for each.
 pub fn Crowd.finish(edit self, round: Round) -> Pile {
-  while @queues[..slowest].find_where(queue => not queue.is_empty()) is some(queue) {
+  while @queues.find_where(queue => not queue.is_empty()) is some(queue) {
     @advance(round, queue)
-  }
-
-  while not @queues[slowest].is_empty() {
-    @advance(round, slowest)
-    if @queues[slowest].size + @queues[0].size <= few {
-      while @queues[slowest].pop() is some(walker) {
-        @land(round, walk_alone(round, walker))
-        if walker.has_twin { @land(round, walk_alone(round, walker.twin(round.frame))) }
-      }
-    }
-
-    // The tile has room to spare by now, so those that have begun another leg can ride along.
-    while @queues[0].pop() is some(walker) { @queues[slowest].push(walker) }
+    if queue == slowest { @hurry_the_last(round) }
   }
 
   replace(edit @arrived, Pile {})
+}
+
+fn Crowd.hurry_the_last(edit self, round: Round) {
+  if @queues[slowest].size + @queues[0].size <= few {
+    while @queues[slowest].pop() is some(walker) {
+      @land(round, walk_alone(round, walker))
+      if walker.has_twin { @land(round, walk_alone(round, walker.twin(round.frame))) }
+    }
+  }
+
+  // The tile has room to spare by now, so those that have begun another leg can ride along.
+  while @queues[0].pop() is some(walker) { @queues[slowest].push(walker) }
 }
 
 // Takes up to a tile of walkers from a queue, and moves them on.
@@ -79,21 +84,15 @@ fn Crowd.advance(edit self, round: Round, queue: Queue) {
   walkers.extend(@queues[queue][first..])
   @queues[queue].truncate(first)
 
-  var ends = [Packed(0); tile_size]
-  (landed, parted) = if lanes.fits_f32(round.frame) {
-    walk_together<F32>(round, walkers, steps_by_queue[queue], edit ends)
-  } else {
-    walk_together<F64>(round, walkers, steps_by_queue[queue], edit ends)
-  }
-
+  walked = walk_together(round, walkers, steps_by_queue[queue])
   for lane, walker in walkers {
-    var moved = Walker { ..walker, at: ends[lane] }
-    if lanes.has(parted, lane) and walker.has_twin {
+    var moved = Walker { ..walker, at: walked.ends.at(lane) }
+    if lanes.has(walked.parted, lane) and walker.has_twin {
       @queues[queue].push(walker.twin(round.frame))
       moved.has_twin = false
     }
 
-    if lanes.has(landed, lane) {
+    if lanes.has(walked.landed, lane) {
       @land(round, moved)
     } else {
       @queues[min(queue + 1, slowest)].push(moved)
@@ -112,61 +111,66 @@ inline fn Crowd.land(edit self, round: Round, walker: Walker) {
   }
 }
 
-// Finishes a walker's leg. A step in whole numbers is the quickest, once its tables have been made.
+// Finishes a walker's leg. A step by the tables is the quickest, once they've been made.
 fn walk_alone(round: Round, walker: Walker) -> Walker {
   band = round.courses[walker.ring].band
   shears = Shears.new(band.frame, walker.current_leg(round).angle)
-  var point = shears.move(lanes.unpack(band.frame, walker.at))
+  var point = shears.move(walker.at.point())
   while not band.has(point) { point = shears.move(point) }
 
-  Walker { ..walker, at: lanes.pack(u16(point.x), u16(point.y)), has_twin: false }
+  Walker { ..walker, at: lanes.pack(point), has_twin: false }
 }
 
+// The slopes and the ring of each lane, laid out for vectors.
+data Routes {
+  row_steepness: [u16; tile_size] = [0; tile_size],
+  row_sign: [i16; tile_size] = [0; tile_size],
+  column_steepness: [u16; tile_size] = [0; tile_size],
+  column_sign: [i16; tile_size] = [0; tile_size],
+  inner: [u32; tile_size] = [0; tile_size],
+  outer: [u32; tile_size] = [0; tile_size],
+}
+
+inline fn Routes.put(edit self, k: Lane, slopes: Slopes, edges: Edges) {
+  (@row_steepness[k], @row_sign[k]) = (slopes.row.steepness, slopes.row.sign)
+  (@column_steepness[k], @column_sign[k]) = (slopes.column.steepness, slopes.column.sign)
+  (@inner[k], @outer[k]) = (edges.inner, edges.outer)
+}
+
+inline fn Routes.slopes(self, k: Lane) -> Slopes {
+  Slopes {
+    row: Rate { steepness: @row_steepness[k], sign: @row_sign[k] },
+    column: Rate { steepness: @column_steepness[k], sign: @column_sign[k] },
+  }
+}
+
+inline fn Routes.edges(self, k: Lane) -> Edges { Edges { inner: @inner[k], outer: @outer[k] } }
+
+// Where a tile of walkers have got to, which have landed, and which have parted from their twins.
+data Walked { ends: Tile, landed: u64, parted: u64 }
+
 // Sends each walker through its leg's shears until it's in its ring, but at most `steps` times.
-// Returns which of them have landed, and which have parted from their twins.
-simd fn walk_together<T: Lane>(
-  round: Round,
-  walkers: [Walker],
-  steps: Int,
-  edit ends: [Packed; tile_size],
-) -> (u64, u64) {
+simd fn walk_together(round: Round, walkers: [Walker], steps: Int) -> Walked {
   require walkers.size <= tile_size
 
-  var rows = [T(0); tile_size], columns = [T(0); tile_size]
-  var inners = [T(0); tile_size], outers = [T(0); tile_size]
+  var tile = Tile {}, routes = Routes {}
   for lane, walker in walkers {
-    course = round.courses[walker.ring]
-    slopes = walker.current_leg(round).slopes
-    ends[lane] = walker.at
-    (rows[lane], columns[lane]) = (T(slopes.row), T(slopes.column))
-    (inners[lane], outers[lane]) = (T(course.band.inner), T(course.band.outer))
+    tile.put(lane, walker.at)
+    routes.put(lane, walker.current_leg(round).slopes, Edges(round.courses[walker.ring].band))
   }
-
-  torus = lanes.torus<T>(round.frame)
-  var tile = lanes.tile<T>(ends)
-  (row, column) = (lanes.grid_of(rows), lanes.grid_of(columns))
-  (inner, outer) = (lanes.grid_of(inners), lanes.grid_of(outers))
 
   // A walker that has landed keeps going, so that no step has to wait for the test of the last one.
-  // Its landing is noted, and is 0 until then.
-  var landing_x = lanes.grid(T(0)), landing_y = lanes.grid(T(0))
+  // Only its end stays put.
+  torus = Torus(round.frame)
+  var ends = copy tile, landed = [u16(0); tile_size]
   for _ in 0..steps {
-    tile.move(torus, row, column)
-    each_lane((r, k) => {
-      (x, y) = (torus.across.wrap(tile.x[r][k]), tile.y[r][k])
-      lands = (landing_x[r][k] == 0.0) & torus.is_between(x, y, inner[r][k], outer[r][k])
-      landing_x[r][k] = if lands { x } else { landing_x[r][k] }
-      landing_y[r][k] = if lands { y } else { landing_y[r][k] }
-    })
+    tile.move(torus, k => routes.slopes(k))
+    for k in 0..tile_size {
+      ends.x[k] = if landed[k] == 0 { tile.x[k] } else { ends.x[k] }
+      ends.y[k] = if landed[k] == 0 { tile.y[k] } else { ends.y[k] }
+      landed[k] = if torus.is_between(tile.at(k), routes.edges(k)) { 1 } else { landed[k] }
+    }
   }
 
-  tile.wrap_last_shear(torus)
-  each_lane((r, k) => {
-    has_landed = landing_x[r][k] != 0.0
-    tile.x[r][k] = if has_landed { landing_x[r][k] } else { tile.x[r][k] }
-    tile.y[r][k] = if has_landed { landing_y[r][k] } else { tile.y[r][k] }
-  })
-
-  tile.store(edit ends)
-  (lanes.mask((r, k) => landing_x[r][k] != 0.0), tile.parted())
+  Walked { ends, landed: masks.bitmask_x64(k => landed[k] != 0), parted: tile.parted() }
 }

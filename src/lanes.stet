@@ -1,224 +1,164 @@
-// The shears of shears.stet in floating point, which is the quickest way to move many points side
-// by side. It's exact, and moves every point to just the same pixel.
-//
-// A coordinate is kept with a large *bias* added, which leaves its float no room for a fraction. So
-// one fused multiply-add works out a slide, rounds it to whole pixels and adds it on.
+// The shears of shears.stet in 16 bits and without tables, which is a quick way to move many points
+// side by side. It moves every point to just the same pixel.
 import masks
-import ./picture { Coordinate, Frame, Point, Side }
+import ./picture { Frame, Point, Side }
+import ./rings { Band }
 import ./shears { Angle, Slope }
 
-// A lane is an F32 if the picture is small enough, and otherwise an F64.
-pub trait Lane: Float + Ordered + Number {
-  bias() -> Self
-  low_bits(self) -> u32
+// A point in 32 bits.
+pub data Packed { x: u16, y: u16 }
+
+pub inline fn pack(point: Point) -> Packed { Packed { x: u16(point.x), y: u16(point.y) } }
+pub inline fn Packed.point(self) -> Point { Point { x: @x, y: @y } }
+
+pub inline fn Packed.opposite(self, frame: Frame) -> Packed { pack(frame.opposite(@point())) }
+
+// A slope in 16 bits and a sign, which is -1 or 0. The steepest is cut short by one, which changes
+// no slide.
+pub data Rate { steepness: u16, sign: i16 }
+
+fn Rate.new(slope: Slope) -> Rate {
+  Rate { steepness: u16(min(slope.abs(), 0xffff)), sign: if slope < 0 { -1 } else { 0 } }
 }
-
-pub F32 is Lane {
-  fn bias() -> F32 { F32(3 << 22) }
-  fn low_bits(self) -> u32 { @bits() }
-}
-
-pub F64 is Lane {
-  fn bias() -> F64 { F64(3 << 51) }
-  fn low_bits(self) -> u32 { u32.wrap(@bits()) }
-}
-
-// An F32 has 24 bits. That's enough for the slides and the rings' edges while every pixel is less
-// than 4,096 from the centre each way.
-pub fn fits_f32(frame: Frame) -> Bool { max(frame.width, frame.height) / 2 < 1 << 12 }
-
-// A point in 32 bits, with its row above its column.
-pub type Packed = u32
-
-pub inline fn pack(x: u16, y: u16) -> Packed { (u32(y) << 16) | u32(x) }
-pub inline fn column_of(point: Packed) -> u32 { point & 0xffff }
-pub inline fn row_of(point: Packed) -> u32 { point >> 16 }
-
-pub inline fn unpack(frame: Frame, point: Packed) -> Point {
-  claim frame.has(result) and result.y == row_of(point)
-
-  (x, y) = (column_of(point), row_of(point))
-  if x >= frame.width or y >= frame.height { panic("the shears keep a point in the picture") }
-  Point { x, y }
-}
-
-// The point on the opposite side of the centre. Where a side is even, its first line is its own
-// opposite.
-//
-// Opposite points have opposite slides, so the shears keep them opposite. That only fails on such a
-// line, so a point's *twin* needn't be followed until the point touches the first row or column.
-pub fn opposite(frame: Frame, point: Packed) -> Packed {
-  Point { x, y } = unpack(frame, point)
-  pack(reflected(x, frame.width), reflected(y, frame.height))
-}
-
-inline fn reflected(at: Coordinate, side: Side) -> u16 {
-  require at < side
-
-  other = side / 2 * 2 - at
-  if other == side { 0 } else { u16(other) }
-}
-
-pub inline fn biased<T: Lane>(coordinate: u32) -> T {
-  require coordinate <= 0xffff
-
-  T(i32(coordinate)) + T.bias()
-}
-
-// The low bits of a biased coordinate are the coordinate itself.
-pub inline fn unbiased<T: Lane>(at: T) -> u32 { at.low_bits() & 0xffff }
-
-pub inline fn packed<T: Lane>(x: T, y: T) -> Packed { (unbiased(y) << 16) | unbiased(x) }
 
 // The slopes of one angle's shears.
-pub data Slopes { row: F64, column: F64 }
+pub data Slopes { row: Rate, column: Rate }
 
-pub fn Slopes.new(frame: Frame, angle: Angle) -> Slopes {
-  Slopes {
-    row: nudged(frame, shears.row_slope(angle)),
-    column: nudged(frame, shears.column_slope(angle)),
-  }
+pub fn Slopes.new(angle: Angle) -> Slopes {
+  Slopes { row: Rate(shears.row_slope(angle)), column: Rate(shears.column_slope(angle)) }
 }
 
-// A float rounds a half to even, where a slide has to round it away from zero. So a slope that can
-// give a half is made steeper, by too little to change any other slide. Within an F32's reach, only
-// a multiple of 16 can give one.
-fn nudged(frame: Frame, slope: Slope) -> F64 {
-  nudge = if not fits_f32(frame) {
-    1.0 / F64(1 << 40)
-  } else if slope % 16 == 0 {
-    1.0 / F64(1 << 24)
-  } else {
-    0.0
-  }
+// A shear of lines that are `length` pixels long, and that slide either way from the `middle` one.
+// It `laps` if the picture is so thin that a slide can go all the way round.
+pub type Axis { length: u16, middle: u16, per_length: u16, laps: Bool }
 
-  F64(slope) / F64(shears.one) + F64(slope.sign()) * nudge
-}
-
-// One direction in a picture, whose two ends are joined.
-pub data Axis<T: Lane> { centre: T, past_middle: T, length: T, per_length: T }
-
-fn axis<T: Lane>(side: Side) -> Axis<T> {
+fn Axis.new(length: Side, lines: Side) -> Axis {
   Axis {
-    centre: T(side / 2) + T.bias(),
-    past_middle: if side % 2 == 0 { T(0.5) } else { T(0.0) },
-    length: T(side),
-    per_length: T(1.0) / T(side),
+    length: u16(length),
+    middle: u16(lines / 2),
+    per_length: u16(0xffff / length),
+    laps: lines / 2 > length,
   }
 }
 
-// How far a biased coordinate is from the centre.
-pub inline fn Axis.offset(self, at: T) -> T { at - @centre }
+// Slides each point along its line.
+pub inline fn Axis.shear(self, edit along: [u16], lines: [u16], rate: fn(Int) -> Rate) {
+  require along.size == lines.size
 
-// Brings a biased coordinate back into the picture, from any number of laps away.
-pub inline fn Axis.wrap(self, at: T) -> T {
-  laps = (@offset(at) + @past_middle).mul_add(@per_length, T.bias()) - T.bias()
-  laps.mul_add(-@length, at)
+  if @laps {
+    for k in 0..along.size { along[k] = @slid(along[k], lines[k], rate(k), true) }
+  } else {
+    for k in 0..along.size { along[k] = @slid(along[k], lines[k], rate(k), false) }
+  }
+}
+
+// A tile's spare lanes may be outside the picture, so the arithmetic here has to wrap.
+inline fn Axis.slid(self, at: u16, line: u16, rate: Rate, laps: Bool) -> u16 {
+  offset = i16.wrap(line -% @middle)
+  whole = scaled(magnitude(offset), rate.steepness)
+  size = if laps { @without_laps(whole) } else { whole }
+  back = if (offset ^ rate.sign) < 0 { size } else { @length -% size }
+  if at < back { at -% back +% @length } else { at - back }
+}
+
+inline fn magnitude(offset: i16) -> u16 {
+  u16.wrap(if offset < 0 { i16(0) -% offset } else { offset })
+}
+
+// Multiplies by so many 65,536ths, and rounds a half up.
+inline fn scaled(distance: u16, steepness: u16) -> u16 {
+  u16((u32(upper_product(distance +% distance, steepness)) + 1) >> 1)
+}
+
+inline fn upper_product(a: u16, b: u16) -> u16 { u16((u32(a) * u32(b)) >> 16) }
+
+// The quotient is at most one too small.
+inline fn Axis.without_laps(self, size: u16) -> u16 {
+  rest = size -% upper_product(size, @per_length) *% @length
+  if rest < @length { rest } else { rest - @length }
 }
 
 // A picture whose opposite edges are joined.
-pub data Torus<T: Lane> { across: Axis<T>, down: Axis<T> }
+pub type Torus { pub readonly across: Axis, pub readonly down: Axis }
 
-pub inline fn torus<T: Lane>(frame: Frame) -> Torus<T> {
-  Torus { across: axis<T>(frame.width), down: axis<T>(frame.height) }
+pub fn Torus.new(frame: Frame) -> Torus {
+  Torus { across: Axis(frame.width, frame.height), down: Axis(frame.height, frame.width) }
 }
 
-// Slides a point along its row, and returns its new x, which may be outside the picture.
-pub inline fn Torus.slide_across(self, x: T, y: T, slope: T) -> T {
-  @down.offset(y).mul_add(slope, x)
+// Sends points through the three shears. Each shear has a loop of its own, so that the lanes of
+// one vector needn't wait for the last.
+pub inline fn Torus.move(self, edit xs: [u16], edit ys: [u16], slopes: Slopes) {
+  require xs.size == ys.size
+
+  @across.shear(edit xs, ys, _ => slopes.row)
+  @down.shear(edit ys, xs, _ => slopes.column)
+  @across.shear(edit xs, ys, _ => slopes.row)
 }
 
-// Slides a point along its column, and returns its new y, which may be outside the picture.
-pub inline fn Torus.slide_down(self, x: T, y: T, slope: T) -> T {
-  @across.offset(x).mul_add(slope, y)
+// A ring's edges in 32 bits. No pixel is as far out as the largest u32.
+pub data Edges { inner: u32, outer: u32 }
+
+pub fn Edges.new(band: Band) -> Edges {
+  Edges { inner: u32(band.inner), outer: u32(min(band.outer, u32.max_value())) }
 }
 
-// Whether a point's squared distance from the centre is in inner..outer.
-pub inline fn Torus.is_between(self, x: T, y: T, inner: T, outer: T) -> Bool {
-  (dx, dy) = (@across.offset(x), @down.offset(y))
-  square = dx.mul_add(dx, dy * dy)
-  (inner <= square) & (square < outer)
+pub inline fn Torus.is_between(self, point: Packed, edges: Edges) -> Bool {
+  dx = u32(magnitude(i16.wrap(point.x -% @down.middle)))
+  dy = u32(magnitude(i16.wrap(point.y -% @across.middle)))
+  square = dx * dx +% dy * dy
+  (edges.inner <= square) & (square < edges.outer)
 }
 
-// `min` and `max` take extra instructions to pass on a NaN, and there are none here.
-pub inline fn smaller<T: Float + Ordered>(a: T, b: T) -> T {
-  if a < b { a } else { b }
+pub const tile_size = 64
+
+pub type Lane = Int where 0 <= it < tile_size
+
+// Points that each stand for their *twin* too, which is the opposite point.
+//
+// Opposite lines have opposite slides, so the shears keep twins opposite. That only fails where a
+// side is even, since its first line is then its own opposite. So `lowest` is the least line that
+// each point has slid along, and the twin needn't be followed until that's 0.
+pub data Tile {
+  x: [u16; tile_size] = [0; tile_size],
+  y: [u16; tile_size] = [0; tile_size],
+  lowest: [u16; tile_size] = [1; tile_size],
 }
 
-pub inline fn larger<T: Float + Ordered>(a: T, b: T) -> T {
-  if a > b { a } else { b }
-}
+pub inline fn Tile.new(points: [Packed]) -> Tile {
+  require points.size <= tile_size
 
-// Points are moved a tile at a time. Each shear has to wait for the last, so it takes this many to
-// keep a processor's vector units busy.
-pub const tile_width = 16
-pub const tile_height = 4
-pub const tile_size = tile_width * tile_height
-
-pub type Grid<T> = [[T; tile_width]; tile_height]
-
-pub inline fn grid<T: Plain>(item: T) -> Grid<T> { [[item; tile_width]; tile_height] }
-
-pub inline fn grid_of<T: Lane>(items: [T; tile_size]) -> Grid<T> {
-  var made = grid(T(0))
-  each_lane((r, k) => { made[r][k] = items[r * tile_width + k] })
-  made
-}
-
-// Calls `f` with the row and column of each lane of a tile.
-pub inline fn each_lane(f: fn(Int, Int)) {
-  for r in 0..tile_height {
-    for k in 0..tile_width { f(r, k) }
-  }
-}
-
-// Returns a bit for each lane that passes a test.
-pub inline fn mask(passes: fn(Int, Int) -> Bool) -> u64 {
-  var bits: u64 = 0
-  for r in 0..tile_height {
-    bits |= u64(masks.bitmask_x16(k => passes(r, k))) << (r * tile_width)
+  var tile = Tile {}
+  if points.size == tile_size {
+    for k in 0..tile_size { tile.x[k] = points[k].x }
+    for k in 0..tile_size { tile.y[k] = points[k].y }
+  } else {
+    for lane, point in points { tile.put(lane, point) }
   }
 
-  bits
+  tile
 }
 
-pub inline fn has(bits: u64, lane: Int) -> Bool { (bits >> lane) & 1 == 1 }
+pub inline fn Tile.at(self, lane: Lane) -> Packed { Packed { x: @x[lane], y: @y[lane] } }
 
-// Biased points. `lowest` is the least coordinate that the wrapping shears have taken each one to.
-pub data Tile<T: Lane> { x: Grid<T>, y: Grid<T>, lowest: Grid<T> }
-
-pub inline fn tile<T: Lane>(points: [Packed; tile_size]) -> Tile<T> {
-  var made = Tile { x: grid(T(0)), y: grid(T(0)), lowest: grid(T.bias() + 1.0) }
-  each_lane((r, k) => {
-    made.x[r][k] = biased<T>(column_of(points[r * tile_width + k]))
-    made.y[r][k] = biased<T>(row_of(points[r * tile_width + k]))
-  })
-
-  made
+pub inline fn Tile.put(edit self, lane: Lane, point: Packed) {
+  (@x[lane], @y[lane]) = (point.x, point.y)
 }
 
-pub inline fn Tile.store(self, edit points: [Packed; tile_size]) {
-  each_lane((r, k) => { points[r * tile_width + k] = packed(@x[r][k], @y[r][k]) })
+// Sends the points through the three shears, each with its own slopes.
+pub inline fn Tile.move(edit self, torus: Torus, slopes: fn(Lane) -> Slopes) {
+  torus.across.shear(edit @x, @y, k => slopes(k).row)
+  for k in 0..tile_size { @lowest[k] = min(@lowest[k], min(@x[k], @y[k])) }
+  torus.down.shear(edit @y, @x, k => slopes(k).column)
+  for k in 0..tile_size { @lowest[k] = min(@lowest[k], @y[k]) }
+  torus.across.shear(edit @x, @y, k => slopes(k).row)
 }
 
-// Sends the points through the three shears, each with its own slopes. The last shear is left
-// unwrapped, since the first of another move can wrap for both.
-pub inline fn Tile.move(edit self, torus: Torus<T>, rows: Grid<T>, columns: Grid<T>) {
-  each_lane((r, k) => {
-    @x[r][k] = torus.across.wrap(torus.slide_across(@x[r][k], @y[r][k], rows[r][k]))
-  })
+// Returns a bit for each point that may have parted from its twin.
+pub inline fn Tile.parted(self) -> u64 { masks.bitmask_x64(k => @lowest[k] == 0) }
 
-  each_lane((r, k) => {
-    @y[r][k] = torus.down.wrap(torus.slide_down(@x[r][k], @y[r][k], columns[r][k]))
-    @lowest[r][k] = smaller(@lowest[r][k], smaller(@x[r][k], @y[r][k]))
-    @x[r][k] = torus.slide_across(@x[r][k], @y[r][k], rows[r][k])
-  })
+// Returns a bit for each point that's in a ring.
+pub inline fn Tile.inside(self, torus: Torus, edges: Edges) -> u64 {
+  masks.bitmask_x64(k => torus.is_between(@at(k), edges))
 }
 
-pub inline fn Tile.wrap_last_shear(edit self, torus: Torus<T>) {
-  each_lane((r, k) => { @x[r][k] = torus.across.wrap(@x[r][k]) })
-}
-
-// Returns a bit for each point that has touched the first row or column, and so may have parted
-// from its twin.
-pub inline fn Tile.parted(self) -> u64 { mask((r, k) => @lowest[r][k] == T.bias()) }
+pub inline fn has(bits: u64, lane: Lane) -> Bool { (bits >> lane) & 1 == 1 }

@@ -1,70 +1,60 @@
-import ./rings { Band, Ring }
+import ./rings { Ring }
 import ./shears { Shears, max_degrees }
 
-const widest_for_f32 = 8191
+fn slid_in_lanes(axis: Axis, at: Int, line: Int, slope: Slope) -> Int {
+  var along = [u16(at)]
+  axis.shear(edit along, [u16(line)], _ => Rate(slope))
+  along[0]
+}
 
-// Returns the first line that a slope slides by the wrong distance.
-fn wrong_slide<T: Lane>(side: Side, slope: Slope) -> Int? {
-  frame = Frame { width: side, height: side }
-  (shape, fast) = (torus<T>(frame), T(nudged(frame, slope)))
-  for line in 0..side {
-    // A half rounds one way from an even place, and the other way from an odd one.
-    for from in [T.bias(), T.bias() + 1.0] {
-      distance = shape.slide_across(from, T(line) + T.bias(), fast) - from
-      if distance != T(shears.slide(slope, line, side)) { return line }
-    }
-  }
-
-  none
+// Returns the first line of the largest picture that a slope slides by the wrong distance.
+fn wrong_slide(slope: Slope) -> Int? {
+  side = picture.max_side
+  lines = List.filled_by(side, line => u16(line))
+  var along = List.filled(side, u16(0))
+  rate = Rate(slope)
+  Axis(side, side).shear(edit along, lines, _ => rate)
+  lines.find_where(line => along[line] != shears.slide(slope, line, side).floor_mod(side))
 }
 
 test "every slide of every angle is exact" {
-  expect fits_f32(Frame { width: widest_for_f32, height: widest_for_f32 })
-  expect not fits_f32(Frame { width: 1, height: widest_for_f32 + 1 })
   for angle in 0..=max_degrees {
-    for slope in [shears.row_slope(angle), shears.column_slope(angle)] {
-      expect wrong_slide<F32>(widest_for_f32, slope) is none
-      expect wrong_slide<F64>(picture.max_side, slope) is none
-    }
+    expect wrong_slide(shears.row_slope(angle)) is none
+    expect wrong_slide(shears.column_slope(angle)) is none
   }
 }
 
-// Tries both sides of the seam, as many laps away as two slides can go.
-fn wraps_exactly<T: Lane>(side: Side, furthest: Int) -> Bool {
-  laps = furthest / side + 1
-  [-laps, -1, 0, 1, laps].all(lap => [lap * side - 1, lap * side].all(at => {
-    axis<T>(side).wrap(T(at) + T.bias()) - T.bias() == T(at.floor_mod(side))
-  }))
+// Tries both sides of the seam, as many laps away as a slide can go.
+fn wraps_exactly(length: Side, lines: Side) -> Bool {
+  axis = Axis(length, lines)
+  [0, lines / 2, lines - 1].all(line => {
+    slide = line - lines / 2
+    [(-slide).floor_mod(length), (-slide - 1).floor_mod(length)].all(at => {
+      slid_in_lanes(axis, at, line, shears.one) == (at + slide).floor_mod(length)
+    })
+  })
 }
 
 test "a side of any length wraps exactly" {
-  for side in 1..=widest_for_f32 { expect wraps_exactly<F32>(side, widest_for_f32) }
-  for side in 1..=picture.max_side { expect wraps_exactly<F64>(side, picture.max_side) }
+  for length in 1..=picture.max_side {
+    expect wraps_exactly(length, picture.max_side)
+    expect wraps_exactly(length, min(2 * length + 1, picture.max_side))
+  }
 }
 
-fn expect_plain_move<T: Lane>(frame: Frame, angle: Angle, ring: Ring, x: u16, y: u16) {
+fn expect_plain_move(frame: Frame, angle: Angle, ring: Ring, x: u16, y: u16) {
   from = Point { x: x % frame.width, y: y % frame.height }
   expected = Shears.new(frame, angle).move(from)
-  (shape, slopes, band) = (torus<T>(frame), Slopes(frame, angle), Band(frame, ring))
-  point = pack(u16(from.x), u16(from.y))
-  var points = [point; tile_size]
-  points[1] = opposite(frame, point)
-  var moved = tile<T>(points)
-  moved.move(shape, grid(T(slopes.row)), grid(T(slopes.column)))
-  moved.wrap_last_shear(shape)
-  moved.store(edit points)
-  expect points[0] == pack(u16(expected.x), u16(expected.y))
-  expect shape.is_between(moved.x[0][0], moved.y[0][0], T(band.inner), T(band.outer))
-    == band.has(expected)
-  if from.y > 0 and moved.parted() & 1 == 0 { expect points[1] == opposite(frame, points[0]) }
+  (torus, band) = (Torus(frame), Band(frame, ring))
+  var tile = Tile([pack(from), pack(from).opposite(frame)])
+  tile.move(torus, _ => Slopes(angle))
+  expect tile.at(0).point() == expected
+  expect has(tile.inside(torus, Edges(band)), 0) == band.has(expected)
+  if not has(tile.parted(), 0) { expect tile.at(1) == tile.at(0).opposite(frame) }
 }
 
-test "a point moves as in whole numbers" (frame: Frame, angle: Angle, ring: Ring, x: u16, y: u16) {
-  if not fits_f32(frame) { expect_plain_move<F64>(frame, angle, ring, x, y) }
-  small = Frame {
-    width: frame.width % widest_for_f32 + 1,
-    height: frame.height % widest_for_f32 + 1,
-  }
-
-  expect_plain_move<F32>(small, angle, ring, x, y)
+test "a point moves as the tables say" (frame: Frame, angle: Angle, ring: Ring, x: u16, y: u16) {
+  expect_plain_move(frame, angle, ring, x, y)
+  small = Frame { width: frame.width % 8191 + 1, height: frame.height % 8191 + 1 }
+  expect_plain_move(small, angle, ring, x, y)
 }

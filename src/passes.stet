@@ -9,7 +9,14 @@ import ./drawing
 import ./patches { Patches }
 import ./picture { Coordinate, Picture }
 import ./slabs
-import ./strays { Share, share_count }
+import ./strays
+
+// The work is dealt out by rows, so that each share has some of every ring. Each ends with a few
+// long walks, so more shares take more time in all.
+const share_count = 4
+
+// So many rows are searched before their strays are walked.
+const rows_at_once = 32
 
 pub type Pass { pub readonly round: Round, shares: List<Patches> }
 
@@ -20,11 +27,16 @@ pub fn Pass.new(take round: Round) -> Pass {
   Pass { round, shares }
 }
 
-fn find_patches(round: Round, share: Share) -> Patches {
+fn find_patches(round: Round, share: Size) -> Patches {
+  var downs = List<Coordinate>()
+  for down in share..=round.frame.height / 2 by share_count { downs.push(down) }
+
   // The outer rings have the longest walks, so they start first.
   var crowd = Crowd.new()
   for ring, course in reverse round.courses {
-    strays.find(course, share, stray => crowd.add(round, ring, stray))
+    for some_downs in downs.chunks(rows_at_once) {
+      crowd.add(round, ring, strays.find(course, some_downs))
+    }
   }
 
   Patches(round.frame, crowd.finish(round))

@@ -8,7 +8,7 @@ import ./picture { Coordinate, Frame, Picture }
 pub data Patch { place: Packed, origin: Packed }
 
 pub fn Patch.twin(self, frame: Frame) -> Patch {
-  Patch { place: lanes.opposite(frame, @place), origin: lanes.opposite(frame, @origin) }
+  Patch { place: @place.opposite(frame), origin: @origin.opposite(frame) }
 }
 
 // Patches in the order that they were found. Each of the `pairs` also stands for its twin.
@@ -40,9 +40,9 @@ pub fn Patches.apply(self, source: Picture, top: Coordinate, edit slab: [u8]) {
 
 inline fn apply(patch: Patch, source: Picture, top: Coordinate, edit slab: [u8]) {
   frame = source.frame
-  place = frame.index(lanes.unpack(frame, patch.place)) - top * frame.width
+  place = frame.index(patch.place.point()) - top * frame.width
   edit pixel = slab.get(place) else panic("the patches are sorted by row")
-  pixel = source.pixels[frame.index(lanes.unpack(frame, patch.origin))]
+  pixel = source.pixels[frame.index(patch.origin.point())]
 }
 
 // The patches of row y begin at starts[y].
@@ -54,7 +54,7 @@ fn ByRow.new(frame: Frame, take found: List<Patch>) -> ByRow {
   for at, patch in found {
     invariant every y in 0..frame.height { counts[y] == in_row(found[..at], y) }
 
-    counts[lanes.unpack(frame, patch.place).y] += 1
+    counts[Int(patch.place.y)] += 1
   }
 
   var starts: List<Size> = [0]
@@ -65,12 +65,13 @@ fn ByRow.new(frame: Frame, take found: List<Patch>) -> ByRow {
     starts.push(starts[y] + count)
   }
 
-  var patches = List.filled(found.size, Patch { place: 0, origin: 0 })
+  corner = Packed { x: 0, y: 0 }
+  var patches = List.filled(found.size, Patch { place: corner, origin: corner })
   counts.fill(0)
   for at, patch in found {
     invariant every y in 0..frame.height { counts[y] == in_row(found[..at], y) }
 
-    y = lanes.unpack(frame, patch.place).y
+    y = Int(patch.place.y)
     proof counts_add_up(found, y)
     prove in_row(found[..at + 1], y) <= in_row(found, y)
     patches[starts[y] + counts[y]] = patch
@@ -89,8 +90,8 @@ fn ByRow.rows(self, top: Int, bottom: Int) -> [Patch] {
 test "a pair mends its own place and the opposite one, in whichever slabs they are" {
   source = Picture { frame: Frame { width: 3, height: 4 }, pixels: copy "abcdefghijkl".bytes }
   patches = Patches(source.frame, Pile {
-    singles: [Patch { place: lanes.pack(2, 0), origin: lanes.pack(0, 3) }],
-    pairs: [Patch { place: lanes.pack(0, 3), origin: lanes.pack(2, 2) }],
+    singles: [Patch { place: Packed { x: 2, y: 0 }, origin: Packed { x: 0, y: 3 } }],
+    pairs: [Patch { place: Packed { x: 0, y: 3 }, origin: Packed { x: 2, y: 2 } }],
   })
 
   var twisted = List.filled(12, u8('.'))

@@ -4,7 +4,7 @@
 pub const max_side = 65_535
 
 pub type Side = Int where 1 <= it <= max_side
-pub type Coordinate = Int where 0 <= it < max_side
+pub type Coordinate = Int where 0 <= it <= max_side
 
 // A pixel's place, counted from the top left corner.
 pub data Point { x: Coordinate, y: Coordinate }
@@ -28,6 +28,17 @@ pub spec fn Frame.fits_circle(self, limit: Int) -> Bool {
 
 // The pixel that the rings turn around. Where a side is even, it's just past the middle.
 pub fn Frame.centre(self) -> Point { Point { x: @width / 2, y: @height / 2 } }
+
+// The point on the opposite side of the centre. Where a side is even, its first line is its own
+// opposite.
+pub inline fn Frame.opposite(self, point: Point) -> Point {
+  Point { x: reflected(point.x, @width), y: reflected(point.y, @height) }
+}
+
+pub inline fn reflected(line: Coordinate, count: Side) -> Coordinate {
+  other = count / 2 * 2 - line
+  if 0 <= other < count { other } else { 0 }
+}
 
 // Where a point is in a picture's list of pixels.
 pub fn Frame.index(self, point: Point) -> Size {

@@ -3,10 +3,9 @@ part quick_portrait
 
 import random
 import ./drawing
-import ./lanes { larger, smaller }
 import ./paint { Spot, ellipse, length, outline, ramp }
 import ./picture { Coordinate, Frame, Picture, Side }
-import ./scanline { Canvas, Oval, Scanline, Span, arctangent, around, oval, sine }
+import ./scanline { Canvas, Oval, Scanline, Span, arctangent, around, oval, sine, larger, smaller }
 
 // Lengths are in the canvas's units, and tones run from 0 to 1.
 type Sitter {

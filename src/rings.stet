@@ -67,13 +67,8 @@ fn inner_edge(frame: Frame, ring: Ring) -> Square {
 
 pub fn Band.is_outermost(self) -> Bool { @outer == beyond_the_corners }
 
-// The square of the ring's outer edge, or of its inner one if it has no other. That's a circle that
-// fits in the picture.
-pub fn Band.furthest_edge(self) -> Square {
-  claim @frame.fits_circle(result)
-
-  if @is_outermost() { @inner } else { @outer }
-}
+// The disc that a ring goes round.
+pub fn Band.hole(self) -> Band { Band { frame: @frame, inner: 0, outer: @inner } }
 
 pub fn Band.has(self, point: Point) -> Bool { @inner <= squared_distance(@frame, point) < @outer }
 

@@ -5,7 +5,6 @@
 // could change its grey, the pixel has to be painted again in the plain way.
 import masks
 import math { pi, tau }
-import ./lanes { larger, smaller }
 import ./paint { Spot }
 import ./picture { Coordinate, Side }
 
@@ -202,4 +201,13 @@ pub inline fn arctangent(y: F64, x: F64) -> F64 {
   var sum = -0.001_701_170_068_1
   for term in arctangent_terms { sum = sum.mul_add(square, term) }
   from_diagonal.mul_add(sum, pi / 4.0).copysign(y)
+}
+
+// `min` and `max` take extra instructions to pass on a NaN, and there are none here.
+pub inline fn smaller<T: Float + Ordered>(a: T, b: T) -> T {
+  if a < b { a } else { b }
+}
+
+pub inline fn larger<T: Float + Ordered>(a: T, b: T) -> T {
+  if a > b { a } else { b }
 }

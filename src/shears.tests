@@ -68,3 +68,23 @@ test "the opposite angle takes every point back" (
     }
   }
 }
+
+fn distance(frame: Frame, x: Int, y: Int) -> F64 {
+  F64(x - frame.centre().x).hypot(F64(y - frame.centre().y))
+}
+
+test "shears that don't wrap keep a point at nearly the same distance from the centre" (
+  frame: Frame,
+  column: u16,
+  row: u16,
+) {
+  (x, y) = (column % frame.width, row % frame.height)
+  for angle in -max_degrees..=max_degrees {
+    first = x + slide(row_slope(angle), y, frame.height)
+    if not (0 <= first < frame.width) { continue }
+    second = y + slide(column_slope(angle), first, frame.width)
+    if not (0 <= second < frame.height) { continue }
+    third = first + slide(row_slope(angle), second, frame.height)
+    expect (distance(frame, third, second) - distance(frame, x, y)).abs() < F64(max_drift)
+  }
+}

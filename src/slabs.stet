@@ -3,7 +3,7 @@
 // That's true of nearly all of them, and needs no tests or walks, so it's done many pixels at a
 // time. The others are wrong until they're patched.
 import ./courses { Course, Leg, Round }
-import ./lanes { Lane, each_lane, tile_height, tile_width }
+import ./lanes { Torus }
 import ./picture { Coordinate, Frame, Picture }
 import ./rings { Run }
 
@@ -11,14 +11,19 @@ import ./rings { Run }
 // uses each of those while it's still in the cache.
 const window_width = 128
 
+// Pixels are traced back in strips this wide, and this many strips at a time. It takes that many to
+// keep a processor's vector units busy.
+const strip_width = 16
+const group_size = 8
+
 // So many strips are traced back before their pixels are fetched.
 const batch_size = 256
 
 // Some of a ring's pixels, side by side in one row.
 data Stretch { y: Coordinate, run: Run }
 
-// A piece of a stretch that fills one row of a tile, unless the whole stretch is shorter.
-data Strip { x: u16, y: u16, size: u32 } where size <= tile_width
+// A piece of a stretch that has the full width, unless the whole stretch is shorter.
+data Strip { x: u16, y: u16, size: u32 } where size <= strip_width
 
 spec fn is_in_slab(y: Int, end: Int, frame: Frame, top: Coordinate, slab_size: Size) -> Bool {
   top <= y and end <= frame.width and (y - top) * frame.width + end <= slab_size
@@ -31,7 +36,7 @@ spec fn are_in_slab(strips: [Strip], frame: Frame, top: Coordinate, slab_size: S
 }
 
 // Where the pixels of one strip come from.
-type Origins = [u32; tile_width]
+type Origins = [u32; strip_width]
 
 type Batch { strips: [Strip; batch_size], origins: [Origins; batch_size], count: Size = 0 }
   where count <= batch_size
@@ -47,7 +52,7 @@ pub fn draw(source: Picture, round: Round, top: Coordinate, edit slab: [u8]) {
 
   var batch = Batch {
     strips: [Strip { x: 0, y: 0, size: 0 }; batch_size],
-    origins: [[0; tile_width]; batch_size],
+    origins: [[0; strip_width]; batch_size],
   }
 
   var lefts = List<Stretch>(), rights = List<Stretch>()
@@ -93,8 +98,8 @@ fn Batch.add_side(
   for window in 0..longest by window_width {
     for stretch in stretches {
       Run { start, end } = stretch.run
-      size = min(end - start, tile_width)
-      for x in start + window..min(start + window + window_width, end) by tile_width {
+      size = min(end - start, strip_width)
+      for x in start + window..min(start + window + window_width, end) by strip_width {
         if @count == batch_size { @draw(source, course, top, edit slab) }
 
         // The last strip overlaps the one before it, which is quicker than a short one.
@@ -109,64 +114,35 @@ fn Batch.draw(edit self, source: Picture, course: Course, top: Coordinate, edit 
   proved require are_in_slab(@strips[..@count], source.frame, top, slab.size)
   claim @count == 0
 
-  padded = @count.round_up(tile_height)
-  if lanes.fits_f32(source.frame) {
-    trace_back<F32>(source, course.legs, @strips[..padded], edit @origins[..padded])
-  } else {
-    trace_back<F64>(source, course.legs, @strips[..padded], edit @origins[..padded])
-  }
-
+  padded = @count.round_up(group_size)
+  trace_back(source, course.legs, @strips[..padded], edit @origins[..padded])
   fetch(source, @strips[..@count], @origins[..@count], top, edit slab)
   @count = 0
 }
 
 // Kept apart from `fetch`, whose bytes would keep it from getting a version for AVX-512.
-simd fn trace_back<T: Lane>(
-  source: Picture,
-  legs: [Leg],
-  strips: [Strip],
-  edit origins: [Origins],
-) {
+simd fn trace_back(source: Picture, legs: [Leg], strips: [Strip], edit origins: [Origins]) {
   require origins.size == strips.size
 
-  torus = lanes.torus<T>(source.frame)
-  width = u32(source.frame.width)
-  for tile in 0..strips.size / tile_height {
-    first = tile * tile_height
-    var x = lanes.grid(T(0)), y = lanes.grid(T(0))
-    for r in 0..tile_height {
-      (left, row) = (lanes.biased<T>(strips[first + r].x), lanes.biased<T>(strips[first + r].y))
-      for k in 0..tile_width { (x[r][k], y[r][k]) = (left + T(k), row) }
+  (torus, width) = (Torus(source.frame), u32(source.frame.width))
+  var xs = [u16(0); group_size * strip_width], ys = [u16(0); group_size * strip_width]
+  for group in 0..strips.size / group_size {
+    first = group * group_size
+    for r in 0..group_size {
+      strip = strips[first + r]
+      for k in 0..strip_width { xs[r * strip_width + k] = strip.x +% u16(k) }
+      for k in 0..strip_width { ys[r * strip_width + k] = strip.y }
     }
 
-    // One leg's last shear and the next one's first both go along the rows, and can share a wrap.
-    var may_be_outside = false
-    for leg in legs {
-      (row, column) = (T(leg.slopes.row), T(leg.slopes.column))
-      each_lane((r, k) => { x[r][k] = torus.slide_across(x[r][k], y[r][k], row) })
-      if leg.wraps or may_be_outside {
-        each_lane((r, k) => { x[r][k] = torus.across.wrap(x[r][k]) })
+    for leg in legs { torus.move(edit xs, edit ys, leg.slopes) }
+    for r in 0..group_size {
+      at = first + r
+      for k in 0..strip_width {
+        origins[at][k] = u32(ys[r * strip_width + k]) * width + u32(xs[r * strip_width + k])
       }
 
-      each_lane((r, k) => { y[r][k] = torus.slide_down(x[r][k], y[r][k], column) })
-      if leg.wraps {
-        each_lane((r, k) => { y[r][k] = torus.down.wrap(y[r][k]) })
-      }
-
-      each_lane((r, k) => { x[r][k] = torus.slide_across(x[r][k], y[r][k], row) })
-      may_be_outside = leg.wraps
-    }
-
-    if may_be_outside {
-      each_lane((r, k) => { x[r][k] = torus.across.wrap(x[r][k]) })
-    }
-
-    each_lane((r, k) => {
-      origins[first + r][k] = lanes.unbiased(y[r][k]) * width + lanes.unbiased(x[r][k])
-    })
-
-    // Neighbouring strips share their cache lines, so a sample of each asks for nearly all of them.
-    for at in first..first + tile_height {
+      // Neighbouring strips share their cache lines, so a sample of each asks for nearly all of
+      // them.
       sample = (at + at / 8 * 3) % 8
       source.pixels.prefetch(origins[at][sample])
       source.pixels.prefetch(origins[at][sample + 8])
@@ -174,8 +150,6 @@ simd fn trace_back<T: Lane>(
   }
 }
 
-// A pixel that has left its ring may have been traced off the picture. It's going to be patched, so
-// any grey will do.
 simd fn fetch(
   source: Picture,
   strips: [Strip],
@@ -189,9 +163,9 @@ simd fn fetch(
   pixels = source.pixels[..]
   for at, strip in strips {
     start = (Int(strip.y) - top) * source.frame.width + strip.x
-    if strip.size == tile_width {
-      edit out = slab[start..start + tile_width]
-      for k in 0..tile_width { out[k] = pixels.get(origins[at][k]) else 0 }
+    if strip.size == strip_width {
+      edit out = slab[start..start + strip_width]
+      for k in 0..strip_width { out[k] = pixels.get(origins[at][k]) else 0 }
     } else {
       for k in 0..Int(strip.size) { slab[start + k] = pixels.get(origins[at][k]) else 0 }
     }

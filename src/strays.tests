@@ -6,8 +6,6 @@ import ./twist { Twist }
 type SmallSide = Int where 1 <= it <= 120
 type Angles = List<Angle> where it.size <= courses.max_legs
 
-fn packed(point: Point) -> Packed { lanes.pack(u16(point.x), u16(point.y)) }
-
 // Tries every pixel of the ring, in whole numbers.
 fn plain_strays(course: Course) -> Set<Stray> {
   band = course.band
@@ -20,7 +18,13 @@ fn plain_strays(course: Course) -> Set<Stray> {
       var at = place
       for leg, shears in route {
         if not band.has(shears.move(at)) {
-          strays.add(Stray { place: packed(place), at: packed(at), leg, has_twin: false })
+          strays.add(Stray {
+            place: lanes.pack(place),
+            at: lanes.pack(at),
+            leg: u8(leg),
+            has_twin: false,
+          })
+
           break
         }
 
@@ -35,14 +39,12 @@ fn plain_strays(course: Course) -> Set<Stray> {
 fn expect_all_found(frame: Frame, ring: Ring, angles: [Angle]) {
   course = courses.rounds(frame, angles.map(angle => Twist { ring, angle }))[0].courses[ring]
   var strays = Set<Stray>()
-  for share in 0..share_count {
-    find(course, share, stray => {
-      strays.add(Stray { ..stray, has_twin: false })
-      (place, at) = (lanes.opposite(frame, stray.place), lanes.opposite(frame, stray.at))
-      if stray.has_twin {
-        strays.add(Stray { place, at, leg: stray.leg, has_twin: false })
-      }
-    })
+  for stray in find(course, List.filled_by(frame.height / 2 + 1, down => Coordinate(down))) {
+    strays.add(Stray { ..stray, has_twin: false })
+    if stray.has_twin {
+      (place, at) = (stray.place.opposite(frame), stray.at.opposite(frame))
+      strays.add(Stray { place, at, leg: stray.leg, has_twin: false })
+    }
   }
 
   expect strays == plain_strays(course)
@@ -58,7 +60,7 @@ test "the strays are just those that a search of the whole ring finds" (
 }
 
 // Generated pictures are so small that nearly every pixel is near an edge of its ring.
-test "so are those of wide rings that wrap, in either kind of lane" {
+test "so are those of wide rings that wrap" {
   (width, height) = each((400, 400), (401, 431), (8200, 40))
   expect_all_found(Frame { width, height }, each(0, 9, 10, 11), [-62, 90, 7, 75])
 }
