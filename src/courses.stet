@@ -11,7 +11,8 @@ import ./twist { Twist }
 // Every leg adds strays that have to be remembered, so a longer course would take more memory.
 pub const max_legs = 4
 
-pub data Leg { angle: Angle, slopes: Slopes }
+pub type Leg { pub readonly angle: Angle, pub readonly slopes: Slopes }
+  claim @slopes == Slopes(@angle)
 
 fn Leg.new(angle: Angle) -> Leg { Leg { angle, slopes: Slopes(angle) } }
 

@@ -164,7 +164,7 @@ simd fn walk_together(round: Round, walkers: [Walker], steps: Int) -> Walked {
   torus = Torus(round.frame)
   var ends = copy tile, landed = [u16(0); tile_size]
   for _ in 0..steps {
-    tile.move(torus, k => routes.slopes(k))
+    tile.move(torus, proof_only([]), k => routes.slopes(k))
     for k in 0..tile_size {
       ends.x[k] = if landed[k] == 0 { tile.x[k] } else { ends.x[k] }
       ends.y[k] = if landed[k] == 0 { tile.y[k] } else { ends.y[k] }

@@ -47,9 +47,9 @@ fn expect_plain_move(frame: Frame, angle: Angle, ring: Ring, x: u16, y: u16) {
   expected = Shears.new(frame, angle).move(from)
   (torus, band) = (Torus(frame), Band(frame, ring))
   var tile = Tile([pack(from), pack(from).opposite(frame)])
-  tile.move(torus, _ => Slopes(angle))
+  tile.move(torus, proof_only([angle]), _ => Slopes(angle))
   expect tile.at(0).point() == expected
-  expect has(tile.inside(torus, Edges(band)), 0) == band.has(expected)
+  expect has(tile.inside(torus, band), 0) == band.has(expected)
   if not has(tile.parted(), 0) { expect tile.at(1) == tile.at(0).opposite(frame) }
 }
 

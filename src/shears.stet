@@ -4,7 +4,7 @@
 // the first again. What slides off one edge comes back at the other, so no two points ever meet.
 part proofs/shears
 
-import ./picture { Coordinate, Frame, Point, Side }
+import ./picture { Coordinate, Frame, Point, Side, reflected }
 
 // Beyond a quarter turn, the rows' slope grows without limit and the result is just noise.
 pub const max_degrees = 90
@@ -62,10 +62,16 @@ pub spec fn sheared(frame: Frame, angle: Angle, point: Point) -> Point {
   Point { x: slid(x, slide(row_slope(angle), y, frame.height), frame.width), y }
 }
 
-spec fn slid(at: Int, distance: Int, length: Side) -> Int {
+pub spec fn slid(at: Int, distance: Int, length: Side) -> Int {
   claim 0 <= result < length
 
   (at + distance).floor_mod(length)
+}
+
+// Whether the shears slide a point along neither the first row nor the first column.
+pub spec fn avoids_first_lines(frame: Frame, angle: Angle, point: Point) -> Bool {
+  x = slid(point.x, slide(row_slope(angle), point.y, frame.height), frame.width)
+  point.y > 0 and x > 0 and sheared(frame, angle, point).y > 0
 }
 
 // The three shears for one angle.

@@ -134,7 +134,10 @@ simd fn trace_back(source: Picture, legs: [Leg], strips: [Strip], edit origins: 
       for k in 0..strip_width { ys[r * strip_width + k] = strip.y }
     }
 
-    for leg in legs { torus.move(edit xs, edit ys, leg.slopes) }
+    for leg in legs {
+      torus.move(edit xs, edit ys, proof_only(leg.angle), leg.slopes)
+    }
+
     for r in 0..group_size {
       at = first + r
       for k in 0..strip_width {

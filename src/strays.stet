@@ -5,7 +5,7 @@
 // tried, and they're a small part of the picture.
 import masks
 import ./courses { Course, LegNumber }
-import ./lanes { Edges, Packed, Slopes, Tile, Torus, tile_size }
+import ./lanes { Packed, Slopes, Tile, Torus, tile_size }
 import ./picture { Coordinate, Frame }
 import ./rings { Band }
 import ./shears { Angle, max_drift }
@@ -150,26 +150,26 @@ simd fn sift(course: Course, leg: LegNumber, suspects: [Packed]) -> Sifted {
   require suspects.size <= tile_size
   proved require leg < course.legs.size
 
-  (torus, edges) = (Torus(course.band.frame), Edges(course.band))
+  torus = Torus(course.band.frame)
   var tile = Tile(suspects), strays = u64.max_value(), parted: u64 = 0
   if course.band.is_outermost() {
     back = Slopes(-course.legs[leg].angle)
-    tile.move(torus, _ => back)
+    tile.move(torus, proof_only([]), _ => back)
   } else {
     forth = course.legs[leg].slopes
     var ahead = copy tile
-    ahead.move(torus, _ => forth)
-    (strays, parted) = (~ahead.inside(torus, edges), ahead.parted())
+    ahead.move(torus, proof_only([]), _ => forth)
+    (strays, parted) = (~ahead.inside(torus, course.band), ahead.parted())
   }
 
   // The earlier legs lead back to its place, unless one of them made it a stray already.
   ats = copy tile
-  strays &= tile.inside(torus, edges)
+  strays &= tile.inside(torus, course.band)
   if strays != 0 {
     for earlier in reverse 0..leg {
       back = Slopes(-course.legs[earlier].angle)
-      tile.move(torus, _ => back)
-      strays &= tile.inside(torus, edges)
+      tile.move(torus, proof_only([]), _ => back)
+      strays &= tile.inside(torus, course.band)
     }
   }
 

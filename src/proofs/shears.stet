@@ -34,3 +34,44 @@ proof fn slides_back(at: Int, distance: Int, length: Side) {
 
   claim slid(slid(at, distance, length), -distance, length) == at
 }
+
+pub proof fn twins_stay_opposite(frame: Frame, angle: Angle, point: Point) {
+  require frame.has(point), avoids_first_lines(frame, angle, point)
+
+  claim sheared(frame, angle, frame.opposite(point)) == frame.opposite(sheared(frame, angle, point))
+
+  x = slid(point.x, slide(row_slope(angle), point.y, frame.height), frame.width)
+  y = slid(point.y, slide(column_slope(angle), x, frame.width), frame.height)
+  shear_is_symmetric(row_slope(angle), point.x, frame.width, point.y, frame.height)
+  shear_is_symmetric(column_slope(angle), point.y, frame.height, x, frame.width)
+  shear_is_symmetric(row_slope(angle), x, frame.width, y, frame.height)
+}
+
+proof fn shear_is_symmetric(
+  slope: Slope,
+  at: Coordinate,
+  length: Side,
+  line: Coordinate,
+  count: Side,
+) {
+  require at < length, 0 < line < count
+
+  claim slid(reflected(at, length), slide(slope, reflected(line, count), count), length)
+    == reflected(slid(at, slide(slope, line, count), length), length)
+
+  opposite_lines(slope, line, count)
+  reflections_slide_back(at, slide(slope, line, count), length)
+}
+
+pub proof fn opposite_lines(slope: Slope, line: Coordinate, count: Side) {
+  require 0 < line < count
+
+  claim slide(slope, reflected(line, count), count) == -slide(slope, line, count)
+}
+
+proof fn reflections_slide_back(at: Coordinate, distance: Int, length: Side) {
+  require at < length
+
+  claim slid(reflected(at, length), -distance, length)
+    == reflected(slid(at, distance, length), length)
+}
