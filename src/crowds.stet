@@ -47,8 +47,11 @@ pub fn Crowd.add(edit self, round: Round, ring: Ring, strays: [Stray]) {
     // Its first step is known not to be enough.
     Stray { place, at, leg, has_twin } = stray
     @queues[1].push(Walker { place, at, ring: u8(ring), leg, has_twin })
+    if @queues[1].size >= tile_size { @advance_full_tiles(round) }
   }
+}
 
+fn Crowd.advance_full_tiles(edit self, round: Round) {
   while @queues.find_where(queue => queue.size >= tile_size) is some(queue) {
     @advance(round, queue)
   }
@@ -128,13 +131,13 @@ data Routes {
   column_steepness: [u16; tile_size] = [0; tile_size],
   column_sign: [i16; tile_size] = [0; tile_size],
   inner: [u32; tile_size] = [0; tile_size],
-  outer: [u32; tile_size] = [0; tile_size],
+  span: [u32; tile_size] = [0; tile_size],
 }
 
 inline fn Routes.put(edit self, k: Lane, slopes: Slopes, edges: Edges) {
   (@row_steepness[k], @row_sign[k]) = (slopes.row.steepness, slopes.row.sign)
   (@column_steepness[k], @column_sign[k]) = (slopes.column.steepness, slopes.column.sign)
-  (@inner[k], @outer[k]) = (edges.inner, edges.outer)
+  (@inner[k], @span[k]) = (edges.inner, edges.span)
 }
 
 inline fn Routes.slopes(self, k: Lane) -> Slopes {
@@ -144,7 +147,7 @@ inline fn Routes.slopes(self, k: Lane) -> Slopes {
   }
 }
 
-inline fn Routes.edges(self, k: Lane) -> Edges { Edges { inner: @inner[k], outer: @outer[k] } }
+inline fn Routes.edges(self, k: Lane) -> Edges { Edges { inner: @inner[k], span: @span[k] } }
 
 // Where a tile of walkers have got to, which have landed, and which have parted from their twins.
 data Walked { ends: Tile, landed: u64, parted: u64 }

@@ -33,7 +33,7 @@ pub inline fn stream<E>(
   add(drawn)
 }
 
-inline fn draw_slabs(
+pub inline fn draw_slabs(
   frame: Frame,
   top: Coordinate,
   edit pixels: [u8],

@@ -173,10 +173,10 @@ pub inline fn Torus.move(
 }
 
 // A ring's edges in 32 bits. No pixel is as far out as the largest u32.
-pub data Edges { inner: u32, outer: u32 }
+pub data Edges { inner: u32, span: u32 }
 
 pub fn Edges.new(band: Band) -> Edges {
-  Edges { inner: u32(band.inner), outer: u32(min(band.outer, u32.max_value())) }
+  Edges { inner: u32(band.inner), span: u32(min(band.outer, u32.max_value()) - band.inner) }
 }
 
 pub inline fn Torus.is_between(self, point: Packed, edges: Edges) -> Bool {
@@ -186,10 +186,9 @@ pub inline fn Torus.is_between(self, point: Packed, edges: Edges) -> Bool {
     }
   }
 
-  dx = u32(magnitude(from_middle(point.x, @down.lines)))
-  dy = u32(magnitude(from_middle(point.y, @across.lines)))
-  square = dx * dx +% dy * dy
-  (edges.inner <= square) & (square < edges.outer)
+  dx = i32(from_middle(point.x, @down.lines))
+  dy = i32(from_middle(point.y, @across.lines))
+  u32.wrap(dx * dx +% dy * dy) -% edges.inner < edges.span
 }
 
 pub const tile_size = 64

@@ -6,6 +6,7 @@ import ./passes { Pass }
 import ./picture { Frame, Picture, index_is_unique }
 import ./rings { Band, is_in_ring }
 import ./twist { Twist }
+import ./waves
 import ./walks { landing }
 
 // Where the pixel that a twist leaves at an index came from.
@@ -78,21 +79,33 @@ pub fn Plan.new(frame: Frame, twists: [Twist]) -> Plan {
   claim result.frame() == frame
 
   var rounds = courses.rounds(frame, twists)
-  first = Pass(rounds.remove(0))
+  round = rounds.remove(0)
+  first = prepare(round, rounds.is_empty())
   Plan { first, later: rounds }
 }
 
-// Returns the pass that's left.
+// Returns the pass that's left, which has all of its patches.
 pub fn Plan.make_all_but_last(take self, edit picture: Picture) -> Pass {
   proved require @frame() == picture.frame
   claim picture.frame == old picture.frame and result.round.frame == picture.frame
 
   Plan { first, later } = take self
   var pass = first
-  for round in take later {
+  for number, round in later {
     picture = pass.twisted(picture)
-    pass = Pass(round)
+    pass = prepare(round, number == later.size - 1)
   }
 
-  pass
+  if pass.wave_count == 1 { return pass }
+  picture = pass.twisted(picture)
+  Pass(courses.rounds(picture.frame, [])[0], 1)
+}
+
+// A last pass needs no second copy of the picture if all its patches can be held in place of one.
+// Any other pass does, so its patches have to be small.
+fn prepare(take round: Round, is_last: Bool) -> Pass {
+  claim result.round.frame == (old round).frame
+
+  (bytes, area) = (waves.estimate_bytes(round), round.frame.area())
+  Pass(round, if is_last and bytes <= area { 1 } else { waves.count_within(bytes, area / 10) })
 }

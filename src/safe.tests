@@ -110,3 +110,17 @@ test "long walks and long combinations match the plain version" {
   for twist in twists { expected = plain_twist(expected, width, height, twist) }
   expect locked(picture, twists).pixels == expected
 }
+
+// Only a large picture needs several waves, so this asks for them.
+test "a pass gives the same picture in any number of waves" {
+  picture = noise(210, 331)
+  twists = List.filled_by(12, i => Twist { ring: 11 - i % 4, angle: 85 - 17 * (i / 4) })
+  round = courses.rounds(picture.frame, twists)[0]
+  expect Pass(round, each(2, 3, 7)).twisted(picture) == locked(picture, twists)
+}
+
+test "only a round with many strays is made in waves" {
+  twists = List.filled_by(16, i => Twist { ring: 8 + i % 4, angle: 85 })
+  expect Plan(Frame { width: 1500, height: 1000 }, twists).first.wave_count == 1
+  expect Plan(Frame { width: 1000, height: 1500 }, twists).first.wave_count > 1
+}

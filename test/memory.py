@@ -1,0 +1,54 @@
+#!/usr/bin/env python3
+# Checks that locking and unlocking hold only a couple of copies of a picture, whatever its shape.
+import filecmp
+import os
+import subprocess
+import sys
+
+# Two copies, a quarter of one for patches, and some room for the program and its threads.
+COPIES = 2.25
+OVERHEAD = 16_000_000
+
+STEEP = "I+85 J+85 K+85 L+85 "
+MIXED = "A+80 B-50 C+33 D-85 E+60 F-25 G+88 H-45 I+1 J-70 K+89 L-47 "
+
+# Steep twists of an upright picture make the most strays. Four of a ring fit in one pass.
+CASES = [
+    (4000, 6000, STEEP * 9),
+    (4000, 6000, STEEP * 4),
+    (4000, 6000, STEEP),
+    (4000, 6000, MIXED * 4),
+    (4000, 12000, "G-90 H+90 I-90 J+90 K-90 L+90 " * 5),
+    (6000, 4000, STEEP * 9),
+    (5000, 5000, "I+60 J+60 K+60 L+60 " * 5),
+    (400, 60000, MIXED * 5),
+    (60000, 400, MIXED * 5),
+]
+
+
+def peak_bytes(*arguments):
+    """Runs the program, and returns the most memory that it held."""
+    child = subprocess.Popen([os.environ["PROGRAM"], *arguments], env={"STET_CORES": "4"})
+    _, status, usage = os.wait4(child.pid, 0)
+    if status != 0:
+        sys.exit(f"{arguments} failed")
+    return usage.ru_maxrss * (1 if sys.platform == "darwin" else 1024)
+
+
+for width, height, twists in CASES:
+    with open("in.pgm", "wb") as file:
+        file.write(b"P5 %d %d 255\n" % (width, height))
+        for _ in range(height):
+            file.write(os.urandom(width))
+
+    peak = max(
+        peak_bytes("lock", "in.pgm", "-o", "locked.pgm", twists),
+        peak_bytes("unlock", "locked.pgm", "-o", "opened.pgm", twists),
+    )
+    case = f"{width} by {height} with {len(twists.split())} twists"
+    print(f"{case}: {peak // 1_000_000} MB, or {peak / (width * height):.2f} copies")
+    if peak > COPIES * width * height + OVERHEAD:
+        sys.exit(f"{case} took too much memory")
+    filecmp.clear_cache()
+    if not filecmp.cmp("in.pgm", "opened.pgm", shallow=False):
+        sys.exit(f"{case} didn't come back")
