@@ -2,11 +2,14 @@
 //
 // Each place fetches its pixel, by going through its ring's twists backwards, last one first. That
 // route is the ring's *course*, and each twist is a *leg* of it.
+part proofs/courses
+
 import ./lanes { Slopes }
-import ./picture { Frame }
-import ./rings { Band, ring_count }
-import ./shears { Angle }
+import ./picture { Frame, Point, index_is_unique }
+import ./rings { Band, Ring, ring_count, ring_of }
+import ./shears { Angle, sheared }
 import ./twist { Twist }
+import ./walks { landing }
 
 // Every leg adds strays that have to be remembered, so a longer course would take more memory.
 pub const max_legs = 4
@@ -20,9 +23,59 @@ pub type LegNumber = u8 where it < max_legs
 pub type Legs = List<Leg> where it.size <= max_legs
 pub data Course { band: Band, legs: Legs }
 
+// Where a point ends up, by the legs from this one on.
+pub spec fn Course.finish(self, leg: Int, at: Point) -> Point {
+  decreases max(@legs.size - leg, 0)
+  claim if @band.frame.has(at) { @band.frame.has(result) }
+
+  if leg < 0 or leg >= @legs.size { return at }
+  @finish(leg + 1, landing(@band, @legs[leg].angle, at))
+}
+
+// Where so many legs would take a place, if each went through its shears just once.
+pub spec fn Course.unwalked(self, legs: Int, place: Point) -> Point {
+  claim if @band.frame.has(place) { @band.frame.has(result) }
+
+  if legs <= 0 or legs > @legs.size { return place }
+  sheared(@band.frame, @legs[legs - 1].angle, @unwalked(legs - 1, place))
+}
+
+// Whether that keeps it in the ring all the way.
+pub spec fn Course.stays(self, legs: Int, place: Point) -> Bool {
+  @band.has(@unwalked(legs, place)) and (legs <= 0 or @stays(legs - 1, place))
+}
+
 // The twists of one pass, with a course for each ring.
-pub data Round { frame: Frame, courses: List<Course> }
-  where courses.size == ring_count, courses.all(course => course.band.frame == frame)
+pub type Round { pub readonly frame: Frame, pub readonly courses: List<Course> }
+  where courses.size == ring_count
+  claim every ring in 0..ring_count { @courses[ring].band == Band(@frame, ring) }
+
+pub spec fn Round.course_at(self, place: Point) -> Course { @courses[ring_of(@frame, place)] }
+
+// Where the pixel that a round leaves at a place came from.
+pub spec fn Round.origin(self, place: Point) -> Point {
+  opaque
+
+  claim if @frame.has(place) { @frame.has(result) }
+
+  @course_at(place).finish(0, place)
+}
+
+// Whether some leg takes a place's pixel out of its ring.
+pub spec fn Round.is_stray(self, place: Point) -> Bool {
+  opaque
+
+  not @course_at(place).stays(@course_at(place).legs.size, place)
+}
+
+// Where a place's pixel comes from if it isn't a stray.
+pub spec fn Round.unwalked(self, place: Point) -> Point {
+  opaque
+
+  claim if @frame.has(place) { @frame.has(result) }
+
+  @course_at(place).unwalked(@course_at(place).legs.size, place)
+}
 
 // Twists of different rings don't affect each other, so each goes in the first round where its ring
 // has room. There's always at least one round.

@@ -16,9 +16,9 @@ pub fn Frame.area(self) -> Size { @width * @height }
 
 pub fn Frame.has(self, point: Point) -> Bool { point.x < @width and point.y < @height }
 
-// Whether there are this many pixels from the start of a row on.
+// Whether this many pixels from the start of a row on are whole rows of the picture.
 pub spec fn Frame.has_rows(self, top: Coordinate, pixels: Size) -> Bool {
-  top < @height and top * @width + pixels <= @area()
+  top < @height and top * @width + pixels <= @area() and pixels % @width == 0
 }
 
 // Whether every point whose squared distance from the centre is below the limit is in the picture.
@@ -61,6 +61,32 @@ pub proof fn index_is_unique(frame: Frame, point: Point) {
   require frame.has(point)
 
   claim frame.point(frame.index(point)) == point
+}
+
+// The point that an index stands for in a *slab*, which is some whole rows from `top` down.
+pub spec fn Frame.slab_point(self, top: Coordinate, at: Int) -> Point {
+  opaque
+
+  claim @has(result)
+
+  @point(top * @width + at)
+}
+
+pub proof fn slab_row(frame: Frame, top: Coordinate, slab_size: Size, y: Int) {
+  require frame.has_rows(top, slab_size), top <= y < top + slab_size / frame.width
+
+  spec start = (y - top) * frame.width
+  claim y < frame.height and 0 <= start and start + frame.width <= slab_size
+  claim every at in start..start + frame.width {
+    frame.slab_point(top, at) == Point { x: at - start, y }
+  }
+
+  prove y < frame.height
+  prove every at in start..start + frame.width {
+    frame.slab_point(top, at) == Point { x: at - start, y }
+  } by {
+    index_is_unique(frame, Point { x: at - start, y })
+  }
 }
 
 // The pixels go row by row from the top, and run from 0 for black to 255 for white.

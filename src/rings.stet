@@ -102,3 +102,20 @@ fn columns_within(frame: Frame, limit: Square, y: picture.Coordinate) -> Run {
   reach = (room - 1).isqrt()
   Run { start: max(centre.x - reach, 0), end: min(centre.x + reach + 1, frame.width) }
 }
+
+// The ring that a point is in.
+pub spec fn ring_of(frame: Frame, point: Point) -> Ring {
+  opaque
+
+  claim every ring in 0..ring_count { is_in_ring(frame, ring, point) == (ring == result) }
+
+  proof rings_share_out_the_picture(frame, point)
+
+  range_list(0, ring_count).find_where(ring => is_in_ring(frame, ring, point)) else 0
+}
+
+pub proof fn twins_share_a_ring(band: Band, point: Point) {
+  require band.frame.has(point)
+
+  claim band.has(band.frame.opposite(point)) == band.has(point)
+}

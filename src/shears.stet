@@ -2,7 +2,7 @@
 //
 // The first slides each row sideways, the second slides each column up or down, and the third is
 // the first again. What slides off one edge comes back at the other, so no two points ever meet.
-part proofs/shears
+part proofs/drift, proofs/shears
 
 import ./picture { Coordinate, Frame, Point, Side, reflected }
 

@@ -9,13 +9,13 @@ import ./picture { Point }
 import ./rings { Band }
 import ./shears { Angle, Shears, opposite_angle_goes_back, sheared }
 
-// The plain version. crowds.stet takes many walks at once.
+// Takes one walk, or the rest of one. crowds.stet takes many at once.
 pub inline fn walk(band: Band, shears: Shears, start: Point) -> Point {
-  proved require shears.frame == band.frame and band.frame.has(start) and band.has(start)
+  proved require shears.frame == band.frame and band.frame.has(start)
+  proved require band.has(landing(band, shears.angle, start))
   claim result == landing(band, shears.angle, start)
   claim terminates
 
-  proof comes_back(band, shears.angle, start)
   spec var steps = 1
   var point = shears.move(start)
   while not band.has(point) {
@@ -50,7 +50,10 @@ spec fn after(band: Band, angle: Angle, start: Point, steps: Int) -> Point {
   }
 }
 
-spec fn length(band: Band, angle: Angle, start: Point) -> Int {
+// How many steps a walk takes.
+pub spec fn length(band: Band, angle: Angle, start: Point) -> Int {
+  claim result >= 1
+
   first_inside(band, angle, start, 1)
 }
 
@@ -58,7 +61,7 @@ spec fn length(band: Band, angle: Angle, start: Point) -> Int {
 // picture's area, and `comes_back` shows that it never has to.
 spec fn first_inside(band: Band, angle: Angle, start: Point, steps: Int) -> Int {
   decreases max(band.frame.area() - steps, 0)
-  claim result >= steps
+  claim steps <= result <= max(steps, band.frame.area())
   claim every earlier in steps..result { not band.has(after(band, angle, start, earlier)) }
   claim result >= band.frame.area() or band.has(after(band, angle, start, result))
 

@@ -64,7 +64,7 @@ proof fn shear_is_symmetric(
 }
 
 pub proof fn opposite_lines(slope: Slope, line: Coordinate, count: Side) {
-  require 0 < line < count
+  require line < count, line > 0 or count % 2 == 1
 
   claim slide(slope, reflected(line, count), count) == -slide(slope, line, count)
 }

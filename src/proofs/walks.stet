@@ -50,3 +50,33 @@ proof fn retrace(band: Band, angle: Angle, start: Point, out: Int, back: Int) {
     opposite_angle_goes_back(band.frame, angle, after(band, angle, start, out - back))
   }
 }
+
+// A walk either ends with its next step, or goes on from there.
+pub proof fn takes_a_step(band: Band, angle: Angle, start: Point) {
+  require band.frame.has(start)
+
+  spec next = sheared(band.frame, angle, start)
+  claim if band.has(next) { landing(band, angle, start) == next }
+  claim if not band.has(next) and band.has(landing(band, angle, start)) {
+    landing(band, angle, next) == landing(band, angle, start)
+      and length(band, angle, next) < length(band, angle, start)
+  }
+
+  prove after(band, angle, start, 1) == next
+  if not band.has(next) and band.has(landing(band, angle, start)) {
+    (whole, rest) = (length(band, angle, start), length(band, angle, next))
+    prove whole <= band.frame.area()
+    starts_later(band, angle, start, whole - 1)
+    starts_later(band, angle, start, rest)
+    prove rest == whole - 1
+  }
+}
+
+proof fn starts_later(band: Band, angle: Angle, start: Point, steps: Int) {
+  require steps >= 0
+
+  claim after(band, angle, sheared(band.frame, angle, start), steps)
+    == after(band, angle, start, steps + 1)
+
+  if steps > 0 { starts_later(band, angle, start, steps - 1) }
+}
