@@ -4,7 +4,7 @@
 // route is the ring's *course*, and each twist is a *leg* of it.
 part proofs/courses
 
-import ./lanes { Slopes }
+import ./lanes { Packed, Slopes }
 import ./picture { Frame, Point, index_is_unique }
 import ./rings { Band, Ring, ring_count, ring_of }
 import ./shears { Angle, sheared }
@@ -43,6 +43,42 @@ pub spec fn Course.unwalked(self, legs: Int, place: Point) -> Point {
 // Whether that keeps it in the ring all the way.
 pub spec fn Course.stays(self, legs: Int, place: Point) -> Bool {
   @band.has(@unwalked(legs, place)) and (legs <= 0 or @stays(legs - 1, place))
+}
+
+pub spec fn Course.is_stray(self, place: Point) -> Bool {
+  @band.frame.has(place) and @band.has(place) and not @stays(@legs.size, place)
+}
+
+// Whether the walks from this leg on end in the ring. They always do from inside it.
+pub spec fn Course.can_land(self, leg: Int, at: Point) -> Bool {
+  @band.frame.has(at)
+    and leg >= 0
+    and (leg >= @legs.size or @band.has(landing(@band, @legs[leg].angle, at)))
+}
+
+// Whether the pixel for a place has been traced back as far as `at`, with this leg still to finish.
+pub spec fn Course.is_on_the_way(self, leg: Int, place: Point, at: Point) -> Bool {
+  opaque
+
+  @band.frame.has(place)
+    and @band.has(place)
+    and @can_land(leg, at)
+    and @finish(leg, at) == @finish(0, place)
+}
+
+// The same, and likewise for its twin if it has one.
+pub spec fn Course.are_on_the_way(
+  self,
+  leg: Int,
+  place: Packed,
+  at: Packed,
+  has_twin: Bool,
+) -> Bool {
+  frame = @band.frame
+  @is_on_the_way(leg, place.point(), at.point())
+    and (not has_twin
+      or (place.y > 0
+        and @is_on_the_way(leg, frame.opposite(place.point()), frame.opposite(at.point()))))
 }
 
 // The twists of one pass, with a course for each ring.

@@ -15,6 +15,11 @@ pub inline fn Packed.point(self) -> Point { Point { x: @x, y: @y } }
 
 pub inline fn Packed.opposite(self, frame: Frame) -> Packed { pack(frame.opposite(@point())) }
 
+// Whether a point is this one, or is its twin.
+pub spec fn Packed.stands_for(self, frame: Frame, has_twin: Bool, point: Point) -> Bool {
+  point == @point() or (has_twin and point == frame.opposite(@point()))
+}
+
 // A slope in 16 bits and a sign, which is -1 or 0. The steepest is cut short by one, which changes
 // no slide.
 pub data Rate { steepness: u16, sign: i16 }
@@ -255,6 +260,15 @@ pub inline fn Tile.move(
   }
 }
 
+// The same, with one angle for all. Only the first `count` lanes have to be in the picture.
+pub inline fn Tile.move_all(edit self, torus: Torus, angle: Angle, count: ProofOnly<Size>) {
+  proved require count <= tile_size and every k in 0..count { torus.frame.has(@at(k).point()) }
+  claim every k in 0..count { @has_moved(old self, torus.frame, angle, k) }
+
+  slopes = Slopes(angle)
+  @move(torus, proof_only(range_list(0, count).map(_ => angle)), _ => slopes)
+}
+
 // Whether a lane's point has been through the shears, and its twin too unless they've parted.
 pub spec fn Tile.has_moved(self, was: Tile, frame: Frame, angle: Angle, k: Lane) -> Bool {
   (from, to) = (was.at(k).point(), @at(k).point())
@@ -285,3 +299,21 @@ pub inline fn Tile.inside(self, torus: Torus, band: Band) -> u64 {
 }
 
 pub inline fn has(bits: u64, lane: Lane) -> Bool { (bits >> lane) & 1 == 1 }
+
+pub inline fn both(a: u64, b: u64) -> u64 {
+  claim every k in 0..tile_size { has(result, k) == (has(a, k) and has(b, k)) }
+
+  a & b
+}
+
+pub inline fn either(a: u64, b: u64) -> u64 {
+  claim every k in 0..tile_size { has(result, k) == (has(a, k) or has(b, k)) }
+
+  a | b
+}
+
+pub inline fn but_not(a: u64, b: u64) -> u64 {
+  claim every k in 0..tile_size { has(result, k) == (has(a, k) and not has(b, k)) }
+
+  a & ~b
+}

@@ -119,3 +119,9 @@ pub proof fn twins_share_a_ring(band: Band, point: Point) {
 
   claim band.has(band.frame.opposite(point)) == band.has(point)
 }
+
+pub proof fn outermost_ring_and_hole(band: Band, point: Point) {
+  require band.frame.has(point)
+
+  claim if band.is_outermost() { band.has(point) != band.hole().has(point) }
+}
