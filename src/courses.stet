@@ -60,6 +60,8 @@ pub spec fn Course.can_land(self, leg: Int, at: Point) -> Bool {
 pub spec fn Course.is_on_the_way(self, leg: Int, place: Point, at: Point) -> Bool {
   opaque
 
+  claim if result { @band.frame.has(at) }
+
   @band.frame.has(place)
     and @band.has(place)
     and @can_land(leg, at)
@@ -79,6 +81,16 @@ pub spec fn Course.are_on_the_way(
     and (not has_twin
       or (place.y > 0
         and @is_on_the_way(leg, frame.opposite(place.point()), frame.opposite(at.point()))))
+}
+
+// How many more times a point goes through the shears, from this leg on.
+pub spec fn Course.steps_left(self, leg: Int, at: Point) -> Int {
+  decreases max(@legs.size - leg, 0)
+  claim result >= 0
+
+  if leg < 0 or leg >= @legs.size { return 0 }
+  angle = @legs[leg].angle
+  walks.length(@band, angle, at) + @steps_left(leg + 1, landing(@band, angle, at))
 }
 
 // The twists of one pass, with a course for each ring.

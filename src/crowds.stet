@@ -2,14 +2,16 @@
 //
 // Most walks take a step or two, and a few take thousands. So the walkers wait in queues, by how
 // long they've been out, and a tile of them takes a number of steps that suits its queue.
-import masks
-import ./courses { Leg, LegNumber, Round }
+part proofs/crowds
+
+import ./courses { Course, LegNumber, Round }
 import ./lanes { Edges, Lane, Packed, Rate, Slopes, Tile, Torus, tile_size }
 import ./patches { Patch, Pile }
-import ./picture { Frame }
-import ./rings { Ring, ring_count }
-import ./shears { Shears }
+import ./picture { Frame, Point }
+import ./rings { Ring, ring_count, twins_share_a_ring }
+import ./shears { Angle, Shears }
 import ./strays { Stray }
+import ./walks
 
 const queue_count = 5
 const steps_by_queue: [Int; queue_count] = [1, 4, 16, 64, 256]
@@ -30,98 +32,201 @@ fn Walker.twin(self, frame: Frame) -> Walker {
   Walker { ..self, place: @place.opposite(frame), at: @at.opposite(frame), has_twin: false }
 }
 
-inline fn Walker.current_leg(self, round: Round) -> Leg {
-  round.courses[@ring].legs.get(@leg) else panic("a walker stops at the end of its course")
-}
-
 pub type Crowd {
+  pub readonly round: read Round,
   queues: [List<Walker>; queue_count],
   spare: List<Walker> = [],
   arrived: Pile = Pile {},
 }
+  claim every queue in 0..queue_count { are_sound(@round, @queues[queue]) }
+  claim @arrived.is_right(@round)
 
-pub fn Crowd.new() -> Crowd { Crowd { queues: [List<Walker>(); queue_count] } }
+// Whether a place has a walker or a patch.
+pub spec fn Crowd.has(self, place: Point) -> Bool {
+  opaque
 
-pub fn Crowd.add(edit self, round: Round, ring: Ring, strays: [Stray]) {
-  for stray in strays {
+  @arrived.has(@round.frame, place)
+    or any queue in 0..queue_count { is_among(@round.frame, @queues[queue], place) }
+}
+
+pub fn Crowd.new(round: Round) -> Crowd {
+  claim result.round == round
+
+  Crowd { round, queues: [List<Walker>(); queue_count] }
+}
+
+pub fn Crowd.add(edit self, ring: Ring, found: [Stray]) {
+  proved require strays.are_sound(@round.courses[ring], found)
+  claim terminates
+  claim @keeps_all(old self)
+  claim every place: Point {
+    if strays.is_listed(@round.frame, found, place) { @has(place) }
+  }
+
+  for number, stray in found {
+    invariant @keeps_all(old self)
+    invariant every place: Point {
+      if strays.is_listed(@round.frame, found[..number], place) { @has(place) }
+    }
+
     // Its first step is known not to be enough.
     Stray { place, at, leg, has_twin } = stray
-    @queues[1].push(Walker { place, at, ring: u8(ring), leg, has_twin })
-    if @queues[1].size >= tile_size { @advance_full_tiles(round) }
+    @enqueue(1, Walker { place, at, ring: u8(ring), leg, has_twin })
+    if @queues[1].size >= tile_size { @advance_full_tiles() }
   }
 }
 
-fn Crowd.advance_full_tiles(edit self, round: Round) {
+fn Crowd.advance_full_tiles(edit self) {
+  claim @keeps_all(old self)
+
   while @queues.find_where(queue => queue.size >= tile_size) is some(queue) {
-    @advance(round, queue)
+    invariant @keeps_all(old self)
+    decreases @work()
+
+    @advance(queue)
   }
 }
 
 // Takes every walker to the end of its course, and returns a patch for each.
-pub fn Crowd.finish(edit self, round: Round) -> Pile {
+pub fn Crowd.finish(edit self) -> Pile {
+  claim terminates
+  claim result.is_right(old @round)
+  claim every place: Point {
+    if (old self).has(place) { result.has((old @round).frame, place) }
+  }
+
   while @queues.find_where(queue => not queue.is_empty()) is some(queue) {
-    @advance(round, queue)
-    if queue == slowest { @hurry_the_last(round) }
+    invariant @keeps_all(old self)
+    decreases @work()
+
+    @advance(queue)
+    if queue == slowest { @hurry_the_last() }
   }
 
   replace(edit @arrived, Pile {})
 }
 
-fn Crowd.hurry_the_last(edit self, round: Round) {
+fn Crowd.hurry_the_last(edit self) {
+  claim @keeps_all(old self) and @work() <= (old self).work()
+
   if @queues[slowest].size + @queues[0].size <= few {
-    while @queues[slowest].pop() is some(walker) {
-      @land(round, walk_alone(round, walker))
-      if walker.has_twin { @land(round, walk_alone(round, walker.twin(round.frame))) }
+    for _ in 0..@queues[slowest].size {
+      invariant @keeps_all(old self) and @work() <= (old self).work()
+
+      walker = @dequeue(slowest) else break
+      @walk_alone(Walker { ..walker, has_twin: false })
+      if walker.has_twin { @walk_alone(walker.twin(@round.frame)) }
     }
   }
 
   // The tile has room to spare by now, so those that have begun another leg can ride along.
-  while @queues[0].pop() is some(walker) { @queues[slowest].push(walker) }
+  for _ in 0..@queues[0].size {
+    invariant @keeps_all(old self) and @work() <= (old self).work()
+
+    walker = @dequeue(0) else break
+    @enqueue(slowest, walker)
+  }
+}
+
+// Finishes a walker's leg. A step by the tables is the quickest, once they've been made.
+fn Crowd.walk_alone(edit self, walker: Walker) {
+  proved require walker.is_sound(@round) and not walker.has_twin
+  claim @gains(old self, walker) and @work() <= (old self).work() + walker.work(@round, walker.leg)
+
+  course = @round.courses[walker.ring]
+  proof courses.a_walk_is_progress(course, walker.leg, walker.place.point(), walker.at.point())
+  shears = Shears.new(course.band.frame, course.legs[walker.leg].angle)
+  end = lanes.pack(walks.walk(course.band, shears, walker.at.point()))
+  @land(Walker { ..walker, at: end })
 }
 
 // Takes up to a tile of walkers from a queue, and moves them on.
-fn Crowd.advance(edit self, round: Round, queue: Queue) {
-  first = max(@queues[queue].size - tile_size, 0)
-  var walkers = replace(edit @spare, [])
-  walkers.clear()
-  walkers.extend(@queues[queue][first..])
-  @queues[queue].truncate(first)
+fn Crowd.advance(edit self, queue: Queue) {
+  proved require not @queues[queue].is_empty()
+  claim @keeps_all(old self) and @work() < (old self).work()
 
-  walked = walk_together(round, walkers, steps_by_queue[queue])
+  walkers = @dequeue_tile(queue)
+  spec without = self
+  walked = walk_together(@round, walkers, steps_by_queue[queue])
   for lane, walker in walkers {
-    var moved = Walker { ..walker, at: walked.ends.at(lane) }
-    if lanes.has(walked.parted, lane) and walker.has_twin {
-      @queues[queue].push(walker.twin(round.frame))
-      moved.has_twin = false
+    invariant @keeps_all(without)
+      and @work() + lane <= without.work() + work_of(@round, walkers[..lane])
+    invariant every place: Point {
+      if is_among(@round.frame, walkers[..lane], place) { @has(place) }
     }
 
-    if lanes.has(walked.landed, lane) {
-      @land(round, moved)
-    } else {
-      @queues[min(queue + 1, slowest)].push(moved)
-    }
+    @move_on(
+      queue,
+      walker,
+      walked.ends.at(lane),
+      lanes.has(walked.landed, lane),
+      lanes.has(walked.parted, lane),
+    )
   }
 
   @spare = walkers
 }
 
-inline fn Crowd.land(edit self, round: Round, walker: Walker) {
-  if walker.leg + 1 < round.courses[walker.ring].legs.size {
-    @queues[0].push(Walker { ..walker, leg: walker.leg + 1 })
-  } else {
-    edit patches = if walker.has_twin { @arrived.pairs } else { @arrived.singles }
-    patches.push(Patch { place: walker.place, origin: walker.at })
-  }
+inline fn Crowd.move_on(
+  edit self,
+  queue: Queue,
+  walker: Walker,
+  end: Packed,
+  has_landed: Bool,
+  has_parted: Bool,
+) {
+  proved require walker.is_sound(@round) and walker.has_reached(@round, end, has_landed, has_parted)
+  claim @gains(old self, walker) and @work() < (old self).work() + walker.work(@round, walker.leg)
+
+  // A twin that has parted goes again from where they were last together.
+  if has_parted and walker.has_twin { @enqueue(queue, walker.twin(@round.frame)) }
+  moved = Walker { ..walker, at: end, has_twin: walker.has_twin and not has_parted }
+  if has_landed { @land(moved) } else { @enqueue(min(queue + 1, slowest), moved) }
 }
 
-// Finishes a walker's leg. A step by the tables is the quickest, once they've been made.
-fn walk_alone(round: Round, walker: Walker) -> Walker {
-  band = round.courses[walker.ring].band
-  shears = Shears.new(band.frame, walker.current_leg(round).angle)
-  var point = shears.move(walker.at.point())
-  while not band.has(point) { point = shears.move(point) }
+inline fn Crowd.land(edit self, walker: Walker) {
+  proved require walker.leg < walker.course(@round).legs.size
+    and walker.is_on_the_way(@round, walker.leg + 1)
+  claim @gains(old self, walker)
+    and @work() <= (old self).work() + walker.work(@round, walker.leg + 1)
 
-  Walker { ..walker, at: lanes.pack(point), has_twin: false }
+  if walker.leg + 1 < @round.courses[walker.ring].legs.size {
+    @enqueue(0, Walker { ..walker, leg: walker.leg + 1 })
+    return
+  }
+
+  patch = Patch { place: walker.place, origin: walker.at }
+  proof arrival_is_right(@round, walker)
+  if walker.has_twin { @arrived.pairs.push(patch) } else { @arrived.singles.push(patch) }
+}
+
+inline fn Crowd.enqueue(edit self, queue: Queue, walker: Walker) {
+  proved require walker.is_sound(@round)
+  claim @gains(old self, walker) and @work() == (old self).work() + walker.work(@round, walker.leg)
+
+  @queues[queue].push(walker)
+}
+
+inline fn Crowd.dequeue(edit self, queue: Queue) -> Walker? {
+  claim if result is some(walker) {
+    @has_given_up(old self, [walker])
+  } else {
+    @has_given_up(old self, [])
+  }
+
+  @queues[queue].pop()
+}
+
+inline fn Crowd.dequeue_tile(edit self, queue: Queue) -> List<Walker> {
+  claim result.size == min((old @queues[queue]).size, tile_size) and @has_given_up(old self, result)
+
+  first = max(@queues[queue].size - tile_size, 0)
+  var walkers = replace(edit @spare, [])
+  walkers.clear()
+  walkers.extend(@queues[queue][first..])
+  @queues[queue].truncate(first)
+  prove (old @queues[queue]) == @queues[queue] + walkers
+  walkers
 }
 
 // The slopes and the ring of each lane, laid out for vectors.
@@ -149,31 +254,97 @@ inline fn Routes.slopes(self, k: Lane) -> Slopes {
 
 inline fn Routes.edges(self, k: Lane) -> Edges { Edges { inner: @inner[k], span: @span[k] } }
 
+// Returns a tile of walkers, and their routes.
+inline fn line_up(round: Round, walkers: [Walker]) -> (Tile, Routes) {
+  require walkers.size <= tile_size
+  proved require are_sound(round, walkers)
+  claim every k in 0..walkers.size {
+    result.0.at(k) == walkers[k].at and result.1.suits(round, walkers[k], k)
+  }
+
+  var tile = Tile {}, routes = Routes {}
+  for lane, walker in walkers {
+    invariant every k in 0..lane {
+      tile.at(k) == walkers[k].at and routes.suits(round, walkers[k], k)
+    }
+
+    course = round.courses[walker.ring]
+    tile.put(lane, walker.at)
+    routes.put(lane, course.legs[walker.leg].slopes, Edges(course.band))
+  }
+
+  (tile, routes)
+}
+
 // Where a tile of walkers have got to, which have landed, and which have parted from their twins.
 data Walked { ends: Tile, landed: u64, parted: u64 }
 
 // Sends each walker through its leg's shears until it's in its ring, but at most `steps` times.
 simd fn walk_together(round: Round, walkers: [Walker], steps: Int) -> Walked {
   require walkers.size <= tile_size
-
-  var tile = Tile {}, routes = Routes {}
-  for lane, walker in walkers {
-    tile.put(lane, walker.at)
-    routes.put(lane, walker.current_leg(round).slopes, Edges(round.courses[walker.ring].band))
+  proved require are_sound(round, walkers) and steps > 0
+  claim every k in 0..walkers.size {
+    walkers[k].has_reached(
+      round,
+      result.ends.at(k),
+      lanes.has(result.landed, k),
+      lanes.has(result.parted, k),
+    )
   }
 
-  // A walker that has landed keeps going, so that no step has to wait for the test of the last one.
-  // Only its end stays put.
+  (starts, routes) = line_up(round, walkers)
   torus = Torus(round.frame)
-  var ends = copy tile, landed = [u16(0); tile_size]
-  for _ in 0..steps {
-    tile.move(torus, proof_only([]), k => routes.slopes(k))
-    for k in 0..tile_size {
-      ends.x[k] = if landed[k] == 0 { tile.x[k] } else { ends.x[k] }
-      ends.y[k] = if landed[k] == 0 { tile.y[k] } else { ends.y[k] }
-      landed[k] = if torus.is_between(tile.at(k), routes.edges(k)) { 1 } else { landed[k] }
+  var tile = copy starts, ends = copy starts, landed = [u16(0); tile_size]
+  prove every k in 0..walkers.size { is_walking(round, walkers[k], k, 0, tile, ends, landed[k]) }
+  for step in 0..steps {
+    invariant every k in 0..walkers.size {
+      is_walking(round, walkers[k], k, step, tile, ends, landed[k])
+    }
+
+    spec (tile_before, ends_before, landed_before) = (tile, ends, landed)
+    tile.move(torus, proof_only(walkers.map(walker => walker.angle(round))), k => routes.slopes(k))
+    note_landings(torus, routes, tile, edit ends, edit landed)
+    prove every k in 0..walkers.size {
+      is_walking(round, walkers[k], k, step + 1, tile, ends, landed[k])
+    } by {
+      prove torus.is_between(tile.at(k), routes.edges(k))
+        == walkers[k].course(round).band.has(tile.at(k).point())
+      walks_on(
+        round,
+        walkers[k],
+        k,
+        step,
+        tile_before,
+        ends_before,
+        landed_before[k],
+        tile,
+        ends,
+        landed[k],
+      )
     }
   }
 
-  Walked { ends, landed: masks.bitmask_x64(k => landed[k] != 0), parted: tile.parted() }
+  Walked { ends, landed: lanes.nonzero(landed), parted: tile.parted() }
+}
+
+// A walker that has landed keeps going, so that no step has to wait for the test of the last one.
+// Only its end stays put.
+inline fn note_landings(
+  torus: Torus,
+  routes: Routes,
+  tile: Tile,
+  edit ends: Tile,
+  edit landed: [u16; tile_size],
+) {
+  claim every k in 0..tile_size {
+    ends.at(k) == (if (old landed)[k] == 0 { tile.at(k) } else { (old ends).at(k) })
+      and (landed[k] != 0)
+        == ((old landed)[k] != 0 or torus.is_between(tile.at(k), routes.edges(k)))
+  }
+
+  for k in 0..tile_size {
+    ends.x[k] = if landed[k] == 0 { tile.x[k] } else { ends.x[k] }
+    ends.y[k] = if landed[k] == 0 { tile.y[k] } else { ends.y[k] }
+    landed[k] = if torus.is_between(tile.at(k), routes.edges(k)) { 1 } else { landed[k] }
+  }
 }

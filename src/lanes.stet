@@ -317,3 +317,9 @@ pub inline fn but_not(a: u64, b: u64) -> u64 {
 
   a & ~b
 }
+
+pub inline fn nonzero(flags: [u16; tile_size]) -> u64 {
+  claim every k in 0..tile_size { has(result, k) == (flags[k] != 0) }
+
+  masks.bitmask_x64(k => flags[k] != 0)
+}

@@ -1,8 +1,9 @@
 // Remembers where the strays' pixels really come from, until their rows are drawn.
 part proofs/patches
 
+import ./courses { Round }
 import ./lanes { Packed }
-import ./picture { Coordinate, Frame, Picture }
+import ./picture { Coordinate, Frame, Picture, Point }
 
 // A place in the twisted picture, and where its pixel comes from.
 pub data Patch { place: Packed, origin: Packed }
@@ -11,8 +12,27 @@ pub fn Patch.twin(self, frame: Frame) -> Patch {
   Patch { place: @place.opposite(frame), origin: @origin.opposite(frame) }
 }
 
+// Whether a patch is what a round calls for, and its twin too if it has one.
+pub spec fn Patch.is_right(self, round: Round, has_twin: Bool) -> Bool {
+  (frame, place, origin) = (round.frame, @place.point(), @origin.point())
+  frame.has(place)
+    and round.origin(place) == origin
+    and (not has_twin
+      or (place.y > 0 and round.origin(frame.opposite(place)) == frame.opposite(origin)))
+}
+
 // Patches in the order that they were found. Each of the `pairs` also stands for its twin.
 pub data Pile { singles: List<Patch> = [], pairs: List<Patch> = [] }
+
+pub spec fn Pile.is_right(self, round: Round) -> Bool {
+  (every it in @singles { it.is_right(round, false) })
+    and every it in @pairs { it.is_right(round, true) }
+}
+
+pub spec fn Pile.has(self, frame: Frame, place: Point) -> Bool {
+  (any it in @singles { it.place.stands_for(frame, false, place) })
+    or any it in @pairs { it.place.stands_for(frame, true, place) }
+}
 
 // The same patches, ready to use.
 pub type Patches { singles: ByRow, pairs: ByRow }

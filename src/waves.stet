@@ -88,12 +88,12 @@ inline fn rows_where(frame: Frame, is_wanted: fn(Coordinate) -> Bool) -> List<Co
 
 fn find_patches(round: Round, downs: [Coordinate]) -> Patches {
   // The outer rings have the longest walks, so they start first.
-  var crowd = Crowd.new()
+  var crowd = Crowd.new(round)
   for ring, course in reverse round.courses {
     for some_downs in downs.chunks(rows_at_once) {
-      crowd.add(round, ring, strays.find(course, some_downs))
+      crowd.add(ring, strays.find(course, some_downs))
     }
   }
 
-  Patches(round.frame, crowd.finish(round))
+  Patches(round.frame, crowd.finish())
 }
