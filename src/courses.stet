@@ -109,6 +109,13 @@ pub spec fn Round.origin(self, place: Point) -> Point {
   @course_at(place).finish(0, place)
 }
 
+// The grey that a round leaves at a place.
+pub spec fn Round.grey(self, pixels: [u8], place: Point) -> u8 {
+  opaque
+
+  pixels.get(@frame.index(@origin(place))) else 0
+}
+
 // Whether some leg takes a place's pixel out of its ring.
 pub spec fn Round.is_stray(self, place: Point) -> Bool {
   opaque

@@ -23,7 +23,7 @@ pub fn Pass.draw_slab(self, source: Picture, top: Coordinate, edit slab: [u8]) {
   proved require source.frame == @round.frame and source.frame.has_rows(top, slab.size)
 
   slabs.draw(source, @round, top, edit slab)
-  @first_wave.apply(source, top, edit slab)
+  @first_wave.apply(source, @round, top, edit slab)
 }
 
 pub fn Pass.twisted(take self, source: Picture) -> Picture {
@@ -39,7 +39,7 @@ pub fn Pass.twisted(take self, source: Picture) -> Picture {
       source.frame,
       0,
       edit picture.pixels,
-      (top, edit slab) => wave.apply(source, top, edit slab),
+      (top, edit slab) => wave.apply(source, round, top, edit slab),
     )
   }
 

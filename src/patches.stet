@@ -3,12 +3,13 @@ part proofs/patches
 
 import ./courses { Round }
 import ./lanes { Packed }
-import ./picture { Coordinate, Frame, Picture, Point }
+import ./picture { Coordinate, Frame, Picture, Point, slab_row }
 
 // A place in the twisted picture, and where its pixel comes from.
 pub data Patch { place: Packed, origin: Packed }
 
-pub fn Patch.twin(self, frame: Frame) -> Patch {
+inline fn Patch.or_twin(self, frame: Frame, wants_twin: Bool) -> Patch {
+  if not wants_twin { return self }
   Patch { place: @place.opposite(frame), origin: @origin.opposite(frame) }
 }
 
@@ -35,34 +36,115 @@ pub spec fn Pile.has(self, frame: Frame, place: Point) -> Bool {
 }
 
 // The same patches, ready to use.
-pub type Patches { singles: ByRow, pairs: ByRow }
+pub type Patches {
+  pub readonly frame: Frame,
+  pub readonly pile: ProofOnly<Pile>,
+  singles: ByRow,
+  pairs: ByRow,
+}
+  claim @singles.sorts(@frame, @pile.singles) and @pairs.sorts(@frame, @pile.pairs)
 
 pub fn Patches.new(frame: Frame, take pile: Pile) -> Patches {
+  proved require are_in_rows(frame, pile.singles) and are_in_rows(frame, pile.pairs)
+  claim result.frame == frame and result.pile == old pile
+
+  spec found = pile
   Pile { singles, pairs } = take pile
-  Patches { singles: ByRow(frame, singles), pairs: ByRow(frame, pairs) }
-}
-
-// Puts right a slab of the twisted picture, whose first row is `top`.
-pub fn Patches.apply(self, source: Picture, top: Coordinate, edit slab: [u8]) {
-  proved require source.frame.has_rows(top, slab.size)
-
-  frame = source.frame
-  bottom = top + slab.size / frame.width
-  for patch in @singles.rows(top, bottom) { apply(patch, source, top, edit slab) }
-  for patch in @pairs.rows(top, bottom) { apply(patch, source, top, edit slab) }
-
-  // No pair is in the first row unless it's opposite the last, so none wraps to get here.
-  beyond = 2 * frame.centre().y + 1
-  for patch in @pairs.rows(max(beyond - bottom, 0), min(beyond - top, frame.height)) {
-    apply(patch.twin(frame), source, top, edit slab)
+  Patches {
+    frame,
+    pile: proof_only(found),
+    singles: ByRow(frame, singles),
+    pairs: ByRow(frame, pairs),
   }
 }
 
-inline fn apply(patch: Patch, source: Picture, top: Coordinate, edit slab: [u8]) {
-  frame = source.frame
-  place = frame.index(patch.place.point()) - top * frame.width
-  edit pixel = slab.get(place) else panic("the patches are sorted by row")
-  pixel = source.pixels[frame.index(patch.origin.point())]
+// Puts right a slab of the twisted picture, whose first row is `top`.
+pub fn Patches.apply(
+  self,
+  source: Picture,
+  round: ProofOnly<Round>,
+  top: Coordinate,
+  edit slab: [u8],
+) {
+  proved require @frame == source.frame and @frame == round.frame and @pile.is_right(round)
+  proved require @frame.has_rows(top, slab.size)
+  claim every at in 0..slab.size {
+    place = @frame.slab_point(top, at)
+    grey = round.grey(source.pixels, place)
+    if (old slab)[at] == grey or @pile.has(@frame, place) { slab[at] == grey }
+  }
+
+  width = @frame.width
+  for y in top..top + slab.size / width {
+    invariant every at in 0..slab.size {
+      place = @frame.slab_point(top, at)
+      grey = round.grey(source.pixels, place)
+      if (old slab)[at] == grey or (at < (y - top) * width and @pile.has(@frame, place)) {
+        slab[at] == grey
+      }
+    }
+
+    proof slab_row(@frame, top, slab.size, y)
+    start = (y - top) * width
+    @apply_to_row(source, round, y, edit slab[start..start + width])
+  }
+}
+
+inline fn Patches.apply_to_row(
+  self,
+  source: Picture,
+  round: ProofOnly<Round>,
+  y: Coordinate,
+  edit row: [u8],
+) {
+  proved require @frame == source.frame and @frame == round.frame and @pile.is_right(round)
+  proved require y < @frame.height and row.size == @frame.width
+  claim every x in 0..row.size {
+    grey = round.grey(source.pixels, Point { x, y })
+    if (old row)[x] == grey or @pile.has(@frame, Point { x, y }) { row[x] == grey }
+  }
+
+  apply(@singles.row(y), false, source, round, y, edit row)
+  apply(@pairs.row(y), false, source, round, y, edit row)
+
+  // No pair is in the first row, so none wraps to get here.
+  opposite_y = 2 * @frame.centre().y - y
+  if opposite_y < @frame.height {
+    apply(@pairs.row(opposite_y), true, source, round, y, edit row)
+  }
+}
+
+// Puts some patches in a row, or else their twins.
+inline fn apply(
+  patches: [Patch],
+  as_twins: Bool,
+  source: Picture,
+  round: ProofOnly<Round>,
+  y: Coordinate,
+  edit row: [u8],
+) {
+  proved require round.frame == source.frame and row.size == source.frame.width
+  proved require every it in patches {
+    patch = it.or_twin(source.frame, as_twins)
+    patch.place.y == y and patch.is_right(round, false)
+  }
+
+  claim every x in 0..row.size {
+    grey = round.grey(source.pixels, Point { x, y })
+    if (old row)[x] == grey or has_column(source.frame, patches, as_twins, x) { row[x] == grey }
+  }
+
+  for number, listed in patches {
+    invariant every x in 0..row.size {
+      grey = round.grey(source.pixels, Point { x, y })
+      if (old row)[x] == grey or has_column(source.frame, patches[..number], as_twins, x) {
+        row[x] == grey
+      }
+    }
+
+    patch = listed.or_twin(source.frame, as_twins)
+    row[patch.place.x] = source.pixels[source.frame.index(patch.origin.point())]
+  }
 }
 
 // The patches of row y begin at starts[y].
@@ -70,11 +152,14 @@ type ByRow { patches: List<Patch>, starts: List<Size> }
 
 // A counting sort.
 fn ByRow.new(frame: Frame, take found: List<Patch>) -> ByRow {
+  proved require are_in_rows(frame, found)
+  claim result.sorts(frame, old found)
+
   var counts = List.filled(frame.height, Size(0))
   for at, patch in found {
-    invariant every y in 0..frame.height { counts[y] == in_row(found[..at], y) }
+    invariant every y in 0..frame.height { counts[y] == in_row(found[..at], y).size }
 
-    counts[Int(patch.place.y)] += 1
+    counts[patch.place.y] += 1
   }
 
   var starts: List<Size> = [0]
@@ -85,27 +170,35 @@ fn ByRow.new(frame: Frame, take found: List<Patch>) -> ByRow {
     starts.push(starts[y] + count)
   }
 
+  prove every y in 0..frame.height { starts[y + 1] == starts[y] + in_row(found, y).size } by {
+    counts_add_up(found, y)
+  }
+
   corner = Packed { x: 0, y: 0 }
   var patches = List.filled(found.size, Patch { place: corner, origin: corner })
   counts.fill(0)
   for at, patch in found {
-    invariant every y in 0..frame.height { counts[y] == in_row(found[..at], y) }
+    invariant patches.size == found.size and counts.size == frame.height
+    invariant every y in 0..frame.height {
+      is_placed(found[..at], y, patches, starts[y], counts[y])
+    }
 
     y = Int(patch.place.y)
-    proof counts_add_up(found, y)
-    prove in_row(found[..at + 1], y) <= in_row(found, y)
+    spec patches_before = patches
+    proof has_room(found, at)
     patches[starts[y] + counts[y]] = patch
     counts[y] += 1
+    prove every row in 0..frame.height {
+      is_placed(found[..at + 1], row, patches, starts[row], counts[row])
+    } by {
+      places_the_next(found, at, row, patches_before, patches)
+    }
   }
 
   ByRow { patches, starts }
 }
 
-fn ByRow.rows(self, top: Int, bottom: Int) -> [Patch] {
-  start = @starts.get(top) else panic("a slab's rows are in the picture")
-  end = @starts.get(bottom) else panic("a slab's rows are in the picture")
-  @patches.slice(start, end) else panic("the patches are sorted by row")
-}
+inline fn ByRow.row(self, y: Int) -> [Patch] { @patches[@starts[y]..@starts[y + 1]] }
 
 test "a pair mends its own place and the opposite one, in whichever slabs they are" {
   source = Picture { frame: Frame { width: 3, height: 4 }, pixels: copy "abcdefghijkl".bytes }
@@ -114,9 +207,10 @@ test "a pair mends its own place and the opposite one, in whichever slabs they a
     pairs: [Patch { place: Packed { x: 0, y: 3 }, origin: Packed { x: 2, y: 2 } }],
   })
 
+  round = courses.rounds(source.frame, [])[0]
   var twisted = List.filled(12, u8('.'))
   cut = each(1..4)
-  patches.apply(source, 0, edit twisted[..cut * 3])
-  patches.apply(source, cut, edit twisted[cut * 3..])
+  patches.apply(source, proof_only(round), 0, edit twisted[..cut * 3])
+  patches.apply(source, proof_only(round), cut, edit twisted[cut * 3..])
   expect twisted == "..j..g...i..".bytes
 }

@@ -3,10 +3,11 @@
 // Most rounds need one. But steep twists of an upright picture can make strays of a quarter of its
 // pixels, and all their patches together would be larger than the picture.
 import parallel
-import ./courses { Round }
+import ./courses { Round, goes_by_its_ring }
 import ./crowds { Crowd }
 import ./patches { Patches }
-import ./picture { Coordinate, Frame, Picture }
+import ./picture { Coordinate, Frame, Picture, Point }
+import ./rings { ring_of }
 import ./strays
 
 // The work is dealt out by rows, so that each share has some of every ring. Each ends with a few
@@ -52,32 +53,85 @@ pub fn count_within(bytes: Int, budget: Size) -> WaveCount {
 
 fn wave_of(down: Coordinate, count: WaveCount) -> Size { down / rows_together % count }
 
+// How far from the centre's row the search finds a stray.
+spec fn row_of_stray(round: Round, place: Point) -> Coordinate {
+  opaque
+
+  claim if round.frame.has(place) { result <= round.frame.height / 2 }
+
+  if round.frame.has(place) { strays.suspect_row(round.course_at(place), place) } else { 0 }
+}
+
+pub spec fn wave_of_stray(round: Round, place: Point, count: WaveCount) -> Int {
+  opaque
+
+  claim 0 <= result < count
+
+  wave_of(row_of_stray(round, place), count)
+}
+
 // The patches of one wave.
 pub type Wave { shares: List<Patches> }
 
-pub fn Wave.new(round: Round, number: Size, count: WaveCount) -> Wave {
-  require number < count
+// Whether its patches are all right, and it has one for each stray of this wave.
+pub spec fn Wave.is_for(self, round: Round, number: Int, count: WaveCount) -> Bool {
+  (every share in @shares { share.frame == round.frame and share.pile.is_right(round) })
+    and every place: Point {
+      if round.frame.has(place)
+          and round.is_stray(place)
+          and wave_of_stray(round, place, count) == number {
+        has_patch(@shares, place)
+      }
+    }
+}
 
-  shares = parallel.filled_by(shares_per_wave, share => {
-    downs = rows_where(
-      round.frame,
-      down => wave_of(down, count) == number and down % shares_per_wave == share,
-    )
-    find_patches(round, downs)
-  })
+spec fn has_patch(shares: [Patches], place: Point) -> Bool {
+  any share in shares { share.pile.has(share.frame, place) }
+}
+
+pub fn Wave.new(round: Round, number: Size, count: WaveCount) -> Wave {
+  claim result.is_for(round, number, count)
+
+  shares = parallel.filled_by(shares_per_wave, share => find_share(round, number, count, share))
+  prove every place: Point {
+    if round.frame.has(place)
+        and round.is_stray(place)
+        and wave_of_stray(round, place, count) == number {
+      shares[row_of_stray(round, place) % shares_per_wave].pile.has(round.frame, place)
+    }
+  }
 
   Wave { shares }
 }
 
 // Puts right a slab of the twisted picture, whose first row is `top`.
-pub fn Wave.apply(self, source: Picture, top: Coordinate, edit slab: [u8]) {
-  proved require source.frame.has_rows(top, slab.size)
+pub fn Wave.apply(self, source: Picture, round: Round, top: Coordinate, edit slab: [u8]) {
+  proved require round.frame == source.frame and source.frame.has_rows(top, slab.size)
+  proved require every share in @shares {
+    share.frame == round.frame and share.pile.is_right(round)
+  }
 
-  for patches in @shares { patches.apply(source, top, edit slab) }
+  claim every at in 0..slab.size {
+    place = round.frame.slab_point(top, at)
+    grey = round.grey(source.pixels, place)
+    if (old slab)[at] == grey or has_patch(@shares, place) { slab[at] == grey }
+  }
+
+  for number, patches in @shares {
+    invariant every at in 0..slab.size {
+      place = round.frame.slab_point(top, at)
+      grey = round.grey(source.pixels, place)
+      if (old slab)[at] == grey or has_patch(@shares[..number], place) { slab[at] == grey }
+    }
+
+    patches.apply(source, proof_only(round), top, edit slab)
+  }
 }
 
 // The rows are counted down from the centre.
 inline fn rows_where(frame: Frame, is_wanted: fn(Coordinate) -> Bool) -> List<Coordinate> {
+  claim every down in 0..frame.height / 2 + 1 { not is_wanted(down) or result.has(down) }
+
   var downs = List<Coordinate>()
   for down in 0..frame.height / 2 + 1 {
     if is_wanted(down) { downs.push(down) }
@@ -86,14 +140,78 @@ inline fn rows_where(frame: Frame, is_wanted: fn(Coordinate) -> Bool) -> List<Co
   downs
 }
 
-fn find_patches(round: Round, downs: [Coordinate]) -> Patches {
-  // The outer rings have the longest walks, so they start first.
-  var crowd = Crowd.new(round)
-  for ring, course in reverse round.courses {
-    for some_downs in downs.chunks(rows_at_once) {
-      crowd.add(ring, strays.find(course, some_downs))
+fn find_share(round: Round, number: Size, count: WaveCount, share: Size) -> Patches {
+  claim result.frame == round.frame and result.pile.is_right(round)
+  claim every place: Point {
+    if round.frame.has(place)
+        and round.is_stray(place)
+        and wave_of_stray(round, place, count) == number
+        and row_of_stray(round, place) % shares_per_wave == share {
+      result.pile.has(round.frame, place)
     }
   }
 
+  downs = rows_where(
+    round.frame,
+    down => wave_of(down, count) == number and down % shares_per_wave == share,
+  )
+
+  // The outer rings have the longest walks, so they start first.
+  var crowd = Crowd.new(round)
+  for ring in reverse 0..rings.ring_count {
+    invariant identical(crowd.round, round)
+    invariant every place: Point {
+      if round.frame.has(place)
+          and round.is_stray(place)
+          and downs.has(row_of_stray(round, place))
+          and ring_of(round.frame, place) >= ring {
+        crowd.has(place)
+      }
+    }
+
+    add_strays(edit crowd, round, ring, downs)
+  }
+
   Patches(round.frame, crowd.finish())
+}
+
+// Adds the strays that some rows lead to in one ring.
+inline fn add_strays(edit crowd: Crowd, round: Round, ring: rings.Ring, downs: [Coordinate]) {
+  proved require identical(crowd.round, round)
+  claim crowd.keeps_all(old crowd)
+  claim every place: Point {
+    if round.frame.has(place)
+        and round.is_stray(place)
+        and downs.has(row_of_stray(round, place))
+        and ring_of(round.frame, place) == ring {
+      crowd.has(place)
+    }
+  }
+
+  course = round.courses[ring]
+  for number in 0..downs.size.ceil_div(rows_at_once) {
+    invariant crowd.keeps_all(old crowd)
+    invariant every place: Point {
+      if course.is_stray(place)
+          and downs[..min(number * rows_at_once, downs.size)].has(
+            strays.suspect_row(course, place)
+          ) {
+        crowd.has(place)
+      }
+    }
+
+    first = number * rows_at_once
+    crowd.add(ring, strays.find(course, downs[first..min(first + rows_at_once, downs.size)]))
+  }
+
+  prove every place: Point {
+    if round.frame.has(place)
+        and round.is_stray(place)
+        and downs.has(row_of_stray(round, place))
+        and ring_of(round.frame, place) == ring {
+      crowd.has(place)
+    }
+  } by {
+    goes_by_its_ring(round, ring, place)
+  }
 }
