@@ -116,6 +116,16 @@ pub spec fn Round.grey(self, pixels: [u8], place: Point) -> u8 {
   pixels.get(@frame.index(@origin(place))) else 0
 }
 
+// The picture that a round makes.
+pub spec fn Round.twisted(self, pixels: [u8]) -> [u8] {
+  opaque
+
+  claim result.size == @frame.area()
+  claim every at in 0..result.size { result[at] == @grey(pixels, @frame.point(at)) }
+
+  range_list(0, @frame.area()).map(at => @grey(pixels, @frame.point(at)))
+}
+
 // Whether some leg takes a place's pixel out of its ring.
 pub spec fn Round.is_stray(self, place: Point) -> Bool {
   opaque

@@ -1,58 +1,72 @@
 // Draws a picture on all cores, a *slab* of rows at a time, either into memory or as a stream.
-// `draw` is given each slab and the number of its first row.
-import parallel
 import ./picture { Coordinate, Frame, Picture }
 
 // A slab has this many rows, though the last may have fewer.
-const slab_height = 16
+pub const slab_height = 16
 
-// A stream has two batches of this many slabs in memory.
-const batch_slabs = 8
+// A stream has two batches of this many rows in memory.
+const batch_height = 8 * slab_height
 
-pub inline fn whole(frame: Frame, draw: pure fn(Coordinate, edit [u8])) -> Picture {
-  var pixels = List.filled(frame.area(), u8(0))
-  draw_slabs(frame, 0, edit pixels, draw)
-  Picture { frame, pixels }
+// A picture that isn't in memory yet.
+pub trait Drawing {
+  frame(self) -> Frame uses nothing
+
+  // Whether this grey may be drawn at an index of the picture.
+  spec allows(self, at: Int, grey: u8) -> Bool
+
+  draw_slab(self, top: Coordinate, edit slab: [u8]) uses nothing
+    proved require @frame().has_rows(top, slab.size)
+    claim every at in 0..slab.size { @allows(top * @frame().width + at, slab[at]) }
 }
 
-// Passes on the pixels in order. One core does that for each batch, while the rest draw the next.
-pub inline fn stream<E>(
-  frame: Frame,
-  draw: pure fn(Coordinate, edit [u8]),
-  add: nonblocking fn([u8]) fails E,
-) fails E {
-  var drawn = List<u8>(), next = List<u8>()
-  for top in 0..frame.height by batch_slabs * slab_height {
-    size = min(batch_slabs * slab_height, frame.height - top) * frame.width
-    if next.size < size { next = List.filled(size, u8(0)) }
-    next.truncate(size)
-    _ = parallel.both_complete(() => add(drawn), () => draw_slabs(frame, top, edit next, draw))
-    swap(edit drawn, edit next)
-  }
-
-  add(drawn)
+// Whether these are a drawing's pixels from an index on.
+pub spec fn are_drawn<D: Drawing>(drawing: D, start: Int, pixels: [u8]) -> Bool {
+  every at in 0..pixels.size { drawing.allows(start + at, pixels[at]) }
 }
 
-pub inline fn draw_slabs(
-  frame: Frame,
-  top: Coordinate,
-  edit pixels: [u8],
-  draw: pure fn(Coordinate, edit [u8]),
-) {
-  pixels.parallel_chunks(
-    slab_height * frame.width,
-    (start, edit slab) => draw(top + start / frame.width, edit slab),
-  )
+pub fn whole<D: Drawing>(drawing: D) -> Picture {
+  claim result.frame == drawing.frame() and are_drawn(drawing, 0, result.pixels)
+
+  var pixels = List.filled(drawing.frame().area(), u8(0))
+  draw_slabs(drawing, 0, edit pixels)
+  Picture { frame: drawing.frame(), pixels }
 }
 
-test "a stream has the same pixels as the whole picture" {
-  frame = Frame { width: 3, height: each(1, 16, 128, 129, 600) }
-  var streamed = List<u8>()
-  stream(
-    frame,
-    (top, edit slab) => slab.fill(u8(top / slab_height)),
-    pixels => streamed.extend(pixels),
-  )
-  expect streamed == whole(frame, (top, edit slab) => slab.fill(u8(top / slab_height))).pixels
-  expect streamed == List.filled_by(frame.area(), at => u8(at / 3 / slab_height))
+// A stream's pixels come in this many batches.
+pub fn batch_count(frame: Frame) -> Size { frame.height.ceil_div(batch_height) }
+
+// Whether these are the pixels of one batch. Each begins where the last ended.
+pub spec fn is_batch<D: Drawing>(drawing: D, number: Int, pixels: [u8]) -> Bool {
+  Frame { width, height } = drawing.frame()
+  (top, bottom) = (number * batch_height, min((number + 1) * batch_height, height))
+  0 <= top < height
+    and pixels.size == (bottom - top) * width
+    and are_drawn(drawing, top * width, pixels)
+}
+
+// Replaces the pixels with those of a batch.
+pub fn draw_batch<D: Drawing>(drawing: D, number: Size, edit pixels: List<u8>) {
+  proved require number < batch_count(drawing.frame())
+  claim is_batch(drawing, number, pixels)
+
+  Frame { width, height } = drawing.frame()
+  top = number * batch_height
+  size = min(batch_height, height - top) * width
+  if pixels.size < size { pixels = List.filled(size, u8(0)) }
+  pixels.truncate(size)
+  draw_slabs(drawing, top, edit pixels)
+}
+
+fn draw_slabs<D: Drawing>(drawing: D, top: Coordinate, edit pixels: [u8]) {
+  proved require drawing.frame().has_rows(top, pixels.size)
+  claim are_drawn(drawing, top * drawing.frame().width, pixels)
+
+  width = drawing.frame().width
+  pixels.parallel_chunks(slab_height * width, (start, edit slab) => {
+    invariant every at in 0..min(start, pixels.size) {
+      drawing.allows(top * width + at, pixels[at])
+    }
+
+    drawing.draw_slab(top + start / width, edit slab)
+  })
 }

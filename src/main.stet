@@ -5,16 +5,17 @@ must only panic explicitly
 
 import cli
 import cores
-import file_changes
+import file_changes { Writer }
 import io
 import parallel
 import system
 import terminal
 import unix { Terminal }
 import ./combination
-import ./drawing
+import ./drawing { Drawing, batch_count, draw_batch, is_batch }
+import ./passes { Twisted }
 import ./pgm { Pgm }
-import ./picture { Coordinate, Frame, Picture, Side }
+import ./picture { Frame, Picture, Side }
 import ./portrait { Portrait }
 import ./preview
 import ./safe { Plan }
@@ -33,12 +34,12 @@ const pixels_worth_a_core = 3_000_000
 // A twist such as C+30 turns ring C clockwise by 30 degrees. The rings go from A at the centre to L
 // at the edge, and the angles from -90 to +90.
 type Command =
-  | portrait(Drawing)  // draw a made-up portrait
+  | portrait(Sitting)  // draw a made-up portrait
   | lock(Twisting)     // twist a picture's rings
   | unlock(Twisting)   // undo the same combination, last twist first
   | show(Showing)      // preview a picture in the terminal
 
-data Drawing {
+data Sitting {
   out: cli.File,      // where to save it, as a PGM picture
   size: Side = 1000,  // its width and height in pixels
   seed: Int = 1,      // each number gives another sitter
@@ -56,7 +57,7 @@ data Showing {
 }
 
 Command is cli.Cli
-Drawing is cli.Cli { out as "-o --out OUT" }
+Sitting is cli.Cli { out as "-o --out OUT" }
 Twisting is cli.Cli { input as "IN", twists as "TWIST", out as "-o --out OUT" }
 Showing is cli.Cli { input as "IN" }
 
@@ -91,13 +92,23 @@ fn run(command: Command) -> u8 fails Failure {
   0
 }
 
-fn draw_portrait(options: Drawing) fails Failure {
+fn draw_portrait(options: Sitting) fails Failure {
   sitter = Portrait(options.size, options.seed)
   _ = save(
     options.out.path(),
-    sitter.frame(),
-    checksum => seal.header(sitter.frame(), checksum),
-    (top, edit slab) => sitter.draw_slab(top, edit slab),
+    (edit out) => {
+      checksum = write_picture(edit out, seal.header(sitter.frame(), Checksum {}), sitter).checksum
+      out.rewrite(0, seal.header(sitter.frame(), checksum))
+      checksum
+    },
+    add => {
+      // The seal has to come first, so all the pixels are drawn before any is written.
+      picture = drawing.whole(sitter)
+      var checksum = Checksum {}
+      checksum.add(picture.pixels)
+      Pgm { header: seal.header(picture.frame, checksum), picture }.write(add)
+      checksum
+    },
   )
 }
 
@@ -116,13 +127,7 @@ fn twist_file(twisting: Twisting, twists: [Twist]) -> seal.Verdict fails Failure
   (loaded, plan) = load_and_plan(twisting.input, twists)
   var file = loaded
   last_pass = plan.make_all_but_last(edit file.picture)
-  checksum = save(
-    output,
-    file.picture.frame,
-    _ => copy file.header,
-    (top, edit slab) => last_pass.draw_slab(file.picture, top, edit slab),
-  )
-
+  checksum = save_twisted(output, file.header, Twisted(last_pass, file.picture))
   seal.check(file.header, checksum)
 }
 
@@ -225,36 +230,110 @@ fn load(source: cli.File) -> Pgm fails Failure {
   pgm.decode(bytes) catch damage { fail :bad_input("\"{source.text()}\": {damage.message}") }
 }
 
-// Saves a picture as it's drawn. A save that fails or is cut short leaves the old file as it was.
+fn save_twisted(path: Path, header: [u8], twisted: Twisted) -> Checksum fails Failure {
+  save(
+    path,
+    (edit out) => write_picture(edit out, header, twisted).checksum,
+    add => write_in_order(header, twisted, add),
+  )
+}
+
+// Saves a file in the first way, or in the second if it's a pipe or a device. A save that fails or
+// is cut short leaves the old file as it was.
 inline fn save(
   path: Path,
-  frame: Frame,
-  header: fn(Checksum) -> List<u8>,
-  draw: pure fn(Coordinate, edit [u8]),
+  to_file: fn(edit Writer) -> Checksum fails io.Error,
+  to_pipe: fn(fn([u8]) fails io.Error) -> Checksum fails io.Error,
 ) -> Checksum fails Failure {
   var checksum = Checksum {}, has_begun = false
   file_changes.save_by_writer(path, (edit out) => {
     has_begun = true
-    first_header = header(checksum)
-    out.add(first_header)
-    drawing.stream(frame, draw, pixels => {
-      checksum.add(pixels)
-      out.add(pixels)
-
-      // This spares the pixels a copy into a buffer that would keep growing.
-      out.flush()
-    })
-
-    if header(checksum) != first_header { out.rewrite(0, header(checksum)) }
+    checksum = to_file(edit out)
   }) catch refusal {
     if has_begun { fail :write_failed("{refusal}") }
-
-    // It may be a pipe or a device, which has to be written in order.
-    picture = drawing.whole(frame, draw)
-    checksum.add(picture.pixels)
-    file = Pgm { header: header(checksum), picture }
-    io.save_or_print(path, add => file.write(add)) catch e { fail :write_failed("{e}") }
+    io.save_or_print(path, add => { checksum = to_pipe(add) }) catch e { fail :write_failed("{e}") }
   }
 
   checksum
 }
+
+// Whether these bytes are a certain piece of a picture's file: its header, and then its batches.
+spec fn is_piece<D: Drawing>(header: [u8], picture: D, number: Int, bytes: [u8]) -> Bool {
+  if number == 0 { bytes == header } else { is_batch(picture, number - 1, bytes) }
+}
+
+// How many of those pieces have been written, and the checksum of their pixels.
+data Written { pieces: Size = 0, checksum: Checksum = Checksum {} }
+
+// Writes a picture as it's drawn. One core writes each batch, while the rest draw the next.
+fn write_picture<D: Drawing>(edit out: Writer, header: [u8], picture: D) -> Written fails io.Error {
+  // Every piece is written once and in order, and nothing else is.
+  claim if succeeds { result.pieces == 1 + batch_count(picture.frame()) }
+  claim never uses files except [write_piece]
+
+  var written = Written {}, drawn = List<u8>(), next = List<u8>()
+  write_piece(edit out, edit written, header, picture, header)
+  draw_batch(picture, 0, edit drawn)
+  for number in 1..batch_count(picture.frame()) {
+    invariant written.pieces == number and is_batch(picture, number - 1, drawn)
+
+    _ = parallel.both_complete(
+      () => write_piece(edit out, edit written, header, picture, drawn),
+      () => draw_batch(picture, number, edit next),
+    )
+    swap(edit drawn, edit next)
+  }
+
+  write_piece(edit out, edit written, header, picture, drawn)
+  written
+}
+
+fn write_piece<D: Drawing>(
+  edit out: Writer,
+  edit written: Written,
+  header: [u8],
+  picture: D,
+  piece: [u8],
+) fails io.Error {
+  proved require is_piece(header, picture, written.pieces, piece)
+  claim before Writer.add(_, bytes) { bytes == piece and Writer.add never called }
+  claim if succeeds {
+    Writer.add returned _ and written.pieces == old written.pieces + 1
+  }
+
+  claim never uses files except [Writer.add, Writer.flush]
+
+  out.add(piece)
+  if written.pieces > 0 {
+    written.checksum.add(piece)
+
+    // This spares the pixels a copy into a buffer that would keep growing.
+    out.flush()
+  }
+
+  written.pieces += 1
+}
+
+// The same for a pipe, which may have to wait, and so can't be written beside the drawing.
+fn write_in_order(header: [u8], picture: Twisted, add: fn([u8]) fails io.Error) -> Checksum
+    fails io.Error {
+  claim before pass_on(bytes, _) { is_piece(header, picture, pass_on.calls.size, bytes) }
+  claim if succeeds {
+    pass_on.calls.size == 1 + batch_count(picture.frame()) and pass_on never failed
+  }
+
+  pass_on(header, add)
+  var checksum = Checksum {}, drawn = List<u8>()
+  for number in 0..batch_count(picture.frame()) {
+    invariant pass_on.calls.size == number + 1 and pass_on never failed
+
+    draw_batch(picture, number, edit drawn)
+    checksum.add(drawn)
+    pass_on(drawn, add)
+  }
+
+  checksum
+}
+
+// A claim can name this function's calls, and not a closure's.
+fn pass_on(bytes: [u8], add: fn([u8]) fails io.Error) fails io.Error { add(bytes) }

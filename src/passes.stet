@@ -4,44 +4,117 @@
 // twisted picture can be drawn and patched by itself. If the patches come in several waves, the
 // whole picture is drawn with the first, and then patched by each of the others.
 import ./courses { Round }
-import ./drawing
-import ./picture { Coordinate, Picture }
+import ./drawing { Drawing, slab_height }
+import ./picture { Coordinate, Frame, Picture }
 import ./slabs
 import ./waves { Wave, WaveCount }
 
 pub type Pass { pub readonly round: Round, pub readonly wave_count: WaveCount, first_wave: Wave }
+  claim @first_wave.is_for(@round, 0, @wave_count)
 
 pub fn Pass.new(take round: Round, wave_count: WaveCount) -> Pass {
-  claim result.round.frame == (old round).frame
+  claim identical(result.round, old round) and result.wave_count == wave_count
 
   first_wave = Wave(round, 0, wave_count)
   Pass { round, wave_count, first_wave }
 }
 
-// Draws a slab of the twisted picture, apart from the patches of any later waves.
-pub fn Pass.draw_slab(self, source: Picture, top: Coordinate, edit slab: [u8]) {
-  proved require source.frame == @round.frame and source.frame.has_rows(top, slab.size)
+// Whether a grey is right for an index, or else belongs to a stray that a later wave will patch.
+pub spec fn is_right_so_far(
+  round: Round,
+  source: [u8],
+  waves_done: Int,
+  count: WaveCount,
+  at: Int,
+  grey: u8,
+) -> Bool {
+  place = round.frame.point(at)
+  grey == round.grey(source, place)
+    or (round.is_stray(place) and waves.wave_of_stray(round, place, count) >= waves_done)
+}
 
-  slabs.draw(source, @round, top, edit slab)
-  @first_wave.apply(source, @round, top, edit slab)
+// A picture as a pass twists it, apart from the patches of any later waves.
+pub type Twisted { pub readonly pass: read Pass, pub readonly source: read Picture }
+  claim @pass.round.frame == @source.frame
+
+pub fn Twisted.new(pass: Pass, source: Picture) -> Twisted {
+  proved require pass.round.frame == source.frame
+  claim identical(result.pass, pass) and result.source == source
+
+  Twisted { pass, source }
+}
+
+pub Twisted is Drawing {
+  fn frame(self) -> Frame { @source.frame }
+
+  spec fn allows(self, at: Int, grey: u8) -> Bool {
+    is_right_so_far(@pass.round, @source.pixels, 1, @pass.wave_count, at, grey)
+  }
+
+  fn draw_slab(self, top: Coordinate, edit slab: [u8]) {
+    round = @pass.round
+    slabs.draw(@source, round, top, edit slab)
+    prove every at in 0..slab.size {
+      place = round.frame.slab_point(top, at)
+      round.is_stray(place) or slab[at] == round.grey(@source.pixels, place)
+    } by {
+      place = round.frame.slab_point(top, at)
+      if not round.is_stray(place) { courses.only_strays_need_walks(round, place) }
+    }
+
+    @pass.first_wave.apply(@source, round, top, edit slab)
+  }
 }
 
 pub fn Pass.twisted(take self, source: Picture) -> Picture {
   proved require source.frame == @round.frame
-  claim result.frame == source.frame
+  claim result.frame == source.frame and result.pixels == (old self).round.twisted(source.pixels)
 
-  var picture = drawing.whole(source.frame, (top, edit slab) => @draw_slab(source, top, edit slab))
+  var picture = drawing.whole(Twisted(self, source))
   Pass { round, wave_count, first_wave } = take self
   _ = take first_wave
   for number in 1..wave_count {
-    wave = Wave(round, number, wave_count)
-    drawing.draw_slabs(
-      source.frame,
-      0,
-      edit picture.pixels,
-      (top, edit slab) => wave.apply(source, round, top, edit slab),
-    )
+    invariant picture.frame == source.frame
+    invariant every at in 0..picture.pixels.size {
+      is_right_so_far(round, source.pixels, number, wave_count, at, picture.pixels[at])
+    }
+
+    patch_with_wave(source, round, number, wave_count, edit picture.pixels[..])
   }
 
   picture
+}
+
+fn patch_with_wave(
+  source: Picture,
+  round: Round,
+  number: Size,
+  count: WaveCount,
+  edit pixels: [u8],
+) {
+  proved require round.frame == source.frame and pixels.size == source.frame.area()
+  proved require every at in 0..pixels.size {
+    is_right_so_far(round, source.pixels, number, count, at, pixels[at])
+  }
+
+  claim every at in 0..pixels.size {
+    is_right_so_far(round, source.pixels, number + 1, count, at, pixels[at])
+  }
+
+  wave = Wave(round, number, count)
+  width = source.frame.width
+  pixels.parallel_chunks(slab_height * width, (start, edit slab) => {
+    invariant every at in 0..pixels.size {
+      is_right_so_far(
+        round,
+        source.pixels,
+        if at < start { number + 1 } else { number },
+        count,
+        at,
+        pixels[at],
+      )
+    }
+
+    wave.apply(source, round, start / width, edit slab)
+  })
 }

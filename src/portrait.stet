@@ -2,7 +2,7 @@
 part quick_portrait
 
 import random
-import ./drawing
+import ./drawing { Drawing }
 import ./paint { Spot, ellipse, length, outline, ramp }
 import ./picture { Coordinate, Frame, Picture, Side }
 import ./scanline { Canvas, Oval, Scanline, Span, arctangent, around, oval, sine, larger, smaller }
@@ -33,27 +33,27 @@ pub fn Portrait.new(side: Side, seed: Int) -> Portrait {
   Portrait { sitter: Sitter.new(seed), wallpaper: Wallpaper(canvas), canvas }
 }
 
-pub fn draw(side: Side, seed: Int) -> Picture {
-  portrait = Portrait(side, seed)
-  drawing.whole(portrait.frame(), (top, edit slab) => portrait.draw_slab(top, edit slab))
-}
+pub fn draw(side: Side, seed: Int) -> Picture { drawing.whole(Portrait(side, seed)) }
 
-pub fn Portrait.frame(self) -> Frame { Frame { width: @canvas.side, height: @canvas.side } }
+pub Portrait is Drawing {
+  fn frame(self) -> Frame { Frame { width: @canvas.side, height: @canvas.side } }
 
-pub fn Portrait.draw_slab(self, top: Coordinate, edit slab: [u8]) {
-  proved require @frame().has_rows(top, slab.size)
+  // Its greys are only tested.
+  spec fn allows(self, _at: Int, _grey: u8) -> Bool { true }
 
-  side = @canvas.side
-  var line = Scanline(@canvas), doubtful = List.filled_by(side, column => Size(column))
-  for number in 0..slab.size / side {
-    edit greys = slab.chunk(number, side)
-    if side >= smallest_quick_side {
-      @sitter.paint_row(@canvas, @wallpaper, top + number, edit line)
-      line.finish(edit greys, edit doubtful)
-    }
+  fn draw_slab(self, top: Coordinate, edit slab: [u8]) {
+    side = @canvas.side
+    var line = Scanline(@canvas), doubtful = List.filled_by(side, column => Size(column))
+    for number in 0..slab.size / side {
+      edit greys = slab.chunk(number, side)
+      if side >= smallest_quick_side {
+        @sitter.paint_row(@canvas, @wallpaper, top + number, edit line)
+        line.finish(edit greys, edit doubtful)
+      }
 
-    for column in doubtful {
-      greys[column] = @sitter.spot_at(column, top + number, side).grey()
+      for column in doubtful {
+        greys[column] = @sitter.spot_at(column, top + number, side).grey()
+      }
     }
   }
 }

@@ -27,8 +27,12 @@ CASES = [
 
 
 def peak_bytes(*arguments):
-    """Runs the program, and returns the most memory that it held."""
-    child = subprocess.Popen([os.environ["PROGRAM"], *arguments], env={"STET_CORES": "4"})
+    """Runs the program, and returns the most memory that it held. What it prints is thrown away."""
+    child = subprocess.Popen(
+        [os.environ["PROGRAM"], *arguments], env={"STET_CORES": "4"}, stdout=subprocess.PIPE
+    )
+    while child.stdout.read(1 << 16):
+        pass
     _, status, usage = os.wait4(child.pid, 0)
     if status != 0:
         sys.exit(f"{arguments} failed")
@@ -43,6 +47,7 @@ for width, height, twists in CASES:
 
     peak = max(
         peak_bytes("lock", "in.pgm", "-o", "locked.pgm", twists),
+        peak_bytes("lock", "in.pgm", "-o", "/dev/stdout", twists),
         peak_bytes("unlock", "locked.pgm", "-o", "opened.pgm", twists),
     )
     case = f"{width} by {height} with {len(twists.split())} twists"
