@@ -142,27 +142,73 @@ pub spec fn Round.unwalked(self, place: Point) -> Point {
   @course_at(place).unwalked(@course_at(place).legs.size, place)
 }
 
+// Whether these rounds make the twists of each ring in order, as many at a time as fit.
+pub spec fn are_rounds_of(all: [Round], frame: Frame, twists: [Twist]) -> Bool {
+  all.size > 0
+    and (every ring in 0..ring_count { of_ring(twists, ring).size <= all.size * max_legs })
+    and every number in 0..all.size {
+      all[number].frame == frame and all[number].is_round_of(twists, number)
+    }
+}
+
+pub spec fn Round.is_round_of(self, twists: [Twist], number: Int) -> Bool {
+  number >= 0 and every ring in 0..ring_count {
+    own = of_ring(twists, ring)
+    @courses[ring].undoes(
+      own[min(number * max_legs, own.size)..min((number + 1) * max_legs, own.size)]
+    )
+  }
+}
+
+pub spec fn of_ring(twists: [Twist], ring: Ring) -> [Twist] {
+  twists.filter(twist => twist.ring == ring)
+}
+
+// Whether its legs go back through these twists.
+pub spec fn Course.undoes(self, twists: [Twist]) -> Bool {
+  @legs.size == twists.size
+    and every leg in 0..@legs.size { @legs[leg].angle == -twists[twists.size - 1 - leg].angle }
+}
+
 // Twists of different rings don't affect each other, so each goes in the first round where its ring
 // has room. There's always at least one round.
 pub fn rounds(frame: Frame, twists: [Twist]) -> List<Round> {
-  claim result.size > 0 and result.all(round => round.frame == frame)
+  claim are_rounds_of(result, frame, twists)
+  claim if twists.is_empty() { result.size == 1 }
 
   by_ring = List.filled_by(ring_count, ring => twists.filter(twist => twist.ring == ring))
   var count = 1
-  for own in by_ring { count = max(count, own.size.ceil_div(max_legs)) }
-  List.filled_by(count, number => Round {
-    frame,
-    courses: List.filled_by(
-      ring_count,
-      ring => Course.new(Band(frame, ring), by_ring[ring], number * max_legs),
-    ),
-  })
+  for ring, own in by_ring {
+    invariant 1 <= count <= max(twists.size, 1)
+      and every done in 0..ring { by_ring[done].size <= count * max_legs }
+
+    count = max(count, own.size.ceil_div(max_legs))
+  }
+
+  List.filled_by(count, number => Round.new(frame, by_ring, number))
 }
 
-// The course for as many of a ring's twists as fit, after those that are done.
-fn Course.new(band: Band, twists: [Twist], done: Size) -> Course {
-  claim result.band == band
+fn Round.new(frame: Frame, by_ring: [List<Twist>], number: Size) -> Round {
+  require by_ring.size == ring_count
+  claim result.frame == frame and every ring in 0..ring_count {
+    own = by_ring[ring]
+    result.courses[ring].undoes(
+      own[min(number * max_legs, own.size)..min((number + 1) * max_legs, own.size)]
+    )
+  }
 
-  next = twists[min(done, twists.size)..].first_items(max_legs)
-  Course { band, legs: next.reversed().map(twist => Leg(-twist.angle)) }
+  Round {
+    frame,
+    courses: List.filled_by(ring_count, ring => {
+      own = by_ring[ring]
+      Course.new(Band(frame, ring), own[min(number * max_legs, own.size)..].first_items(max_legs))
+    }),
+  }
+}
+
+fn Course.new(band: Band, twists: [Twist]) -> Course {
+  require twists.size <= max_legs
+  claim result.band == band and result.undoes(twists)
+
+  Course { band, legs: twists.reversed().map(twist => Leg(-twist.angle)) }
 }

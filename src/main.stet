@@ -158,7 +158,7 @@ fn size_to_fit_terminal() -> Side {
 
 // Planning needs only the picture's size, so the other cores do it while the pixels are read.
 fn load_and_plan(source: cli.File, twists: [Twist]) -> (Pgm, Plan) fails Failure {
-  claim if succeeds { result.1.frame() == result.0.picture.frame }
+  claim if succeeds { result.1.frame == result.0.picture.frame }
 
   quick = with_pixels_unread(source, (file, frame, header) => {
     // A larger picture gets huge pages without asking, and a smaller one isn't worth one.

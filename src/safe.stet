@@ -1,10 +1,10 @@
 // Locks and unlocks a picture by twisting its rings.
-part proofs/safe
+part proofs/rounds, proofs/safe
 
-import ./courses { Round }
+import ./courses { Course, Round, are_rounds_of, of_ring }
 import ./passes { Pass }
-import ./picture { Frame, Picture, index_is_unique }
-import ./rings { Band, is_in_ring }
+import ./picture { Frame, Picture, Point, index_is_unique }
+import ./rings { Band, Ring, is_in_ring, ring_of }
 import ./twist { Twist }
 import ./waves
 import ./walks { landing }
@@ -47,64 +47,96 @@ pub spec fn does_no_harm(frame: Frame, was: [u8], now: [u8], twists: [Twist]) ->
   }
 }
 
-// The commands take the same steps, by way of `Plan`.
+// Locks a picture in memory. The commands take the same steps, but save the last pass as it's
+// drawn.
 pub fn lock(edit picture: Picture, twists: [Twist]) {
   claim picture.frame == old picture.frame
-  tested claim picture.pixels == after_locking(picture.frame, old picture.pixels, twists)
-  tested claim does_no_harm(picture.frame, old picture.pixels, picture.pixels, twists)
+  claim picture.pixels == after_locking(picture.frame, old picture.pixels, twists)
+  claim does_no_harm(picture.frame, old picture.pixels, picture.pixels, twists)
+  claim terminates
 
+  proof locking_does_no_harm(picture.frame, picture.pixels, twists)
   last = Plan(picture.frame, twists).make_all_but_last(edit picture)
   picture = last.twisted(picture)
 }
 
 pub fn unlock(edit picture: Picture, twists: [Twist]) {
   claim picture.frame == old picture.frame
-  tested claim picture.pixels == after_unlocking(picture.frame, old picture.pixels, twists)
-  tested claim does_no_harm(picture.frame, old picture.pixels, picture.pixels, twists)
+  claim picture.pixels == after_unlocking(picture.frame, old picture.pixels, twists)
+  claim does_no_harm(picture.frame, old picture.pixels, picture.pixels, twists)
+  claim terminates
 
-  lock(edit picture, undoing(twists))
+  proof unlocking_does_no_harm(picture.frame, picture.pixels, twists)
+  backwards = undoing(twists)
+  proof undoing_unlocks(picture.frame, picture.pixels, twists, backwards)
+  lock(edit picture, backwards)
 }
 
 // Returns the twists that undo these.
-pub fn undoing(twists: [Twist]) -> List<Twist> { twists.reversed().map(twist => twist.inverse()) }
+pub fn undoing(twists: [Twist]) -> List<Twist> {
+  claim are_opposite(twists, result)
 
-// The steps of `lock`, for a caller that saves the last pass as it's drawn. Most combinations have
-// no other.
-pub type Plan { first: Pass, later: List<Round> }
-  claim @later.all(round => round.frame == @first.round.frame)
+  twists.reversed().map(twist => twist.inverse())
+}
 
-pub spec fn Plan.frame(self) -> Frame { @first.round.frame }
+pub spec fn are_opposite(twists: [Twist], backwards: [Twist]) -> Bool {
+  backwards.size == twists.size
+    and every i in 0..twists.size { backwards[i] == twists[twists.size - 1 - i].inverse() }
+}
+
+// The rounds that make some twists, with the first one's pass ready. Most combinations have no
+// other.
+pub type Plan {
+  pub readonly frame: Frame,
+  pub readonly twists: ProofOnly<List<Twist>>,
+  rounds: List<Round>,
+  first: Pass,
+}
+  claim are_rounds_of(@rounds, @frame, @twists) and identical(@first.round, @rounds[0])
 
 pub fn Plan.new(frame: Frame, twists: [Twist]) -> Plan {
-  claim result.frame() == frame
+  claim result.frame == frame and result.twists == twists
+  claim terminates
 
-  var rounds = courses.rounds(frame, twists)
-  round = rounds.remove(0)
-  first = prepare(round, rounds.is_empty())
-  Plan { first, later: rounds }
+  rounds = courses.rounds(frame, twists)
+  first = prepare(rounds[0], rounds.size == 1)
+  Plan { frame, twists: proof_only(twists), rounds, first }
 }
 
 // Returns the pass that's left, which has all of its patches.
 pub fn Plan.make_all_but_last(take self, edit picture: Picture) -> Pass {
-  proved require @frame() == picture.frame
+  proved require @frame == picture.frame
   claim picture.frame == old picture.frame and result.round.frame == picture.frame
+  claim result.wave_count == 1
+  claim result.round.twisted(picture.pixels)
+    == after_locking(picture.frame, old picture.pixels, (old self).twists)
+  claim terminates
 
-  Plan { first, later } = take self
+  proof rounds_make_the_twists(@frame, picture.pixels, @twists, @rounds)
+  Plan { frame, rounds, first, .. } = take self
   var pass = first
-  for number, round in later {
+  for number in 1..rounds.size {
+    invariant picture.frame == frame and identical(pass.round, rounds[number - 1])
+    invariant picture.pixels == after_rounds(old picture.pixels, rounds, number - 1)
+
     picture = pass.twisted(picture)
-    pass = prepare(round, number == later.size - 1)
+    pass = prepare(rounds[number], number == rounds.size - 1)
   }
 
+  prove pass.round.twisted(picture.pixels) == after_rounds(old picture.pixels, rounds, rounds.size)
   if pass.wave_count == 1 { return pass }
+
+  // Its waves need the whole picture, which leaves a last pass with nothing to do.
   picture = pass.twisted(picture)
-  Pass(courses.rounds(picture.frame, [])[0], 1)
+  idle = courses.rounds(frame, [])
+  proof rounds_make_the_twists(frame, picture.pixels, [], idle)
+  Pass(idle[0], 1)
 }
 
 // A last pass needs no second copy of the picture if all its patches can be held in place of one.
 // Any other pass does, so its patches have to be small.
 fn prepare(take round: Round, is_last: Bool) -> Pass {
-  claim result.round.frame == (old round).frame
+  claim identical(result.round, old round)
 
   (bytes, area) = (waves.estimate_bytes(round), round.frame.area())
   Pass(round, if is_last and bytes <= area { 1 } else { waves.count_within(bytes, area / 10) })
