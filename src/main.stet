@@ -1,7 +1,7 @@
 // The command line, and all of the program's input and output.
 
-// This covers every module, so the program can only crash at a line that says `panic`.
-must only panic explicitly
+// This covers every module and library that the program calls.
+must not panic
 
 import cli
 import cores
@@ -18,6 +18,7 @@ import ./pgm { Pgm }
 import ./picture { Frame, Picture, Side }
 import ./portrait { Portrait }
 import ./preview
+import ./puzzles { Action }
 import ./safe { Plan }
 import ./seal { Checksum }
 import ./twist { Twist }
@@ -82,10 +83,8 @@ fn report(exit_code: u8, message: Str) -> u8 {
 fn run(command: Command) -> u8 fails Failure {
   match command {
     :portrait(options) => draw_portrait(options)
-    :lock(twisting) => _ = twist_file(twisting, read_combination(twisting))
-    :unlock(twisting) => {
-      return announce(twist_file(twisting, safe.undoing(read_combination(twisting))))
-    }
+    :lock(twisting) => _ = twist_file(:lock, twisting)
+    :unlock(twisting) => return announce(twist_file(:unlock, twisting))
     :show(showing) => show(showing)
   }
 
@@ -117,7 +116,29 @@ fn read_combination(twisting: Twisting) -> List<Twist> fails Failure {
 }
 
 // Returns the verdict on what it saved.
-fn twist_file(twisting: Twisting, twists: [Twist]) -> seal.Verdict fails Failure {
+fn twist_file(action: Action, twisting: Twisting) -> seal.Verdict fails Failure {
+  // What's saved is the file that was read, twisted as the definition says.
+  claim before save_twisted(path, header, twisted) {
+    last read_combination returned twists
+      and last load_and_plan returned loaded
+      and puzzles.file_after(action, loaded.0.header + loaded.0.picture.pixels, twists)
+        is some(bytes)
+      and header + twisted.pixels() == bytes
+      and path == twisting.out.path()
+  }
+
+  claim before load_and_plan(source, _) { source.path() == twisting.input.path() }
+  claim before save_twisted(path, _, _) {
+    any io.is_same_file(a, b) returned is_same {
+      a == twisting.input.path() and b == path and not is_same
+    }
+  }
+
+  claim if succeeds { save_twisted returned _ }
+  claim never uses files except [files.read, save_twisted]
+
+  given = read_combination(twisting)
+  twists = if action == :lock { copy given } else { safe.undoing(given) }
   (input, output) = (twisting.input.path(), twisting.out.path())
 
   // Otherwise a slip in the combination would scramble the only copy.
@@ -126,6 +147,13 @@ fn twist_file(twisting: Twisting, twists: [Twist]) -> seal.Verdict fails Failure
 
   (loaded, plan) = load_and_plan(twisting.input, twists)
   var file = loaded
+  prove if action == :unlock {
+    safe.after_locking(file.picture.frame, file.picture.pixels, twists)
+      == safe.after_unlocking(file.picture.frame, file.picture.pixels, given)
+  } by {
+    safe.undoing_unlocks(file.picture.frame, file.picture.pixels, given, twists)
+  }
+
   last_pass = plan.make_all_but_last(edit file.picture)
   checksum = save_twisted(output, file.header, Twisted(last_pass, file.picture))
   seal.check(file.header, checksum)
@@ -158,18 +186,22 @@ fn size_to_fit_terminal() -> Side {
 
 // Planning needs only the picture's size, so the other cores do it while the pixels are read.
 fn load_and_plan(source: cli.File, twists: [Twist]) -> (Pgm, Plan) fails Failure {
-  claim if succeeds { result.1.frame == result.0.picture.frame }
+  claim if succeeds {
+    result.1.frame == result.0.picture.frame and result.1.twists == twists
+  }
 
-  quick = with_pixels_unread(source, (file, frame, header) => {
+  claim if succeeds {
+    result.0.is_read_from(result.0.header + result.0.picture.pixels)
+  }
+
+  claim never uses files except [files.read]
+
+  quick = with_pixels_unread(source, (file, frame, _) => {
     // A larger picture gets huge pages without asking, and a smaller one isn't worth one.
     if 500_000 <= frame.area() <= 4_000_000 { cores.use_huge_pages() }
-    (read, plan) = parallel.both_complete(
-      () => file.read_exact(header.size, frame.area()),
-      () => Plan(frame, twists),
-    )
-
-    pixels = take read else fail Irregular {}
-    (Pgm { header: copy header, picture: Picture { frame, pixels } }, plan)
+    (read, plan) = parallel.both_complete(() => read_in_parts(file), () => Plan(frame, twists))
+    if read.picture.frame != frame { fail Irregular {} }
+    (read, plan)
   })
 
   if take quick is some(both) { return both }
@@ -180,19 +212,9 @@ fn load_and_plan(source: cli.File, twists: [Twist]) -> (Pgm, Plan) fails Failure
 
 // Returns the picture's size and its preview's dots, usually without holding its pixels.
 fn load_shrunk(source: cli.File, size: Side) -> (Frame, Picture) fails Failure {
-  quick = with_pixels_unread(source, (file, frame, header) => {
+  quick = with_pixels_unread(source, (file, frame, header_size) => {
     dots = preview.fit(frame, size)
-    count = frame.area().ceil_div(pixels_worth_a_core)
-    parts = cores.map(List.filled_by(count, part => part), part => {
-      (first, end) = (part * dots.height / count, (part + 1) * dots.height / count)
-      preview.shrink_rows(frame, dots, first, end, (at, edit piece) => {
-        if file.read_at(header.size + at, edit piece) < piece.size { fail Irregular {} }
-      })
-    })
-
-    pixels = parts.flatten()
-    if pixels.size != dots.area() { panic("the parts have each row of dots once") }
-    (frame, Picture { frame: dots, pixels })
+    (frame, shrink_in_parts(file, frame, header_size, dots))
   })
 
   if take quick is some(both) { return both }
@@ -200,37 +222,106 @@ fn load_shrunk(source: cli.File, size: Side) -> (Frame, Picture) fails Failure {
   (file.picture.frame, preview.shrunk(file.picture, size))
 }
 
+// Has each core read and shrink some of a picture's rows.
+fn shrink_in_parts(file: io.File, frame: Frame, header_size: Size, dots: Frame) -> Picture
+    fails io.Error | Irregular {
+  require dots.width <= frame.width
+    and dots.height <= frame.height
+    and header_size <= usual_header_limit
+
+  count = frame.area().ceil_div(pixels_worth_a_core)
+  parts = cores.map(List.filled_by(count, part => part), part => {
+    (first, end) = (part * dots.height / count, (part + 1) * dots.height / count)
+    preview.shrink_rows(frame, dots, first, end, (at, edit piece) => {
+      if file.read_at(header_size + at, edit piece) < piece.size { fail Irregular {} }
+    })
+  })
+
+  prove every part in 0..count {
+    parts[part].size == ((part + 1) * dots.height / count - part * dots.height / count) * dots.width
+  }
+
+  var pixels = List<u8>()
+  for part, rows in parts {
+    invariant pixels.size == part * dots.height / count * dots.width
+
+    pixels.extend(rows)
+  }
+
+  Picture { frame: dots, pixels }
+}
+
 // A file that can't be read a part at a time.
 type Irregular {}
 
-// Opens a picture, and passes `f` its size and header. Returns none if anything is out of the
+// Opens a picture, and passes `f` its size and its header's. Returns none if anything is out of the
 // ordinary, such as a pipe, a long header, damage or a file that changes. `load` then reads it, or
 // says what's wrong.
 inline fn with_pixels_unread<T: Owned>(
   source: cli.File,
-  f: fn(io.File, Frame, [u8]) -> T fails io.Error | Irregular,
+  f: fn(io.File, Frame, Size) -> T fails io.Error | Irregular,
 ) -> T? {
   {
     // Opening a named pipe and closing it again would upset its writer.
     if io.stat(source.path())?.kind != :file { return none }
     file = io.open(source.path())
     file.fail_if_changed(() => {
-      size = file.size()
-      start = file.read_exact(0, min(size, usual_header_limit)) else fail Irregular {}
-      (frame, header_size) = pgm.locate_pixels(start, size)
-      f(file, frame, start[..header_size])
+      (frame, header) = read_header(file)
+      f(file, frame, header.size)
     })
   } catch _ {
     none
   }
 }
 
+// Reads an ordinary file. It reads the header for itself, so that one claim covers all the reads.
+fn read_in_parts(file: io.File) -> Pgm fails io.Error | Irregular {
+  // Every byte is kept, unless something changes the file meanwhile.
+  claim every contents: List<u8> {
+    if succeeds and io.holds(file.name, contents) { result.is_read_from(contents) }
+  }
+
+  claim if succeeds { result.is_read_from(result.header + result.picture.pixels) }
+  claim never uses files except [files.read]
+
+  (frame, header) = read_header(file)
+  pixels = file.read_exact(header.size, frame.area()) else fail Irregular {}
+  proof pgm.header_ignores_the_rest(header, header + pixels)
+  Pgm { header, picture: Picture { frame, pixels } }
+}
+
+inline fn read_header(file: io.File) -> (Frame, List<u8>) fails io.Error | Irregular {
+  size = file.size()
+  start = file.read_exact(0, min(size, usual_header_limit)) else fail Irregular {}
+  (frame, header_size) = pgm.locate_pixels(start, size) catch _ { fail Irregular {} }
+  proof pgm.header_ignores_the_rest(start, start[..header_size])
+  (frame, copy start[..header_size])
+}
+
 fn load(source: cli.File) -> Pgm fails Failure {
+  // Every byte is kept.
+  claim if succeeds {
+    any io.read(path, _) returned bytes { path == source.path() and result.is_read_from(bytes) }
+  }
+
   bytes = io.read(source.path()) catch e { fail :bad_input("{e}") }
   pgm.decode(bytes) catch damage { fail :bad_input("\"{source.text()}\": {damage.message}") }
 }
 
 fn save_twisted(path: Path, header: [u8], twisted: Twisted) -> Checksum fails Failure {
+  proved require twisted.pass.wave_count == 1
+  claim before write_picture<Twisted>(_, first, picture) {
+    first == header and identical(picture, twisted)
+  }
+
+  claim before write_in_order(first, picture, _) { first == header and identical(picture, twisted) }
+  claim if succeeds {
+    write_picture<Twisted> returned _ or write_in_order returned _
+  }
+
+  claim before file_changes.save_by_writer(to, _, _) { to == path }
+  claim before io.save_or_print(to, _) { to == path }
+
   save(
     path,
     (edit out) => write_picture(edit out, header, twisted).checksum,

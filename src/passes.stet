@@ -44,6 +44,15 @@ pub fn Twisted.new(pass: Pass, source: Picture) -> Twisted {
   Twisted { pass, source }
 }
 
+pub spec fn Twisted.pixels(self) -> [u8] { @pass.round.twisted(@source.pixels) }
+
+// With all of its patches, it can only draw those pixels.
+pub proof fn draws_its_pixels(twisted: Twisted, at: Int, grey: u8) {
+  require twisted.pass.wave_count == 1, 0 <= at < twisted.pixels().size
+
+  claim twisted.allows(at, grey) == (grey == twisted.pixels()[at])
+}
+
 pub Twisted is Drawing {
   fn frame(self) -> Frame { @source.frame }
 

@@ -4,6 +4,8 @@
 // blank follows, and then a byte for each pixel.
 must not panic
 
+part proofs/pgm
+
 import ./picture { Frame, Picture, Side }
 
 // The header is kept as it was read, so that unlocking restores the whole file byte for byte.
@@ -27,6 +29,65 @@ pub fn header(frame: Frame, comment: Str) -> List<u8> {
   "P5\n# {comment}\n{frame.width} {frame.height}\n255\n".into_bytes()
 }
 
+// The picture's size and where its pixels start, if these bytes begin with a whole header.
+pub spec fn header_of(bytes: [u8]) -> (Frame, Int)? {
+  opaque
+
+  claim if result is some((_, size)) { 0 < size <= bytes.size }
+
+  if not bytes.starts_with("P5") { return none }
+  (width, width_end) = try number_at(bytes, 2)
+  (height, height_end) = try number_at(bytes, width_end)
+  (white, white_end) = try number_at(bytes, height_end)
+  if white != 255 or white_end == bytes.size or not blanks.has(bytes[white_end]) { return none }
+  if not (1 <= width <= picture.max_side and 1 <= height <= picture.max_side) { return none }
+  (Frame { width, height }, white_end + 1)
+}
+
+// The number that follows a gap, and where it ends.
+spec fn number_at(bytes: [u8], at: Int) -> (Int, Int)? {
+  require 0 <= at <= bytes.size
+  claim if result is some((_, end)) { at < end <= bytes.size }
+
+  start = gap_end(bytes, at, false)
+  end = digits_end(bytes, start)
+  if start == at or end == start { return none }
+  (try parsed_int(bytes[start..end]), end)
+}
+
+spec fn gap_end(bytes: [u8], at: Int, in_comment: Bool) -> Int {
+  require 0 <= at <= bytes.size
+  decreases bytes.size - at
+  claim at <= result <= bytes.size
+
+  byte = bytes.get(at) else return at
+  if byte == '\n' or byte == '\r' { return gap_end(bytes, at + 1, false) }
+  if in_comment or byte == '#' { return gap_end(bytes, at + 1, true) }
+  if blanks.has(byte) { gap_end(bytes, at + 1, false) } else { at }
+}
+
+spec fn digits_end(bytes: [u8], at: Int) -> Int {
+  require 0 <= at <= bytes.size
+  decreases bytes.size - at
+  claim at <= result <= bytes.size and every i in at..result { digits.has(bytes[i]) }
+  claim result == bytes.size or not digits.has(bytes[result])
+
+  if at < bytes.size and digits.has(bytes[at]) { digits_end(bytes, at + 1) } else { at }
+}
+
+// Whether a file's bytes are a picture's header and its pixels, with nothing after them.
+pub spec fn is_file(bytes: [u8], header: [u8], frame: Frame, pixels: [u8]) -> Bool {
+  bytes == header + pixels
+    and pixels.size == frame.area()
+    and header_of(bytes) is some((found, size))
+    and found == frame
+    and size == header.size
+}
+
+pub spec fn Pgm.is_read_from(self, bytes: [u8]) -> Bool {
+  is_file(bytes, @header, @picture.frame, @picture.pixels)
+}
+
 // Passes on the file's bytes, without making another copy of the pixels.
 pub fn Pgm.write<E>(self, add: fn([u8]) fails E) {
   add(@header)
@@ -36,6 +97,9 @@ pub fn Pgm.write<E>(self, add: fn([u8]) fails E) {
 // Takes the file's bytes, so that the pixels can stay in the same memory.
 pub fn decode(take bytes: List<u8>) -> Pgm fails Damage {
   claim if succeeds { result.header + result.picture.pixels == old bytes }
+  claim if succeeds { result.is_read_from(old bytes) }
+  claim succeeds
+    == (header_of(old bytes) is some((frame, size)) and size + frame.area() == (old bytes).size)
 
   (frame, header_size) = locate_pixels(bytes, bytes.size)
   kept = copy bytes[..header_size]
@@ -50,6 +114,12 @@ pub fn locate_pixels(start: [u8], file_size: Size) -> (Frame, Size) fails Damage
     result.1 <= start.size and result.1 + result.0.area() == file_size
   }
 
+  claim if header_of(start) is some((frame, size)) and size + frame.area() == file_size {
+    succeeds and result.0 == frame and result.1 == size
+  } else {
+    fails
+  }
+
   (frame, header_size) = read_header(start)
   if file_size - header_size < frame.area() { fail :too_short }
   if file_size - header_size > frame.area() { fail :too_long }
@@ -57,6 +127,12 @@ pub fn locate_pixels(start: [u8], file_size: Size) -> (Frame, Size) fails Damage
 }
 
 fn read_header(bytes: [u8]) -> (Frame, Size) fails Damage {
+  claim if header_of(bytes) is some((frame, size)) {
+    succeeds and result.0 == frame and result.1 == size
+  } else {
+    fails
+  }
+
   if not bytes.starts_with("P5") { fail :not_pgm }
   (width, width_end) = read_digits(bytes, 2)
   (height, height_end) = read_digits(bytes, width_end)
@@ -75,9 +151,15 @@ fn parse_side(text: [u8]) -> Side fails Damage {
 // Reads a gap and the digits after it. Returns the digits, and where they end.
 fn read_digits(bytes: [u8], at: Size) -> ([u8], Size) fails Damage {
   require at <= bytes.size
+  claim if number_at(bytes, at) is some((number, end)) {
+    succeeds and parsed_int(result.0) == number and result.1 == end
+  } else {
+    fails
+  }
 
   start = skip_gap(bytes, at)
   end = bytes.skip(start, digits)
+  prove end == digits_end(bytes, start)
   if start == at or end == start { fail :bad_header }
   (bytes[start..end], end)
 }
@@ -85,9 +167,12 @@ fn read_digits(bytes: [u8], at: Size) -> ([u8], Size) fails Damage {
 // Returns where a run of blanks and comments ends.
 fn skip_gap(bytes: [u8], start: Size) -> Size {
   require start <= bytes.size
+  claim result == gap_end(bytes, start, false)
 
   var at = start, in_comment = false
   while at < bytes.size {
+    invariant gap_end(bytes, at, in_comment) == gap_end(bytes, start, false)
+
     byte = bytes[at]
     if byte == '#' { in_comment = true }
     if byte == '\n' or byte == '\r' { in_comment = false }

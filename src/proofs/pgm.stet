@@ -1,0 +1,50 @@
+part of pgm
+
+// A header reads the same whatever follows it. So no pixel can be mistaken for a part of it.
+pub proof fn header_ignores_the_rest(bytes: [u8], other: [u8]) {
+  claim if header_of(bytes) is some((frame, size)) and other.starts_with(bytes[..size]) {
+    header_of(other) is some((other_frame, other_size))
+      and other_frame == frame
+      and other_size == size
+  }
+
+  if header_of(bytes) is some((_, size)) and other.starts_with(bytes[..size]) {
+    if number_at(bytes, 2) is some((_, width_end))
+        and number_at(bytes, width_end) is some((_, height_end)) {
+      number_ignores_the_rest(bytes, other, 2, size)
+      number_ignores_the_rest(bytes, other, width_end, size)
+      number_ignores_the_rest(bytes, other, height_end, size)
+    }
+  }
+}
+
+proof fn number_ignores_the_rest(bytes: [u8], other: [u8], at: Int, size: Int) {
+  require 0 <= at <= size <= min(bytes.size, other.size), bytes[..size] == other[..size]
+  require number_at(bytes, at) is some((_, end)) and end < size
+
+  claim number_at(other, at) == number_at(bytes, at)
+
+  start = gap_end(bytes, at, false)
+  gap_ignores_the_rest(bytes, other, at, false, size)
+  prove digits_end(other, start) == digits_end(bytes, start)
+  prove other[start..digits_end(bytes, start)] == bytes[start..digits_end(bytes, start)]
+}
+
+proof fn gap_ignores_the_rest(bytes: [u8], other: [u8], at: Int, in_comment: Bool, size: Int) {
+  require 0 <= at <= size <= min(bytes.size, other.size), bytes[..size] == other[..size]
+  require gap_end(bytes, at, in_comment) < size
+  decreases size - at
+
+  claim gap_end(other, at, in_comment) == gap_end(bytes, at, in_comment)
+
+  if at < gap_end(bytes, at, in_comment) {
+    byte = bytes[at]
+    gap_ignores_the_rest(
+      bytes,
+      other,
+      at + 1,
+      byte != '\n' and byte != '\r' and (in_comment or byte == '#'),
+      size,
+    )
+  }
+}
