@@ -1,7 +1,9 @@
-// The command line, and all of the program's input and output.
+// The command line. This module and its parts have all of the program's input and output.
 
 // This covers every module and library that the program calls.
 must not panic
+
+part loading, saving
 
 import cli
 import cores
@@ -24,12 +26,6 @@ import ./seal { Checksum }
 import ./twist { Twist }
 
 const size_without_terminal = 72
-
-// A picture with a longer header is only slower to load.
-const usual_header_limit = 4096
-
-// A preview reads fewer than this more quickly than it could start another core.
-const pixels_worth_a_core = 3_000_000
 
 // A toy safe that scrambles a picture by twisting its rings.
 // A twist such as C+30 turns ring C clockwise by 30 degrees. The rings go from A at the centre to L
@@ -183,248 +179,3 @@ fn size_to_fit_terminal() -> Side {
   height = Side.of(rows) else return size_without_terminal
   Side.of(min(columns, 2 * (height - 2))) else size_without_terminal
 }
-
-// Planning needs only the picture's size, so the other cores do it while the pixels are read.
-fn load_and_plan(source: cli.File, twists: [Twist]) -> (Pgm, Plan) fails Failure {
-  claim if succeeds {
-    result.1.frame == result.0.picture.frame and result.1.twists == twists
-  }
-
-  claim if succeeds {
-    result.0.is_read_from(result.0.header + result.0.picture.pixels)
-  }
-
-  claim never uses files except [files.read]
-
-  quick = with_pixels_unread(source, (file, frame, _) => {
-    // A larger picture gets huge pages without asking, and a smaller one isn't worth one.
-    if 500_000 <= frame.area() <= 4_000_000 { cores.use_huge_pages() }
-    (read, plan) = parallel.both_complete(() => read_in_parts(file), () => Plan(frame, twists))
-    if read.picture.frame != frame { fail Irregular {} }
-    (read, plan)
-  })
-
-  if take quick is some(both) { return both }
-  file = load(source)
-  plan = Plan(file.picture.frame, twists)
-  (file, plan)
-}
-
-// Returns the picture's size and its preview's dots, usually without holding its pixels.
-fn load_shrunk(source: cli.File, size: Side) -> (Frame, Picture) fails Failure {
-  quick = with_pixels_unread(source, (file, frame, header_size) => {
-    dots = preview.fit(frame, size)
-    (frame, shrink_in_parts(file, frame, header_size, dots))
-  })
-
-  if take quick is some(both) { return both }
-  file = load(source)
-  (file.picture.frame, preview.shrunk(file.picture, size))
-}
-
-// Has each core read and shrink some of a picture's rows.
-fn shrink_in_parts(file: io.File, frame: Frame, header_size: Size, dots: Frame) -> Picture
-    fails io.Error | Irregular {
-  require dots.width <= frame.width
-    and dots.height <= frame.height
-    and header_size <= usual_header_limit
-
-  count = frame.area().ceil_div(pixels_worth_a_core)
-  parts = cores.map(List.filled_by(count, part => part), part => {
-    (first, end) = (part * dots.height / count, (part + 1) * dots.height / count)
-    preview.shrink_rows(frame, dots, first, end, (at, edit piece) => {
-      if file.read_at(header_size + at, edit piece) < piece.size { fail Irregular {} }
-    })
-  })
-
-  prove every part in 0..count {
-    parts[part].size == ((part + 1) * dots.height / count - part * dots.height / count) * dots.width
-  }
-
-  var pixels = List<u8>()
-  for part, rows in parts {
-    invariant pixels.size == part * dots.height / count * dots.width
-
-    pixels.extend(rows)
-  }
-
-  Picture { frame: dots, pixels }
-}
-
-// A file that can't be read a part at a time.
-type Irregular {}
-
-// Opens a picture, and passes `f` its size and its header's. Returns none if anything is out of the
-// ordinary, such as a pipe, a long header, damage or a file that changes. `load` then reads it, or
-// says what's wrong.
-inline fn with_pixels_unread<T: Owned>(
-  source: cli.File,
-  f: fn(io.File, Frame, Size) -> T fails io.Error | Irregular,
-) -> T? {
-  {
-    // Opening a named pipe and closing it again would upset its writer.
-    if io.stat(source.path())?.kind != :file { return none }
-    file = io.open(source.path())
-    file.fail_if_changed(() => {
-      (frame, header) = read_header(file)
-      f(file, frame, header.size)
-    })
-  } catch _ {
-    none
-  }
-}
-
-// Reads an ordinary file. It reads the header for itself, so that one claim covers all the reads.
-fn read_in_parts(file: io.File) -> Pgm fails io.Error | Irregular {
-  // Every byte is kept, unless something changes the file meanwhile.
-  claim every contents: List<u8> {
-    if succeeds and io.holds(file.name, contents) { result.is_read_from(contents) }
-  }
-
-  claim if succeeds { result.is_read_from(result.header + result.picture.pixels) }
-  claim never uses files except [files.read]
-
-  (frame, header) = read_header(file)
-  pixels = file.read_exact(header.size, frame.area()) else fail Irregular {}
-  proof pgm.header_ignores_the_rest(header, header + pixels)
-  Pgm { header, picture: Picture { frame, pixels } }
-}
-
-inline fn read_header(file: io.File) -> (Frame, List<u8>) fails io.Error | Irregular {
-  size = file.size()
-  start = file.read_exact(0, min(size, usual_header_limit)) else fail Irregular {}
-  (frame, header_size) = pgm.locate_pixels(start, size) catch _ { fail Irregular {} }
-  proof pgm.header_ignores_the_rest(start, start[..header_size])
-  (frame, copy start[..header_size])
-}
-
-fn load(source: cli.File) -> Pgm fails Failure {
-  // Every byte is kept.
-  claim if succeeds {
-    any io.read(path, _) returned bytes { path == source.path() and result.is_read_from(bytes) }
-  }
-
-  bytes = io.read(source.path()) catch e { fail :bad_input("{e}") }
-  pgm.decode(bytes) catch damage { fail :bad_input("\"{source.text()}\": {damage.message}") }
-}
-
-fn save_twisted(path: Path, header: [u8], twisted: Twisted) -> Checksum fails Failure {
-  proved require twisted.pass.wave_count == 1
-  claim before write_picture<Twisted>(_, first, picture) {
-    first == header and identical(picture, twisted)
-  }
-
-  claim before write_in_order(first, picture, _) { first == header and identical(picture, twisted) }
-  claim if succeeds {
-    write_picture<Twisted> returned _ or write_in_order returned _
-  }
-
-  claim before file_changes.save_by_writer(to, _, _) { to == path }
-  claim before io.save_or_print(to, _) { to == path }
-
-  save(
-    path,
-    (edit out) => write_picture(edit out, header, twisted).checksum,
-    add => write_in_order(header, twisted, add),
-  )
-}
-
-// Saves a file in the first way, or in the second if it's a pipe or a device. A save that fails or
-// is cut short leaves the old file as it was.
-inline fn save(
-  path: Path,
-  to_file: fn(edit Writer) -> Checksum fails io.Error,
-  to_pipe: fn(fn([u8]) fails io.Error) -> Checksum fails io.Error,
-) -> Checksum fails Failure {
-  var checksum = Checksum {}, has_begun = false
-  file_changes.save_by_writer(path, (edit out) => {
-    has_begun = true
-    checksum = to_file(edit out)
-  }) catch refusal {
-    if has_begun { fail :write_failed("{refusal}") }
-    io.save_or_print(path, add => { checksum = to_pipe(add) }) catch e { fail :write_failed("{e}") }
-  }
-
-  checksum
-}
-
-// Whether these bytes are a certain piece of a picture's file: its header, and then its batches.
-spec fn is_piece<D: Drawing>(header: [u8], picture: D, number: Int, bytes: [u8]) -> Bool {
-  if number == 0 { bytes == header } else { is_batch(picture, number - 1, bytes) }
-}
-
-// How many of those pieces have been written, and the checksum of their pixels.
-data Written { pieces: Size = 0, checksum: Checksum = Checksum {} }
-
-// Writes a picture as it's drawn. One core writes each batch, while the rest draw the next.
-fn write_picture<D: Drawing>(edit out: Writer, header: [u8], picture: D) -> Written fails io.Error {
-  // Every piece is written once and in order, and nothing else is.
-  claim if succeeds { result.pieces == 1 + batch_count(picture.frame()) }
-  claim never uses files except [write_piece]
-
-  var written = Written {}, drawn = List<u8>(), next = List<u8>()
-  write_piece(edit out, edit written, header, picture, header)
-  draw_batch(picture, 0, edit drawn)
-  for number in 1..batch_count(picture.frame()) {
-    invariant written.pieces == number and is_batch(picture, number - 1, drawn)
-
-    _ = parallel.both_complete(
-      () => write_piece(edit out, edit written, header, picture, drawn),
-      () => draw_batch(picture, number, edit next),
-    )
-    swap(edit drawn, edit next)
-  }
-
-  write_piece(edit out, edit written, header, picture, drawn)
-  written
-}
-
-fn write_piece<D: Drawing>(
-  edit out: Writer,
-  edit written: Written,
-  header: [u8],
-  picture: D,
-  piece: [u8],
-) fails io.Error {
-  proved require is_piece(header, picture, written.pieces, piece)
-  claim before Writer.add(_, bytes) { bytes == piece and Writer.add never called }
-  claim if succeeds {
-    Writer.add returned _ and written.pieces == old written.pieces + 1
-  }
-
-  claim never uses files except [Writer.add, Writer.flush]
-
-  out.add(piece)
-  if written.pieces > 0 {
-    written.checksum.add(piece)
-
-    // This spares the pixels a copy into a buffer that would keep growing.
-    out.flush()
-  }
-
-  written.pieces += 1
-}
-
-// The same for a pipe, which may have to wait, and so can't be written beside the drawing.
-fn write_in_order(header: [u8], picture: Twisted, add: fn([u8]) fails io.Error) -> Checksum
-    fails io.Error {
-  claim before pass_on(bytes, _) { is_piece(header, picture, pass_on.calls.size, bytes) }
-  claim if succeeds {
-    pass_on.calls.size == 1 + batch_count(picture.frame()) and pass_on never failed
-  }
-
-  pass_on(header, add)
-  var checksum = Checksum {}, drawn = List<u8>()
-  for number in 0..batch_count(picture.frame()) {
-    invariant pass_on.calls.size == number + 1 and pass_on never failed
-
-    draw_batch(picture, number, edit drawn)
-    checksum.add(drawn)
-    pass_on(drawn, add)
-  }
-
-  checksum
-}
-
-// A claim can name this function's calls, and not a closure's.
-fn pass_on(bytes: [u8], add: fn([u8]) fails io.Error) fails io.Error { add(bytes) }

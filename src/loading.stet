@@ -1,0 +1,132 @@
+// Reads a picture from a file, in parts if it can.
+part of main
+
+// A picture with a longer header is only slower to load.
+const usual_header_limit = 4096
+
+// A preview reads fewer than this more quickly than it could start another core.
+const pixels_worth_a_core = 3_000_000
+
+// Planning needs only the picture's size, so the other cores do it while the pixels are read.
+fn load_and_plan(source: cli.File, twists: [Twist]) -> (Pgm, Plan) fails Failure {
+  claim if succeeds {
+    result.1.frame == result.0.picture.frame and result.1.twists == twists
+  }
+
+  claim if succeeds {
+    result.0.is_read_from(result.0.header + result.0.picture.pixels)
+  }
+
+  claim never uses files except [files.read]
+
+  quick = with_pixels_unread(source, (file, frame, _) => {
+    // A larger picture gets huge pages without asking, and a smaller one isn't worth one.
+    if 500_000 <= frame.area() <= 4_000_000 { cores.use_huge_pages() }
+    (read, plan) = parallel.both_complete(() => read_in_parts(file), () => Plan(frame, twists))
+    if read.picture.frame != frame { fail Irregular {} }
+    (read, plan)
+  })
+
+  if take quick is some(both) { return both }
+  file = load(source)
+  plan = Plan(file.picture.frame, twists)
+  (file, plan)
+}
+
+// Returns the picture's size and its preview's dots, usually without holding its pixels.
+fn load_shrunk(source: cli.File, size: Side) -> (Frame, Picture) fails Failure {
+  quick = with_pixels_unread(source, (file, frame, header_size) => {
+    dots = preview.fit(frame, size)
+    (frame, shrink_in_parts(file, frame, header_size, dots))
+  })
+
+  if take quick is some(both) { return both }
+  file = load(source)
+  (file.picture.frame, preview.shrunk(file.picture, size))
+}
+
+// Has each core read and shrink some of a picture's rows.
+fn shrink_in_parts(file: io.File, frame: Frame, header_size: Size, dots: Frame) -> Picture
+    fails io.Error | Irregular {
+  require dots.width <= frame.width
+    and dots.height <= frame.height
+    and header_size <= usual_header_limit
+
+  count = frame.area().ceil_div(pixels_worth_a_core)
+  parts = cores.map(List.filled_by(count, part => part), part => {
+    (first, end) = (part * dots.height / count, (part + 1) * dots.height / count)
+    preview.shrink_rows(frame, dots, first, end, (at, edit piece) => {
+      if file.read_at(header_size + at, edit piece) < piece.size { fail Irregular {} }
+    })
+  })
+
+  prove every part in 0..count {
+    parts[part].size == ((part + 1) * dots.height / count - part * dots.height / count) * dots.width
+  }
+
+  var pixels = List<u8>()
+  for part, rows in parts {
+    invariant pixels.size == part * dots.height / count * dots.width
+
+    pixels.extend(rows)
+  }
+
+  Picture { frame: dots, pixels }
+}
+
+// A file that can't be read a part at a time.
+type Irregular {}
+
+// Opens a picture, and passes `f` its size and its header's. Returns none if anything is out of the
+// ordinary, such as a pipe, a long header, damage or a file that changes. `load` then reads it, or
+// says what's wrong.
+inline fn with_pixels_unread<T: Owned>(
+  source: cli.File,
+  f: fn(io.File, Frame, Size) -> T fails io.Error | Irregular,
+) -> T? {
+  {
+    // Opening a named pipe and closing it again would upset its writer.
+    if io.stat(source.path())?.kind != :file { return none }
+    file = io.open(source.path())
+    file.fail_if_changed(() => {
+      (frame, header) = read_header(file)
+      f(file, frame, header.size)
+    })
+  } catch _ {
+    none
+  }
+}
+
+// Reads an ordinary file. It reads the header for itself, so that one claim covers all the reads.
+fn read_in_parts(file: io.File) -> Pgm fails io.Error | Irregular {
+  // Every byte is kept, unless something changes the file meanwhile.
+  claim every contents: List<u8> {
+    if succeeds and io.holds(file.name, contents) { result.is_read_from(contents) }
+  }
+
+  claim if succeeds { result.is_read_from(result.header + result.picture.pixels) }
+  claim never uses files except [files.read]
+
+  (frame, header) = read_header(file)
+  pixels = file.read_exact(header.size, frame.area()) else fail Irregular {}
+  proof pgm.header_ignores_the_rest(header, header + pixels)
+  Pgm { header, picture: Picture { frame, pixels } }
+}
+
+inline fn read_header(file: io.File) -> (Frame, List<u8>) fails io.Error | Irregular {
+  size = file.size()
+  start = file.read_exact(0, min(size, usual_header_limit)) else fail Irregular {}
+  (frame, header_size) = pgm.locate_pixels(start, size) catch _ { fail Irregular {} }
+  proof pgm.header_ignores_the_rest(start, start[..header_size])
+  (frame, copy start[..header_size])
+}
+
+fn load(source: cli.File) -> Pgm fails Failure {
+  // Every byte is kept.
+  claim if succeeds {
+    any io.read(path, _) returned bytes { path == source.path() and result.is_read_from(bytes) }
+  }
+
+  bytes = io.read(source.path()) catch e { fail :bad_input("{e}") }
+  pgm.decode(bytes) catch damage { fail :bad_input("\"{source.text()}\": {damage.message}") }
+}

@@ -1,0 +1,123 @@
+// Saves a picture as it's drawn.
+part of main
+
+fn save_twisted(path: Path, header: [u8], twisted: Twisted) -> Checksum fails Failure {
+  proved require twisted.pass.wave_count == 1
+  claim before write_picture<Twisted>(_, first, picture) {
+    first == header and identical(picture, twisted)
+  }
+
+  claim before write_in_order(first, picture, _) { first == header and identical(picture, twisted) }
+  claim if succeeds {
+    write_picture<Twisted> returned _ or write_in_order returned _
+  }
+
+  claim before file_changes.save_by_writer(to, _, _) { to == path }
+  claim before io.save_or_print(to, _) { to == path }
+
+  save(
+    path,
+    (edit out) => write_picture(edit out, header, twisted).checksum,
+    add => write_in_order(header, twisted, add),
+  )
+}
+
+// Saves a file in the first way, or in the second if it's a pipe or a device. A save that fails or
+// is cut short leaves the old file as it was.
+inline fn save(
+  path: Path,
+  to_file: fn(edit Writer) -> Checksum fails io.Error,
+  to_pipe: fn(fn([u8]) fails io.Error) -> Checksum fails io.Error,
+) -> Checksum fails Failure {
+  var checksum = Checksum {}, has_begun = false
+  file_changes.save_by_writer(path, (edit out) => {
+    has_begun = true
+    checksum = to_file(edit out)
+  }) catch refusal {
+    if has_begun { fail :write_failed("{refusal}") }
+    io.save_or_print(path, add => { checksum = to_pipe(add) }) catch e { fail :write_failed("{e}") }
+  }
+
+  checksum
+}
+
+// Whether these bytes are a certain piece of a picture's file: its header, and then its batches.
+spec fn is_piece<D: Drawing>(header: [u8], picture: D, number: Int, bytes: [u8]) -> Bool {
+  if number == 0 { bytes == header } else { is_batch(picture, number - 1, bytes) }
+}
+
+// How many of those pieces have been written, and the checksum of their pixels.
+data Written { pieces: Size = 0, checksum: Checksum = Checksum {} }
+
+// Writes a picture as it's drawn. One core writes each batch, while the rest draw the next.
+fn write_picture<D: Drawing>(edit out: Writer, header: [u8], picture: D) -> Written fails io.Error {
+  // Every piece is written once and in order, and nothing else is.
+  claim if succeeds { result.pieces == 1 + batch_count(picture.frame()) }
+  claim never uses files except [write_piece]
+
+  var written = Written {}, drawn = List<u8>(), next = List<u8>()
+  write_piece(edit out, edit written, header, picture, header)
+  draw_batch(picture, 0, edit drawn)
+  for number in 1..batch_count(picture.frame()) {
+    invariant written.pieces == number and is_batch(picture, number - 1, drawn)
+
+    _ = parallel.both_complete(
+      () => write_piece(edit out, edit written, header, picture, drawn),
+      () => draw_batch(picture, number, edit next),
+    )
+    swap(edit drawn, edit next)
+  }
+
+  write_piece(edit out, edit written, header, picture, drawn)
+  written
+}
+
+fn write_piece<D: Drawing>(
+  edit out: Writer,
+  edit written: Written,
+  header: [u8],
+  picture: D,
+  piece: [u8],
+) fails io.Error {
+  proved require is_piece(header, picture, written.pieces, piece)
+  claim before Writer.add(_, bytes) { bytes == piece and Writer.add never called }
+  claim if succeeds {
+    Writer.add returned _ and written.pieces == old written.pieces + 1
+  }
+
+  claim never uses files except [Writer.add, Writer.flush]
+
+  out.add(piece)
+  if written.pieces > 0 {
+    written.checksum.add(piece)
+
+    // This spares the pixels a copy into a buffer that would keep growing.
+    out.flush()
+  }
+
+  written.pieces += 1
+}
+
+// The same for a pipe, which may have to wait, and so can't be written beside the drawing.
+fn write_in_order(header: [u8], picture: Twisted, add: fn([u8]) fails io.Error) -> Checksum
+    fails io.Error {
+  claim before pass_on(bytes, _) { is_piece(header, picture, pass_on.calls.size, bytes) }
+  claim if succeeds {
+    pass_on.calls.size == 1 + batch_count(picture.frame()) and pass_on never failed
+  }
+
+  pass_on(header, add)
+  var checksum = Checksum {}, drawn = List<u8>()
+  for number in 0..batch_count(picture.frame()) {
+    invariant pass_on.calls.size == number + 1 and pass_on never failed
+
+    draw_batch(picture, number, edit drawn)
+    checksum.add(drawn)
+    pass_on(drawn, add)
+  }
+
+  checksum
+}
+
+// A claim can name this function's calls, and not a closure's.
+fn pass_on(bytes: [u8], add: fn([u8]) fails io.Error) fails io.Error { add(bytes) }
