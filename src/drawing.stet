@@ -48,6 +48,7 @@ pub spec fn is_batch<D: Drawing>(drawing: D, number: Int, pixels: [u8]) -> Bool 
 pub fn draw_batch<D: Drawing>(drawing: D, number: Size, edit pixels: List<u8>) {
   proved require number < batch_count(drawing.frame())
   claim is_batch(drawing, number, pixels)
+  claim terminates
 
   Frame { width, height } = drawing.frame()
   top = number * batch_height

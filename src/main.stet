@@ -25,6 +25,18 @@ import ./safe { Plan }
 import ./seal { Checksum }
 import ./twist { Twist }
 
+// A file is only ever changed by `save`, whose two library calls replace it all or not at all.
+claim never uses files except [
+  files.read,
+  file_changes.save_by_writer,
+  io.save_or_print,
+  write_piece,
+  Writer.rewrite,
+]
+
+claim never uses file_changes.save_by_writer except [save]
+claim never uses io.save_or_print except [save]
+
 const size_without_terminal = 72
 
 // A toy safe that scrambles a picture by twisting its rings.
@@ -77,6 +89,18 @@ fn report(exit_code: u8, message: Str) -> u8 {
 
 // Returns the exit code.
 fn run(command: Command) -> u8 fails Failure {
+  claim before twist_file(action, twisting) {
+    match command {
+      :lock(given) => action == :lock and identical(twisting, given)
+      :unlock(given) => action == :unlock and identical(twisting, given)
+      else => false
+    }
+  }
+
+  claim if command is :lock(_) | :unlock(_) {
+    draw_portrait never called and (fails or twist_file returned _)
+  }
+
   match command {
     :portrait(options) => draw_portrait(options)
     :lock(twisting) => _ = twist_file(:lock, twisting)
@@ -123,7 +147,10 @@ fn twist_file(action: Action, twisting: Twisting) -> seal.Verdict fails Failure 
       and path == twisting.out.path()
   }
 
+  claim before read_combination(given) { identical(given, twisting) }
   claim before load_and_plan(source, _) { source.path() == twisting.input.path() }
+
+  // The input is never saved over.
   claim before save_twisted(path, _, _) {
     any io.is_same_file(a, b) returned is_same {
       a == twisting.input.path() and b == path and not is_same
@@ -131,6 +158,7 @@ fn twist_file(action: Action, twisting: Twisting) -> seal.Verdict fails Failure 
   }
 
   claim if succeeds { save_twisted returned _ }
+  claim save_twisted.calls.size <= 1
   claim never uses files except [files.read, save_twisted]
 
   given = read_combination(twisting)
@@ -165,6 +193,8 @@ fn announce(verdict: seal.Verdict) -> u8 {
 }
 
 fn show(showing: Showing) fails Failure {
+  claim never uses files except [files.read]
+
   size = showing.size else size_to_fit_terminal()
   (frame, dots) = load_shrunk(showing.input, size)
   palette = terminal.palette(:output)

@@ -12,6 +12,8 @@ fn save_twisted(path: Path, header: [u8], twisted: Twisted) -> Checksum fails Fa
     write_picture<Twisted> returned _ or write_in_order returned _
   }
 
+  claim write_picture<Twisted>.calls.size + write_in_order.calls.size <= 1
+  claim never uses files except [file_changes.save_by_writer, io.save_or_print, write_picture]
   claim before file_changes.save_by_writer(to, _, _) { to == path }
   claim before io.save_or_print(to, _) { to == path }
 
