@@ -63,12 +63,7 @@ pub fn Crowd.add(edit self, ring: Ring, found: [Stray]) {
     if strays.is_listed(@round.frame, found, place) { @has(place) }
   }
 
-  for number, stray in found {
-    invariant @keeps_all(old self)
-    invariant every place: Point {
-      if strays.is_listed(@round.frame, found[..number], place) { @has(place) }
-    }
-
+  for stray in found {
     // Its first step is known not to be enough.
     Stray { place, at, leg, has_twin } = stray
     @enqueue(1, Walker { place, at, ring: u8(ring), leg, has_twin })
@@ -80,7 +75,6 @@ fn Crowd.advance_full_tiles(edit self) {
   claim @keeps_all(old self)
 
   while @queues.find_where(queue => queue.size >= tile_size) is some(queue) {
-    invariant @keeps_all(old self)
     decreases @work()
 
     @advance(queue)
@@ -264,10 +258,6 @@ inline fn line_up(round: Round, walkers: [Walker]) -> (Tile, Routes) {
 
   var tile = Tile {}, routes = Routes {}
   for lane, walker in walkers {
-    invariant every k in 0..lane {
-      tile.at(k) == walkers[k].at and routes.suits(round, walkers[k], k)
-    }
-
     course = round.courses[walker.ring]
     tile.put(lane, walker.at)
     routes.put(lane, course.legs[walker.leg].slopes, Edges(course.band))
@@ -295,7 +285,6 @@ simd fn walk_together(round: Round, walkers: [Walker], steps: Int) -> Walked {
   (starts, routes) = line_up(round, walkers)
   torus = Torus(round.frame)
   var tile = copy starts, ends = copy starts, landed = [u16(0); tile_size]
-  prove every k in 0..walkers.size { is_walking(round, walkers[k], k, 0, tile, ends, landed[k]) }
   for step in 0..steps {
     invariant every k in 0..walkers.size {
       is_walking(round, walkers[k], k, step, tile, ends, landed[k])
@@ -307,8 +296,6 @@ simd fn walk_together(round: Round, walkers: [Walker], steps: Int) -> Walked {
     prove every k in 0..walkers.size {
       is_walking(round, walkers[k], k, step + 1, tile, ends, landed[k])
     } by {
-      prove torus.is_between(tile.at(k), routes.edges(k))
-        == walkers[k].course(round).band.has(tile.at(k).point())
       walks_on(
         round,
         walkers[k],

@@ -84,9 +84,6 @@ inline fn Axis.slid(self, at: u16, line: u16, rate: Rate, laps: Bool) -> u16 {
   whole = scaled(magnitude(offset), rate.steepness)
   size = if laps { @without_laps(whole) } else { whole }
   goes_back = signs_differ(offset, rate.sign)
-  prove if line < @lines {
-    slide(rate.slope(), line, @lines) == if goes_back { -Int(whole) } else { Int(whole) }
-  }
 
   back = if goes_back { size } else { @length -% size }
   to = if at < back { at -% back +% @length } else { at - back }

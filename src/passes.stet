@@ -83,11 +83,6 @@ pub fn Pass.twisted(take self, source: Picture) -> Picture {
   Pass { round, wave_count, first_wave } = take self
   _ = take first_wave
   for number in 1..wave_count {
-    invariant picture.frame == source.frame
-    invariant every at in 0..picture.pixels.size {
-      is_right_so_far(round, source.pixels, number, wave_count, at, picture.pixels[at])
-    }
-
     patch_with_wave(source, round, number, wave_count, edit picture.pixels[..])
   }
 

@@ -76,14 +76,6 @@ pub fn Patches.apply(
 
   width = @frame.width
   for y in top..top + slab.size / width {
-    invariant every at in 0..slab.size {
-      place = @frame.slab_point(top, at)
-      grey = round.grey(source.pixels, place)
-      if (old slab)[at] == grey or (at < (y - top) * width and @pile.has(@frame, place)) {
-        slab[at] == grey
-      }
-    }
-
     proof slab_row(@frame, top, slab.size, y)
     start = (y - top) * width
     @apply_to_row(source, round, y, edit slab[start..start + width])
@@ -156,11 +148,7 @@ fn ByRow.new(frame: Frame, take found: List<Patch>) -> ByRow {
   claim result.sorts(frame, old found)
 
   var counts = List.filled(frame.height, Size(0))
-  for at, patch in found {
-    invariant every y in 0..frame.height { counts[y] == in_row(found[..at], y).size }
-
-    counts[patch.place.y] += 1
-  }
+  for patch in found { counts[patch.place.y] += 1 }
 
   var starts: List<Size> = [0]
   for y, count in counts {
@@ -170,22 +158,16 @@ fn ByRow.new(frame: Frame, take found: List<Patch>) -> ByRow {
     starts.push(starts[y] + count)
   }
 
-  prove every y in 0..frame.height { starts[y + 1] == starts[y] + in_row(found, y).size } by {
-    counts_add_up(found, y)
-  }
-
   corner = Packed { x: 0, y: 0 }
   var patches = List.filled(found.size, Patch { place: corner, origin: corner })
   counts.fill(0)
   for at, patch in found {
-    invariant patches.size == found.size and counts.size == frame.height
     invariant every y in 0..frame.height {
       is_placed(found[..at], y, patches, starts[y], counts[y])
     }
 
     y = Int(patch.place.y)
     spec patches_before = patches
-    proof has_room(found, at)
     patches[starts[y] + counts[y]] = patch
     counts[y] += 1
     prove every row in 0..frame.height {

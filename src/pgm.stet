@@ -159,7 +159,6 @@ fn read_digits(bytes: [u8], at: Size) -> ([u8], Size) fails Damage {
 
   start = skip_gap(bytes, at)
   end = bytes.skip(start, digits)
-  prove end == digits_end(bytes, start)
   if start == at or end == start { fail :bad_header }
   (bytes[start..end], end)
 }
@@ -171,8 +170,6 @@ fn skip_gap(bytes: [u8], start: Size) -> Size {
 
   var at = start, in_comment = false
   while at < bytes.size {
-    invariant gap_end(bytes, at, in_comment) == gap_end(bytes, start, false)
-
     byte = bytes[at]
     if byte == '#' { in_comment = true }
     if byte == '\n' or byte == '\r' { in_comment = false }

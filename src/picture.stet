@@ -80,13 +80,6 @@ pub proof fn slab_row(frame: Frame, top: Coordinate, slab_size: Size, y: Int) {
   claim every at in start..start + frame.width {
     frame.slab_point(top, at) == Point { x: at - start, y }
   }
-
-  prove y < frame.height
-  prove every at in start..start + frame.width {
-    frame.slab_point(top, at) == Point { x: at - start, y }
-  } by {
-    index_is_unique(frame, Point { x: at - start, y })
-  }
 }
 
 // The pixels go row by row from the top, and run from 0 for black to 255 for white.

@@ -30,6 +30,5 @@ pub proof fn a_saved_puzzle_unlocks(original: [u8], twists: [Twist]) {
       and file_after(:lock, original, twists) is some(locked) {
     pgm.header_ignores_the_rest(original, locked)
     safe.unlocking_undoes_locking(frame, original[size..], twists)
-    prove locked[size..] == after_locking(frame, original[size..], twists)
   }
 }

@@ -66,7 +66,6 @@ pub fn unlock(edit picture: Picture, twists: [Twist]) {
   claim does_no_harm(picture.frame, old picture.pixels, picture.pixels, twists)
   claim terminates
 
-  proof unlocking_does_no_harm(picture.frame, picture.pixels, twists)
   backwards = undoing(twists)
   proof undoing_unlocks(picture.frame, picture.pixels, twists, backwards)
   lock(edit picture, backwards)
@@ -123,7 +122,6 @@ pub fn Plan.make_all_but_last(take self, edit picture: Picture) -> Pass {
     pass = prepare(rounds[number], number == rounds.size - 1)
   }
 
-  prove pass.round.twisted(picture.pixels) == after_rounds(old picture.pixels, rounds, rounds.size)
   if pass.wave_count == 1 { return pass }
 
   // Its waves need the whole picture, which leaves a last pass with nothing to do.

@@ -111,8 +111,6 @@ fn write_in_order(header: [u8], picture: Twisted, add: fn([u8]) fails io.Error) 
   pass_on(header, add)
   var checksum = Checksum {}, drawn = List<u8>()
   for number in 0..batch_count(picture.frame()) {
-    invariant pass_on.calls.size == number + 1 and pass_on never failed
-
     draw_batch(picture, number, edit drawn)
     checksum.add(drawn)
     pass_on(drawn, add)

@@ -48,7 +48,7 @@ pub fn slide(slope: Slope, line: Coordinate, count: Side) -> Int {
 }
 
 // Shears that don't wrap change a pixel's distance from the centre by less than this. Rounding the
-// three slides can add 2 pixels, and rounding the slopes 0.75 in the largest picture.
+// three slides can add 2 pixels, and rounding the slopes up to 1 in the largest picture.
 pub const max_drift = 3
 
 // Where the three shears take a point. `Shears.move` is the fast version.

@@ -100,7 +100,6 @@ inline fn list_stretches(job: Job, edit lefts: List<Stretch>, edit rights: List<
   rights.clear()
   width = job.source.frame.width
   for y in job.top..job.top + job.slab_size / width {
-    invariant job.has_stretches(lefts) and job.has_stretches(rights)
     invariant every at in 0..job.row_start(y) {
       if job.is_for(at) {
         job.is_in_stretches(lefts, at) or job.is_in_stretches(rights, at)
@@ -142,15 +141,7 @@ fn Batch.add_side(edit self, job: Job, stretches: [Stretch], edit slab: [u8]) {
 
   windows = window_count(stretches)
   for window in 0..windows {
-    invariant @suits(job)
-    invariant every at in 0..slab.size {
-      if (old self).sees_to(job, old slab, at) or job.is_in_windows(stretches, window, at) {
-        @sees_to(job, slab, at)
-      }
-    }
-
     for number, stretch in stretches {
-      invariant @suits(job)
       invariant every at in 0..slab.size {
         if (old self).sees_to(job, old slab, at)
             or job.is_in_windows(stretches, window, at)
@@ -161,10 +152,6 @@ fn Batch.add_side(edit self, job: Job, stretches: [Stretch], edit slab: [u8]) {
 
       @add_window(job, stretch, stretch.run.start + window * window_width, edit slab)
     }
-  }
-
-  prove every at in 0..slab.size {
-    if job.is_in_stretches(stretches, at) { job.is_in_windows(stretches, windows, at) }
   }
 }
 
@@ -194,13 +181,6 @@ inline fn Batch.add_window(edit self, job: Job, stretch: Stretch, from: Int, edi
   size = min(end - start, strip_width)
   var x = from
   while x < min(from + window_width, end) {
-    invariant x >= from and @suits(job)
-    invariant every at in 0..slab.size {
-      if (old self).sees_to(job, old slab, at) or job.is_in_run(stretch.y, from, min(x, end), at) {
-        @sees_to(job, slab, at)
-      }
-    }
-
     if @count == batch_size { @draw(job, edit slab) }
 
     // The last strip overlaps the one before it, which is quicker than a short one.
@@ -246,8 +226,6 @@ simd fn trace_back(source: Picture, course: Course, strips: [Strip], edit origin
   torus = Torus(source.frame)
   var xs = [u16(0); group_lanes], ys = [u16(0); group_lanes]
   for group in 0..strips.size / group_size {
-    invariant every i in 0..group * group_size { is_traced(course, strips[i], origins[i]) }
-
     first = group * group_size
     spread(strips[first..first + group_size], edit xs, edit ys)
     follow(torus, course, edit xs, edit ys)
@@ -273,8 +251,6 @@ inline fn spread(strips: [Strip], edit xs: [u16; group_lanes], edit ys: [u16; gr
   claim every lane in 0..group_lanes { is_spread(strips, lane, xs[lane], ys[lane]) }
 
   for r in 0..group_size {
-    invariant every lane in 0..r * strip_width { is_spread(strips, lane, xs[lane], ys[lane]) }
-
     strip = strips[r]
     for k in 0..strip_width { xs[r * strip_width + k] = strip.x +% u16(k) }
     for k in 0..strip_width { ys[r * strip_width + k] = strip.y }
@@ -296,14 +272,7 @@ inline fn follow(
     }
   }
 
-  for number, leg in course.legs {
-    invariant every k in 0..group_lanes {
-      place = Point { x: (old xs)[k], y: (old ys)[k] }
-      if torus.frame.has(place) {
-        Point { x: xs[k], y: ys[k] } == course.unwalked(number, place)
-      }
-    }
-
+  for leg in course.legs {
     torus.move(edit xs, edit ys, proof_only(leg.angle), leg.slopes)
   }
 }
@@ -339,12 +308,6 @@ simd fn fetch(job: Job, strips: [Strip], origins: [Origins], edit slab: [u8]) {
 
   (pixels, top, width) = (job.source.pixels[..], job.top, job.source.frame.width)
   for number, strip in strips {
-    invariant every at in 0..slab.size {
-      if (old slab)[at] == job.grey(at) or any i in 0..number { job.is_in_strip(strips[i], at) } {
-        slab[at] == job.grey(at)
-      }
-    }
-
     start = (Int(strip.y) - top) * width + strip.x
     if strip.size == strip_width {
       edit out = slab[start..start + strip_width]

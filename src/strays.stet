@@ -57,7 +57,6 @@ pub fn find(course: Course, downs: [Coordinate]) -> List<Stray> {
   zone = zone_of(course.band)
   (rims, cores) = split_rows(zone, downs)
   for leg in 0..course.legs.size {
-    invariant are_sound(course, strays)
     invariant every place: Point {
       if course.is_stray(place)
           and downs.has(suspect_row(course, place))
@@ -125,25 +124,14 @@ fn split_rows(zone: Band, downs: [Coordinate]) -> (List<Packed>, List<Core>) {
 
   (frame, middle) = (zone.frame, well_inside(zone))
   var rims = List<Packed>(), cores = List<Core>()
-  for number, down in downs {
+  for down in downs {
     invariant are_in_picture(frame, rims) and are_in_reach(frame, cores)
-    invariant every point: Point {
-      if zone.has(point) and is_in_rows(frame, downs[..number], point) {
-        is_split(middle, rims, cores, point)
-      }
-    }
 
     if down * down >= zone.outer { continue }
-    proof shears.fits_in_frame(frame, zone.outer, 0, down)
     (start, end) = (reach(frame, middle.inner, down), reach(frame, middle.outer, down))
     add_pairs(edit rims, frame, down, reach(frame, zone.inner, down), start)
     add_pairs(edit rims, frame, down, end, reach(frame, zone.outer, down))
     cores.push(Core { down, start, end })
-    prove every point: Point {
-      if zone.has(point) and point.y - frame.centre().y == down {
-        is_split(middle, rims, cores, point)
-      }
-    }
   }
 
   (rims, cores)
@@ -174,14 +162,6 @@ fn add_pairs(edit points: List<Packed>, frame: Frame, down: Coordinate, start: S
   }
 
   for across in start..end {
-    invariant are_in_picture(frame, points)
-    invariant every point: Point {
-      if (old points).has(lanes.pack(point))
-          or Core { down, start, end: across }.has(frame, point) {
-        points.has(lanes.pack(point))
-      }
-    }
-
     points.extend([from_centre(frame, across, down), from_centre(frame, -across, down)])
   }
 }
@@ -203,16 +183,7 @@ fn wrapping(frame: Frame, angle: Angle, cores: [Core]) -> List<Packed> {
   }
 
   var points = List<Packed>()
-  for number, core in cores {
-    invariant are_in_picture(frame, points)
-    invariant every point: Point {
-      if is_in_cores(frame, cores[..number], point) and may_wrap(frame, angle, point) {
-        points.has(lanes.pack(point))
-      }
-    }
-
-    add_wrapping(edit points, frame, angle, core)
-  }
+  for core in cores { add_wrapping(edit points, frame, angle, core) }
 
   points
 }
@@ -228,10 +199,8 @@ inline fn add_wrapping(edit points: List<Packed>, frame: Frame, angle: Angle, co
   }
 
   distance = slide(row_slope(angle), frame.centre().y + core.down, frame.height)
-  prove distance.abs() <= core.down
   start = max((frame.width + 1) / 2 - distance.abs(), core.start)
   for across in start..core.end {
-    invariant are_in_picture(frame, points)
     invariant every point: Point {
       if (old points).has(lanes.pack(point))
           or (Core { ..core, end: across }.has(frame, point) and may_wrap(frame, angle, point)) {
@@ -270,12 +239,6 @@ fn try_tiles(
 
   var alone = List<Packed>()
   for tile in 0..suspects.size.ceil_div(tile_size) {
-    invariant are_sound(course, strays) and keeps_all(course.band.frame, old strays, strays)
-    invariant are_in_picture(course.band.frame, alone)
-    invariant every i in 0..min(tile * tile_size, suspects.size) {
-      has_dealt_with(course, leg, strays, alone, suspects[i], have_twins)
-    }
-
     first = tile * tile_size
     try_tile(
       course,
@@ -308,8 +271,6 @@ inline fn try_tile(
   sifted = sift(course, leg, suspects)
   var left = lanes.either(sifted.strays, sifted.parted)
   while masks.first_set_bit(left) < suspects.size {
-    invariant are_sound(course, strays) and keeps_all(course.band.frame, old strays, strays)
-    invariant are_in_picture(course.band.frame, alone) and every it in old alone { alone.has(it) }
     invariant every k in 0..suspects.size {
       lanes.has(left, k) or has_dealt_with(course, leg, strays, alone, suspects[k], have_twins)
     }
@@ -340,13 +301,7 @@ simd fn sift(course: Course, leg: LegNumber, suspects: [Packed]) -> Sifted {
 
   torus = Torus(course.band.frame)
   var sifted = sift_by_own_leg(torus, course, leg, suspects)
-  if sifted.strays == 0 {
-    prove every k in 0..suspects.size { sifted.is_right(course, leg, 0, suspects[k], k) } by {
-      prove not lanes.has(0, k)
-    }
-
-    return sifted
-  }
+  if sifted.strays == 0 { return sifted }
 
   // The earlier legs lead back to its place, unless one of them made it a stray already.
   for earlier in reverse 0..Int(leg) {

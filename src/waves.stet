@@ -93,13 +93,6 @@ pub fn Wave.new(round: Round, number: Size, count: WaveCount) -> Wave {
   claim result.is_for(round, number, count)
 
   shares = parallel.filled_by(shares_per_wave, share => find_share(round, number, count, share))
-  prove every place: Point {
-    if round.frame.has(place)
-        and round.is_stray(place)
-        and wave_of_stray(round, place, count) == number {
-      shares[row_of_stray(round, place) % shares_per_wave].pile.has(round.frame, place)
-    }
-  }
 
   Wave { shares }
 }
@@ -117,15 +110,7 @@ pub fn Wave.apply(self, source: Picture, round: Round, top: Coordinate, edit sla
     if (old slab)[at] == grey or has_patch(@shares, place) { slab[at] == grey }
   }
 
-  for number, patches in @shares {
-    invariant every at in 0..slab.size {
-      place = round.frame.slab_point(top, at)
-      grey = round.grey(source.pixels, place)
-      if (old slab)[at] == grey or has_patch(@shares[..number], place) { slab[at] == grey }
-    }
-
-    patches.apply(source, proof_only(round), top, edit slab)
-  }
+  for patches in @shares { patches.apply(source, proof_only(round), top, edit slab) }
 }
 
 // The rows are counted down from the centre.
@@ -159,7 +144,6 @@ fn find_share(round: Round, number: Size, count: WaveCount, share: Size) -> Patc
   // The outer rings have the longest walks, so they start first.
   var crowd = Crowd.new(round)
   for ring in reverse 0..rings.ring_count {
-    invariant identical(crowd.round, round)
     invariant every place: Point {
       if round.frame.has(place)
           and round.is_stray(place)
@@ -190,7 +174,6 @@ inline fn add_strays(edit crowd: Crowd, round: Round, ring: rings.Ring, downs: [
 
   course = round.courses[ring]
   for number in 0..downs.size.ceil_div(rows_at_once) {
-    invariant crowd.keeps_all(old crowd)
     invariant every place: Point {
       if course.is_stray(place)
           and downs[..min(number * rows_at_once, downs.size)].has(
@@ -202,16 +185,5 @@ inline fn add_strays(edit crowd: Crowd, round: Round, ring: rings.Ring, downs: [
 
     first = number * rows_at_once
     crowd.add(ring, strays.find(course, downs[first..min(first + rows_at_once, downs.size)]))
-  }
-
-  prove every place: Point {
-    if round.frame.has(place)
-        and round.is_stray(place)
-        and downs.has(row_of_stray(round, place))
-        and ring_of(round.frame, place) == ring {
-      crowd.has(place)
-    }
-  } by {
-    goes_by_its_ring(round, ring, place)
   }
 }

@@ -64,6 +64,4 @@ pub proof fn the_way_ends_at_the_origin(round: Round, ring: Ring, place: Point, 
   require round.courses[ring].is_on_the_way(round.courses[ring].legs.size, place, at)
 
   claim round.frame.has(place) and round.origin(place) == at
-
-  goes_by_its_ring(round, ring, place)
 }

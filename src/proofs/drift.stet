@@ -15,7 +15,7 @@ spec fn rounded(slope: Int, offset: Int) -> Int {
 spec fn mismatch(a: Int, b: Int) -> Int { 2 * a * one * one + a * a * b + b * one * one }
 
 proof fn slopes_match(angle: Angle) {
-  claim mismatch(row_slope(angle), column_slope(angle)).abs() <= 1 << 33 by { cases angle }
+  claim mismatch(row_slope(angle), column_slope(angle)).abs() <= 1 << 33
 }
 
 // If a point is inside the inner circle and its first shear doesn't wrap, it ends up inside the
@@ -43,11 +43,9 @@ pub proof fn drift_is_small(frame: Frame, angle: Angle, point: Point, inner: Int
 
   // So the other two shears don't wrap either.
   fits_in_frame(frame, outer * outer, x2, y1)
-  slide_is_rounded(b, x1 + frame.width / 2, frame.width)
   slide_is_rounded(a, y1 + frame.height / 2, frame.height)
   stays_put(point.x, rounded(a, y), frame.width)
   stays_put(point.y, rounded(b, x1), frame.height)
-  stays_put(x1 + frame.width / 2, rounded(a, y1), frame.width)
   prove sheared(frame, angle, point) == Point { x: x2 + frame.width / 2, y: y1 + frame.height / 2 }
 }
 
@@ -70,9 +68,6 @@ pub proof fn fits_in_frame(frame: Frame, limit: Int, x: Int, y: Int) {
   require frame.fits_circle(limit), x * x + y * y < limit
 
   claim 2 * max(x.abs(), y.abs()) < min(frame.width, frame.height)
-
-  smaller_root(2 * x, min(frame.width, frame.height))
-  smaller_root(2 * y, min(frame.width, frame.height))
 }
 
 proof fn smaller_root(a: Int, b: Int) {
@@ -99,9 +94,10 @@ proof fn squares_are_close(a: Slope, b: Slope, x: Int, y: Int, x1: Int, y1: Int,
   prove one * one * one * (x2 * x2 + y1 * y1 - x * x - y * y) == p * (y + y1) + q * (x + x2)
 
   product_is_within(mismatch(a, b), x1, 1 << 33, 1 << 15)
-  product_is_within(a, a, one, one)
   product_is_within(one * one + a * a, e2, 2 * one * one, one / 2)
   product_is_within(a * one, e3 - e1, one * one, (e3 - e1).abs())
+
+  // The slopes' mismatch adds at most a pixel, the middle slide another, and the outer two a third.
   prove p.abs() + q.abs() <= max_drift * one * one * one
   sum_is_within(p, y + y1, q, x + x2, max_drift * one * one * one)
 }
@@ -116,11 +112,6 @@ proof fn sum_is_within(p: Int, m: Int, q: Int, n: Int, most: Int) {
   require p.abs() + q.abs() <= most
 
   claim (p * m + q * n).abs() <= most * max(m.abs(), n.abs())
-
-  larger = max(m.abs(), n.abs())
-  product_is_within(p, m, p.abs(), larger)
-  product_is_within(q, n, q.abs(), larger)
-  product_is_within(p.abs() + q.abs(), larger, most, larger)
 }
 
 proof fn stays_within(x: Int, y: Int, u: Int, v: Int, radius: Int) {
@@ -132,8 +123,4 @@ proof fn stays_within(x: Int, y: Int, u: Int, v: Int, radius: Int) {
   smaller_root(y, radius)
   far = max(max(u.abs(), v.abs()), radius + max_drift)
   prove u * u + v * v < radius * radius + max_drift * (radius + far)
-  if far > radius + max_drift {
-    prove far * far <= u * u + v * v
-    product_is_within(max_drift, far + radius, far - radius, far + radius)
-  }
 }

@@ -16,6 +16,7 @@ proof fn three_shears(torus: Torus, angle: Angle, from: Packed, between: u16, to
   claim avoids_first_lines(torus.frame, angle, from.point())
     == (from.y > 0 and between > 0 and to.y > 0)
 
+  // Each shear slides its line as far as the definition says.
   rates_slide_alike(shears.row_slope(angle), from.y, torus.frame.height)
   rates_slide_alike(shears.column_slope(angle), between, torus.frame.width)
   rates_slide_alike(shears.row_slope(angle), to.y, torus.frame.height)
@@ -27,11 +28,5 @@ proof fn quotient_is_close(size: u16, length: u16) {
   claim 0 <= size - (Int(size) * (0xffff / Int(length)) / 0x1_0000) * length < 2 * Int(length)
 
   per_length = 0xffff / Int(length)
-  laps = size * per_length / 0x1_0000
   prove 0x1_0000 - length <= per_length * length <= 0xffff
-  prove laps * 0x1_0000 * length <= size * per_length * length <= size * 0x1_0000
-  prove size * (0x1_0000 - Int(length))
-    <= size * per_length * length
-    < (laps + 1) * 0x1_0000 * length
-  prove Int(size) * length < 0x1_0000 * Int(length)
 }

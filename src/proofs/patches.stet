@@ -30,21 +30,12 @@ proof fn counts_add_up(patches: [Patch], y: Int) {
   claim above(patches, y + 1) == above(patches, y) + in_row(patches, y).size
 }
 
-proof fn lower_rows_start_later(patches: [Patch], y: Int, lower: Int) {
-  require y <= lower
-
-  claim above(patches, y) <= above(patches, lower)
-}
-
 // The place for the next patch is within its row's.
 proof fn has_room(found: [Patch], at: Int) {
   require 0 <= at < found.size
 
   spec y = Int(found[at].place.y)
   claim above(found, y) + in_row(found[..at], y).size < above(found, y + 1) <= found.size
-
-  counts_add_up(found, y)
-  prove in_row(found[..at + 1], y).size <= in_row(found, y).size
 }
 
 proof fn places_the_next(found: [Patch], at: Int, row: Int, was: [Patch], now: [Patch]) {
@@ -66,9 +57,4 @@ proof fn places_the_next(found: [Patch], at: Int, row: Int, was: [Patch], now: [
 
   has_room(found, at)
   counts_add_up(found, row)
-  prove in_row(found[..at], row).size <= in_row(found, row).size
-  if row < y { lower_rows_start_later(found, row + 1, y) }
-  if row > y { lower_rows_start_later(found, y + 1, row) }
-  prove in_row(found[..at + 1], row)
-    == in_row(found[..at], row) + if row == y { [found[at]] } else { [] }
 }

@@ -24,10 +24,7 @@ proof fn number_ignores_the_rest(bytes: [u8], other: [u8], at: Int, size: Int) {
 
   claim number_at(other, at) == number_at(bytes, at)
 
-  start = gap_end(bytes, at, false)
   gap_ignores_the_rest(bytes, other, at, false, size)
-  prove digits_end(other, start) == digits_end(bytes, start)
-  prove other[start..digits_end(bytes, start)] == bytes[start..digits_end(bytes, start)]
 }
 
 proof fn gap_ignores_the_rest(bytes: [u8], other: [u8], at: Int, in_comment: Bool, size: Int) {

@@ -29,7 +29,6 @@ proof fn rounds_make_the_twists(frame: Frame, pixels: [u8], twists: [Twist], rou
     ring = ring_of(frame, place)
     rounds_fetch(frame, pixels, twists, rounds, rounds.size, ring, place)
     twists_fetch(frame, pixels, twists, ring, place)
-    prove of_ring(twists, ring)[..of_ring(twists, ring).size] == of_ring(twists, ring)
   }
 }
 

@@ -75,7 +75,6 @@ proof fn twist_keeps_every_pixel(frame: Frame, pixels: [u8], twist: Twist) {
     twist_is_a_shuffle(frame, twist, at)
   }
 
-  prove every at in places { origins.has(at) }
   prove every at in origins + places { origins.count_of(at) == places.count_of(at) } by {
     occurs_once(origins, at)
     occurs_once(places, at)

@@ -42,6 +42,8 @@ pub proof fn twins_stay_opposite(frame: Frame, angle: Angle, point: Point) {
 
   x = slid(point.x, slide(row_slope(angle), point.y, frame.height), frame.width)
   y = slid(point.y, slide(column_slope(angle), x, frame.width), frame.height)
+
+  // Each of the three shears keeps them opposite.
   shear_is_symmetric(row_slope(angle), point.x, frame.width, point.y, frame.height)
   shear_is_symmetric(column_slope(angle), point.y, frame.height, x, frame.width)
   shear_is_symmetric(row_slope(angle), x, frame.width, y, frame.height)
@@ -59,6 +61,7 @@ proof fn shear_is_symmetric(
   claim slid(reflected(at, length), slide(slope, reflected(line, count), count), length)
     == reflected(slid(at, slide(slope, line, count), length), length)
 
+  // Opposite lines slide opposite ways, and that keeps opposite places opposite.
   opposite_lines(slope, line, count)
   reflections_slide_back(at, slide(slope, line, count), length)
 }

@@ -106,9 +106,6 @@ proof fn sifted_stray_is_sound(
 
   at = sifted.ats.at(k).point()
   retracing_is_sound(course, leg, at, place)
-  if has_twin {
-    retracing_is_sound(course, leg, frame.opposite(at), frame.opposite(place))
-  }
 }
 
 proof fn retracing_is_sound(course: Course, legs: Int, at: Point, place: Point) {

@@ -87,7 +87,6 @@ proof fn stray_has_a_suspect(course: Course, place: Point) {
   retracing_is_complete(course, leg, place)
   opposite_angle_goes_back(frame, course.legs[leg].angle, at)
   rings.outermost_ring_and_hole(course.band, next)
-  prove zone.has(suspect) and not zone.has(sheared(frame, angle, suspect))
   only_suspects_leave(zone, angle, suspect)
   twins_are_both_suspects(zone, angle, suspect)
 }
@@ -128,7 +127,4 @@ proof fn twins_are_both_suspects(zone: Band, angle: Angle, point: Point) {
   claim frame.opposite(point).y - frame.centre().y == frame.centre().y - point.y
 
   shears.fits_in_frame(frame, zone.outer, point.x - frame.centre().x, point.y - frame.centre().y)
-  shears.opposite_lines(row_slope(angle), point.y, frame.height)
-  twins_share_a_ring(zone, point)
-  twins_share_a_ring(well_inside(zone), point)
 }

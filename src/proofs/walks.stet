@@ -32,7 +32,6 @@ pub proof fn opposite_angle_walks_back(band: Band, angle: Angle, start: Point) {
 
   claim landing(band, -angle, landing(band, angle, start)) == start
 
-  comes_back(band, angle, start)
   end = landing(band, angle, start)
   (out, back) = (length(band, angle, start), length(band, -angle, end))
   retrace(band, angle, start, out, min(out, back))
@@ -65,10 +64,7 @@ pub proof fn takes_a_step(band: Band, angle: Angle, start: Point) {
   prove after(band, angle, start, 1) == next
   if not band.has(next) and band.has(landing(band, angle, start)) {
     (whole, rest) = (length(band, angle, start), length(band, angle, next))
-    prove whole <= band.frame.area()
     starts_later(band, angle, start, whole - 1)
-    starts_later(band, angle, start, rest)
-    prove rest == whole - 1
   }
 }
 
