@@ -12,7 +12,7 @@ None.
    always comes back.
 5. A mistyped combination, a damaged picture or a failed save never spoils a file that I have.
 6. A few dozen twists of a million pixels take no more than a second or two, and only a couple of
-   copies of the picture.
+   copies of the picture, whatever its shape and however steep the twists.
 
 ## Other rules
 - The rings turn around the pixel at half the width and half the height, rounded down and counted
