@@ -115,3 +115,13 @@ test "a header of any length is kept" with scenarios {
     expect run_command("show long") == run_command("show in")
   })
 }
+
+test "a picture whose comment only mentions a seal gets no verdict" with scenarios {
+  unsealed = "P5\n# ringsafe seal removed\n3 3\n255\nabcdefghi"
+  with_tool(() => {
+    scenarios.write_file("own", unsealed)
+    expect run_command("lock own -o locked L+90") == CommandResult {}
+    expect run_command("unlock locked -o back L+90") == CommandResult {}
+    expect read_file("back") == unsealed
+  })
+}
