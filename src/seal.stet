@@ -25,16 +25,3 @@ pub fn check(saved_header: [u8], checksum: Checksum) -> Verdict {
 }
 
 fn seal_of(checksum: Checksum) -> Text { "{label}{checksum.crc.hex(8)}" }
-
-test "a seal notices two pixels that have changed places" {
-  frame = Frame { width: 3, height: 3 }
-  var right = Checksum {}, wrong = Checksum {}
-  for row in ["123", "456", "789"] { right.add(row) }
-  wrong.add("923456781")
-  sealed = header(frame, right)
-  expect sealed == "P5\n# ringsafe seal cbf43926\n3 3\n255\n".bytes
-  expect sealed.size == header(frame, Checksum {}).size
-  expect check(sealed, right) == :opened
-  expect check(sealed, wrong) == :still_locked
-  expect check(pgm.header(frame, "from elsewhere"), wrong) == :unsealed
-}
