@@ -25,6 +25,8 @@ None.
 - A very small angle may move nothing in a ring that's only a few pixels across.
 - The verdict compares with the portrait as it was drawn. So one that was retouched in an editor
   that keeps comments is "still locked" even when it has been restored.
+- A seal is "ringsafe seal " and eight lower-case hex digits, anywhere in the header. A picture
+  without a whole seal gets no verdict.
 - The verdict goes to standard error.
 - Without `--seed`, the sitter is always the same.
 - `show` never enlarges a picture. It fits the terminal, or else 72 columns, and uses characters for

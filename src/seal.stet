@@ -7,6 +7,8 @@ import ./pgm
 import ./picture { Frame }
 
 const label = "ringsafe seal "
+const checksum_digits = 8
+const hex_digits = ascii_set("0123456789abcdef")
 
 // A picture from another program is `unsealed`, and there's no telling.
 pub type Verdict = opened | still_locked | unsealed
@@ -20,8 +22,19 @@ pub fn Checksum.add(edit self, pixels: [u8]) { @crc = crc.crc32(@crc, pixels) }
 pub fn header(frame: Frame, checksum: Checksum) -> List<u8> { pgm.header(frame, seal_of(checksum)) }
 
 pub fn check(saved_header: [u8], checksum: Checksum) -> Verdict {
-  if not saved_header.contains(label) { return :unsealed }
-  if saved_header.contains(seal_of(checksum)) { :opened } else { :still_locked }
+  if saved_header.contains(seal_of(checksum)) { return :opened }
+  if has_seal(saved_header) { :still_locked } else { :unsealed }
 }
 
-fn seal_of(checksum: Checksum) -> Text { "{label}{checksum.crc.hex(8)}" }
+// A comment may have the label with no checksum after it, and that's no seal.
+fn has_seal(saved_header: [u8]) -> Bool {
+  var rest = saved_header
+  while rest.cut_bytes(label).1 is some(after) {
+    if after.skip(0, hex_digits) >= checksum_digits { return true }
+    rest = after
+  }
+
+  false
+}
+
+fn seal_of(checksum: Checksum) -> Text { "{label}{checksum.crc.hex(checksum_digits)}" }
