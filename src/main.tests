@@ -125,3 +125,15 @@ test "a picture whose comment only mentions a seal gets no verdict" with scenari
     expect read_file("back") == unsealed
   })
 }
+
+test "an output that can't even be looked at exits with 3" with scenarios {
+  with_tool(() => {
+    scenarios.main_host().edit_disk(disk => {
+      disk.write_file("private/out", "x")
+      disk.denied = ["private/out"]
+    })
+
+    expect run_command("lock in -o private/out L+90")
+      == CommandResult { exit_code: 3, stderr: "ringsafe: \"private/out\": access is denied\n" }
+  })
+}
