@@ -1,4 +1,5 @@
 // These tests run the real main on a simulated machine.
+import file_details
 import server/scenarios {
   CommandResult, check_all_or_nothing, check_concurrent, read_file, run_command,
 }
@@ -135,5 +136,35 @@ test "an output that can't even be looked at exits with 3" with scenarios {
 
     expect run_command("lock in -o private/out L+90")
       == CommandResult { exit_code: 3, stderr: "ringsafe: \"private/out\": access is denied\n" }
+  })
+}
+
+// Each of these can be neither read nor written.
+table BadPath    | path: Text {
+  denied         | "private/picture"
+  folder         | "private"
+  missing_folder | "nowhere/picture"
+  below_a_file   | "old/picture"
+  endless_link   | "loop"
+  long_name      | "x".repeat(300)
+}
+
+test "whatever is wrong with a path, the exit code says whether it was IN or OUT" with scenarios {
+  bad = each(BadPath.all).path
+  with_tool(() => {
+    file_details.make_symlink("loop", "loop")
+    scenarios.main_host().edit_disk(disk => {
+      disk.write_file("private/picture", letters)
+      disk.denied = ["private/picture"]
+    })
+
+    for command in ["lock", "unlock"] {
+      expect run_command("{command} {bad} -o old L+90").exit_code == 2
+      expect run_command("{command} in -o {bad} L+90").exit_code == 3
+    }
+
+    expect run_command("show {bad}").exit_code == 2
+    expect run_command("portrait -o {bad} --size 3").exit_code == 3
+    expect read_file("in") == letters and read_file("old") == "P5 1 1 255 x"
   })
 }
