@@ -165,8 +165,10 @@ fn twist_file(action: Action, twisting: Twisting) -> seal.Verdict fails Failure 
   twists = if action == :lock { copy given } else { safe.undoing(given) }
   (input, output) = (twisting.input.path(), twisting.out.path())
 
-  // Otherwise a slip in the combination would scramble the only copy.
-  is_in_place = io.is_same_file(input, output) catch e { fail :bad_input("{e}") }
+  // Otherwise a slip in the combination would scramble the only copy. The input is looked at first,
+  // so that a failure to compare them is the output's.
+  _ = io.stat(input) catch e { fail :bad_input("{e}") }
+  is_in_place = io.is_same_file(input, output) catch e { fail :write_failed("{e}") }
   if is_in_place { fail :bad_input("IN and OUT have to be different files") }
 
   (loaded, plan) = load_and_plan(twisting.input, twists)
