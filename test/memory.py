@@ -1,5 +1,6 @@
 #!/usr/bin/env python3
-# Checks that locking and unlocking hold only a couple of copies of a picture, whatever its shape.
+# Checks that locking and unlocking hold only a couple of copies of a picture, whatever its shape,
+# and that a file is refused or previewed without being held at all.
 import filecmp
 import os
 import subprocess
@@ -26,7 +27,7 @@ CASES = [
 ]
 
 
-def peak_bytes(*arguments):
+def peak_bytes(*arguments, exit_code=0):
     """Runs the program, and returns the most memory that it held. What it prints is thrown away."""
     child = subprocess.Popen(
         [os.environ["PROGRAM"], *arguments], env={"STET_CORES": "4"}, stdout=subprocess.PIPE
@@ -34,10 +35,26 @@ def peak_bytes(*arguments):
     while child.stdout.read(1 << 16):
         pass
     _, status, usage = os.wait4(child.pid, 0)
-    if status != 0:
-        sys.exit(f"{arguments} failed")
+    if os.waitstatus_to_exitcode(status) != exit_code:
+        sys.exit(f"{arguments} didn't exit with {exit_code}")
     return usage.ru_maxrss * (1 if sys.platform == "darwin" else 1024)
 
+
+def write_large(start, size):
+    """Writes large.pgm, with so many zeros after its start. They needn't take any disk."""
+    with open("large.pgm", "wb") as file:
+        file.write(start)
+        file.truncate(len(start) + size)
+
+
+def expect_not_held(case, *arguments, exit_code):
+    peak = peak_bytes(*arguments, exit_code=exit_code)
+    if peak > 2 * OVERHEAD:
+        sys.exit(f"{arguments[0]} took {peak // 1_000_000} MB for {case}")
+
+
+write_large(b"\0\0\0 ftypisom", 500_000_000)
+expect_not_held("a film", "show", "large.pgm", exit_code=2)
 
 for width, height, twists in CASES:
     with open("in.pgm", "wb") as file:
