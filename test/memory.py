@@ -26,11 +26,27 @@ CASES = [
     (60000, 400, MIXED * 5),
 ]
 
+# Each kind of damage: what the file starts with, and how many bytes follow. The headers have a
+# place for a comment.
+AREA = 20_000 * 10_000
+DAMAGED = [
+    ("another format", b"P6%s 20000 10000 255\n", 3 * AREA),
+    ("a damaged header", b"P5%s 20000 x 255\n", AREA),
+    ("a header with no end", b"P5%s 20000 10000 255", AREA),
+    ("too long a side", b"P5%s 100000 2000 255\n", AREA),
+    ("16-bit greys", b"P5%s 20000 10000 65535\n", 2 * AREA),
+    ("too few pixels", b"P5%s 20000 10000 255\n", AREA - 1),
+    ("too many pixels", b"P5%s 20000 10000 255\n", AREA + 1),
+]
+
 
 def peak_bytes(*arguments, exit_code=0):
     """Runs the program, and returns the most memory that it held. What it prints is thrown away."""
     child = subprocess.Popen(
-        [os.environ["PROGRAM"], *arguments], env={"STET_CORES": "4"}, stdout=subprocess.PIPE
+        [os.environ["PROGRAM"], *arguments],
+        env={"STET_CORES": "4"},
+        stdout=subprocess.PIPE,
+        stderr=subprocess.STDOUT,
     )
     while child.stdout.read(1 << 16):
         pass
@@ -55,6 +71,19 @@ def expect_not_held(case, *arguments, exit_code):
 
 write_large(b"\0\0\0 ftypisom", 500_000_000)
 expect_not_held("a film", "show", "large.pgm", exit_code=2)
+
+# The program's first read is of 4,096 bytes, and some of these headers end on either side of it.
+for length in [0, 4070, 4080, 4090, 100_000]:
+    comment = b"#" + b"x" * length + b"\n"
+    for damage, header, size in DAMAGED:
+        write_large(header % comment, size)
+        case = f"{damage} and a comment of {length}"
+        expect_not_held(case, "show", "large.pgm", exit_code=2)
+        for command in ["lock", "unlock"]:
+            expect_not_held(case, command, "large.pgm", "-o", "out.pgm", "C+30", exit_code=2)
+
+    write_large(b"P5%s 20000 10000 255\n" % comment, AREA)
+    expect_not_held(f"a picture with a comment of {length}", "show", "large.pgm", exit_code=0)
 
 for width, height, twists in CASES:
     with open("in.pgm", "wb") as file:
