@@ -1,7 +1,7 @@
 // Reads a picture from a file, in parts if it can.
 part of main
 
-// A picture with a longer header is only slower to load.
+// A longer header takes more than one read.
 const usual_header_limit = 4096
 
 // A preview reads fewer than this more quickly than it could start another core.
@@ -48,9 +48,7 @@ fn load_shrunk(source: cli.File, size: Side) -> (Frame, Picture) fails Failure {
 // Has each core read and shrink some of a picture's rows.
 fn shrink_in_parts(file: io.File, frame: Frame, header_size: Size, dots: Frame) -> Picture
     fails io.Error | Irregular {
-  require dots.width <= frame.width
-    and dots.height <= frame.height
-    and header_size <= usual_header_limit
+  require dots.width <= frame.width and dots.height <= frame.height
 
   count = frame.area().ceil_div(pixels_worth_a_core)
   parts = cores.map(List.filled_by(count, part => part), part => {
@@ -77,13 +75,13 @@ fn shrink_in_parts(file: io.File, frame: Frame, header_size: Size, dots: Frame) 
 // A file that can't be read a part at a time.
 type Irregular {}
 
-// Opens a picture, and passes `f` its size and its header's. Returns none if anything is out of the
-// ordinary, such as a pipe, a long header, damage or a file that changes. `load` then reads it, or
-// says what's wrong.
+// Opens a picture, and passes `f` its size and its header's. A damaged one is refused unread, since
+// it may be of any size. Returns none if it can't be read in parts, as with a pipe or a file that
+// changes. `load` then reads it, or says what's wrong.
 inline fn with_pixels_unread<T: Owned>(
   source: cli.File,
-  f: fn(io.File, Frame, Size) -> T fails io.Error | Irregular,
-) -> T? {
+  f: fn(io.File, Frame, Size) -> T fails io.Error | Irregular | Damage,
+) -> T? fails Failure {
   {
     // Opening a named pipe and closing it again would upset its writer.
     if io.stat(source.path())?.kind != :file { return none }
@@ -92,16 +90,24 @@ inline fn with_pixels_unread<T: Owned>(
       (frame, header) = read_header(file)
       f(file, frame, header.size)
     })
-  } catch _ {
-    none
+  } catch e {
+    match e {
+      Damage(damage) => fail refusal_of(source, damage)
+      else => none
+    }
   }
 }
 
 // Reads an ordinary file. It reads the header for itself, so that one claim covers all the reads.
-fn read_in_parts(file: io.File) -> Pgm fails io.Error | Irregular {
+fn read_in_parts(file: io.File) -> Pgm fails io.Error | Irregular | Damage {
   // Every byte is kept, unless something changes the file meanwhile.
   claim every contents: List<u8> {
     if succeeds and io.holds(file.name, contents) { result.is_read_from(contents) }
+  }
+
+  // Nor is a valid picture called damaged.
+  claim every contents: List<u8> {
+    if fails Damage and io.holds(file.name, contents) { not pgm.is_picture(contents) }
   }
 
   claim if succeeds { result.is_read_from(result.header + result.picture.pixels) }
@@ -113,10 +119,27 @@ fn read_in_parts(file: io.File) -> Pgm fails io.Error | Irregular {
   Pgm { header, picture: Picture { frame, pixels } }
 }
 
-inline fn read_header(file: io.File) -> (Frame, List<u8>) fails io.Error | Irregular {
+inline fn read_header(file: io.File) -> (Frame, List<u8>) fails io.Error | Irregular | Damage {
   size = file.size()
-  start = file.read_exact(0, min(size, usual_header_limit)) else fail Irregular {}
-  (frame, header_size) = pgm.locate_pixels(start, size) catch _ { fail Irregular {} }
+  var start = file.read_exact(0, min(size, usual_header_limit)) else fail Irregular {}
+  while start.size < size and pgm.ends_in_header(start) {
+    invariant start.size >= min(size, usual_header_limit)
+    invariant every contents: List<u8> {
+      if io.holds(file.name, contents) { contents.size == size and contents.starts_with(start) }
+    }
+
+    start = file.read_exact(0, min(size, 2 * start.size)) else fail Irregular {}
+  }
+
+  prove every contents: List<u8> {
+    if io.holds(file.name, contents) and pgm.is_picture(contents) {
+      pgm.header_of(start) is some((frame, header_size)) and header_size + frame.area() == size
+    }
+  } by {
+    pgm.start_is_enough(contents, start)
+  }
+
+  (frame, header_size) = pgm.locate_pixels(start, size)
   proof pgm.header_ignores_the_rest(start, start[..header_size])
   (frame, copy start[..header_size])
 }
@@ -128,5 +151,9 @@ fn load(source: cli.File) -> Pgm fails Failure {
   }
 
   bytes = io.read(source.path()) catch e { fail :bad_input("{e}") }
-  pgm.decode(bytes) catch damage { fail :bad_input("\"{source.text()}\": {damage.message}") }
+  pgm.decode(bytes) catch damage { fail refusal_of(source, damage) }
+}
+
+fn refusal_of(source: cli.File, damage: Damage) -> Failure {
+  :bad_input("\"{source.text()}\": {damage.message}")
 }

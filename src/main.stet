@@ -16,7 +16,7 @@ import unix { Terminal }
 import ./combination
 import ./drawing { Drawing, batch_count, draw_batch, is_batch }
 import ./passes { Twisted }
-import ./pgm { Pgm }
+import ./pgm { Damage, Pgm }
 import ./picture { Frame, Picture, Side }
 import ./portrait { Portrait }
 import ./preview

@@ -55,6 +55,14 @@ spec fn number_at(bytes: [u8], at: Int) -> (Int, Int)? {
   (try parsed_int(bytes[start..end]), end)
 }
 
+// Where a gap and the digits after it end, even if either is empty.
+spec fn field_end(bytes: [u8], at: Int) -> Int {
+  require 0 <= at <= bytes.size
+  claim at <= result <= bytes.size
+
+  digits_end(bytes, gap_end(bytes, at, false))
+}
+
 spec fn gap_end(bytes: [u8], at: Int, in_comment: Bool) -> Int {
   require 0 <= at <= bytes.size
   decreases bytes.size - at
@@ -84,6 +92,10 @@ pub spec fn is_file(bytes: [u8], header: [u8], frame: Frame, pixels: [u8]) -> Bo
     and size == header.size
 }
 
+pub spec fn is_picture(bytes: [u8]) -> Bool {
+  header_of(bytes) is some((frame, size)) and size + frame.area() == bytes.size
+}
+
 pub spec fn Pgm.is_read_from(self, bytes: [u8]) -> Bool {
   is_file(bytes, @header, @picture.frame, @picture.pixels)
 }
@@ -98,8 +110,7 @@ pub fn Pgm.write<E>(self, add: fn([u8]) fails E) {
 pub fn decode(take bytes: List<u8>) -> Pgm fails Damage {
   claim if succeeds { result.header + result.picture.pixels == old bytes }
   claim if succeeds { result.is_read_from(old bytes) }
-  claim succeeds
-    == (header_of(old bytes) is some((frame, size)) and size + frame.area() == (old bytes).size)
+  claim succeeds == is_picture(old bytes)
 
   (frame, header_size) = locate_pixels(bytes, bytes.size)
   kept = copy bytes[..header_size]
@@ -124,6 +135,25 @@ pub fn locate_pixels(start: [u8], file_size: Size) -> (Frame, Size) fails Damage
   if file_size - header_size < frame.area() { fail :too_short }
   if file_size - header_size > frame.area() { fail :too_long }
   (frame, header_size)
+}
+
+// Whether a file's first bytes stop before a header that they begin could be judged.
+pub fn ends_in_header(start: [u8]) -> Bool {
+  claim result
+    == (start.starts_with("P5")
+      and field_end(start, field_end(start, field_end(start, 2))) == start.size)
+
+  if not start.starts_with("P5") { return false }
+  width_end = skip_field(start, 2)
+  height_end = skip_field(start, width_end)
+  skip_field(start, height_end) == start.size
+}
+
+fn skip_field(bytes: [u8], at: Size) -> Size {
+  require at <= bytes.size
+  claim result == field_end(bytes, at)
+
+  bytes.skip(skip_gap(bytes, at), digits)
 }
 
 fn read_header(bytes: [u8]) -> (Frame, Size) fails Damage {

@@ -47,3 +47,24 @@ test "a file that's cut short anywhere is refused" {
   bytes = "P5\n# hello\n3 2\n255\nabcdef".bytes
   for size in 0..bytes.size { expect decoded(bytes[..size]) fails _ }
 }
+
+test "the start of a file is judged as the whole would be, unless it ends in the header" {
+  bytes = each(
+    "P5# 1 2 3\r\n 02\t#\n1\n\n255 xy",
+    "P5 2 1 255 xyz",
+    "P5 2 1 255xy",
+    "P5 2 x 255 xy",
+    "P5 2 1 2550 xy",
+    "P6 2 1 255 xy",
+  ).bytes
+
+  expect not ends_in_header(bytes)
+  for size in 2..bytes.size {
+    if ends_in_header(bytes[..size]) { continue }
+    expect judgement(bytes[..size], bytes.size) == judgement(bytes, bytes.size)
+  }
+}
+
+fn judgement(start: [u8], file_size: Size) -> Text {
+  "{locate_pixels(start, file_size)}" catch damage { copy damage.message }
+}

@@ -45,3 +45,44 @@ proof fn gap_ignores_the_rest(bytes: [u8], other: [u8], at: Int, in_comment: Boo
     )
   }
 }
+
+// A picture's first bytes either have its whole header, or can be seen to end in it.
+pub proof fn start_is_enough(bytes: [u8], start: [u8]) {
+  claim if header_of(bytes) is some((frame, size))
+      and bytes.starts_with(start)
+      and start.size >= 2
+      and not ends_in_header(start) {
+    header_of(start) is some((start_frame, start_size))
+      and start_frame == frame
+      and start_size == size
+  }
+
+  if header_of(bytes) is not none and bytes.starts_with(start) and start.size >= 2 {
+    width_end = field_end(bytes, 2)
+    height_end = field_end(bytes, width_end)
+    field_is_cut(bytes, start, 2)
+    field_is_cut(bytes, start, width_end)
+    field_is_cut(bytes, start, height_end)
+    header_ignores_the_rest(bytes, start)
+  }
+}
+
+proof fn field_is_cut(bytes: [u8], start: [u8], at: Int) {
+  require 0 <= at <= bytes.size, start.size <= bytes.size, bytes[..start.size] == start
+
+  claim field_end(start, min(at, start.size)) == min(field_end(bytes, at), start.size)
+
+  if at <= start.size { gap_is_cut(bytes, start, at, false) }
+}
+
+proof fn gap_is_cut(bytes: [u8], start: [u8], at: Int, in_comment: Bool) {
+  require 0 <= at <= start.size <= bytes.size, bytes[..start.size] == start
+  decreases start.size - at
+
+  claim gap_end(start, at, in_comment) == min(gap_end(bytes, at, in_comment), start.size)
+
+  if at < start.size {
+    byte = bytes[at]
+    gap_is_cut(bytes, start, at + 1, byte != '\n' and byte != '\r' and (in_comment or byte == '#'))
+  }
+}
