@@ -1,7 +1,17 @@
 # Notes
 
 ## Open questions
-None.
+1. Should `unlock` replace an existing file with a wrong attempt? It does, so a wrong guess with
+   `-o sitter.pgm` scrambles the setter's original, which strains rule 5. It could refuse an
+   existing file, but then a solver would need a new name for each guess.
+2. Should a retouched portrait get a verdict? If its editor kept the seal, it's "still locked" even
+   when it has been restored. `lock` could seal it afresh, but then the header wouldn't come back.
+3. Should `lock` warn of a twist that moves nothing? It doesn't. `A+1` does nothing to a portrait
+   of 300 by 300, so a solver can leave it out.
+4. Does "a couple of copies" count the program itself? It's taken not to. A million pixels take 5 to
+   10 MB in all, and four million can take 24 MB.
+5. Should a pipe be refused as soon as it's seen not to be a picture? It's read to its end first, so
+   an endless one uses up the memory. That keeps it to one read, which is proved to keep every byte.
 
 ## Rules that must always hold
 1. No twist loses, duplicates or blends a pixel.
