@@ -4,14 +4,6 @@
 1. Should `unlock` replace an existing file with a wrong attempt? It does, so a wrong guess with
    `-o sitter.pgm` scrambles the setter's original, which strains rule 5. It could refuse an
    existing file, but then a solver would need a new name for each guess.
-2. Should a retouched portrait get a verdict? If its editor kept the seal, it's "still locked" even
-   when it has been restored. `lock` could seal it afresh, but then the header wouldn't come back.
-3. Should `lock` warn of a twist that moves nothing? It doesn't. `A+1` does nothing to a portrait
-   of 300 by 300, so a solver can leave it out.
-4. Does "a couple of copies" count the program itself? It's taken not to. A million pixels take 5 to
-   10 MB in all, and four million can take 24 MB.
-5. Should a pipe be refused as soon as it's seen not to be a picture? It's read to its end first, so
-   an endless one uses up the memory. That keeps it to one read, which is proved to keep every byte.
 
 ## Rules that must always hold
 1. No twist loses, duplicates or blends a pixel.
@@ -22,7 +14,9 @@
    always comes back.
 5. A mistyped combination, a damaged picture or a failed save never spoils a file that I have.
 6. A few dozen twists of a million pixels take no more than a second or two, and only a couple of
-   copies of the picture, whatever its shape and however steep the twists.
+   copies of the picture, whatever its shape and however steep the twists. That doesn't count the
+   program's own 16 MB.
+7. `lock` warns just when undoing that same combination would say "still locked".
 
 ## Other rules
 - The rings turn around the pixel at half the width and half the height, rounded down and counted
@@ -32,12 +26,16 @@
 - They copy the input's header as it is, comments and all. The combination is never saved.
 - A PGM file with anything after its pixels, such as a second picture, is refused.
 - A ring's letter can be in either case. An empty combination and an angle of 0 are refused.
-- A very small angle may move nothing in a ring that's only a few pixels across.
+- A very small angle may move nothing in a ring that's only a few pixels across. A twist that moves
+  nothing gets no warning.
+- A pipe named as IN is read to its end before it's judged.
 - The verdict compares with the portrait as it was drawn. So one that was retouched in an editor
   that keeps comments is "still locked" even when it has been restored.
+- `lock` neither refuses nor seals afresh a picture that doesn't match its seal. It saves it and
+  exits with 0, and warns only if the save worked.
 - A seal is "ringsafe seal " and eight lower-case hex digits, anywhere in the header. A picture
   without a whole seal gets no verdict.
-- The verdict goes to standard error.
+- The verdict and the warning go to standard error.
 - Without `--seed`, the sitter is always the same.
 - `show` never enlarges a picture. It fits the terminal, or else 72 columns, and uses characters for
   shades if it can't use at least 256 colors.
