@@ -168,3 +168,20 @@ test "whatever is wrong with a path, the exit code says whether it was IN or OUT
     expect read_file("in") == letters and read_file("old") == "P5 1 1 255 x"
   })
 }
+
+const not_saved = CommandResult {
+  exit_code: 1,
+  stderr: "The safe is still locked. "
+    + "Your attempt was not saved, because it would replace an open picture.\n",
+}
+
+test "a mistyped combination leaves the original alone" with scenarios {
+  with_tool(() => {
+    expect run_command("portrait -o sitter --size 48 --seed 5") == CommandResult {}
+    original = scenarios.read_file_bytes("sitter")
+    expect run_command("lock sitter -o puzzle C+33 H-45") == CommandResult {}
+    answer = run_command("unlock puzzle -o sitter C+33 H-54")
+    expect scenarios.read_file_bytes("sitter") == original
+    expect answer == not_saved
+  })
+}
