@@ -185,3 +185,88 @@ test "a mistyped combination leaves the original alone" with scenarios {
     expect answer == not_saved
   })
 }
+
+// A sealed picture, and what `I+90 L+90` locks it to.
+const sealed_header = "P5\n# ringsafe seal 8da988af\n3 3\n255\n"
+const open_letters = "{sealed_header}abcdefghi"
+const locked_letters = "{sealed_header}gdahebifc"
+
+// Every way to write to OUT.
+table Writing    | arguments: Str {
+  wrong_guess    | "unlock puzzle L+90"
+  right_guess    | "unlock puzzle I+90 L+90"
+  unsealed_guess | "unlock in L+90"
+  lock           | "lock sitter L+90"
+  second_lock    | "lock puzzle L+90"
+  portrait       | "portrait --size 3"
+}
+
+// What may have become of a sealed picture. Only an intact one is open.
+type Fate = intact | retouched | unsealed | cut_short | added_to | another_format | emptied
+
+// How OUT reaches that picture, and what's in the way of replacing it.
+type Access = direct | linked | read_only | full_disk | unreadable
+
+type SmallSide = Int where 1 <= it <= 9
+
+fn picture_after(fate: Fate, frame: Frame, first_grey: u8) -> List<u8> {
+  var pixels = List.filled_by(frame.area(), at => u8.wrap(at + first_grey)), checksum = Checksum {}
+  checksum.add(pixels)
+  var header = seal.header(frame, checksum)
+  match fate {
+    :intact => {}
+    :retouched => pixels[pixels.size - 1] ^= 1
+    :unsealed => header = pgm.header(frame, "ringsafe seal removed")
+    :cut_short => pixels.truncate(pixels.size - 1)
+    :added_to => pixels.push(0)
+    :another_format => header[1] = '6'
+    :emptied => return []
+  }
+
+  header + pixels
+}
+
+test "OUT is replaced, unless a wrong guess would spoil what may be an open picture" (
+  width: SmallSide,
+  height: SmallSide,
+  first_grey: u8,
+  fate: Fate,
+  access: Access,
+) with scenarios {
+  held = picture_after(fate, Frame { width, height }, first_grey)
+  with_tool(() => {
+    scenarios.write_file("sitter", open_letters)
+    scenarios.write_file("puzzle", locked_letters)
+    file_details.make_symlink("held", "link")
+    for writing in Writing.all {
+      (usual, made) = (run_command("{writing.arguments} -o new"), io.read("new"))
+      scenarios.write_file("held", held)
+      names = io.list_names(".")
+      if access == :read_only { file_details.chmod("held", 0o400) }
+      if access == :unreadable { file_details.chmod("held", 0o200) }
+      if access == :full_disk { set_free_bytes(0) }
+      answer =
+        run_command("{writing.arguments} -o {if access == :linked { "link" } else { "held" }}")
+      set_free_bytes(1_000_000)
+      file_details.chmod("held", 0o600)
+
+      expect (answer, io.read("held")) == match (writing, fate, access) {
+        (:wrong_guess, _, :unreadable) => (failed_save("held", "access is denied"), held)
+        (:wrong_guess, :intact, _) => (not_saved, held)
+        (_, _, :read_only) => (failed_save("held", "access is denied"), held)
+        (_, _, :full_disk) => (failed_save("held", "the disk is full"), held)
+        else => (usual, made)
+      }
+
+      expect io.list_names(".") == names
+    }
+  })
+}
+
+fn set_free_bytes(count: Int) {
+  scenarios.main_host().edit_disk(disk => { disk.free_bytes = count })
+}
+
+fn failed_save(path: Str, reason: Str) -> CommandResult {
+  CommandResult { exit_code: 3, stderr: "ringsafe: \"{path}\": {reason}\n" }
+}
