@@ -3,7 +3,7 @@
 // This covers every module and library that the program calls.
 must not panic
 
-part loading, saving
+part loading, saving, sparing
 
 import cli
 import cores
@@ -39,6 +39,9 @@ claim never uses io.save_or_print except [save]
 
 const size_without_terminal = 72
 
+const not_saved_verdict: LogLine =
+  "The safe is still locked. Your attempt was not saved, because it would replace an open picture."
+
 // A toy safe that scrambles a picture by twisting its rings.
 // A twist such as C+30 turns ring C clockwise by 30 degrees. The rings go from A at the centre to L
 // at the edge, and the angles from -90 to +90.
@@ -70,8 +73,8 @@ Sitting is cli.Cli { out as "-o --out OUT" }
 Twisting is cli.Cli { input as "IN", twists as "TWIST", out as "-o --out OUT" }
 Showing is cli.Cli { input as "IN" }
 
-// Each case holds the message for the user.
-type Failure = bad_input(Text) | write_failed(Text)
+// A Text is the message for the user.
+type Failure = bad_input(Text) | write_failed(Text) | would_replace_open_picture
 
 fn main() -> u8 {
   command = cli.read<Command>("ringsafe") catch e { return cli.report(e) }
@@ -79,6 +82,7 @@ fn main() -> u8 {
     return match failure {
       :bad_input(message) => report(2, message)
       :write_failed(message) => report(3, message)
+      :would_replace_open_picture => io.report(1, not_saved_verdict)
     }
   }
 }
@@ -120,6 +124,7 @@ fn draw_portrait(options: Sitting) fails Failure {
       out.rewrite(0, seal.header(sitter.frame(), checksum))
       checksum
     },
+    () => {},
     add => {
       // The seal has to come first, so all the pixels are drawn before any is written.
       picture = drawing.whole(sitter)
@@ -138,7 +143,7 @@ fn read_combination(twisting: Twisting) -> List<Twist> fails Failure {
 // Returns the verdict on what it saved.
 fn twist_file(action: Action, twisting: Twisting) -> seal.Verdict fails Failure {
   // What's saved is the file that was read, twisted as the definition says.
-  claim before save_twisted(path, header, twisted) {
+  claim before save_twisted(_, path, header, twisted) {
     last read_combination returned twists
       and last load_and_plan returned loaded
       and puzzles.file_after(action, loaded.0.header + loaded.0.picture.pixels, twists)
@@ -151,7 +156,7 @@ fn twist_file(action: Action, twisting: Twisting) -> seal.Verdict fails Failure 
   claim before load_and_plan(source, _) { source.path() == twisting.input.path() }
 
   // The input is never saved over.
-  claim before save_twisted(path, _, _) {
+  claim before save_twisted(_, path, _, _) {
     any io.is_same_file(a, b) returned is_same {
       a == twisting.input.path() and b == path and not is_same
     }
@@ -181,7 +186,7 @@ fn twist_file(action: Action, twisting: Twisting) -> seal.Verdict fails Failure 
   }
 
   last_pass = plan.make_all_but_last(edit file.picture)
-  checksum = save_twisted(output, file.header, Twisted(last_pass, file.picture))
+  checksum = save_twisted(action, output, file.header, Twisted(last_pass, file.picture))
   seal.check(file.header, checksum)
 }
 

@@ -1,5 +1,6 @@
 // These tests run the real main on a simulated machine.
 import file_details
+import sim
 import server/scenarios {
   CommandResult, check_all_or_nothing, check_concurrent, read_file, run_command,
 }
@@ -90,13 +91,14 @@ test "a preview is plain text in a pipe, and fits a terminal" with scenarios {
   })
 }
 
-test "only the right combination opens a portrait, even a twist at a time" with scenarios {
-  opened = CommandResult { stderr: "Click! The safe is open.\n" }
-  still_locked = CommandResult {
-    exit_code: 1,
-    stderr: "The safe is still locked. Your attempt has been saved.\n",
-  }
+const opened = CommandResult { stderr: "Click! The safe is open.\n" }
 
+const still_locked = CommandResult {
+  exit_code: 1,
+  stderr: "The safe is still locked. Your attempt has been saved.\n",
+}
+
+test "only the right combination opens a portrait, even a twist at a time" with scenarios {
   with_tool(() => {
     expect run_command("portrait -o face --size 48") == CommandResult {}
     expect run_command("lock face -o locked H+40 H-17") == CommandResult {}
@@ -269,4 +271,60 @@ fn set_free_bytes(count: Int) {
 
 fn failed_save(path: Str, reason: Str) -> CommandResult {
   CommandResult { exit_code: 3, stderr: "ringsafe: \"{path}\": {reason}\n" }
+}
+
+test "a wrong guess spares any sitter, and the right one doesn't" with scenarios {
+  other = "P5\n# ringsafe seal c363244c\n2 2\n255\nwxyz"
+  with_tool(() => {
+    scenarios.write_file("puzzle", locked_letters)
+    scenarios.write_file("sitter", open_letters)
+    scenarios.write_file("other", other)
+    expect run_command("unlock puzzle -o sitter I+90 L-90") == not_saved
+    expect run_command("unlock sitter -o check A+1") == opened
+    expect run_command("unlock puzzle -o other L+90") == not_saved
+    expect read_file("sitter") == open_letters and read_file("other") == other
+    expect run_command("unlock puzzle -o other I+90 L+90") == opened
+    expect read_file("other") == open_letters
+  })
+}
+
+test "a wrong guess replaces an earlier attempt" with scenarios {
+  with_tool(() => {
+    scenarios.write_file("puzzle", locked_letters)
+    scenarios.write_file("try", "{sealed_header}ghafedibc")
+    expect run_command("unlock puzzle -o try L+90") == still_locked
+    expect run_command("unlock try -o solved I+90") == opened
+  })
+}
+
+test "whatever fails, a wrong guess leaves an open picture alone" with scenarios {
+  files = [("puzzle", locked_letters.bytes), ("sitter", open_letters.bytes)]
+  scenarios.run(main, autostart: false, files: files, () => {
+    simulate(() => { _ = run_command("unlock puzzle -o sitter L+90") })
+    expect read_file("sitter") == open_letters
+  })
+}
+
+test "a picture that's solved before a wrong guess has been written out is kept" with scenarios {
+  attempt = "{sealed_header}gbadefihc"
+  with_tool(() => {
+    scenarios.write_file("puzzle", locked_letters)
+    if each(false, true) { scenarios.write_file("try", locked_letters) }
+    operation = each(1..=60)
+    (_, was_in_time) = sim.pause_at_file_operation(
+      operation,
+      1m,
+      () => run_command("unlock puzzle -o try I+90"),
+      _ => {
+        is_written = io.list_names(".").any(name => read_file(name) == attempt)
+        expect run_command("unlock puzzle -o try I+90 L+90") == opened
+        not is_written
+      },
+    )
+
+    if was_in_time == true { expect read_file("try") == open_letters }
+
+    // So no operation was left out.
+    if operation == 60 { expect was_in_time is none and read_file("try") == attempt }
+  })
 }

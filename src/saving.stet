@@ -1,7 +1,8 @@
 // Saves a picture as it's drawn.
 part of main
 
-fn save_twisted(path: Path, header: [u8], twisted: Twisted) -> Checksum fails Failure {
+fn save_twisted(action: Action, path: Path, header: [u8], twisted: Twisted) -> Checksum
+    fails Failure {
   proved require twisted.pass.wave_count == 1
   claim before write_picture<Twisted>(_, first, picture) {
     first == header and identical(picture, twisted)
@@ -13,29 +14,51 @@ fn save_twisted(path: Path, header: [u8], twisted: Twisted) -> Checksum fails Fa
   }
 
   claim write_picture<Twisted>.calls.size + write_in_order.calls.size <= 1
-  claim never uses files except [file_changes.save_by_writer, io.save_or_print, write_picture]
+  claim never uses files except [
+    files.read,
+    file_changes.save_by_writer,
+    io.save_or_print,
+    write_picture,
+  ]
   claim before file_changes.save_by_writer(to, _, _) { to == path }
   claim before io.save_or_print(to, _) { to == path }
 
+  is_guess = action == :unlock and seal.has_seal(header)
   save(
     path,
-    (edit out) => write_picture(edit out, header, twisted).checksum,
+    (edit out) => {
+      // The verdict comes with the last pixel, and nothing is replaced until this returns.
+      checksum = write_picture(edit out, header, twisted).checksum
+      if is_guess and seal.check(header, checksum) == :still_locked { spare_open_picture(path) }
+      checksum
+    },
+    () => {
+      // An open picture may be read-only or on a full disk, or be where /dev/stdout leads.
+      if is_guess
+          and is_ordinary_file(path)
+          and seal.check(header, checksum_of(twisted)) == :still_locked {
+        spare_open_picture(path)
+      }
+    },
     add => write_in_order(header, twisted, add),
   )
 }
 
 // Saves a file in the first way, or in the second if it's a pipe or a device. A save that fails or
-// is cut short leaves the old file as it was.
+// is cut short leaves the old file as it was. If the first way is refused, `on_refusal` is called
+// before anything else is tried or reported.
 inline fn save(
   path: Path,
-  to_file: fn(edit Writer) -> Checksum fails io.Error,
+  to_file: fn(edit Writer) -> Checksum fails io.Error | Failure,
+  on_refusal: fn() fails Failure,
   to_pipe: fn(fn([u8]) fails io.Error) -> Checksum fails io.Error,
 ) -> Checksum fails Failure {
   var checksum = Checksum {}, has_begun = false
   file_changes.save_by_writer(path, (edit out) => {
     has_begun = true
     checksum = to_file(edit out)
-  }) catch refusal {
+  }) catch io.Error(refusal) {
+    on_refusal()
     if has_begun { fail :write_failed("{refusal}") }
     io.save_or_print(path, add => { checksum = to_pipe(add) }) catch e { fail :write_failed("{e}") }
   }
@@ -114,6 +137,17 @@ fn write_in_order(header: [u8], picture: Twisted, add: fn([u8]) fails io.Error) 
     draw_batch(picture, number, edit drawn)
     checksum.add(drawn)
     pass_on(drawn, add)
+  }
+
+  checksum
+}
+
+// Draws a picture just for its checksum.
+fn checksum_of(picture: Twisted) -> Checksum {
+  var checksum = Checksum {}, drawn = List<u8>()
+  for number in 0..batch_count(picture.frame()) {
+    draw_batch(picture, number, edit drawn)
+    checksum.add(drawn)
   }
 
   checksum

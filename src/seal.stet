@@ -27,7 +27,7 @@ pub fn check(saved_header: [u8], checksum: Checksum) -> Verdict {
 }
 
 // A comment may have the label with no checksum after it, and that's no seal.
-fn has_seal(saved_header: [u8]) -> Bool {
+pub fn has_seal(saved_header: [u8]) -> Bool {
   var rest = saved_header
   while rest.cut_bytes(label).1 is some(after) {
     if after.skip(0, hex_digits) >= checksum_digits { return true }

@@ -24,3 +24,25 @@ mkfifo pipe
 cat face.pgm > pipe &
 "$PROGRAM" lock pipe -o piped.pgm K+70 L-33
 cmp piped.pgm locked.pgm
+
+# Makes a wrong guess into $1, and expects its verdict to say $2.
+guess_wrongly() {
+  code=0
+  timeout 60 "$PROGRAM" unlock locked.pgm -o "$1" K+70 2> verdict.txt || code=$?
+  [ "$code" = 1 ] && grep -q "$2" verdict.txt
+}
+
+# A wrong guess never reads a pipe or a device, and gives it the same bytes as a file.
+guess_wrongly attempt.pgm 'has been saved'
+timeout 60 cat pipe > piped.pgm &
+guess_wrongly pipe 'has been saved'
+wait
+cmp piped.pgm attempt.pgm
+guess_wrongly /dev/null 'has been saved'
+
+# /dev/stdout is a link, which may lead to an open picture.
+guess_wrongly /dev/stdout 'has been saved' > printed.pgm
+cmp printed.pgm attempt.pgm
+cp face.pgm printed.pgm
+guess_wrongly /dev/stdout 'not saved' >> printed.pgm
+cmp printed.pgm face.pgm
