@@ -328,3 +328,14 @@ test "a picture that's solved before a wrong guess has been written out is kept"
     if operation == 60 { expect was_in_time is none and read_file("try") == attempt }
   })
 }
+
+test "an open picture is spared wherever its seal is in a long header" with scenarios {
+  stale = "P5 #ringsafe seal 00000000"
+  with_tool(() => {
+    scenarios.write_file("puzzle", locked_letters)
+    for at in header_piece_size - seal.whole_size..=header_piece_size + 1 {
+      scenarios.write_file("long", "{stale.pad_end(at)}ringsafe seal c363244c\n2 2 255 wxyz")
+      expect run_command("unlock puzzle -o long L+90") == not_saved
+    }
+  })
+}

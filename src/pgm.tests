@@ -68,3 +68,30 @@ test "the start of a file is judged as the whole would be, unless it ends in the
 fn judgement(start: [u8], file_size: Size) -> Text {
   "{locate_pixels(start, file_size)}" catch damage { copy damage.message }
 }
+
+fn scanned(bytes: [u8]) -> (Frame, Size)? {
+  var scan = HeaderScan()
+  for at, byte in bytes {
+    found = scan.add(byte) catch _ { return none }
+    if found is some(frame) { return (frame, at + 1) }
+  }
+
+  none
+}
+
+test "a scan agrees with reading a header whole, whichever byte is changed, added or dropped" {
+  valid = each("P5 3 2 255 x", "P5#a 1\r\t000000000000000000000065535#\n\n10 #\n0255\n\n").bytes
+  expect scanned(valid) is not none
+  for at in 0..valid.size {
+    for byte in 0..256 {
+      (before, added) = (valid[..at], [u8(byte)])
+      for bytes in [
+        concat([before, added, valid[at + 1..]]),
+        concat([before, added, valid[at..]]),
+        concat([before, valid[at + 1..]]),
+      ] {
+        expect scanned(bytes) == (some(read_header(bytes)) catch _ { none })
+      }
+    }
+  }
+}

@@ -10,6 +10,8 @@ const label = "ringsafe seal "
 const checksum_digits = 8
 const hex_digits = ascii_set("0123456789abcdef")
 
+pub const whole_size = label.size + checksum_digits
+
 // A picture from another program is `unsealed`, and there's no telling.
 pub type Verdict = opened | still_locked | unsealed
 

@@ -1,6 +1,8 @@
 // Keeps a wrong guess from replacing an *open picture*, which is one that matches its own seal.
 part of main
 
+const header_piece_size = 65_536
+
 // Fails if the file that a wrong guess would replace holds an open picture, or can't be read.
 fn spare_open_picture(path: Path) fails Failure {
   if not is_ordinary_file(path) { return }
@@ -20,17 +22,54 @@ fn is_ordinary_file(path: Path) -> Bool fails Failure {
   stat?.kind == :file
 }
 
+// It holds only a piece of the file at a time, even of its header.
 fn holds_open_picture(file: io.File) -> Bool fails io.Error {
-  (_, header) = read_header(file) catch e {
-    match e {
-      Damage(_) => return false
-      Irregular(_) => fail file.error(:changed)
-      io.Error(error) => fail error
+  header_size = find_pixels(file) else return false
+
+  // With no seal, there's no need to read the pixels.
+  if check_seal(file, header_size, Checksum {}) == :unsealed { return false }
+  check_seal(file, header_size, checksum_from(file, header_size)) == :opened
+}
+
+// Returns where a picture's pixels start, or none if the file isn't a valid picture.
+fn find_pixels(file: io.File) -> Size? fails io.Error {
+  var input = file.reader(), scan = pgm.HeaderScan()
+  while input.fill(1) > 0 {
+    found = scan.add(input.buffered()[0]) catch _ { return none }
+    input.skip(1)
+    if found is some(frame) {
+      if input.position() + frame.area() != file.size() { return none }
+      return input.position()
     }
   }
 
-  if not seal.has_seal(header) { return false }
-  var checksum = Checksum {}
-  file.read_with(at: header.size, pixels => checksum.add(pixels))
-  seal.check(header, checksum) == :opened
+  none
+}
+
+// Like `seal.check`, for a header in a file. The pieces overlap, so each seal is whole in one.
+fn check_seal(file: io.File, header_size: Size, checksum: Checksum) -> seal.Verdict fails io.Error {
+  var verdict = seal.Verdict.unsealed, at = 0
+  while at < header_size {
+    size = min(header_piece_size + seal.whole_size, header_size - at)
+    piece = file.read_exact(at, size) else fail file.error(:changed)
+    match seal.check(piece, checksum) {
+      :opened => return :opened
+      :still_locked => verdict = :still_locked
+      :unsealed => {}
+    }
+
+    at += header_piece_size
+  }
+
+  verdict
+}
+
+fn checksum_from(file: io.File, start: Size) -> Checksum fails io.Error {
+  var input = file.reader(start), checksum = Checksum {}
+  while input.fill(1) > 0 {
+    checksum.add(input.buffered())
+    input.skip(input.buffered().size)
+  }
+
+  checksum
 }

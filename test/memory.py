@@ -1,10 +1,11 @@
 #!/usr/bin/env python3
 # Checks that locking and unlocking hold only a couple of copies of a picture, whatever its shape,
-# and that a file is refused or previewed without being held at all.
+# and that a file is refused, previewed or spared without being held at all.
 import filecmp
 import os
 import subprocess
 import sys
+import zlib
 
 # Two copies, a quarter of one for patches, and some room for the program and its threads.
 COPIES = 2.25
@@ -84,6 +85,31 @@ for length in [0, 4070, 4080, 4090, 100_000]:
 
     write_large(b"P5%s 20000 10000 255\n" % comment, AREA)
     expect_not_held(f"a picture with a comment of {length}", "show", "large.pgm", exit_code=0)
+
+
+def expect_guess_over_large(case, is_spared):
+    """Makes a wrong guess at a small puzzle, with large.pgm as OUT."""
+    with open("puzzle.pgm", "wb") as file:
+        file.write(b"P5\n# ringsafe seal 8da988af\n3 3\n255\ngdahebifc")
+    expect_not_held(f"{case} at OUT", "unlock", "puzzle.pgm", "-o", "large.pgm", "L+90", exit_code=1)
+    if (os.path.getsize("large.pgm") >= AREA) != is_spared:
+        sys.exit(f"a wrong guess {'replaced' if is_spared else 'spared'} {case}")
+
+
+checksum = 0
+for _ in range(10_000):
+    checksum = zlib.crc32(bytes(20_000), checksum)
+
+write_large(b"P5 #ringsafe seal %08x\n20000 10000 255\n" % checksum, AREA)
+expect_guess_over_large("an open picture", is_spared=True)
+write_large(b"P5 #ringsafe seal %08x\n20000 10000 255\n" % (checksum ^ 1), AREA)
+expect_guess_over_large("a locked picture", is_spared=False)
+write_large(b"P5 #", AREA)
+expect_guess_over_large("a comment with no end", is_spared=False)
+write_large(b"P5 #", AREA)
+with open("large.pgm", "ab") as file:
+    file.write(b"ringsafe seal c363244c\n2 2\n255\nwxyz")
+expect_guess_over_large("an open picture with a huge comment", is_spared=True)
 
 for width, height, twists in CASES:
     with open("in.pgm", "wb") as file:
