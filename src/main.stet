@@ -107,7 +107,7 @@ fn run(command: Command) -> u8 fails Failure {
 
   match command {
     :portrait(options) => draw_portrait(options)
-    :lock(twisting) => _ = twist_file(:lock, twisting)
+    :lock(twisting) => if twist_file(:lock, twisting) == :still_locked { warn_of_seal() }
     :unlock(twisting) => return announce(twist_file(:unlock, twisting))
     :show(showing) => show(showing)
   }
@@ -140,7 +140,7 @@ fn read_combination(twisting: Twisting) -> List<Twist> fails Failure {
   combination.parse(twisting.twists.join(" ")) catch e { fail :bad_input("{e}") }
 }
 
-// Returns the verdict on what it saved.
+// Returns the verdict on the picture without these twists: what `lock` read, or `unlock` saved.
 fn twist_file(action: Action, twisting: Twisting) -> seal.Verdict fails Failure {
   // What's saved is the file that was read, twisted as the definition says.
   claim before save_twisted(_, path, header, twisted) {
@@ -185,9 +185,10 @@ fn twist_file(action: Action, twisting: Twisting) -> seal.Verdict fails Failure 
     safe.undoing_unlocks(file.picture.frame, file.picture.pixels, given, twists)
   }
 
+  verdict_as_read = if action == :lock { some(seal.check_picture(file)) } else { none }
   last_pass = plan.make_all_but_last(edit file.picture)
   checksum = save_twisted(action, output, file.header, Twisted(last_pass, file.picture))
-  seal.check(file.header, checksum)
+  verdict_as_read else seal.check(file.header, checksum)
 }
 
 // This goes to standard error, since the picture may have gone to standard output.
@@ -197,6 +198,13 @@ fn announce(verdict: seal.Verdict) -> u8 {
     :still_locked => io.report(1, "The safe is still locked. Your attempt has been saved.")
     :unsealed => 0
   }
+}
+
+fn warn_of_seal() {
+  io.print_error(
+    "Warning: this picture doesn't match its seal, so it's already locked or has been retouched. "
+      + "Undoing this combination won't open the safe."
+  )
 }
 
 fn show(showing: Showing) fails Failure {

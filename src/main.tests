@@ -339,3 +339,43 @@ test "an open picture is spared wherever its seal is in a long header" with scen
     }
   })
 }
+
+const warned = CommandResult {
+  stderr: "Warning: this picture doesn't match its seal, so it's already locked or has been "
+    + "retouched. Undoing this combination won't open the safe.\n",
+}
+
+test "a retouched or locked picture is locked with a warning, once it's saved" with scenarios {
+  with_tool(() => {
+    scenarios.write_file("retouched", "{sealed_header}abcdefghZ")
+    expect run_command("lock retouched -o out I+90 L+90") == warned
+    expect read_file("out") == "{sealed_header}gdahebZfc"
+
+    scenarios.write_file("puzzle", locked_letters)
+    expect run_command("lock puzzle -o twice L+90") == warned
+    expect run_command("lock puzzle -o nowhere/out L+90")
+      == failed_save("nowhere/out", "no such file or folder")
+  })
+}
+
+test "lock warns just when undoing its combination says still locked" (
+  width: SmallSide,
+  height: SmallSide,
+  first_grey: u8,
+) with scenarios {
+  with_tool(() => {
+    for (fate, on_locking, on_undoing) in [
+      (Fate.intact, CommandResult {}, opened),
+      (Fate.retouched, warned, still_locked),
+      (Fate.unsealed, CommandResult {}, CommandResult {}),
+    ] {
+      scenarios.write_file("picture", picture_after(fate, Frame { width, height }, first_grey))
+
+      // Five twists of a ring take two passes, and the first changes the picture in memory.
+      for twists in ["A+1", "I+90 L-33", "L+90 L+80 L+70 L+60 L+50"] {
+        expect run_command("lock picture -o puzzle {twists}") == on_locking
+        expect run_command("unlock puzzle -o {fate} {twists}") == on_undoing
+      }
+    }
+  })
+}

@@ -28,6 +28,14 @@ pub fn check(saved_header: [u8], checksum: Checksum) -> Verdict {
   if has_seal(saved_header) { :still_locked } else { :unsealed }
 }
 
+// It only goes through the pixels if there's a seal.
+pub fn check_picture(file: pgm.Pgm) -> Verdict {
+  if not has_seal(file.header) { return :unsealed }
+  var checksum = Checksum {}
+  checksum.add(file.picture.pixels)
+  check(file.header, checksum)
+}
+
 // A comment may have the label with no checksum after it, and that's no seal.
 pub fn has_seal(saved_header: [u8]) -> Bool {
   var rest = saved_header
