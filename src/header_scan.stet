@@ -18,6 +18,23 @@ pub fn HeaderScan.new() -> HeaderScan { HeaderScan { place: :start, field: :widt
 
 // Takes a file's next byte. Returns the picture's size if that was the last of its header.
 pub fn HeaderScan.add(edit self, byte: u8) -> Frame? fails NotAHeader {
+  claim every bytes: List<u8> {
+    every at in 0..bytes.size {
+      if bytes[at] == byte {
+        (old self).outcome(bytes, at)
+          == if fails {
+            none
+          } else if result is some(frame) {
+            some((frame, at + 1))
+          } else {
+            @outcome(bytes, at + 1)
+          }
+      }
+    }
+  } by {
+    number_follows_gap(bytes, at)
+  }
+
   @place = match @place {
     :start => if byte == 'P' { :letter_p } else { fail NotAHeader {} }
     :letter_p => if byte == '5' { :digit_5 } else { fail NotAHeader {} }

@@ -33,14 +33,40 @@ fn holds_open_picture(file: io.File) -> Bool fails io.Error {
 
 // Returns where a picture's pixels start, or none if the file isn't a valid picture.
 fn find_pixels(file: io.File) -> Size? fails io.Error {
+  claim every contents: List<u8> {
+    if succeeds and io.holds(file.name, contents) {
+      if result is some(start) {
+        pgm.is_picture(contents) and pgm.header_of(contents) is some((_, size)) and size == start
+      } else {
+        not pgm.is_picture(contents)
+      }
+    }
+  }
+
   var input = file.reader(), scan = pgm.HeaderScan()
+  prove every contents: List<u8> { scan.outcome(contents, 0) == pgm.header_of(contents) } by {
+    pgm.a_scan_finds_the_header(contents)
+  }
+
   while input.fill(1) > 0 {
+    invariant input.name == file.name and input.end == system.no_limit
+    invariant every contents: List<u8> {
+      if io.holds(file.name, contents) {
+        input.position() <= contents.size
+          and scan.outcome(contents, input.position()) == pgm.header_of(contents)
+      }
+    }
+
     found = scan.add(input.buffered()[0]) catch _ { return none }
     input.skip(1)
     if found is some(frame) {
       if input.position() + frame.area() != file.size() { return none }
       return input.position()
     }
+  }
+
+  prove every contents: List<u8> { scan.outcome(contents, contents.size) is none } by {
+    pgm.a_scan_needs_more_bytes(scan, contents)
   }
 
   none
