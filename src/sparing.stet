@@ -5,6 +5,19 @@ const header_piece_size = 65_536
 
 // Fails if the file that a wrong guess would replace holds an open picture, or can't be read.
 fn spare_open_picture(path: Path) fails Failure {
+  claim every contents: List<u8> {
+    if is_ordinary_file(path) returned true and io.holds(path.display(), contents) {
+      if seal.verdict_on(contents) == :opened {
+        fails
+      } else {
+        never fails :would_replace_open_picture
+      }
+    }
+  }
+
+  claim before io.open(_) { is_ordinary_file(path) returned true }
+  claim never uses files except [files.read]
+
   if not is_ordinary_file(path) { return }
   is_open = {
     file = io.open(path)
@@ -24,6 +37,16 @@ fn is_ordinary_file(path: Path) -> Bool fails Failure {
 
 // It holds only a piece of the file at a time, even of its header.
 fn holds_open_picture(file: io.File) -> Bool fails io.Error {
+  claim every contents: List<u8> {
+    if succeeds and io.holds(file.name, contents) {
+      result == (seal.verdict_on(contents) == :opened)
+    }
+  } by {
+    if pgm.header_of(contents) is some((_, size)) {
+      seal.a_match_is_a_seal(contents[..size], seal.checksum_of(contents[size..]))
+    }
+  }
+
   header_size = find_pixels(file) else return false
 
   // With no seal, there's no need to read the pixels.
@@ -74,10 +97,38 @@ fn find_pixels(file: io.File) -> Size? fails io.Error {
 
 // Like `seal.check`, for a header in a file. The pieces overlap, so each seal is whole in one.
 fn check_seal(file: io.File, header_size: Size, checksum: Checksum) -> seal.Verdict fails io.Error {
+  claim every contents: List<u8> {
+    if succeeds and io.holds(file.name, contents) and header_size <= contents.size {
+      result == seal.verdict_of(contents[..header_size], checksum)
+    }
+  }
+
   var verdict = seal.Verdict.unsealed, at = 0
+  spec var searched = 0
   while at < header_size {
+    invariant verdict != :opened and 0 <= searched <= header_size
+    invariant searched == if at == 0 { 0 } else { min(at + seal.whole_size, header_size) }
+    invariant every contents: List<u8> {
+      if io.holds(file.name, contents) and header_size <= contents.size {
+        verdict == seal.verdict_of(contents[..searched], checksum)
+      }
+    }
+
     size = min(header_piece_size + seal.whole_size, header_size - at)
     piece = file.read_exact(at, size) else fail file.error(:changed)
+    prove every contents: List<u8> {
+      if io.holds(file.name, contents) and header_size <= contents.size {
+        found = seal.verdict_of(piece, checksum)
+        seal.verdict_of(contents[..at + size], checksum)
+          == if found == :unsealed { verdict } else { found }
+      }
+    } by {
+      if header_size <= contents.size {
+        seal.verdict_of_parts(contents[..at + size], searched, at, checksum)
+      }
+    }
+
+    spec searched = at + size
     match seal.check(piece, checksum) {
       :opened => return :opened
       :still_locked => verdict = :still_locked
@@ -91,8 +142,25 @@ fn check_seal(file: io.File, header_size: Size, checksum: Checksum) -> seal.Verd
 }
 
 fn checksum_from(file: io.File, start: Size) -> Checksum fails io.Error {
+  claim every contents: List<u8> {
+    if succeeds and io.holds(file.name, contents) and start <= contents.size {
+      result == seal.checksum_of(contents[start..])
+    }
+  }
+
   var input = file.reader(start), checksum = Checksum {}
+  spec var pixels: [u8] = []
   while input.fill(1) > 0 {
+    invariant input.name == file.name and input.end == system.no_limit
+    invariant checksum == seal.checksum_of(pixels)
+    invariant every contents: List<u8> {
+      if io.holds(file.name, contents) and start <= contents.size {
+        start <= input.position() <= contents.size and pixels == contents[start..input.position()]
+      }
+    }
+
+    proof seal.checksum_goes_on(pixels, input.buffered())
+    spec pixels = pixels + input.buffered()
     checksum.add(input.buffered())
     input.skip(input.buffered().size)
   }
