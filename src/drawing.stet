@@ -35,6 +35,11 @@ pub fn whole<D: Drawing>(drawing: D) -> Picture {
 // A stream's pixels come in this many batches.
 pub fn batch_count(frame: Frame) -> Size { frame.height.ceil_div(batch_height) }
 
+// How many pixels come before a batch.
+pub spec fn batch_start(frame: Frame, number: Int) -> Int {
+  (number * batch_height).clamp(0, frame.height) * frame.width
+}
+
 // Whether these are the pixels of one batch. Each begins where the last ended.
 pub spec fn is_batch<D: Drawing>(drawing: D, number: Int, pixels: [u8]) -> Bool {
   Frame { width, height } = drawing.frame()

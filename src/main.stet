@@ -3,7 +3,7 @@
 // This covers every module and library that the program calls.
 must not panic
 
-part loading, saving, sparing
+part loading, saving, sparing, proofs/saving
 
 import cli
 import cores
@@ -105,6 +105,13 @@ fn run(command: Command) -> u8 fails Failure {
     draw_portrait never called and (fails or twist_file returned _)
   }
 
+  claim before warn_of_seal() { command is :lock(_) and twist_file returned :still_locked }
+  claim if command is :lock(_) {
+    after twist_file returned :still_locked { warn_of_seal called }
+  }
+
+  claim before announce(verdict) { last twist_file returned given and given == verdict }
+
   match command {
     :portrait(options) => draw_portrait(options)
     :lock(twisting) => if twist_file(:lock, twisting) == :still_locked { warn_of_seal() }
@@ -152,6 +159,13 @@ fn twist_file(action: Action, twisting: Twisting) -> seal.Verdict fails Failure 
       and path == twisting.out.path()
   }
 
+  claim if succeeds {
+    last read_combination returned twists
+      and last load_and_plan returned loaded
+      and puzzles.verdict_after(action, loaded.0.header + loaded.0.picture.pixels, twists) == result
+  }
+
+  claim before save_twisted(saved_as, _, _, _) { saved_as == action }
   claim before read_combination(given) { identical(given, twisting) }
   claim before load_and_plan(source, _) { source.path() == twisting.input.path() }
 
@@ -185,6 +199,7 @@ fn twist_file(action: Action, twisting: Twisting) -> seal.Verdict fails Failure 
     safe.undoing_unlocks(file.picture.frame, file.picture.pixels, given, twists)
   }
 
+  proof puzzles.verdict_needs_no_reload(action, file, given)
   verdict_as_read = if action == :lock { some(seal.check_picture(file)) } else { none }
   last_pass = plan.make_all_but_last(edit file.picture)
   checksum = save_twisted(action, output, file.header, Twisted(last_pass, file.picture))

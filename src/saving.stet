@@ -23,6 +23,34 @@ fn save_twisted(action: Action, path: Path, header: [u8], twisted: Twisted) -> C
   claim before file_changes.save_by_writer(to, _, _) { to == path }
   claim before io.save_or_print(to, _) { to == path }
 
+  claim if succeeds { result == seal.checksum_of(twisted.pixels()) }
+
+  // A wrong guess is only saved once OUT has been found not to be an open picture.
+  spec is_wrong_guess = action == :unlock
+    and seal.verdict_of(header, seal.checksum_of(twisted.pixels())) == :still_locked
+  claim if is_wrong_guess {
+    file_changes.save_by_writer never returned _ or spare_open_picture returned _
+  }
+
+  claim before io.save_or_print(_, _) {
+    if is_wrong_guess {
+      is_ordinary_file(path) returned false or spare_open_picture returned _
+    }
+  }
+
+  // Nothing else is held back.
+  claim before spare_open_picture(spared) {
+    is_wrong_guess and spared == path and file_changes.save_by_writer never returned _
+  }
+
+  prove every checksum: Checksum {
+    if covers(checksum, twisted, batch_count(twisted.frame())) {
+      checksum == seal.checksum_of(twisted.pixels())
+    }
+  } by {
+    covers_every_batch(checksum, twisted)
+  }
+
   is_guess = action == :unlock and seal.has_seal(header)
   save(
     path,
@@ -36,7 +64,7 @@ fn save_twisted(action: Action, path: Path, header: [u8], twisted: Twisted) -> C
       // An open picture may be read-only or on a full disk, or be where /dev/stdout leads.
       if is_guess
           and is_ordinary_file(path)
-          and seal.check(header, checksum_of(twisted)) == :still_locked {
+          and seal.check(header, draw_for_checksum(twisted)) == :still_locked {
         spare_open_picture(path)
       }
     },
@@ -80,11 +108,17 @@ fn write_picture<D: Drawing>(edit out: Writer, header: [u8], picture: D) -> Writ
   claim if succeeds { result.pieces == 1 + batch_count(picture.frame()) }
   claim never uses files except [write_piece]
 
+  claim if succeeds {
+    covers(result.checksum, picture, batch_count(picture.frame()))
+  }
+
+  proof covers_no_batches(picture)
   var written = Written {}, drawn = List<u8>(), next = List<u8>()
   write_piece(edit out, edit written, header, picture, header)
   draw_batch(picture, 0, edit drawn)
   for number in 1..batch_count(picture.frame()) {
     invariant written.pieces == number and is_batch(picture, number - 1, drawn)
+    invariant covers(written.checksum, picture, number - 1)
 
     _ = parallel.both_complete(
       () => write_piece(edit out, edit written, header, picture, drawn),
@@ -110,10 +144,15 @@ fn write_piece<D: Drawing>(
     Writer.add returned _ and written.pieces == old written.pieces + 1
   }
 
+  claim if succeeds and covers(old written.checksum, picture, max(old written.pieces - 1, 0)) {
+    covers(written.checksum, picture, written.pieces - 1)
+  }
+
   claim never uses files except [Writer.add, Writer.flush]
 
   out.add(piece)
   if written.pieces > 0 {
+    proof covers_another_batch(written.checksum, picture, written.pieces - 1, piece)
     written.checksum.add(piece)
 
     // This spares the pixels a copy into a buffer that would keep growing.
@@ -131,10 +170,16 @@ fn write_in_order(header: [u8], picture: Twisted, add: fn([u8]) fails io.Error) 
     pass_on.calls.size == 1 + batch_count(picture.frame()) and pass_on never failed
   }
 
+  claim if succeeds { covers(result, picture, batch_count(picture.frame())) }
+
   pass_on(header, add)
   var checksum = Checksum {}, drawn = List<u8>()
+  proof covers_no_batches(picture)
   for number in 0..batch_count(picture.frame()) {
+    invariant covers(checksum, picture, number)
+
     draw_batch(picture, number, edit drawn)
+    proof covers_another_batch(checksum, picture, number, drawn)
     checksum.add(drawn)
     pass_on(drawn, add)
   }
@@ -142,11 +187,16 @@ fn write_in_order(header: [u8], picture: Twisted, add: fn([u8]) fails io.Error) 
   checksum
 }
 
-// Draws a picture just for its checksum.
-fn checksum_of(picture: Twisted) -> Checksum {
+fn draw_for_checksum(picture: Twisted) -> Checksum {
+  claim covers(result, picture, batch_count(picture.frame()))
+
   var checksum = Checksum {}, drawn = List<u8>()
+  proof covers_no_batches(picture)
   for number in 0..batch_count(picture.frame()) {
+    invariant covers(checksum, picture, number)
+
     draw_batch(picture, number, edit drawn)
+    proof covers_another_batch(checksum, picture, number, drawn)
     checksum.add(drawn)
   }
 

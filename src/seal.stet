@@ -22,9 +22,17 @@ pub data Checksum { crc: u32 = 0 }
 
 pub fn Checksum.add(edit self, pixels: [u8]) { @crc = crc.crc32(@crc, pixels) }
 
-pub spec fn checksum_of(pixels: [u8]) -> Checksum { Checksum { crc: crc.crc32_of(0, pixels) } }
+pub spec fn Checksum.after(self, pixels: [u8]) -> Checksum {
+  Checksum { crc: crc.crc32_of(@crc, pixels) }
+}
+
+pub spec fn checksum_of(pixels: [u8]) -> Checksum { Checksum {}.after(pixels) }
 
 pub spec fn verdict_of(saved_header: [u8], checksum: Checksum) -> Verdict {
+  opaque
+
+  claim if result == :still_locked { is_sealed(saved_header) }
+
   if saved_header.contains(seal_of(checksum)) { return :opened }
   if is_sealed(saved_header) { :still_locked } else { :unsealed }
 }
@@ -37,6 +45,8 @@ pub spec fn verdict_on(bytes: [u8]) -> Verdict? {
 }
 
 pub spec fn is_sealed(saved_header: [u8]) -> Bool {
+  opaque
+
   any at in 0..saved_header.size { is_seal_at(saved_header, at) }
 }
 

@@ -58,7 +58,7 @@ proof fn part_is_sealed(bytes: [u8], start: Int, end: Int) {
 }
 
 pub proof fn checksum_goes_on(pixels: [u8], more: [u8]) {
-  claim checksum_of(pixels + more).crc == crc.crc32_of(checksum_of(pixels).crc, more)
+  claim checksum_of(pixels + more) == checksum_of(pixels).after(more)
 
   crc.crc32_of_concatenation(0, pixels, more)
 }

@@ -1,0 +1,56 @@
+part of main
+
+spec fn draws_only<D: Drawing>(picture: D, pixels: [u8]) -> Bool {
+  pixels.size == picture.frame().area() and every at in 0..pixels.size {
+    every grey: u8 {
+      if picture.allows(at, grey) { grey == pixels[at] }
+    }
+  }
+}
+
+// Whether this is the checksum of a picture's first batches.
+spec fn covers<D: Drawing>(checksum: Checksum, picture: D, batches: Int) -> Bool {
+  opaque
+
+  every pixels: List<u8> {
+    if draws_only(picture, pixels) {
+      checksum == seal.checksum_of(pixels[..drawing.batch_start(picture.frame(), batches)])
+    }
+  }
+}
+
+proof fn covers_no_batches<D: Drawing>(picture: D) { claim covers(Checksum {}, picture, 0) }
+
+proof fn covers_another_batch<D: Drawing>(
+  checksum: Checksum,
+  picture: D,
+  number: Int,
+  batch: [u8],
+) {
+  claim if covers(checksum, picture, number) and is_batch(picture, number, batch) {
+    covers(checksum.after(batch), picture, number + 1)
+  }
+
+  spec start = drawing.batch_start(picture.frame(), number)
+  spec end = drawing.batch_start(picture.frame(), number + 1)
+  prove every pixels: List<u8> {
+    if draws_only(picture, pixels) and is_batch(picture, number, batch) {
+      seal.checksum_of(pixels[..end]) == seal.checksum_of(pixels[..start]).after(batch)
+    }
+  } by {
+    if draws_only(picture, pixels) and is_batch(picture, number, batch) {
+      prove pixels[..end] == pixels[..start] + batch
+      seal.checksum_goes_on(pixels[..start], batch)
+    }
+  }
+}
+
+proof fn covers_every_batch(checksum: Checksum, twisted: Twisted) {
+  require twisted.pass.wave_count == 1
+
+  claim if covers(checksum, twisted, batch_count(twisted.frame())) {
+    checksum == seal.checksum_of(twisted.pixels())
+  }
+
+  prove draws_only(twisted, twisted.pixels())
+}
