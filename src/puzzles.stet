@@ -45,9 +45,6 @@ pub proof fn verdict_needs_no_reload(action: Action, file: pgm.Pgm, twists: [Twi
   }
 
   pgm.header_ignores_the_rest(bytes, file.header + judged)
-  prove (file.header + judged)[..file.header.size] == file.header
-  prove (file.header + judged)[file.header.size..] == judged
-  prove if file.is_read_from(bytes) { file_after(:unlock, bytes, twists) == file.header + unlocked }
 }
 
 // A locked file is always read as a picture again, and unlocks to the first file byte for byte.

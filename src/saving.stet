@@ -112,7 +112,6 @@ fn write_picture<D: Drawing>(edit out: Writer, header: [u8], picture: D) -> Writ
     covers(result.checksum, picture, batch_count(picture.frame()))
   }
 
-  proof covers_no_batches(picture)
   var written = Written {}, drawn = List<u8>(), next = List<u8>()
   write_piece(edit out, edit written, header, picture, header)
   draw_batch(picture, 0, edit drawn)
@@ -174,7 +173,6 @@ fn write_in_order(header: [u8], picture: Twisted, add: fn([u8]) fails io.Error) 
 
   pass_on(header, add)
   var checksum = Checksum {}, drawn = List<u8>()
-  proof covers_no_batches(picture)
   for number in 0..batch_count(picture.frame()) {
     invariant covers(checksum, picture, number)
 
@@ -191,12 +189,10 @@ fn draw_for_checksum(picture: Twisted) -> Checksum {
   claim covers(result, picture, batch_count(picture.frame()))
 
   var checksum = Checksum {}, drawn = List<u8>()
-  proof covers_no_batches(picture)
   for number in 0..batch_count(picture.frame()) {
     invariant covers(checksum, picture, number)
 
     draw_batch(picture, number, edit drawn)
-    proof covers_another_batch(checksum, picture, number, drawn)
     checksum.add(drawn)
   }
 

@@ -149,18 +149,14 @@ fn checksum_from(file: io.File, start: Size) -> Checksum fails io.Error {
   }
 
   var input = file.reader(start), checksum = Checksum {}
-  spec var pixels: [u8] = []
   while input.fill(1) > 0 {
-    invariant input.name == file.name and input.end == system.no_limit
-    invariant checksum == seal.checksum_of(pixels)
     invariant every contents: List<u8> {
       if io.holds(file.name, contents) and start <= contents.size {
-        start <= input.position() <= contents.size and pixels == contents[start..input.position()]
+        start <= input.position() <= contents.size
+          and checksum == seal.checksum_of(contents[start..input.position()])
       }
     }
 
-    proof seal.checksum_goes_on(pixels, input.buffered())
-    spec pixels = pixels + input.buffered()
     checksum.add(input.buffered())
     input.skip(input.buffered().size)
   }

@@ -19,8 +19,6 @@ spec fn covers<D: Drawing>(checksum: Checksum, picture: D, batches: Int) -> Bool
   }
 }
 
-proof fn covers_no_batches<D: Drawing>(picture: D) { claim covers(Checksum {}, picture, 0) }
-
 proof fn covers_another_batch<D: Drawing>(
   checksum: Checksum,
   picture: D,
@@ -40,7 +38,6 @@ proof fn covers_another_batch<D: Drawing>(
   } by {
     if draws_only(picture, pixels) and is_batch(picture, number, batch) {
       prove pixels[..end] == pixels[..start] + batch
-      seal.checksum_goes_on(pixels[..start], batch)
     }
   }
 }
@@ -51,6 +48,4 @@ proof fn covers_every_batch(checksum: Checksum, twisted: Twisted) {
   claim if covers(checksum, twisted, batch_count(twisted.frame())) {
     checksum == seal.checksum_of(twisted.pixels())
   }
-
-  prove draws_only(twisted, twisted.pixels())
 }
