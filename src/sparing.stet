@@ -15,6 +15,7 @@ fn spare_open_picture(path: Path) fails Failure {
     }
   }
 
+  claim if succeeds { is_ordinary_file(path) returned _ }
   claim before io.open(_) { is_ordinary_file(path) returned true }
   claim never uses files except [files.read]
 
@@ -31,6 +32,10 @@ fn spare_open_picture(path: Path) fails Failure {
 
 // A link to one counts. A pipe or a device doesn't, and mustn't be read.
 fn is_ordinary_file(path: Path) -> Bool fails Failure {
+  claim if succeeds {
+    any io.stat(asked) returned found { asked == path and result == (found?.kind == :file) }
+  }
+
   stat = io.stat(path) catch e { fail :write_failed("{e}") }
   stat?.kind == :file
 }
