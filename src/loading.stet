@@ -33,6 +33,10 @@ fn load_and_plan(source: cli.File, twists: [Twist]) -> (Pgm, Plan) fails Failure
   (file, plan)
 }
 
+fn load_picture(source: cli.File) -> Pgm fails Failure {
+  with_pixels_unread(source, (file, _, _) => read_in_parts(file)) else load(source)
+}
+
 // Returns the picture's size and its preview's dots, usually without holding its pixels.
 fn load_shrunk(source: cli.File, size: Side) -> (Frame, Picture) fails Failure {
   quick = with_pixels_unread(source, (file, frame, header_size) => {

@@ -49,6 +49,7 @@ type Command =
   | portrait(Sitting)  // draw a made-up portrait
   | lock(Twisting)     // twist a picture's rings
   | unlock(Twisting)   // undo the same combination, last twist first
+  | check(Checking)    // say whether a picture is open
   | show(Showing)      // preview a picture in the terminal
 
 data Sitting {
@@ -63,6 +64,10 @@ data Twisting {
   out: cli.File,       // where to save the result
 }
 
+data Checking {
+  input: cli.File,  // a PGM picture
+}
+
 data Showing {
   input: cli.File,  // a PGM picture
   size: Side?,      // the most columns to use (default: what fits the terminal)
@@ -71,6 +76,7 @@ data Showing {
 Command is cli.Cli
 Sitting is cli.Cli { out as "-o --out OUT" }
 Twisting is cli.Cli { input as "IN", twists as "TWIST", out as "-o --out OUT" }
+Checking is cli.Cli { input as "IN" }
 Showing is cli.Cli { input as "IN" }
 
 // A Text is the message for the user.
@@ -116,6 +122,7 @@ fn run(command: Command) -> u8 fails Failure {
     :portrait(options) => draw_portrait(options)
     :lock(twisting) => if twist_file(:lock, twisting) == :still_locked { warn_of_seal() }
     :unlock(twisting) => return announce(twist_file(:unlock, twisting))
+    :check(checking) => return check(checking)
     :show(showing) => show(showing)
   }
 
@@ -220,6 +227,21 @@ fn warn_of_seal() {
     "Warning: this picture doesn't match its seal, so it's already locked or has been retouched. "
       + "Undoing this combination won't open the safe."
   )
+}
+
+// Returns the exit code.
+fn check(checking: Checking) -> u8 fails Failure {
+  claim never uses files except [files.read]
+
+  verdict = seal.check_picture(load_picture(checking.input))
+  io.with_stdout(add => add("{describe(verdict)}\n")) catch e { fail :write_failed("{e}") }
+  if verdict == :still_locked { 1 } else { 0 }
+}
+
+table describe(verdict: seal.Verdict) -> Str {
+  :opened       => "The safe is open."
+  :still_locked => "The safe is still locked."
+  :unsealed     => "This picture has no seal."
 }
 
 fn show(showing: Showing) fails Failure {

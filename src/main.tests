@@ -166,6 +166,7 @@ test "whatever is wrong with a path, the exit code says whether it was IN or OUT
     }
 
     expect run_command("show {bad}").exit_code == 2
+    expect run_command("check {bad}") == run_command("show {bad}")
     expect run_command("portrait -o {bad} --size 3").exit_code == 3
     expect read_file("in") == letters and read_file("old") == "P5 1 1 255 x"
   })
@@ -377,5 +378,30 @@ test "lock warns just when undoing its combination says still locked" (
         expect run_command("unlock puzzle -o {fate} {twists}") == on_undoing
       }
     }
+  })
+}
+
+const checked_open = CommandResult { stdout: "The safe is open.\n" }
+const checked_locked = CommandResult { exit_code: 1, stdout: "The safe is still locked.\n" }
+const checked_unsealed = CommandResult { stdout: "This picture has no seal.\n" }
+
+test "check gives the verdict or refuses as show does, and changes no file" (
+  width: SmallSide,
+  height: SmallSide,
+  first_grey: u8,
+  fate: Fate,
+) with scenarios {
+  held = picture_after(fate, Frame { width, height }, first_grey)
+  with_tool(() => {
+    scenarios.write_file("held", held)
+    names = io.list_names(".")
+    expect run_command("check held") == match fate {
+      :intact => checked_open
+      :retouched => checked_locked
+      :unsealed => checked_unsealed
+      :cut_short | :added_to | :another_format | :emptied => run_command("show held")
+    }
+
+    expect io.read("held") == held and io.list_names(".") == names
   })
 }
