@@ -5,9 +5,9 @@ import ./picture { Coordinate, Frame, Picture }
 pub const slab_height = 16
 
 // A stream has two batches of this many rows in memory.
-const batch_height = 8 * slab_height
+pub const batch_height = 8 * slab_height
 
-// A picture that isn't in memory yet.
+// A picture that needn't be in memory yet.
 pub trait Drawing {
   frame(self) -> Frame uses nothing
 
@@ -17,6 +17,17 @@ pub trait Drawing {
   draw_slab(self, top: Coordinate, edit slab: [u8]) uses nothing
     proved require @frame().has_rows(top, slab.size)
     claim every at in 0..slab.size { @allows(top * @frame().width + at, slab[at]) }
+}
+
+pub Picture is Drawing {
+  fn frame(self) -> Frame { @frame }
+
+  spec fn allows(self, at: Int, grey: u8) -> Bool { @pixels.get(at) == grey }
+
+  fn draw_slab(self, top: Coordinate, edit slab: [u8]) {
+    start = top * @frame.width
+    slab.copy_from(@pixels[start..start + slab.size])
+  }
 }
 
 // Whether these are a drawing's pixels from an index on.

@@ -15,12 +15,14 @@ import terminal
 import unix { Terminal }
 import ./combination
 import ./drawing { Drawing, batch_count, draw_batch, is_batch }
+import ./marks
 import ./passes { Twisted }
 import ./pgm { Damage, Pgm }
 import ./picture { Frame, Picture, Side }
 import ./portrait { Portrait }
 import ./preview
 import ./puzzles { Action }
+import ./rings { Ring }
 import ./safe { Plan }
 import ./seal { Checksum }
 import ./twist { Twist }
@@ -49,7 +51,7 @@ type Command =
   | portrait(Sitting)  // draw a made-up portrait
   | lock(Twisting)     // twist a picture's rings
   | unlock(Twisting)   // undo the same combination, last twist first
-  | check(Checking)    // say whether a picture is open
+  | check(Checking)    // say whether a picture is open, and which rings are wrong
   | show(Showing)      // preview a picture in the terminal
 
 data Sitting {
@@ -233,8 +235,14 @@ fn warn_of_seal() {
 fn check(checking: Checking) -> u8 fails Failure {
   claim never uses files except [files.read]
 
-  verdict = seal.check_picture(load_picture(checking.input))
-  io.with_stdout(add => add("{describe(verdict)}\n")) catch e { fail :write_failed("{e}") }
+  file = load_picture(checking.input)
+  verdict = seal.check_picture(file)
+  var lines = "{describe(verdict)}\n"
+  if verdict == :still_locked and marks.wrong_rings(file.header, file.picture) is some(wrong) {
+    lines.add("{name_rings(wrong)}\n")
+  }
+
+  io.write_stdout(lines) catch e { fail :write_failed("{e}") }
   if verdict == :still_locked { 1 } else { 0 }
 }
 
@@ -242,6 +250,11 @@ table describe(verdict: seal.Verdict) -> Str {
   :opened       => "The safe is open."
   :still_locked => "The safe is still locked."
   :unsealed     => "This picture has no seal."
+}
+
+fn name_rings(wrong: [Ring]) -> Text {
+  if wrong.is_empty() { return "Rings still wrong: none" }
+  "Rings still wrong: {wrong.map(ring => "{rings.letter(ring)}").join(" ")}"
 }
 
 fn show(showing: Showing) fails Failure {

@@ -405,3 +405,39 @@ test "check gives the verdict or refuses as show does, and changes no file" (
     expect io.read("held") == held and io.list_names(".") == names
   })
 }
+
+// A photograph of 5 by 5, whose rings are A, E, G, J, K and L.
+const cat = "abcdefghijklmnopqrstuvwxy"
+const cat_seal = "# ringsafe seal 412a937d\n"
+
+const cat_marks = "# ringsafe rings e101f268 00000000 00000000 00000000 db6e648d 00000000 "
+  + "3f9b8838 00000000 00000000 605130c7 9a46d49c 9753029a\n"
+
+fn cat_file(checksums: Str, pixels: Str) -> Text {
+  "P5\n{checksums}# my cat\n#second note\n5 5\n255\n{pixels}"
+}
+
+const marked_cat = cat_file(cat_seal + cat_marks, cat)
+
+// What `E+90 G-90 L+90` locks it to.
+const twisted_cat = "ubcdafilsjkrmhopgnqtyvwxe"
+
+fn checked(file: Str) -> CommandResult {
+  scenarios.write_file("held", file)
+  run_command("check held")
+}
+
+fn checked_wrong(names: Str) -> CommandResult {
+  CommandResult { exit_code: 1, stdout: "The safe is still locked.\nRings still wrong: {names}\n" }
+}
+
+test "check names the wrong rings, but the seal alone gives the verdict" with scenarios {
+  with_tool(() => {
+    expect checked(marked_cat) == checked_open
+    expect checked(cat_file(cat_seal + cat_marks, twisted_cat)) == checked_wrong("E G L")
+    expect checked(cat_file(cat_marks + cat_seal, twisted_cat)) == checked_wrong("E G L")
+    expect checked(cat_file("# ringsafe seal 00000000\n{cat_marks}", cat)) == checked_wrong("none")
+    expect checked(marked_cat.replace("e101f268", "00000000")) == checked_open
+    expect checked(cat_file(cat_marks, twisted_cat)) == checked_unsealed
+  })
+}

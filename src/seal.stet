@@ -9,8 +9,8 @@ import ./pgm
 import ./picture { Frame }
 
 const label = "ringsafe seal "
-const checksum_digits = 8
-const hex_digits = ascii_set("0123456789abcdef")
+pub const checksum_digits = 8
+pub const hex_digits = ascii_set("0123456789abcdef")
 
 pub const whole_size = label.size + checksum_digits
 
@@ -21,6 +21,8 @@ pub type Verdict = opened | still_locked | unsealed
 pub data Checksum { crc: u32 = 0 }
 
 pub fn Checksum.add(edit self, pixels: [u8]) { @crc = crc.crc32(@crc, pixels) }
+
+pub fn Checksum.digits(self) -> Text { @crc.hex(checksum_digits) }
 
 pub spec fn Checksum.after(self, pixels: [u8]) -> Checksum {
   Checksum { crc: crc.crc32_of(@crc, pixels) }
@@ -94,4 +96,4 @@ pub fn has_seal(saved_header: [u8]) -> Bool {
   false
 }
 
-fn seal_of(checksum: Checksum) -> Text { "{label}{checksum.crc.hex(checksum_digits)}" }
+fn seal_of(checksum: Checksum) -> Text { "{label}{checksum.digits()}" }
