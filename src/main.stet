@@ -82,7 +82,10 @@ Checking is cli.Cli { input as "IN" }
 Showing is cli.Cli { input as "IN" }
 
 // A Text is the message for the user.
-type Failure = bad_input(Text) | write_failed(Text) | would_replace_open_picture
+type Failure = bad_input(Text) | write_failed(Text)
+
+// What came of twisting a file. Only a wrong guess has wrong rings, or may go unsaved.
+data Outcome { verdict: seal.Verdict, is_saved: Bool, wrong_rings: List<Ring>? }
 
 fn main() -> u8 {
   command = cli.read<Command>("ringsafe") catch e { return cli.report(e) }
@@ -90,7 +93,6 @@ fn main() -> u8 {
     return match failure {
       :bad_input(message) => report(2, message)
       :write_failed(message) => report(3, message)
-      :would_replace_open_picture => io.report(1, not_saved_verdict)
     }
   }
 }
@@ -113,16 +115,19 @@ fn run(command: Command) -> u8 fails Failure {
     draw_portrait never called and (fails or twist_file returned _)
   }
 
-  claim before warn_of_seal() { command is :lock(_) and twist_file returned :still_locked }
-  claim if command is :lock(_) {
-    after twist_file returned :still_locked { warn_of_seal called }
+  claim before warn_of_seal() {
+    command is :lock(_) and last twist_file returned outcome and outcome.verdict == :still_locked
   }
 
-  claim before announce(verdict) { last twist_file returned given and given == verdict }
+  claim if command is :lock(_) {
+    after twist_file returned outcome { outcome.verdict != :still_locked or warn_of_seal called }
+  }
+
+  claim before announce(outcome) { last twist_file returned given and given == outcome }
 
   match command {
     :portrait(options) => draw_portrait(options)
-    :lock(twisting) => if twist_file(:lock, twisting) == :still_locked { warn_of_seal() }
+    :lock(twisting) => if twist_file(:lock, twisting).verdict == :still_locked { warn_of_seal() }
     :unlock(twisting) => return announce(twist_file(:unlock, twisting))
     :check(checking) => return check(checking)
     :show(showing) => show(showing)
@@ -156,8 +161,8 @@ fn read_combination(twisting: Twisting) -> List<Twist> fails Failure {
   combination.parse(twisting.twists.join(" ")) catch e { fail :bad_input("{e}") }
 }
 
-// Returns the verdict on the picture without these twists: what `lock` read, or `unlock` saved.
-fn twist_file(action: Action, twisting: Twisting) -> seal.Verdict fails Failure {
+// The verdict is on the picture without these twists: what `lock` read, or `unlock` saved.
+fn twist_file(action: Action, twisting: Twisting) -> Outcome fails Failure {
   // What's saved is the file that was read, twisted as the definition says.
   claim before save_twisted(_, path, header, twisted) {
     last read_combination returned twists
@@ -171,7 +176,8 @@ fn twist_file(action: Action, twisting: Twisting) -> seal.Verdict fails Failure 
   claim if succeeds {
     last read_combination returned twists
       and last load_and_plan returned loaded
-      and puzzles.verdict_after(action, loaded.0.header + loaded.0.picture.pixels, twists) == result
+      and puzzles.verdict_after(action, loaded.0.header + loaded.0.picture.pixels, twists)
+        == result.verdict
   }
 
   claim before save_twisted(saved_as, _, _, _) { saved_as == action }
@@ -185,7 +191,11 @@ fn twist_file(action: Action, twisting: Twisting) -> seal.Verdict fails Failure 
     }
   }
 
-  claim if succeeds { save_twisted returned _ }
+  claim if succeeds { result.is_saved == save_twisted returned _ }
+  claim if succeeds and not result.is_saved {
+    action == :unlock and result.verdict == :still_locked
+  }
+
   claim save_twisted.calls.size <= 1
   claim never uses files except [files.read, save_twisted]
 
@@ -211,17 +221,31 @@ fn twist_file(action: Action, twisting: Twisting) -> seal.Verdict fails Failure 
   proof puzzles.verdict_needs_no_reload(action, file, given)
   verdict_as_read = if action == :lock { some(seal.check_picture(file)) } else { none }
   last_pass = plan.make_all_but_last(edit file.picture)
-  checksum = save_twisted(action, output, file.header, Twisted(last_pass, file.picture))
-  verdict_as_read else seal.check(file.header, checksum)
+  twisted = Twisted(last_pass, file.picture)
+  (verdict, is_saved) = {
+    checksum = save_twisted(action, output, file.header, twisted)
+    (verdict_as_read else seal.check(file.header, checksum), true)
+  } catch WouldReplaceOpenPicture(_) {
+    (seal.Verdict.still_locked, false)
+  }
+
+  // The attempt wasn't kept, so finding its wrong rings draws it again.
+  is_wrong_guess = action == :unlock and verdict == :still_locked
+  wrong_rings = if is_wrong_guess { marks.wrong_rings(file.header, twisted) } else { none }
+  Outcome { verdict, is_saved, wrong_rings }
 }
 
 // This goes to standard error, since the picture may have gone to standard output.
-fn announce(verdict: seal.Verdict) -> u8 {
-  match verdict {
+fn announce(outcome: Outcome) -> u8 {
+  exit_code = match outcome.verdict {
     :opened => io.report(0, "Click! The safe is open.")
+    :still_locked if not outcome.is_saved => io.report(1, not_saved_verdict)
     :still_locked => io.report(1, "The safe is still locked. Your attempt has been saved.")
     :unsealed => 0
   }
+
+  if outcome.wrong_rings is some(wrong) { io.print_error(name_rings(wrong)) }
+  exit_code
 }
 
 fn warn_of_seal() {

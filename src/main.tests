@@ -441,3 +441,38 @@ test "check names the wrong rings, but the seal alone gives the verdict" with sc
     expect checked(cat_file(cat_marks, twisted_cat)) == checked_unsealed
   })
 }
+
+fn naming(verdict: CommandResult, names: Str) -> CommandResult {
+  CommandResult { ..verdict, stderr: "{verdict.stderr}Rings still wrong: {names}\n" }
+}
+
+test "unlock names its attempt's wrong rings, saved or not, touched or not" with scenarios {
+  with_tool(() => {
+    scenarios.write_file("puzzle", cat_file(cat_seal + cat_marks, twisted_cat))
+    scenarios.write_file("sealed", marked_cat)
+    expect run_command("unlock puzzle -o try E+90 G+90") == naming(still_locked, "G L")
+    expect run_command("check try") == checked_wrong("G L")
+    expect run_command("unlock puzzle -o sealed G-90 J+90 L+90") == naming(not_saved, "E J")
+    expect run_command("check sealed") == checked_open
+    expect run_command("unlock try -o solved G-90 G-90 L+90") == opened
+  })
+}
+
+test "rings are only named after the verdict still locked" with scenarios {
+  with_tool(() => {
+    scenarios.write_file("edited", cat_file("# ringsafe seal 00000000\n{cat_marks}", twisted_cat))
+    expect run_command("unlock edited -o try E+90 G-90 L+90") == naming(still_locked, "none")
+    expect run_command("lock edited -o try L+90") == warned
+    expect run_command("unlock edited -o edited L+90")
+      == refusal("IN and OUT have to be different files")
+    expect run_command("unlock edited -o nowhere/try L+90")
+      == failed_save("nowhere/try", "no such file or folder")
+    file_details.chmod("old", 0o200)
+    expect run_command("unlock edited -o old L+90") == failed_save("old", "access is denied")
+
+    scenarios.write_file("unsealed", cat_file(cat_marks, twisted_cat))
+    expect run_command("unlock unsealed -o try L+90") == CommandResult {}
+    scenarios.write_file("mismarked", marked_cat.replace("e101f268", "00000000"))
+    expect run_command("unlock mismarked -o try A+1") == opened
+  })
+}

@@ -2,7 +2,7 @@
 part of main
 
 fn save_twisted(action: Action, path: Path, header: [u8], twisted: Twisted) -> Checksum
-    fails Failure {
+    fails Failure | WouldReplaceOpenPicture {
   proved require twisted.pass.wave_count == 1
   claim before write_picture<Twisted>(_, first, picture) {
     first == header and identical(picture, twisted)
@@ -39,6 +39,7 @@ fn save_twisted(action: Action, path: Path, header: [u8], twisted: Twisted) -> C
   }
 
   // Nothing else is held back.
+  claim is_wrong_guess or not fails WouldReplaceOpenPicture
   claim before spare_open_picture(spared) {
     is_wrong_guess and spared == path and file_changes.save_by_writer never returned _
   }
@@ -75,12 +76,12 @@ fn save_twisted(action: Action, path: Path, header: [u8], twisted: Twisted) -> C
 // Saves a file in the first way, or in the second if it's a pipe or a device. A save that fails or
 // is cut short leaves the old file as it was. If the first way is refused, `on_refusal` is called
 // before anything else is tried or reported.
-inline fn save(
+inline fn save<E>(
   path: Path,
-  to_file: fn(edit Writer) -> Checksum fails io.Error | Failure,
-  on_refusal: fn() fails Failure,
+  to_file: fn(edit Writer) -> Checksum fails io.Error | E,
+  on_refusal: fn() fails E,
   to_pipe: fn(fn([u8]) fails io.Error) -> Checksum fails io.Error,
-) -> Checksum fails Failure {
+) -> Checksum fails Failure | E {
   var checksum = Checksum {}, has_begun = false
   file_changes.save_by_writer(path, (edit out) => {
     has_begun = true

@@ -3,15 +3,13 @@ part of main
 
 const header_piece_size = 65_536
 
+type WouldReplaceOpenPicture {}
+
 // Fails if the file that a wrong guess would replace holds an open picture, or can't be read.
-fn spare_open_picture(path: Path) fails Failure {
+fn spare_open_picture(path: Path) fails Failure | WouldReplaceOpenPicture {
   claim every contents: List<u8> {
     if is_ordinary_file(path) returned true and io.holds(path.display(), contents) {
-      if seal.verdict_on(contents) == :opened {
-        fails
-      } else {
-        never fails :would_replace_open_picture
-      }
+      if seal.verdict_on(contents) == :opened { fails } else { never fails WouldReplaceOpenPicture }
     }
   }
 
@@ -27,7 +25,7 @@ fn spare_open_picture(path: Path) fails Failure {
     fail :write_failed("{e}")
   }
 
-  if is_open { fail :would_replace_open_picture }
+  if is_open { fail WouldReplaceOpenPicture {} }
 }
 
 // A link to one counts. A pipe or a device doesn't, and mustn't be read.
