@@ -25,6 +25,7 @@ import ./puzzles { Action }
 import ./rings { Ring }
 import ./safe { Plan }
 import ./seal { Checksum }
+import ./sealing
 import ./twist { Twist }
 
 // A file is only ever changed by `save`, whose two library calls replace it all or not at all.
@@ -49,6 +50,7 @@ const not_saved_verdict: LogLine =
 // at the edge, and the angles from -90 to +90.
 type Command =
   | portrait(Sitting)  // draw a made-up portrait
+  | seal(Sealing)      // give a picture of your own a checksum, so that it gets a verdict
   | lock(Twisting)     // twist a picture's rings
   | unlock(Twisting)   // undo the same combination, last twist first
   | check(Checking)    // say whether a picture is open, and which rings are wrong
@@ -58,6 +60,13 @@ data Sitting {
   out: cli.File,      // where to save it, as a PGM picture
   size: Side = 1000,  // its width and height in pixels
   seed: Int = 1,      // each number gives another sitter
+}
+
+data Sealing {
+  input: cli.File,  // a PGM picture
+  out: cli.File,    // where to save the result
+  rings: Bool,      // mark each ring too, so that a solver is told which are wrong
+  afresh: Bool,     // seal it even if it doesn't match the seal that it has
 }
 
 data Twisting {
@@ -77,6 +86,7 @@ data Showing {
 
 Command is cli.Cli
 Sitting is cli.Cli { out as "-o --out OUT" }
+Sealing is cli.Cli { input as "IN", out as "-o --out OUT" }
 Twisting is cli.Cli { input as "IN", twists as "TWIST", out as "-o --out OUT" }
 Checking is cli.Cli { input as "IN" }
 Showing is cli.Cli { input as "IN" }
@@ -112,7 +122,7 @@ fn run(command: Command) -> u8 fails Failure {
   }
 
   claim if command is :lock(_) | :unlock(_) {
-    draw_portrait never called and (fails or twist_file returned _)
+    draw_portrait never called and seal_file never called and (fails or twist_file returned _)
   }
 
   claim before warn_of_seal() {
@@ -127,6 +137,7 @@ fn run(command: Command) -> u8 fails Failure {
 
   match command {
     :portrait(options) => draw_portrait(options)
+    :seal(options) => seal_file(options)
     :lock(twisting) => if twist_file(:lock, twisting).verdict == :still_locked { warn_of_seal() }
     :unlock(twisting) => return announce(twist_file(:unlock, twisting))
     :check(checking) => return check(checking)
@@ -155,6 +166,26 @@ fn draw_portrait(options: Sitting) fails Failure {
       checksum
     },
   )
+}
+
+fn seal_file(options: Sealing) fails Failure {
+  refuse_same_file(options.input.path(), options.out.path())
+  file = load_picture(options.input)
+  header = sealing.new_header(file, options.rings, options.afresh) catch _ {
+    fail :bad_input(
+      "this picture doesn't match its seal. "
+        + "If it's retouched and not locked, seal it with --afresh."
+    )
+  }
+
+  save_picture(options.out.path(), header, file.picture)
+}
+
+inline fn refuse_same_file(input: Path, output: Path) fails Failure {
+  // The input is looked at first, so that a failure to compare them is the output's.
+  _ = io.stat(input) catch e { fail :bad_input("{e}") }
+  is_in_place = io.is_same_file(input, output) catch e { fail :write_failed("{e}") }
+  if is_in_place { fail :bad_input("IN and OUT have to be different files") }
 }
 
 fn read_combination(twisting: Twisting) -> List<Twist> fails Failure {
@@ -203,11 +234,8 @@ fn twist_file(action: Action, twisting: Twisting) -> Outcome fails Failure {
   twists = if action == :lock { copy given } else { safe.undoing(given) }
   (input, output) = (twisting.input.path(), twisting.out.path())
 
-  // Otherwise a slip in the combination would scramble the only copy. The input is looked at first,
-  // so that a failure to compare them is the output's.
-  _ = io.stat(input) catch e { fail :bad_input("{e}") }
-  is_in_place = io.is_same_file(input, output) catch e { fail :write_failed("{e}") }
-  if is_in_place { fail :bad_input("IN and OUT have to be different files") }
+  // Otherwise a slip in the combination would scramble the only copy.
+  refuse_same_file(input, output)
 
   (loaded, plan) = load_and_plan(twisting.input, twists)
   var file = loaded

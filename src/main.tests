@@ -36,6 +36,10 @@ test "a refused command leaves every file alone" with scenarios {
     expect run_command("lock short -o old L+90")
       == refusal("\"short\": it has fewer pixels than its header says")
     expect run_command("lock in -o ./in L+90") == refusal("IN and OUT have to be different files")
+    for files in ["gone -o old", "short -o old", "in -o ./in"] {
+      expect run_command("seal {files} --afresh") == run_command("lock {files} L+90")
+    }
+
     expect read_file("in") == letters and read_file("old") == "P5 1 1 255 x"
   })
 }
@@ -58,9 +62,15 @@ test "so is a portrait" with scenarios {
   with_tool(() => check_all_or_nothing("portrait -o old --size 130"))
 }
 
+test "and so is a sealed picture" with scenarios {
+  with_tool(() => check_all_or_nothing("seal in -o old --rings"))
+}
+
 table Concurrent | arguments: Str {
   lock           | "lock in -o old L+90"
   unlock         | "unlock in -o old L+90"
+  seal           | "seal in -o old --rings"
+  check          | "check old"
   read           | "lock old -o other L+90"
 }
 
@@ -165,6 +175,10 @@ test "whatever is wrong with a path, the exit code says whether it was IN or OUT
       expect run_command("{command} in -o {bad} L+90").exit_code == 3
     }
 
+    for files in ["{bad} -o old", "in -o {bad}"] {
+      expect run_command("seal {files}") == run_command("lock {files} L+90")
+    }
+
     expect run_command("show {bad}").exit_code == 2
     expect run_command("check {bad}") == run_command("show {bad}")
     expect run_command("portrait -o {bad} --size 3").exit_code == 3
@@ -202,6 +216,7 @@ table Writing    | arguments: Str {
   lock           | "lock sitter L+90"
   second_lock    | "lock puzzle L+90"
   portrait       | "portrait --size 3"
+  seal           | "seal in --rings"
 }
 
 // What may have become of a sealed picture. Only an intact one is open.
@@ -474,5 +489,61 @@ test "rings are only named after the verdict still locked" with scenarios {
     expect run_command("unlock unsealed -o try L+90") == CommandResult {}
     scenarios.write_file("mismarked", marked_cat.replace("e101f268", "00000000"))
     expect run_command("unlock mismarked -o try A+1") == opened
+  })
+}
+
+test "a photograph is sealed under a new header" with scenarios {
+  with_tool(() => {
+    scenarios.write_file("photo", "P5 # my cat\r\n05 5\n#second note\n255 {cat}")
+    expect run_command("seal photo -o marked --rings") == CommandResult {}
+    expect read_file("marked") == marked_cat
+    expect run_command("seal marked -o unmarked") == CommandResult {}
+    expect read_file("unmarked") == cat_file(cat_seal, cat)
+  })
+}
+
+test "sealing gives a fresh portrait back unchanged" with scenarios {
+  with_tool(() => {
+    expect run_command("portrait -o face --size 130") == CommandResult {}
+    expect run_command("seal face -o sealed") == CommandResult {}
+    expect io.read("sealed") == io.read("face")
+  })
+}
+
+test "a picture that doesn't match its seal is only sealed afresh" with scenarios {
+  retouched = "abcdefghijklmnopqrstuvwxZ"
+  with_tool(() => {
+    scenarios.write_file("retouched", cat_file(cat_seal + cat_marks, retouched))
+    names = io.list_names(".")
+    for options in ["-o new", "-o old --rings"] {
+      expect run_command("seal retouched {options}") == refusal(
+        "this picture doesn't match its seal. "
+          + "If it's retouched and not locked, seal it with --afresh."
+      )
+    }
+
+    expect io.list_names(".") == names and read_file("old") == "P5 1 1 255 x"
+    expect run_command("seal retouched -o old --afresh") == CommandResult {}
+    expect read_file("old") == cat_file("# ringsafe seal e34de20f\n", retouched)
+  })
+}
+
+test "sealing keeps the pixels, opens the picture, and then changes nothing more" (
+  width: SmallSide,
+  height: SmallSide,
+  first_grey: u8,
+) with scenarios {
+  with_tool(() => {
+    for fate in [Fate.intact, Fate.retouched, Fate.unsealed] {
+      given = picture_after(fate, Frame { width, height }, first_grey)
+      scenarios.write_file("given", given)
+      for way in ["", "--rings"] {
+        expect run_command("seal given -o once --afresh {way}") == CommandResult {}
+        expect pgm.decode(io.read("once")).picture == pgm.decode(given).picture
+        expect run_command("check once") == checked_open
+        expect run_command("seal once -o twice {way}") == CommandResult {}
+        expect io.read("twice") == io.read("once")
+      }
+    }
   })
 }

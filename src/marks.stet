@@ -2,7 +2,7 @@
 //
 // A picture's *marks* are a checksum of each ring's pixels. Like the seal, they're in its header.
 import ./drawing { Drawing, batch_count, draw_batch }
-import ./picture { Coordinate, Frame }
+import ./picture { Coordinate, Frame, Picture }
 import ./rings { Band, Ring, ring_count }
 import ./seal { Checksum }
 
@@ -12,6 +12,13 @@ const label = "ringsafe rings"
 const mark_size = 1 + seal.checksum_digits
 
 const whole_size = label.size + ring_count * mark_size
+
+// A picture's marks, as a header holds them.
+pub fn of(picture: Picture) -> Text {
+  var text = "{label}"
+  for checksum in checksums_of(picture) { text.add(mark_of(checksum)) }
+  text
+}
 
 // The rings that don't match their marks, from the centre outwards. It's none if the header has no
 // marks, and then nothing is drawn.

@@ -1,6 +1,5 @@
 import crc
 import random
-import ./picture { Picture }
 
 // Up to three batches of rows.
 type Height = Int where 1 <= it <= 300
@@ -27,6 +26,7 @@ fn plain_marks(picture: Picture) -> Text {
 test "a changed pixel makes just its own ring wrong" (width: Width, height: Height, place: u16) {
   var picture = noise(width, height)
   header = plain_marks(picture)
+  expect of(picture) == header
   expect wrong_rings(header, picture) == some([])
 
   at = place % picture.pixels.size

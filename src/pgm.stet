@@ -21,12 +21,25 @@ pub table Damage | message: Str {
 }
 
 const blanks = ascii_set(" \t\r\n")
+const line_ends = ascii_set("\r\n")
 const digits = ascii_set("0123456789")
 
 pub fn header(frame: Frame, comment: Str) -> List<u8> {
   require not comment.has('\n'), not comment.has('\r')
 
-  "P5\n# {comment}\n{frame.width} {frame.height}\n255\n".into_bytes()
+  header_with_lines(frame, "# {comment}\n")
+}
+
+// Each line has to be a comment, with its line feed.
+pub fn header_with_lines(frame: Frame, lines: [u8]) -> List<u8> {
+  concat(["P5\n", lines, "{frame.width} {frame.height}\n255\n"])
+}
+
+// Returns a header's first comment, from its # up to the end of its line, and what follows it.
+pub fn cut_comment(bytes: [u8]) -> ([u8], [u8])? {
+  rest = bytes[(try bytes.find('#'))..]
+  size = rest.find_in(line_ends) else rest.size
+  (rest[..size], rest[size..])
 }
 
 // The picture's size and where its pixels start, if these bytes begin with a whole header.

@@ -8,12 +8,15 @@ fn save_twisted(action: Action, path: Path, header: [u8], twisted: Twisted) -> C
     first == header and identical(picture, twisted)
   }
 
-  claim before write_in_order(first, picture, _) { first == header and identical(picture, twisted) }
-  claim if succeeds {
-    write_picture<Twisted> returned _ or write_in_order returned _
+  claim before write_in_order<Twisted>(first, picture, _) {
+    first == header and identical(picture, twisted)
   }
 
-  claim write_picture<Twisted>.calls.size + write_in_order.calls.size <= 1
+  claim if succeeds {
+    write_picture<Twisted> returned _ or write_in_order<Twisted> returned _
+  }
+
+  claim write_picture<Twisted>.calls.size + write_in_order<Twisted>.calls.size <= 1
   claim never uses files except [
     files.read,
     file_changes.save_by_writer,
@@ -70,6 +73,15 @@ fn save_twisted(action: Action, path: Path, header: [u8], twisted: Twisted) -> C
       }
     },
     add => write_in_order(header, twisted, add),
+  )
+}
+
+fn save_picture(path: Path, header: [u8], picture: Picture) fails Failure {
+  _ = save(
+    path,
+    (edit out) => write_picture(edit out, header, picture).checksum,
+    () => {},
+    add => write_in_order(header, picture, add),
   )
 }
 
@@ -163,7 +175,7 @@ fn write_piece<D: Drawing>(
 }
 
 // The same for a pipe, which may have to wait, and so can't be written beside the drawing.
-fn write_in_order(header: [u8], picture: Twisted, add: fn([u8]) fails io.Error) -> Checksum
+fn write_in_order<D: Drawing>(header: [u8], picture: D, add: fn([u8]) fails io.Error) -> Checksum
     fails io.Error {
   claim before pass_on(bytes, _) { is_piece(header, picture, pass_on.calls.size, bytes) }
   claim if succeeds {

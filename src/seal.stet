@@ -96,4 +96,4 @@ pub fn has_seal(saved_header: [u8]) -> Bool {
   false
 }
 
-fn seal_of(checksum: Checksum) -> Text { "{label}{checksum.digits()}" }
+pub fn seal_of(checksum: Checksum) -> Text { "{label}{checksum.digits()}" }
