@@ -1,5 +1,6 @@
 // These tests run the real main on a simulated machine.
 import file_details
+import random
 import sim
 import server/scenarios {
   CommandResult, check_all_or_nothing, check_concurrent, read_file, run_command,
@@ -545,5 +546,61 @@ test "sealing keeps the pixels, opens the picture, and then changes nothing more
         expect io.read("twice") == io.read("once")
       }
     }
+  })
+}
+
+// The command refuses an angle of 0.
+type Turn = Twist where it.angle != 0
+type Twists = List<Turn> where 1 <= it.size <= 12
+
+// Up to two batches of rows.
+type PhotoSide = Int where 1 <= it <= 140
+
+fn written(twists: [Turn]) -> Text {
+  twists
+    .map(twist => "{rings.letter(twist.ring)}{if twist.angle > 0 { "+" } else { "" }}{twist.angle}")
+    .join(" ")
+}
+
+// Goes by the pixels themselves, with no checksums.
+fn rings_that_differ(a: Picture, b: Picture) -> List<Ring> {
+  var differing = List<Ring>()
+  for ring in 0..rings.ring_count {
+    band = rings.Band(a.frame, ring)
+    for at, pixel in a.pixels {
+      point = picture.Point { x: at % a.frame.width, y: at / a.frame.width }
+      if pixel != b.pixels[at] and band.has(point) { differing.push_unique(ring) }
+    }
+  }
+
+  differing
+}
+
+test "unlock and check both name just the rings that aren't as they were sealed" (
+  width: PhotoSide,
+  height: PhotoSide,
+  locking: Twists,
+  mistakes: Twists,
+) with scenarios {
+  var rng = random.new(0)
+  photo = Picture { frame: Frame { width, height }, pixels: rng.bytes(width * height) }
+  with_tool(() => {
+    scenarios.write_file("photo", pgm.header(photo.frame, "") + photo.pixels)
+    expect run_command("seal photo -o sealed --rings") == CommandResult {}
+    expect run_command("lock sealed -o puzzle {written(locking)}") == CommandResult {}
+    guess = written(mistakes + locking.sorted_by(twist => twist.ring))
+    answers = ["unlock puzzle -o try {guess}", "unlock puzzle -o sealed {guess}", "check try"].map(
+      command => run_command(command)
+    )
+
+    wrong = rings_that_differ(photo, pgm.decode(io.read("try")).picture)
+    expect wrong.all(ring => mistakes.any(twist => twist.ring == ring))
+    names = wrong.map(ring => "{rings.letter(ring)}").join(" ")
+    expect answers
+      == if wrong.is_empty() {
+        [opened, opened, checked_open]
+      } else {
+        [naming(still_locked, names), naming(not_saved, names), checked_wrong(names)]
+      }
   })
 }

@@ -1,6 +1,6 @@
 #!/usr/bin/env python3
-# Checks that locking and unlocking hold only a couple of copies of a picture, whatever its shape,
-# and that a file is refused, previewed or spared without being held at all.
+# Checks that every command holds only a couple of copies of a picture, whatever its shape, and
+# that a file is refused, previewed or spared without being held at all.
 import filecmp
 import os
 import subprocess
@@ -80,6 +80,8 @@ for length in [0, 4070, 4080, 4090, 100_000]:
         write_large(header % comment, size)
         case = f"{damage} and a comment of {length}"
         expect_not_held(case, "show", "large.pgm", exit_code=2)
+        expect_not_held(case, "check", "large.pgm", exit_code=2)
+        expect_not_held(case, "seal", "large.pgm", "-o", "out.pgm", exit_code=2)
         for command in ["lock", "unlock"]:
             expect_not_held(case, command, "large.pgm", "-o", "out.pgm", "C+30", exit_code=2)
 
@@ -121,6 +123,10 @@ for width, height, twists in CASES:
         peak_bytes("lock", "in.pgm", "-o", "locked.pgm", twists),
         peak_bytes("lock", "in.pgm", "-o", "/dev/stdout", twists),
         peak_bytes("unlock", "locked.pgm", "-o", "opened.pgm", twists),
+        peak_bytes("seal", "in.pgm", "-o", "/dev/stdout"),
+        peak_bytes("seal", "in.pgm", "-o", "marked.pgm", "--rings"),
+        peak_bytes("unlock", "marked.pgm", "-o", "attempt.pgm", twists, exit_code=1),
+        peak_bytes("check", "attempt.pgm", exit_code=1),
     )
     case = f"{width} by {height} with {len(twists.split())} twists"
     print(f"{case}: {peak // 1_000_000} MB, or {peak / (width * height):.2f} copies")

@@ -46,3 +46,19 @@ cmp printed.pgm attempt.pgm
 cp face.pgm printed.pgm
 guess_wrongly /dev/stdout 'not saved' >> printed.pgm
 cmp printed.pgm face.pgm
+
+# Sealing and checking use pipes as locking does.
+"$PROGRAM" seal face.pgm -o marked.pgm --rings
+cat face.pgm > pipe &
+"$PROGRAM" seal pipe -o /dev/stdout --rings | cmp - marked.pgm
+"$PROGRAM" lock marked.pgm -o locked.pgm K+70 L-33
+cat locked.pgm > pipe &
+"$PROGRAM" check pipe | grep -qx 'Rings still wrong: K L'
+guess_wrongly /dev/null 'Rings still wrong: L$'
+
+# A verdict that can't be printed isn't taken for "still locked".
+if [ -c /dev/full ]; then
+  code=0
+  "$PROGRAM" check marked.pgm > /dev/full 2> verdict.txt || code=$?
+  [ "$code" = 3 ]
+fi
