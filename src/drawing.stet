@@ -35,6 +35,14 @@ pub spec fn are_drawn<D: Drawing>(drawing: D, start: Int, pixels: [u8]) -> Bool 
   every at in 0..pixels.size { drawing.allows(start + at, pixels[at]) }
 }
 
+pub spec fn draws_only<D: Drawing>(picture: D, pixels: [u8]) -> Bool {
+  pixels.size == picture.frame().area() and every at in 0..pixels.size {
+    every grey: u8 {
+      if picture.allows(at, grey) { grey == pixels[at] }
+    }
+  }
+}
+
 pub fn whole<D: Drawing>(drawing: D) -> Picture {
   claim result.frame == drawing.frame() and are_drawn(drawing, 0, result.pixels)
 

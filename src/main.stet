@@ -14,7 +14,7 @@ import system
 import terminal
 import unix { Terminal }
 import ./combination
-import ./drawing { Drawing, batch_count, draw_batch, is_batch }
+import ./drawing { Drawing, batch_count, draw_batch, draws_only, is_batch }
 import ./marks
 import ./passes { Twisted }
 import ./pgm { Damage, Pgm }

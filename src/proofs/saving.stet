@@ -1,13 +1,5 @@
 part of main
 
-spec fn draws_only<D: Drawing>(picture: D, pixels: [u8]) -> Bool {
-  pixels.size == picture.frame().area() and every at in 0..pixels.size {
-    every grey: u8 {
-      if picture.allows(at, grey) { grey == pixels[at] }
-    }
-  }
-}
-
 // Whether this is the checksum of a picture's first batches.
 spec fn covers<D: Drawing>(checksum: Checksum, picture: D, batches: Int) -> Bool {
   opaque

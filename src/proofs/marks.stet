@@ -1,0 +1,67 @@
+part of marks
+
+spec fn are_checksums(checksums: [Checksum; ring_count], frame: Frame, pixels: [u8]) -> Bool {
+  every ring in 0..ring_count { checksums[ring] == ring_checksum(frame, ring, pixels) }
+}
+
+// Whether these two runs are a ring's share of row y.
+spec fn are_runs(frame: Frame, ring: Ring, y: Coordinate, left: Run, right: Run) -> Bool {
+  y < frame.height
+    and left.end <= right.start
+    and right.end <= frame.width
+    and every x in 0..frame.width {
+      (left.has(x) or right.has(x)) == is_in_ring(frame, ring, Point { x, y })
+    }
+}
+
+proof fn a_row_adds_its_runs(
+  frame: Frame,
+  ring: Ring,
+  y: Coordinate,
+  above: [u8],
+  row: [u8],
+  left: Run,
+  right: Run,
+) {
+  require are_runs(frame, ring, y, left, right),
+    above.size == y * frame.width,
+    row.size == frame.width
+
+  claim ring_checksum(frame, ring, above + row)
+    == ring_checksum(frame, ring, above)
+      .after(row[left.start..left.end])
+      .after(row[right.start..right.end])
+
+  share_of_row(frame, ring, y, above, row, left, right, row.size)
+  spec earlier = ring_pixels(frame, ring, above)
+  prove seal.checksum_of(earlier + row[left.start..left.end])
+    == seal.checksum_of(earlier).after(row[left.start..left.end])
+}
+
+// A ring's share of a row's first x pixels.
+proof fn share_of_row(
+  frame: Frame,
+  ring: Ring,
+  y: Coordinate,
+  above: [u8],
+  row: [u8],
+  left: Run,
+  right: Run,
+  x: Int,
+) {
+  require are_runs(frame, ring, y, left, right),
+    above.size == y * frame.width,
+    0 <= x <= row.size,
+    row.size == frame.width
+
+  claim ring_pixels(frame, ring, above + row[..x])
+    == ring_pixels(frame, ring, above)
+      + row[min(left.start, x)..min(left.end, x)]
+      + row[min(right.start, x)..min(right.end, x)]
+
+  if x > 0 {
+    share_of_row(frame, ring, y, above, row, left, right, x - 1)
+    index_is_unique(frame, Point { x: x - 1, y })
+    prove (above + row[..x])[..above.size + x - 1] == above + row[..x - 1]
+  }
+}
