@@ -34,6 +34,18 @@ fn load_and_plan(source: cli.File, twists: [Twist]) -> (Pgm, Plan) fails Failure
 }
 
 fn load_picture(source: cli.File) -> Pgm fails Failure {
+  claim if succeeds { result.is_read_from(result.header + result.picture.pixels) }
+
+  // Both ways are proved to keep every byte.
+  claim if succeeds {
+    (last read_in_parts returned parts and parts == result)
+      or (last load returned whole and whole == result)
+  }
+
+  claim before read_in_parts(file) { file.name == source.path().display() }
+  claim before load(given) { given.path() == source.path() }
+  claim never uses files except [files.read]
+
   with_pixels_unread(source, (file, _, _) => read_in_parts(file)) else load(source)
 }
 

@@ -211,6 +211,15 @@ fn twist_file(action: Action, twisting: Twisting) -> Outcome fails Failure {
         == result.verdict
   }
 
+  // The rings are the attempt's, saved or not.
+  claim if succeeds and action == :unlock {
+    last read_combination returned twists
+      and last load_and_plan returned loaded
+      and puzzles.file_after(:unlock, loaded.0.header + loaded.0.picture.pixels, twists)
+        is some(attempt)
+      and marks.are_named_for(result.wrong_rings, attempt)
+  }
+
   claim before save_twisted(saved_as, _, _, _) { saved_as == action }
   claim before read_combination(given) { identical(given, twisting) }
   claim before load_and_plan(source, _) { source.path() == twisting.input.path() }
@@ -238,6 +247,7 @@ fn twist_file(action: Action, twisting: Twisting) -> Outcome fails Failure {
   refuse_same_file(input, output)
 
   (loaded, plan) = load_and_plan(twisting.input, twists)
+  spec as_read = loaded
   var file = loaded
   prove if action == :unlock {
     safe.after_locking(file.picture.frame, file.picture.pixels, twists)
@@ -260,6 +270,8 @@ fn twist_file(action: Action, twisting: Twisting) -> Outcome fails Failure {
   // The attempt wasn't kept, so finding its wrong rings draws it again.
   is_wrong_guess = action == :unlock and verdict == :still_locked
   wrong_rings = if is_wrong_guess { marks.wrong_rings(file.header, twisted) } else { none }
+  proof marks.naming_needs_no_reload(wrong_rings, as_read, twisted.pixels())
+  prove draws_only(twisted, twisted.pixels())
   Outcome { verdict, is_saved, wrong_rings }
 }
 
@@ -285,17 +297,30 @@ fn warn_of_seal() {
 
 // Returns the exit code.
 fn check(checking: Checking) -> u8 fails Failure {
+  claim before print_verdict(verdict, wrong_rings) {
+    last load_picture returned file
+      and seal.verdict_on(file.header + file.picture.pixels) == verdict
+      and marks.are_named_for(wrong_rings, file.header + file.picture.pixels)
+  }
+
+  claim before load_picture(source) { source.path() == checking.input.path() }
+  claim if succeeds { print_verdict returned _ }
   claim never uses files except [files.read]
 
   file = load_picture(checking.input)
   verdict = seal.check_picture(file)
-  var lines = "{describe(verdict)}\n"
-  if verdict == :still_locked and marks.wrong_rings(file.header, file.picture) is some(wrong) {
-    lines.add("{name_rings(wrong)}\n")
-  }
+  is_locked = verdict == :still_locked
+  print_verdict(
+    verdict,
+    if is_locked { marks.wrong_rings(file.header, file.picture) } else { none },
+  )
+  if is_locked { 1 } else { 0 }
+}
 
+fn print_verdict(verdict: seal.Verdict, wrong_rings: List<Ring>?) fails Failure {
+  var lines = "{describe(verdict)}\n"
+  if wrong_rings is some(wrong) { lines.add("{name_rings(wrong)}\n") }
   io.write_stdout(lines) catch e { fail :write_failed("{e}") }
-  if verdict == :still_locked { 1 } else { 0 }
 }
 
 table describe(verdict: seal.Verdict) -> Str {

@@ -4,6 +4,7 @@
 part proofs/marks
 
 import ./drawing { Drawing, batch_count, batch_start, draw_batch, draws_only }
+import ./pgm
 import ./picture { Coordinate, Frame, Picture, Point, index_is_unique }
 import ./rings { Band, Ring, Run, is_in_ring, ring_count }
 import ./seal { Checksum }
@@ -79,6 +80,14 @@ pub spec fn are_the_wrong_rings(
     and every ring in 0..ring_count {
       list.has(ring) == is_wrong(saved_header, frame, pixels, ring)
     }
+}
+
+// Whether these are the rings that follow the verdict on a whole file. `unlock` and `check` are
+// both proved to go by this.
+pub spec fn are_named_for(named: List<Ring>?, bytes: [u8]) -> Bool {
+  (frame, size) = pgm.header_of(bytes) else return false
+  if seal.verdict_on(bytes) != :still_locked { return named is none }
+  are_the_wrong_rings(named, bytes[..size], frame, bytes[size..])
 }
 
 // A picture's marks, as a header holds them.
