@@ -169,6 +169,31 @@ fn draw_portrait(options: Sitting) fails Failure {
 }
 
 fn seal_file(options: Sealing) fails Failure {
+  // What's saved is the file that was read, sealed as the definition says.
+  claim before save_picture(path, header, picture) {
+    last load_picture returned file
+      and sealing.file_after(file.header + file.picture.pixels, options.rings)
+        == header + picture.pixels
+      and path == options.out.path()
+  }
+
+  // A puzzle keeps the seal that its combination opens.
+  claim before save_picture(_, _, _) {
+    last load_picture returned file
+      and (options.afresh or seal.verdict_on(file.header + file.picture.pixels) != :still_locked)
+  }
+
+  // The input is never saved over.
+  claim before save_picture(path, _, _) {
+    any io.is_same_file(a, b) returned is_same {
+      a == options.input.path() and b == path and not is_same
+    }
+  }
+
+  claim before load_picture(source) { source.path() == options.input.path() }
+  claim if succeeds { save_picture returned _ }
+  claim never uses files except [files.read, save_picture]
+
   refuse_same_file(options.input.path(), options.out.path())
   file = load_picture(options.input)
   header = sealing.new_header(file, options.rings, options.afresh) catch _ {

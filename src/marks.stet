@@ -90,10 +90,24 @@ pub spec fn are_named_for(named: List<Ring>?, bytes: [u8]) -> Bool {
   are_the_wrong_rings(named, bytes[..size], frame, bytes[size..])
 }
 
+// The label, and the marks of a picture's first rings.
+pub spec fn spelled(frame: Frame, pixels: [u8], count: Int) -> [u8] {
+  if not 0 < count <= ring_count { return label.bytes }
+  spelled(frame, pixels, count - 1) + mark_of(ring_checksum(frame, count - 1, pixels)).bytes
+}
+
 // A picture's marks, as a header holds them.
 pub fn of(picture: Picture) -> Text {
+  claim result.bytes == spelled(picture.frame, picture.pixels, ring_count)
+
+  prove draws_only(picture, picture.pixels)
   var text = "{label}"
-  for checksum in checksums_of(picture) { text.add(mark_of(checksum)) }
+  for ring, checksum in checksums_of(picture) {
+    invariant text.bytes == spelled(picture.frame, picture.pixels, ring)
+
+    text.add(mark_of(checksum))
+  }
+
   text
 }
 

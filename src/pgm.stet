@@ -30,13 +30,39 @@ pub fn header(frame: Frame, comment: Str) -> List<u8> {
   header_with_lines(frame, "# {comment}\n")
 }
 
+pub spec fn written_header(frame: Frame, lines: [u8]) -> [u8] {
+  "P5\n".bytes + lines + last_lines(frame)
+}
+
+pub spec fn last_lines(frame: Frame) -> [u8] {
+  decimal(frame.width) + [' '] + decimal(frame.height) + "\n255\n".bytes
+}
+
 // Each line has to be a comment, with its line feed.
 pub fn header_with_lines(frame: Frame, lines: [u8]) -> List<u8> {
+  claim result == written_header(frame, lines)
+
   concat(["P5\n", lines, "{frame.width} {frame.height}\n255\n"])
 }
 
-// Returns a header's first comment, from its # up to the end of its line, and what follows it.
+pub spec fn is_comment(bytes: [u8]) -> Bool {
+  bytes.size > 0 and bytes[0] == '#' and every byte in bytes { byte != '\r' and byte != '\n' }
+}
+
+// A header's first comment, from its # up to the end of its line, and what follows it.
+pub spec fn first_comment(bytes: [u8]) -> ([u8], [u8])? {
+  opaque
+
+  claim if result is some((comment, after)) { is_comment(comment) and after.size < bytes.size }
+
+  rest = bytes[(try bytes.find_where(byte => byte == '#'))..]
+  size = rest.find_where(byte => byte == '\r' or byte == '\n') else rest.size
+  (rest[..size], rest[size..])
+}
+
 pub fn cut_comment(bytes: [u8]) -> ([u8], [u8])? {
+  claim result == first_comment(bytes)
+
   rest = bytes[(try bytes.find('#'))..]
   size = rest.find_in(line_ends) else rest.size
   (rest[..size], rest[size..])

@@ -77,6 +77,17 @@ fn save_twisted(action: Action, path: Path, header: [u8], twisted: Twisted) -> C
 }
 
 fn save_picture(path: Path, header: [u8], picture: Picture) fails Failure {
+  claim before write_picture<Picture>(_, first, rest) { first == header and rest == picture }
+  claim before write_in_order<Picture>(first, rest, _) { first == header and rest == picture }
+  claim if succeeds {
+    write_picture<Picture> returned _ or write_in_order<Picture> returned _
+  }
+
+  claim write_picture<Picture>.calls.size + write_in_order<Picture>.calls.size <= 1
+  claim never uses files except [file_changes.save_by_writer, io.save_or_print, write_picture]
+  claim before file_changes.save_by_writer(to, _, _) { to == path }
+  claim before io.save_or_print(to, _) { to == path }
+
   _ = save(
     path,
     (edit out) => write_picture(edit out, header, picture).checksum,

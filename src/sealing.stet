@@ -1,13 +1,58 @@
 // Makes the header that `seal` saves a picture under.
 import ./marks
 import ./pgm { Pgm }
+import ./picture { Frame }
+import ./rings { ring_count }
 import ./seal { Checksum }
 
 // The picture has a seal and doesn't match it. If it's locked, a new seal would stop its
 // combination from opening it.
 pub type MayBeLocked {}
 
+// What `seal` does to a file's bytes. It's none if they aren't a picture.
+pub spec fn file_after(bytes: [u8], with_marks: Bool) -> [u8]? {
+  opaque
+
+  (frame, size) = try pgm.header_of(bytes)
+  if not pgm.is_picture(bytes) { return none }
+  lines = checksum_lines(frame, bytes[size..], with_marks) + kept_comments(bytes[..size])
+  pgm.written_header(frame, lines) + bytes[size..]
+}
+
+spec fn checksum_lines(frame: Frame, pixels: [u8], with_marks: Bool) -> [u8] {
+  seal_line = seal_comment(pixels) + ['\n']
+  if with_marks { seal_line + marks_comment(frame, pixels) + ['\n'] } else { seal_line }
+}
+
+spec fn seal_comment(pixels: [u8]) -> [u8] {
+  "# ".bytes + seal.seal_of(seal.checksum_of(pixels)).bytes
+}
+
+spec fn marks_comment(frame: Frame, pixels: [u8]) -> [u8] {
+  "# ".bytes + marks.spelled(frame, pixels, ring_count)
+}
+
+spec fn kept_comments(header: [u8]) -> [u8] {
+  decreases header.size
+
+  (comment, after) = pgm.first_comment(header) else return []
+  if is_kept(comment) { comment + ['\n'] + kept_comments(after) } else { kept_comments(after) }
+}
+
+spec fn is_kept(comment: [u8]) -> Bool {
+  not seal.is_sealed(comment) and marks.first_set(comment) is none
+}
+
 pub fn new_header(file: Pgm, with_marks: Bool, afresh: Bool) -> List<u8> fails MayBeLocked {
+  spec bytes = file.header + file.picture.pixels
+  claim if file.is_read_from(bytes) {
+    fails == (not afresh and seal.verdict_on(bytes) == :still_locked)
+  }
+
+  claim if succeeds and file.is_read_from(bytes) {
+    file_after(bytes, with_marks) == result + file.picture.pixels
+  }
+
   var checksum = Checksum {}
   checksum.add(file.picture.pixels)
   if not afresh and seal.check(file.header, checksum) == :still_locked { fail MayBeLocked {} }
@@ -19,8 +64,12 @@ pub fn new_header(file: Pgm, with_marks: Bool, afresh: Bool) -> List<u8> fails M
 }
 
 fn add_kept_comments(edit lines: List<u8>, old_header: [u8]) {
+  claim lines == old lines + kept_comments(old_header)
+
   var rest = old_header
   while pgm.cut_comment(rest) is some((comment, after)) {
+    invariant lines + kept_comments(rest) == old lines + kept_comments(old_header)
+
     if not seal.has_seal(comment) and marks.find(comment) is none {
       lines.extend(comment)
       lines.push('\n')
