@@ -4,7 +4,7 @@
 // blank follows, and then a byte for each pixel.
 must not panic
 
-part header_scan, proofs/header_scan, proofs/pgm
+part header_scan, proofs/header_scan, proofs/pgm, proofs/written_header
 
 import ./picture { Frame, Picture, Side }
 

@@ -1,4 +1,6 @@
 // Makes the header that `seal` saves a picture under.
+part proofs/sealing
+
 import ./marks
 import ./pgm { Pgm }
 import ./picture { Frame }
@@ -15,8 +17,11 @@ pub spec fn file_after(bytes: [u8], with_marks: Bool) -> [u8]? {
 
   (frame, size) = try pgm.header_of(bytes)
   if not pgm.is_picture(bytes) { return none }
-  lines = checksum_lines(frame, bytes[size..], with_marks) + kept_comments(bytes[..size])
-  pgm.written_header(frame, lines) + bytes[size..]
+  header_after(bytes[..size], frame, bytes[size..], with_marks) + bytes[size..]
+}
+
+spec fn header_after(old_header: [u8], frame: Frame, pixels: [u8], with_marks: Bool) -> [u8] {
+  pgm.written_header(frame, checksum_lines(frame, pixels, with_marks) + kept_comments(old_header))
 }
 
 spec fn checksum_lines(frame: Frame, pixels: [u8], with_marks: Bool) -> [u8] {

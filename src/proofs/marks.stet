@@ -80,3 +80,39 @@ pub proof fn naming_needs_no_reload(named: List<Ring>?, file: pgm.Pgm, pixels: [
 
   pgm.header_ignores_the_rest(file.header + file.picture.pixels, file.header + pixels)
 }
+
+// Marks that are written anywhere are whole, and each ring's is where it's looked for.
+pub proof fn marks_are_found(bytes: [u8], start: Int, frame: Frame, pixels: [u8]) {
+  require appears_at(bytes, spelled(frame, pixels, ring_count), start)
+
+  claim first_set(bytes) is some(first) and first <= start
+  claim every ring in 0..ring_count {
+    appears_at(
+      bytes,
+      mark_of(ring_checksum(frame, ring, pixels)),
+      start + label.size + ring * mark_size,
+    )
+  }
+
+  marks_are_in_place(bytes, start, frame, pixels, ring_count)
+  prove is_whole_at(bytes, start)
+}
+
+proof fn marks_are_in_place(bytes: [u8], start: Int, frame: Frame, pixels: [u8], count: Int) {
+  require 0 <= count <= ring_count, appears_at(bytes, spelled(frame, pixels, count), start)
+
+  claim appears_at(bytes, label, start)
+  claim spelled(frame, pixels, count).size == label.size + count * mark_size
+  claim every ring in 0..count {
+    at = start + label.size + ring * mark_size
+    is_mark_at(bytes, at) and appears_at(bytes, mark_of(ring_checksum(frame, ring, pixels)), at)
+  }
+
+  if count > 0 { marks_are_in_place(bytes, start, frame, pixels, count - 1) }
+}
+
+pub proof fn marks_are_one_line(frame: Frame, pixels: [u8], count: Int) {
+  claim every byte in spelled(frame, pixels, count) { byte != '\r' and byte != '\n' }
+
+  if count > 0 { marks_are_one_line(frame, pixels, count - 1) }
+}

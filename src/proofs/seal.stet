@@ -27,3 +27,11 @@ proof fn part_is_sealed(bytes: [u8], start: Int, end: Int) {
     is_seal_at(bytes, at) == is_seal_at(bytes[start..end], at - start)
   }
 }
+
+pub proof fn a_seal_is_found(bytes: [u8], at: Int, checksum: Checksum) {
+  require appears_at(bytes, seal_of(checksum), at)
+
+  claim verdict_of(bytes, checksum) == :opened and is_sealed(bytes)
+
+  a_match_is_a_seal(bytes, checksum)
+}

@@ -1,0 +1,124 @@
+part of sealing
+
+// Sealing changes no pixel, and always gives an open picture.
+pub proof fn a_sealed_picture_is_open(original: [u8], with_marks: Bool) {
+  claim if pgm.is_picture(original) and pgm.header_of(original) is some((frame, size)) {
+    file_after(original, with_marks) is some(sealed)
+      and seal.verdict_on(sealed) == :opened
+      and pgm.header_of(sealed) is some((new_frame, new_size))
+      and new_frame == frame
+      and sealed[new_size..] == original[size..]
+  }
+
+  if pgm.is_picture(original) and pgm.header_of(original) is some((frame, size)) {
+    the_header_reads_back(original[..size], frame, original[size..], with_marks)
+    the_header_has_the_seal(original[..size], frame, original[size..], with_marks)
+  }
+}
+
+// Sealing that again in the same way changes no byte.
+pub proof fn sealing_twice_is_sealing_once(original: [u8], with_marks: Bool) {
+  claim if file_after(original, with_marks) is some(sealed) {
+    file_after(sealed, with_marks) == sealed
+  }
+
+  if pgm.is_picture(original) and pgm.header_of(original) is some((frame, size)) {
+    the_header_reads_back(original[..size], frame, original[size..], with_marks)
+    the_same_comments_are_kept(original[..size], frame, original[size..], with_marks)
+  }
+}
+
+proof fn the_header_reads_back(old_header: [u8], frame: Frame, pixels: [u8], with_marks: Bool) {
+  spec header = header_after(old_header, frame, pixels, with_marks)
+  claim pgm.header_of(header + pixels) is some((found, size))
+    and found == frame
+    and size == header.size
+
+  new_comments_are_dropped(frame, pixels)
+  kept_comments_are_lines(old_header)
+  pgm.a_written_header_reads_back(
+    frame,
+    checksum_lines(frame, pixels, with_marks) + kept_comments(old_header),
+    pixels,
+  )
+}
+
+proof fn the_header_has_the_seal(old_header: [u8], frame: Frame, pixels: [u8], with_marks: Bool) {
+  spec header = header_after(old_header, frame, pixels, with_marks)
+  claim seal.verdict_of(header, seal.checksum_of(pixels)) == :opened
+
+  seal.a_seal_is_found(header, "P5\n# ".size, seal.checksum_of(pixels))
+}
+
+proof fn kept_comments_are_lines(header: [u8]) {
+  decreases header.size
+
+  claim pgm.are_comment_lines(kept_comments(header))
+
+  if pgm.first_comment(header) is some((_, after)) { kept_comments_are_lines(after) }
+}
+
+proof fn new_comments_are_dropped(frame: Frame, pixels: [u8]) {
+  claim pgm.is_comment(seal_comment(pixels)) and not is_kept(seal_comment(pixels))
+  claim pgm.is_comment(marks_comment(frame, pixels)) and not is_kept(marks_comment(frame, pixels))
+
+  seal.a_seal_is_found(seal_comment(pixels), 2, seal.checksum_of(pixels))
+  marks.marks_are_found(marks_comment(frame, pixels), 2, frame, pixels)
+  marks.marks_are_one_line(frame, pixels, ring_count)
+}
+
+proof fn the_same_comments_are_kept(
+  old_header: [u8],
+  frame: Frame,
+  pixels: [u8],
+  with_marks: Bool,
+) {
+  claim kept_comments(header_after(old_header, frame, pixels, with_marks))
+    == kept_comments(old_header)
+
+  // This goes from the header's last lines to its first.
+  spec from_kept = kept_comments(old_header) + pgm.last_lines(frame)
+  spec from_marks = if with_marks {
+    marks_comment(frame, pixels) + ['\n'] + from_kept
+  } else {
+    from_kept
+  }
+
+  spec from_seal = seal_comment(pixels) + ['\n'] + from_marks
+  new_comments_are_dropped(frame, pixels)
+  a_gap_keeps_nothing(pgm.last_lines(frame), [])
+  kept_comments_are_kept_again(old_header, pgm.last_lines(frame))
+  a_line_is_kept_or_dropped(marks_comment(frame, pixels), from_kept)
+  a_line_is_kept_or_dropped(seal_comment(pixels), from_marks)
+  a_gap_keeps_nothing("P5\n".bytes, from_seal)
+  prove header_after(old_header, frame, pixels, with_marks) == "P5\n".bytes + from_seal
+}
+
+proof fn kept_comments_are_kept_again(header: [u8], rest: [u8]) {
+  decreases header.size
+
+  claim kept_comments(kept_comments(header) + rest) == kept_comments(header) + kept_comments(rest)
+
+  if pgm.first_comment(header) is some((comment, after)) {
+    kept_comments_are_kept_again(after, rest)
+    a_line_is_kept_or_dropped(comment, kept_comments(after) + rest)
+  }
+}
+
+proof fn a_line_is_kept_or_dropped(comment: [u8], rest: [u8]) {
+  require pgm.is_comment(comment)
+
+  claim kept_comments(comment + ['\n'] + rest)
+    == if is_kept(comment) { comment + ['\n'] + kept_comments(rest) } else { kept_comments(rest) }
+
+  pgm.a_comment_ends_with_its_line(comment, rest)
+  a_gap_keeps_nothing(['\n'], rest)
+}
+
+proof fn a_gap_keeps_nothing(gap: [u8], rest: [u8]) {
+  require not gap.has('#')
+
+  claim kept_comments(gap + rest) == kept_comments(rest)
+
+  pgm.a_comment_follows_its_gap(gap, rest)
+}
