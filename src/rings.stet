@@ -41,6 +41,13 @@ spec fn is_outside(frame: Frame, widths: Int, point: Point) -> Bool {
   24 * 24 * (dx * dx + dy * dy) >= reach * reach
 }
 
+// Whether two pictures have the same pixels in a ring.
+pub spec fn agree_on(frame: Frame, ring: Ring, a: [u8], b: [u8]) -> Bool {
+  a.size == b.size and every at in 0..a.size {
+    if is_in_ring(frame, ring, frame.point(at)) { a[at] == b[at] }
+  }
+}
+
 pub proof fn rings_share_out_the_picture(frame: Frame, point: Point) {
   claim any ring in 0..ring_count { is_in_ring(frame, ring, point) }
   claim every ring in 0..ring_count {

@@ -1,11 +1,15 @@
 // Makes the header that `seal` saves a picture under.
 part proofs/sealing
 
+import ./courses { of_ring }
 import ./marks
 import ./pgm { Pgm }
 import ./picture { Frame }
-import ./rings { ring_count }
+import ./puzzles
+import ./rings { Ring, ring_count }
+import ./safe
 import ./seal { Checksum }
+import ./twist { Twist }
 
 // The picture has a seal and doesn't match it. If it's locked, a new seal would stop its
 // combination from opening it.

@@ -116,3 +116,32 @@ pub proof fn marks_are_one_line(frame: Frame, pixels: [u8], count: Int) {
 
   if count > 0 { marks_are_one_line(frame, pixels, count - 1) }
 }
+
+// A ring that's as it was when the header's first marks were written isn't wrong.
+pub proof fn an_intact_ring_is_right(
+  header: [u8],
+  start: Int,
+  frame: Frame,
+  was: [u8],
+  now: [u8],
+  ring: Ring,
+) {
+  require appears_at(header, spelled(frame, was, ring_count), start)
+  require every at in 0..start { not appears_at(header, label, at) }
+  require rings.agree_on(frame, ring, now, was)
+
+  claim not is_wrong(header, frame, now, ring)
+
+  marks_are_found(header, start, frame, was)
+  a_ring_ignores_the_others(frame, ring, now, was)
+}
+
+proof fn a_ring_ignores_the_others(frame: Frame, ring: Ring, a: [u8], b: [u8]) {
+  require rings.agree_on(frame, ring, a, b)
+
+  claim ring_pixels(frame, ring, a) == ring_pixels(frame, ring, b)
+
+  if a.size > 0 {
+    a_ring_ignores_the_others(frame, ring, a[..a.size - 1], b[..b.size - 1])
+  }
+}

@@ -115,3 +115,51 @@ pub proof fn unlocking_does_no_harm(frame: Frame, pixels: [u8], twists: [Twist])
     twist_keeps_every_pixel(frame, after_unlocking(frame, pixels, twists[1..]), first.inverse())
   }
 }
+
+// A guess restores a ring if it has that ring's twists right, whatever it does to the others.
+pub proof fn a_ring_is_solved_by_itself(
+  frame: Frame,
+  pixels: [u8],
+  twists: [Twist],
+  guess: [Twist],
+  ring: Ring,
+) {
+  require pixels.size == frame.area(), of_ring(guess, ring) == of_ring(twists, ring)
+
+  spec puzzle = after_locking(frame, pixels, twists)
+  claim rings.agree_on(frame, ring, after_unlocking(frame, puzzle, guess), pixels)
+
+  spec guessed_puzzle = after_locking(frame, pixels, guess)
+  prove every at in 0..pixels.size {
+    if is_in_ring(frame, ring, frame.point(at)) { puzzle[at] == guessed_puzzle[at] }
+  } by {
+    if is_in_ring(frame, ring, frame.point(at)) {
+      twists_fetch(frame, pixels, twists, ring, frame.point(at))
+      twists_fetch(frame, pixels, guess, ring, frame.point(at))
+    }
+  }
+
+  unlocking_keeps_to_the_ring(frame, puzzle, guessed_puzzle, guess, ring)
+  unlocking_undoes_locking(frame, pixels, guess)
+}
+
+proof fn unlocking_keeps_to_the_ring(frame: Frame, a: [u8], b: [u8], twists: [Twist], ring: Ring) {
+  require a.size == frame.area(), rings.agree_on(frame, ring, a, b)
+
+  claim rings.agree_on(
+    frame,
+    ring,
+    after_unlocking(frame, a, twists),
+    after_unlocking(frame, b, twists),
+  )
+
+  if twists.first() is some(first) {
+    unlocking_keeps_to_the_ring(frame, a, b, twists[1..], ring)
+    prove every at in 0..a.size {
+      ring_of(frame, frame.point(origin(frame, first.inverse(), at)))
+        == ring_of(frame, frame.point(at))
+    } by {
+      twist_is_a_shuffle(frame, first.inverse(), at)
+    }
+  }
+}

@@ -28,6 +28,50 @@ pub proof fn sealing_twice_is_sealing_once(original: [u8], with_marks: Bool) {
   }
 }
 
+// After sealing with marks and locking, a guess that has a ring's twists right never has it named.
+// That covers a ring that neither twists, and an empty guess stands for the puzzle itself.
+pub proof fn a_solved_ring_is_never_named(
+  original: [u8],
+  twists: [Twist],
+  guess: [Twist],
+  ring: Ring,
+  named: List<Ring>,
+) {
+  claim if file_after(original, true) is some(sealed)
+      and puzzles.file_after(:lock, sealed, twists) is some(puzzle)
+      and puzzles.file_after(:unlock, puzzle, guess) is some(attempt)
+      and marks.are_named_for(named, attempt)
+      and of_ring(guess, ring) == of_ring(twists, ring) {
+    not named.has(ring)
+  }
+
+  if pgm.is_picture(original)
+      and pgm.header_of(original) is some((frame, size))
+      and of_ring(guess, ring) == of_ring(twists, ring) {
+    pixels = original[size..]
+    header = header_after(original[..size], frame, pixels, true)
+    locked = safe.after_locking(frame, pixels, twists)
+    tried = safe.after_unlocking(frame, locked, guess)
+    the_header_reads_back(original[..size], frame, pixels, true)
+    pgm.header_ignores_the_rest(header + pixels, header + locked)
+    pgm.header_ignores_the_rest(header + pixels, header + tried)
+    prove puzzles.file_after(:lock, header + pixels, twists) == header + locked
+    prove puzzles.file_after(:unlock, header + locked, guess) == header + tried
+    safe.a_ring_is_solved_by_itself(frame, pixels, twists, guess, ring)
+    the_new_marks_count(original[..size], frame, pixels, tried, ring)
+  }
+}
+
+proof fn the_new_marks_count(old_header: [u8], frame: Frame, was: [u8], now: [u8], ring: Ring) {
+  require rings.agree_on(frame, ring, now, was)
+
+  spec header = header_after(old_header, frame, was, true)
+  claim not marks.is_wrong(header, frame, now, ring)
+
+  spec start = "P5\n# ".size + seal.whole_size + "\n# ".size
+  marks.an_intact_ring_is_right(header, start, frame, was, now, ring)
+}
+
 proof fn the_header_reads_back(old_header: [u8], frame: Frame, pixels: [u8], with_marks: Bool) {
   spec header = header_after(old_header, frame, pixels, with_marks)
   claim pgm.header_of(header + pixels) is some((found, size))
