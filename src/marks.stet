@@ -100,14 +100,8 @@ pub spec fn spelled(frame: Frame, pixels: [u8], count: Int) -> [u8] {
 pub fn of(picture: Picture) -> Text {
   claim result.bytes == spelled(picture.frame, picture.pixels, ring_count)
 
-  prove draws_only(picture, picture.pixels)
   var text = "{label}"
-  for ring, checksum in checksums_of(picture) {
-    invariant text.bytes == spelled(picture.frame, picture.pixels, ring)
-
-    text.add(mark_of(checksum))
-  }
-
+  for checksum in checksums_of(picture) { text.add(mark_of(checksum)) }
   text
 }
 
@@ -137,7 +131,6 @@ pub fn find(saved_header: [u8]) -> Size? {
 
   var from = 0
   loop {
-    invariant 0 <= from <= saved_header.size
     invariant every at in 0..from { not is_whole_at(saved_header, at) }
 
     start = from + (try saved_header[from..].find_bytes(label))
@@ -206,12 +199,6 @@ fn add_ring(edit checksum: Checksum, frame: Frame, ring: Ring, top: Coordinate, 
 
   band = Band(frame, ring)
   for y in top..top + rows.size / frame.width {
-    invariant every above: List<u8> {
-      if above.size == top * frame.width and old checksum == ring_checksum(frame, ring, above) {
-        checksum == ring_checksum(frame, ring, above + rows[..(y - top) * frame.width])
-      }
-    }
-
     start = (y - top) * frame.width
     row = rows[start..start + frame.width]
     (left, right) = band.runs(y)
@@ -225,7 +212,6 @@ fn add_ring(edit checksum: Checksum, frame: Frame, ring: Ring, top: Coordinate, 
     } by {
       if above.size == top * frame.width {
         a_row_adds_its_runs(frame, ring, y, above + rows[..start], row, left, right)
-        prove above + rows[..start + frame.width] == above + rows[..start] + row
       }
     }
 

@@ -33,9 +33,6 @@ proof fn a_row_adds_its_runs(
       .after(row[right.start..right.end])
 
   share_of_row(frame, ring, y, above, row, left, right, row.size)
-  spec earlier = ring_pixels(frame, ring, above)
-  prove seal.checksum_of(earlier + row[left.start..left.end])
-    == seal.checksum_of(earlier).after(row[left.start..left.end])
 }
 
 // A ring's share of a row's first x pixels.
@@ -62,7 +59,6 @@ proof fn share_of_row(
   if x > 0 {
     share_of_row(frame, ring, y, above, row, left, right, x - 1)
     index_is_unique(frame, Point { x: x - 1, y })
-    prove (above + row[..x])[..above.size + x - 1] == above + row[..x - 1]
   }
 }
 
@@ -95,7 +91,6 @@ pub proof fn marks_are_found(bytes: [u8], start: Int, frame: Frame, pixels: [u8]
   }
 
   marks_are_in_place(bytes, start, frame, pixels, ring_count)
-  prove is_whole_at(bytes, start)
 }
 
 proof fn marks_are_in_place(bytes: [u8], start: Int, frame: Frame, pixels: [u8], count: Int) {

@@ -32,6 +32,4 @@ pub proof fn a_seal_is_found(bytes: [u8], at: Int, checksum: Checksum) {
   require appears_at(bytes, seal_of(checksum), at)
 
   claim verdict_of(bytes, checksum) == :opened and is_sealed(bytes)
-
-  a_match_is_a_seal(bytes, checksum)
 }

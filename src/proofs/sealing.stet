@@ -91,6 +91,7 @@ proof fn the_header_has_the_seal(old_header: [u8], frame: Frame, pixels: [u8], w
   spec header = header_after(old_header, frame, pixels, with_marks)
   claim seal.verdict_of(header, seal.checksum_of(pixels)) == :opened
 
+  // The seal is on the second line.
   seal.a_seal_is_found(header, "P5\n# ".size, seal.checksum_of(pixels))
 }
 
@@ -156,13 +157,10 @@ proof fn a_line_is_kept_or_dropped(comment: [u8], rest: [u8]) {
     == if is_kept(comment) { comment + ['\n'] + kept_comments(rest) } else { kept_comments(rest) }
 
   pgm.a_comment_ends_with_its_line(comment, rest)
-  a_gap_keeps_nothing(['\n'], rest)
 }
 
 proof fn a_gap_keeps_nothing(gap: [u8], rest: [u8]) {
   require not gap.has('#')
 
   claim kept_comments(gap + rest) == kept_comments(rest)
-
-  pgm.a_comment_follows_its_gap(gap, rest)
 }

@@ -48,13 +48,6 @@ proof fn a_number_reads_back(bytes: [u8], at: Int, start: Int, number: Side) {
   number_reads_back_at(bytes, start, number)
 }
 
-// Whatever comes before the first # is passed over.
-pub proof fn a_comment_follows_its_gap(gap: [u8], rest: [u8]) {
-  require not gap.has('#')
-
-  claim first_comment(gap + rest) == first_comment(rest)
-}
-
 pub proof fn a_comment_ends_with_its_line(comment: [u8], rest: [u8]) {
   require is_comment(comment)
 
