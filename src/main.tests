@@ -470,7 +470,8 @@ test "unlock names its attempt's wrong rings, saved or not, touched or not" with
     expect run_command("check try") == checked_wrong("G L")
     expect run_command("unlock puzzle -o sealed G-90 J+90 L+90") == naming(not_saved, "E J")
     expect run_command("check sealed") == checked_open
-    expect run_command("unlock try -o solved G-90 G-90 L+90") == opened
+    expect run_command("unlock try -o next G-90 G-90") == naming(still_locked, "L")
+    expect run_command("unlock next -o solved L+90") == opened
   })
 }
 
