@@ -122,8 +122,12 @@ fn run(command: Command) -> u8 fails Failure {
   }
 
   claim if command is :lock(_) | :unlock(_) {
-    draw_portrait never called and seal_file never called and (fails or twist_file returned _)
+    draw_portrait never called and (fails or twist_file returned _)
   }
+
+  claim before seal_file(options) { command is :seal(given) and identical(options, given) }
+  claim before check(checking) { command is :check(given) and identical(checking, given) }
+  claim before draw_portrait(_) { command is :portrait(_) }
 
   claim before warn_of_seal() {
     command is :lock(_) and last twist_file returned outcome and outcome.verdict == :still_locked
@@ -217,7 +221,7 @@ fn read_combination(twisting: Twisting) -> List<Twist> fails Failure {
   combination.parse(twisting.twists.join(" ")) catch e { fail :bad_input("{e}") }
 }
 
-// The verdict is on the picture without these twists: what `lock` read, or `unlock` saved.
+// The verdict is on the picture without these twists: what `lock` read, or `unlock` made.
 fn twist_file(action: Action, twisting: Twisting) -> Outcome fails Failure {
   // What's saved is the file that was read, twisted as the definition says.
   claim before save_twisted(_, path, header, twisted) {
@@ -292,7 +296,7 @@ fn twist_file(action: Action, twisting: Twisting) -> Outcome fails Failure {
     (seal.Verdict.still_locked, false)
   }
 
-  // The attempt wasn't kept, so finding its wrong rings draws it again.
+  // The attempt isn't in memory, so finding its wrong rings draws it again.
   is_wrong_guess = action == :unlock and verdict == :still_locked
   wrong_rings = if is_wrong_guess { marks.wrong_rings(file.header, twisted) } else { none }
   proof marks.naming_needs_no_reload(wrong_rings, as_read, twisted.pixels())
