@@ -1,7 +1,9 @@
 # Notes
 
 ## Open questions
-None.
+- Should a clue that was added to an already locked picture outlast its own lock? Undoing just that
+  lock is a partial combination, which keeps a clue, but it's also the right one for the picture that
+  was locked. Rule 3 wins for now, so that picture comes back as it was, without the clue.
 
 ## Rules that must always hold
 1. No twist loses, duplicates or blends a pixel.
@@ -23,6 +25,8 @@ None.
    alike, whenever the verdict is "still locked".
 9. Sealing changes no pixel and always gives an open picture. Sealing that again in the same way
    changes no byte.
+10. `check` prints a puzzle's clue exactly as I gave it.
+11. A puzzle has the same pixels with a clue as without one.
 
 ## Other rules
 - The rings turn around the pixel at half the width and half the height, rounded down and counted
@@ -32,7 +36,17 @@ None.
   replaced, except by a guess that's "still locked". That leaves an open picture alone and exits
   with 1, even if it couldn't have been replaced anyway. It leaves an ordinary file that can't be
   read, or that changes while it's read, and exits with 3.
-- `lock` and `unlock` copy the input's header as it is. The combination is never saved.
+- `lock` and `unlock` copy the input's header as it is, apart from a clue. The combination is never
+  saved.
+- A clue is a whole comment: "# ringsafe clue ", the CRC-32 of the pixels that it was added to in
+  eight lower-case hex digits, any number of `+`, a space, and the clue with a tab for each space.
+  So no clue can be taken for a seal or marks. The first such comment counts. `lock` puts it, with a
+  line feed, after `P5` and the blanks that follow that.
+- A clue is *answered* if the pixels match its checksum or the seal. For rule 3, `unlock` takes an
+  answered clue off its attempt. If IN's clue is already answered, `lock` adds a `+` to it, and
+  `unlock` takes off a `+`, if there is one, in place of the clue.
+- `--clue` takes the next argument, even one that starts with a dash. If it's repeated, the last
+  counts. Its text is judged before the combination and the files.
 - `seal` writes these lines, each with a line feed: `P5`, the seal, any marks, IN's comments byte
   for byte, the width and height without leading zeros, and `255`. It drops all of a comment that
   holds a whole seal or whole marks. A comment runs from its first `#` to a CR or LF.
