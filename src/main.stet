@@ -13,6 +13,7 @@ import parallel
 import system
 import terminal
 import unix { Terminal }
+import ./clues
 import ./combination
 import ./drawing { Drawing, batch_count, draw_batch, draws_only, is_batch }
 import ./marks
@@ -326,7 +327,7 @@ fn warn_of_seal() {
 
 // Returns the exit code.
 fn check(checking: Checking) -> u8 fails Failure {
-  claim before print_verdict(verdict, wrong_rings) {
+  claim before print_verdict(verdict, wrong_rings, _) {
     last load_picture returned file
       and seal.verdict_on(file.header + file.picture.pixels) == verdict
       and marks.are_named_for(wrong_rings, file.header + file.picture.pixels)
@@ -342,13 +343,15 @@ fn check(checking: Checking) -> u8 fails Failure {
   print_verdict(
     verdict,
     if is_locked { marks.wrong_rings(file.header, file.picture) } else { none },
+    clues.read(file.header),
   )
   if is_locked { 1 } else { 0 }
 }
 
-fn print_verdict(verdict: seal.Verdict, wrong_rings: List<Ring>?) fails Failure {
-  var lines = "{describe(verdict)}\n"
-  if wrong_rings is some(wrong) { lines.add("{name_rings(wrong)}\n") }
+fn print_verdict(verdict: seal.Verdict, wrong_rings: List<Ring>?, clue: List<u8>?) fails Failure {
+  var lines = "{describe(verdict)}\n".into_bytes()
+  if wrong_rings is some(wrong) { lines.extend("{name_rings(wrong)}\n") }
+  if clue is some(text) { lines.extend(concat(["Clue: ", text, "\n"])) }
   io.write_stdout(lines) catch e { fail :write_failed("{e}") }
 }
 

@@ -605,3 +605,21 @@ test "unlock and check both name just the rings that aren't as they were sealed"
       }
   })
 }
+
+fn with_clue(verdict: CommandResult, clue: Str) -> CommandResult {
+  CommandResult { ..verdict, stdout: "{verdict.stdout}Clue: {clue}\n" }
+}
+
+test "check prints a clue last of all, whatever the verdict" with scenarios {
+  clue = "# ringsafe clue 412a937d Nine\tlives\n"
+  with_tool(() => {
+    for (checksums, pixels, verdict) in [
+      (cat_seal + cat_marks, cat, checked_open),
+      (cat_seal + cat_marks, twisted_cat, checked_wrong("E G L")),
+      (cat_seal, twisted_cat, checked_locked),
+      ("", twisted_cat, checked_unsealed),
+    ] {
+      expect checked(cat_file(checksums + clue, pixels)) == with_clue(verdict, "Nine lives")
+    }
+  })
+}
