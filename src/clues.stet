@@ -2,13 +2,20 @@
 //
 // The clue's spaces are saved as tabs. A seal and marks both have spaces, so whatever a clue says,
 // it can't be taken for either.
-import ./pgm
-import ./seal
+//
+// The right combination has to give back the file without its clue, even if there's no seal to say
+// that it's right. So the comment has a checksum of the pixels that it was added to.
+import ./pgm { Pgm }
+import ./seal { Checksum }
 
 pub const max_size = 200
 
 const label = "# ringsafe clue "
 const checksum_end = label.size + seal.checksum_digits
+
+pub type Clue = List<u8> where 1 <= it.size <= max_size and every byte in it { ' ' <= byte <= '~' }
+
+pub type AlreadyHasClue {}
 
 // A header, cut on either side of its clue's comment.
 data Parts { before: [u8], comment: [u8], after: [u8] }
@@ -17,6 +24,32 @@ data Parts { before: [u8], comment: [u8], after: [u8] }
 pub fn read(header: [u8]) -> List<u8>? {
   comment = (try cut(header)).comment
   (try saved_text(comment)).map(byte => if byte == '\t' { ' ' } else { byte })
+}
+
+pub fn has_clue(header: [u8]) -> Bool { cut(header) is not none }
+
+// Gives a picture that's about to be locked its puzzle's header.
+pub fn lock(edit file: Pgm, clue: Clue?) fails AlreadyHasClue {
+  require file.header.size >= 2
+
+  text = clue else return
+  if has_clue(file.header) { fail AlreadyHasClue {} }
+  saved = text.map(byte => if byte == ' ' { '\t' } else { byte })
+  comment = concat([label, Checksum.of(file.picture.pixels).digits(), " ", saved])
+  file.header = pgm.with_comment(file.header, comment)
+}
+
+// Makes a puzzle's header into its attempt's, whose pixels have this checksum.
+pub fn unlock(edit header: List<u8>, attempt: Checksum) {
+  parts = cut(header) else return
+  if is_answered(header, parts.comment, attempt) {
+    header = pgm.without_comment(parts.before, parts.after)
+  }
+}
+
+// The seal counts too, since the clue may have been added to a picture that was already locked.
+fn is_answered(header: [u8], comment: [u8], checksum: Checksum) -> Bool {
+  comment.starts_with("{label}{checksum.digits()}") or seal.check(header, checksum) == :opened
 }
 
 fn cut(header: [u8]) -> Parts? {

@@ -23,3 +23,9 @@ test "a comment that's only like a clue isn't one" {
     expect clue_among(comment) is none
   }
 }
+
+test "a clue that's been moved between two fields leaves a gap when it goes" {
+  var header = copy "P5 3# ringsafe clue 8da988af a\r3 255\n".bytes
+  unlock(edit header, Checksum.of("abcdefghi"))
+  expect header == "P5 3\r3 255\n".bytes
+}

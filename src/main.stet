@@ -13,7 +13,7 @@ import parallel
 import system
 import terminal
 import unix { Terminal }
-import ./clues
+import ./clues { Clue }
 import ./combination
 import ./drawing { Drawing, batch_count, draw_batch, draws_only, is_batch }
 import ./marks
@@ -50,12 +50,12 @@ const not_saved_verdict: LogLine =
 // A twist such as C+30 turns ring C clockwise by 30 degrees. The rings go from A at the centre to L
 // at the edge, and the angles from -90 to +90.
 type Command =
-  | portrait(Sitting)  // draw a made-up portrait
-  | seal(Sealing)      // give a picture of your own a checksum, so that it gets a verdict
-  | lock(Twisting)     // twist a picture's rings
-  | unlock(Twisting)   // undo the same combination, last twist first
-  | check(Checking)    // say whether a picture is open, and which rings are wrong
-  | show(Showing)      // preview a picture in the terminal
+  | portrait(Sitting)        // draw a made-up portrait
+  | seal(Sealing)            // give a picture of your own a checksum, so that it gets a verdict
+  | lock(Twisting, Hinting)  // twist a picture's rings
+  | unlock(Twisting)         // undo the same combination, last twist first
+  | check(Checking)          // say whether a picture is open, and which rings are wrong
+  | show(Showing)            // preview a picture in the terminal
 
 data Sitting {
   out: cli.File,      // where to save it, as a PGM picture
@@ -76,6 +76,10 @@ data Twisting {
   out: cli.File,       // where to save the result
 }
 
+data Hinting {
+  clue: cli.AnyText?,  // a riddle to save in the puzzle, of 1 to 200 printable ASCII characters
+}
+
 data Checking {
   input: cli.File,  // a PGM picture
 }
@@ -89,6 +93,7 @@ Command is cli.Cli
 Sitting is cli.Cli { out as "-o --out OUT" }
 Sealing is cli.Cli { input as "IN", out as "-o --out OUT" }
 Twisting is cli.Cli { input as "IN", twists as "TWIST", out as "-o --out OUT" }
+Hinting is cli.Cli { clue as "--clue TEXT" }
 Checking is cli.Cli { input as "IN" }
 Showing is cli.Cli { input as "IN" }
 
@@ -116,13 +121,15 @@ fn report(exit_code: u8, message: Str) -> u8 {
 fn run(command: Command) -> u8 fails Failure {
   claim before twist_file(action, twisting) {
     match command {
-      :lock(given) => action == :lock and identical(twisting, given)
+      :lock(given, hinting) => action is :lock(clue)
+        and clue == hinting.clue.map(text => text.text().into_bytes())
+        and identical(twisting, given)
       :unlock(given) => action == :unlock and identical(twisting, given)
       else => false
     }
   }
 
-  claim if command is :lock(_) | :unlock(_) {
+  claim if command is :lock(_, _) | :unlock(_) {
     draw_portrait never called and (fails or twist_file returned _)
   }
 
@@ -131,10 +138,10 @@ fn run(command: Command) -> u8 fails Failure {
   claim before draw_portrait(_) { command is :portrait(_) }
 
   claim before warn_of_seal() {
-    command is :lock(_) and last twist_file returned outcome and outcome.verdict == :still_locked
+    command is :lock(_, _) and last twist_file returned outcome and outcome.verdict == :still_locked
   }
 
-  claim if command is :lock(_) {
+  claim if command is :lock(_, _) {
     after twist_file returned outcome { outcome.verdict != :still_locked or warn_of_seal called }
   }
 
@@ -143,7 +150,10 @@ fn run(command: Command) -> u8 fails Failure {
   match command {
     :portrait(options) => draw_portrait(options)
     :seal(options) => seal_file(options)
-    :lock(twisting) => if twist_file(:lock, twisting).verdict == :still_locked { warn_of_seal() }
+    :lock(twisting, hinting) => {
+      outcome = twist_file(:lock(read_clue(hinting)), twisting)
+      if outcome.verdict == :still_locked { warn_of_seal() }
+    }
     :unlock(twisting) => return announce(twist_file(:unlock, twisting))
     :check(checking) => return check(checking)
     :show(showing) => show(showing)
@@ -218,6 +228,12 @@ inline fn refuse_same_file(input: Path, output: Path) fails Failure {
   if is_in_place { fail :bad_input("IN and OUT have to be different files") }
 }
 
+fn read_clue(hinting: Hinting) -> Clue? fails Failure {
+  given = try hinting.clue
+  Clue.of(given.text().into_bytes())
+    else fail :bad_input("a clue has to be 1 to {clues.max_size} printable ASCII characters")
+}
+
 fn read_combination(twisting: Twisting) -> List<Twist> fails Failure {
   combination.parse(twisting.twists.join(" ")) catch e { fail :bad_input("{e}") }
 }
@@ -270,7 +286,7 @@ fn twist_file(action: Action, twisting: Twisting) -> Outcome fails Failure {
   claim never uses files except [files.read, save_twisted]
 
   given = read_combination(twisting)
-  twists = if action == :lock { copy given } else { safe.undoing(given) }
+  twists = if action is :lock(_) { copy given } else { safe.undoing(given) }
   (input, output) = (twisting.input.path(), twisting.out.path())
 
   // Otherwise a slip in the combination would scramble the only copy.
@@ -287,9 +303,19 @@ fn twist_file(action: Action, twisting: Twisting) -> Outcome fails Failure {
   }
 
   proof puzzles.verdict_needs_no_reload(action, file, given)
-  verdict_as_read = if action == :lock { some(seal.check_picture(file)) } else { none }
+  verdict_as_read = if action is :lock(_) { some(seal.check_picture(file)) } else { none }
+  if action is :lock(clue) {
+    clues.lock(edit file, clue) catch _ { fail :bad_input("this picture already has a clue") }
+  }
+
   last_pass = plan.make_all_but_last(edit file.picture)
   twisted = Twisted(last_pass, file.picture)
+
+  // The header is written first, so the attempt is drawn beforehand to see if it keeps its clue.
+  if action == :unlock and clues.has_clue(file.header) {
+    clues.unlock(edit file.header, draw_for_checksum(twisted))
+  }
+
   (verdict, is_saved) = {
     checksum = save_twisted(action, output, file.header, twisted)
     (verdict_as_read else seal.check(file.header, checksum), true)

@@ -1,6 +1,7 @@
 // These tests run the real main on a simulated machine.
 import file_details
 import random
+import shlex
 import sim
 import server/scenarios {
   CommandResult, check_all_or_nothing, check_concurrent, read_file, run_command,
@@ -621,5 +622,84 @@ test "check prints a clue last of all, whatever the verdict" with scenarios {
     ] {
       expect checked(cat_file(checksums + clue, pixels)) == with_clue(verdict, "Nine lives")
     }
+  })
+}
+
+fn lock_with_clue(arguments: Str, clue: Str) -> CommandResult {
+  run_command("lock {shlex.join(["--clue", clue])} {arguments}")
+}
+
+test "a clue stays with every attempt until the safe opens" with scenarios {
+  riddle = "Three right angles, and #2 goes \"widdershins\"."
+  with_tool(() => {
+    scenarios.write_file("sealed", marked_cat)
+    expect lock_with_clue("sealed -o puzzle E+90 G-90 L+90", riddle) == CommandResult {}
+    expect pgm.decode(io.read("puzzle")).picture.pixels == twisted_cat.bytes
+    expect run_command("check puzzle") == with_clue(checked_wrong("E G L"), riddle)
+    expect run_command("unlock puzzle -o try E+90 G+90") == naming(still_locked, "G L")
+    expect lock_with_clue("puzzle -o try J+90", "Another riddle")
+      == refusal("this picture already has a clue")
+    expect run_command("check try") == with_clue(checked_wrong("G L"), riddle)
+    expect run_command("unlock try -o sealed L+90") == naming(not_saved, "G")
+    expect run_command("unlock try -o solved G-90 G-90 L+90") == opened
+    expect read_file("solved") == marked_cat
+  })
+}
+
+test "without a seal, a clue still goes just when the combination is right" with scenarios {
+  riddle = " {"Round  and round~ ".repeat(11)} "
+  photo = "P5{each(" ", "\n", "\r\n", "#\n", " \t# x\r")}3 3 255 abcdefghi"
+  with_tool(() => {
+    scenarios.write_file("photo", photo)
+    expect run_command("lock photo -o puzzle I+90 L+90 --clue '{riddle}'") == CommandResult {}
+    expect run_command("check puzzle") == with_clue(checked_unsealed, riddle)
+    expect run_command("unlock puzzle -o try L+90") == CommandResult {}
+    expect run_command("check try") == with_clue(checked_unsealed, riddle)
+    expect run_command("unlock puzzle -o back I+90 L+90") == CommandResult {}
+    expect read_file("back") == photo
+  })
+}
+
+// Later versions have to unlock this.
+test "a clue is saved as NOTES.md says" with scenarios {
+  with_tool(() => {
+    expect lock_with_clue("in -o puzzle I+90 L+90", "Go round") == CommandResult {}
+    expect read_file("puzzle")
+      == "P5\n# ringsafe clue 8da988af Go\tround\n# letters\n3 3\n255\ngdahebifc"
+  })
+}
+
+test "a clue that looks like a seal, marks or an option is only a clue" with scenarios {
+  riddle = each(cat_seal.trim(), "ringsafe seal 00000000", cat_marks.trim(), "--help", "-o", "--")
+  with_tool(() => {
+    for (checksums, verdict, on_undoing) in [
+      ("", checked_unsealed, CommandResult {}),
+      (cat_seal, checked_locked, opened),
+    ] {
+      scenarios.write_file("photo", cat_file(checksums, cat))
+      expect lock_with_clue("photo -o puzzle L+90", riddle) == CommandResult {}
+      expect run_command("check puzzle") == with_clue(verdict, riddle)
+      expect run_command("unlock puzzle -o back L+90") == on_undoing
+      expect io.read("back") == io.read("photo")
+      expect run_command("seal puzzle -o sealed --afresh --rings") == CommandResult {}
+      expect run_command("check sealed") == with_clue(checked_open, riddle)
+    }
+  })
+}
+
+test "only lock takes a clue, and only of 1 to 200 printable characters" with scenarios {
+  with_tool(() => {
+    for text in ["", "x".repeat(201), "two\nlines", "a\tb", "\u{1f}", "\u{7f}", "café"] {
+      expect lock_with_clue("in -o old L+90", text)
+        == refusal("a clue has to be 1 to 200 printable ASCII characters")
+    }
+
+    for command in ["unlock in -o old L+90", "seal in -o old", "portrait -o old", "check in"] {
+      expect run_command("{command} --clue x").exit_code == 2
+    }
+
+    expect read_file("old") == "P5 1 1 255 x"
+    expect run_command("lock --help").stdout.contains("--clue TEXT")
+    expect not run_command("unlock --help").stdout.contains("--clue")
   })
 }

@@ -68,6 +68,22 @@ pub fn cut_comment(bytes: [u8]) -> ([u8], [u8])? {
   (rest[..size], rest[size..])
 }
 
+// Puts a comment after "P5" and its blanks, since some readers need a blank there.
+pub fn with_comment(header: [u8], comment: [u8]) -> List<u8> {
+  require header.size >= 2
+
+  at = header.skip(2, blanks)
+  concat([header[..at], comment, "\n", header[at..]])
+}
+
+// Joins what was on either side of a comment. The end of its line goes too, unless that would leave
+// two fields with no gap between them.
+pub fn without_comment(before: [u8], after: [u8]) -> List<u8> {
+  [_, next, ..] = after else return concat([before, after])
+  has_gap = next == '#' or (before.last() is some(last) and blanks.has(last))
+  concat([before, if has_gap { after[1..] } else { after }])
+}
+
 // The picture's size and where its pixels start, if these bytes begin with a whole header.
 pub spec fn header_of(bytes: [u8]) -> (Frame, Int)? {
   opaque

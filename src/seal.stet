@@ -20,6 +20,8 @@ pub type Verdict = opened | still_locked | unsealed
 // The checksum of the pixels so far.
 pub data Checksum { crc: u32 = 0 }
 
+pub fn Checksum.of(pixels: [u8]) -> Checksum { Checksum { crc: crc.crc32(0, pixels) } }
+
 pub fn Checksum.add(edit self, pixels: [u8]) { @crc = crc.crc32(@crc, pixels) }
 
 pub fn Checksum.digits(self) -> Text { @crc.hex(checksum_digits) }

@@ -38,7 +38,7 @@ pub proof fn a_solved_ring_is_never_named(
   named: List<Ring>,
 ) {
   claim if file_after(original, true) is some(sealed)
-      and puzzles.file_after(:lock, sealed, twists) is some(puzzle)
+      and puzzles.file_after(:lock(none), sealed, twists) is some(puzzle)
       and puzzles.file_after(:unlock, puzzle, guess) is some(attempt)
       and marks.are_named_for(named, attempt)
       and of_ring(guess, ring) == of_ring(twists, ring) {
@@ -55,7 +55,7 @@ pub proof fn a_solved_ring_is_never_named(
     the_header_reads_back(original[..size], frame, pixels, true)
     pgm.header_ignores_the_rest(header + pixels, header + locked)
     pgm.header_ignores_the_rest(header + pixels, header + tried)
-    prove puzzles.file_after(:lock, header + pixels, twists) == header + locked
+    prove puzzles.file_after(:lock(none), header + pixels, twists) == header + locked
     prove puzzles.file_after(:unlock, header + locked, guess) == header + tried
     safe.a_ring_is_solved_by_itself(frame, pixels, twists, guess, ring)
     the_new_marks_count(original[..size], frame, pixels, tried, ring)
