@@ -4,7 +4,13 @@
 // it can't be taken for either.
 //
 // The right combination has to give back the file without its clue, even if there's no seal to say
-// that it's right. So the comment has a checksum of the pixels that it was added to.
+// that it's right. So the comment has a checksum of the pixels that it was added to, and the clue
+// is
+// *answered* when they're back.
+//
+// A picture that's locked may have an answered clue already, as when a puzzle has been sealed. That
+// picture has to come back with its clue. So locking adds a + after the checksum, for unlocking to
+// take off instead.
 import ./pgm { Pgm }
 import ./seal { Checksum }
 
@@ -17,48 +23,53 @@ pub type Clue = List<u8> where 1 <= it.size <= max_size and every byte in it { '
 
 pub type AlreadyHasClue {}
 
-// A header, cut on either side of its clue's comment.
-data Parts { before: [u8], comment: [u8], after: [u8] }
-
 // A header's clue, as it was given.
 pub fn read(header: [u8]) -> List<u8>? {
-  comment = (try cut(header)).comment
-  (try saved_text(comment)).map(byte => if byte == '\t' { ' ' } else { byte })
+  (start, end) = try find(header)
+  (try saved_text(header[start..end])).map(byte => if byte == '\t' { ' ' } else { byte })
 }
 
-pub fn has_clue(header: [u8]) -> Bool { cut(header) is not none }
+pub fn has_clue(header: [u8]) -> Bool { find(header) is not none }
 
 // Gives a picture that's about to be locked its puzzle's header.
 pub fn lock(edit file: Pgm, clue: Clue?) fails AlreadyHasClue {
   require file.header.size >= 2
 
-  text = clue else return
-  if has_clue(file.header) { fail AlreadyHasClue {} }
-  saved = text.map(byte => if byte == ' ' { '\t' } else { byte })
-  comment = concat([label, Checksum.of(file.picture.pixels).digits(), " ", saved])
-  file.header = pgm.with_comment(file.header, comment)
+  if find(file.header) is some((start, _)) {
+    if clue is not none { fail AlreadyHasClue {} }
+    if is_answered(file.header, start, Checksum.of(file.picture.pixels)) {
+      file.header.insert(start + checksum_end, '+')
+    }
+  } else if clue is some(text) {
+    saved = text.map(byte => if byte == ' ' { '\t' } else { byte })
+    comment = concat([label, Checksum.of(file.picture.pixels).digits(), " ", saved])
+    file.header = pgm.with_comment(file.header, comment)
+  }
 }
 
 // Makes a puzzle's header into its attempt's, whose pixels have this checksum.
 pub fn unlock(edit header: List<u8>, attempt: Checksum) {
-  parts = cut(header) else return
-  if is_answered(header, parts.comment, attempt) {
-    header = pgm.without_comment(parts.before, parts.after)
+  (start, end) = find(header) else return
+  if not is_answered(header, start, attempt) { return }
+  if header[start + checksum_end] == '+' {
+    _ = header.remove(start + checksum_end)
+  } else {
+    header = pgm.without_comment(header[..start], header[end..])
   }
 }
 
 // The seal counts too, since the clue may have been added to a picture that was already locked.
-fn is_answered(header: [u8], comment: [u8], checksum: Checksum) -> Bool {
-  comment.starts_with("{label}{checksum.digits()}") or seal.check(header, checksum) == :opened
+fn is_answered(header: [u8], start: Size, checksum: Checksum) -> Bool {
+  header[start + label.size..].starts_with(checksum.digits())
+    or seal.check(header, checksum) == :opened
 }
 
-fn cut(header: [u8]) -> Parts? {
+// Returns where the first clue's comment starts and ends.
+fn find(header: [u8]) -> (Size, Size)? {
   var rest = header
   while pgm.cut_comment(rest) is some((comment, after)) {
-    if saved_text(comment) is not none {
-      return Parts { before: header[..header.size - after.size - comment.size], comment, after }
-    }
-
+    end = header.size - after.size
+    if saved_text(comment) is not none { return (end - comment.size, end) }
     rest = after
   }
 

@@ -703,3 +703,46 @@ test "only lock takes a clue, and only of 1 to 200 printable characters" with sc
     expect not run_command("unlock --help").stdout.contains("--clue")
   })
 }
+
+test "a puzzle that's locked again keeps its clue, and comes back a lock at a time" with scenarios {
+  with_tool(() => {
+    scenarios.write_file("0", each(letters, open_letters))
+
+    // A+1 moves nothing, and L-90 undoes L+90, so some of these lock a clue that's answered.
+    locks = [each("A+1", "L+90"), each("A+1", "L-90", "I+90"), each("A+1", "I-90")]
+    for at, twists in locks {
+      option = if at == 0 { "--clue Round" } else { "" }
+      expect run_command("lock {at} -o {at + 1} {twists} {option}").exit_code == 0
+      expect run_command("check {at + 1}").stdout.ends_with("\nClue: Round\n")
+    }
+
+    for at, twists in locks {
+      _ = run_command("unlock {at + 1} -o back{at} {twists}")
+      expect io.read("back{at}") == io.read("./{at}")
+    }
+  })
+}
+
+test "a puzzle that's been sealed comes back with its clue" with scenarios {
+  with_tool(() => {
+    expect lock_with_clue("in -o puzzle L+90", "Go round") == CommandResult {}
+    expect run_command("seal puzzle -o sealed") == CommandResult {}
+    expect run_command("lock sealed -o again I+90") == CommandResult {}
+    expect io.read_text("again").contains("\n# ringsafe clue 8da988af+ Go\tround\n")
+    expect run_command("unlock again -o back I+90") == opened
+    expect io.read("back") == io.read("sealed")
+  })
+}
+
+test "a clue that's added to a locked picture goes with its own lock, or with both" with scenarios {
+  with_tool(() => {
+    scenarios.write_file("puzzle", locked_letters)
+    expect lock_with_clue("puzzle -o twice I+90", "Go round") == warned
+    expect run_command("unlock twice -o try L+90") == still_locked
+    expect run_command("check try") == with_clue(checked_locked, "Go round")
+    expect run_command("unlock twice -o once I+90") == still_locked
+    expect read_file("once") == locked_letters
+    expect run_command("unlock twice -o solved I+90 L+90 I+90") == opened
+    expect read_file("solved") == open_letters
+  })
+}
