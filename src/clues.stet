@@ -5,8 +5,7 @@
 //
 // The right combination has to give back the file without its clue, even if there's no seal to say
 // that it's right. So the comment has a checksum of the pixels that it was added to, and the clue
-// is
-// *answered* when they're back.
+// is *answered* when they're back.
 //
 // A picture that's locked may have an answered clue already, as when a puzzle has been sealed. That
 // picture has to come back with its clue. So locking adds a + after the checksum, for unlocking to

@@ -4,7 +4,7 @@
 // blank follows, and then a byte for each pixel.
 must not panic
 
-part header_scan, proofs/header_scan, proofs/pgm, proofs/written_header
+part header_scan, proofs/edited_header, proofs/header_scan, proofs/pgm, proofs/written_header
 
 import ./picture { Frame, Picture, Side }
 
@@ -68,9 +68,20 @@ pub fn cut_comment(bytes: [u8]) -> ([u8], [u8])? {
   (rest[..size], rest[size..])
 }
 
-// Puts a comment after "P5" and its blanks, since some readers need a blank there.
+// Whether these first bytes of a header stop inside a comment.
+pub spec fn ends_in_comment(bytes: [u8]) -> Bool {
+  bytes.find_last_where(byte => byte is '#' | '\r' | '\n') is some(at) and bytes[at] == '#'
+}
+
+// A new comment goes after "P5" and its blanks, since some readers need a blank there.
+pub spec fn comment_added(header: [u8], comment: [u8]) -> [u8] {
+  at = header.skip(min(2, header.size), blanks)
+  header[..at] + comment + ['\n'] + header[at..]
+}
+
 pub fn with_comment(header: [u8], comment: [u8]) -> List<u8> {
   require header.size >= 2
+  claim result == comment_added(header, comment)
 
   at = header.skip(2, blanks)
   concat([header[..at], comment, "\n", header[at..]])
@@ -78,7 +89,14 @@ pub fn with_comment(header: [u8], comment: [u8]) -> List<u8> {
 
 // Joins what was on either side of a comment. The end of its line goes too, unless that would leave
 // two fields with no gap between them.
+pub spec fn comment_removed(before: [u8], after: [u8]) -> [u8] {
+  has_gap = after.get(1) == '#' or (before.size > 0 and blanks.has(before[before.size - 1]))
+  before + if after.size >= 2 and has_gap { after[1..] } else { after }
+}
+
 pub fn without_comment(before: [u8], after: [u8]) -> List<u8> {
+  claim result == comment_removed(before, after)
+
   [_, next, ..] = after else return concat([before, after])
   has_gap = next == '#' or (before.last() is some(last) and blanks.has(last))
   concat([before, if has_gap { after[1..] } else { after }])
@@ -136,6 +154,11 @@ spec fn digits_end(bytes: [u8], at: Int) -> Int {
   claim result == bytes.size or not digits.has(bytes[result])
 
   if at < bytes.size and digits.has(bytes[at]) { digits_end(bytes, at + 1) } else { at }
+}
+
+// Whether these bytes are a whole header and no more.
+pub spec fn is_header(bytes: [u8], frame: Frame) -> Bool {
+  header_of(bytes) is some((found, size)) and found == frame and size == bytes.size
 }
 
 // Whether a file's bytes are a picture's header and its pixels, with nothing after them.
