@@ -10,7 +10,10 @@
 // A picture that's locked may have an answered clue already, as when a puzzle has been sealed. That
 // picture has to come back with its clue. So locking adds a + after the checksum, for unlocking to
 // take off instead.
+part proofs/clues
+
 import ./pgm { Pgm }
+import ./picture { Frame }
 import ./seal { Checksum }
 
 pub const max_size = 200
@@ -22,17 +25,105 @@ pub type Clue = List<u8> where 1 <= it.size <= max_size and every byte in it { '
 
 pub type AlreadyHasClue {}
 
-// A header's clue, as it was given.
+// The clue in a header. Only the first counts.
+pub spec fn clue_of(header: [u8]) -> [u8]? {
+  (comment, _) = try first_clue(header)
+  (try text_in(comment)).map(byte => if byte == '\t' { ' ' } else { byte })
+}
+
+// The header that `lock` saves for pixels with this checksum. It's none if that has two clues.
+pub spec fn after_locking(header: [u8], clue: Clue?, checksum: Checksum) -> [u8]? {
+  opaque
+
+  (comment, after) = first_clue(header) else {
+    text = clue else return header
+    return pgm.comment_added(header, comment_for(text, checksum))
+  }
+
+  if clue is not none { return none }
+  if not answers(checksum, header, comment) { return header }
+  before = header[..header.size - after.size - comment.size]
+  before + with_plus(comment) + after
+}
+
+// The header that `unlock` saves, if its attempt's pixels have this checksum.
+pub spec fn after_unlocking(header: [u8], checksum: Checksum) -> [u8] {
+  opaque
+
+  claim if clue_of(header) is none { result == header }
+
+  (comment, after) = first_clue(header) else return header
+  if not answers(checksum, header, comment) { return header }
+  before = header[..header.size - after.size - comment.size]
+  if comment[checksum_end] != '+' { return pgm.comment_removed(before, after) }
+  before + without_plus(comment) + after
+}
+
+pub spec fn comment_for(clue: [u8], checksum: Checksum) -> [u8] {
+  saved = clue.map(byte => if byte == ' ' { '\t' } else { byte })
+  label.bytes + checksum.digits().bytes + [' '] + saved
+}
+
+spec fn with_plus(comment: [u8]) -> [u8] {
+  require comment.size > checksum_end
+
+  comment[..checksum_end] + ['+'] + comment[checksum_end..]
+}
+
+spec fn without_plus(comment: [u8]) -> [u8] {
+  require comment.size > checksum_end
+
+  comment[..checksum_end] + comment[checksum_end + 1..]
+}
+
+spec fn answers(checksum: Checksum, header: [u8], comment: [u8]) -> Bool {
+  appears_at(comment, checksum.digits(), label.size) or seal.verdict_of(header, checksum) == :opened
+}
+
+// The first comment that has a clue, and what follows it.
+pub spec fn first_clue(header: [u8]) -> ([u8], [u8])? {
+  decreases header.size
+
+  claim if result is some((comment, after)) {
+    header.ends_with(comment + after) and pgm.is_comment(comment) and text_in(comment) is not none
+  }
+
+  (comment, after) = try pgm.first_comment(header)
+  if text_in(comment) is none { first_clue(after) } else { (comment, after) }
+}
+
+// A clue's text, as its comment spells it.
+pub spec fn text_in(comment: [u8]) -> [u8]? {
+  opaque
+
+  claim if result is not none { comment.size > checksum_end }
+
+  if comment.size <= checksum_end or not comment.starts_with(label) { return none }
+  if any at in label.size..checksum_end { not seal.hex_digits.has(comment[at]) } { return none }
+  text = try comment[comment.skip(checksum_end, "+")..].strip_prefix(" ")
+  if not 1 <= text.size <= max_size { return none }
+  if every byte in text { byte == '\t' or ' ' < byte <= '~' } { text } else { none }
+}
+
 pub fn read(header: [u8]) -> List<u8>? {
+  claim result == clue_of(header)
+
   (start, end) = try find(header)
   (try saved_text(header[start..end])).map(byte => if byte == '\t' { ' ' } else { byte })
 }
 
-pub fn has_clue(header: [u8]) -> Bool { find(header) is not none }
+pub fn has_clue(header: [u8]) -> Bool {
+  claim result == (clue_of(header) is not none)
+
+  find(header) is not none
+}
 
 // Gives a picture that's about to be locked its puzzle's header.
 pub fn lock(edit file: Pgm, clue: Clue?) fails AlreadyHasClue {
   require file.header.size >= 2
+  claim identical(file.picture, old file.picture)
+  claim after_locking(old file.header, clue, seal.checksum_of(file.picture.pixels))
+    == if succeeds { some(file.header[..]) } else { none }
 
   if find(file.header) is some((start, _)) {
     if clue is not none { fail AlreadyHasClue {} }
@@ -48,6 +139,8 @@ pub fn lock(edit file: Pgm, clue: Clue?) fails AlreadyHasClue {
 
 // Makes a puzzle's header into its attempt's, whose pixels have this checksum.
 pub fn unlock(edit header: List<u8>, attempt: Checksum) {
+  claim header == after_unlocking(old header, attempt)
+
   (start, end) = find(header) else return
   if not is_answered(header, start, attempt) { return }
   if header[start + checksum_end] == '+' {
@@ -59,14 +152,27 @@ pub fn unlock(edit header: List<u8>, attempt: Checksum) {
 
 // The seal counts too, since the clue may have been added to a picture that was already locked.
 fn is_answered(header: [u8], start: Size, checksum: Checksum) -> Bool {
+  require start + checksum_end <= header.size
+
   header[start + label.size..].starts_with(checksum.digits())
     or seal.check(header, checksum) == :opened
 }
 
 // Returns where the first clue's comment starts and ends.
 fn find(header: [u8]) -> (Size, Size)? {
+  claim if result is some((start, end)) {
+    start + checksum_end < end <= header.size
+      and first_clue(header) is some((comment, after))
+      and comment == header[start..end]
+      and after == header[end..]
+  } else {
+    first_clue(header) is none
+  }
+
   var rest = header
   while pgm.cut_comment(rest) is some((comment, after)) {
+    invariant rest.size <= header.size and first_clue(rest) == first_clue(header)
+
     end = header.size - after.size
     if saved_text(comment) is not none { return (end - comment.size, end) }
     rest = after
@@ -77,6 +183,8 @@ fn find(header: [u8]) -> (Size, Size)? {
 
 // The clue as it's saved. It's none for any other comment, even one that has the label.
 fn saved_text(comment: [u8]) -> [u8]? {
+  claim result == text_in(comment)
+
   if not comment.starts_with(label) { return none }
   if comment.skip(label.size, seal.hex_digits) < checksum_end { return none }
   text = try comment[comment.skip(checksum_end, "+")..].strip_prefix(" ")

@@ -293,7 +293,6 @@ fn twist_file(action: Action, twisting: Twisting) -> Outcome fails Failure {
   refuse_same_file(input, output)
 
   (loaded, plan) = load_and_plan(twisting.input, twists)
-  spec as_read = loaded
   var file = loaded
   prove if action == :unlock {
     safe.after_locking(file.picture.frame, file.picture.pixels, twists)
@@ -302,7 +301,9 @@ fn twist_file(action: Action, twisting: Twisting) -> Outcome fails Failure {
     safe.undoing_unlocks(file.picture.frame, file.picture.pixels, given, twists)
   }
 
-  proof puzzles.verdict_needs_no_reload(action, file, given)
+  proof puzzles.a_twisted_file_reads_back(
+    action, file.header, file.picture.frame, file.picture.pixels, given,
+  )
   verdict_as_read = if action is :lock(_) { some(seal.check_picture(file)) } else { none }
   if action is :lock(clue) {
     clues.lock(edit file, clue) catch _ { fail :bad_input("this picture already has a clue") }
@@ -313,7 +314,9 @@ fn twist_file(action: Action, twisting: Twisting) -> Outcome fails Failure {
 
   // The header is written first, so the attempt is drawn beforehand to see if it keeps its clue.
   if action == :unlock and clues.has_clue(file.header) {
-    clues.unlock(edit file.header, draw_for_checksum(twisted))
+    checksum = draw_for_checksum(twisted)
+    proof covers_every_batch(checksum, twisted)
+    clues.unlock(edit file.header, checksum)
   }
 
   (verdict, is_saved) = {
@@ -326,7 +329,6 @@ fn twist_file(action: Action, twisting: Twisting) -> Outcome fails Failure {
   // The attempt isn't in memory, so finding its wrong rings draws it again.
   is_wrong_guess = action == :unlock and verdict == :still_locked
   wrong_rings = if is_wrong_guess { marks.wrong_rings(file.header, twisted) } else { none }
-  proof marks.naming_needs_no_reload(wrong_rings, as_read, twisted.pixels())
   prove draws_only(twisted, twisted.pixels())
   Outcome { verdict, is_saved, wrong_rings }
 }

@@ -74,8 +74,10 @@ pub spec fn ends_in_comment(bytes: [u8]) -> Bool {
 }
 
 // A new comment goes after "P5" and its blanks, since some readers need a blank there.
+pub spec fn comment_place(header: [u8]) -> Int { header.skip(min(2, header.size), blanks) }
+
 pub spec fn comment_added(header: [u8], comment: [u8]) -> [u8] {
-  at = header.skip(min(2, header.size), blanks)
+  at = comment_place(header)
   header[..at] + comment + ['\n'] + header[at..]
 }
 

@@ -15,11 +15,22 @@ pub spec fn pixels_after(action: Action, frame: Frame, pixels: [u8], twists: [Tw
   }
 }
 
-// The same header, and the twisted pixels. It's none if the bytes aren't a picture.
+// The header is the same, apart from a clue. It's none if `lock` would give it a second.
+pub spec fn header_after(action: Action, header: [u8], was: [u8], now: [u8]) -> [u8]? {
+  match action {
+    :lock(clue) => clues.after_locking(header, clue, seal.checksum_of(was))
+    :unlock => clues.after_unlocking(header, seal.checksum_of(now))
+  }
+}
+
+// That header, and the twisted pixels. It's none too if the bytes aren't a picture.
 pub spec fn file_after(action: Action, bytes: [u8], twists: [Twist]) -> [u8]? {
+  opaque
+
   (frame, size) = try pgm.header_of(bytes)
   if size + frame.area() != bytes.size { return none }
-  bytes[..size] + pixels_after(action, frame, bytes[size..], twists)
+  pixels = pixels_after(action, frame, bytes[size..], twists)
+  (try header_after(action, bytes[..size], bytes[size..], pixels)) + pixels
 }
 
 // The verdict on the picture without these twists: what `lock` reads, or what `unlock` makes.
@@ -28,35 +39,69 @@ pub spec fn verdict_after(action: Action, bytes: [u8], twists: [Twist]) -> Verdi
 }
 
 // So `lock` warns just when undoing that same combination would say "still locked".
-pub proof fn lock_foresees_the_verdict(original: [u8], twists: [Twist]) {
-  claim if file_after(:lock(none), original, twists) is some(locked) {
-    verdict_after(:lock(none), original, twists) == verdict_after(:unlock, locked, twists)
+pub proof fn lock_foresees_the_verdict(original: [u8], clue: Clue?, twists: [Twist]) {
+  claim if file_after(:lock(clue), original, twists) is some(locked) {
+    verdict_after(:lock(clue), original, twists) == verdict_after(:unlock, locked, twists)
   }
 
-  a_saved_puzzle_unlocks(original, twists)
+  a_saved_puzzle_unlocks(original, clue, twists)
 }
 
-// The verdict goes by the header that was read, since a twisted file has the same one.
-pub proof fn verdict_needs_no_reload(action: Action, file: pgm.Pgm, twists: [Twist]) {
-  spec bytes = file.header + file.picture.pixels
-  spec unlocked = after_unlocking(file.picture.frame, file.picture.pixels, twists)
-  spec judged = if action is :lock(_) { file.picture.pixels[..] } else { unlocked }
-  claim if file.is_read_from(bytes) {
-    verdict_after(action, bytes, twists) == seal.verdict_of(file.header, seal.checksum_of(judged))
+// A twisted file is read as the header and the pixels that it was made of.
+pub proof fn a_twisted_file_reads_back(
+  action: Action,
+  header: [u8],
+  frame: Frame,
+  was: [u8],
+  twists: [Twist],
+) {
+  require pgm.is_file(header + was, header, frame, was)
+
+  spec now = pixels_after(action, frame, was, twists)
+  claim if header_after(action, header, was, now) is some(saved) {
+    file_after(action, header + was, twists) == saved + now
+      and pgm.is_file(saved + now, saved, frame, now)
+  } else {
+    file_after(action, header + was, twists) is none
   }
 
-  pgm.header_ignores_the_rest(bytes, file.header + judged)
+  pgm.header_ignores_the_rest(header + was, header)
+  match action {
+    :lock(clue) => clues.locking_keeps_a_header(header, frame, clue, seal.checksum_of(was))
+    :unlock => clues.unlocking_keeps_a_header(header, frame, seal.checksum_of(now))
+  }
+
+  if header_after(action, header, was, now) is some(saved) {
+    pgm.header_ignores_the_rest(saved, saved + now)
+  }
 }
 
 // A locked file is always read as a picture again, and unlocks to the first file byte for byte.
-pub proof fn a_saved_puzzle_unlocks(original: [u8], twists: [Twist]) {
-  claim if file_after(:lock(none), original, twists) is some(locked) {
+pub proof fn a_saved_puzzle_unlocks(original: [u8], clue: Clue?, twists: [Twist]) {
+  claim if file_after(:lock(clue), original, twists) is some(locked) {
     file_after(:unlock, locked, twists) == original
   }
 
-  if pgm.header_of(original) is some((frame, size))
-      and file_after(:lock(none), original, twists) is some(locked) {
-    pgm.header_ignores_the_rest(original, locked)
-    safe.unlocking_undoes_locking(frame, original[size..], twists)
+  if pgm.is_picture(original) and pgm.header_of(original) is some((frame, size)) {
+    (header, pixels) = (original[..size], original[size..])
+    prove original == header + pixels
+    pgm.header_ignores_the_rest(original, header)
+    a_twisted_file_reads_back(:lock(clue), header, frame, pixels, twists)
+    if clues.after_locking(header, clue, seal.checksum_of(pixels)) is some(locked) {
+      a_twisted_file_reads_back(
+        :unlock,
+        locked,
+        frame,
+        after_locking(frame, pixels, twists),
+        twists,
+      )
+      safe.unlocking_undoes_locking(frame, pixels, twists)
+      clues.unlocking_undoes_locking(
+        header,
+        clue,
+        seal.checksum_of(pixels),
+        seal.checksum_of(pixels),
+      )
+    }
   }
 }

@@ -1,6 +1,7 @@
 // Makes the header that `seal` saves a picture under.
 part proofs/sealing
 
+import ./clues { Clue }
 import ./courses { of_ring }
 import ./marks
 import ./pgm { Pgm }

@@ -7,7 +7,7 @@ pub proof fn a_comment_can_be_added(header: [u8], frame: Frame, comment: [u8]) {
 
   claim is_header(comment_added(header, comment), frame)
 
-  spec at = header.skip(2, blanks)
+  spec at = comment_place(header)
   spec added = comment_added(header, comment)
   spec resumed = at + comment.size + 1
   prove not ends_in_comment(header[..at])
@@ -46,6 +46,37 @@ pub proof fn a_comment_can_be_removed(before: [u8], comment: [u8], after: [u8], 
   gap_in_suffix(header, removed, end + 1, removed.size - after.size + 1, false)
   prove header[..before.size] == before and removed[..before.size] == before
   a_gap_can_change(header, removed, frame, before.size)
+}
+
+pub proof fn an_added_comment_is_first(header: [u8], comment: [u8]) {
+  require header.starts_with("P5"), is_comment(comment)
+
+  spec at = comment_place(header)
+  claim first_comment(comment_added(header, comment)) is some((found, after))
+    and found == comment
+    and after == ['\n'] + header[at..]
+
+  first_comment_of_parts(header[..at], comment, ['\n'] + header[at..])
+}
+
+pub proof fn removing_undoes_adding(header: [u8]) {
+  require header_of(header) is not none
+
+  spec at = comment_place(header)
+  claim comment_removed(header[..at], ['\n'] + header[at..]) == header
+}
+
+// A header's first comment is this whole one, unless there's one before it.
+pub proof fn first_comment_of_parts(before: [u8], comment: [u8], after: [u8]) {
+  require not ends_in_comment(before), is_comment(comment)
+  require after.is_empty() or line_ends.has(after[0])
+
+  claim first_comment(before + comment + after) is some((found, rest))
+    and if first_comment(before) is some((earlier, between)) {
+      found == earlier and rest == between + comment + after
+    } else {
+      found == comment and rest == after
+    }
 }
 
 // Where a header's gap goes on to from `at`.

@@ -62,21 +62,6 @@ proof fn share_of_row(
   }
 }
 
-// A file with other pixels has the same header, and so the same seal and marks.
-pub proof fn naming_needs_no_reload(named: List<Ring>?, file: pgm.Pgm, pixels: [u8]) {
-  require file.is_read_from(file.header + file.picture.pixels),
-    pixels.size == file.picture.pixels.size
-
-  claim are_named_for(named, file.header + pixels)
-    == if seal.verdict_of(file.header, seal.checksum_of(pixels)) == :still_locked {
-      are_the_wrong_rings(named, file.header, file.picture.frame, pixels)
-    } else {
-      named is none
-    }
-
-  pgm.header_ignores_the_rest(file.header + file.picture.pixels, file.header + pixels)
-}
-
 // Marks that are written anywhere are whole, and each ring's is where it's looked for.
 pub proof fn marks_are_found(bytes: [u8], start: Int, frame: Frame, pixels: [u8]) {
   require appears_at(bytes, spelled(frame, pixels, ring_count), start)

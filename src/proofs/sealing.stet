@@ -32,13 +32,14 @@ pub proof fn sealing_twice_is_sealing_once(original: [u8], with_marks: Bool) {
 // That covers a ring that neither twists, and an empty guess stands for the puzzle itself.
 pub proof fn a_solved_ring_is_never_named(
   original: [u8],
+  clue: Clue?,
   twists: [Twist],
   guess: [Twist],
   ring: Ring,
   named: List<Ring>,
 ) {
   claim if file_after(original, true) is some(sealed)
-      and puzzles.file_after(:lock(none), sealed, twists) is some(puzzle)
+      and puzzles.file_after(:lock(clue), sealed, twists) is some(puzzle)
       and puzzles.file_after(:unlock, puzzle, guess) is some(attempt)
       and marks.are_named_for(named, attempt)
       and of_ring(guess, ring) == of_ring(twists, ring) {
@@ -53,14 +54,25 @@ pub proof fn a_solved_ring_is_never_named(
     locked = safe.after_locking(frame, pixels, twists)
     tried = safe.after_unlocking(frame, locked, guess)
     the_header_reads_back(original[..size], frame, pixels, true)
-    pgm.header_ignores_the_rest(header + pixels, header + locked)
-    pgm.header_ignores_the_rest(header + pixels, header + tried)
-    prove puzzles.file_after(:lock(none), header + pixels, twists) == header + locked
-    prove puzzles.file_after(:unlock, header + locked, guess) == header + tried
-    safe.a_ring_is_solved_by_itself(frame, pixels, twists, guess, ring)
-    the_new_marks_count(original[..size], frame, pixels, tried, ring)
+    the_header_has_the_seal(original[..size], frame, pixels, true)
+    pgm.header_ignores_the_rest(header + pixels, header)
+    puzzles.a_twisted_file_reads_back(:lock(clue), header, frame, pixels, twists)
+    if clues.after_locking(header, clue, seal.checksum_of(pixels)) is some(saved) {
+      puzzles.a_twisted_file_reads_back(:unlock, saved, frame, locked, guess)
+      clues.unlocking_undoes_locking(
+        header,
+        clue,
+        seal.checksum_of(pixels),
+        seal.checksum_of(tried),
+      )
+      safe.a_ring_is_solved_by_itself(frame, pixels, twists, guess, ring)
+      the_new_marks_count(original[..size], frame, pixels, tried, ring)
+      a_clue_leaves_the_marks(original[..size], clue, frame, pixels, tried, ring)
+    }
   }
 }
+
+spec fn marks_start() -> Int { "P5\n# ".size + seal.whole_size + "\n# ".size }
 
 proof fn the_new_marks_count(old_header: [u8], frame: Frame, was: [u8], now: [u8], ring: Ring) {
   require rings.agree_on(frame, ring, now, was)
@@ -68,8 +80,69 @@ proof fn the_new_marks_count(old_header: [u8], frame: Frame, was: [u8], now: [u8
   spec header = header_after(old_header, frame, was, true)
   claim not marks.is_wrong(header, frame, now, ring)
 
-  spec start = "P5\n# ".size + seal.whole_size + "\n# ".size
-  marks.an_intact_ring_is_right(header, start, frame, was, now, ring)
+  marks.an_intact_ring_is_right(header, marks_start(), frame, was, now, ring)
+}
+
+proof fn a_clue_leaves_the_marks(
+  old_header: [u8],
+  clue: Clue?,
+  frame: Frame,
+  was: [u8],
+  now: [u8],
+  ring: Ring,
+) {
+  require rings.agree_on(frame, ring, now, was)
+
+  spec header = header_after(old_header, frame, was, true)
+  claim if clues.after_locking(header, clue, seal.checksum_of(was)) is some(saved) {
+    not marks.is_wrong(saved, frame, now, ring)
+  }
+
+  if clues.after_locking(header, clue, seal.checksum_of(was)) is some(saved) {
+    if clue is some(text) {
+      // A new clue comes before the marks.
+      clues.a_new_comment_has_its_text(text, seal.checksum_of(was))
+      clues.a_clue_has_no_other_spaces(clues.comment_for(text, seal.checksum_of(was)))
+      prove pgm.comment_place(header) == 3
+      marks.an_intact_ring_is_right(
+        saved,
+        marks_start() + saved.size - header.size,
+        frame,
+        was,
+        now,
+        ring,
+      )
+    } else {
+      // One that was there already comes after them.
+      the_checksums_are_no_clue(old_header, frame, was, true)
+      marks.an_intact_ring_is_right(saved, marks_start(), frame, was, now, ring)
+    }
+  }
+}
+
+proof fn the_checksums_are_no_clue(old_header: [u8], frame: Frame, pixels: [u8], with_marks: Bool) {
+  spec from_kept = kept_comments(old_header) + pgm.last_lines(frame)
+  spec header = header_after(old_header, frame, pixels, with_marks)
+  claim clues.first_clue(header) == clues.first_clue(['\n'] + from_kept)
+
+  spec from_marks = if with_marks {
+    marks_comment(frame, pixels) + ['\n'] + from_kept
+  } else {
+    from_kept
+  }
+
+  new_comments_are_dropped(frame, pixels)
+  a_clue_is_kept(seal_comment(pixels))
+  a_clue_is_kept(marks_comment(frame, pixels))
+  clues.a_line_is_a_clue_or_passed("P5\n".bytes, seal_comment(pixels), from_marks)
+  clues.a_line_is_a_clue_or_passed(['\n'], marks_comment(frame, pixels), from_kept)
+  prove header == "P5\n".bytes + seal_comment(pixels) + ['\n'] + from_marks
+}
+
+proof fn a_clue_is_kept(comment: [u8]) {
+  claim if clues.text_in(comment) is not none { is_kept(comment) }
+
+  if clues.text_in(comment) is not none { clues.a_clue_has_no_other_spaces(comment) }
 }
 
 proof fn the_header_reads_back(old_header: [u8], frame: Frame, pixels: [u8], with_marks: Bool) {
