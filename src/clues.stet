@@ -31,6 +31,12 @@ pub spec fn clue_of(header: [u8]) -> [u8]? {
   (try text_in(comment)).map(byte => if byte == '\t' { ' ' } else { byte })
 }
 
+// The clue in a whole file.
+pub spec fn clue_on(bytes: [u8]) -> [u8]? {
+  (_, size) = try pgm.header_of(bytes)
+  clue_of(bytes[..size])
+}
+
 // The header that `lock` saves for pixels with this checksum. It's none if that has two clues.
 pub spec fn after_locking(header: [u8], clue: Clue?, checksum: Checksum) -> [u8]? {
   opaque

@@ -355,10 +355,11 @@ fn warn_of_seal() {
 
 // Returns the exit code.
 fn check(checking: Checking) -> u8 fails Failure {
-  claim before print_verdict(verdict, wrong_rings, _) {
+  claim before print_verdict(verdict, wrong_rings, clue) {
     last load_picture returned file
       and seal.verdict_on(file.header + file.picture.pixels) == verdict
       and marks.are_named_for(wrong_rings, file.header + file.picture.pixels)
+      and clues.clue_on(file.header + file.picture.pixels) == clue
   }
 
   claim before load_picture(source) { source.path() == checking.input.path() }
@@ -377,6 +378,11 @@ fn check(checking: Checking) -> u8 fails Failure {
 }
 
 fn print_verdict(verdict: seal.Verdict, wrong_rings: List<Ring>?, clue: List<u8>?) fails Failure {
+  // The clue is a line of its own, and the last.
+  claim if succeeds and clue is some(text) {
+    io.printed() is some(out) and out.ends_with("\nClue: ".bytes + text + ['\n'])
+  }
+
   var lines = "{describe(verdict)}\n".into_bytes()
   if wrong_rings is some(wrong) { lines.extend("{name_rings(wrong)}\n") }
   if clue is some(text) { lines.extend(concat(["Clue: ", text, "\n"])) }

@@ -746,3 +746,23 @@ test "a clue that's added to a locked picture goes with its own lock, or with bo
     expect read_file("solved") == open_letters
   })
 }
+
+type Printable = u8 where 32 <= it <= 126
+type Riddle = List<Printable> where 1 <= it.size <= 200
+
+test "any clue is printed as it was given, and changes no pixel" (
+  characters: Riddle,
+  twists: Twists,
+) with scenarios {
+  riddle = characters.map(byte => "{Char(byte)}").join("")
+  with_tool(() => {
+    scenarios.write_file("sealed", marked_cat)
+    expect run_command("lock sealed -o plain {written(twists)}") == CommandResult {}
+    expect lock_with_clue("sealed -o puzzle {written(twists)}", riddle) == CommandResult {}
+    expect pgm.decode(io.read("puzzle")).picture == pgm.decode(io.read("plain")).picture
+    expect run_command("check puzzle") == with_clue(run_command("check plain"), riddle)
+    expect run_command("show puzzle") == run_command("show plain")
+    expect run_command("unlock puzzle -o back {written(twists)}") == opened
+    expect read_file("back") == marked_cat
+  })
+}

@@ -105,3 +105,62 @@ pub proof fn a_saved_puzzle_unlocks(original: [u8], clue: Clue?, twists: [Twist]
     }
   }
 }
+
+// `lock` saves just the clue that it's given, or else keeps the picture's. It only refuses a
+// second. Either way, the pixels are what the twists alone make of them.
+pub proof fn a_puzzle_has_its_clue(original: [u8], clue: Clue?, twists: [Twist]) {
+  require pgm.is_picture(original)
+
+  spec had = clues.clue_on(original)
+  claim (file_after(:lock(clue), original, twists) is none)
+    == (clue is not none and had is not none)
+  claim if file_after(:lock(clue), original, twists) is some(puzzle) {
+    clues.clue_on(puzzle) == if clue is some(given) { some(given[..]) } else { had }
+  }
+
+  claim if file_after(:lock(clue), original, twists) is some(puzzle) {
+    pgm.header_of(original) is some((frame, size))
+      and pgm.header_of(puzzle) is some((new_frame, new_size))
+      and new_frame == frame
+      and puzzle[new_size..] == after_locking(frame, original[size..], twists)
+  }
+
+  if pgm.header_of(original) is some((frame, size)) {
+    (header, pixels) = (original[..size], original[size..])
+    prove original == header + pixels
+    a_twisted_file_reads_back(:lock(clue), header, frame, pixels, twists)
+    clues.locking_gives_the_clue(header, clue, seal.checksum_of(pixels))
+  }
+}
+
+// A guess keeps a puzzle's clue, unless its pixels have the checksum of those that were locked, or
+// would have opened that picture's seal.
+pub proof fn a_wrong_guess_keeps_the_clue(
+  original: [u8],
+  clue: Clue,
+  twists: [Twist],
+  guess: [Twist],
+) {
+  claim if pgm.header_of(original) is some((_, size))
+      and file_after(:lock(clue), original, twists) is some(puzzle)
+      and file_after(:unlock, puzzle, guess) is some(attempt)
+      and pgm.header_of(attempt) is some((_, new_size))
+      and seal.checksum_of(attempt[new_size..]) != seal.checksum_of(original[size..])
+      and seal.verdict_on(attempt) != :opened {
+    clues.clue_on(attempt) == clue
+  }
+
+  if pgm.is_picture(original) and pgm.header_of(original) is some((frame, size)) {
+    (header, pixels) = (original[..size], original[size..])
+    locked = after_locking(frame, pixels, twists)
+    tried = after_unlocking(frame, locked, guess)
+    prove original == header + pixels
+    pgm.header_ignores_the_rest(original, header)
+    a_twisted_file_reads_back(:lock(clue), header, frame, pixels, twists)
+    if clues.after_locking(header, clue, seal.checksum_of(pixels)) is some(saved) {
+      a_twisted_file_reads_back(:unlock, saved, frame, locked, guess)
+      clues.locking_gives_the_clue(header, clue, seal.checksum_of(pixels))
+      clues.a_new_clue_stays(header, clue, seal.checksum_of(pixels), seal.checksum_of(tried))
+    }
+  }
+}

@@ -68,6 +68,80 @@ pub proof fn unlocking_undoes_locking(
   }
 }
 
+pub proof fn locking_gives_the_clue(header: [u8], clue: Clue?, checksum: Checksum) {
+  require header.starts_with("P5")
+
+  claim if after_locking(header, clue, checksum) is some(locked) {
+    clue_of(locked) == if clue is some(given) { some(given[..]) } else { clue_of(header) }
+  }
+
+  if first_clue(header) is some((comment, after)) {
+    before = header[..header.size - after.size - comment.size]
+    prove header == before + comment + after
+    a_plus_keeps_the_text(comment)
+    a_clue_can_change(before, comment, with_plus(comment), after)
+  } else if clue is some(text) {
+    a_new_clue_is_found(header, text, checksum)
+  }
+}
+
+// An attempt has the puzzle's header, unless it has the checksum that was locked or ends up open.
+pub proof fn a_new_clue_stays(header: [u8], clue: Clue, checksum: Checksum, attempt: Checksum) {
+  require pgm.header_of(header) is not none
+
+  claim if after_locking(header, clue, checksum) is some(locked) and attempt != checksum {
+    after_unlocking(locked, attempt) == locked
+      or seal.verdict_of(after_unlocking(locked, attempt), attempt) == :opened
+  }
+
+  a_new_clue_is_found(header, clue, checksum)
+  pgm.removing_undoes_adding(header)
+  a_new_clue_adds_no_seal(header, clue, checksum, attempt)
+  seal.digits_tell_checksums_apart(attempt, checksum)
+}
+
+proof fn a_new_clue_adds_no_seal(header: [u8], clue: Clue, checksum: Checksum, attempt: Checksum) {
+  require header.starts_with("P5")
+
+  spec added = pgm.comment_added(header, comment_for(clue, checksum))
+  claim if seal.verdict_of(added, attempt) == :opened {
+    seal.verdict_of(header, attempt) == :opened
+  }
+
+  spec sealed = seal.seal_of(attempt)
+  prove every at in 0..added.size {
+    if appears_at(added, sealed, at) { header.contains(sealed) }
+  } by {
+    if appears_at(added, sealed, at) {
+      a_seal_is_past_a_new_clue(header, clue, checksum, attempt, at)
+    }
+  }
+}
+
+proof fn a_seal_is_past_a_new_clue(
+  header: [u8],
+  clue: Clue,
+  checksum: Checksum,
+  attempt: Checksum,
+  at: Int,
+) {
+  spec comment = comment_for(clue, checksum)
+  spec added = pgm.comment_added(header, comment)
+  spec sealed = seal.seal_of(attempt)
+
+  require header.starts_with("P5"), appears_at(added, sealed, at)
+
+  claim appears_at(header, sealed, at - comment.size - 1)
+
+  spec start = pgm.comment_place(header)
+  a_new_comment_has_its_text(clue, checksum)
+  a_clue_has_no_other_spaces(comment)
+  prove not sealed.has('\n')
+  prove at >= start
+  prove not appears_at(comment, "ringsafe seal ", at - start)
+  prove at > start + comment.size
+}
+
 proof fn a_new_clue_is_found(header: [u8], clue: Clue, checksum: Checksum) {
   require header.starts_with("P5")
 

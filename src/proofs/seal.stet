@@ -33,3 +33,7 @@ pub proof fn a_seal_is_found(bytes: [u8], at: Int, checksum: Checksum) {
 
   claim verdict_of(bytes, checksum) == :opened and is_sealed(bytes)
 }
+
+pub proof fn digits_tell_checksums_apart(a: Checksum, b: Checksum) {
+  claim if a.digits() == b.digits() { a == b }
+}

@@ -28,6 +28,21 @@ pub proof fn sealing_twice_is_sealing_once(original: [u8], with_marks: Bool) {
   }
 }
 
+// Sealing neither loses a clue, changes it nor makes one up.
+pub proof fn sealing_keeps_the_clue(original: [u8], with_marks: Bool) {
+  claim if file_after(original, with_marks) is some(sealed) {
+    clues.clue_on(sealed) == clues.clue_on(original)
+  }
+
+  if pgm.is_picture(original) and pgm.header_of(original) is some((frame, size)) {
+    header = header_after(original[..size], frame, original[size..], with_marks)
+    the_header_reads_back(original[..size], frame, original[size..], with_marks)
+    the_checksums_are_no_clue(original[..size], frame, original[size..], with_marks)
+    the_first_clue_is_kept(original[..size], pgm.last_lines(frame))
+    prove (header + original[size..])[..header.size] == header
+  }
+}
+
 // After sealing with marks and locking, a guess that has a ring's twists right never has it named.
 // That covers a ring that neither twists, and an empty guess stands for the puzzle itself.
 pub proof fn a_solved_ring_is_never_named(
@@ -137,6 +152,19 @@ proof fn the_checksums_are_no_clue(old_header: [u8], frame: Frame, pixels: [u8],
   clues.a_line_is_a_clue_or_passed("P5\n".bytes, seal_comment(pixels), from_marks)
   clues.a_line_is_a_clue_or_passed(['\n'], marks_comment(frame, pixels), from_kept)
   prove header == "P5\n".bytes + seal_comment(pixels) + ['\n'] + from_marks
+}
+
+proof fn the_first_clue_is_kept(header: [u8], rest: [u8]) {
+  require not rest.has('#')
+  decreases header.size
+
+  claim clues.clue_of(['\n'] + (kept_comments(header) + rest)) == clues.clue_of(header)
+
+  if pgm.first_comment(header) is some((comment, after)) {
+    the_first_clue_is_kept(after, rest)
+    a_clue_is_kept(comment)
+    clues.a_line_is_a_clue_or_passed(['\n'], comment, kept_comments(after) + rest)
+  }
 }
 
 proof fn a_clue_is_kept(comment: [u8]) {
