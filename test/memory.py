@@ -123,6 +123,8 @@ for width, height, twists in CASES:
         peak_bytes("lock", "in.pgm", "-o", "locked.pgm", twists),
         peak_bytes("lock", "in.pgm", "-o", "/dev/stdout", twists),
         peak_bytes("unlock", "locked.pgm", "-o", "opened.pgm", twists),
+        peak_bytes("lock", "in.pgm", "-o", "locked.pgm", "--clue", "Round", twists),
+        peak_bytes("unlock", "locked.pgm", "-o", "/dev/stdout", twists),
         peak_bytes("seal", "in.pgm", "-o", "/dev/stdout"),
         peak_bytes("seal", "in.pgm", "-o", "marked.pgm", "--rings"),
         peak_bytes("unlock", "marked.pgm", "-o", "attempt.pgm", twists, exit_code=1),

@@ -56,6 +56,20 @@ cat locked.pgm > pipe &
 "$PROGRAM" check pipe | grep -qx 'Rings still wrong: K L'
 guess_wrongly /dev/null 'Rings still wrong: L$'
 
+# A clue goes through pipes too, and comes off again with the right combination.
+cat marked.pgm > pipe &
+"$PROGRAM" lock pipe -o /dev/stdout --clue ' Mind  the \n ' K+70 L-33 | cat > locked.pgm
+guess_wrongly /dev/stdout 'has been saved' | cat > attempt.pgm
+"$PROGRAM" check attempt.pgm | tail -n 1 | grep -Fqx 'Clue:  Mind  the \n '
+"$PROGRAM" unlock attempt.pgm -o /dev/stdout L-33 2> /dev/null | cmp - marked.pgm
+
+# A real argument needn't be UTF-8.
+code=0
+"$PROGRAM" lock face.pgm -o refused.pgm --clue "$(printf 'caf\351')" K+70 2> verdict.txt || code=$?
+[ "$code" = 2 ]
+[ ! -e refused.pgm ]
+grep -qx 'ringsafe: a clue has to be 1 to 200 printable ASCII characters' verdict.txt
+
 # A verdict that can't be printed isn't taken for "still locked".
 if [ -c /dev/full ]; then
   code=0
