@@ -734,6 +734,24 @@ test "a puzzle that's been sealed comes back with its clue" with scenarios {
   })
 }
 
+test "a clue stays from one attempt to the next, even after a seal or a second lock"
+    with scenarios {
+  with_tool(() => {
+    scenarios.write_file("photo", each(cat_file("", cat), marked_cat))
+    expect lock_with_clue("photo -o puzzle E+90 G-90 L+90", "Nine lives") == CommandResult {}
+    expect run_command("seal puzzle -o sealed --afresh") == CommandResult {}
+    expect run_command("lock sealed -o again J+90 K+90") == CommandResult {}
+    for start in ["puzzle", "sealed", "again"] {
+      _ = run_command("unlock {start} -o first L+90")
+      _ = run_command("unlock first -o second J+90 G+90")
+      for attempt in ["first", "second"] {
+        expect run_command("check {attempt}").stdout.ends_with("\nClue: Nine lives\n")
+        io.remove("./{attempt}")
+      }
+    }
+  })
+}
+
 test "a clue that's added to a locked picture goes with its own lock, or with both" with scenarios {
   with_tool(() => {
     scenarios.write_file("puzzle", locked_letters)
