@@ -1,7 +1,7 @@
 // Tells a solver whether the safe has opened.
 //
 // The right twists in the wrong order give a portrait that only looks right. So a portrait's header
-// has a checksum of its pixels, in a comment, and locking leaves the header alone.
+// has a checksum of its pixels, in a comment, and locking leaves that alone.
 part proofs/seal
 
 import crc
