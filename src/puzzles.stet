@@ -84,17 +84,9 @@ pub proof fn a_saved_puzzle_unlocks(original: [u8], clue: Clue?, twists: [Twist]
 
   if pgm.is_picture(original) and pgm.header_of(original) is some((frame, size)) {
     (header, pixels) = (original[..size], original[size..])
-    prove original == header + pixels
     pgm.header_ignores_the_rest(original, header)
     a_twisted_file_reads_back(:lock(clue), header, frame, pixels, twists)
     if clues.after_locking(header, clue, seal.checksum_of(pixels)) is some(locked) {
-      a_twisted_file_reads_back(
-        :unlock,
-        locked,
-        frame,
-        after_locking(frame, pixels, twists),
-        twists,
-      )
       safe.unlocking_undoes_locking(frame, pixels, twists)
       clues.unlocking_undoes_locking(
         header,
@@ -127,7 +119,6 @@ pub proof fn a_puzzle_has_its_clue(original: [u8], clue: Clue?, twists: [Twist])
 
   if pgm.header_of(original) is some((frame, size)) {
     (header, pixels) = (original[..size], original[size..])
-    prove original == header + pixels
     a_twisted_file_reads_back(:lock(clue), header, frame, pixels, twists)
     clues.locking_gives_the_clue(header, clue, seal.checksum_of(pixels))
   }
@@ -154,7 +145,6 @@ pub proof fn a_wrong_guess_keeps_the_clue(
     (header, pixels) = (original[..size], original[size..])
     locked = after_locking(frame, pixels, twists)
     tried = after_unlocking(frame, locked, guess)
-    prove original == header + pixels
     pgm.header_ignores_the_rest(original, header)
     a_twisted_file_reads_back(:lock(clue), header, frame, pixels, twists)
     if clues.after_locking(header, clue, seal.checksum_of(pixels)) is some(saved) {

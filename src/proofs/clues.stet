@@ -7,7 +7,6 @@ pub proof fn locking_keeps_a_header(header: [u8], frame: Frame, clue: Clue?, che
 
   if first_clue(header) is some((comment, after)) {
     before = header[..header.size - after.size - comment.size]
-    prove header == before + comment + after
     pgm.a_comment_can_change(before, comment, with_plus(comment), after, frame)
   } else if clue is some(text) {
     pgm.a_comment_can_be_added(header, frame, comment_for(text, checksum))
@@ -21,7 +20,6 @@ pub proof fn unlocking_keeps_a_header(header: [u8], frame: Frame, checksum: Chec
 
   if first_clue(header) is some((comment, after)) {
     before = header[..header.size - after.size - comment.size]
-    prove header == before + comment + after
     a_clue_is_a_whole_comment(header)
     pgm.a_comment_can_change(before, comment, without_plus(comment), after, frame)
     pgm.a_comment_can_be_removed(before, comment, after, frame)
@@ -58,7 +56,6 @@ pub proof fn unlocking_undoes_locking(
   if first_clue(header) is some((comment, after)) {
     before = header[..header.size - after.size - comment.size]
     prove header == before + comment + after
-    a_plus_keeps_the_text(comment)
     a_clue_can_change(before, comment, with_plus(comment), after)
     a_plus_keeps_the_seal(before, comment, after, checksum)
     prove without_plus(with_plus(comment)) == comment
@@ -77,7 +74,6 @@ pub proof fn locking_gives_the_clue(header: [u8], clue: Clue?, checksum: Checksu
 
   if first_clue(header) is some((comment, after)) {
     before = header[..header.size - after.size - comment.size]
-    prove header == before + comment + after
     a_plus_keeps_the_text(comment)
     a_clue_can_change(before, comment, with_plus(comment), after)
   } else if clue is some(text) {
@@ -138,8 +134,6 @@ proof fn a_seal_is_past_a_new_clue(
   a_clue_has_no_other_spaces(comment)
   prove not sealed.has('\n')
   prove at >= start
-  prove not appears_at(comment, "ringsafe seal ", at - start)
-  prove at > start + comment.size
 }
 
 proof fn a_new_clue_is_found(header: [u8], clue: Clue, checksum: Checksum) {
@@ -166,8 +160,6 @@ proof fn a_plus_keeps_the_text(comment: [u8]) {
   require text_in(comment) is not none
 
   claim text_in(with_plus(comment)) == text_in(comment)
-
-  prove with_plus(comment).skip(checksum_end, "+") == comment.skip(checksum_end, "+") + 1
 }
 
 // The first clue is still the first if its comment changes.
@@ -179,7 +171,6 @@ proof fn a_clue_can_change(before: [u8], was: [u8], now: [u8], after: [u8]) {
   claim first_clue(before + now + after) is some((found, rest)) and found == now and rest == after
 
   a_clue_is_a_whole_comment(before + was + after)
-  prove (before + was + after)[..before.size] == before
   pgm.first_comment_of_parts(before, was, after)
   pgm.first_comment_of_parts(before, now, after)
   if pgm.first_comment(before) is some((_, rest)) { a_clue_can_change(rest, was, now, after) }
@@ -213,9 +204,6 @@ pub proof fn a_line_is_a_clue_or_passed(gap: [u8], comment: [u8], rest: [u8]) {
   } else {
     first_clue(line) is some((found, _)) and found == comment
   }
-
-  pgm.first_comment_of_parts(gap, comment, ['\n'] + rest)
-  prove line == gap + comment + (['\n'] + rest)
 }
 
 // Its only spaces are the label's and the one after the checksum.

@@ -11,7 +11,6 @@ pub proof fn a_comment_can_be_added(header: [u8], frame: Frame, comment: [u8]) {
   spec added = comment_added(header, comment)
   spec resumed = at + comment.size + 1
   prove not ends_in_comment(header[..at])
-  gap_in_prefix(header, header, 2, at)
   a_comment_is_skipped(added, at + 1, at + comment.size)
   gap_in_suffix(header, added, at, resumed, false)
   a_gap_can_change(header, added, frame, at)
@@ -24,11 +23,9 @@ pub proof fn a_comment_can_change(before: [u8], was: [u8], now: [u8], after: [u8
 
   spec header = before + was + after
   spec changed = before + now + after
-  a_comment_is_in_a_gap(header, frame, before.size)
   a_comment_is_skipped(header, before.size + 1, before.size + was.size)
   a_comment_is_skipped(changed, before.size + 1, before.size + now.size)
   gap_in_suffix(header, changed, before.size + was.size, before.size + now.size, true)
-  prove header[..before.size] == before and changed[..before.size] == before
   a_gap_can_change(header, changed, frame, before.size)
 }
 
@@ -44,7 +41,6 @@ pub proof fn a_comment_can_be_removed(before: [u8], comment: [u8], after: [u8], 
   a_comment_is_in_a_gap(header, frame, before.size)
   a_comment_is_skipped(header, before.size + 1, end)
   gap_in_suffix(header, removed, end + 1, removed.size - after.size + 1, false)
-  prove header[..before.size] == before and removed[..before.size] == before
   a_gap_can_change(header, removed, frame, before.size)
 }
 
@@ -55,8 +51,6 @@ pub proof fn an_added_comment_is_first(header: [u8], comment: [u8]) {
   claim first_comment(comment_added(header, comment)) is some((found, after))
     and found == comment
     and after == ['\n'] + header[at..]
-
-  first_comment_of_parts(header[..at], comment, ['\n'] + header[at..])
 }
 
 pub proof fn removing_undoes_adding(header: [u8]) {
@@ -107,7 +101,6 @@ proof fn a_gap_can_change(bytes: [u8], other: [u8], frame: Frame, changed: Int) 
 
   if number_at(bytes, 2) is some((_, width_end))
       and number_at(bytes, width_end) is some((_, height_end)) {
-    prove not ends_in_comment(bytes[..2])
     a_number_is_kept(bytes, other, changed, 2)
     a_number_is_kept(bytes, other, changed, width_end)
     a_number_is_kept(bytes, other, changed, height_end)
@@ -145,14 +138,9 @@ proof fn a_number_is_kept(bytes: [u8], other: [u8], changed: Int, at: Int) {
   spec shift = other.size - bytes.size
   if at > changed {
     gap_in_suffix(bytes, other, at, at + shift, false)
-    digits_in_suffix(bytes, other, start, start + shift)
   } else {
     gap_in_prefix(bytes, other, at, changed)
-    if start >= changed {
-      digits_in_suffix(bytes, other, start, start + shift)
-    } else {
-      digits_in_prefix(bytes, other, start, changed)
-    }
+    if start < changed { digits_in_prefix(bytes, other, start, changed) }
   }
 }
 
@@ -167,19 +155,7 @@ proof fn gap_in_prefix(bytes: [u8], other: [u8], at: Int, size: Int) {
     gap_end_from(bytes, size) == end and gap_end_from(other, size) == gap_end_from(other, at)
   }
 
-  prove bytes[..at] == other[..at]
-  if at < size {
-    a_byte_is_read(bytes, at)
-    a_byte_is_read(other, at)
-    gap_in_prefix(bytes, other, at + 1, size)
-  }
-}
-
-proof fn a_byte_is_read(bytes: [u8], at: Int) {
-  require 0 <= at < bytes.size
-
-  claim ends_in_comment(bytes[..at + 1])
-    == (not line_ends.has(bytes[at]) and (bytes[at] == '#' or ends_in_comment(bytes[..at])))
+  if at < size { gap_in_prefix(bytes, other, at + 1, size) }
 }
 
 proof fn digits_in_prefix(bytes: [u8], other: [u8], start: Int, size: Int) {
@@ -202,12 +178,6 @@ proof fn gap_in_suffix(bytes: [u8], other: [u8], at: Int, other_at: Int, in_comm
     is_inside = not line_ends.has(byte) and (in_comment or byte == '#')
     gap_in_suffix(bytes, other, at + 1, other_at + 1, is_inside)
   }
-}
-
-proof fn digits_in_suffix(bytes: [u8], other: [u8], at: Int, other_at: Int) {
-  require 0 <= at <= bytes.size, 0 <= other_at <= other.size, bytes[at..] == other[other_at..]
-
-  claim bytes[at..digits_end(bytes, at)] == other[other_at..digits_end(other, other_at)]
 }
 
 proof fn a_comment_is_skipped(bytes: [u8], at: Int, end: Int) {

@@ -35,11 +35,9 @@ pub proof fn sealing_keeps_the_clue(original: [u8], with_marks: Bool) {
   }
 
   if pgm.is_picture(original) and pgm.header_of(original) is some((frame, size)) {
-    header = header_after(original[..size], frame, original[size..], with_marks)
     the_header_reads_back(original[..size], frame, original[size..], with_marks)
     the_checksums_are_no_clue(original[..size], frame, original[size..], with_marks)
     the_first_clue_is_kept(original[..size], pgm.last_lines(frame))
-    prove (header + original[size..])[..header.size] == header
   }
 }
 
@@ -69,7 +67,6 @@ pub proof fn a_solved_ring_is_never_named(
     locked = safe.after_locking(frame, pixels, twists)
     tried = safe.after_unlocking(frame, locked, guess)
     the_header_reads_back(original[..size], frame, pixels, true)
-    the_header_has_the_seal(original[..size], frame, pixels, true)
     pgm.header_ignores_the_rest(header + pixels, header)
     puzzles.a_twisted_file_reads_back(:lock(clue), header, frame, pixels, twists)
     if clues.after_locking(header, clue, seal.checksum_of(pixels)) is some(saved) {
@@ -148,7 +145,6 @@ proof fn the_checksums_are_no_clue(old_header: [u8], frame: Frame, pixels: [u8],
 
   new_comments_are_dropped(frame, pixels)
   a_clue_is_kept(seal_comment(pixels))
-  a_clue_is_kept(marks_comment(frame, pixels))
   clues.a_line_is_a_clue_or_passed("P5\n".bytes, seal_comment(pixels), from_marks)
   clues.a_line_is_a_clue_or_passed(['\n'], marks_comment(frame, pixels), from_kept)
   prove header == "P5\n".bytes + seal_comment(pixels) + ['\n'] + from_marks
