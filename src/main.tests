@@ -398,6 +398,35 @@ test "lock warns just when undoing its combination says still locked" (
   })
 }
 
+const unscrambled = CommandResult {
+  stderr: "Warning: this combination changes no pixel, "
+    + "so the puzzle looks just like the picture.\n",
+}
+
+const twice_warned = CommandResult { stderr: warned.stderr + unscrambled.stderr }
+
+test "a puzzle that isn't scrambled is saved with a warning" with scenarios {
+  margins = "P5\n# ringsafe seal 424cfb02\n5 5\n255\n......abc..def..ghi......"
+  with_tool(() => {
+    scenarios.write_file("drawing", margins)
+    expect run_command("lock drawing -o puzzle J+90 K-45 L+20") == unscrambled
+    expect read_file("puzzle") == margins
+    expect run_command("lock drawing -o /dev/stdout J+90 K-45 L+20")
+      == CommandResult { ..unscrambled, stdout: margins }
+    expect run_command("lock drawing -o nowhere/out J+90")
+      == failed_save("nowhere/out", "no such file or folder")
+
+    scenarios.write_file("photo", "P5 3 3 255 abcdefghi")
+    expect run_command("lock photo -o puzzle I+90 I+90 I+90 I+90 --clue 'Full circle'")
+      == unscrambled
+    expect run_command("lock photo -o puzzle A+1 I+90") == CommandResult {}
+    expect read_file("puzzle") == "P5 3 3 255 adchebgfi"
+
+    scenarios.write_file("retouched", "{sealed_header}abcdefghZ")
+    expect run_command("lock retouched -o puzzle L+90 L-90") == twice_warned
+  })
+}
+
 const checked_open = CommandResult { stdout: "The safe is open.\n" }
 const checked_locked = CommandResult { exit_code: 1, stdout: "The safe is still locked.\n" }
 const checked_unsealed = CommandResult { stdout: "This picture has no seal.\n" }
