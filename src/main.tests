@@ -405,6 +405,13 @@ const unscrambled = CommandResult {
 
 const twice_warned = CommandResult { stderr: warned.stderr + unscrambled.stderr }
 
+// What `lock` says of a puzzle that it has saved, given what it says of the seal. This compares the
+// pixels themselves, with no checksums.
+fn with_any_warning(of_seal: CommandResult, picture: Path, puzzle: Path) -> CommandResult {
+  if pgm.decode(io.read(picture)).picture != pgm.decode(io.read(puzzle)).picture { return of_seal }
+  CommandResult { stderr: of_seal.stderr + unscrambled.stderr }
+}
+
 test "a puzzle that isn't scrambled is saved with a warning" with scenarios {
   margins = "P5\n# ringsafe seal 424cfb02\n5 5\n255\n......abc..def..ghi......"
   with_tool(() => {
@@ -591,6 +598,49 @@ fn written(twists: [Turn]) -> Text {
   twists
     .map(twist => "{rings.letter(twist.ring)}{if twist.angle > 0 { "+" } else { "" }}{twist.angle}")
     .join(" ")
+}
+
+// Where a drawing isn't white. The more white there is, the more twists change nothing.
+type Ink = nowhere | one_pixel | middle | everywhere
+
+fn drawing_with(ink: Ink, frame: Frame) -> List<u8> {
+  List.filled_by(frame.area(), at => {
+    is_inked = match ink {
+      :nowhere => false
+      :one_pixel => at == frame.area() / 3
+      :middle => (at % frame.width - frame.width / 2).abs() <= 1
+        and (at / frame.width - frame.height / 2).abs() <= 1
+      :everywhere => true
+    }
+
+    if is_inked { u8(at % 251) } else { 255 }
+  })
+}
+
+test "lock warns just when the puzzle has the picture's own pixels" (
+  width: PhotoSide,
+  height: PhotoSide,
+  ink: Ink,
+  twists: Twists,
+  has_clue: Bool,
+) with scenarios {
+  frame = Frame { width, height }
+  pixels = drawing_with(ink, frame)
+  there_and_back = twists + twists.reversed().map(twist => Turn(twist.inverse()))
+  with_tool(() => {
+    for (header, of_seal) in [
+      (pgm.header(frame, ""), CommandResult {}),
+      (seal.header(frame, Checksum.of(pixels)), CommandResult {}),
+      (seal.header(frame, Checksum.of("another picture")), warned),
+    ] {
+      scenarios.write_file("picture", header + pixels)
+      for given in [written(twists), written(there_and_back)] {
+        answer =
+          run_command("lock picture -o puzzle {given} {if has_clue { "--clue x" } else { "" }}")
+        expect answer == with_any_warning(of_seal, "picture", "puzzle")
+      }
+    }
+  })
 }
 
 // Goes by the pixels themselves, with no checksums.
