@@ -22,7 +22,7 @@
 6. A few dozen twists of a million pixels take no more than a second or two, and only a couple of
    copies of the picture, whatever its shape and however steep the twists. That doesn't count the
    program's own 16 MB. Sealing, checking and unlocking keep to the same, with or without marks.
-7. `lock` warns just when undoing that same combination would say "still locked".
+7. `lock` warns of the seal just when undoing that same combination would say "still locked".
 8. If I seal with `--rings` and then lock, a ring that I never twisted, or that's been exactly
    undone, is never named. Every ring that doesn't match its mark is named, by `unlock` and `check`
    alike, whenever the verdict is "still locked".
@@ -30,6 +30,7 @@
    changes no byte.
 10. `check` prints a puzzle's clue exactly as I gave it.
 11. A puzzle has the same pixels with a clue as without one.
+12. `lock` never saves a puzzle with unchanged pixels without warning me.
 
 ## Other rules
 - The rings turn around the pixel at half the width and half the height, rounded down and counted
@@ -56,13 +57,13 @@
 - Without `--afresh`, `seal` refuses a picture that has a whole seal and isn't open.
 - A PGM file with anything after its pixels, such as a second picture, is refused.
 - A ring's letter can be in either case. An empty combination and an angle of 0 are refused.
-- A very small angle may move nothing in a ring that's only a few pixels across. A twist that moves
-  nothing gets no warning.
+- A very small angle may move nothing in a ring that's only a few pixels across. `lock` only warns if
+  the whole combination leaves the pixels' CRC-32 as it was.
 - A pipe named as IN is read to its end before it's judged.
 - The verdict compares with the picture as it was drawn or sealed. So one that was retouched in an
   editor that keeps comments is "still locked" even when it has been restored.
 - `lock` neither refuses nor seals afresh a picture that doesn't match its seal. It saves it and
-  exits with 0, and warns only if the save worked.
+  exits with 0. Both warnings come only if the save worked, and the seal's is first.
 - A seal is "ringsafe seal " and eight lower-case hex digits, anywhere in the header. A picture
   without a whole seal gets no verdict.
 - Marks are "ringsafe rings" and twelve checksums, for A to L, each a space and eight lower-case hex
@@ -70,7 +71,7 @@
   in the file's order. The first whole set counts, and only beside a whole seal.
 - The seal alone decides the verdict. Only "still locked" is followed by the wrong rings, which for
   `unlock` are the attempt's, saved or not.
-- `unlock`'s verdict and `lock`'s warning go to standard error. `check` prints on standard output,
+- `unlock`'s verdict and `lock`'s warnings go to standard error. `check` prints on standard output,
   and like `show` it exits with 3 if it can't.
 - Without `--seed`, the sitter is always the same.
 - `show` never enlarges a picture. It fits the terminal, or else 72 columns, and uses characters for

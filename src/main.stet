@@ -100,8 +100,9 @@ Showing is cli.Cli { input as "IN" }
 // A Text is the message for the user.
 type Failure = bad_input(Text) | write_failed(Text)
 
-// What came of twisting a file. Only a wrong guess has wrong rings, or may go unsaved.
-data Outcome { verdict: seal.Verdict, is_saved: Bool, wrong_rings: List<Ring>? }
+// What came of twisting a file. Only a wrong guess has wrong rings, or may go unsaved. Only a lock
+// is found to be idle, which is when its pixels keep their checksum.
+data Outcome { verdict: seal.Verdict, is_saved: Bool, is_idle: Bool, wrong_rings: List<Ring>? }
 
 fn main() -> u8 {
   command = cli.read<Command>("ringsafe") catch e { return cli.report(e) }
@@ -145,6 +146,9 @@ fn run(command: Command) -> u8 fails Failure {
     after twist_file returned outcome { outcome.verdict != :still_locked or warn_of_seal called }
   }
 
+  claim before warn_of_no_change() { last twist_file returned outcome and outcome.is_idle }
+  claim after twist_file returned outcome { not outcome.is_idle or warn_of_no_change called }
+
   claim before announce(outcome) { last twist_file returned given and given == outcome }
 
   match command {
@@ -153,6 +157,7 @@ fn run(command: Command) -> u8 fails Failure {
     :lock(twisting, hinting) => {
       outcome = twist_file(:lock(read_clue(hinting)), twisting)
       if outcome.verdict == :still_locked { warn_of_seal() }
+      if outcome.is_idle { warn_of_no_change() }
     }
     :unlock(twisting) => return announce(twist_file(:unlock, twisting))
     :check(checking) => return check(checking)
@@ -257,6 +262,13 @@ fn twist_file(action: Action, twisting: Twisting) -> Outcome fails Failure {
         == result.verdict
   }
 
+  // The puzzle is compared with the picture that was read.
+  claim if succeeds {
+    last read_combination returned twists
+      and last load_and_plan returned loaded
+      and result.is_idle == (action is :lock(_) and puzzles.seems_idle(loaded.0.picture, twists))
+  }
+
   // The rings are the attempt's, saved or not.
   claim if succeeds and action == :unlock {
     last read_combination returned twists
@@ -304,7 +316,8 @@ fn twist_file(action: Action, twisting: Twisting) -> Outcome fails Failure {
   proof puzzles.a_twisted_file_reads_back(
     action, file.header, file.picture.frame, file.picture.pixels, given,
   )
-  verdict_as_read = if action is :lock(_) { some(seal.check_picture(file)) } else { none }
+  checksum_as_read = if action is :lock(_) { some(Checksum.of(file.picture.pixels)) } else { none }
+  verdict_as_read = checksum_as_read.map(checksum => seal.check(file.header, checksum))
   if action is :lock(clue) {
     clues.lock(edit file, clue) catch _ { fail :bad_input("this picture already has a clue") }
   }
@@ -319,18 +332,18 @@ fn twist_file(action: Action, twisting: Twisting) -> Outcome fails Failure {
     clues.unlock(edit file.header, checksum)
   }
 
-  (verdict, is_saved) = {
+  (verdict, is_saved, is_idle) = {
     checksum = save_twisted(action, output, file.header, twisted)
-    (verdict_as_read else seal.check(file.header, checksum), true)
+    (verdict_as_read else seal.check(file.header, checksum), true, checksum_as_read == checksum)
   } catch WouldReplaceOpenPicture(_) {
-    (seal.Verdict.still_locked, false)
+    (seal.Verdict.still_locked, false, false)
   }
 
   // The attempt isn't in memory, so finding its wrong rings draws it again.
   is_wrong_guess = action == :unlock and verdict == :still_locked
   wrong_rings = if is_wrong_guess { marks.wrong_rings(file.header, twisted) } else { none }
   prove draws_only(twisted, twisted.pixels())
-  Outcome { verdict, is_saved, wrong_rings }
+  Outcome { verdict, is_saved, is_idle, wrong_rings }
 }
 
 // This goes to standard error, since the picture may have gone to standard output.
@@ -350,6 +363,12 @@ fn warn_of_seal() {
   io.print_error(
     "Warning: this picture doesn't match its seal, so it's already locked or has been retouched. "
       + "Undoing this combination won't open the safe."
+  )
+}
+
+fn warn_of_no_change() {
+  io.print_error(
+    "Warning: this combination changes no pixel, so the puzzle looks just like the picture."
   )
 }
 

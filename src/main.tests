@@ -376,7 +376,7 @@ test "a retouched or locked picture is locked with a warning, once it's saved" w
   })
 }
 
-test "lock warns just when undoing its combination says still locked" (
+test "lock warns of the seal just when undoing its combination says still locked" (
   width: SmallSide,
   height: SmallSide,
   first_grey: u8,
@@ -391,7 +391,8 @@ test "lock warns just when undoing its combination says still locked" (
 
       // Five twists of a ring take two passes, and the first changes the picture in memory.
       for twists in ["A+1", "I+90 L-33", "L+90 L+80 L+70 L+60 L+50"] {
-        expect run_command("lock picture -o puzzle {twists}") == on_locking
+        answer = run_command("lock picture -o puzzle {twists}")
+        expect answer == with_any_warning(on_locking, "picture", "puzzle")
         expect run_command("unlock puzzle -o {fate} {twists}") == on_undoing
       }
     }
@@ -668,7 +669,8 @@ test "unlock and check both name just the rings that aren't as they were sealed"
   with_tool(() => {
     scenarios.write_file("photo", pgm.header(photo.frame, "") + photo.pixels)
     expect run_command("seal photo -o sealed --rings") == CommandResult {}
-    expect run_command("lock sealed -o puzzle {written(locking)}") == CommandResult {}
+    on_locking = run_command("lock sealed -o puzzle {written(locking)}")
+    expect on_locking == with_any_warning(CommandResult {}, "sealed", "puzzle")
     guess = written(mistakes + locking.sorted_by(twist => twist.ring))
     answers = ["unlock puzzle -o try {guess}", "unlock puzzle -o sealed {guess}", "check try"].map(
       command => run_command(command)
@@ -854,8 +856,9 @@ test "any clue is printed as it was given, and changes no pixel" (
   riddle = characters.map(byte => "{Char(byte)}").join("")
   with_tool(() => {
     scenarios.write_file("sealed", marked_cat)
-    expect run_command("lock sealed -o plain {written(twists)}") == CommandResult {}
-    expect lock_with_clue("sealed -o puzzle {written(twists)}", riddle) == CommandResult {}
+    on_locking = run_command("lock sealed -o plain {written(twists)}")
+    expect on_locking == with_any_warning(CommandResult {}, "sealed", "plain")
+    expect lock_with_clue("sealed -o puzzle {written(twists)}", riddle) == on_locking
     expect pgm.decode(io.read("puzzle")).picture == pgm.decode(io.read("plain")).picture
     expect run_command("check puzzle") == with_clue(run_command("check plain"), riddle)
     expect run_command("show puzzle") == run_command("show plain")

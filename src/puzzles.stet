@@ -1,7 +1,7 @@
 // What `lock` and `unlock` do to a file's bytes. main.stet is proved to save just this.
 import ./clues { Clue }
 import ./pgm
-import ./picture { Frame }
+import ./picture { Frame, Picture }
 import ./safe { after_locking, after_unlocking }
 import ./seal { Verdict }
 import ./twist { Twist }
@@ -38,7 +38,15 @@ pub spec fn verdict_after(action: Action, bytes: [u8], twists: [Twist]) -> Verdi
   seal.verdict_on(if action is :lock(_) { bytes } else { try file_after(:unlock, bytes, twists) })
 }
 
-// So `lock` warns just when undoing that same combination would say "still locked".
+// Whether locking leaves a picture with the same checksum. It always does if no pixel changes.
+pub spec fn seems_idle(picture: Picture, twists: [Twist]) -> Bool {
+  claim if after_locking(picture.frame, picture.pixels, twists) == picture.pixels { result }
+
+  locked = after_locking(picture.frame, picture.pixels, twists)
+  seal.checksum_of(locked) == seal.checksum_of(picture.pixels)
+}
+
+// So `lock` warns of the seal just when undoing that same combination would say "still locked".
 pub proof fn lock_foresees_the_verdict(original: [u8], clue: Clue?, twists: [Twist]) {
   claim if file_after(:lock(clue), original, twists) is some(locked) {
     verdict_after(:lock(clue), original, twists) == verdict_after(:unlock, locked, twists)
