@@ -804,6 +804,30 @@ test "a puzzle that's locked again keeps its clue, and comes back a lock at a ti
   })
 }
 
+const is_a_puzzle = refusal(
+  "this picture has a clue that isn't answered, so it's a puzzle. "
+    + "Seal the original and lock it again, or use --afresh."
+)
+
+test "a puzzle that has a clue and no seal is only sealed afresh" with scenarios {
+  clue = "# ringsafe clue 8da988af riddle\n"
+  with_tool(() => {
+    scenarios.write_file("puzzle", "P5 {clue}3 3 255 gdahebifc")
+    names = io.list_names(".")
+    for options in ["-o new", "-o old --rings", "-o /dev/stdout"] {
+      expect run_command("seal puzzle {options}") == is_a_puzzle
+    }
+
+    expect io.list_names(".") == names and read_file("old") == "P5 1 1 255 x"
+    expect run_command("seal puzzle -o old --afresh") == CommandResult {}
+    expect read_file("old") == "P5\n# ringsafe seal 232b573d\n{clue}3 3\n255\ngdahebifc"
+
+    scenarios.write_file("answered", "P5 {clue}3 3 255 abcdefghi")
+    expect run_command("seal answered -o old") == CommandResult {}
+    expect read_file("old") == "P5\n# ringsafe seal 8da988af\n{clue}3 3\n255\nabcdefghi"
+  })
+}
+
 test "a puzzle that's been sealed comes back with its clue" with scenarios {
   with_tool(() => {
     expect lock_with_clue("in -o puzzle L+90", "Go round") == CommandResult {}
