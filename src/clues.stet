@@ -37,6 +37,11 @@ pub spec fn clue_on(bytes: [u8]) -> [u8]? {
   clue_of(bytes[..size])
 }
 
+// Whether a header has a clue that pixels with this checksum don't answer.
+pub spec fn is_unanswered(header: [u8], checksum: Checksum) -> Bool {
+  first_clue(header) is some((comment, _)) and not answers(checksum, header, comment)
+}
+
 // The header that `lock` saves for pixels with this checksum. It's none if that has two clues.
 pub spec fn after_locking(header: [u8], clue: Clue?, checksum: Checksum) -> [u8]? {
   opaque

@@ -203,6 +203,13 @@ fn seal_file(options: Sealing) fails Failure {
       and (options.afresh or seal.verdict_on(file.header + file.picture.pixels) != :still_locked)
   }
 
+  // Nor does a puzzle get a seal that its scrambled pixels would open, if its clue gives it away.
+  claim before save_picture(_, _, _) {
+    last load_picture returned file
+      and (options.afresh
+        or not clues.is_unanswered(file.header, seal.checksum_of(file.picture.pixels)))
+  }
+
   // The input is never saved over.
   claim before save_picture(path, _, _) {
     any io.is_same_file(a, b) returned is_same {

@@ -828,6 +828,18 @@ test "a puzzle that has a clue and no seal is only sealed afresh" with scenarios
   })
 }
 
+test "if seal takes a puzzle with a clue, its combination still opens it" (
+  twists: Twists,
+  has_seal: Bool,
+) with scenarios {
+  with_tool(() => {
+    scenarios.write_file("photo", cat_file(if has_seal { cat_seal } else { "" }, cat))
+    expect lock_with_clue("photo -o puzzle {written(twists)}", "riddle").exit_code == 0
+    if run_command("seal puzzle -o sealed").exit_code == 2 { return }
+    expect run_command("unlock sealed -o back {written(twists)}") == opened
+  })
+}
+
 test "a puzzle that's been sealed comes back with its clue" with scenarios {
   with_tool(() => {
     expect lock_with_clue("in -o puzzle L+90", "Go round") == CommandResult {}
