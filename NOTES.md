@@ -31,6 +31,7 @@
 10. `check` prints a puzzle's clue exactly as I gave it.
 11. A puzzle has the same pixels with a clue as without one.
 12. `lock` never saves a puzzle with unchanged pixels without warning me.
+13. Without `--afresh`, `seal` never seals a puzzle that has an unanswered clue.
 
 ## Other rules
 - The rings turn around the pixel at half the width and half the height, rounded down and counted
@@ -54,7 +55,8 @@
 - `seal` writes these lines, each with a line feed: `P5`, the seal, any marks, IN's comments byte
   for byte, the width and height without leading zeros, and `255`. It drops all of a comment that
   holds a whole seal or whole marks. A comment runs from its first `#` to a CR or LF.
-- Without `--afresh`, `seal` refuses a picture that has a whole seal and isn't open.
+- Without `--afresh`, `seal` refuses a picture that has a whole seal and isn't open, for its seal.
+  It refuses one that has no whole seal and an unanswered clue, for its clue.
 - A PGM file with anything after its pixels, such as a second picture, is refused.
 - A ring's letter can be in either case. An empty combination and an angle of 0 are refused.
 - A very small angle may move nothing in a ring that's only a few pixels across. `lock` only warns if

@@ -7,9 +7,9 @@
 // that it's right. So the comment has a checksum of the pixels that it was added to, and the clue
 // is *answered* when they're back.
 //
-// A picture that's locked may have an answered clue already, as when a puzzle has been sealed. That
-// picture has to come back with its clue. So locking adds a + after the checksum, for unlocking to
-// take off instead.
+// A picture that's locked may have an answered clue already, as when a puzzle has been sealed
+// afresh. That picture has to come back with its clue. So locking adds a + after the checksum, for
+// unlocking to take off instead.
 part proofs/clues
 
 import ./pgm { Pgm }
@@ -127,6 +127,12 @@ pub fn has_clue(header: [u8]) -> Bool {
   claim result == (clue_of(header) is not none)
 
   find(header) is not none
+}
+
+pub fn awaits_answer(header: [u8], checksum: Checksum) -> Bool {
+  claim result == is_unanswered(header, checksum)
+
+  find(header) is some((start, _)) and not is_answered(header, start, checksum)
 }
 
 // Gives a picture that's about to be locked its puzzle's header.

@@ -223,14 +223,20 @@ fn seal_file(options: Sealing) fails Failure {
 
   refuse_same_file(options.input.path(), options.out.path())
   file = load_picture(options.input)
-  header = sealing.new_header(file, options.rings, options.afresh) catch _ {
-    fail :bad_input(
-      "this picture doesn't match its seal. "
-        + "If it's retouched and not locked, seal it with --afresh."
-    )
+  header = sealing.new_header(file, options.rings, options.afresh) catch sign {
+    fail :bad_input(explain(sign))
   }
 
   save_picture(options.out.path(), header, file.picture)
+}
+
+fn explain(sign: sealing.MayBeLocked) -> Text {
+  match sign {
+    :wrong_seal => "this picture doesn't match its seal. "
+      + "If it's retouched and not locked, seal it with --afresh."
+    :unanswered_clue => "this picture has a clue that isn't answered, so it's a puzzle. "
+      + "Seal the original and lock it again, or use --afresh."
+  }
 }
 
 inline fn refuse_same_file(input: Path, output: Path) fails Failure {

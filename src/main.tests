@@ -822,6 +822,11 @@ test "a puzzle that has a clue and no seal is only sealed afresh" with scenarios
     expect run_command("seal puzzle -o old --afresh") == CommandResult {}
     expect read_file("old") == "P5\n# ringsafe seal 232b573d\n{clue}3 3\n255\ngdahebifc"
 
+    // The new seal answers the clue, and one that doesn't match is the first thing to be refused.
+    expect run_command("seal old -o again") == CommandResult {}
+    scenarios.write_file("locked", "P5 {cat_seal}{clue}3 3 255 gdahebifc")
+    expect run_command("seal locked -o new").stderr.contains("doesn't match its seal")
+
     scenarios.write_file("answered", "P5 {clue}3 3 255 abcdefghi")
     expect run_command("seal answered -o old") == CommandResult {}
     expect read_file("old") == "P5\n# ringsafe seal 8da988af\n{clue}3 3\n255\nabcdefghi"
@@ -843,7 +848,7 @@ test "if seal takes a puzzle with a clue, its combination still opens it" (
 test "a puzzle that's been sealed comes back with its clue" with scenarios {
   with_tool(() => {
     expect lock_with_clue("in -o puzzle L+90", "Go round") == CommandResult {}
-    expect run_command("seal puzzle -o sealed") == CommandResult {}
+    expect run_command("seal puzzle -o sealed --afresh") == CommandResult {}
     expect run_command("lock sealed -o again I+90") == CommandResult {}
     expect io.read_text("again").contains("\n# ringsafe clue 8da988af+ Go\tround\n")
     expect run_command("unlock again -o back I+90") == opened

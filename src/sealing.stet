@@ -12,9 +12,8 @@ import ./safe
 import ./seal { Checksum }
 import ./twist { Twist }
 
-// The picture has a seal and doesn't match it. If it's locked, a new seal would stop its
-// combination from opening it.
-pub type MayBeLocked {}
+// Signs that a picture is locked. If it is, a new seal would stop its combination from opening it.
+pub type MayBeLocked = wrong_seal | unanswered_clue
 
 // What `seal` does to a file's bytes. It's none if they aren't a picture.
 pub spec fn file_after(bytes: [u8], with_marks: Bool) -> [u8]? {
@@ -56,7 +55,10 @@ spec fn is_kept(comment: [u8]) -> Bool {
 pub fn new_header(file: Pgm, with_marks: Bool, afresh: Bool) -> List<u8> fails MayBeLocked {
   spec bytes = file.header + file.picture.pixels
   claim if file.is_read_from(bytes) {
-    fails == (not afresh and seal.verdict_on(bytes) == :still_locked)
+    fails
+      == (not afresh
+        and (seal.verdict_on(bytes) == :still_locked
+          or clues.is_unanswered(file.header, seal.checksum_of(file.picture.pixels))))
   }
 
   claim if succeeds and file.is_read_from(bytes) {
@@ -65,7 +67,8 @@ pub fn new_header(file: Pgm, with_marks: Bool, afresh: Bool) -> List<u8> fails M
 
   var checksum = Checksum {}
   checksum.add(file.picture.pixels)
-  if not afresh and seal.check(file.header, checksum) == :still_locked { fail MayBeLocked {} }
+  if not afresh and seal.check(file.header, checksum) == :still_locked { fail :wrong_seal }
+  if not afresh and clues.awaits_answer(file.header, checksum) { fail :unanswered_clue }
 
   var lines = "# {seal.seal_of(checksum)}\n".into_bytes()
   if with_marks { lines.extend("# {marks.of(file.picture)}\n") }
