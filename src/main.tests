@@ -3,6 +3,7 @@ import file_details
 import random
 import shlex
 import sim
+import unix { SignalKind }
 import server/scenarios {
   CommandResult, check_all_or_nothing, check_concurrent, read_file, run_command,
 }
@@ -432,6 +433,44 @@ test "a puzzle that isn't scrambled is saved with a warning" with scenarios {
 
     scenarios.write_file("retouched", "{sealed_header}abcdefghZ")
     expect run_command("lock retouched -o puzzle L+90 L-90") == twice_warned
+  })
+}
+
+test "whenever a save is stopped, OUT is old or whole, and there's no other file" with scenarios {
+  sign = each(SignalKind.int, SignalKind.term, SignalKind.hup)
+  command = each(Writing.all.map(writing => copy writing.arguments) + ["lock puzzle A+1"])
+  with_tool(() => {
+    scenarios.write_file("sitter", open_letters)
+    scenarios.write_file("puzzle", locked_letters)
+    (usual, made) = (run_command("{command} -o new"), io.read("new"))
+    scenarios.write_file("held", locked_letters.replace("g", "G"))
+    (was, names) = (io.read("held"), io.list_names("."))
+    for operation in 1..100 {
+      scenarios.write_file("held", was)
+      process = scenarios.start_command("{command} -o held")
+      (exit_code, sent) = sim.pause_at_file_operation(
+        operation,
+        1m,
+        () => process.wait_for_exit(1s),
+        _ => process.signal(sign),
+      )
+
+      // So no operation was left out.
+      if sent is none {
+        expect operation > 5 and exit_code == usual.exit_code
+        return
+      }
+
+      expect exit_code == sign.exit_code() and io.list_names(".") == names
+      if io.read("held") == was {
+        expect process.stderr() == ""
+      } else {
+        expect io.read("held") == made
+        if command.starts_with("lock") { expect process.stderr() == usual.stderr }
+      }
+    }
+
+    panic("it never ended")
   })
 }
 

@@ -1,6 +1,7 @@
 #!/usr/bin/env python3
 # Stops the built program, and checks that it ends promptly by that signal and leaves nothing
 # unfinished.
+import contextlib
 import os
 import signal
 import subprocess
@@ -9,10 +10,12 @@ import time
 
 PATIENCE = 60
 PROMPTLY = 3
+SIGNALS = [signal.SIGINT, signal.SIGTERM, signal.SIGHUP]
 OLD = b"P5 1 1 255 x"
 
 # A script that's run in the background ignores Ctrl-C, and so would the program.
-signal.signal(signal.SIGINT, signal.SIG_DFL)
+for sign in SIGNALS:
+    signal.signal(sign, signal.SIG_DFL)
 
 
 def start(*arguments, **streams):
@@ -57,4 +60,64 @@ def stop_while_saving(sign, *arguments):
             sys.exit(f"{arguments} carried on after {sign.name}")
 
 
-stop_while_saving(signal.SIGINT, "portrait", "--size", "50000")
+def write_large(name, start, size):
+    """Writes so many zeros after a file's start. They needn't take any disk."""
+    with open(name, "wb") as file:
+        file.write(start)
+        file.truncate(len(start) + size)
+
+
+def stop_soon(sign, *arguments, **streams):
+    child = start(*arguments, **streams)
+    time.sleep(0.3)
+    stop(child, sign)
+
+
+def full_pipe():
+    """Returns the end to write to. Nothing reads the other."""
+    _, end = os.pipe()
+    os.set_blocking(end, False)
+    with contextlib.suppress(BlockingIOError):
+        while True:
+            os.write(end, bytes(4096))
+    os.set_blocking(end, True)
+    return end
+
+
+write_large("large.pgm", b"P5 20000 20000 255\n", 20_000 * 20_000)
+write_large("small.pgm", b"P5 #ringsafe seal 00000000\n2000 2000 255\n", 2000 * 2000)
+os.mkfifo("pipe")
+
+for sign in SIGNALS:
+    stop_while_saving(sign, "portrait", "--size", "50000")
+    stop_while_saving(sign, "seal", "large.pgm")
+    stop_while_saving(sign, "lock", "large.pgm", "L+30")
+    stop_while_saving(sign, "unlock", "large.pgm", "L+30")
+
+    # A wrong guess reads OUT while its own file is still hidden.
+    write_large("endless.pgm", b"P5 #", 50_000_000_000)
+    guess = start("unlock", "small.pgm", "-o", "endless.pgm", "L+30")
+    wait_for_save(guess)
+    time.sleep(0.3)
+    stop(guess, sign)
+    os.remove("endless.pgm")
+
+    # These are twisting, or waiting for a pipe.
+    stop_soon(sign, "lock", "small.pgm", "-o", "out.pgm", "L+90 " * 20_000)
+    stop_soon(sign, "lock", "/dev/stdin", "-o", "out.pgm", "L+30", stdin=subprocess.PIPE)
+    stop_soon(sign, "check", "pipe")
+    stop_soon(sign, "seal", "small.pgm", "--afresh", "-o", "pipe")
+    stop_soon(sign, "portrait", "-o", "/dev/stdout", stdout=full_pipe())
+    stop_soon(sign, "show", "small.pgm", stdout=full_pipe())
+    stop_soon(sign, "lock", "small.pgm", "-o", "out.pgm", "L+30", stderr=full_pipe())
+    stop_soon(sign, "unlock", "small.pgm", "-o", "out.pgm", "L+30", stderr=full_pipe())
+
+# A signal that was ignored from the start still is, as under nohup.
+for sign in SIGNALS:
+    signal.signal(sign, signal.SIG_IGN)
+child = start("seal", "large.pgm", "-o", "out.pgm")
+wait_for_save(child)
+for sign in SIGNALS:
+    child.send_signal(sign)
+if child.wait(PATIENCE) != 0:
+    sys.exit("a signal that was being ignored stopped a save")
