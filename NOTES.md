@@ -32,6 +32,8 @@
 11. A puzzle has the same pixels with a clue as without one.
 12. `lock` never saves a puzzle with unchanged pixels without warning me.
 13. Without `--afresh`, `seal` never seals a puzzle that has an unanswered clue.
+14. After Ctrl-C or a request to terminate, no command leaves an unfinished file. OUT is as it was,
+    or whole. The command still ends promptly by that signal, even while it waits on a pipe.
 
 ## Other rules
 - The rings turn around the pixel at half the width and half the height, rounded down and counted
@@ -75,6 +77,9 @@
   `unlock` are the attempt's, saved or not.
 - `unlock`'s verdict and `lock`'s warnings go to standard error. `check` prints on standard output,
   and like `show` it exits with 3 if it can't.
+- A hangup counts as a request to terminate. A signal that was ignored from the start stays ignored.
+- If a signal comes too late to stop a save, `lock` gives its warnings before it ends, and waits up
+  to a second for standard error to take them. `unlock` may end without its verdict.
 - Without `--seed`, the sitter is always the same.
 - `show` never enlarges a picture. It fits the terminal, or else 72 columns, and uses characters for
   shades if it can't use at least 256 colors.

@@ -27,6 +27,7 @@ import ./rings { Ring }
 import ./safe { Plan }
 import ./seal { Checksum }
 import ./sealing
+import ./stopping { Hold, hold_signals }
 import ./twist { Twist }
 
 // A file is only ever changed by `save`, whose two library calls replace it all or not at all.
@@ -40,6 +41,8 @@ claim never uses files except [
 
 claim never uses file_changes.save_by_writer except [save]
 claim never uses io.save_or_print except [save]
+claim never uses warn_of_seal except [twist_file]
+claim never uses warn_of_no_change except [twist_file]
 
 const size_without_terminal = 72
 
@@ -100,9 +103,11 @@ Showing is cli.Cli { input as "IN" }
 // A Text is the message for the user.
 type Failure = bad_input(Text) | write_failed(Text)
 
-// What came of twisting a file. Only a wrong guess has wrong rings, or may go unsaved. Only a lock
-// is found to be idle, which is when its pixels keep their checksum.
-data Outcome { verdict: seal.Verdict, is_saved: Bool, is_idle: Bool, wrong_rings: List<Ring>? }
+// What came of twisting a file. Only a wrong guess has wrong rings, or may go unsaved.
+data Outcome { verdict: seal.Verdict, is_saved: Bool, wrong_rings: List<Ring>? }
+
+// What `lock` has to remember of the picture that it read, for its warnings.
+data Original { verdict: seal.Verdict, checksum: Checksum }
 
 fn main() -> u8 {
   command = cli.read<Command>("ringsafe") catch e { return cli.report(e) }
@@ -138,27 +143,12 @@ fn run(command: Command) -> u8 fails Failure {
   claim before check(checking) { command is :check(given) and identical(checking, given) }
   claim before draw_portrait(_) { command is :portrait(_) }
 
-  claim before warn_of_seal() {
-    command is :lock(_, _) and last twist_file returned outcome and outcome.verdict == :still_locked
-  }
-
-  claim if command is :lock(_, _) {
-    after twist_file returned outcome { outcome.verdict != :still_locked or warn_of_seal called }
-  }
-
-  claim before warn_of_no_change() { last twist_file returned outcome and outcome.is_idle }
-  claim after twist_file returned outcome { not outcome.is_idle or warn_of_no_change called }
-
   claim before announce(outcome) { last twist_file returned given and given == outcome }
 
   match command {
     :portrait(options) => draw_portrait(options)
     :seal(options) => seal_file(options)
-    :lock(twisting, hinting) => {
-      outcome = twist_file(:lock(read_clue(hinting)), twisting)
-      if outcome.verdict == :still_locked { warn_of_seal() }
-      if outcome.is_idle { warn_of_no_change() }
-    }
+    :lock(twisting, hinting) => _ = twist_file(:lock(read_clue(hinting)), twisting)
     :unlock(twisting) => return announce(twist_file(:unlock, twisting))
     :check(checking) => return check(checking)
     :show(showing) => show(showing)
@@ -171,8 +161,9 @@ fn draw_portrait(options: Sitting) fails Failure {
   sitter = Portrait(options.size, options.seed)
   _ = save(
     options.out.path(),
-    (edit out) => {
-      checksum = write_picture(edit out, seal.header(sitter.frame(), Checksum {}), sitter).checksum
+    (edit out, hold) => {
+      header = seal.header(sitter.frame(), Checksum {})
+      checksum = write_picture(edit out, header, sitter, hold).checksum
       out.rewrite(0, seal.header(sitter.frame(), checksum))
       checksum
     },
@@ -185,6 +176,7 @@ fn draw_portrait(options: Sitting) fails Failure {
       Pgm { header: seal.header(picture.frame, checksum), picture }.write(add)
       checksum
     },
+    _ => {},
   )
 }
 
@@ -275,11 +267,16 @@ fn twist_file(action: Action, twisting: Twisting) -> Outcome fails Failure {
         == result.verdict
   }
 
-  // The puzzle is compared with the picture that was read.
+  // Only `lock` warns, and just when it should.
+  claim if succeeds {
+    (warn_of_seal called) == (action is :lock(_) and result.verdict == :still_locked)
+  }
+
   claim if succeeds {
     last read_combination returned twists
       and last load_and_plan returned loaded
-      and result.is_idle == (action is :lock(_) and puzzles.seems_idle(loaded.0.picture, twists))
+      and (warn_of_no_change called)
+        == (action is :lock(_) and puzzles.seems_idle(loaded.0.picture, twists))
   }
 
   // The rings are the attempt's, saved or not.
@@ -291,7 +288,7 @@ fn twist_file(action: Action, twisting: Twisting) -> Outcome fails Failure {
       and marks.are_named_for(result.wrong_rings, attempt)
   }
 
-  claim before save_twisted(saved_as, _, _, _) { saved_as == action }
+  claim before save_twisted(original, _, _, _) { (original is none) == (action == :unlock) }
   claim before read_combination(given) { identical(given, twisting) }
   claim before load_and_plan(source, _) { source.path() == twisting.input.path() }
 
@@ -329,9 +326,10 @@ fn twist_file(action: Action, twisting: Twisting) -> Outcome fails Failure {
   proof puzzles.a_twisted_file_reads_back(
     action, file.header, file.picture.frame, file.picture.pixels, given,
   )
-  checksum_as_read = if action is :lock(_) { some(Checksum.of(file.picture.pixels)) } else { none }
-  verdict_as_read = checksum_as_read.map(checksum => seal.check(file.header, checksum))
+  var original: Original? = none
   if action is :lock(clue) {
+    checksum = Checksum.of(file.picture.pixels)
+    original = Original { verdict: seal.check(file.header, checksum), checksum }
     clues.lock(edit file, clue) catch _ { fail :bad_input("this picture already has a clue") }
   }
 
@@ -345,18 +343,18 @@ fn twist_file(action: Action, twisting: Twisting) -> Outcome fails Failure {
     clues.unlock(edit file.header, checksum)
   }
 
-  (verdict, is_saved, is_idle) = {
-    checksum = save_twisted(action, output, file.header, twisted)
-    (verdict_as_read else seal.check(file.header, checksum), true, checksum_as_read == checksum)
+  (verdict, is_saved) = {
+    checksum = save_twisted(original, output, file.header, twisted)
+    (original?.verdict else seal.check(file.header, checksum), true)
   } catch WouldReplaceOpenPicture(_) {
-    (seal.Verdict.still_locked, false, false)
+    (seal.Verdict.still_locked, false)
   }
 
   // The attempt isn't in memory, so finding its wrong rings draws it again.
   is_wrong_guess = action == :unlock and verdict == :still_locked
   wrong_rings = if is_wrong_guess { marks.wrong_rings(file.header, twisted) } else { none }
   prove draws_only(twisted, twisted.pixels())
-  Outcome { verdict, is_saved, is_idle, wrong_rings }
+  Outcome { verdict, is_saved, wrong_rings }
 }
 
 // This goes to standard error, since the picture may have gone to standard output.

@@ -1,10 +1,14 @@
 // Saves a picture as it's drawn.
 part of main
 
-fn save_twisted(action: Action, path: Path, header: [u8], twisted: Twisted) -> Checksum
+// How long a signal waits for a warning, if nobody is reading standard error.
+const grace_to_warn = 1s
+
+// For `lock`, the original is what it read.
+fn save_twisted(original: Original?, path: Path, header: [u8], twisted: Twisted) -> Checksum
     fails Failure | WouldReplaceOpenPicture {
   proved require twisted.pass.wave_count == 1
-  claim before write_picture<Twisted>(_, first, picture) {
+  claim before write_picture<Twisted>(_, first, picture, _) {
     first == header and identical(picture, twisted)
   }
 
@@ -28,8 +32,21 @@ fn save_twisted(action: Action, path: Path, header: [u8], twisted: Twisted) -> C
 
   claim if succeeds { result == seal.checksum_of(twisted.pixels()) }
 
+  // A puzzle gets just the warnings that are due, once it's saved.
+  spec has_wrong_seal = original?.verdict == :still_locked
+  spec is_idle = original?.checksum == seal.checksum_of(twisted.pixels())
+  claim if succeeds {
+    (not has_wrong_seal or warn_of_seal called) and (not is_idle or warn_of_no_change called)
+  }
+
+  claim before warn_of_seal() {
+    has_wrong_seal and is_saved() and warn_of_no_change never called
+  }
+
+  claim before warn_of_no_change() { is_idle and is_saved() }
+
   // A wrong guess is only saved once OUT has been found not to be an open picture.
-  spec is_wrong_guess = action == :unlock
+  spec is_wrong_guess = original is none
     and seal.verdict_of(header, seal.checksum_of(twisted.pixels())) == :still_locked
   claim if is_wrong_guess {
     file_changes.save_by_writer never returned _ or spare_open_picture returned _
@@ -43,7 +60,7 @@ fn save_twisted(action: Action, path: Path, header: [u8], twisted: Twisted) -> C
 
   // Nothing else is held back.
   claim is_wrong_guess or not fails WouldReplaceOpenPicture
-  claim before spare_open_picture(spared) {
+  claim before spare_open_picture(spared, _) {
     is_wrong_guess and spared == path and file_changes.save_by_writer never returned _
   }
 
@@ -55,13 +72,16 @@ fn save_twisted(action: Action, path: Path, header: [u8], twisted: Twisted) -> C
     covers_every_batch(checksum, twisted)
   }
 
-  is_guess = action == :unlock and seal.has_seal(header)
+  is_guess = original is none and seal.has_seal(header)
   save(
     path,
-    (edit out) => {
+    (edit out, hold) => {
       // The verdict comes with the last pixel, and nothing is replaced until this returns.
-      checksum = write_picture(edit out, header, twisted).checksum
-      if is_guess and seal.check(header, checksum) == :still_locked { spare_open_picture(path) }
+      checksum = write_picture(edit out, header, twisted, hold).checksum
+      if is_guess and seal.check(header, checksum) == :still_locked {
+        spare_open_picture(path, hold)
+      }
+
       checksum
     },
     () => {
@@ -69,15 +89,23 @@ fn save_twisted(action: Action, path: Path, header: [u8], twisted: Twisted) -> C
       if is_guess
           and is_ordinary_file(path)
           and seal.check(header, draw_for_checksum(twisted)) == :still_locked {
-        spare_open_picture(path)
+        spare_open_picture(path, stopping.no_hold)
       }
     },
     add => write_in_order(header, twisted, add),
+    checksum => {
+      if original?.verdict == :still_locked { warn_of_seal() }
+      if original?.checksum == checksum { warn_of_no_change() }
+    },
   )
 }
 
+spec fn is_saved() -> Bool {
+  file_changes.save_by_writer returned _ or io.save_or_print returned _
+}
+
 fn save_picture(path: Path, header: [u8], picture: Picture) fails Failure {
-  claim before write_picture<Picture>(_, first, rest) { first == header and rest == picture }
+  claim before write_picture<Picture>(_, first, rest, _) { first == header and rest == picture }
   claim before write_in_order<Picture>(first, rest, _) { first == header and rest == picture }
   claim if succeeds {
     write_picture<Picture> returned _ or write_in_order<Picture> returned _
@@ -90,29 +118,39 @@ fn save_picture(path: Path, header: [u8], picture: Picture) fails Failure {
 
   _ = save(
     path,
-    (edit out) => write_picture(edit out, header, picture).checksum,
+    (edit out, hold) => write_picture(edit out, header, picture, hold).checksum,
     () => {},
     add => write_in_order(header, picture, add),
+    _ => {},
   )
 }
 
 // Saves a file in the first way, or in the second if it's a pipe or a device. A save that fails or
 // is cut short leaves the old file as it was. If the first way is refused, `on_refusal` is called
 // before anything else is tried or reported.
+//
+// The first way writes a hidden file. So a signal waits until that has been removed, or else has
+// taken its place and `on_saved` has been called.
 inline fn save<E>(
   path: Path,
-  to_file: fn(edit Writer) -> Checksum fails io.Error | E,
+  to_file: fn(edit Writer, Hold) -> Checksum fails io.Error | E,
   on_refusal: fn() fails E,
   to_pipe: fn(fn([u8]) fails io.Error) -> Checksum fails io.Error,
+  on_saved: fn(Checksum),
 ) -> Checksum fails Failure | E {
   var checksum = Checksum {}, has_begun = false
-  file_changes.save_by_writer(path, (edit out) => {
-    has_begun = true
-    checksum = to_file(edit out)
+  hold_signals(forever, hold => {
+    file_changes.save_by_writer(path, (edit out) => {
+      has_begun = true
+      checksum = to_file(edit out, hold)
+    })
+
+    hold_signals(grace_to_warn, _ => on_saved(checksum))
   }) catch io.Error(refusal) {
     on_refusal()
     if has_begun { fail :write_failed("{refusal}") }
     io.save_or_print(path, add => { checksum = to_pipe(add) }) catch e { fail :write_failed("{e}") }
+    on_saved(checksum)
   }
 
   checksum
@@ -127,7 +165,8 @@ spec fn is_piece<D: Drawing>(header: [u8], picture: D, number: Int, bytes: [u8])
 data Written { pieces: Size = 0, checksum: Checksum = Checksum {} }
 
 // Writes a picture as it's drawn. One core writes each batch, while the rest draw the next.
-fn write_picture<D: Drawing>(edit out: Writer, header: [u8], picture: D) -> Written fails io.Error {
+fn write_picture<D: Drawing>(edit out: Writer, header: [u8], picture: D, hold: Hold) -> Written
+    fails io.Error {
   // Every piece is written once and in order, and nothing else is.
   claim if succeeds { result.pieces == 1 + batch_count(picture.frame()) }
   claim never uses files except [write_piece]
@@ -143,6 +182,7 @@ fn write_picture<D: Drawing>(edit out: Writer, header: [u8], picture: D) -> Writ
     invariant written.pieces == number and is_batch(picture, number - 1, drawn)
     invariant covers(written.checksum, picture, number - 1)
 
+    if hold.has_signal() { fail io.Error { path: out.name, reason: :canceled } }
     _ = parallel.both_complete(
       () => write_piece(edit out, edit written, header, picture, drawn),
       () => draw_batch(picture, number, edit next),

@@ -6,7 +6,7 @@ const header_piece_size = 65_536
 type WouldReplaceOpenPicture {}
 
 // Fails if the file that a wrong guess would replace holds an open picture, or can't be read.
-fn spare_open_picture(path: Path) fails Failure | WouldReplaceOpenPicture {
+fn spare_open_picture(path: Path, hold: Hold) fails Failure | WouldReplaceOpenPicture {
   claim every contents: List<u8> {
     if is_ordinary_file(path) returned true and io.holds(path.display(), contents) {
       if seal.verdict_on(contents) == :opened { fails } else { never fails WouldReplaceOpenPicture }
@@ -20,7 +20,7 @@ fn spare_open_picture(path: Path) fails Failure | WouldReplaceOpenPicture {
   if not is_ordinary_file(path) { return }
   is_open = {
     file = io.open(path)
-    file.fail_if_changed(() => holds_open_picture(file))
+    file.fail_if_changed(() => holds_open_picture(file, hold))
   } catch e {
     fail :write_failed("{e}")
   }
@@ -39,7 +39,7 @@ fn is_ordinary_file(path: Path) -> Bool fails Failure {
 }
 
 // It holds only a piece of the file at a time, even of its header.
-fn holds_open_picture(file: io.File) -> Bool fails io.Error {
+fn holds_open_picture(file: io.File, hold: Hold) -> Bool fails io.Error {
   claim every contents: List<u8> {
     if succeeds and io.holds(file.name, contents) {
       result == (seal.verdict_on(contents) == :opened)
@@ -50,15 +50,15 @@ fn holds_open_picture(file: io.File) -> Bool fails io.Error {
     }
   }
 
-  header_size = find_pixels(file) else return false
+  header_size = find_pixels(file, hold) else return false
 
   // With no seal, there's no need to read the pixels.
-  if check_seal(file, header_size, Checksum {}) == :unsealed { return false }
-  check_seal(file, header_size, checksum_from(file, header_size)) == :opened
+  if check_seal(file, header_size, Checksum {}, hold) == :unsealed { return false }
+  check_seal(file, header_size, checksum_from(file, header_size, hold), hold) == :opened
 }
 
 // Returns where a picture's pixels start, or none if the file isn't a valid picture.
-fn find_pixels(file: io.File) -> Size? fails io.Error {
+fn find_pixels(file: io.File, hold: Hold) -> Size? fails io.Error {
   claim every contents: List<u8> {
     if succeeds and io.holds(file.name, contents) {
       if result is some(start) {
@@ -83,6 +83,10 @@ fn find_pixels(file: io.File) -> Size? fails io.Error {
       }
     }
 
+    if input.position() % header_piece_size == 0 and hold.has_signal() {
+      fail file.error(:canceled)
+    }
+
     found = scan.add(input.buffered()[0]) catch _ { return none }
     input.skip(1)
     if found is some(frame) {
@@ -99,7 +103,8 @@ fn find_pixels(file: io.File) -> Size? fails io.Error {
 }
 
 // Like `seal.check`, for a header in a file. The pieces overlap, so each seal is whole in one.
-fn check_seal(file: io.File, header_size: Size, checksum: Checksum) -> seal.Verdict fails io.Error {
+fn check_seal(file: io.File, header_size: Size, checksum: Checksum, hold: Hold) -> seal.Verdict
+    fails io.Error {
   claim every contents: List<u8> {
     if succeeds and io.holds(file.name, contents) and header_size <= contents.size {
       result == seal.verdict_of(contents[..header_size], checksum)
@@ -117,6 +122,7 @@ fn check_seal(file: io.File, header_size: Size, checksum: Checksum) -> seal.Verd
       }
     }
 
+    if hold.has_signal() { fail file.error(:canceled) }
     size = min(header_piece_size + seal.whole_size, header_size - at)
     piece = file.read_exact(at, size) else fail file.error(:changed)
     prove every contents: List<u8> {
@@ -144,7 +150,7 @@ fn check_seal(file: io.File, header_size: Size, checksum: Checksum) -> seal.Verd
   verdict
 }
 
-fn checksum_from(file: io.File, start: Size) -> Checksum fails io.Error {
+fn checksum_from(file: io.File, start: Size, hold: Hold) -> Checksum fails io.Error {
   claim every contents: List<u8> {
     if succeeds and io.holds(file.name, contents) and start <= contents.size {
       result == seal.checksum_of(contents[start..])
@@ -160,6 +166,7 @@ fn checksum_from(file: io.File, start: Size) -> Checksum fails io.Error {
       }
     }
 
+    if hold.has_signal() { fail file.error(:canceled) }
     checksum.add(input.buffered())
     input.skip(input.buffered().size)
   }
