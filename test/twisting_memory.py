@@ -1,0 +1,50 @@
+#!/usr/bin/env python3
+# Checks that up to 48 twists keep to the memory limit where there's least to spare. memory.py tries
+# every command, on fewer shapes.
+import filecmp
+import os
+import subprocess
+import sys
+
+COPIES = 2.25
+OVERHEAD = 16_000_000
+
+
+def peak_bytes(command, source, out, twists, is_piped):
+    feeder = subprocess.Popen(["cat", source], stdout=subprocess.PIPE) if is_piped else None
+    child = subprocess.Popen(
+        [os.environ["PROGRAM"], command, "/dev/stdin" if is_piped else source, "-o", out, twists],
+        env={"STET_CORES": "4"},
+        stdin=feeder and feeder.stdout,
+        stderr=subprocess.DEVNULL,
+    )
+    _, status, usage = os.wait4(child.pid, 0)
+    if status != 0:
+        sys.exit(f"{child.args[1:]} failed")
+    if feeder:
+        feeder.wait()
+    return usage.ru_maxrss * (1 if sys.platform == "darwin" else 1024)
+
+
+def round_trip(width, height, twists, is_piped):
+    with open("in.pgm", "wb") as file:
+        file.write(b"P5 %d %d 255\n" % (width, height))
+        for _ in range(height):
+            file.write(os.urandom(width))
+
+    peak = max(
+        peak_bytes("lock", "in.pgm", "locked.pgm", twists, is_piped),
+        peak_bytes("unlock", "locked.pgm", "opened.pgm", twists, is_piped),
+    )
+    limit = COPIES * width * height + OVERHEAD
+    way = "a pipe" if is_piped else "a file"
+    case = f"{width} by {height} from {way}, with {len(twists.split())} twists like {twists[:4]}"
+    print(f"{case}: {peak / 1e6:.1f} MB of {limit / 1e6:.1f}")
+    if peak > limit:
+        sys.exit(f"{case} took too much memory")
+    filecmp.clear_cache()
+    if not filecmp.cmp("in.pgm", "opened.pgm", shallow=False):
+        sys.exit(f"{case} didn't come back")
+
+
+round_trip(4480, 6720, "L+90 " * 36, is_piped=True)
