@@ -3,6 +3,7 @@
 # every command, on fewer shapes.
 import filecmp
 import os
+import random
 import subprocess
 import sys
 
@@ -46,5 +47,18 @@ def round_trip(width, height, twists, is_piped):
     if not filecmp.cmp("in.pgm", "opened.pgm", shallow=False):
         sys.exit(f"{case} didn't come back")
 
+
+def steep_twists(count):
+    rings, angle = draw.choice(["L", "L", "KL", "IJKL"]), draw.randint(75, 90)
+    return " ".join(f"{rings[at % len(rings)]}+{angle}" for at in range(count))
+
+
+draw = random.Random(1)
+
+# Steep twists of an upright picture make the most strays. A pipe's bytes are gathered in a list
+# that keeps doubling, so these sizes are on either side of each power of two.
+for megapixels in [6, 8, 9, 12, 16, 17, 24, 30, 31, 33, 34]:
+    width = int((megapixels * 1e6 / draw.uniform(1.2, 2.5)) ** 0.5)
+    round_trip(width, megapixels * 1_000_000 // width, steep_twists(draw.randint(20, 48)), True)
 
 round_trip(4480, 6720, "L+90 " * 36, is_piped=True)
