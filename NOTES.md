@@ -22,6 +22,7 @@
 6. A few dozen twists of a million pixels take no more than a second or two, and only a couple of
    copies of the picture, whatever its shape and however steep the twists. That doesn't count the
    program's own 16 MB. Sealing, checking and unlocking keep to the same, with or without marks.
+   For up to 48 twists on four cores, from a file or a pipe, that's two and a quarter copies.
 7. `lock` warns of the seal just when undoing that same combination would say "still locked".
 8. If I seal with `--rings` and then lock, a ring that I never twisted, or that's been exactly
    undone, is never named. Every ring that doesn't match its mark is named, by `unlock` and `check`

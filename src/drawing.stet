@@ -46,9 +46,17 @@ pub spec fn draws_only<D: Drawing>(picture: D, pixels: [u8]) -> Bool {
 pub fn whole<D: Drawing>(drawing: D) -> Picture {
   claim result.frame == drawing.frame() and are_drawn(drawing, 0, result.pixels)
 
-  var pixels = List.filled(drawing.frame().area(), u8(0))
-  draw_slabs(drawing, 0, edit pixels)
+  var pixels = List<u8>()
+  draw_whole(drawing, edit pixels)
   Picture { frame: drawing.frame(), pixels }
+}
+
+// Replaces the pixels with the drawing's, in the same memory if they're as many.
+pub fn draw_whole<D: Drawing>(drawing: D, edit pixels: List<u8>) {
+  claim pixels.size == drawing.frame().area() and are_drawn(drawing, 0, pixels)
+
+  if pixels.size != drawing.frame().area() { pixels = List.filled(drawing.frame().area(), u8(0)) }
+  draw_slabs(drawing, 0, edit pixels)
 }
 
 // A stream's pixels come in this many batches.

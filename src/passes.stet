@@ -75,18 +75,21 @@ pub Twisted is Drawing {
   }
 }
 
-pub fn Pass.twisted(take self, source: Picture) -> Picture {
-  proved require source.frame == @round.frame
-  claim result.frame == source.frame and result.pixels == (old self).round.twisted(source.pixels)
+// The twisted picture is drawn in the spare list, and the old pixels are then the spare. So all the
+// passes share two lists. One that was freed could stay in memory beside the next.
+pub fn Pass.twist(take self, edit picture: Picture, edit spare: List<u8>) {
+  proved require picture.frame == @round.frame
+  claim picture.frame == old picture.frame
+  claim picture.pixels == (old self).round.twisted(old picture.pixels)
 
-  var picture = drawing.whole(Twisted(self, source))
+  drawing.draw_whole(Twisted(self, picture), edit spare)
   Pass { round, wave_count, first_wave } = take self
   _ = take first_wave
   for number in 1..wave_count {
-    patch_with_wave(source, round, number, wave_count, edit picture.pixels[..])
+    patch_with_wave(picture, round, number, wave_count, edit spare[..])
   }
 
-  picture
+  swap(edit picture.pixels, edit spare)
 }
 
 fn patch_with_wave(

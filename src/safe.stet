@@ -57,7 +57,8 @@ pub fn lock(edit picture: Picture, twists: [Twist]) {
 
   proof locking_does_no_harm(picture.frame, picture.pixels, twists)
   last = Plan(picture.frame, twists).make_all_but_last(edit picture)
-  picture = last.twisted(picture)
+  var spare = List<u8>()
+  last.twist(edit picture, edit spare)
 }
 
 pub fn unlock(edit picture: Picture, twists: [Twist]) {
@@ -113,29 +114,30 @@ pub fn Plan.make_all_but_last(take self, edit picture: Picture) -> Pass {
 
   proof rounds_make_the_twists(@frame, picture.pixels, @twists, @rounds)
   Plan { frame, rounds, first, .. } = take self
-  var pass = first
+  var pass = first, spare = List<u8>()
   for number in 1..rounds.size {
     invariant picture.frame == frame and identical(pass.round, rounds[number - 1])
     invariant picture.pixels == after_rounds(old picture.pixels, rounds, number - 1)
 
-    picture = pass.twisted(picture)
-    pass = prepare(rounds[number], number == rounds.size - 1)
+    pass.twist(edit picture, edit spare)
+    pass = prepare(rounds[number], false)
   }
 
   if pass.wave_count == 1 { return pass }
 
   // Its waves need the whole picture, which leaves a last pass with nothing to do.
-  picture = pass.twisted(picture)
+  pass.twist(edit picture, edit spare)
   idle = courses.rounds(frame, [])
   proof rounds_make_the_twists(frame, picture.pixels, [], idle)
   Pass(idle[0], 1)
 }
 
-// A last pass needs no second copy of the picture if all its patches can be held in place of one.
-// Any other pass does, so its patches have to be small.
-fn prepare(take round: Round, is_last: Bool) -> Pass {
+// An only pass needs no second copy of the picture if all its patches can be held in place of one.
+// Any other pass has one, so its patches have to be small. They're well within the quarter of a
+// copy that's left, since each core also keeps some of the memory that it has freed.
+fn prepare(take round: Round, is_only: Bool) -> Pass {
   claim identical(result.round, old round)
 
   (bytes, area) = (waves.estimate_bytes(round), round.frame.area())
-  Pass(round, if is_last and bytes <= area { 1 } else { waves.count_within(bytes, area / 10) })
+  Pass(round, if is_only and bytes <= area { 1 } else { waves.count_within(bytes, area / 16) })
 }

@@ -116,7 +116,9 @@ test "a pass gives the same picture in any number of waves" {
   picture = noise(210, 331)
   twists = List.filled_by(12, i => Twist { ring: 11 - i % 4, angle: 85 - 17 * (i / 4) })
   round = courses.rounds(picture.frame, twists)[0]
-  expect Pass(round, each(2, 3, 7)).twisted(picture) == locked(picture, twists)
+  var twisted = copy picture, spare = List.filled(each(0, picture.pixels.size), u8(7))
+  Pass(round, each(2, 3, 7)).twist(edit twisted, edit spare)
+  expect twisted == locked(picture, twists)
 }
 
 test "only a round with many strays is made in waves" {

@@ -20,6 +20,9 @@ const rows_together = 32
 // So many rows are searched before their strays are walked.
 const rows_at_once = 16
 
+// Or so many, if there are too many strays for one wave. The search's own lists then stay small.
+const crowded_rows_at_once = 2
+
 // One row in so many is searched for an estimate.
 const sample_spacing = 63
 
@@ -141,6 +144,8 @@ fn find_share(round: Round, number: Size, count: WaveCount, share: Size) -> Patc
     down => wave_of(down, count) == number and down % shares_per_wave == share,
   )
 
+  at_once = if count == 1 { rows_at_once } else { crowded_rows_at_once }
+
   // The outer rings have the longest walks, so they start first.
   var crowd = Crowd.new(round)
   for ring in reverse 0..rings.ring_count {
@@ -153,15 +158,21 @@ fn find_share(round: Round, number: Size, count: WaveCount, share: Size) -> Patc
       }
     }
 
-    add_strays(edit crowd, round, ring, downs)
+    add_strays(edit crowd, round, ring, downs, at_once)
   }
 
   Patches(round.frame, crowd.finish())
 }
 
 // Adds the strays that some rows lead to in one ring.
-inline fn add_strays(edit crowd: Crowd, round: Round, ring: rings.Ring, downs: [Coordinate]) {
-  proved require identical(crowd.round, round)
+inline fn add_strays(
+  edit crowd: Crowd,
+  round: Round,
+  ring: rings.Ring,
+  downs: [Coordinate],
+  at_once: Size,
+) {
+  proved require identical(crowd.round, round) and 1 <= at_once <= rows_at_once
   claim crowd.keeps_all(old crowd)
   claim every place: Point {
     if round.frame.has(place)
@@ -173,17 +184,15 @@ inline fn add_strays(edit crowd: Crowd, round: Round, ring: rings.Ring, downs: [
   }
 
   course = round.courses[ring]
-  for number in 0..downs.size.ceil_div(rows_at_once) {
+  for number in 0..downs.size.ceil_div(at_once) {
     invariant every place: Point {
       if course.is_stray(place)
-          and downs[..min(number * rows_at_once, downs.size)].has(
-            strays.suspect_row(course, place)
-          ) {
+          and downs[..min(number * at_once, downs.size)].has(strays.suspect_row(course, place)) {
         crowd.has(place)
       }
     }
 
-    first = number * rows_at_once
-    crowd.add(ring, strays.find(course, downs[first..min(first + rows_at_once, downs.size)]))
+    first = number * at_once
+    crowd.add(ring, strays.find(course, downs[first..min(first + at_once, downs.size)]))
   }
 }
