@@ -62,3 +62,5 @@ for megapixels in [6, 8, 9, 12, 16, 17, 24, 30, 31, 33, 34]:
     round_trip(width, megapixels * 1_000_000 // width, steep_twists(draw.randint(20, 48)), True)
 
 round_trip(4480, 6720, "L+90 " * 36, is_piped=True)
+round_trip(16, 65_535, "K+90 " * 48, is_piped=False)
+round_trip(43, 65_535, "L+61 " * 48, is_piped=False)
