@@ -61,6 +61,12 @@ for megapixels in [6, 8, 9, 12, 16, 17, 24, 30, 31, 33, 34]:
     width = int((megapixels * 1e6 / draw.uniform(1.2, 2.5)) ** 0.5)
     round_trip(width, megapixels * 1_000_000 // width, steep_twists(draw.randint(20, 48)), True)
 
+# A small picture has little but the program's own 16 MB. These go from the thinnest to the widest.
+for height in [65_535, 45_000, 20_000, 5000, 2500, 1500, 1000, 100]:
+    for _ in range(5):
+        width = draw.randint(500_000, 4_000_000) // height
+        round_trip(width, height, steep_twists(draw.choice([4, 16, 48, 48])), draw.random() < 0.5)
+
 round_trip(4480, 6720, "L+90 " * 36, is_piped=True)
 round_trip(16, 65_535, "K+90 " * 48, is_piped=False)
 round_trip(43, 65_535, "L+61 " * 48, is_piped=False)
