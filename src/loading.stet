@@ -20,8 +20,12 @@ fn load_and_plan(source: cli.File, twists: [Twist]) -> (Pgm, Plan) fails Failure
   claim never uses files except [files.read]
 
   quick = with_pixels_unread(source, (file, frame, _) => {
-    // A larger picture gets huge pages without asking, and a smaller one isn't worth one.
-    if 500_000 <= frame.area() <= 4_000_000 { cores.use_huge_pages() }
+    // A larger picture gets huge pages without asking, and a smaller one isn't worth one. Over
+    // several passes, each core would come to hold too many.
+    if 500_000 <= frame.area() <= 4_000_000 and courses.rounds(frame, twists).size == 1 {
+      cores.use_huge_pages()
+    }
+
     (read, plan) = parallel.both_complete(() => read_in_parts(file), () => Plan(frame, twists))
     if read.picture.frame != frame { fail Irregular {} }
     (read, plan)

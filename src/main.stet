@@ -15,6 +15,7 @@ import terminal
 import unix { Terminal }
 import ./clues { Clue }
 import ./combination
+import ./courses
 import ./drawing { Drawing, batch_count, draw_batch, draws_only, is_batch }
 import ./marks
 import ./passes { Twisted }

@@ -139,48 +139,67 @@ inline fn apply(
   }
 }
 
-// The patches of row y begin at starts[y].
-type ByRow { patches: List<Patch>, starts: List<Size> }
+// The patches of row `top + n` begin at starts[n]. That only covers the rows from the first patch
+// to the last, since a tall, thin picture has all of them near its centre.
+type ByRow { patches: List<Patch>, top: Coordinate, starts: List<Size> }
 
 // A counting sort.
 fn ByRow.new(frame: Frame, take found: List<Patch>) -> ByRow {
   proved require are_in_rows(frame, found)
   claim result.sorts(frame, old found)
 
-  var counts = List.filled(frame.height, Size(0))
-  for patch in found { counts[patch.place.y] += 1 }
+  (top, end) = rows_spanned(frame, found)
+  var counts = List.filled(end - top, Size(0))
+  for patch in found { counts[Int(patch.place.y) - top] += 1 }
 
   var starts: List<Size> = [0]
-  for y, count in counts {
-    invariant starts.size == y + 1 and every row in 0..=y { starts[row] == above(found, row) }
+  for n, count in counts {
+    invariant starts.size == n + 1 and every row in 0..=n { starts[row] == above(found, top + row) }
 
-    proof counts_add_up(found, y)
-    starts.push(starts[y] + count)
+    proof counts_add_up(found, top + n)
+    starts.push(starts[n] + count)
   }
 
   corner = Packed { x: 0, y: 0 }
   var patches = List.filled(found.size, Patch { place: corner, origin: corner })
   counts.fill(0)
   for at, patch in found {
-    invariant every y in 0..frame.height {
-      is_placed(found[..at], y, patches, starts[y], counts[y])
+    invariant every row in 0..end - top {
+      is_placed(found[..at], top + row, patches, starts[row], counts[row])
     }
 
-    y = Int(patch.place.y)
+    n = Int(patch.place.y) - top
     spec patches_before = patches
-    patches[starts[y] + counts[y]] = patch
-    counts[y] += 1
-    prove every row in 0..frame.height {
-      is_placed(found[..at + 1], row, patches, starts[row], counts[row])
+    patches[starts[n] + counts[n]] = patch
+    counts[n] += 1
+    prove every row in 0..end - top {
+      is_placed(found[..at + 1], top + row, patches, starts[row], counts[row])
     } by {
-      places_the_next(found, at, row, patches_before, patches)
+      places_the_next(found, at, top + row, patches_before, patches)
     }
   }
 
-  ByRow { patches, starts }
+  ByRow { patches, top, starts }
 }
 
-inline fn ByRow.row(self, y: Int) -> [Patch] { @patches[@starts[y]..@starts[y + 1]] }
+// Returns the first patch's row, and the row after the last.
+fn rows_spanned(frame: Frame, patches: [Patch]) -> (Coordinate, Coordinate) {
+  proved require are_in_rows(frame, patches)
+  claim result.0 <= result.1 and every it in patches { result.0 <= it.place.y < result.1 }
+
+  var top: Coordinate = frame.height, end: Coordinate = 0
+  for patch in patches {
+    top = min(top, patch.place.y)
+    end = max(end, Int(patch.place.y) + 1)
+  }
+
+  (top, max(top, end))
+}
+
+inline fn ByRow.row(self, y: Size) -> [Patch] {
+  n = y - @top
+  if 0 <= n < @starts.size - 1 { @patches[@starts[n]..@starts[n + 1]] } else { [] }
+}
 
 test "a pair mends its own place and the opposite one, in whichever slabs they are" {
   source = Picture { frame: Frame { width: 3, height: 4 }, pixels: copy "abcdefghijkl".bytes }

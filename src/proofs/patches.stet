@@ -13,9 +13,14 @@ spec fn above(patches: [Patch], y: Int) -> Int { patches.count(it => it.place.y 
 spec fn in_row(patches: [Patch], y: Int) -> [Patch] { patches.filter(it => it.place.y == y) }
 
 spec fn ByRow.sorts(self, frame: Frame, found: [Patch]) -> Bool {
-  @starts.size == frame.height + 1 and every y in 0..frame.height {
-    @starts[y] <= @starts[y + 1] <= @patches.size
-      and @patches[@starts[y]..@starts[y + 1]] == in_row(found, y)
+  every y in 0..frame.height {
+    n = y - @top
+    if 0 <= n < @starts.size - 1 {
+      @starts[n] <= @starts[n + 1] <= @patches.size
+        and @patches[@starts[n]..@starts[n + 1]] == in_row(found, y)
+    } else {
+      in_row(found, y).is_empty()
+    }
   }
 }
 
