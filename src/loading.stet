@@ -7,14 +7,20 @@ const usual_header_limit = 4096
 // A preview reads fewer than this more quickly than it could start another core.
 const pixels_worth_a_core = 3_000_000
 
-// Planning needs only the picture's size, so the other cores do it while the pixels are read.
-fn load_and_plan(source: cli.File, twists: [Twist]) -> (Pgm, Plan) fails Failure {
+// Planning needs only the picture's size, so the other cores do it while the pixels are read, and
+// their checksum is taken if it's wanted.
+fn load_and_plan(source: cli.File, twists: [Twist], wants_checksum: Bool) -> (Pgm, Plan, Checksum?)
+    fails Failure {
   claim if succeeds {
     result.1.frame == result.0.picture.frame and result.1.twists == twists
   }
 
   claim if succeeds {
     result.0.is_read_from(result.0.header + result.0.picture.pixels)
+  }
+
+  claim if succeeds {
+    result.2 == if wants_checksum { some(seal.checksum_of(result.0.picture.pixels)) } else { none }
   }
 
   claim never uses files except [files.read]
@@ -26,15 +32,23 @@ fn load_and_plan(source: cli.File, twists: [Twist]) -> (Pgm, Plan) fails Failure
       cores.use_huge_pages()
     }
 
-    (read, plan) = parallel.both_complete(() => read_in_parts(file), () => Plan(frame, twists))
+    ((read, checksum), plan) = parallel.both_complete(
+      () => with_checksum(read_in_parts(file), wants_checksum),
+      () => Plan(frame, twists),
+    )
     if read.picture.frame != frame { fail Irregular {} }
-    (read, plan)
+    (read, plan, checksum)
   })
 
-  if take quick is some(both) { return both }
-  file = load(source)
+  if take quick is some(all) { return all }
+  (file, checksum) = with_checksum(load(source), wants_checksum)
   plan = Plan(file.picture.frame, twists)
-  (file, plan)
+  (file, plan, checksum)
+}
+
+inline fn with_checksum(take file: Pgm, is_wanted: Bool) -> (Pgm, Checksum?) {
+  checksum = if is_wanted { some(Checksum.of(file.picture.pixels)) } else { none }
+  (file, checksum)
 }
 
 fn load_picture(source: cli.File) -> Pgm fails Failure {

@@ -291,7 +291,7 @@ fn twist_file(action: Action, twisting: Twisting) -> Outcome fails Failure {
 
   claim before save_twisted(original, _, _, _) { (original is none) == (action == :unlock) }
   claim before read_combination(given) { identical(given, twisting) }
-  claim before load_and_plan(source, _) { source.path() == twisting.input.path() }
+  claim before load_and_plan(source, _, _) { source.path() == twisting.input.path() }
 
   // The input is never saved over.
   claim before save_twisted(_, path, _, _) {
@@ -315,7 +315,7 @@ fn twist_file(action: Action, twisting: Twisting) -> Outcome fails Failure {
   // Otherwise a slip in the combination would scramble the only copy.
   refuse_same_file(input, output)
 
-  (loaded, plan) = load_and_plan(twisting.input, twists)
+  (loaded, plan, as_read) = load_and_plan(twisting.input, twists, wants_checksum: action != :unlock)
   var file = loaded
   prove if action == :unlock {
     safe.after_locking(file.picture.frame, file.picture.pixels, twists)
@@ -327,10 +327,9 @@ fn twist_file(action: Action, twisting: Twisting) -> Outcome fails Failure {
   proof puzzles.a_twisted_file_reads_back(
     action, file.header, file.picture.frame, file.picture.pixels, given,
   )
-  var original: Original? = none
+  original =
+    as_read.map(checksum => Original { verdict: seal.check(file.header, checksum), checksum })
   if action is :lock(clue) {
-    checksum = Checksum.of(file.picture.pixels)
-    original = Original { verdict: seal.check(file.header, checksum), checksum }
     clues.lock(edit file, clue) catch _ { fail :bad_input("this picture already has a clue") }
   }
 
