@@ -1,12 +1,7 @@
 # Notes
 
 ## Open questions
-- Should a solved picture keep its clue? The ticket doesn't say, and rule 3 wants the picture back
-  byte for byte, so the right combination takes the clue off. So does a wrong one that happens to
-  give the same pixels.
-- Should a clue that was added to an already locked picture outlast its own lock? Undoing just that
-  lock is a partial combination, which keeps a clue, but it's also the right one for the picture that
-  was locked. Rule 3 wins for now, so that picture comes back as it was, without the clue.
+None.
 
 ## Rules that must always hold
 1. No twist loses, duplicates or blends a pixel.

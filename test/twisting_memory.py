@@ -12,6 +12,7 @@ OVERHEAD = 16_000_000
 
 
 def peak_bytes(command, source, out, twists, is_piped):
+    """The system never reports less than this script held, so it mustn't hold a picture."""
     feeder = subprocess.Popen(["cat", source], stdout=subprocess.PIPE) if is_piped else None
     child = subprocess.Popen(
         [os.environ["PROGRAM"], command, "/dev/stdin" if is_piped else source, "-o", out, twists],
