@@ -53,12 +53,12 @@ None.
 - `seal` writes these lines, each with a line feed: `P5`, the seal, any marks, IN's comments byte
   for byte, the width and height without leading zeros, and `255`. It drops all of a comment that
   holds a whole seal or whole marks. A comment runs from its first `#` to a CR or LF.
-- Without `--afresh`, `seal` refuses a picture that has a whole seal and isn't open, for its seal.
-  It refuses one that has no whole seal and an unanswered clue, for its clue.
+- Without `--afresh`, `seal` refuses a picture that has a whole seal and isn't open, and one that
+  has an unanswered clue. If both are so, its message is about the seal.
 - A PGM file with anything after its pixels, such as a second picture, is refused.
 - A ring's letter can be in either case. An empty combination and an angle of 0 are refused.
-- A very small angle may move nothing in a ring that's only a few pixels across. `lock` only warns if
-  the whole combination leaves the pixels' CRC-32 as it was.
+- A very small angle may move nothing in a ring that's only a few pixels across. `lock` only warns
+  if the whole combination leaves the pixels' CRC-32 as it was.
 - A pipe named as IN is read to its end before it's judged.
 - The verdict compares with the picture as it was drawn or sealed. So one that was retouched in an
   editor that keeps comments is "still locked" even when it has been restored.
