@@ -946,3 +946,51 @@ test "any clue is printed as it was given, and changes no pixel" (
     expect read_file("back") == marked_cat
   })
 }
+
+test "a fresh portrait is open" with scenarios {
+  with_tool(() => {
+    expect run_command("portrait -o sitter --size 48 --seed 5") == CommandResult {}
+    expect run_command("check sitter") == checked_open
+  })
+}
+
+test "a preview of a wide picture shows its shades and names its rings" with scenarios {
+  (darker_left, darker_right) = ("  88PPhh~~", "~~hhPP88  ")
+  with_tool(() => {
+    scenarios.write_file("steps", "P5 10 6 255\n{darker_left.repeat(4)}{darker_right.repeat(2)}")
+    expect run_command("show steps --size 5") == CommandResult { stdout: ".:-==\n==-:.\nLIAIL\n" }
+  })
+}
+
+test "a clue comes off an odd header, however the combination is spelled" with scenarios {
+  (clue, rest) = ("# ringsafe clue 412a937d Five\tturns,\tthen\tone\n", "# my cat\r\n05 5\n255 ")
+  with_tool(() => {
+    scenarios.write_file("puzzle", "P5 {clue}{rest}atcpedgnibkhmroxqlsvujwfy")
+    expect run_command("unlock puzzle -o /dev/stdout 'k+90, k+30,K-45 k+060 K+17,e-90'")
+      == CommandResult { stdout: "P5 {rest}{cat}" }
+  })
+}
+
+test "locking adds a + to a clue that the seal answers" with scenarios {
+  start = "P5\n# ringsafe seal 83672418\n# ringsafe clue 8da988af"
+  with_tool(() => {
+    scenarios.write_file("sealed", "{start} Go\tround\n3 3\n255\ngbadefihc")
+    expect run_command("lock sealed -o /dev/stdout I+90")
+      == CommandResult { stdout: "{start}+ Go\tround\n3 3\n255\ngdahebifc" }
+  })
+}
+
+test "a command that's refused or can't save makes no file" with scenarios {
+  with_tool(() => {
+    scenarios.write_file("photo", "P5 3 3 255 abcdefghi")
+    scenarios.write_file("short", "P5 3 3 255 abcdefgh")
+    names = io.list_names(".")
+    expect run_command("lock photo -o puzzle I+90 L+91")
+      == refusal("\"L+91\": the angle has to be 1 to 90 whole degrees")
+    expect run_command("seal short -o sealed")
+      == refusal("\"short\": it has fewer pixels than its header says")
+    expect run_command("lock photo -o nowhere/puzzle L+90")
+      == failed_save("nowhere/puzzle", "no such file or folder")
+    expect io.list_names(".") == names
+  })
+}
