@@ -12,7 +12,7 @@
 // unlocking to take off instead.
 part proofs/clues
 
-import ./pgm { Pgm }
+import ./pgm
 import ./picture { Frame }
 import ./seal { Checksum }
 
@@ -135,22 +135,17 @@ pub fn awaits_answer(header: [u8], checksum: Checksum) -> Bool {
   find(header) is some((start, _)) and not is_answered(header, start, checksum)
 }
 
-// Gives a picture that's about to be locked its puzzle's header.
-pub fn lock(edit file: Pgm, clue: Clue?) fails AlreadyHasClue {
-  require file.header.size >= 2
-  claim identical(file.picture, old file.picture)
-  claim after_locking(old file.header, clue, seal.checksum_of(file.picture.pixels))
-    == if succeeds { some(file.header[..]) } else { none }
+// Makes the header of a picture, whose pixels have this checksum, into its puzzle's.
+pub fn lock(edit header: List<u8>, clue: Clue?, checksum: Checksum) fails AlreadyHasClue {
+  require header.size >= 2
+  claim after_locking(old header, clue, checksum) == if succeeds { some(header[..]) } else { none }
 
-  if find(file.header) is some((start, _)) {
+  if find(header) is some((start, _)) {
     if clue is not none { fail AlreadyHasClue {} }
-    if is_answered(file.header, start, Checksum.of(file.picture.pixels)) {
-      file.header.insert(start + checksum_end, '+')
-    }
+    if is_answered(header, start, checksum) { header.insert(start + checksum_end, '+') }
   } else if clue is some(text) {
     saved = text.map(byte => if byte == ' ' { '\t' } else { byte })
-    comment = concat([label, Checksum.of(file.picture.pixels).digits(), " ", saved])
-    file.header = pgm.with_comment(file.header, comment)
+    header = pgm.with_comment(header, concat([label, checksum.digits(), " ", saved]))
   }
 }
 

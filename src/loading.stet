@@ -7,24 +7,42 @@ const usual_header_limit = 4096
 // A preview reads fewer than this more quickly than it could start another core.
 const pixels_worth_a_core = 3_000_000
 
-// Planning needs only the picture's size, so the other cores do it while the pixels are read, and
-// their checksum is taken if it's wanted.
-fn load_and_plan(source: cli.File, twists: [Twist], wants_checksum: Bool) -> (Pgm, Plan, Checksum?)
-    fails Failure {
-  claim if succeeds {
-    result.1.frame == result.0.picture.frame and result.1.twists == twists
-  }
-
-  claim if succeeds {
-    result.0.is_read_from(result.0.header + result.0.picture.pixels)
-  }
-
-  claim if succeeds {
-    result.2 == if wants_checksum { some(seal.checksum_of(result.0.picture.pixels)) } else { none }
-  }
-
+// Reads a picture, and plans these twists of it.
+fn load_and_plan(source: cli.File, twists: [Twist]) -> (Pgm, Plan) fails Failure {
+  claim if succeeds { is_read_and_planned(result.0, result.1, twists) }
   claim never uses files except [files.read]
 
+  plan_while_loading(source, twists, (take file) => file)
+}
+
+// The same, and takes the pixels' checksum before the planning has ended.
+fn load_with_checksum_and_plan(source: cli.File, twists: [Twist]) -> (Pgm, Checksum, Plan)
+    fails Failure {
+  claim if succeeds { is_read_and_planned(result.0, result.2, twists) }
+  claim if succeeds { result.1 == seal.checksum_of(result.0.picture.pixels) }
+  claim never uses files except [files.read]
+
+  ((file, checksum), plan) = plan_while_loading(source, twists, (take read) => {
+    taken = Checksum.of(read.picture.pixels)
+    (read, taken)
+  })
+
+  (file, checksum, plan)
+}
+
+spec fn is_read_and_planned(file: Pgm, plan: Plan, twists: [Twist]) -> Bool {
+  file.is_read_from(file.header + file.picture.pixels)
+    and plan.frame == file.picture.frame
+    and plan.twists == twists
+}
+
+// Planning needs only the picture's size, so the other cores do it while this one reads the picture
+// and passes it to `f`.
+inline fn plan_while_loading<T: Owned>(
+  source: cli.File,
+  twists: [Twist],
+  f: pure fn(take Pgm) -> T,
+) -> (T, Plan) fails Failure {
   quick = with_pixels_unread(source, (file, frame, _) => {
     // A larger picture gets huge pages without asking, and a smaller one isn't worth one. Over
     // several passes, each core would come to hold too many.
@@ -32,23 +50,20 @@ fn load_and_plan(source: cli.File, twists: [Twist], wants_checksum: Bool) -> (Pg
       cores.use_huge_pages()
     }
 
-    ((read, checksum), plan) = parallel.both_complete(
-      () => with_checksum(read_in_parts(file), wants_checksum),
+    parallel.both_complete(
+      () => {
+        read = read_in_parts(file)
+        if read.picture.frame != frame { fail Irregular {} }
+        f(read)
+      },
       () => Plan(frame, twists),
     )
-    if read.picture.frame != frame { fail Irregular {} }
-    (read, plan, checksum)
   })
 
-  if take quick is some(all) { return all }
-  (file, checksum) = with_checksum(load(source), wants_checksum)
-  plan = Plan(file.picture.frame, twists)
-  (file, plan, checksum)
-}
-
-inline fn with_checksum(take file: Pgm, is_wanted: Bool) -> (Pgm, Checksum?) {
-  checksum = if is_wanted { some(Checksum.of(file.picture.pixels)) } else { none }
-  (file, checksum)
+  if take quick is some(both) { return both }
+  file = load(source)
+  frame = file.picture.frame
+  (f(file), Plan(frame, twists))
 }
 
 fn load_picture(source: cli.File) -> Pgm fails Failure {

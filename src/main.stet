@@ -3,7 +3,7 @@
 // This covers every module and library that the program calls.
 must not panic
 
-part loading, saving, sparing, proofs/saving
+part commands/lock, commands/unlock, loading, saving, sparing, proofs/saving
 
 import cli
 import cores
@@ -23,7 +23,7 @@ import ./pgm { Damage, Pgm }
 import ./picture { Frame, Picture, Side }
 import ./portrait { Portrait }
 import ./preview
-import ./puzzles { Action }
+import ./puzzles
 import ./rings { Ring }
 import ./safe { Plan }
 import ./seal { Checksum }
@@ -42,13 +42,10 @@ claim never uses files except [
 
 claim never uses file_changes.save_by_writer except [save]
 claim never uses io.save_or_print except [save]
-claim never uses warn_of_seal except [twist_file]
-claim never uses warn_of_no_change except [twist_file]
+claim never uses warn_of_seal except [lock_file]
+claim never uses warn_of_no_change except [lock_file]
 
 const size_without_terminal = 72
-
-const not_saved_verdict: LogLine =
-  "The safe is still locked. Your attempt was not saved, because it would replace an open picture."
 
 // A toy safe that scrambles a picture by twisting its rings.
 // A twist such as C+30 turns ring C clockwise by 30 degrees. The rings go from A at the centre to L
@@ -104,12 +101,6 @@ Showing is cli.Cli { input as "IN" }
 // A Text is the message for the user.
 type Failure = bad_input(Text) | write_failed(Text)
 
-// What came of twisting a file. Only a wrong guess has wrong rings, or may go unsaved.
-data Outcome { verdict: seal.Verdict, is_saved: Bool, wrong_rings: List<Ring>? }
-
-// What `lock` has to remember of the picture that it read, for its warnings.
-data Original { verdict: seal.Verdict, checksum: Checksum }
-
 fn main() -> u8 {
   command = cli.read<Command>("ringsafe") catch e { return cli.report(e) }
   run(command) catch failure {
@@ -126,31 +117,22 @@ fn report(exit_code: u8, message: Str) -> u8 {
 
 // Returns the exit code.
 fn run(command: Command) -> u8 fails Failure {
-  claim before twist_file(action, twisting) {
-    match command {
-      :lock(given, hinting) => action is :lock(clue)
-        and clue == hinting.clue.map(text => text.text().into_bytes())
-        and identical(twisting, given)
-      :unlock(given) => action == :unlock and identical(twisting, given)
-      else => false
-    }
+  claim before lock_file(twisting, hinting) {
+    command is :lock(given, hints) and identical(twisting, given) and identical(hinting, hints)
   }
 
-  claim if command is :lock(_, _) | :unlock(_) {
-    draw_portrait never called and (fails or twist_file returned _)
-  }
-
+  claim before unlock_file(twisting) { command is :unlock(given) and identical(twisting, given) }
+  claim if succeeds and command is :lock(_, _) { lock_file returned _ }
+  claim if succeeds and command is :unlock(_) { unlock_file returned _ }
   claim before seal_file(options) { command is :seal(given) and identical(options, given) }
   claim before check(checking) { command is :check(given) and identical(checking, given) }
   claim before draw_portrait(_) { command is :portrait(_) }
 
-  claim before announce(outcome) { last twist_file returned given and given == outcome }
-
   match command {
     :portrait(options) => draw_portrait(options)
     :seal(options) => seal_file(options)
-    :lock(twisting, hinting) => _ = twist_file(:lock(read_clue(hinting)), twisting)
-    :unlock(twisting) => return announce(twist_file(:unlock, twisting))
+    :lock(twisting, hinting) => lock_file(twisting, hinting)
+    :unlock(twisting) => return unlock_file(twisting)
     :check(checking) => return check(checking)
     :show(showing) => show(showing)
   }
@@ -204,11 +186,7 @@ fn seal_file(options: Sealing) fails Failure {
   }
 
   // The input is never saved over.
-  claim before save_picture(path, _, _) {
-    any io.is_same_file(a, b) returned is_same {
-      a == options.input.path() and b == path and not is_same
-    }
-  }
+  claim before save_picture(path, _, _) { was_told_apart(options.input.path(), path) }
 
   claim before load_picture(source) { source.path() == options.input.path() }
   claim if succeeds { save_picture returned _ }
@@ -232,6 +210,7 @@ fn explain(sign: sealing.MayBeLocked) -> Text {
   }
 }
 
+// Otherwise a slip in a command could scramble the only copy of a picture.
 inline fn refuse_same_file(input: Path, output: Path) fails Failure {
   // The input is looked at first, so that a failure to compare them is the output's.
   _ = io.stat(input) catch e { fail :bad_input("{e}") }
@@ -239,148 +218,13 @@ inline fn refuse_same_file(input: Path, output: Path) fails Failure {
   if is_in_place { fail :bad_input("IN and OUT have to be different files") }
 }
 
-fn read_clue(hinting: Hinting) -> Clue? fails Failure {
-  given = try hinting.clue
-  Clue.of(given.text().into_bytes())
-    else fail :bad_input("a clue has to be 1 to {clues.max_size} printable ASCII characters")
+// Whether these have been found to be different files.
+spec fn was_told_apart(input: Path, output: Path) -> Bool {
+  any io.is_same_file(a, b) returned is_same { a == input and b == output and not is_same }
 }
 
 fn read_combination(twisting: Twisting) -> List<Twist> fails Failure {
   combination.parse(twisting.twists.join(" ")) catch e { fail :bad_input("{e}") }
-}
-
-// The verdict is on the picture without these twists: what `lock` read, or `unlock` made.
-fn twist_file(action: Action, twisting: Twisting) -> Outcome fails Failure {
-  // What's saved is the file that was read, twisted as the definition says.
-  claim before save_twisted(_, path, header, twisted) {
-    last read_combination returned twists
-      and last load_and_plan returned loaded
-      and puzzles.file_after(action, loaded.0.header + loaded.0.picture.pixels, twists)
-        is some(bytes)
-      and header + twisted.pixels() == bytes
-      and path == twisting.out.path()
-  }
-
-  claim if succeeds {
-    last read_combination returned twists
-      and last load_and_plan returned loaded
-      and puzzles.verdict_after(action, loaded.0.header + loaded.0.picture.pixels, twists)
-        == result.verdict
-  }
-
-  // Only `lock` warns, and just when it should.
-  claim if succeeds {
-    (warn_of_seal called) == (action is :lock(_) and result.verdict == :still_locked)
-  }
-
-  claim if succeeds {
-    last read_combination returned twists
-      and last load_and_plan returned loaded
-      and (warn_of_no_change called)
-        == (action is :lock(_) and puzzles.seems_idle(loaded.0.picture, twists))
-  }
-
-  // The rings are the attempt's, saved or not.
-  claim if succeeds and action == :unlock {
-    last read_combination returned twists
-      and last load_and_plan returned loaded
-      and puzzles.file_after(:unlock, loaded.0.header + loaded.0.picture.pixels, twists)
-        is some(attempt)
-      and marks.are_named_for(result.wrong_rings, attempt)
-  }
-
-  claim before save_twisted(original, _, _, _) { (original is none) == (action == :unlock) }
-  claim before read_combination(given) { identical(given, twisting) }
-  claim before load_and_plan(source, _, _) { source.path() == twisting.input.path() }
-
-  // The input is never saved over.
-  claim before save_twisted(_, path, _, _) {
-    any io.is_same_file(a, b) returned is_same {
-      a == twisting.input.path() and b == path and not is_same
-    }
-  }
-
-  claim if succeeds { result.is_saved == save_twisted returned _ }
-  claim if succeeds and not result.is_saved {
-    action == :unlock and result.verdict == :still_locked
-  }
-
-  claim save_twisted.calls.size <= 1
-  claim never uses files except [files.read, save_twisted]
-
-  given = read_combination(twisting)
-  twists = if action is :lock(_) { copy given } else { safe.undoing(given) }
-  (input, output) = (twisting.input.path(), twisting.out.path())
-
-  // Otherwise a slip in the combination would scramble the only copy.
-  refuse_same_file(input, output)
-
-  (loaded, plan, as_read) = load_and_plan(twisting.input, twists, wants_checksum: action != :unlock)
-  var file = loaded
-  prove if action == :unlock {
-    safe.after_locking(file.picture.frame, file.picture.pixels, twists)
-      == safe.after_unlocking(file.picture.frame, file.picture.pixels, given)
-  } by {
-    safe.undoing_unlocks(file.picture.frame, file.picture.pixels, given, twists)
-  }
-
-  proof puzzles.a_twisted_file_reads_back(
-    action, file.header, file.picture.frame, file.picture.pixels, given,
-  )
-  original =
-    as_read.map(checksum => Original { verdict: seal.check(file.header, checksum), checksum })
-  if action is :lock(clue) {
-    clues.lock(edit file, clue) catch _ { fail :bad_input("this picture already has a clue") }
-  }
-
-  last_pass = plan.make_all_but_last(edit file.picture)
-  twisted = Twisted(last_pass, file.picture)
-
-  // The header is written first, so the attempt is drawn beforehand to see if it keeps its clue.
-  if action == :unlock and clues.has_clue(file.header) {
-    checksum = draw_for_checksum(twisted)
-    proof covers_every_batch(checksum, twisted)
-    clues.unlock(edit file.header, checksum)
-  }
-
-  (verdict, is_saved) = {
-    checksum = save_twisted(original, output, file.header, twisted)
-    (original?.verdict else seal.check(file.header, checksum), true)
-  } catch WouldReplaceOpenPicture(_) {
-    (seal.Verdict.still_locked, false)
-  }
-
-  // The attempt isn't in memory, so finding its wrong rings draws it again.
-  is_wrong_guess = action == :unlock and verdict == :still_locked
-  wrong_rings = if is_wrong_guess { marks.wrong_rings(file.header, twisted) } else { none }
-  prove draws_only(twisted, twisted.pixels())
-  Outcome { verdict, is_saved, wrong_rings }
-}
-
-// This goes to standard error, since the picture may have gone to standard output.
-fn announce(outcome: Outcome) -> u8 {
-  exit_code = match outcome.verdict {
-    :opened => io.report(0, "Click! The safe is open.")
-    :still_locked if not outcome.is_saved => io.report(1, not_saved_verdict)
-    :still_locked => io.report(1, "The safe is still locked. Your attempt has been saved.")
-    :unsealed => 0
-  }
-
-  if outcome.wrong_rings is some(wrong) { io.print_error(name_rings(wrong)) }
-  exit_code
-}
-
-fn warn_of_seal() {
-  io.print_error(
-    "Warning: this picture doesn't match its seal, so it's already locked or has been retouched. "
-      + "Undoing this combination won't open the safe."
-  )
-}
-
-fn warn_of_no_change() {
-  io.print_error(
-    "Warning: this combination changes no pixel, so the puzzle looks just like the picture."
-  )
 }
 
 // Returns the exit code.

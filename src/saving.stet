@@ -4,8 +4,64 @@ part of main
 // How long a signal waits for a warning, if nobody is reading standard error.
 const grace_to_warn = 1s
 
-// For `lock`, the original is what it read.
-fn save_twisted(original: Original?, path: Path, header: [u8], twisted: Twisted) -> Checksum
+fn save_puzzle(path: Path, header: [u8], twisted: Twisted, has_wrong_seal: Bool, original: Checksum)
+    fails Failure {
+  proved require twisted.pass.wave_count == 1
+  claim before write_picture<Twisted>(_, first, picture, _) {
+    first == header and identical(picture, twisted)
+  }
+
+  claim before write_in_order<Twisted>(first, picture, _) {
+    first == header and identical(picture, twisted)
+  }
+
+  claim if succeeds {
+    write_picture<Twisted> returned _ or write_in_order<Twisted> returned _
+  }
+
+  claim write_picture<Twisted>.calls.size + write_in_order<Twisted>.calls.size <= 1
+  claim never uses files except [
+    files.read,
+    file_changes.save_by_writer,
+    io.save_or_print,
+    write_picture,
+  ]
+  claim before file_changes.save_by_writer(to, _, _) { to == path }
+  claim before io.save_or_print(to, _) { to == path }
+
+  // A puzzle gets just the warnings that are due, once it's saved.
+  spec is_idle = original == seal.checksum_of(twisted.pixels())
+  claim if succeeds {
+    (not has_wrong_seal or warn_of_seal called) and (not is_idle or warn_of_no_change called)
+  }
+
+  claim before warn_of_seal() {
+    has_wrong_seal and is_saved() and warn_of_no_change never called
+  }
+
+  claim before warn_of_no_change() { is_idle and is_saved() }
+
+  prove every checksum: Checksum {
+    if covers(checksum, twisted, batch_count(twisted.frame())) {
+      checksum == seal.checksum_of(twisted.pixels())
+    }
+  } by {
+    covers_every_batch(checksum, twisted)
+  }
+
+  _ = save(
+    path,
+    (edit out, hold) => write_picture(edit out, header, twisted, hold).checksum,
+    () => {},
+    add => write_in_order(header, twisted, add),
+    checksum => {
+      if has_wrong_seal { warn_of_seal() }
+      if checksum == original { warn_of_no_change() }
+    },
+  )
+}
+
+fn save_attempt(path: Path, header: [u8], twisted: Twisted) -> Checksum
     fails Failure | WouldReplaceOpenPicture {
   proved require twisted.pass.wave_count == 1
   claim before write_picture<Twisted>(_, first, picture, _) {
@@ -32,22 +88,8 @@ fn save_twisted(original: Original?, path: Path, header: [u8], twisted: Twisted)
 
   claim if succeeds { result == seal.checksum_of(twisted.pixels()) }
 
-  // A puzzle gets just the warnings that are due, once it's saved.
-  spec has_wrong_seal = original?.verdict == :still_locked
-  spec is_idle = original?.checksum == seal.checksum_of(twisted.pixels())
-  claim if succeeds {
-    (not has_wrong_seal or warn_of_seal called) and (not is_idle or warn_of_no_change called)
-  }
-
-  claim before warn_of_seal() {
-    has_wrong_seal and is_saved() and warn_of_no_change never called
-  }
-
-  claim before warn_of_no_change() { is_idle and is_saved() }
-
   // A wrong guess is only saved once OUT has been found not to be an open picture.
-  spec is_wrong_guess = original is none
-    and seal.verdict_of(header, seal.checksum_of(twisted.pixels())) == :still_locked
+  spec is_wrong_guess = seal.verdict_of(header, seal.checksum_of(twisted.pixels())) == :still_locked
   claim if is_wrong_guess {
     file_changes.save_by_writer never returned _ or spare_open_picture returned _
   }
@@ -72,7 +114,7 @@ fn save_twisted(original: Original?, path: Path, header: [u8], twisted: Twisted)
     covers_every_batch(checksum, twisted)
   }
 
-  is_guess = original is none and seal.has_seal(header)
+  is_guess = seal.has_seal(header)
   save(
     path,
     (edit out, hold) => {
@@ -93,10 +135,7 @@ fn save_twisted(original: Original?, path: Path, header: [u8], twisted: Twisted)
       }
     },
     add => write_in_order(header, twisted, add),
-    checksum => {
-      if original?.verdict == :still_locked { warn_of_seal() }
-      if original?.checksum == checksum { warn_of_no_change() }
-    },
+    _ => {},
   )
 }
 

@@ -1,0 +1,79 @@
+// `lock` twists a picture into a puzzle.
+part of main
+
+fn lock_file(twisting: Twisting, hinting: Hinting) fails Failure {
+  // What's saved is the file that was read, locked as the definition says.
+  claim before save_puzzle(path, header, puzzle, _, _) {
+    last read_clue returned clue
+      and last read_combination returned twists
+      and last load_with_checksum_and_plan returned (file, _, _)
+      and puzzles.file_after(:lock(clue), file.header + file.picture.pixels, twists) is some(bytes)
+      and header + puzzle.pixels() == bytes
+      and path == twisting.out.path()
+  }
+
+  // It gives just the warnings that are due.
+  claim if succeeds {
+    last read_clue returned clue
+      and last read_combination returned twists
+      and last load_with_checksum_and_plan returned (file, _, _)
+      and puzzles.verdict_after(:lock(clue), file.header + file.picture.pixels, twists)
+        is some(verdict)
+      and (warn_of_seal called) == (verdict == :still_locked)
+      and (warn_of_no_change called) == puzzles.seems_idle(file.picture, twists)
+  }
+
+  // The input is never saved over.
+  claim before save_puzzle(path, _, _, _, _) { was_told_apart(twisting.input.path(), path) }
+
+  claim before read_clue(given) { identical(given, hinting) }
+  claim before read_combination(given) { identical(given, twisting) }
+  claim before load_with_checksum_and_plan(source, _) { source.path() == twisting.input.path() }
+  claim if succeeds { save_puzzle returned _ }
+  claim save_puzzle.calls.size <= 1
+  claim never uses files except [files.read, save_puzzle]
+
+  clue = read_clue(hinting)
+  twists = read_combination(twisting)
+  refuse_same_file(twisting.input.path(), twisting.out.path())
+
+  (loaded, checksum, plan) = load_with_checksum_and_plan(twisting.input, twists)
+  var file = loaded
+  proof puzzles.a_twisted_file_reads_back(
+    :lock(clue),
+    file.header,
+    file.picture.frame,
+    file.picture.pixels,
+    twists,
+  )
+
+  has_wrong_seal = seal.check(file.header, checksum) == :still_locked
+  clues.lock(edit file.header, clue, checksum) catch _ {
+    fail :bad_input("this picture already has a clue")
+  }
+
+  last_pass = plan.make_all_but_last(edit file.picture)
+  puzzle = Twisted(last_pass, file.picture)
+  save_puzzle(twisting.out.path(), file.header, puzzle, has_wrong_seal, checksum)
+}
+
+fn read_clue(hinting: Hinting) -> Clue? fails Failure {
+  claim if succeeds { result == hinting.clue.map(text => text.text().into_bytes()) }
+
+  given = try hinting.clue
+  Clue.of(given.text().into_bytes())
+    else fail :bad_input("a clue has to be 1 to {clues.max_size} printable ASCII characters")
+}
+
+fn warn_of_seal() {
+  io.print_error(
+    "Warning: this picture doesn't match its seal, so it's already locked or has been retouched. "
+      + "Undoing this combination won't open the safe."
+  )
+}
+
+fn warn_of_no_change() {
+  io.print_error(
+    "Warning: this combination changes no pixel, so the puzzle looks just like the picture."
+  )
+}
