@@ -28,10 +28,11 @@ import ./rings { Ring }
 import ./safe { Plan }
 import ./seal { Checksum }
 import ./sealing
-import ./stopping { Hold, hold_signals }
+import ./stopping { Hold, hold_signals, no_hold }
 import ./twist { Twist }
 
-// A file is only ever changed by `save`, whose two library calls replace it all or not at all.
+// A file is only ever changed by two library calls in saving.stet, which replace it all or not at
+// all.
 claim never uses files except [
   files.read,
   file_changes.save_by_writer,
@@ -40,8 +41,8 @@ claim never uses files except [
   Writer.rewrite,
 ]
 
-claim never uses file_changes.save_by_writer except [save]
-claim never uses io.save_or_print except [save]
+claim never uses file_changes.save_by_writer except [replace_file]
+claim never uses io.save_or_print except [stream]
 claim never uses warn_of_seal except [lock_file]
 claim never uses warn_of_no_change except [lock_file]
 
@@ -142,30 +143,29 @@ fn run(command: Command) -> u8 fails Failure {
 
 fn draw_portrait(options: Sitting) fails Failure {
   sitter = Portrait(options.size, options.seed)
-  _ = save(
-    options.out.path(),
-    (edit out, hold) => {
-      header = seal.header(sitter.frame(), Checksum {})
-      checksum = write_picture(edit out, header, sitter, hold).checksum
-      out.rewrite(0, seal.header(sitter.frame(), checksum))
-      checksum
-    },
-    () => {},
-    add => {
+  replacement = replace_file(options.out.path(), (edit out, hold) => {
+    header = seal.header(sitter.frame(), Checksum {})
+    checksum = write_picture(edit out, header, sitter, hold).checksum
+    out.rewrite(0, seal.header(sitter.frame(), checksum))
+    checksum
+  })
+
+  match replacement {
+    :done(_) => {}
+    :failed(failure) => fail failure
+    :not_begun => stream(options.out.path(), add => {
       // The seal has to come first, so all the pixels are drawn before any is written.
       picture = drawing.whole(sitter)
       var checksum = Checksum {}
       checksum.add(picture.pixels)
       Pgm { header: seal.header(picture.frame, checksum), picture }.write(add)
-      checksum
-    },
-    _ => {},
-  )
+    })
+  }
 }
 
 fn seal_file(options: Sealing) fails Failure {
   // What's saved is the file that was read, sealed as the definition says.
-  claim before save_picture(path, header, picture) {
+  claim before save_picture<Picture>(path, header, picture) {
     last load_picture returned file
       and sealing.file_after(file.header + file.picture.pixels, options.rings)
         == header + picture.pixels
@@ -198,7 +198,7 @@ fn seal_file(options: Sealing) fails Failure {
     fail :bad_input(explain(sign))
   }
 
-  save_picture(options.out.path(), header, file.picture)
+  _saved = save_picture(options.out.path(), header, file.picture)
 }
 
 fn explain(sign: sealing.MayBeLocked) -> Text {

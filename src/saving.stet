@@ -1,197 +1,70 @@
 // Saves a picture as it's drawn.
+//
+// There are two ways. A file is *replaced* by a hidden one, so a save that fails or is cut short
+// leaves it as it was. A pipe or a device is *streamed* to. A path's kind doesn't tell them apart,
+// since /dev/stdout may lead to an ordinary file. So each save asks to replace it first.
 part of main
 
-// How long a signal waits for a warning, if nobody is reading standard error.
-const grace_to_warn = 1s
+// If a file was replaced, signals are still held back until this is dropped.
+type Saved { checksum: Checksum, hold: Hold }
 
-fn save_puzzle(path: Path, header: [u8], twisted: Twisted, has_wrong_seal: Bool, original: Checksum)
-    fails Failure {
-  proved require twisted.pass.wave_count == 1
-  claim before write_picture<Twisted>(_, first, picture, _) {
-    first == header and identical(picture, twisted)
-  }
+// `not_begun` means that nothing was written. Streaming then either works, or says what's wrong.
+type Replacement = done(Saved) | not_begun | failed(Failure)
 
-  claim before write_in_order<Twisted>(first, picture, _) {
-    first == header and identical(picture, twisted)
-  }
-
-  claim if succeeds {
-    write_picture<Twisted> returned _ or write_in_order<Twisted> returned _
-  }
-
-  claim write_picture<Twisted>.calls.size + write_in_order<Twisted>.calls.size <= 1
-  claim never uses files except [
-    files.read,
-    file_changes.save_by_writer,
-    io.save_or_print,
-    write_picture,
-  ]
+fn save_picture<D: Drawing>(path: Path, header: [u8], picture: D) -> Saved fails Failure {
+  // This picture is written once, under this header and to this path.
+  claim before write_picture<D>(_, first, rest, _) { first == header and identical(rest, picture) }
+  claim before write_in_order<D>(first, rest, _) { first == header and identical(rest, picture) }
+  claim if succeeds { write_picture<D> returned _ or write_in_order<D> returned _ }
+  claim write_picture<D>.calls.size + write_in_order<D>.calls.size <= 1
   claim before file_changes.save_by_writer(to, _, _) { to == path }
   claim before io.save_or_print(to, _) { to == path }
-
-  // A puzzle gets just the warnings that are due, once it's saved.
-  spec is_idle = original == seal.checksum_of(twisted.pixels())
-  claim if succeeds {
-    (not has_wrong_seal or warn_of_seal called) and (not is_idle or warn_of_no_change called)
-  }
-
-  claim before warn_of_seal() {
-    has_wrong_seal and is_saved() and warn_of_no_change never called
-  }
-
-  claim before warn_of_no_change() { is_idle and is_saved() }
-
-  prove every checksum: Checksum {
-    if covers(checksum, twisted, batch_count(twisted.frame())) {
-      checksum == seal.checksum_of(twisted.pixels())
-    }
-  } by {
-    covers_every_batch(checksum, twisted)
-  }
-
-  _ = save(
-    path,
-    (edit out, hold) => write_picture(edit out, header, twisted, hold).checksum,
-    () => {},
-    add => write_in_order(header, twisted, add),
-    checksum => {
-      if has_wrong_seal { warn_of_seal() }
-      if checksum == original { warn_of_no_change() }
-    },
-  )
-}
-
-fn save_attempt(path: Path, header: [u8], twisted: Twisted) -> Checksum
-    fails Failure | WouldReplaceOpenPicture {
-  proved require twisted.pass.wave_count == 1
-  claim before write_picture<Twisted>(_, first, picture, _) {
-    first == header and identical(picture, twisted)
-  }
-
-  claim before write_in_order<Twisted>(first, picture, _) {
-    first == header and identical(picture, twisted)
-  }
-
-  claim if succeeds {
-    write_picture<Twisted> returned _ or write_in_order<Twisted> returned _
-  }
-
-  claim write_picture<Twisted>.calls.size + write_in_order<Twisted>.calls.size <= 1
-  claim never uses files except [
-    files.read,
-    file_changes.save_by_writer,
-    io.save_or_print,
-    write_picture,
-  ]
-  claim before file_changes.save_by_writer(to, _, _) { to == path }
-  claim before io.save_or_print(to, _) { to == path }
-
-  claim if succeeds { result == seal.checksum_of(twisted.pixels()) }
-
-  // A wrong guess is only saved once OUT has been found not to be an open picture.
-  spec is_wrong_guess = seal.verdict_of(header, seal.checksum_of(twisted.pixels())) == :still_locked
-  claim if is_wrong_guess {
-    file_changes.save_by_writer never returned _ or spare_open_picture returned _
-  }
-
-  claim before io.save_or_print(_, _) {
-    if is_wrong_guess {
-      is_ordinary_file(path) returned false or spare_open_picture returned _
-    }
-  }
-
-  // Nothing else is held back.
-  claim is_wrong_guess or not fails WouldReplaceOpenPicture
-  claim before spare_open_picture(spared, _) {
-    is_wrong_guess and spared == path and file_changes.save_by_writer never returned _
-  }
-
-  prove every checksum: Checksum {
-    if covers(checksum, twisted, batch_count(twisted.frame())) {
-      checksum == seal.checksum_of(twisted.pixels())
-    }
-  } by {
-    covers_every_batch(checksum, twisted)
-  }
-
-  is_guess = seal.has_seal(header)
-  save(
-    path,
-    (edit out, hold) => {
-      // The verdict comes with the last pixel, and nothing is replaced until this returns.
-      checksum = write_picture(edit out, header, twisted, hold).checksum
-      if is_guess and seal.check(header, checksum) == :still_locked {
-        spare_open_picture(path, hold)
-      }
-
-      checksum
-    },
-    () => {
-      // An open picture may be read-only or on a full disk, or be where /dev/stdout leads.
-      if is_guess
-          and is_ordinary_file(path)
-          and seal.check(header, draw_for_checksum(twisted)) == :still_locked {
-        spare_open_picture(path, stopping.no_hold)
-      }
-    },
-    add => write_in_order(header, twisted, add),
-    _ => {},
-  )
-}
-
-spec fn is_saved() -> Bool {
-  file_changes.save_by_writer returned _ or io.save_or_print returned _
-}
-
-fn save_picture(path: Path, header: [u8], picture: Picture) fails Failure {
-  claim before write_picture<Picture>(_, first, rest, _) { first == header and rest == picture }
-  claim before write_in_order<Picture>(first, rest, _) { first == header and rest == picture }
-  claim if succeeds {
-    write_picture<Picture> returned _ or write_in_order<Picture> returned _
-  }
-
-  claim write_picture<Picture>.calls.size + write_in_order<Picture>.calls.size <= 1
   claim never uses files except [file_changes.save_by_writer, io.save_or_print, write_picture]
-  claim before file_changes.save_by_writer(to, _, _) { to == path }
-  claim before io.save_or_print(to, _) { to == path }
 
-  _ = save(
-    path,
-    (edit out, hold) => write_picture(edit out, header, picture, hold).checksum,
-    () => {},
-    add => write_in_order(header, picture, add),
-    _ => {},
-  )
-}
-
-// Saves a file in the first way, or in the second if it's a pipe or a device. A save that fails or
-// is cut short leaves the old file as it was. If the first way is refused, `on_refusal` is called
-// before anything else is tried or reported.
-//
-// The first way writes a hidden file. So a signal waits until that has been removed, or else has
-// taken its place and `on_saved` has been called.
-inline fn save<E>(
-  path: Path,
-  to_file: fn(edit Writer, Hold) -> Checksum fails io.Error | E,
-  on_refusal: fn() fails E,
-  to_pipe: fn(fn([u8]) fails io.Error) -> Checksum fails io.Error,
-  on_saved: fn(Checksum),
-) -> Checksum fails Failure | E {
-  var checksum = Checksum {}, has_begun = false
-  hold_signals(forever, hold => {
-    file_changes.save_by_writer(path, (edit out) => {
-      has_begun = true
-      checksum = to_file(edit out, hold)
-    })
-
-    hold_signals(grace_to_warn, _ => on_saved(checksum))
-  }) catch io.Error(refusal) {
-    on_refusal()
-    if has_begun { fail :write_failed("{refusal}") }
-    io.save_or_print(path, add => { checksum = to_pipe(add) }) catch e { fail :write_failed("{e}") }
-    on_saved(checksum)
+  claim if succeeds {
+    file_changes.save_by_writer returned _ or io.save_or_print returned _
   }
 
+  claim if succeeds {
+    covers(result.checksum, picture, batch_count(picture.frame()))
+  }
+
+  replacement =
+    replace_file(path, (edit out, hold) => write_picture(edit out, header, picture, hold).checksum)
+  match take replacement {
+    :done(saved) => saved
+    :failed(failure) => fail failure
+    :not_begun => Saved { checksum: stream_picture(path, header, picture), hold: no_hold() }
+  }
+}
+
+// Has `write` fill a hidden file, which then takes the path's place. A signal waits until that file
+// has been removed, or else until the caller has dropped what's returned.
+inline fn replace_file<E>(
+  path: Path,
+  write: fn(edit Writer, Hold) -> Checksum fails io.Error | E,
+) -> Replacement fails E {
+  hold = hold_signals()
+  var checksum = Checksum {}, has_begun = false
+  file_changes.save_by_writer(path, (edit out) => {
+    has_begun = true
+    checksum = write(edit out, hold)
+  }) catch io.Error(e) {
+    return if has_begun { :failed(:write_failed("{e}")) } else { :not_begun }
+  }
+
+  :done(Saved { checksum, hold })
+}
+
+// A pipe may keep it waiting, so signals aren't held back.
+inline fn stream(path: Path, write: fn(fn([u8]) fails io.Error) fails io.Error) fails Failure {
+  io.save_or_print(path, write) catch e { fail :write_failed("{e}") }
+}
+
+inline fn stream_picture<D: Drawing>(path: Path, header: [u8], picture: D) -> Checksum
+    fails Failure {
+  var checksum = Checksum {}
+  stream(path, add => { checksum = write_in_order(header, picture, add) })
   checksum
 }
 

@@ -5,6 +5,86 @@ const header_piece_size = 65_536
 
 type WouldReplaceOpenPicture {}
 
+// Saves an attempt as `save_picture` does, unless it's a wrong guess and OUT has to be spared.
+fn save_attempt(path: Path, header: [u8], attempt: Twisted) -> Checksum
+    fails Failure | WouldReplaceOpenPicture {
+  proved require attempt.pass.wave_count == 1
+
+  // This attempt is written once, under this header and to this path.
+  claim before write_picture<Twisted>(_, first, rest, _) {
+    first == header and identical(rest, attempt)
+  }
+
+  claim before write_in_order<Twisted>(first, rest, _) {
+    first == header and identical(rest, attempt)
+  }
+
+  claim if succeeds {
+    write_picture<Twisted> returned _ or write_in_order<Twisted> returned _
+  }
+
+  claim write_picture<Twisted>.calls.size + write_in_order<Twisted>.calls.size <= 1
+  claim before file_changes.save_by_writer(to, _, _) { to == path }
+  claim before io.save_or_print(to, _) { to == path }
+  claim never uses files except [
+    files.read,
+    file_changes.save_by_writer,
+    io.save_or_print,
+    write_picture,
+  ]
+
+  claim if succeeds { result == seal.checksum_of(attempt.pixels()) }
+
+  // A wrong guess is only saved once OUT has been found not to be an open picture.
+  spec is_wrong_guess = seal.verdict_of(header, seal.checksum_of(attempt.pixels())) == :still_locked
+  claim if is_wrong_guess {
+    file_changes.save_by_writer never returned _ or spare_open_picture returned _
+  }
+
+  claim before io.save_or_print(_, _) {
+    if is_wrong_guess {
+      is_ordinary_file(path) returned false or spare_open_picture returned _
+    }
+  }
+
+  // Nothing else is held back.
+  claim is_wrong_guess or not fails WouldReplaceOpenPicture
+  claim before spare_open_picture(spared, _) {
+    is_wrong_guess and spared == path and file_changes.save_by_writer never returned _
+  }
+
+  prove every checksum: Checksum {
+    if covers(checksum, attempt, batch_count(attempt.frame())) {
+      checksum == seal.checksum_of(attempt.pixels())
+    }
+  } by {
+    covers_every_batch(checksum, attempt)
+  }
+
+  replacement = replace_file(path, (edit out, hold) => {
+    // The verdict comes with the last pixel, and nothing is replaced until this returns.
+    checksum = write_picture(edit out, header, attempt, hold).checksum
+    spare_if_wrong(path, header, checksum, hold)
+    checksum
+  })
+
+  if replacement is :done(saved) { return saved.checksum }
+
+  // An open picture may be read-only or on a full disk, or be where /dev/stdout leads.
+  if seal.has_seal(header) and is_ordinary_file(path) {
+    spare_if_wrong(path, header, draw_for_checksum(attempt), no_hold())
+  }
+
+  if replacement is :failed(failure) { fail failure }
+  stream_picture(path, header, attempt)
+}
+
+// Looks at OUT only if the attempt with this header and checksum is a wrong guess.
+inline fn spare_if_wrong(path: Path, header: [u8], checksum: Checksum, hold: Hold)
+    fails Failure | WouldReplaceOpenPicture {
+  if seal.check(header, checksum) == :still_locked { spare_open_picture(path, hold) }
+}
+
 // Fails if the file that a wrong guess would replace holds an open picture, or can't be read.
 fn spare_open_picture(path: Path, hold: Hold) fails Failure | WouldReplaceOpenPicture {
   claim every contents: List<u8> {

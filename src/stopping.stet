@@ -6,36 +6,33 @@
 import sockets { Signals }
 import tasks
 
-// Signals are being held back, unless it has no level.
-pub type Hold { level: Int? }
+// Holds back signals until it's dropped, and then ends the program by any that came meanwhile.
+pub unique type Hold { level: Int? } cleanup release(level)
 
-pub const no_hold = Hold { level: none }
+// A second Ctrl-C still ends the program at once.
+pub fn hold_signals() -> Hold { Hold { level: catch_signals(forever) } }
+
+// For work that has nothing to finish or remove.
+pub fn no_hold() -> Hold { Hold { level: none } }
 
 // Whether a signal is waiting. Long work has to ask, and give up.
 pub fn Hold.has_signal(self) -> Bool {
   @level is some(level) and Signals.received(level, 0) is :ok(_)
 }
 
-// Runs `f`, and then ends the program by any signal that came meanwhile. It's ended sooner if `f`
-// is still running once the grace is over, or by a second Ctrl-C.
-pub inline fn hold_signals<R: Owned, E>(grace: Duration, f: fn(Hold) -> R fails E) -> R fails E {
-  hold = begin(grace)
-  result = f(hold) catch failure {
-    end(hold)
-    fail failure
-  }
-
-  end(hold)
-  result
+// Runs `f`, which may have to wait. A signal that's held back ends it once the grace is over.
+pub inline fn Hold.finish_within(take self, grace: Duration, f: fn()) {
+  _limit = if @level is none { no_hold() } else { Hold { level: catch_signals(grace) } }
+  f()
 }
 
-fn begin(grace: Duration) -> Hold {
-  :held(level, _) = Signals.catch([:int, :term, :hup], false, grace.ms()) else return no_hold
-  Hold { level }
+fn catch_signals(grace: Duration) -> Int? {
+  :held(level, _) = Signals.catch([:int, :term, :hup], false, grace.ms()) else return none
+  level
 }
 
-fn end(hold: Hold) {
-  level = hold.level else return
+fn release(held: Int?) {
+  level = held else return
   signal = Signals.release(level, false) else return
   Signals.exit_with_signal(signal)
   tasks.quit(signal.exit_code())
