@@ -148,6 +148,17 @@ fn write_in_order<D: Drawing>(header: [u8], picture: D, add: fn([u8]) fails io.E
   claim if succeeds { covers(result, picture, batch_count(picture.frame())) }
 
   pass_on(header, add)
+  draw_in_order(picture, batch => pass_on(batch, add))
+}
+
+fn draw_for_checksum(picture: Twisted) -> Checksum {
+  claim covers(result, picture, batch_count(picture.frame()))
+
+  draw_in_order(picture, _ => {})
+}
+
+// Passes `f` each batch in turn, and returns the checksum of them all.
+inline fn draw_in_order<D: Drawing, E>(picture: D, f: fn([u8]) fails E) -> Checksum fails E {
   var checksum = Checksum {}, drawn = List<u8>()
   for number in 0..batch_count(picture.frame()) {
     invariant covers(checksum, picture, number)
@@ -155,21 +166,7 @@ fn write_in_order<D: Drawing>(header: [u8], picture: D, add: fn([u8]) fails io.E
     draw_batch(picture, number, edit drawn)
     proof covers_another_batch(checksum, picture, number, drawn)
     checksum.add(drawn)
-    pass_on(drawn, add)
-  }
-
-  checksum
-}
-
-fn draw_for_checksum(picture: Twisted) -> Checksum {
-  claim covers(result, picture, batch_count(picture.frame()))
-
-  var checksum = Checksum {}, drawn = List<u8>()
-  for number in 0..batch_count(picture.frame()) {
-    invariant covers(checksum, picture, number)
-
-    draw_batch(picture, number, edit drawn)
-    checksum.add(drawn)
+    f(drawn)
   }
 
   checksum
