@@ -1,9 +1,11 @@
-// The command line. This module and its parts have all of the program's input and output.
+// The command line, and what the commands share. Each has a file of its own in commands/. This
+// module and its parts have all of the program's input and output.
 
 // This covers every module and library that the program calls.
 must not panic
 
-part commands/lock, commands/unlock, loading, saving, sparing, proofs/saving
+part commands/check, commands/lock, commands/portrait, commands/seal, commands/show, commands/unlock
+part loading, saving, sparing, proofs/saving
 
 import cli
 import cores
@@ -45,8 +47,6 @@ claim never uses file_changes.save_by_writer except [replace_file]
 claim never uses io.save_or_print except [stream]
 claim never uses warn_of_seal except [lock_file]
 claim never uses warn_of_no_change except [lock_file]
-
-const size_without_terminal = 72
 
 // A toy safe that scrambles a picture by twisting its rings.
 // A twist such as C+30 turns ring C clockwise by 30 degrees. The rings go from A at the centre to L
@@ -141,75 +141,6 @@ fn run(command: Command) -> u8 fails Failure {
   0
 }
 
-fn draw_portrait(options: Sitting) fails Failure {
-  sitter = Portrait(options.size, options.seed)
-  replacement = replace_file(options.out.path(), (edit out, hold) => {
-    header = seal.header(sitter.frame(), Checksum {})
-    checksum = write_picture(edit out, header, sitter, hold).checksum
-    out.rewrite(0, seal.header(sitter.frame(), checksum))
-    checksum
-  })
-
-  match replacement {
-    :done(_) => {}
-    :failed(failure) => fail failure
-    :not_begun => stream(options.out.path(), add => {
-      // The seal has to come first, so all the pixels are drawn before any is written.
-      picture = drawing.whole(sitter)
-      var checksum = Checksum {}
-      checksum.add(picture.pixels)
-      Pgm { header: seal.header(picture.frame, checksum), picture }.write(add)
-    })
-  }
-}
-
-fn seal_file(options: Sealing) fails Failure {
-  // What's saved is the file that was read, sealed as the definition says.
-  claim before save_picture<Picture>(path, header, picture) {
-    last load_picture returned file
-      and sealing.file_after(file.header + file.picture.pixels, options.rings)
-        == header + picture.pixels
-      and path == options.out.path()
-  }
-
-  // A puzzle keeps the seal that its combination opens.
-  claim before save_picture(_, _, _) {
-    last load_picture returned file
-      and (options.afresh or seal.verdict_on(file.header + file.picture.pixels) != :still_locked)
-  }
-
-  // Nor does a puzzle get a seal that its scrambled pixels would open, if its clue gives it away.
-  claim before save_picture(_, _, _) {
-    last load_picture returned file
-      and (options.afresh
-        or not clues.is_unanswered(file.header, seal.checksum_of(file.picture.pixels)))
-  }
-
-  // The input is never saved over.
-  claim before save_picture(path, _, _) { was_told_apart(options.input.path(), path) }
-
-  claim before load_picture(source) { source.path() == options.input.path() }
-  claim if succeeds { save_picture returned _ }
-  claim never uses files except [files.read, save_picture]
-
-  refuse_same_file(options.input.path(), options.out.path())
-  file = load_picture(options.input)
-  header = sealing.new_header(file, options.rings, options.afresh) catch sign {
-    fail :bad_input(explain(sign))
-  }
-
-  _saved = save_picture(options.out.path(), header, file.picture)
-}
-
-fn explain(sign: sealing.MayBeLocked) -> Text {
-  match sign {
-    :wrong_seal => "this picture doesn't match its seal. "
-      + "If it's retouched and not locked, seal it with --afresh."
-    :unanswered_clue => "this picture has a clue that isn't answered, so it's a puzzle. "
-      + "Seal the original and lock it again, or use --afresh."
-  }
-}
-
 // Otherwise a slip in a command could scramble the only copy of a picture.
 inline fn refuse_same_file(input: Path, output: Path) fails Failure {
   // The input is looked at first, so that a failure to compare them is the output's.
@@ -227,67 +158,7 @@ fn read_combination(twisting: Twisting) -> List<Twist> fails Failure {
   combination.parse(twisting.twists.join(" ")) catch e { fail :bad_input("{e}") }
 }
 
-// Returns the exit code.
-fn check(checking: Checking) -> u8 fails Failure {
-  claim before print_verdict(verdict, wrong_rings, clue) {
-    last load_picture returned file
-      and seal.verdict_on(file.header + file.picture.pixels) == verdict
-      and marks.are_named_for(wrong_rings, file.header + file.picture.pixels)
-      and clues.clue_on(file.header + file.picture.pixels) == clue
-  }
-
-  claim before load_picture(source) { source.path() == checking.input.path() }
-  claim if succeeds { print_verdict returned _ }
-  claim never uses files except [files.read]
-
-  file = load_picture(checking.input)
-  verdict = seal.check_picture(file)
-  is_locked = verdict == :still_locked
-  print_verdict(
-    verdict,
-    if is_locked { marks.wrong_rings(file.header, file.picture) } else { none },
-    clues.read(file.header),
-  )
-  if is_locked { 1 } else { 0 }
-}
-
-fn print_verdict(verdict: seal.Verdict, wrong_rings: List<Ring>?, clue: List<u8>?) fails Failure {
-  // The clue is a line of its own, and the last.
-  claim if succeeds and clue is some(text) {
-    io.printed() is some(out) and out.ends_with("\nClue: ".bytes + text + ['\n'])
-  }
-
-  var lines = "{describe(verdict)}\n".into_bytes()
-  if wrong_rings is some(wrong) { lines.extend("{name_rings(wrong)}\n") }
-  if clue is some(text) { lines.extend(concat(["Clue: ", text, "\n"])) }
-  io.write_stdout(lines) catch e { fail :write_failed("{e}") }
-}
-
-table describe(verdict: seal.Verdict) -> Str {
-  :opened       => "The safe is open."
-  :still_locked => "The safe is still locked."
-  :unsealed     => "This picture has no seal."
-}
-
 fn name_rings(wrong: [Ring]) -> Text {
   if wrong.is_empty() { return "Rings still wrong: none" }
   "Rings still wrong: {wrong.map(ring => "{rings.letter(ring)}").join(" ")}"
-}
-
-fn show(showing: Showing) fails Failure {
-  claim never uses files except [files.read]
-
-  size = showing.size else size_to_fit_terminal()
-  (frame, dots) = load_shrunk(showing.input, size)
-  palette = terminal.palette(:output)
-  io.with_stdout(add => preview.write(frame, dots, palette, add)) catch e {
-    fail :write_failed("{e}")
-  }
-}
-
-// Leaves a row for the rings' letters, and one for the prompt.
-fn size_to_fit_terminal() -> Side {
-  :ok(columns, rows) = Terminal.size(:output) else return size_without_terminal
-  height = Side.of(rows) else return size_without_terminal
-  Side.of(min(columns, 2 * (height - 2))) else size_without_terminal
 }

@@ -41,7 +41,7 @@ fn lock_file(twisting: Twisting, hinting: Hinting) fails Failure {
   claim before read_clue(given) { identical(given, hinting) }
   claim before read_combination(given) { identical(given, twisting) }
   claim before load_with_checksum_and_plan(source, _) { source.path() == twisting.input.path() }
-  claim if succeeds { save_picture returned _ }
+  claim if succeeds { save_picture<Twisted> returned _ }
   claim save_picture.calls.size <= 1
   claim never uses files except [files.read, save_picture]
 
