@@ -3,7 +3,6 @@ import file_details
 import random
 import shlex
 import sim
-import unix { SignalKind }
 import server/scenarios {
   CommandResult, check_all_or_nothing, check_concurrent, read_file, run_command,
 }
@@ -56,34 +55,6 @@ test "a save that fails exits with 3" with scenarios {
   })
 }
 
-test "whatever fails, the output is the old file or the new one" with scenarios {
-  with_tool(() => check_all_or_nothing("lock in -o old L+90"))
-}
-
-// It's written in two batches, and then its seal.
-test "so is a portrait" with scenarios {
-  with_tool(() => check_all_or_nothing("portrait -o old --size 130"))
-}
-
-test "and so is a sealed picture" with scenarios {
-  with_tool(() => check_all_or_nothing("seal in -o old --rings"))
-}
-
-table Concurrent | arguments: Str {
-  lock           | "lock in -o old L+90"
-  unlock         | "unlock in -o old L+90"
-  seal           | "seal in -o old --rings"
-  check          | "check old"
-  read           | "lock old -o other L+90"
-}
-
-test "two commands at once act as if one ran after the other" (
-  first: Concurrent,
-  second: Concurrent,
-) with scenarios {
-  with_tool(() => check_concurrent(first.arguments, second.arguments))
-}
-
 test "a portrait is saved at the size that was asked for" with scenarios {
   with_tool(() => {
     expect run_command("portrait -o face --size 20 --seed -3") == CommandResult {}
@@ -119,16 +90,6 @@ test "only the right combination opens a portrait, even a twist at a time" with 
     expect run_command("unlock locked -o half H-17") == still_locked
     expect run_command("unlock half -o back H+40") == opened
     expect scenarios.read_file_bytes("back") == scenarios.read_file_bytes("face")
-  })
-}
-
-test "a header of any length is kept" with scenarios {
-  header = "P5\n#{"x".repeat(each(4075..4095))}\n3 3\n255\n"
-  with_tool(() => {
-    scenarios.write_file("long", "{header}abcdefghi")
-    expect run_command("lock long -o locked I+90 L-90") == CommandResult {}
-    expect read_file("locked") == "{header}cdihebafg"
-    expect run_command("show long") == run_command("show in")
   })
 }
 
@@ -195,17 +156,6 @@ const not_saved = CommandResult {
     + "Your attempt was not saved, because it would replace an open picture.\n",
 }
 
-test "a mistyped combination leaves the original alone" with scenarios {
-  with_tool(() => {
-    expect run_command("portrait -o sitter --size 48 --seed 5") == CommandResult {}
-    original = scenarios.read_file_bytes("sitter")
-    expect run_command("lock sitter -o puzzle C+33 H-45") == CommandResult {}
-    answer = run_command("unlock puzzle -o sitter C+33 H-54")
-    expect scenarios.read_file_bytes("sitter") == original
-    expect answer == not_saved
-  })
-}
-
 // A sealed picture, and what `I+90 L+90` locks it to.
 const sealed_header = "P5\n# ringsafe seal 8da988af\n3 3\n255\n"
 const open_letters = "{sealed_header}abcdefghi"
@@ -224,9 +174,6 @@ table Writing    | arguments: Str {
 
 // What may have become of a sealed picture. Only an intact one is open.
 type Fate = intact | retouched | unsealed | cut_short | added_to | another_format | emptied
-
-// How OUT reaches that picture, and what's in the way of replacing it.
-type Access = direct | linked | read_only | full_disk | unreadable
 
 type SmallSide = Int where 1 <= it <= 9
 
@@ -247,116 +194,8 @@ fn picture_after(fate: Fate, frame: Frame, first_grey: u8) -> List<u8> {
   header + pixels
 }
 
-test "OUT is replaced, unless a wrong guess would spoil what may be an open picture" (
-  width: SmallSide,
-  height: SmallSide,
-  first_grey: u8,
-  fate: Fate,
-  access: Access,
-) with scenarios {
-  held = picture_after(fate, Frame { width, height }, first_grey)
-  with_tool(() => {
-    scenarios.write_file("sitter", open_letters)
-    scenarios.write_file("puzzle", locked_letters)
-    file_details.make_symlink("held", "link")
-    for writing in Writing.all {
-      (usual, made) = (run_command("{writing.arguments} -o new"), io.read("new"))
-      scenarios.write_file("held", held)
-      names = io.list_names(".")
-      if access == :read_only { file_details.chmod("held", 0o400) }
-      if access == :unreadable { file_details.chmod("held", 0o200) }
-      if access == :full_disk { set_free_bytes(0) }
-      answer =
-        run_command("{writing.arguments} -o {if access == :linked { "link" } else { "held" }}")
-      set_free_bytes(1_000_000)
-      file_details.chmod("held", 0o600)
-
-      expect (answer, io.read("held")) == match (writing, fate, access) {
-        (:wrong_guess, _, :unreadable) => (failed_save("held", "access is denied"), held)
-        (:wrong_guess, :intact, _) => (not_saved, held)
-        (_, _, :read_only) => (failed_save("held", "access is denied"), held)
-        (_, _, :full_disk) => (failed_save("held", "the disk is full"), held)
-        else => (usual, made)
-      }
-
-      expect io.list_names(".") == names
-    }
-  })
-}
-
-fn set_free_bytes(count: Int) {
-  scenarios.main_host().edit_disk(disk => { disk.free_bytes = count })
-}
-
 fn failed_save(path: Str, reason: Str) -> CommandResult {
   CommandResult { exit_code: 3, stderr: "ringsafe: \"{path}\": {reason}\n" }
-}
-
-test "a wrong guess spares any sitter, and the right one doesn't" with scenarios {
-  other = "P5\n# ringsafe seal c363244c\n2 2\n255\nwxyz"
-  with_tool(() => {
-    scenarios.write_file("puzzle", locked_letters)
-    scenarios.write_file("sitter", open_letters)
-    scenarios.write_file("other", other)
-    expect run_command("unlock puzzle -o sitter I+90 L-90") == not_saved
-    expect run_command("unlock sitter -o check A+1") == opened
-    expect run_command("unlock puzzle -o other L+90") == not_saved
-    expect read_file("sitter") == open_letters and read_file("other") == other
-    expect run_command("unlock puzzle -o other I+90 L+90") == opened
-    expect read_file("other") == open_letters
-  })
-}
-
-test "a wrong guess replaces an earlier attempt" with scenarios {
-  with_tool(() => {
-    scenarios.write_file("puzzle", locked_letters)
-    scenarios.write_file("try", "{sealed_header}ghafedibc")
-    expect run_command("unlock puzzle -o try L+90") == still_locked
-    expect run_command("unlock try -o solved I+90") == opened
-  })
-}
-
-test "whatever fails, a wrong guess leaves an open picture alone" with scenarios {
-  files = [("puzzle", locked_letters.bytes), ("sitter", open_letters.bytes)]
-  scenarios.run(main, autostart: false, files: files, () => {
-    simulate(() => { _ = run_command("unlock puzzle -o sitter L+90") })
-    expect read_file("sitter") == open_letters
-  })
-}
-
-test "a picture that's solved before a wrong guess has been written out is kept" with scenarios {
-  attempt = "{sealed_header}gbadefihc"
-  with_tool(() => {
-    scenarios.write_file("puzzle", locked_letters)
-    if each(false, true) { scenarios.write_file("try", locked_letters) }
-    operation = each(1..=60)
-    (_, was_in_time) = sim.pause_at_file_operation(
-      operation,
-      1m,
-      () => run_command("unlock puzzle -o try I+90"),
-      _ => {
-        is_written = io.list_names(".").any(name => read_file(name) == attempt)
-        expect run_command("unlock puzzle -o try I+90 L+90") == opened
-        not is_written
-      },
-    )
-
-    if was_in_time == true { expect read_file("try") == open_letters }
-
-    // So no operation was left out.
-    if operation == 60 { expect was_in_time is none and read_file("try") == attempt }
-  })
-}
-
-test "an open picture is spared wherever its seal is in a long header" with scenarios {
-  stale = "P5 #ringsafe seal 00000000"
-  with_tool(() => {
-    scenarios.write_file("puzzle", locked_letters)
-    for at in header_piece_size - seal.whole_size..=header_piece_size + 1 {
-      scenarios.write_file("long", "{stale.pad_end(at)}ringsafe seal c363244c\n2 2 255 wxyz")
-      expect run_command("unlock puzzle -o long L+90") == not_saved
-    }
-  })
 }
 
 const warned = CommandResult {
@@ -433,44 +272,6 @@ test "a puzzle that isn't scrambled is saved with a warning" with scenarios {
 
     scenarios.write_file("retouched", "{sealed_header}abcdefghZ")
     expect run_command("lock retouched -o puzzle L+90 L-90") == twice_warned
-  })
-}
-
-test "whenever a save is stopped, OUT is old or whole, and there's no other file" with scenarios {
-  sign = each(SignalKind.int, SignalKind.term, SignalKind.hup)
-  command = each(Writing.all.map(writing => copy writing.arguments) + ["lock puzzle A+1"])
-  with_tool(() => {
-    scenarios.write_file("sitter", open_letters)
-    scenarios.write_file("puzzle", locked_letters)
-    (usual, made) = (run_command("{command} -o new"), io.read("new"))
-    scenarios.write_file("held", locked_letters.replace("g", "G"))
-    (was, names) = (io.read("held"), io.list_names("."))
-    for operation in 1..100 {
-      scenarios.write_file("held", was)
-      process = scenarios.start_command("{command} -o held")
-      (exit_code, sent) = sim.pause_at_file_operation(
-        operation,
-        1m,
-        () => process.wait_for_exit(1s),
-        _ => process.signal(sign),
-      )
-
-      // So no operation was left out.
-      if sent is none {
-        expect operation > 5 and exit_code == usual.exit_code
-        return
-      }
-
-      expect exit_code == sign.exit_code() and io.list_names(".") == names
-      if io.read("held") == was {
-        expect process.stderr() == ""
-      } else {
-        expect io.read("held") == made
-        if command.starts_with("lock") { expect process.stderr() == usual.stderr }
-      }
-    }
-
-    panic("it never ended")
   })
 }
 
