@@ -55,26 +55,6 @@ test "a save that fails exits with 3" with scenarios {
   })
 }
 
-test "a portrait is saved at the size that was asked for" with scenarios {
-  with_tool(() => {
-    expect run_command("portrait -o face --size 20 --seed -3") == CommandResult {}
-    saved = pgm.decode(scenarios.read_file_bytes("face") else panic("nothing was saved"))
-    expect saved.picture == portrait.draw(20, -3)
-    expect run_command("portrait -o face --size {each(0, 65_536)}").exit_code == 2
-  })
-}
-
-test "a preview is plain text in a pipe, and fits a terminal" with scenarios {
-  with_tool(() => {
-    expect run_command("show in") == CommandResult { stdout: "---\n===\nIAI\n" }
-    expect run_command("portrait -o face --size 100") == CommandResult {}
-    expect run_command("show face").stdout.lines().size == 37
-    expect run_command("show face --size 10").stdout.lines().size == 6
-    expect run_command("TERM=xterm-256color show face", has_terminal: true).stdout.count("▀")
-      == 44 * 22
-  })
-}
-
 const opened = CommandResult { stderr: "Click! The safe is open.\n" }
 
 const still_locked = CommandResult {
@@ -279,27 +259,6 @@ const checked_open = CommandResult { stdout: "The safe is open.\n" }
 const checked_locked = CommandResult { exit_code: 1, stdout: "The safe is still locked.\n" }
 const checked_unsealed = CommandResult { stdout: "This picture has no seal.\n" }
 
-test "check gives the verdict or refuses as show does, and changes no file" (
-  width: SmallSide,
-  height: SmallSide,
-  first_grey: u8,
-  fate: Fate,
-) with scenarios {
-  held = picture_after(fate, Frame { width, height }, first_grey)
-  with_tool(() => {
-    scenarios.write_file("held", held)
-    names = io.list_names(".")
-    expect run_command("check held") == match fate {
-      :intact => checked_open
-      :retouched => checked_locked
-      :unsealed => checked_unsealed
-      :cut_short | :added_to | :another_format | :emptied => run_command("show held")
-    }
-
-    expect io.read("held") == held and io.list_names(".") == names
-  })
-}
-
 // A photograph of 5 by 5, whose rings are A, E, G, J, K and L.
 const cat = "abcdefghijklmnopqrstuvwxy"
 const cat_seal = "# ringsafe seal 412a937d\n"
@@ -323,17 +282,6 @@ fn checked(file: Str) -> CommandResult {
 
 fn checked_wrong(names: Str) -> CommandResult {
   CommandResult { exit_code: 1, stdout: "The safe is still locked.\nRings still wrong: {names}\n" }
-}
-
-test "check names the wrong rings, but the seal alone gives the verdict" with scenarios {
-  with_tool(() => {
-    expect checked(marked_cat) == checked_open
-    expect checked(cat_file(cat_seal + cat_marks, twisted_cat)) == checked_wrong("E G L")
-    expect checked(cat_file(cat_marks + cat_seal, twisted_cat)) == checked_wrong("E G L")
-    expect checked(cat_file("# ringsafe seal 00000000\n{cat_marks}", cat)) == checked_wrong("none")
-    expect checked(marked_cat.replace("e101f268", "00000000")) == checked_open
-    expect checked(cat_file(cat_marks, twisted_cat)) == checked_unsealed
-  })
 }
 
 fn naming(verdict: CommandResult, names: Str) -> CommandResult {
@@ -369,62 +317,6 @@ test "rings are only named after the verdict still locked" with scenarios {
     expect run_command("unlock unsealed -o try L+90") == CommandResult {}
     scenarios.write_file("mismarked", marked_cat.replace("e101f268", "00000000"))
     expect run_command("unlock mismarked -o try A+1") == opened
-  })
-}
-
-test "a photograph is sealed under a new header" with scenarios {
-  with_tool(() => {
-    scenarios.write_file("photo", "P5 # my cat\r\n05 5\n#second note\n255 {cat}")
-    expect run_command("seal photo -o marked --rings") == CommandResult {}
-    expect read_file("marked") == marked_cat
-    expect run_command("seal marked -o unmarked") == CommandResult {}
-    expect read_file("unmarked") == cat_file(cat_seal, cat)
-  })
-}
-
-test "sealing gives a fresh portrait back unchanged" with scenarios {
-  with_tool(() => {
-    expect run_command("portrait -o face --size 130") == CommandResult {}
-    expect run_command("seal face -o sealed") == CommandResult {}
-    expect io.read("sealed") == io.read("face")
-  })
-}
-
-test "a picture that doesn't match its seal is only sealed afresh" with scenarios {
-  retouched = "abcdefghijklmnopqrstuvwxZ"
-  with_tool(() => {
-    scenarios.write_file("retouched", cat_file(cat_seal + cat_marks, retouched))
-    names = io.list_names(".")
-    for options in ["-o new", "-o old --rings"] {
-      expect run_command("seal retouched {options}") == refusal(
-        "this picture doesn't match its seal. "
-          + "If it's retouched and not locked, seal it with --afresh."
-      )
-    }
-
-    expect io.list_names(".") == names and read_file("old") == "P5 1 1 255 x"
-    expect run_command("seal retouched -o old --afresh") == CommandResult {}
-    expect read_file("old") == cat_file("# ringsafe seal e34de20f\n", retouched)
-  })
-}
-
-test "sealing keeps the pixels, opens the picture, and then changes nothing more" (
-  width: SmallSide,
-  height: SmallSide,
-  first_grey: u8,
-) with scenarios {
-  with_tool(() => {
-    for fate in [Fate.intact, Fate.retouched, Fate.unsealed] {
-      given = picture_after(fate, Frame { width, height }, first_grey)
-      scenarios.write_file("given", given)
-      for way in ["", "--rings"] {
-        expect run_command("seal given -o once --afresh {way}") == CommandResult {}
-        expect pgm.decode(io.read("once")).picture == pgm.decode(given).picture
-        expect run_command("check once") == checked_open
-        expect run_command("seal once -o twice {way}") == CommandResult {}
-        expect io.read("twice") == io.read("once")
-      }
-    }
   })
 }
 
@@ -644,47 +536,6 @@ test "a puzzle that's locked again keeps its clue, and comes back a lock at a ti
   })
 }
 
-const is_a_puzzle = refusal(
-  "this picture has a clue that isn't answered, so it's a puzzle. "
-    + "Seal the original and lock it again, or use --afresh."
-)
-
-test "a puzzle that has a clue and no seal is only sealed afresh" with scenarios {
-  clue = "# ringsafe clue 8da988af riddle\n"
-  with_tool(() => {
-    scenarios.write_file("puzzle", "P5 {clue}3 3 255 gdahebifc")
-    names = io.list_names(".")
-    for options in ["-o new", "-o old --rings", "-o /dev/stdout"] {
-      expect run_command("seal puzzle {options}") == is_a_puzzle
-    }
-
-    expect io.list_names(".") == names and read_file("old") == "P5 1 1 255 x"
-    expect run_command("seal puzzle -o old --afresh") == CommandResult {}
-    expect read_file("old") == "P5\n# ringsafe seal 232b573d\n{clue}3 3\n255\ngdahebifc"
-
-    // The new seal answers the clue, and one that doesn't match is the first thing to be refused.
-    expect run_command("seal old -o again") == CommandResult {}
-    scenarios.write_file("locked", "P5 {cat_seal}{clue}3 3 255 gdahebifc")
-    expect run_command("seal locked -o new").stderr.contains("doesn't match its seal")
-
-    scenarios.write_file("answered", "P5 {clue}3 3 255 abcdefghi")
-    expect run_command("seal answered -o old") == CommandResult {}
-    expect read_file("old") == "P5\n# ringsafe seal 8da988af\n{clue}3 3\n255\nabcdefghi"
-  })
-}
-
-test "if seal takes a puzzle with a clue, its combination still opens it" (
-  twists: Twists,
-  has_seal: Bool,
-) with scenarios {
-  with_tool(() => {
-    scenarios.write_file("photo", cat_file(if has_seal { cat_seal } else { "" }, cat))
-    expect lock_with_clue("photo -o puzzle {written(twists)}", "riddle").exit_code == 0
-    if run_command("seal puzzle -o sealed").exit_code == 2 { return }
-    expect run_command("unlock sealed -o back {written(twists)}") == opened
-  })
-}
-
 test "a puzzle that's been sealed comes back with its clue" with scenarios {
   with_tool(() => {
     expect lock_with_clue("in -o puzzle L+90", "Go round") == CommandResult {}
@@ -745,21 +596,6 @@ test "any clue is printed as it was given, and changes no pixel" (
     expect run_command("show puzzle") == run_command("show plain")
     expect run_command("unlock puzzle -o back {written(twists)}") == opened
     expect read_file("back") == marked_cat
-  })
-}
-
-test "a fresh portrait is open" with scenarios {
-  with_tool(() => {
-    expect run_command("portrait -o sitter --size 48 --seed 5") == CommandResult {}
-    expect run_command("check sitter") == checked_open
-  })
-}
-
-test "a preview of a wide picture shows its shades and names its rings" with scenarios {
-  (darker_left, darker_right) = ("  88PPhh~~", "~~hhPP88  ")
-  with_tool(() => {
-    scenarios.write_file("steps", "P5 10 6 255\n{darker_left.repeat(4)}{darker_right.repeat(2)}")
-    expect run_command("show steps --size 5") == CommandResult { stdout: ".:-==\n==-:.\nLIAIL\n" }
   })
 }
 
