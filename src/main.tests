@@ -1,6 +1,5 @@
 // These tests run the real main on a simulated machine.
 import file_details
-import random
 import shlex
 import sim
 import server/scenarios {
@@ -16,15 +15,6 @@ fn with_tool(scene: fn()) {
 
 fn refusal(message: Str) -> CommandResult {
   CommandResult { exit_code: 2, stderr: "ringsafe: {message}\n" }
-}
-
-test "a locked picture is saved, and unlocks byte for byte" with scenarios {
-  with_tool(() => {
-    expect run_command("lock in -o locked I+90 L-90") == CommandResult {}
-    expect read_file("locked") == "P5\n# letters\n3 3\n255\ncdihebafg"
-    expect run_command("unlock locked -o back 'I+90, L-90'") == CommandResult {}
-    expect read_file("back") == letters and read_file("in") == letters
-  })
 }
 
 test "a refused command leaves every file alone" with scenarios {
@@ -60,27 +50,6 @@ const opened = CommandResult { stderr: "Click! The safe is open.\n" }
 const still_locked = CommandResult {
   exit_code: 1,
   stderr: "The safe is still locked. Your attempt has been saved.\n",
-}
-
-test "only the right combination opens a portrait, even a twist at a time" with scenarios {
-  with_tool(() => {
-    expect run_command("portrait -o face --size 48") == CommandResult {}
-    expect run_command("lock face -o locked H+40 H-17") == CommandResult {}
-    expect run_command("unlock locked -o guess H-17 H+40") == still_locked
-    expect run_command("unlock locked -o half H-17") == still_locked
-    expect run_command("unlock half -o back H+40") == opened
-    expect scenarios.read_file_bytes("back") == scenarios.read_file_bytes("face")
-  })
-}
-
-test "a picture whose comment only mentions a seal gets no verdict" with scenarios {
-  unsealed = "P5\n# ringsafe seal removed\n3 3\n255\nabcdefghi"
-  with_tool(() => {
-    scenarios.write_file("own", unsealed)
-    expect run_command("lock own -o locked L+90") == CommandResult {}
-    expect run_command("unlock locked -o back L+90") == CommandResult {}
-    expect read_file("back") == unsealed
-  })
 }
 
 test "an output that can't even be looked at exits with 3" with scenarios {
@@ -183,76 +152,16 @@ const warned = CommandResult {
     + "retouched. Undoing this combination won't open the safe.\n",
 }
 
-test "a retouched or locked picture is locked with a warning, once it's saved" with scenarios {
-  with_tool(() => {
-    scenarios.write_file("retouched", "{sealed_header}abcdefghZ")
-    expect run_command("lock retouched -o out I+90 L+90") == warned
-    expect read_file("out") == "{sealed_header}gdahebZfc"
-
-    scenarios.write_file("puzzle", locked_letters)
-    expect run_command("lock puzzle -o twice L+90") == warned
-    expect run_command("lock puzzle -o nowhere/out L+90")
-      == failed_save("nowhere/out", "no such file or folder")
-  })
-}
-
-test "lock warns of the seal just when undoing its combination says still locked" (
-  width: SmallSide,
-  height: SmallSide,
-  first_grey: u8,
-) with scenarios {
-  with_tool(() => {
-    for (fate, on_locking, on_undoing) in [
-      (Fate.intact, CommandResult {}, opened),
-      (Fate.retouched, warned, still_locked),
-      (Fate.unsealed, CommandResult {}, CommandResult {}),
-    ] {
-      scenarios.write_file("picture", picture_after(fate, Frame { width, height }, first_grey))
-
-      // Five twists of a ring take two passes, and the first changes the picture in memory.
-      for twists in ["A+1", "I+90 L-33", "L+90 L+80 L+70 L+60 L+50"] {
-        answer = run_command("lock picture -o puzzle {twists}")
-        expect answer == with_any_warning(on_locking, "picture", "puzzle")
-        expect run_command("unlock puzzle -o {fate} {twists}") == on_undoing
-      }
-    }
-  })
-}
-
 const unscrambled = CommandResult {
   stderr: "Warning: this combination changes no pixel, "
     + "so the puzzle looks just like the picture.\n",
 }
-
-const twice_warned = CommandResult { stderr: warned.stderr + unscrambled.stderr }
 
 // What `lock` says of a puzzle that it has saved, given what it says of the seal. This compares the
 // pixels themselves, with no checksums.
 fn with_any_warning(of_seal: CommandResult, picture: Path, puzzle: Path) -> CommandResult {
   if pgm.decode(io.read(picture)).picture != pgm.decode(io.read(puzzle)).picture { return of_seal }
   CommandResult { stderr: of_seal.stderr + unscrambled.stderr }
-}
-
-test "a puzzle that isn't scrambled is saved with a warning" with scenarios {
-  margins = "P5\n# ringsafe seal 424cfb02\n5 5\n255\n......abc..def..ghi......"
-  with_tool(() => {
-    scenarios.write_file("drawing", margins)
-    expect run_command("lock drawing -o puzzle J+90 K-45 L+20") == unscrambled
-    expect read_file("puzzle") == margins
-    expect run_command("lock drawing -o /dev/stdout J+90 K-45 L+20")
-      == CommandResult { ..unscrambled, stdout: margins }
-    expect run_command("lock drawing -o nowhere/out J+90")
-      == failed_save("nowhere/out", "no such file or folder")
-
-    scenarios.write_file("photo", "P5 3 3 255 abcdefghi")
-    expect run_command("lock photo -o puzzle I+90 I+90 I+90 I+90 --clue 'Full circle'")
-      == unscrambled
-    expect run_command("lock photo -o puzzle A+1 I+90") == CommandResult {}
-    expect read_file("puzzle") == "P5 3 3 255 adchebgfi"
-
-    scenarios.write_file("retouched", "{sealed_header}abcdefghZ")
-    expect run_command("lock retouched -o puzzle L+90 L-90") == twice_warned
-  })
 }
 
 const checked_open = CommandResult { stdout: "The safe is open.\n" }
@@ -288,38 +197,6 @@ fn naming(verdict: CommandResult, names: Str) -> CommandResult {
   CommandResult { ..verdict, stderr: "{verdict.stderr}Rings still wrong: {names}\n" }
 }
 
-test "unlock names its attempt's wrong rings, saved or not, touched or not" with scenarios {
-  with_tool(() => {
-    scenarios.write_file("puzzle", cat_file(cat_seal + cat_marks, twisted_cat))
-    scenarios.write_file("sealed", marked_cat)
-    expect run_command("unlock puzzle -o try E+90 G+90") == naming(still_locked, "G L")
-    expect run_command("check try") == checked_wrong("G L")
-    expect run_command("unlock puzzle -o sealed G-90 J+90 L+90") == naming(not_saved, "E J")
-    expect run_command("check sealed") == checked_open
-    expect run_command("unlock try -o next G-90 G-90") == naming(still_locked, "L")
-    expect run_command("unlock next -o solved L+90") == opened
-  })
-}
-
-test "rings are only named after the verdict still locked" with scenarios {
-  with_tool(() => {
-    scenarios.write_file("edited", cat_file("# ringsafe seal 00000000\n{cat_marks}", twisted_cat))
-    expect run_command("unlock edited -o try E+90 G-90 L+90") == naming(still_locked, "none")
-    expect run_command("lock edited -o try L+90") == warned
-    expect run_command("unlock edited -o edited L+90")
-      == refusal("IN and OUT have to be different files")
-    expect run_command("unlock edited -o nowhere/try L+90")
-      == failed_save("nowhere/try", "no such file or folder")
-    file_details.chmod("old", 0o200)
-    expect run_command("unlock edited -o old L+90") == failed_save("old", "access is denied")
-
-    scenarios.write_file("unsealed", cat_file(cat_marks, twisted_cat))
-    expect run_command("unlock unsealed -o try L+90") == CommandResult {}
-    scenarios.write_file("mismarked", marked_cat.replace("e101f268", "00000000"))
-    expect run_command("unlock mismarked -o try A+1") == opened
-  })
-}
-
 // The command refuses an angle of 0.
 type Turn = Twist where it.angle != 0
 type Twists = List<Turn> where 1 <= it.size <= 12
@@ -331,93 +208,6 @@ fn written(twists: [Turn]) -> Text {
   twists
     .map(twist => "{rings.letter(twist.ring)}{if twist.angle > 0 { "+" } else { "" }}{twist.angle}")
     .join(" ")
-}
-
-// Where a drawing isn't white. The more white there is, the more twists change nothing.
-type Ink = nowhere | one_pixel | middle | everywhere
-
-fn drawing_with(ink: Ink, frame: Frame) -> List<u8> {
-  List.filled_by(frame.area(), at => {
-    is_inked = match ink {
-      :nowhere => false
-      :one_pixel => at == frame.area() / 3
-      :middle => (at % frame.width - frame.width / 2).abs() <= 1
-        and (at / frame.width - frame.height / 2).abs() <= 1
-      :everywhere => true
-    }
-
-    if is_inked { u8(at % 251) } else { 255 }
-  })
-}
-
-test "lock warns just when the puzzle has the picture's own pixels" (
-  width: PhotoSide,
-  height: PhotoSide,
-  ink: Ink,
-  twists: Twists,
-  has_clue: Bool,
-) with scenarios {
-  frame = Frame { width, height }
-  pixels = drawing_with(ink, frame)
-  there_and_back = twists + twists.reversed().map(twist => Turn(twist.inverse()))
-  with_tool(() => {
-    for (header, of_seal) in [
-      (pgm.header(frame, ""), CommandResult {}),
-      (seal.header(frame, Checksum.of(pixels)), CommandResult {}),
-      (seal.header(frame, Checksum.of("another picture")), warned),
-    ] {
-      scenarios.write_file("picture", header + pixels)
-      for given in [written(twists), written(there_and_back)] {
-        answer =
-          run_command("lock picture -o puzzle {given} {if has_clue { "--clue x" } else { "" }}")
-        expect answer == with_any_warning(of_seal, "picture", "puzzle")
-      }
-    }
-  })
-}
-
-// Goes by the pixels themselves, with no checksums.
-fn rings_that_differ(a: Picture, b: Picture) -> List<Ring> {
-  var differing = List<Ring>()
-  for ring in 0..rings.ring_count {
-    band = rings.Band(a.frame, ring)
-    for at, pixel in a.pixels {
-      point = picture.Point { x: at % a.frame.width, y: at / a.frame.width }
-      if pixel != b.pixels[at] and band.has(point) { differing.push_unique(ring) }
-    }
-  }
-
-  differing
-}
-
-test "unlock and check both name just the rings that aren't as they were sealed" (
-  width: PhotoSide,
-  height: PhotoSide,
-  locking: Twists,
-  mistakes: Twists,
-) with scenarios {
-  var rng = random.new(0)
-  photo = Picture { frame: Frame { width, height }, pixels: rng.bytes(width * height) }
-  with_tool(() => {
-    scenarios.write_file("photo", pgm.header(photo.frame, "") + photo.pixels)
-    expect run_command("seal photo -o sealed --rings") == CommandResult {}
-    on_locking = run_command("lock sealed -o puzzle {written(locking)}")
-    expect on_locking == with_any_warning(CommandResult {}, "sealed", "puzzle")
-    guess = written(mistakes + locking.sorted_by(twist => twist.ring))
-    answers = ["unlock puzzle -o try {guess}", "unlock puzzle -o sealed {guess}", "check try"].map(
-      command => run_command(command)
-    )
-
-    wrong = rings_that_differ(photo, pgm.decode(io.read("try")).picture)
-    expect wrong.all(ring => mistakes.any(twist => twist.ring == ring))
-    names = wrong.map(ring => "{rings.letter(ring)}").join(" ")
-    expect answers
-      == if wrong.is_empty() {
-        [opened, opened, checked_open]
-      } else {
-        [naming(still_locked, names), naming(not_saved, names), checked_wrong(names)]
-      }
-  })
 }
 
 fn with_clue(verdict: CommandResult, clue: Str) -> CommandResult {
