@@ -1,25 +1,18 @@
 import crc
-import random
+import ./helpers { noise, plain_ring }
 
 // Up to three batches of rows.
 type Height = Int where 1 <= it <= 300
 type Width = Int where 1 <= it <= 60
 
-fn noise(width: Int, height: Int) -> Picture {
-  var rng = random.new(0)
-  Picture { frame: Frame { width, height }, pixels: rng.bytes(width * height) }
+fn ring_at(frame: Frame, at: Int) -> Ring {
+  plain_ring(at % frame.width, at / frame.width, frame.width, frame.height)
 }
 
-// These two follow the words of README.md, and call nothing of the real ones.
-fn plain_ring(frame: Frame, at: Int) -> Ring {
-  Frame { width, height } = frame
-  distance = F64((at % width - width / 2).pow(2) + (at / width - height / 2).pow(2)).sqrt()
-  (distance * 24.0 / F64(min(width, height))).floor().to_int_clamped(0, 11)
-}
-
+// It follows the words of README.md, and calls nothing of the real one.
 fn plain_marks(picture: Picture) -> Text {
   var shares = List.filled(12, List<u8>())
-  for at, pixel in picture.pixels { shares[plain_ring(picture.frame, at)].push(pixel) }
+  for at, pixel in picture.pixels { shares[ring_at(picture.frame, at)].push(pixel) }
   "ringsafe rings {shares.map(share => crc.crc32(0, share).hex(8)).join(" ")}"
 }
 
@@ -31,7 +24,7 @@ test "a changed pixel makes just its own ring wrong" (width: Width, height: Heig
 
   at = place % picture.pixels.size
   picture.pixels[at] ^= 1
-  expect wrong_rings(header, picture) == some([plain_ring(picture.frame, at)])
+  expect wrong_rings(header, picture) == some([ring_at(picture.frame, at)])
 }
 
 test "marks aren't whole if any byte is missing, added or misspelled" {

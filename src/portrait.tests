@@ -47,13 +47,13 @@ test "a row's quick tones are close to the plain ones" (side: QuickSide, seed: I
 }
 
 // Wide pixels reach furthest from their shapes. These seeds have every feature between them.
-test "so are all those of the smallest portraits that are drawn quickly" {
+test "the quick tones are close in every row of the smallest portraits that use them" {
   side = smallest_quick_side + each(0, 1, 37)
   expect_plain_tones(side, each(1..9), List.filled_by(side, row => row))
 }
 
 // Narrow pixels are the most sensitive to an outline.
-test "so are those through the features of the largest" {
+test "the quick tones are close in the rows through the largest portrait's features" {
   expect_plain_tones(picture.max_side, each(5, 6), [14_000, 29_700, 37_400, 40_400, 42_800, 58_000])
 }
 

@@ -1,4 +1,4 @@
-import random
+import ./helpers { noise }
 
 type SmallSide = Int where 1 <= it <= 50
 
@@ -52,16 +52,15 @@ fn plain_dots(picture: Picture, dots: Frame) -> List<u8> {
 }
 
 fn expect_plain_dots(width: Side, height: Side, size: Side) {
-  var rng = random.new(0)
-  noise = Picture { frame: Frame { width, height }, pixels: rng.bytes(width * height) }
-  expect shrunk(noise, size).pixels == plain_dots(noise, fit(noise.frame, size))
+  picture = noise(width, height)
+  expect shrunk(picture, size).pixels == plain_dots(picture, fit(picture.frame, size))
 }
 
 test "the dots match the plain version" (width: SmallSide, height: SmallSide, size: SmallSide) {
   expect_plain_dots(width, height, size)
 }
 
-test "so do those of a picture that's read in several pieces" {
+test "the dots of a picture that's read in several pieces match the plain version" {
   (width, height) = each((500, 400), (65_535, 3), (3, 65_535))
   expect_plain_dots(width, height, each(1, 72, 65_535))
 }

@@ -1,13 +1,8 @@
-import random
+import ./helpers { noise, plain_ring }
 import ./picture { Frame }
 
 type SmallSide = Int where 1 <= it <= 48
 type Twists = List<Twist> where it.size <= 12
-
-fn noise(width: Int, height: Int, seed: Int = 0) -> Picture {
-  var rng = random.new(seed)
-  Picture { frame: Frame { width, height }, pixels: rng.bytes(width * height) }
-}
 
 fn locked(take picture: Picture, twists: [Twist]) -> Picture {
   lock(edit picture, twists)
@@ -42,11 +37,6 @@ fn plain_twist(pixels: [u8], width: Int, height: Int, twist: Twist) -> List<u8> 
 
 fn plain_slide(slope: F64, offset: Int) -> Int {
   ((slope * 65_536.0).round() / 65_536.0 * F64(offset)).round().to_int() else panic("not finite")
-}
-
-fn plain_ring(x: Int, y: Int, width: Int, height: Int) -> Int {
-  distance = F64((x - width / 2).pow(2) + (y - height / 2).pow(2)).sqrt()
-  (distance * 24.0 / F64(min(width, height))).floor().to_int_clamped(0, 11)
 }
 
 test "locking matches the plain version" (width: SmallSide, height: SmallSide, twists: Twists) {

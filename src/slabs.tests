@@ -1,4 +1,4 @@
-import random
+import ./helpers { noise }
 import ./picture { Point }
 import ./shears { Shears }
 import ./twist { Twist }
@@ -18,8 +18,7 @@ fn plain_origin(course: Course, route: [Shears], place: Point) -> Point? {
 }
 
 fn expect_drawn(frame: Frame, twists: [Twist], top: Coordinate) {
-  var rng = random.new(0)
-  source = Picture { frame, pixels: rng.bytes(frame.area()) }
+  source = noise(frame.width, frame.height)
   round = courses.rounds(frame, twists)[0]
   var slab = List.filled((frame.height - top) * frame.width, u8(0))
   draw(source, round, top, edit slab)
@@ -43,7 +42,8 @@ test "a pixel that stays in its ring is drawn in the right place" (
   expect_drawn(Frame { width, height }, twists, top % height)
 }
 
-test "so is one in a stretch that spans several windows and batches, or in a thin picture" {
+// These stretches span several windows and batches.
+test "a pixel that stays in its ring is drawn in place in a long stretch or a thin picture" {
   twists = List.filled_by(48, i => Twist { ring: i % 12, angle: i * 67 % 181 - 90 })
   expect_drawn(each(Frame { width: 301, height: 200 }, Frame { width: 9000, height: 7 }), twists, 2)
 }

@@ -60,7 +60,7 @@ test "the strays are just those that a search of the whole ring finds" (
 }
 
 // Generated pictures are so small that nearly every pixel is near an edge of its ring.
-test "so are those of wide rings that wrap" {
+test "the strays of wide rings that wrap are just those that a whole search finds" {
   (width, height) = each((400, 400), (401, 431), (8200, 40))
   expect_all_found(Frame { width, height }, each(0, 9, 10, 11), [-62, 90, 7, 75])
 }

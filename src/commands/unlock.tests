@@ -1,6 +1,6 @@
 import file_details
-import random
 import server/scenarios { CommandResult, read_file, run_command }
+import ../helpers { noise }
 
 test "only the right combination opens a portrait, even a twist at a time" with scenarios {
   with_tool(() => {
@@ -75,8 +75,7 @@ test "unlock and check both name just the rings that aren't as they were sealed"
   locking: Twists,
   mistakes: Twists,
 ) with scenarios {
-  var rng = random.new(0)
-  photo = Picture { frame: Frame { width, height }, pixels: rng.bytes(width * height) }
+  photo = noise(width, height)
   with_tool(() => {
     scenarios.write_file("photo", pgm.header(photo.frame, "") + photo.pixels)
     expect run_command("seal photo -o sealed --rings") == CommandResult {}
