@@ -8,6 +8,8 @@ import subprocess
 import sys
 import time
 
+from helpers import write_zeros
+
 PATIENCE = 60
 PROMPTLY = 3
 SIGNALS = [signal.SIGINT, signal.SIGTERM, signal.SIGHUP]
@@ -60,13 +62,6 @@ def stop_while_saving(sign, *arguments):
             sys.exit(f"{arguments} carried on after {sign.name}")
 
 
-def write_large(name, start, size):
-    """Writes so many zeros after a file's start. They needn't take any disk."""
-    with open(name, "wb") as file:
-        file.write(start)
-        file.truncate(len(start) + size)
-
-
 def stop_soon(sign, *arguments, **streams):
     child = start(*arguments, **streams)
     time.sleep(0.3)
@@ -84,8 +79,8 @@ def full_pipe():
     return end
 
 
-write_large("large.pgm", b"P5 20000 20000 255\n", 20_000 * 20_000)
-write_large("small.pgm", b"P5 #ringsafe seal 00000000\n2000 2000 255\n", 2000 * 2000)
+write_zeros("large.pgm", b"P5 20000 20000 255\n", 20_000 * 20_000)
+write_zeros("small.pgm", b"P5 #ringsafe seal 00000000\n2000 2000 255\n", 2000 * 2000)
 os.mkfifo("pipe")
 
 for sign in SIGNALS:
@@ -95,7 +90,7 @@ for sign in SIGNALS:
     stop_while_saving(sign, "unlock", "large.pgm", "L+30")
 
     # A wrong guess reads OUT while its own file is still hidden.
-    write_large("endless.pgm", b"P5 #", 50_000_000_000)
+    write_zeros("endless.pgm", b"P5 #", 50_000_000_000)
     guess = start("unlock", "small.pgm", "-o", "endless.pgm", "L+30")
     wait_for_save(guess)
     time.sleep(0.3)
