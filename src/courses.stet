@@ -177,15 +177,23 @@ pub fn rounds(frame: Frame, twists: [Twist]) -> List<Round> {
   claim if twists.is_empty() { result.size == 1 }
 
   by_ring = List.filled_by(ring_count, ring => twists.filter(twist => twist.ring == ring))
-  var count = 1
-  for ring, own in by_ring {
-    invariant 1 <= count <= max(twists.size, 1)
-      and every done in 0..ring { by_ring[done].size <= count * max_legs }
+  List.filled_by(round_count(twists), number => Round.new(frame, by_ring, number))
+}
 
-    count = max(count, own.size.ceil_div(max_legs))
+// The ring with the most twists decides it.
+pub fn round_count(twists: [Twist]) -> Size {
+  claim 1 <= result <= max(twists.size, 1)
+  claim every ring in 0..ring_count { of_ring(twists, ring).size <= result * max_legs }
+
+  var count: Size = 1
+  for ring in 0..ring_count {
+    invariant 1 <= count <= max(twists.size, 1)
+      and every done in 0..ring { of_ring(twists, done).size <= count * max_legs }
+
+    count = max(count, twists.count(twist => twist.ring == ring).ceil_div(max_legs))
   }
 
-  List.filled_by(count, number => Round.new(frame, by_ring, number))
+  count
 }
 
 fn Round.new(frame: Frame, by_ring: [List<Twist>], number: Size) -> Round {

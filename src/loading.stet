@@ -44,12 +44,7 @@ inline fn plan_while_loading<T: Owned>(
   f: pure fn(take Pgm) -> T,
 ) -> (T, Plan) fails Failure {
   quick = with_pixels_unread(source, (file, frame, _) => {
-    // A larger picture gets huge pages without asking, and a smaller one isn't worth one. Over
-    // several passes, each core would come to hold too many.
-    if 500_000 <= frame.area() <= 4_000_000 and courses.rounds(frame, twists).size == 1 {
-      cores.use_huge_pages()
-    }
-
+    if budget.suits_huge_pages(frame.area(), courses.round_count(twists)) { cores.use_huge_pages() }
     parallel.both_complete(
       () => {
         read = read_in_parts(file)

@@ -15,6 +15,7 @@ import parallel
 import system
 import terminal
 import unix { Terminal }
+import ./budget
 import ./clues { Clue }
 import ./combination
 import ./courses

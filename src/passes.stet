@@ -3,11 +3,12 @@
 // First the strays are found and walked, which doesn't need the pixels. Then each slab of the
 // twisted picture can be drawn and patched by itself. If the patches come in several waves, the
 // whole picture is drawn with the first, and then patched by each of the others.
+import ./budget { WaveCount }
 import ./courses { Round }
 import ./drawing { Drawing, slab_height }
 import ./picture { Coordinate, Frame, Picture }
 import ./slabs
-import ./waves { Wave, WaveCount }
+import ./waves { Wave }
 
 pub type Pass { pub readonly round: Round, pub readonly wave_count: WaveCount, first_wave: Wave }
   claim @first_wave.is_for(@round, 0, @wave_count)

@@ -1,6 +1,7 @@
 // Locks and unlocks a picture by twisting its rings.
 part proofs/rounds, proofs/safe
 
+import ./budget
 import ./courses { Course, Round, are_rounds_of, of_ring }
 import ./passes { Pass }
 import ./picture { Frame, Picture, Point, index_is_unique }
@@ -99,7 +100,7 @@ pub fn Plan.new(frame: Frame, twists: [Twist]) -> Plan {
   claim terminates
 
   rounds = courses.rounds(frame, twists)
-  first = prepare(rounds[0], rounds.size == 1)
+  first = prepare(rounds[0], is_only_pass: rounds.size == 1)
   Plan { frame, twists: proof_only(twists), rounds, first }
 }
 
@@ -120,7 +121,7 @@ pub fn Plan.make_all_but_last(take self, edit picture: Picture) -> Pass {
     invariant picture.pixels == after_rounds(old picture.pixels, rounds, number - 1)
 
     pass.twist(edit picture, edit spare)
-    pass = prepare(rounds[number], false)
+    pass = prepare(rounds[number], is_only_pass: false)
   }
 
   if pass.wave_count == 1 { return pass }
@@ -132,12 +133,9 @@ pub fn Plan.make_all_but_last(take self, edit picture: Picture) -> Pass {
   Pass(idle[0], 1)
 }
 
-// An only pass needs no second copy of the picture if all its patches can be held in place of one.
-// Any other pass has one, so its patches have to be small. They're well within the quarter of a
-// copy that's left, since each core also keeps some of the memory that it has freed.
-fn prepare(take round: Round, is_only: Bool) -> Pass {
+fn prepare(take round: Round, is_only_pass: Bool) -> Pass {
   claim identical(result.round, old round)
 
-  (bytes, area) = (waves.estimate_bytes(round), round.frame.area())
-  Pass(round, if is_only and bytes <= area { 1 } else { waves.count_within(bytes, area / 16) })
+  wave_count = budget.wave_count(round.frame.area(), waves.estimate_bytes(round), is_only_pass)
+  Pass(round, wave_count)
 }

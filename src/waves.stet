@@ -1,8 +1,10 @@
 // Finds a round's patches on all cores, in as many *waves* as it takes to keep them small.
 //
 // Most rounds need one. But steep twists of an upright picture can make strays of a quarter of its
-// pixels, and all their patches together would be larger than the picture.
+// pixels, and all their patches together would be larger than the picture. budget.stet says how
+// many waves there are.
 import parallel
+import ./budget { WaveCount, max_rows_per_search }
 import ./courses { Round, goes_by_its_ring }
 import ./crowds { Crowd }
 import ./patches { Patches }
@@ -17,41 +19,23 @@ const shares_per_wave = 4
 // Neighbouring rows go in the same wave, so that its patches share their cache lines.
 const rows_together = 32
 
-// So many rows are searched before their strays are walked.
-const rows_at_once = 16
-
-// Or so many, if there are too many strays for one wave. The search's own lists then stay small.
-const crowded_rows_at_once = 2
-
 // One row in so many is searched for an estimate.
 const sample_spacing = 63
 
 // A patch takes 8 bytes, and as many again while it's being sorted.
 const bytes_per_stray = 16
 
-// So little memory isn't worth saving.
-const least_budget = 1 << 20
-
-const max_waves = 256
-
-pub type WaveCount = Int where 1 <= it <= max_waves
-
 // About how many bytes all of a round's patches take.
 pub fn estimate_bytes(round: Round) -> Int {
   downs = rows_where(round.frame, down => down % sample_spacing == sample_spacing / 2)
   var sampled = 0
   for course in round.courses {
-    for some_downs in downs.chunks(rows_at_once) {
+    for some_downs in downs.chunks(max_rows_per_search) {
       sampled = min(sampled + strays.find(course, some_downs).size, round.frame.area())
     }
   }
 
   sampled * sample_spacing * bytes_per_stray
-}
-
-// How many waves it takes for each to have no more than a budget of those bytes.
-pub fn count_within(bytes: Int, budget: Size) -> WaveCount {
-  bytes.ceil_div(max(budget, least_budget)).clamp(1, max_waves)
 }
 
 fn wave_of(down: Coordinate, count: WaveCount) -> Size { down / rows_together % count }
@@ -144,7 +128,7 @@ fn find_share(round: Round, number: Size, count: WaveCount, share: Size) -> Patc
     down => wave_of(down, count) == number and down % shares_per_wave == share,
   )
 
-  at_once = if count == 1 { rows_at_once } else { crowded_rows_at_once }
+  at_once = budget.rows_per_search(count)
 
   // The outer rings have the longest walks, so they start first.
   var crowd = Crowd.new(round)
@@ -172,7 +156,7 @@ inline fn add_strays(
   downs: [Coordinate],
   at_once: Size,
 ) {
-  proved require identical(crowd.round, round) and 1 <= at_once <= rows_at_once
+  proved require identical(crowd.round, round) and 1 <= at_once <= max_rows_per_search
   claim crowd.keeps_all(old crowd)
   claim every place: Point {
     if round.frame.has(place)
