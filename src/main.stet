@@ -24,11 +24,12 @@ import ./marks
 import ./passes { Twisted }
 import ./pgm { Damage, Pgm }
 import ./picture { Frame, Picture, Side }
+import ./plans { Plan }
 import ./portrait { Portrait }
 import ./preview
 import ./puzzles
 import ./rings { Ring }
-import ./safe { Plan }
+import ./safe
 import ./seal { Checksum }
 import ./sealing
 import ./stopping { Hold, hold_signals, no_hold }

@@ -82,6 +82,7 @@ pub fn Pass.twist(take self, edit picture: Picture, edit spare: List<u8>) {
   proved require picture.frame == @round.frame
   claim picture.frame == old picture.frame
   claim picture.pixels == (old self).round.twisted(old picture.pixels)
+  claim terminates
 
   drawing.draw_whole(Twisted(self, picture), edit spare)
   Pass { round, wave_count, first_wave } = take self

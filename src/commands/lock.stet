@@ -15,6 +15,12 @@ fn lock_file(twisting: Twisting, hinting: Hinting) fails Failure {
       and path == twisting.out.path()
   }
 
+  claim before save_picture<Twisted>(_, _, puzzle) {
+    last read_combination returned twists
+      and last load_with_checksum_and_plan returned (file, _, _)
+      and safe.does_no_harm(file.picture.frame, file.picture.pixels, puzzle.pixels(), twists)
+  }
+
   // It gives just the warnings that are due, in order, and only once the puzzle is saved.
   claim if succeeds {
     last read_clue returned clue
@@ -51,6 +57,7 @@ fn lock_file(twisting: Twisting, hinting: Hinting) fails Failure {
 
   (loaded, checksum, plan) = load_with_checksum_and_plan(twisting.input, twists)
   var file = loaded
+  proof safe.locking_does_no_harm(file.picture.frame, file.picture.pixels, twists)
   proof puzzles.a_twisted_file_reads_back(
     :lock(clue),
     file.header,

@@ -15,6 +15,12 @@ fn unlock_file(twisting: Twisting) -> u8 fails Failure {
       and path == twisting.out.path()
   }
 
+  claim before save_attempt(_, _, attempt) {
+    last read_combination returned twists
+      and last load_and_plan returned (file, _)
+      and safe.does_no_harm(file.picture.frame, file.picture.pixels, attempt.pixels(), twists)
+  }
+
   // The verdict and the wrong rings are the attempt's, saved or not.
   claim before announce(verdict, _, wrong_rings) {
     last read_combination returned twists
@@ -45,6 +51,7 @@ fn unlock_file(twisting: Twisting) -> u8 fails Failure {
   (loaded, plan) = load_and_plan(twisting.input, backwards)
   var file = loaded
   proof safe.undoing_unlocks(file.picture.frame, file.picture.pixels, twists, backwards)
+  proof safe.unlocking_does_no_harm(file.picture.frame, file.picture.pixels, twists)
   proof puzzles.a_twisted_file_reads_back(
     :unlock, file.header, file.picture.frame, file.picture.pixels, twists,
   )

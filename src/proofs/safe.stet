@@ -116,6 +116,46 @@ pub proof fn unlocking_does_no_harm(frame: Frame, pixels: [u8], twists: [Twist])
   }
 }
 
+pub proof fn undoing_unlocks(frame: Frame, pixels: [u8], twists: [Twist], backwards: [Twist]) {
+  require are_opposite(twists, backwards)
+
+  claim after_locking(frame, pixels, backwards) == after_unlocking(frame, pixels, twists)
+
+  if twists.size > 0 {
+    undoing_unlocks(frame, pixels, twists[1..], backwards[..backwards.size - 1])
+  }
+}
+
+// Where the pixel that a ring's twists leave at one of its places came from.
+pub spec fn fetched(band: Band, twists: [Twist], place: Point) -> Point {
+  claim if band.frame.has(place) { band.frame.has(result) }
+
+  last = twists.last() else return place
+  fetched(band, twists[..twists.size - 1], landing(band, -last.angle, place))
+}
+
+// A pixel is only moved by the twists of its own ring, in their order.
+pub proof fn twists_fetch(frame: Frame, pixels: [u8], twists: [Twist], ring: Ring, place: Point) {
+  require pixels.size == frame.area(), frame.has(place), Band(frame, ring).has(place)
+
+  claim after_locking(frame, pixels, twists)[frame.index(place)]
+    == pixels[frame.index(fetched(Band(frame, ring), of_ring(twists, ring), place))]
+
+  if twists.last() is some(last) {
+    (band, earlier) = (Band(frame, ring), twists[..twists.size - 1])
+    index_is_unique(frame, place)
+    prove ring_of(frame, place) == ring
+    if last.ring == ring {
+      walks.comes_back(band, -last.angle, place)
+      twists_fetch(frame, pixels, earlier, ring, landing(band, -last.angle, place))
+      prove of_ring(twists, ring) == of_ring(earlier, ring) + [last]
+    } else {
+      twists_fetch(frame, pixels, earlier, ring, place)
+      prove of_ring(twists, ring) == of_ring(earlier, ring)
+    }
+  }
+}
+
 // A guess restores a ring if it has that ring's twists right, whatever it does to the others.
 pub proof fn a_ring_is_solved_by_itself(
   frame: Frame,

@@ -1,17 +1,18 @@
 import ./helpers { noise, plain_ring }
-import ./picture { Frame }
 
 type SmallSide = Int where 1 <= it <= 48
 type Twists = List<Twist> where it.size <= 12
 
+// The commands take the same steps, but save the last pass as it's drawn.
 fn locked(take picture: Picture, twists: [Twist]) -> Picture {
-  lock(edit picture, twists)
+  last_pass = Plan(picture.frame, twists).make_all_but_last(edit picture)
+  var spare = List<u8>()
+  last_pass.twist(edit picture, edit spare)
   picture
 }
 
 fn unlocked(take picture: Picture, twists: [Twist]) -> Picture {
-  unlock(edit picture, twists)
-  picture
+  locked(picture, safe.undoing(twists))
 }
 
 // The plain version follows the words of SPEC.md and README.md, and calls nothing of the real one.

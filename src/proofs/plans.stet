@@ -1,4 +1,4 @@
-part of safe
+part of plans
 
 // Making the twists in rounds gives the same as making them one by one. Either way, a pixel is only
 // moved by the twists of its own ring, in their order.
@@ -7,14 +7,6 @@ part of safe
 spec fn after_rounds(pixels: [u8], rounds: [Round], count: Int) -> [u8] {
   if count <= 0 or count > rounds.size { return pixels }
   rounds[count - 1].twisted(after_rounds(pixels, rounds, count - 1))
-}
-
-// Where the pixel that a ring's twists leave at one of its places came from.
-spec fn fetched(band: Band, twists: [Twist], place: Point) -> Point {
-  claim if band.frame.has(place) { band.frame.has(result) }
-
-  last = twists.last() else return place
-  fetched(band, twists[..twists.size - 1], landing(band, -last.angle, place))
 }
 
 proof fn rounds_make_the_twists(frame: Frame, pixels: [u8], twists: [Twist], rounds: [Round]) {
@@ -29,27 +21,6 @@ proof fn rounds_make_the_twists(frame: Frame, pixels: [u8], twists: [Twist], rou
     ring = ring_of(frame, place)
     rounds_fetch(frame, pixels, twists, rounds, rounds.size, ring, place)
     twists_fetch(frame, pixels, twists, ring, place)
-  }
-}
-
-proof fn twists_fetch(frame: Frame, pixels: [u8], twists: [Twist], ring: Ring, place: Point) {
-  require pixels.size == frame.area(), frame.has(place), Band(frame, ring).has(place)
-
-  claim after_locking(frame, pixels, twists)[frame.index(place)]
-    == pixels[frame.index(fetched(Band(frame, ring), of_ring(twists, ring), place))]
-
-  if twists.last() is some(last) {
-    (band, earlier) = (Band(frame, ring), twists[..twists.size - 1])
-    index_is_unique(frame, place)
-    prove ring_of(frame, place) == ring
-    if last.ring == ring {
-      walks.comes_back(band, -last.angle, place)
-      twists_fetch(frame, pixels, earlier, ring, landing(band, -last.angle, place))
-      prove of_ring(twists, ring) == of_ring(earlier, ring) + [last]
-    } else {
-      twists_fetch(frame, pixels, earlier, ring, place)
-      prove of_ring(twists, ring) == of_ring(earlier, ring)
-    }
   }
 }
 
@@ -98,15 +69,5 @@ proof fn course_fetches(course: Course, twists: [Twist], start: Int, leg: Int, p
     angle = course.legs[leg].angle
     walks.comes_back(course.band, angle, place)
     course_fetches(course, twists, start, leg + 1, landing(course.band, angle, place))
-  }
-}
-
-pub proof fn undoing_unlocks(frame: Frame, pixels: [u8], twists: [Twist], backwards: [Twist]) {
-  require are_opposite(twists, backwards)
-
-  claim after_locking(frame, pixels, backwards) == after_unlocking(frame, pixels, twists)
-
-  if twists.size > 0 {
-    undoing_unlocks(frame, pixels, twists[1..], backwards[..backwards.size - 1])
   }
 }
