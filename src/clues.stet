@@ -38,8 +38,8 @@ pub spec fn clue_on(bytes: [u8]) -> [u8]? {
 }
 
 // Whether a header has a clue that pixels with this checksum don't answer.
-pub spec fn is_unanswered(header: [u8], checksum: Checksum) -> Bool {
-  first_clue(header) is some((comment, _)) and not answers(checksum, header, comment)
+pub spec fn awaits_answer_spec(header: [u8], checksum: Checksum) -> Bool {
+  first_clue(header) is some((comment, _)) and not is_answered_spec(header, comment, checksum)
 }
 
 // The header that `lock` saves for pixels with this checksum. It's none if that has two clues.
@@ -52,7 +52,7 @@ pub spec fn after_locking(header: [u8], clue: Clue?, checksum: Checksum) -> [u8]
   }
 
   if clue is not none { return none }
-  if not answers(checksum, header, comment) { return header }
+  if not is_answered_spec(header, comment, checksum) { return header }
   before = header[..header.size - after.size - comment.size]
   before + with_plus(comment) + after
 }
@@ -64,7 +64,7 @@ pub spec fn after_unlocking(header: [u8], checksum: Checksum) -> [u8] {
   claim if clue_of(header) is none { result == header }
 
   (comment, after) = first_clue(header) else return header
-  if not answers(checksum, header, comment) { return header }
+  if not is_answered_spec(header, comment, checksum) { return header }
   before = header[..header.size - after.size - comment.size]
   if comment[checksum_end] != '+' { return pgm.comment_removed(before, after) }
   before + without_plus(comment) + after
@@ -87,7 +87,8 @@ spec fn without_plus(comment: [u8]) -> [u8] {
   comment[..checksum_end] + comment[checksum_end + 1..]
 }
 
-spec fn answers(checksum: Checksum, header: [u8], comment: [u8]) -> Bool {
+// Whether pixels with this checksum answer the clue in one of a header's comments.
+spec fn is_answered_spec(header: [u8], comment: [u8], checksum: Checksum) -> Bool {
   appears_at(comment, checksum.digits(), label.size) or seal.verdict_of(header, checksum) == :opened
 }
 
@@ -130,9 +131,9 @@ pub fn has_clue(header: [u8]) -> Bool {
 }
 
 pub fn awaits_answer(header: [u8], checksum: Checksum) -> Bool {
-  claim result == is_unanswered(header, checksum)
+  claim result == awaits_answer_spec(header, checksum)
 
-  find(header) is some((start, _)) and not is_answered(header, start, checksum)
+  find(header) is some((start, end)) and not is_answered(header, header[start..end], checksum)
 }
 
 // Makes the header of a picture, whose pixels have this checksum, into its puzzle's.
@@ -140,9 +141,11 @@ pub fn lock(edit header: List<u8>, clue: Clue?, checksum: Checksum) fails Alread
   require header.size >= 2
   claim after_locking(old header, clue, checksum) == if succeeds { some(header[..]) } else { none }
 
-  if find(header) is some((start, _)) {
+  if find(header) is some((start, end)) {
     if clue is not none { fail AlreadyHasClue {} }
-    if is_answered(header, start, checksum) { header.insert(start + checksum_end, '+') }
+    if is_answered(header, header[start..end], checksum) {
+      header.insert(start + checksum_end, '+')
+    }
   } else if clue is some(text) {
     saved = text.map(byte => if byte == ' ' { '\t' } else { byte })
     header = pgm.with_comment(header, concat([label, checksum.digits(), " ", saved]))
@@ -154,7 +157,7 @@ pub fn unlock(edit header: List<u8>, attempt: Checksum) {
   claim header == after_unlocking(old header, attempt)
 
   (start, end) = find(header) else return
-  if not is_answered(header, start, attempt) { return }
+  if not is_answered(header, header[start..end], attempt) { return }
   if header[start + checksum_end] == '+' {
     _ = header.remove(start + checksum_end)
   } else {
@@ -163,11 +166,11 @@ pub fn unlock(edit header: List<u8>, attempt: Checksum) {
 }
 
 // The seal counts too, since the clue may have been added to a picture that was already locked.
-fn is_answered(header: [u8], start: Size, checksum: Checksum) -> Bool {
-  require start + checksum_end <= header.size
+fn is_answered(header: [u8], comment: [u8], checksum: Checksum) -> Bool {
+  require label.size <= comment.size
+  claim result == is_answered_spec(header, comment, checksum)
 
-  header[start + label.size..].starts_with(checksum.digits())
-    or seal.check(header, checksum) == :opened
+  comment[label.size..].starts_with(checksum.digits()) or seal.check(header, checksum) == :opened
 }
 
 // Returns where the first clue's comment starts and ends.

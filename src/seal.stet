@@ -76,9 +76,7 @@ pub fn check_picture(file: pgm.Pgm) -> Verdict {
 
   proof a_match_is_a_seal(file.header, checksum_of(file.picture.pixels))
   if not has_seal(file.header) { return :unsealed }
-  var checksum = Checksum {}
-  checksum.add(file.picture.pixels)
-  check(file.header, checksum)
+  check(file.header, Checksum.of(file.picture.pixels))
 }
 
 // A comment may have the label with no checksum after it, and that's no seal.

@@ -58,15 +58,14 @@ pub fn new_header(file: Pgm, with_marks: Bool, afresh: Bool) -> List<u8> fails M
     fails
       == (not afresh
         and (seal.verdict_on(bytes) == :still_locked
-          or clues.is_unanswered(file.header, seal.checksum_of(file.picture.pixels))))
+          or clues.awaits_answer_spec(file.header, seal.checksum_of(file.picture.pixels))))
   }
 
   claim if succeeds and file.is_read_from(bytes) {
     file_after(bytes, with_marks) == result + file.picture.pixels
   }
 
-  var checksum = Checksum {}
-  checksum.add(file.picture.pixels)
+  checksum = Checksum.of(file.picture.pixels)
   if not afresh and seal.check(file.header, checksum) == :still_locked { fail :wrong_seal }
   if not afresh and clues.awaits_answer(file.header, checksum) { fail :unanswered_clue }
 

@@ -16,20 +16,20 @@ pub type Angle = Int where -max_degrees <= it <= max_degrees
 pub const one = 1 << 16
 
 pub type Slope = Int where -one <= it <= one
-type Slopes = List<Slope> where it.size == max_degrees + 1
+type SlopesByDegree = List<Slope> where it.size == max_degrees + 1
 
-const sines: Slopes = slopes_by_degree(radians => radians.sin()) else panic("too steep")
+const sines: SlopesByDegree = slopes_by_degree(radians => radians.sin()) else panic("too steep")
 
-const half_tangents: Slopes =
+const half_tangents: SlopesByDegree =
   slopes_by_degree(radians => (radians / 2.0).tan()) else panic("too steep")
 
-fn slopes_by_degree(slope: fn(F64) -> F64) -> Slopes? {
+fn slopes_by_degree(slope: fn(F64) -> F64) -> SlopesByDegree? {
   var slopes = List<Slope>()
   for degrees in 0..=max_degrees {
     slopes.push(try (slope(F64(degrees).to_radians()) * F64(one)).round().to_int(0, one))
   }
 
-  Slopes.of(slopes)
+  SlopesByDegree.of(slopes)
 }
 
 pub fn row_slope(angle: Angle) -> Slope {

@@ -19,8 +19,8 @@ const strip_width = 16
 const group_size = 8
 const group_lanes = group_size * strip_width
 
-// So many strips are traced back before their pixels are fetched.
-const batch_size = 256
+// A *bundle* of so many strips is traced back before their pixels are fetched.
+const bundle_size = 256
 
 // Some of a ring's pixels, side by side in one row.
 data Stretch { y: Coordinate, run: Run }
@@ -31,8 +31,8 @@ data Strip { x: u16, y: u16, size: u32 } where size <= strip_width
 // Where the pixels of one strip come from.
 type Origins = [u32; strip_width]
 
-type Batch { strips: [Strip; batch_size], origins: [Origins; batch_size], count: Size = 0 }
-  where count <= batch_size
+type Bundle { strips: [Strip; bundle_size], origins: [Origins; bundle_size], count: Size = 0 }
+  where count <= bundle_size
 
 // What's being drawn: one ring's part of a slab.
 type Job { source: read Picture, round: read Round, ring: Ring, top: Coordinate, slab_size: Size }
@@ -63,14 +63,14 @@ pub fn draw(source: Picture, round: Round, top: Coordinate, edit slab: [u8]) {
     }
   }
 
-  var batch = Batch {
-    strips: [Strip { x: 0, y: 0, size: 0 }; batch_size],
-    origins: [[0; strip_width]; batch_size],
+  var bundle = Bundle {
+    strips: [Strip { x: 0, y: 0, size: 0 }; bundle_size],
+    origins: [[0; strip_width]; bundle_size],
   }
 
   var lefts = List<Stretch>(), rights = List<Stretch>()
   for ring, course in round.courses {
-    invariant batch.count == 0
+    invariant bundle.count == 0
     invariant every at in 0..slab.size {
       own = ring_of(frame, frame.slab_point(top, at))
       if own < ring or round.courses[own].legs.is_empty() {
@@ -81,9 +81,9 @@ pub fn draw(source: Picture, round: Round, top: Coordinate, edit slab: [u8]) {
     if course.legs.is_empty() { continue }
     job = Job { source, round, ring, top, slab_size: slab.size }
     list_stretches(job, edit lefts, edit rights)
-    batch.add_side(job, lefts, edit slab)
-    batch.add_side(job, rights, edit slab)
-    batch.draw(job, edit slab)
+    bundle.add_side(job, lefts, edit slab)
+    bundle.add_side(job, rights, edit slab)
+    bundle.draw(job, edit slab)
   }
 }
 
@@ -129,8 +129,8 @@ inline fn add(job: Job, edit stretches: List<Stretch>, y: Coordinate, run: Run) 
   if run.start < run.end { stretches.push(Stretch { y, run }) }
 }
 
-// Cuts the stretches into strips, and draws the batch whenever it's full.
-fn Batch.add_side(edit self, job: Job, stretches: [Stretch], edit slab: [u8]) {
+// Cuts the stretches into strips, and draws the bundle whenever it's full.
+fn Bundle.add_side(edit self, job: Job, stretches: [Stretch], edit slab: [u8]) {
   proved require slab.size == job.slab_size and job.has_stretches(stretches) and @suits(job)
   claim @suits(job)
   claim every at in 0..slab.size {
@@ -166,7 +166,7 @@ inline fn window_count(stretches: [Stretch]) -> Size {
   longest.ceil_div(window_width)
 }
 
-inline fn Batch.add_window(edit self, job: Job, stretch: Stretch, from: Int, edit slab: [u8]) {
+inline fn Bundle.add_window(edit self, job: Job, stretch: Stretch, from: Int, edit slab: [u8]) {
   proved require slab.size == job.slab_size and @suits(job) and stretch.run.start <= from <= 1 << 20
   proved require job.has_run(stretch.y, stretch.run.start, stretch.run.end)
   claim @suits(job)
@@ -181,7 +181,7 @@ inline fn Batch.add_window(edit self, job: Job, stretch: Stretch, from: Int, edi
   size = min(end - start, strip_width)
   var x = from
   while x < min(from + window_width, end) {
-    if @count == batch_size { @draw(job, edit slab) }
+    if @count == bundle_size { @draw(job, edit slab) }
 
     // The last strip overlaps the one before it, which is quicker than a short one.
     @push(job, Strip { x: u16(min(x, end - size)), y: u16(stretch.y), size: u32(size) })
@@ -189,8 +189,8 @@ inline fn Batch.add_window(edit self, job: Job, stretch: Stretch, from: Int, edi
   }
 }
 
-inline fn Batch.push(edit self, job: Job, strip: Strip) {
-  proved require @count < batch_size and @suits(job) and job.has_strip(strip)
+inline fn Bundle.push(edit self, job: Job, strip: Strip) {
+  proved require @count < bundle_size and @suits(job) and job.has_strip(strip)
   claim @suits(job)
   claim every at in 0..job.slab_size {
     if (old self).holds(job, at) or job.is_in_strip(strip, at) { @holds(job, at) }
@@ -200,7 +200,7 @@ inline fn Batch.push(edit self, job: Job, strip: Strip) {
   @count += 1
 }
 
-fn Batch.draw(edit self, job: Job, edit slab: [u8]) {
+fn Bundle.draw(edit self, job: Job, edit slab: [u8]) {
   proved require slab.size == job.slab_size and @suits(job)
   claim @count == 0
   claim every at in 0..slab.size {

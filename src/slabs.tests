@@ -42,7 +42,7 @@ test "a pixel that stays in its ring is drawn in the right place" (
   expect_drawn(Frame { width, height }, twists, top % height)
 }
 
-// These stretches span several windows and batches.
+// These stretches span several windows and bundles.
 test "a pixel that stays in its ring is drawn in place in a long stretch or a thin picture" {
   twists = List.filled_by(48, i => Twist { ring: i % 12, angle: i * 67 % 181 - 90 })
   expect_drawn(each(Frame { width: 301, height: 200 }, Frame { width: 9000, height: 7 }), twists, 2)

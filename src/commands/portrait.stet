@@ -16,9 +16,7 @@ fn draw_portrait(options: Sitting) fails Failure {
     :not_begun => stream(options.out.path(), add => {
       // The seal has to come first, so all the pixels are drawn before any is written.
       picture = drawing.whole(sitter)
-      var checksum = Checksum {}
-      checksum.add(picture.pixels)
-      Pgm { header: seal.header(picture.frame, checksum), picture }.write(add)
+      Pgm { header: seal.header(picture.frame, Checksum.of(picture.pixels)), picture }.write(add)
     })
   }
 }

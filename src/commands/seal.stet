@@ -20,7 +20,7 @@ fn seal_file(options: Sealing) fails Failure {
   claim before save_picture(_, _, _) {
     last load_picture returned file
       and (options.afresh
-        or not clues.is_unanswered(file.header, seal.checksum_of(file.picture.pixels)))
+        or not clues.awaits_answer_spec(file.header, seal.checksum_of(file.picture.pixels)))
   }
 
   // The input is never saved over.

@@ -44,16 +44,16 @@ spec fn Job.is_in_windows(self, stretches: [Stretch], windows: Int, at: Int) -> 
   }
 }
 
-spec fn Batch.suits(self, job: Job) -> Bool {
+spec fn Bundle.suits(self, job: Job) -> Bool {
   every i in 0..@count { job.has_strip(@strips[i]) }
 }
 
-spec fn Batch.holds(self, job: Job, at: Int) -> Bool {
+spec fn Bundle.holds(self, job: Job, at: Int) -> Bool {
   any i in 0..@count { job.is_in_strip(@strips[i], at) }
 }
 
-// Whether a pixel has been drawn, or will be with this batch.
-spec fn Batch.sees_to(self, job: Job, slab: [u8], at: Int) -> Bool {
+// Whether a pixel has been drawn, or will be with this bundle.
+spec fn Bundle.sees_to(self, job: Job, slab: [u8], at: Int) -> Bool {
   slab.get(at) == job.grey(at) or @holds(job, at)
 }
 
