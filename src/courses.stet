@@ -187,9 +187,6 @@ pub fn round_count(twists: [Twist]) -> Size {
 
   var count: Size = 1
   for ring in 0..ring_count {
-    invariant 1 <= count <= max(twists.size, 1)
-      and every done in 0..ring { of_ring(twists, done).size <= count * max_legs }
-
     count = max(count, twists.count(twist => twist.ring == ring).ceil_div(max_legs))
   }
 

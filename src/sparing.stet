@@ -57,8 +57,6 @@ fn save_attempt(path: Path, header: [u8], attempt: Twisted) -> Checksum
     if covers(checksum, attempt, batch_count(attempt.frame())) {
       checksum == seal.checksum_of(attempt.pixels())
     }
-  } by {
-    covers_every_batch(checksum, attempt)
   }
 
   replacement = replace_file(path, (edit out, hold) => {

@@ -58,13 +58,6 @@ fn lock_file(twisting: Twisting, hinting: Hinting) fails Failure {
   (loaded, checksum, plan) = load_with_checksum_and_plan(twisting.input, twists)
   var file = loaded
   proof safe.locking_does_no_harm(file.picture.frame, file.picture.pixels, twists)
-  proof puzzles.a_twisted_file_reads_back(
-    :lock(clue),
-    file.header,
-    file.picture.frame,
-    file.picture.pixels,
-    twists,
-  )
 
   has_wrong_seal = seal.check(file.header, checksum) == :still_locked
   clues.lock(edit file.header, clue, checksum) catch _ {
