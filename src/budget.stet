@@ -13,8 +13,7 @@
 // the memory that each core keeps once it has freed it. The patches' size is only an estimate, too.
 // So these numbers were found by measuring, and test/memory_*.py measure them again.
 
-// The limit leaves a quarter of a copy beside the two whole ones, and a wave gets a quarter of
-// that.
+// A wave's patches may take a quarter of the quarter copy. The rest of it is slack.
 const quarters_per_copy = 4
 const waves_per_quarter = 4
 
